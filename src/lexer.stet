@@ -1,0 +1,192 @@
+// Splits a model into tokens, a chunk at a time, with one table lookup for each byte.
+//
+// Every byte belongs to a token, even a blank, so the tokens can be put together into the input.
+
+// The format's limit on a name or a number. Strings and comments may be of any length.
+pub const max_word_size = 255
+
+pub const max_chunk_size = 1 << 20
+pub type Chunk = List<u8> where it.size <= max_chunk_size
+
+// What the bytes of the current token amount to so far. A token's kind is its last state.
+pub table State | description: Str             | is_word: Bool = false {
+  blank         | "a blank"
+  slash         | "a / with no * after it"     | true
+  in_comment    | "a comment"
+  comment_star  | "a comment"
+  comment       | "a comment"
+  in_string     | "a string"
+  string        | "a string"
+  word          | "a name"                     | true
+  hash          | "a # with no digit after it" | true
+  reference     | "an entity number"           | true
+  minus         | "a - with no digit after it" | true
+  integer       | "a number"                   | true
+  point         | "a . with no digit after it" | true
+  decimal       | "a number"                   | true
+  unset         | "$"
+  open          | "("
+  close         | ")"
+  comma         | ","
+  equals        | "="
+  semicolon     | ";"
+  stray         | "a character that isn't allowed outside a string or a comment"
+}
+
+// Returns the next state if the byte belongs to the current token.
+table continued(state: State, byte: u8) -> State? {
+  :in_string                   | '\''                        => :string
+  :in_string                   | _                           => :in_string
+  :string                      | '\''                        => :in_string
+  :slash                       | '*'                         => :in_comment
+  :comment_star                | '/'                         => :comment
+  :in_comment or :comment_star | '*'                         => :comment_star
+  :in_comment or :comment_star | _                           => :in_comment
+  :blank                       | ' ' or '\t' or '\r' or '\n' => :blank
+  :word                        | 'A'..='Z' or 'a'..='z' or '0'..='9' or '_' => :word
+  :hash or :reference          | '0'..='9'                   => :reference
+  :minus or :integer           | '0'..='9'                   => :integer
+  :integer                     | '.'                         => :point
+  :point or :decimal           | '0'..='9'                   => :decimal
+  _                            | _                           => none
+}
+
+// Returns the state after the first byte of a token.
+table begun(byte: u8) -> State {
+  ' ' or '\t' or '\r' or '\n' => :blank
+  'A'..='Z' or 'a'..='z'      => :word
+  '0'..='9'                   => :integer
+  '\''                        => :in_string
+  '/'                         => :slash
+  '#'                         => :hash
+  '-'                         => :minus
+  '$'                         => :unset
+  '('                         => :open
+  ')'                         => :close
+  ','                         => :comma
+  '='                         => :equals
+  ';'                         => :semicolon
+  else                        => :stray
+}
+
+data Step { next: State, begins_token: Bool }
+
+fn step(state: State, byte: u8) -> Step {
+  // Nothing in a string or a comment starts a token of its own, so nothing there is a reference.
+  claim if state is :in_string | :in_comment | :comment_star { not result.begins_token }
+
+  // Only a quote ends a string, and only */ ends a comment.
+  claim if state is :in_string {
+    result.next == if byte == '\'' { :string } else { :in_string }
+  }
+
+  claim if state is :in_comment | :comment_star {
+    result.next is :in_comment | :comment_star | :comment
+      and (result.next is :comment) == (state is :comment_star and byte == '/')
+  }
+
+  // A reference is a # and all of the digits that follow it.
+  claim (result.next is :reference) == (state is :hash | :reference and '0' <= byte <= '9')
+
+  next = continued(state, byte) else return Step { next: begun(byte), begins_token: true }
+  Step { next, begins_token: false }
+}
+
+// The byte picks the row, so that all that one lookup waits for from the last is the column.
+const row_size = 32
+const steps: [[Step; row_size]; 256] = all_steps()
+
+fn all_steps() -> [[Step; row_size]; 256] {
+  var rows = [[Step { next: :stray, begins_token: true }; row_size]; 256]
+  for byte in 0..256 {
+    for state in State.all { rows[byte][Int(state)] = step(state, u8(byte)) }
+  }
+
+  rows
+}
+
+// A token starts where the one before it ends.
+pub data Token { kind: State, end: u32 }
+
+// The tokens of one chunk. A word is never split between batches. A string or a comment may be,
+// and then every piece but the last has the kind in_string or in_comment.
+pub type Batch {
+  pub readonly bytes: List<u8> = [],
+  slots: List<Token> = [],  // It never shrinks, so that it needn't be filled for each chunk.
+  count: Size = 0,
+  lines_before: Size = 0,
+}
+
+pub fn Batch.new() -> Batch { Batch {} }
+
+pub fn Batch.tokens(self) -> [Token] { @slots[..@count] }
+
+// Returns the line of the input that this offset of the batch is on.
+pub fn Batch.line_at(self, offset: Size) -> Int {
+  @lines_before + count_lines(@bytes[..offset]) + 1
+}
+
+pub type Lexer {
+  state: State = :blank,
+  held: List<u8> = [],  // the start of a word that the next chunk may continue
+  lines: Size = 0,
+}
+
+pub fn Lexer.new() -> Lexer { Lexer {} }
+
+// Whether the input so far stops inside a string or a comment.
+pub fn Lexer.unclosed(self) -> State? {
+  if @state is :in_string | :in_comment | :comment_star { @state } else { none }
+}
+
+// Replaces the batch with the tokens of the next chunk. An empty chunk ends the input.
+pub fn Lexer.scan(edit self, chunk: Chunk, edit batch: Batch) {
+  batch.bytes.clear()
+  batch.bytes.extend(@held)
+  batch.bytes.extend(chunk)
+  batch.slots.grow_to(batch.bytes.size + 1, Token { kind: :blank, end: 0 })
+  batch.lines_before = @lines
+
+  (count, last) = find_tokens(@state, batch.bytes, edit batch.slots)
+  last_start = if count == 0 { 0 } else { Int(batch.slots[count - 1].end) }
+  batch.count = count
+  @held.clear()
+  @state = if last is :in_string | :string | :in_comment | :comment_star { last } else { :blank }
+
+  // A word that's already too long is passed on, for the parser to refuse.
+  if last.is_word and not chunk.is_empty() and batch.bytes.size - last_start <= max_word_size {
+    @held.extend(batch.bytes[last_start..])
+    batch.bytes.truncate(last_start)
+  } else {
+    kind = match last {
+      :string if not chunk.is_empty() => State.in_string  // The next byte may double its quote.
+      :comment_star => State.in_comment
+      else => last
+    }
+
+    batch.slots[count] = Token { kind, end: u32(batch.bytes.size) }
+    batch.count += 1
+  }
+
+  @lines += count_lines(batch.bytes)
+}
+
+// Stores every token but the last, and returns how many there are and the state of the last.
+// It writes a slot for each byte and only keeps some, which takes no branch.
+fn find_tokens(start: State, bytes: [u8], edit slots: [Token]) -> (Size, State) {
+  require bytes.size <= slots.size, bytes.size <= 2 * max_chunk_size
+
+  var state = start, count: Size = 0
+  for at, byte in bytes {
+    invariant count <= at
+
+    slots[count] = Token { kind: state, end: u32(at) }
+    taken = steps[byte][Int(state)]
+    count += Int(taken.begins_token)
+    state = taken.next
+  }
+
+  (count, state)
+}
+
+simd fn count_lines(bytes: [u8]) -> Size { bytes.count(byte => byte == '\n') }
