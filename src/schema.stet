@@ -1,0 +1,66 @@
+// Reads a schema, which has a line for each type of entity:
+//
+//   shared FLOOR(name, height: length)  // A comment.
+//   WALL(name, floor, thickness: length)
+
+pub data Field { name: Text, is_length: Bool }
+pub data EntityType { name: Text, is_shared: Bool, fields: List<Field> }
+
+pub type Schema { types: Map<List<u8>, EntityType> }
+
+// Returns the position of the type with this name.
+pub fn Schema.find(self, name: [u8]) -> Int? { @types.position(name) }
+
+pub fn Schema.type_at(self, position: Int) -> read EntityType { @types.value_at(position) }
+
+pub table Mistake | message: Str {
+  bad_type        | "expected a type, such as WALL(name, thickness: length)"
+  bad_field       | "expected a field, such as name or thickness: length"
+  repeated_type   | "this type is already declared"
+}
+
+pub data BadSchema { line: Int, mistake: Mistake }
+
+pub fn parse(text: Str) -> Schema fails BadSchema {
+  var types = Map<List<u8>, EntityType>()
+  for index, line in text.lines() {
+    declaration = line.cut_text("//").0.trim()
+    if declaration.is_empty() { continue }
+
+    declared = parse_type(declaration) catch mistake { fail BadSchema { line: index + 1, mistake } }
+    if types.has(declared.name.bytes) {
+      fail BadSchema { line: index + 1, mistake: :repeated_type }
+    }
+
+    types.put(copy declared.name.bytes, declared)
+  }
+
+  Schema { types }
+}
+
+fn parse_type(declaration: Str) -> EntityType fails Mistake {
+  (heading, some(rest)) = declaration.cut('(') else fail :bad_type
+  listed = rest.strip_suffix(")") else fail :bad_type
+  (name, is_shared) = match heading.words().list() {
+    [only] => (only, false)
+    ["shared", second] => (second, true)
+    else => fail :bad_type
+  }
+
+  if not is_name(name) { fail :bad_type }
+  fields = if listed.is_blank() { [] } else { listed.split(',').map(field => parse_field(field)) }
+  EntityType { name, is_shared, fields }
+}
+
+fn parse_field(text: Str) -> Field fails Mistake {
+  (name, mark) = text.cut(':')
+  if not is_name(name.trim()) { fail :bad_field }
+  if mark is some(word) and word.trim() != "length" { fail :bad_field }
+  Field { name: name.trim(), is_length: mark is not none }
+}
+
+fn is_name(text: Str) -> Bool {
+  text.get(0) is some(first)
+    and first.is_letter()
+    and text.bytes.all(byte => byte.is_letter() or byte.is_digit() or byte == '_')
+}
