@@ -1,0 +1,123 @@
+// Decides which number each entity has in the joined model.
+//
+// The shared definitions of all models come first. After them, each model's ordinary entities are
+// shifted to a range of their own, which takes no memory for each entity.
+
+import ./problems { Problem }
+
+pub const max_number = 999_999_999_999_999_999
+
+pub type Number = Int where 1 <= it <= max_number
+
+// The highest number so far, or 0 if there's none.
+pub type Highest = Int where 0 <= it <= max_number
+
+// The number that each of one model's shared definitions has in the joined model.
+pub type Aliases { pub readonly joined: Map<Int, Number> = Map(), pub readonly last: Highest = 0 }
+  claim every number, _ in @joined { number <= @last }
+
+pub fn Aliases.new() -> Aliases { Aliases {} }
+
+pub fn Aliases.add(edit self, number: Number, joined: Number) fails Problem {
+  claim succeeds == (number > old @last)
+  claim if succeeds { @joined.get(number) == joined and @last == number }
+
+  // What an earlier number stands for never changes.
+  claim every earlier, target in old @joined { @joined.get(earlier) == target }
+
+  if number <= @last { fail :number_out_of_order(number, @last) }
+  @joined[number] = joined
+  @last = number
+}
+
+pub fn Aliases.refer(self, number: Number) -> Number fails Problem {
+  claim succeeds == @joined.has(number)
+  claim if succeeds { @joined.get(number) == result }
+
+  @joined.get(number) else fail :not_a_shared_definition(number)
+}
+
+// Renumbers the data section of one model.
+pub type Renumbering {
+  aliases: Aliases,
+  base: Highest,          // the last number that was given out before this section
+  last_defined: Highest,  // in the model's own numbers
+  last_given: Highest,    // in the joined model's
+  highest_reference: Highest = 0,
+}
+  claim @last_defined >= @aliases.last
+  claim @last_given == @base + (@last_defined - @aliases.last)
+
+  // A number means the same throughout the section, before its definition and after it.
+  claim every method { @base == old @base and identical(@aliases, old @aliases) }
+  claim every method { @last_given >= old @last_given }
+  claim every method { @highest_reference >= old @highest_reference }
+
+pub fn Renumbering.new(take aliases: Aliases, base: Highest) -> Renumbering {
+  claim result.base == base and result.last_given == base and identical(result.aliases, old aliases)
+
+  last_defined = aliases.last
+  Renumbering { aliases, base, last_defined, last_given: base }
+}
+
+// What a number of this model stands for in the joined one.
+spec fn Renumbering.target(self, number: Int) -> Int? {
+  if number > @aliases.last {
+    @base + (number - @aliases.last)
+  } else if @aliases.joined.get(number) is some(joined) {
+    joined
+  } else {
+    none
+  }
+}
+
+// Returns the new number of an entity that's being defined.
+pub fn Renumbering.define(edit self, number: Number) -> Number fails Problem {
+  claim succeeds == (number > old @last_defined and @base + number - @aliases.last <= max_number)
+  claim if succeeds { @target(number) == result }
+
+  // No two entities get the same number, since each is above all that came before it.
+  claim if succeeds { result > old @last_given and @last_given == result }
+
+  if number <= @last_defined { fail :number_out_of_order(number, @last_defined) }
+  joined = @shifted(number)
+  @last_defined = number
+  @last_given = joined
+  joined
+}
+
+// Returns the new number for a reference, which may be to an entity that's still to come.
+pub fn Renumbering.refer(edit self, number: Number) -> Number fails Problem {
+  claim succeeds == (@target(number) is some(joined) and joined <= max_number)
+  claim if succeeds { @target(number) == result and @highest_reference >= number }
+
+  @highest_reference = max(@highest_reference, number)
+  if number <= @aliases.last { @aliases.refer(number) } else { @shifted(number) }
+}
+
+fn Renumbering.shifted(self, number: Number) -> Number fails Problem {
+  Number.of(@base + (number - @aliases.last)) else fail :out_of_numbers(number)
+}
+
+// Ends the section, and returns the base for the next one.
+pub fn Renumbering.finish(self) -> Highest fails Problem {
+  claim succeeds == (@highest_reference <= @last_defined)
+  claim if succeeds { result == @last_given }
+
+  // No reference to an ordinary entity lands on an earlier model's entity, or on a later one's.
+  claim if succeeds {
+    every number in @aliases.last + 1..=@highest_reference {
+      @target(number) is some(joined) and @base < joined <= result
+    }
+  }
+
+  if @highest_reference > @last_defined { fail :undefined(@highest_reference) }
+  @last_given
+}
+
+// A reference can't land on another ordinary entity of its own model either.
+pub proof fn ordinary_entities_stay_apart(renumbering: Renumbering, first: Number, second: Number) {
+  require renumbering.aliases.last < first < second
+
+  claim renumbering.target(first) != renumbering.target(second)
+}
