@@ -27,9 +27,9 @@ pub table State | description: Str             | is_word: Bool = false {
   unset         | "$"
   open          | "("
   close         | ")"
-  comma         | ","
-  equals        | "="
-  semicolon     | ";"
+  comma         | "a comma"
+  equals        | "an equals sign"
+  semicolon     | "a semicolon"
   stray         | "a character that isn't allowed outside a string or a comment"
 }
 

@@ -1,6 +1,16 @@
 // What can be wrong with a model, in the words that its user sees.
 
+import ./lexer { max_word_size }
+
 pub type Problem =
+  | unexpected(expected: Text, found: Text)
+  | word_too_long
+  | bad_number
+  | unknown_type(name: Text)
+  | shared_in_data(name: Text)
+  | not_shared(name: Text)
+  | wrong_field_count(name: Text, count: Int)
+  | not_a_length(name: Text, field: Text)
   | number_out_of_order(number: Int, previous: Int)
   | not_a_shared_definition(number: Int)
   | undefined(number: Int)
@@ -8,6 +18,15 @@ pub type Problem =
 
 pub fn Problem.message(self) -> Text {
   match self {
+    :unexpected(expected, found) => "expected {expected}, but found {found}"
+    :word_too_long => "a name or a number is longer than {max_word_size} bytes"
+    :bad_number => "an entity number has to be at least 1, and have at most 18 digits"
+    :unknown_type(name) => "{name} isn't in the schema"
+    :shared_in_data(name) => "{name} is a shared type, so it belongs before DATA"
+    :not_shared(name) => "{name} isn't a shared type, so it belongs after DATA"
+    :wrong_field_count(name, count) => "{name} has to have {count.with_noun("field", "fields")}"
+    :not_a_length(name, field) =>
+      "{name}'s {field} is a length, so it has to be a number, a list or $"
     :number_out_of_order(number, previous) =>
       "#{number} is defined after #{previous}, but entity numbers have to rise"
     :not_a_shared_definition(number) => "#{number} isn't an earlier shared definition"

@@ -1,0 +1,184 @@
+// Follows a model's grammar a token at a time, and says what each token means:
+//
+//   MODEL mm;
+//   #1=FLOOR('Ground',0);
+//   DATA;
+//   #2=WALL('North',#1,((0,0),(4500,0)),$,BRICK);
+//   END;
+//
+// It keeps no tokens and counts open lists, so no entity is too long or too deep for it.
+
+import ./lengths { Unit }
+import ./lexer { State, max_word_size }
+import ./numbering { Number }
+import ./problems { Problem }
+import ./schema { Schema }
+
+pub type Meaning =
+  | blank
+  | comment
+  | frame  // part of MODEL, DATA or END
+  | unit(Unit)
+  | definition(Number)
+  | reference(Number)
+  | length
+  | number  // one that isn't a length
+  | unset
+  | verbatim  // a string, a name or punctuation
+  | entity_end
+  | section_end
+
+table Expected | description: Str {
+  header       | "MODEL"
+  unit         | "a unit (mm, cm, m, inch or ft)"
+  header_end   | "a semicolon"
+  shared       | "a definition or DATA"
+  entity       | "a definition or END"
+  equals       | "an equals sign"
+  type_name    | "the name of a type"
+  fields       | "("
+  first_value  | "a value or )"
+  value        | "a value"
+  separator    | "a comma or )"
+  entity_end   | "a semicolon"
+  data_end     | "a semicolon"
+  model_end    | "a semicolon"
+  nothing      | "nothing after END"
+}
+
+pub type Parser {
+  expected: Expected = :header,
+  is_in_data: Bool = false,
+  type_position: Int = 0,  // of the current entity's type, in the schema
+  field: Size = 0,
+  is_length: Bool = false,  // whether that field is one
+  depth: Int = 0,           // 1 among an entity's fields, and more in a list
+}
+
+pub fn Parser.new() -> Parser { Parser {} }
+
+pub inline fn Parser.accept(edit self, kind: State, text: [u8], schema: Schema) -> Meaning {
+  // Only a reference is renumbered, and only a number in a length's field is converted.
+  claim if succeeds and result is :definition(_) | :reference(_) { kind is :reference }
+  claim if succeeds and result is :length { kind is :integer | :decimal and @is_length }
+  claim if succeeds and kind is :in_string | :string { result is :verbatim }
+
+  // No reference is overlooked.
+  claim if succeeds and kind is :reference { result is :definition(_) | :reference(_) }
+
+  if text.size > max_word_size and kind.is_word { fail Problem.word_too_long }
+  if kind is :blank { return :blank }
+  if kind is :in_comment | :comment { return :comment }
+
+  match @expected {
+    :first_value | :value => @accept_value(kind, text, schema)
+    :separator if kind is :comma => @next_value(schema)
+    :separator if kind is :close => @close_list(schema)
+    :shared | :entity if kind is :reference => @advance(:equals, :definition(parse_number(text)))
+    :equals if kind is :equals => @advance(:type_name, :verbatim)
+    :type_name if kind is :word => @accept_type(text, schema)
+    :fields if kind is :open => @open_list()
+    :entity_end if kind is :semicolon =>
+      @advance(if @is_in_data { :entity } else { :shared }, :entity_end)
+    else => @accept_frame(kind, text)
+  }
+}
+
+fn Parser.advance(edit self, expected: Expected, meaning: Meaning) -> Meaning {
+  @expected = expected
+  meaning
+}
+
+fn Parser.accept_frame(edit self, kind: State, text: [u8]) -> Meaning {
+  match (@expected, kind) {
+    (:header, :word) if text == "MODEL" => @advance(:unit, :frame)
+    (:unit, :word) if Unit.from_name(text.utf8_lossy()) is some(unit) =>
+      @advance(:header_end, :unit(unit))
+    (:header_end, :semicolon) => @advance(:shared, :frame)
+    (:shared, :word) if text == "DATA" => @advance(:data_end, :frame)
+    (:data_end, :semicolon) => {
+      @is_in_data = true
+      @advance(:entity, :section_end)
+    }
+    (:entity, :word) if text == "END" => @advance(:model_end, :frame)
+    (:model_end, :semicolon) => @advance(:nothing, :frame)
+    else => fail @unexpected(kind, text)
+  }
+}
+
+fn Parser.accept_type(edit self, name: [u8], schema: Schema) -> Meaning {
+  @type_position = schema.find(name) else fail Problem.unknown_type(name.utf8_lossy())
+  entity_type = schema.type_at(@type_position)
+  if entity_type.is_shared and @is_in_data { fail Problem.shared_in_data(entity_type.name) }
+  if not entity_type.is_shared and not @is_in_data { fail Problem.not_shared(entity_type.name) }
+
+  @field = 0
+  @is_length = entity_type.fields.first() is some(first) and first.is_length
+  @advance(:fields, :verbatim)
+}
+
+inline fn Parser.accept_value(edit self, kind: State, text: [u8], schema: Schema) -> Meaning {
+  match kind {
+    :integer | :decimal => @advance(:separator, if @is_length { :length } else { :number })
+    :unset => @advance(:separator, :unset)
+    :open => @open_list()
+    :close if @expected is :first_value => @close_list(schema)
+    :reference | :string | :in_string | :word if @is_length => {
+      entity_type = schema.type_at(@type_position)
+      fail Problem.not_a_length(entity_type.name, entity_type.fields[@field].name)
+    }
+    :reference => @advance(:separator, :reference(parse_number(text)))
+    :string | :word => @advance(:separator, :verbatim)
+    :in_string => :verbatim
+    else => fail @unexpected(kind, text)
+  }
+}
+
+fn Parser.open_list(edit self) -> Meaning {
+  @depth += 1
+  @advance(:first_value, :verbatim)
+}
+
+// A wrong count of fields is refused, since the wrong ones might be taken for lengths.
+inline fn Parser.next_value(edit self, schema: Schema) -> Meaning {
+  if @depth == 1 {
+    @field += 1
+    field = schema.type_at(@type_position).fields.get(@field) else fail @wrong_field_count(schema)
+    @is_length = field.is_length
+  }
+
+  @advance(:value, :verbatim)
+}
+
+inline fn Parser.close_list(edit self, schema: Schema) -> Meaning {
+  @depth -= 1
+  if @depth > 0 { return @advance(:separator, :verbatim) }
+
+  count = if @expected is :first_value { 0 } else { @field + 1 }
+  if count != schema.type_at(@type_position).fields.size { fail @wrong_field_count(schema) }
+  @advance(:entity_end, :verbatim)
+}
+
+// Call this at the end of the input, so that a model that's cut short is refused.
+pub fn Parser.finish(self) {
+  if @expected is not :nothing {
+    fail Problem.unexpected(@expected.description, "the end of the file")
+  }
+}
+
+fn Parser.unexpected(self, kind: State, text: [u8]) -> Problem {
+  :unexpected(
+    @expected.description,
+    if kind is :word { text.utf8_lossy() } else { kind.description },
+  )
+}
+
+fn Parser.wrong_field_count(self, schema: Schema) -> Problem {
+  entity_type = schema.type_at(@type_position)
+  :wrong_field_count(entity_type.name, entity_type.fields.size)
+}
+
+inline fn parse_number(reference: [u8]) -> Number {
+  value = reference[1..].parse_digits(10) else fail Problem.bad_number
+  Number.of(value) else fail Problem.bad_number
+}
