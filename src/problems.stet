@@ -15,6 +15,7 @@ pub type Problem =
   | not_a_shared_definition(number: Int)
   | undefined(number: Int)
   | out_of_numbers(number: Int)
+  | table_full(max_bytes: Int)
 
 pub fn Problem.message(self) -> Text {
   match self {
@@ -32,5 +33,7 @@ pub fn Problem.message(self) -> Text {
     :not_a_shared_definition(number) => "#{number} isn't an earlier shared definition"
     :undefined(number) => "#{number} is referred to, but never defined"
     :out_of_numbers(number) => "#{number} would need more than 18 digits in the joined model"
+    :table_full(max_bytes) =>
+      "the shared definitions come to more than {max_bytes} bytes (see --shared-bytes)"
   }
 }
