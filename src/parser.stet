@@ -26,7 +26,7 @@ pub type Meaning =
   | unset
   | verbatim  // a string, a name or punctuation
   | entity_end
-  | section_end
+  | section_end  // the semicolon after DATA or END
 
 table Expected | description: Str {
   header       | "MODEL"
@@ -101,7 +101,7 @@ fn Parser.accept_frame(edit self, kind: State, text: [u8]) -> Meaning {
       @advance(:entity, :section_end)
     }
     (:entity, :word) if text == "END" => @advance(:model_end, :frame)
-    (:model_end, :semicolon) => @advance(:nothing, :frame)
+    (:model_end, :semicolon) => @advance(:nothing, :section_end)
     else => fail @unexpected(kind, text)
   }
 }

@@ -4,6 +4,7 @@ import ./lexer { max_word_size }
 
 pub type Problem =
   | unexpected(expected: Text, found: Text)
+  | unclosed(what: Text)
   | word_too_long
   | bad_number
   | unknown_type(name: Text)
@@ -20,6 +21,7 @@ pub type Problem =
 pub fn Problem.message(self) -> Text {
   match self {
     :unexpected(expected, found) => "expected {expected}, but found {found}"
+    :unclosed(what) => "the file ends inside {what}"
     :word_too_long => "a name or a number is longer than {max_word_size} bytes"
     :bad_number => "an entity number has to be at least 1, and have at most 18 digits"
     :unknown_type(name) => "{name} isn't in the schema"
