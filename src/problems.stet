@@ -1,5 +1,6 @@
 // What can be wrong with a model, in the words that its user sees.
 
+import ./lengths { Unit }
 import ./lexer { max_word_size }
 
 pub type Problem =
@@ -16,6 +17,8 @@ pub type Problem =
   | not_a_shared_definition(number: Int)
   | undefined(number: Int)
   | out_of_numbers(number: Int)
+  | inexact_unit(from: Unit, to: Unit)
+  | converted_too_long
   | table_full(max_bytes: Int)
 
 pub fn Problem.message(self) -> Text {
@@ -35,6 +38,8 @@ pub fn Problem.message(self) -> Text {
     :not_a_shared_definition(number) => "#{number} isn't an earlier shared definition"
     :undefined(number) => "#{number} is referred to, but never defined"
     :out_of_numbers(number) => "#{number} would need more than 18 digits in the joined model"
+    :inexact_unit(from, to) => "lengths in {from.name} can't all be written exactly in {to.name}"
+    :converted_too_long => "a converted length would be longer than {max_word_size} bytes"
     :table_full(max_bytes) =>
       "the shared definitions come to more than {max_bytes} bytes (see --shared-bytes)"
   }

@@ -1,0 +1,115 @@
+// Copies a model up to DATA, and leaves out each definition that the output already has.
+
+import ./lengths { Scale, Unit, unscaled }
+import ./model { Model }
+import ./numbering { Aliases, Number }
+import ./parser { Meaning }
+import ./problems { Problem }
+import ./schema { Schema }
+import ./shared_table { Key, SharedTable }
+import ./spelling
+
+// A definition is held back until its end, when it's known whether it's a repeat.
+type Pending {
+  number: Number,
+  text: List<u8> = [],  // as it would be written, from just after its number
+  key: Key = [],
+  has_unset_value: Bool = false,
+}
+
+pub type SharedSection {
+  output_unit: Unit,
+  pub readonly scale: Scale = unscaled,
+  pub readonly aliases: Aliases = Aliases.new(),
+  pub readonly has_ended: Bool = false,
+  pending: Pending? = none,
+  drops_blanks: Bool = true,  // Whatever is left out takes the blanks after it along.
+}
+
+pub fn SharedSection.new(output_unit: Unit) -> SharedSection { SharedSection { output_unit } }
+
+// Copies as much of the section as the model has been fed.
+pub fn SharedSection.copy_from(
+  edit self,
+  edit model: Model,
+  schema: Schema,
+  edit known: SharedTable,
+  edit out: List<u8>,
+) {
+  model.walk(schema, (meaning, bytes, start, end) => {
+    text = bytes[start..end]
+    if meaning is :definition(number) {
+      known.make_room(text.size)
+      @pending = Pending { number }
+    } else if edit @pending is some(pending) {
+      known.make_room(text.size)
+      pending.add(meaning, text, @scale, @aliases)
+      if meaning is :entity_end { @end_definition(edit known, edit out) }
+    } else {
+      @copy_between_definitions(meaning, text, edit out)
+    }
+  })
+}
+
+fn SharedSection.copy_between_definitions(
+  edit self,
+  meaning: Meaning,
+  text: [u8],
+  edit out: List<u8>,
+) {
+  if meaning is :unit(unit) {
+    @scale =
+      lengths.scale_between(unit, @output_unit) else fail Problem.inexact_unit(unit, @output_unit)
+  }
+
+  @has_ended = meaning is :section_end
+  if meaning is not :blank { @drops_blanks = meaning is not :comment }
+  if not @drops_blanks { out.extend(text) }
+}
+
+fn SharedSection.end_definition(edit self, edit known: SharedTable, edit out: List<u8>) {
+  pending = @pending.take() else panic("a definition has begun")
+
+  // What's unknown can't be said to agree.
+  placement = known.place(if pending.has_unset_value { none } else { pending.key })
+  @drops_blanks = placement is :merged(_)
+  match placement {
+    :merged(number) => @aliases.add(pending.number, number)
+    :kept(number) => {
+      @aliases.add(pending.number, number)
+      spelling.add_reference(number, edit out)
+      out.extend(pending.text)
+    }
+  }
+}
+
+// The key has no blanks or comments, and has every number in its shortest form.
+fn Pending.add(edit self, meaning: Meaning, text: [u8], scale: Scale, aliases: Aliases) {
+  match meaning {
+    :blank | :comment => @text.extend(text)
+    :reference(number) => {
+      joined = aliases.refer(number)
+      spelling.add_reference(joined, edit @text)
+      spelling.add_reference(joined, edit @key)
+    }
+    :length => {
+      if scale == unscaled {
+        @text.extend(text)
+      } else {
+        spelling.add_length(text, scale, edit @text)
+      }
+
+      scale.add_scaled(text, edit @key)
+    }
+    :number => {
+      @text.extend(text)
+      unscaled.add_scaled(text, edit @key)
+    }
+    :unset | :verbatim | :entity_end => {
+      if meaning is :unset { @has_unset_value = true }
+      @text.extend(text)
+      @key.extend(text)
+    }
+    :frame | :unit(_) | :definition(_) | :section_end => panic("that can't be in a definition")
+  }
+}
