@@ -1,0 +1,71 @@
+import ./helpers { joined }
+
+const structure = """
+  MODEL mm;
+  #1=FLOOR('Ground',0);
+  #2=FLOOR('First',3048.0);
+  DATA;
+  #3=WALL('Wall #1',#2,(0,4500.50),2);
+  END;
+  """
+
+const plumbing = """
+  /* Don't move #20. */
+  MODEL ft;
+  #10=FLOOR('First',10);
+  #20=FLOOR('Roof',20);
+  DATA;
+  #21=NOTE('it''s #22 /* not a comment */ END;',(#10,#25 /* or #21, 'maybe */,#20));
+  #25=WALL($,#10,((1,-0.5),$),2);
+  END;
+  """
+
+test "references move, lengths are converted, and strings and comments stay" {
+  expect joined([structure, plumbing], chunk_size: each(1, 2, 3, 7, 4096)) == """
+    MODEL mm;
+    #1=FLOOR('Ground',0);
+    #2=FLOOR('First',3048.0);
+    /* Don't move #20. */
+    #3=FLOOR('Roof',6096);
+    DATA;
+    #4=WALL('Wall #1',#2,(0,4500.50),2);
+    #5=NOTE('it''s #22 /* not a comment */ END;',(#2,#9 /* or #21, 'maybe */,#3));
+    #9=WALL($,#2,((304.8,-152.4),$),2);
+    END;
+
+    """
+}
+
+test "models may be empty, and may have comments anywhere" {
+  empty = "/*a*/MODEL /*b*/ m ;DATA/*c*/;/*d*/ END /*e*/ ; /*f*/"
+  expect joined([empty, "MODEL m;DATA;END;"], :m, each(1, 4096))
+    == "MODEL m;\n/*a*//*b*/ /*c*/DATA;\n/*d*/ /*e*/ /*f*/END;\n"
+}
+
+test "a reference past a model's last entity doesn't get the next model's" {
+  expect joined(["MODEL m;DATA;\n#1=NOTE('',#2);\nEND;\n", structure]) fails BadModel {
+    index: 0,
+    line: 3,
+    problem: :undefined(2),
+  }
+}
+
+test "a reference to a skipped number still points to nothing" {
+  expect joined([
+    "MODEL m;DATA;#1=NOTE('',#2);#3=NOTE('',$);END;",
+    "MODEL m;DATA;#1=NOTE('',#1);END;",
+  ]) == "MODEL mm;\nDATA;\n#1=NOTE('',#2);#3=NOTE('',$);#4=NOTE('',#4);END;\n"
+}
+
+test "a number that's used twice is refused" {
+  text = each("#1=FLOOR('a',0);#1=FLOOR('a',0);DATA;", "#1=FLOOR('a',0);DATA;#1=NOTE($,$);")
+  expect joined(["MODEL m;{text}END;"]) fails BadModel { problem: :number_out_of_order(1, 1), .. }
+}
+
+test "a length is refused rather than rounded or cut" {
+  expect joined([structure], :ft) fails BadModel { line: 1, problem: :inexact_unit(:mm, :ft), .. }
+  expect joined(["MODEL m;DATA;#1=WALL($,$,{"9".repeat(253)},$);END;"]) fails BadModel {
+    problem: :converted_too_long,
+    ..,
+  }
+}
