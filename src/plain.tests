@@ -1,0 +1,153 @@
+// Compares the joiner with a plain version, which never reads any text. It's given each model as
+// data, and works out the joined model from what the rules say.
+import ./helpers { joined }
+import ./lengths { Unit }
+import ./model { BadModel }
+
+// Text that looks like references, lengths, comments and keywords.
+table Decoy | text: Str {
+  reference | "#1"
+  quoted    | "it''s #2, 2.5"
+  opener    | "/* #3"
+  ending    | "\n);END;é"
+}
+
+table Gap | text: Str {
+  nothing | ""
+  blanks  | " \r\n\t"
+  comment | "/* ' #1 **/"
+}
+
+// These are chosen so that heights in different units often agree.
+table Length | text: Str  | ten_thousandths: Int {
+  zero       | "-0.0"     | 0
+  ten        | "10"       | 100_000
+  ten_feet   | "3.048"    | 30_480
+  nearly     | "3.0481"   | 30_481
+  in_mm      | "03048.00" | 30_480_000
+  below      | "-120"     | -1_200_000
+}
+
+type Skip = Int where 0 <= it <= 2
+data Floor { skip: Skip, is_upper: Bool, height: Length? }
+data Wall { skip: Skip, name: Decoy, gap: Gap, target: u8, outline: Length, layers: Length }
+type Floors = List<Floor> where it.size <= 4
+type Walls = List<Wall> where it.size <= 6
+data Plan { unit: Unit, floors: Floors, walls: Walls }
+type Plans = List<Plan> where 1 <= it.size <= 4
+
+table tenths_of_mm(unit: Unit) -> Int {
+  :mm   => 10
+  :cm   => 100
+  :m    => 10_000
+  :inch => 254
+  :ft   => 3048
+}
+
+// In hundred-thousandths of a millimeter.
+fn size_of(length: Length, unit: Unit) -> Int { length.ten_thousandths * tenths_of_mm(unit) }
+
+fn in_mm(length: Length, unit: Unit) -> Text {
+  if unit == :mm { return length.text }
+  size = size_of(length, unit)
+  sign = if size < 0 { "-" } else { "" }
+  var digits = "{size.abs() / 100_000}.{(size.abs() % 100_000).zero_pad(5)}"
+  while digits.ends_with("0") { digits.truncate(digits.size - 1) }
+  "{sign}{digits.trim_suffix(".")}"
+}
+
+// Returns the model's own number for each floor, and then for each wall.
+fn own_numbers(plan: Plan) -> List<Int> {
+  skips = plan.floors.map(floor => floor.skip) + plan.walls.map(wall => wall.skip)
+  List.filled_by(skips.size, at => skips[..at + 1].sum() + at + 1)
+}
+
+fn floor_line(number: Int, floor: Floor, unit: Unit) -> Text {
+  height = floor.height.map(length => in_mm(length, unit)) else "$"
+  "#{number}=FLOOR('{if floor.is_upper { "L#1" } else { "l#1" }}',{height});\n"
+}
+
+// The wall may refer to any floor or wall of its model, including itself and later ones.
+fn wall_lines(plan: Plan, numbers: [Int], unit: Unit) -> Text {
+  var lines = ""
+  for at, wall in plan.walls {
+    gap = wall.gap.text
+    target = numbers[Int(wall.target) % numbers.size]
+    outline = in_mm(wall.outline, unit)
+    lines.add("#{numbers[plan.floors.size + at]}{gap}=WALL({gap}'{wall.name.text}',#{target}{gap},")
+    lines.add("(({outline}{gap}),{outline}),({wall.layers.text},#{target}));\n")
+  }
+
+  lines
+}
+
+// Lengths are spelled as they're listed, which is how `in_mm` leaves those in millimeters.
+fn text_of(plan: Plan) -> Text {
+  numbers = own_numbers(plan)
+  var text = "MODEL {plan.unit.name};\n"
+  for at, floor in plan.floors { text.add(floor_line(numbers[at], floor, :mm)) }
+  text + "DATA;\n{wall_lines(plan, numbers, :mm)}END;\n"
+}
+
+fn plain_join(plans: Plans) -> Text {
+  var text = "MODEL mm;\n", kept = List<(Bool, Int?)>(), floor_numbers = List<List<Int>>()
+  for plan in plans {
+    var numbers = List<Int>()
+    for floor in plan.floors {
+      level = (floor.is_upper, floor.height.map(length => size_of(length, plan.unit)))
+      if floor.height is not none and kept.find(level) is some(at) {
+        numbers.push(at + 1)
+      } else {
+        kept.push(level)
+        numbers.push(kept.size)
+        text.add(floor_line(kept.size, floor, plan.unit))
+      }
+    }
+
+    floor_numbers.push(numbers)
+  }
+
+  text.add("DATA;\n")
+  var last = Int(kept.size)
+  for at, plan in plans {
+    var numbers = copy floor_numbers[at]
+    for wall in plan.walls {
+      last += wall.skip + 1
+      numbers.push(last)
+    }
+
+    text.add(wall_lines(plan, numbers, plan.unit))
+  }
+
+  text + "END;\n"
+}
+
+test "the joiner agrees with the plain version" (plans: Plans, extra: u8) {
+  expect joined(plans.map(text_of), chunk_size: 1 + Int(extra)) == plain_join(plans)
+}
+
+// Returns the joined model, or where and why the input was refused.
+fn outcome(models: [Text], chunk_size: Int) -> Text {
+  joined(models, chunk_size: chunk_size) catch BadModel(bad) {
+    "{bad.index}:{bad.line}: {bad.problem.message()}"
+  }
+}
+
+test "damage is refused or joined soundly, wherever the chunks end" (
+  plan: Plan,
+  position: u16,
+  pick: u8,
+  removes: Bool,
+) {
+  alphabet = "'/*#019.-$(),=; \nA?".bytes
+  var bytes = text_of(plan).into_bytes()
+  at = Int(position) % bytes.size
+  if removes { bytes.remove(at) } else { bytes.insert(at, alphabet[Int(pick) % alphabet.size]) }
+
+  models = [bytes.into_text_lossy(), text_of(plan)]
+  result = outcome(models, 4096)
+  expect outcome(models, 1) == result
+
+  // What was written is a model with rising numbers, which another join leaves as it is.
+  if result.starts_with("MODEL") { expect joined([result]) == result }
+}
