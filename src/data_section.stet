@@ -18,8 +18,13 @@ pub fn DataSection.new(scale: Scale, take renumbering: Renumbering) -> DataSecti
   DataSection { scale, renumbering }
 }
 
-// Copies as much as the model has been fed. The bytes between two changes are copied in one piece.
+// Copies as much as the model has been fed.
 pub fn DataSection.copy_from(edit self, edit model: Model, schema: Schema, edit out: List<u8>) {
+  while model.has_tokens() { @copy_one_walk(edit model, schema, edit out) }
+}
+
+// The bytes between two changes are copied in one piece.
+fn DataSection.copy_one_walk(edit self, edit model: Model, schema: Schema, edit out: List<u8>) {
   is_scaled = @scale != unscaled
   var copied = model.position()
   model.walk(schema, (meaning, bytes, start, end) => {

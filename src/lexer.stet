@@ -112,6 +112,8 @@ pub data Token { kind: State, end: u32 }
 // and then every piece but the last has the kind in_string or in_comment.
 pub type Batch {
   pub readonly bytes: List<u8> = [],
+  pub readonly is_last: Bool = false,
+  pub readonly unclosed: State? = none,  // the string or comment that it stops inside
   slots: List<Token> = [],  // It never shrinks, so that it needn't be filled for each chunk.
   count: Size = 0,
   lines_before: Size = 0,
@@ -134,13 +136,12 @@ pub type Lexer {
 
 pub fn Lexer.new() -> Lexer { Lexer {} }
 
-// Whether the input so far stops inside a string or a comment.
-pub fn Lexer.unclosed(self) -> State? {
-  if @state is :in_string | :in_comment | :comment_star { @state } else { none }
-}
-
 // Replaces the batch with the tokens of the next chunk. An empty chunk ends the input.
 pub fn Lexer.scan(edit self, chunk: Chunk, edit batch: Batch) {
+  // The last batch has a token, if only an empty one, so whoever walks tokens gets to see the end.
+  claim batch.is_last == chunk.is_empty()
+  claim if batch.is_last { batch.count > 0 }
+
   batch.bytes.clear()
   batch.bytes.extend(@held)
   batch.bytes.extend(chunk)
@@ -150,16 +151,18 @@ pub fn Lexer.scan(edit self, chunk: Chunk, edit batch: Batch) {
   (count, last) = find_tokens(@state, batch.bytes, edit batch.slots)
   last_start = if count == 0 { 0 } else { Int(batch.slots[count - 1].end) }
   batch.count = count
+  batch.is_last = chunk.is_empty()
+  batch.unclosed = if last is :in_string | :in_comment | :comment_star { last } else { none }
   @held.clear()
   @state = if last is :in_string | :string | :in_comment | :comment_star { last } else { :blank }
 
   // A word that's already too long is passed on, for the parser to refuse.
-  if last.is_word and not chunk.is_empty() and batch.bytes.size - last_start <= max_word_size {
+  if last.is_word and not batch.is_last and batch.bytes.size - last_start <= max_word_size {
     @held.extend(batch.bytes[last_start..])
     batch.bytes.truncate(last_start)
   } else {
     kind = match last {
-      :string if not chunk.is_empty() => State.in_string  // The next byte may double its quote.
+      :string if not batch.is_last => State.in_string  // The next byte may double its quote.
       :comment_star => State.in_comment
       else => last
     }

@@ -75,8 +75,8 @@ test "an endless word isn't held" {
 test "lines are counted across chunks" {
   var lexer = Lexer.new(), batch = Batch.new()
   lexer.scan(copy "a\n'b\nc".bytes, edit batch)
-  expect lexer.unclosed() == :in_string
+  expect batch.unclosed == :in_string
   lexer.scan(copy "'\n;".bytes, edit batch)
-  expect lexer.unclosed() is none
+  expect batch.unclosed is none
   expect batch.line_at(0) == 3 and batch.line_at(2) == 4
 }

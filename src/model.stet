@@ -1,6 +1,6 @@
-// One input model, which is read a chunk at a time and can be set aside between its sections.
+// One input model, which is read a batch at a time and can be set aside between its sections.
 
-import ./lexer { Batch, Chunk, Lexer }
+import ./lexer { Batch }
 import ./parser { Meaning, Parser }
 import ./problems { Problem }
 import ./schema { Schema }
@@ -10,29 +10,24 @@ pub data BadModel { index: Size, line: Int, problem: Problem }
 
 pub type Model {
   pub readonly index: Size,
-  scanner: Lexer = Lexer.new(),
   grammar: Parser = Parser.new(),
   batch: Batch = Batch.new(),
   next_token: Size = 0,
-  is_last_batch: Bool = false,
 }
 
 pub fn Model.new(index: Size) -> Model { Model { index } }
 
-pub fn Model.needs_input(self) -> Bool {
-  @next_token == @batch.tokens().size and not @is_last_batch
-}
+// Whether any token that has been fed is still to be walked.
+pub fn Model.has_tokens(self) -> Bool { @next_token < @batch.tokens().size }
 
-// Whether all of the input has been walked, and was a whole model.
-pub fn Model.is_finished(self) -> Bool { @next_token == @batch.tokens().size and @is_last_batch }
+pub fn Model.has_last_batch(self) -> Bool { @batch.is_last }
 
-// An empty chunk ends the input.
-pub fn Model.feed(edit self, chunk: Chunk) {
-  require @needs_input()
+// Takes the lexer's next batch, and leaves the old one in its place, to be filled again.
+pub fn Model.feed(edit self, edit batch: Batch) {
+  require not @has_tokens(), not @has_last_batch()
 
-  @scanner.scan(chunk, edit @batch)
+  swap(edit @batch, edit batch)
   @next_token = 0
-  @is_last_batch = chunk.is_empty()
 }
 
 // Visits the tokens that have been fed, and stops early after the end of a section. Each one is
@@ -55,8 +50,8 @@ pub inline fn Model.walk(
       if meaning is :section_end { break }
     }
 
-    if @is_last_batch and next == tokens.size {
-      if @scanner.unclosed() is some(state) { fail Problem.unclosed(state.description) }
+    if @batch.is_last and next == tokens.size {
+      if @batch.unclosed is some(state) { fail Problem.unclosed(state.description) }
       grammar.finish()
     }
   } catch problem {

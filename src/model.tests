@@ -1,12 +1,16 @@
+import ./lexer { Lexer }
+
 // Returns the text of each section, and of what follows the last.
 fn sections(text: Str, chunk_size: Int) -> List<Text> {
   types = schema.parse("NOTE(text)")
   var model = Model.new(7), at = 0, found: List<Text> = [""]
-  while not model.is_finished() {
-    if model.needs_input() {
+  var scanner = Lexer.new(), batch = Batch.new()
+  while model.has_tokens() or not model.has_last_batch() {
+    if not model.has_tokens() {
       chunk = text.bytes[at..].first_items(chunk_size)
       at += chunk.size
-      model.feed(copy chunk)
+      scanner.scan(copy chunk, edit batch)
+      model.feed(edit batch)
     }
 
     var has_ended = false

@@ -1,3 +1,4 @@
+import ./lexer { Batch, Lexer }
 import ./model { BadModel }
 
 const sample_schema = """
@@ -12,7 +13,9 @@ fn kept(sections: [Str], max_bytes: Size = 1000) -> Text {
   var known = SharedTable.new(max_bytes), out = List<u8>()
   for index, text in sections {
     var input = Model.new(index), section = SharedSection.new(:mm)
-    input.feed(copy "MODEL {text}DATA;".bytes)
+    var scanner = Lexer.new(), batch = Batch.new()
+    scanner.scan(copy "MODEL {text}DATA;".bytes, edit batch)
+    input.feed(edit batch)
     section.copy_from(edit input, types, edit known, edit out)
     expect section.has_ended
   }
