@@ -1,7 +1,7 @@
 // These tests run the real main on a simulated machine.
 import server/scenarios {
-  CommandResult, check_all_or_nothing, check_concurrent, read_file, run_command, start_command,
-  write_file,
+  CommandResult, check_all_or_nothing, check_concurrent, read_file, read_file_bytes, run_command,
+  start_command, write_file,
 }
 import ./helpers { sample_schema }
 
@@ -39,6 +39,16 @@ test "the joined model is printed or saved" with scenarios {
     expect run_command("-s types walls notes -o out") == CommandResult { stderr: summary }
     expect read_file("out") == both
     expect run_command("-s types -u cm walls").stdout.starts_with("MODEL cm;\n#1=FLOOR('L1',300);")
+  })
+}
+
+test "a string may hold any bytes, in either section" with scenarios {
+  quoted = concat(["'", List.filled_by(256, byte => u8(byte)).replace("'", "''"), "'"])
+  text = concat(["MODEL mm;\n#1=FLOOR(", quoted, ",0);DATA;\n#2=NOTE(", quoted, ",#1);END;\n"])
+  with_tool(() => {
+    write_file("bytes", text)
+    expect run_command("-s types -o out bytes").exit_code == 0
+    expect read_file_bytes("out") == text
   })
 }
 
