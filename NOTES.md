@@ -16,3 +16,14 @@ The spec leaves the format open. These choices are the ones that the owner is li
 5. Every length is converted exactly, and no other number changes.
 6. A bigger model takes no more memory. Only the bounded table of shared definitions grows.
 7. A join that fails never leaves something that passes for a whole model, and no join harms an input.
+
+## Other rules
+- The shared definitions that are kept are numbered from 1, in the order of the inputs. Each model's other entities follow, with their gaps kept.
+- Of two definitions that agree, the first is kept as it was spelled. That holds within one model too. The other goes with the comments inside it, and no other comment is dropped.
+- A converted length is written in its shortest form. One that's already in the output's unit keeps its spelling.
+- A model is refused if it's cut short, has a type that the schema lacks, has the wrong count of fields, has anything but numbers, lists and `$` in a length, or refers past its last entity or to a number that's skipped before `DATA`.
+- A join is refused if a new number would pass 18 digits, or a converted length 255 bytes.
+- A definition that gets merged counts toward `--shared-bytes` too, since its old number has to be remembered.
+- `--out` can't name an input or the schema.
+- All the inputs are open at once, so the system's limit on open files applies.
+- A join that succeeds says on standard error how many entities it wrote and how many definitions it merged.
