@@ -2,13 +2,19 @@
 
 import ./lengths { Scale, unscaled }
 import ./model { Model }
-import ./numbering { Highest, Renumbering }
+import ./numbering { Highest, Number, Renumbering }
+import ./problems { Problem }
 import ./schema { Schema }
 import ./spelling
 
+// What a section has to know of some consecutive entities that were copied without it. The numbers
+// are the model's own. `highest` is the highest that the entities define or refer to.
+pub data Tally { count: Size, first: Number, last: Number, highest: Number }
+
 pub type DataSection {
-  scale: Scale,
-  renumbering: Renumbering,
+  pub readonly scale: Scale,
+  pub readonly renumbering: Renumbering,
+  first_defined: Number? = none,
   pub readonly entities: Size = 0,
   pub readonly last_number: Highest? = none,  // It's known once END has been read.
   drops_blanks: Bool = true,  // Whatever is left out takes the blanks after it along.
@@ -16,6 +22,37 @@ pub type DataSection {
 
 pub fn DataSection.new(scale: Scale, take renumbering: Renumbering) -> DataSection {
   DataSection { scale, renumbering }
+}
+
+// Returns a section that copies some of the same model's entities, from anywhere after its first.
+pub fn DataSection.for_stretch(self) -> DataSection {
+  DataSection { scale: @scale, renumbering: @renumbering, drops_blanks: false }
+}
+
+pub fn DataSection.tally(self) -> Tally? {
+  first = try @first_defined
+  last = @renumbering.last_defined
+  Tally { count: @entities, first, last, highest: max(last, @renumbering.highest_reference) }
+}
+
+// Whether these entities may come next, with the blanks before them.
+pub fn DataSection.can_skip(self, tally: Tally) -> Bool {
+  not @drops_blanks and tally.first > @renumbering.last_defined
+}
+
+// Carries on as if this section had copied the entities itself.
+pub fn DataSection.skip(edit self, tally: Tally) {
+  require @can_skip(tally)
+
+  {
+    _ = @renumbering.define(tally.last)
+    _ = @renumbering.refer(tally.highest)
+  } catch Problem(_) {
+    panic("these numbers have been shifted once already")
+  }
+
+  @first_defined = @first_defined else tally.first
+  @entities += tally.count
 }
 
 // Copies as much as the model has been fed.
@@ -36,6 +73,7 @@ fn DataSection.copy_one_walk(edit self, edit model: Model, schema: Schema, edit 
         out.extend(bytes[copied..start])
         spelling.add_reference(@renumbering.define(number), edit out)
         copied = end
+        @first_defined = @first_defined else number
         @entities += 1
         @drops_blanks = false
       }

@@ -1,5 +1,6 @@
 import ./joiner { Settings }
 import ./lengths { Unit }
+import ./lexer { Chunk }
 import ./schema
 
 pub const sample_schema = """
@@ -8,20 +9,26 @@ pub const sample_schema = """
   NOTE(text, about)
   """
 
+type Chunks { text: Text, size: Int, at: Size = 0 }
+
+fn Chunks.next(edit self) -> Chunk {
+  chunk = @text.bytes[@at..].first_items(@size)
+  @at += chunk.size
+  copy chunk
+}
+
 // Joins the models, and reads them in chunks of this size.
 pub fn joined(models: [Text], unit: Unit = :mm, chunk_size: Int = 4096) -> Text {
   settings = Settings { schema: schema.parse(sample_schema), unit, max_shared_bytes: 1 << 20 }
-  var positions = List.filled(models.size, 0), out = List<u8>()
-  _ = joiner.join(
-    models.size,
+  inputs = models.map(text => Chunks { text, size: chunk_size })
+  (_, out) = joiner.join(
     settings,
-    index => {
-      chunk = models[index].bytes[positions[index]..].first_items(chunk_size)
-      positions[index] += chunk.size
-      copy chunk
-    },
-    bytes => out.extend(bytes),
+    inputs,
+    Chunks.next,
+    List<u8>(),
+    (edit out, bytes) => out.extend(bytes),
+    5,
+    _ => {},
   )
-
-  out.into_text_lossy()
+  out.utf8_lossy()
 }

@@ -1,6 +1,7 @@
 // Joins models in one pass: first the shared section of each, and then the rest of each.
 
-import parallel
+import cores
+import ./copier { Copier }
 import ./data_section { DataSection }
 import ./lengths { Unit }
 import ./lexer { Batch, Chunk, Lexer }
@@ -9,59 +10,113 @@ import ./numbering { Renumbering }
 import ./schema { Schema }
 import ./shared_section { SharedSection }
 import ./shared_table { SharedTable }
+import ./stretches
 
 pub data Settings { schema: Schema, unit: Unit, max_shared_bytes: Size }
 pub data Summary { entities: Int, merged: Int }
 
-// `next_chunk` reads on in the model with that index, and returns an empty chunk at its end.
-pub fn join<E>(
-  model_count: Size,
+// `next_chunk` reads on in an input, and returns an empty chunk at its end. It and `write` may run
+// on any core, in the order of the output. `flush` runs on the caller's core, at the end and
+// after at most `chunks_per_flush` chunks, for an output that can't be moved to another.
+pub fn join<I: Owned, O: Owned, E: Copy>(
   settings: Settings,
-  next_chunk: fn(Size) -> Chunk fails E,
-  write: fn([u8]) fails E,
-) -> Summary fails BadModel | E {
+  take inputs: List<I>,
+  next_chunk: concurrent fn(edit I) -> Chunk fails E,
+  take output: O,
+  write: concurrent fn(edit O, [u8]) fails E,
+  chunks_per_flush: Size,
+  flush: fn(edit O) fails E,
+) -> (Summary, O) fails BadModel | E {
   var known = SharedTable.new(settings.max_shared_bytes), out = List<u8>()
-  var waiting = List<(Lexer, Model, SharedSection)>(), batch = Batch.new()
-  write("MODEL {settings.unit.name};\n")
-  for index in 0..model_count {
+  var waiting = List<(I, Lexer, Model, SharedSection)>(), batch = Batch.new()
+  write(edit output, "MODEL {settings.unit.name};\n")
+  for index, unread in take inputs {
+    var reader = unread
     var scanner = Lexer.new(), input = Model.new(index), section = SharedSection.new(settings.unit)
     while not section.has_ended {
-      scanner.scan(next_chunk(index), edit batch)
+      scanner.scan(next_chunk(edit reader), edit batch)
       input.feed(edit batch)
       section.copy_from(edit input, settings.schema, edit known, edit out)
-      write(out)
+      write(edit output, out)
+      flush(edit output)
       out.clear()
     }
 
-    waiting.push((scanner, input, section))
+    waiting.push((reader, scanner, input, section))
   }
 
   var last_number = known.last_given, entities = Int(known.last_given)
-  write("DATA;\n")
-  for (paused_scanner, paused_input, head) in take waiting {
-    var scanner = paused_scanner, input = paused_input
-    var section = DataSection.new(head.scale, Renumbering.new(head.aliases, last_number))
-    while not input.has_last_batch() {
-      // Another core finds the next chunk's tokens while this one copies the last chunk's.
-      chunk = next_chunk(input.index)
-      _ = parallel.both_complete(
-        () => section.copy_from(edit input, settings.schema, edit out),
-        () => scanner.scan(chunk, edit batch),
-      )
+  write(edit output, "DATA;\n")
+  for (reader, scanner, input, head) in take waiting {
+    section = DataSection.new(head.scale, Renumbering.new(head.aliases, last_number))
+    var copier = Copier.after_shared_section(scanner, input, section, settings.schema, edit out)
+    write(edit output, out)
+    out.clear()
 
-      input.feed(edit batch)
-      write(out)
-      out.clear()
+    var source = Source { input: reader }
+    while not source.has_ended {
+      source.allowance = chunks_per_flush
+      (source, copier, output) =
+        copy_chunks(source, next_chunk, copier, output, write, settings.schema)
+      flush(edit output)
     }
 
-    section.copy_from(edit input, settings.schema, edit out)
-    write(out)
+    copier.finish(settings.schema, edit out)
+    write(edit output, out)
     out.clear()
-    last_number = section.last_number else panic("a finished model has had its END")
-    entities += section.entities
+    last_number = copier.section.last_number else panic("a finished model has had its END")
+    entities += copier.section.entities
   }
 
   // This is the only END that's written, so the output of a failed join is never a whole model.
-  write("END;\n")
-  Summary { entities, merged: known.merged }
+  write(edit output, "END;\n")
+  flush(edit output)
+  (Summary { entities, merged: known.merged }, output)
+}
+
+type Sink<O> { copier: Copier, output: O }
+
+// Each core reads a chunk and copies what it can of it. They take turns to join those up.
+fn copy_chunks<I: Owned, O: Owned, E: Copy>(
+  take source: Source<I>,
+  next_chunk: concurrent fn(edit I) -> Chunk fails E,
+  take copier: Copier,
+  take output: O,
+  write: concurrent fn(edit O, [u8]) fails E,
+  schema: Schema,
+) -> (Source<I>, Copier, O) fails BadModel | E {
+  section = copier.section.for_stretch()
+  (filled, drained) = cores.fold_stream(
+    source,
+    (edit from) => from.next(next_chunk),
+    :in_order,
+    Sink { copier, output },
+    (take chunk) => {
+      ahead = stretches.copy_ahead(chunk, section, schema)
+      (chunk, ahead)
+    },
+    (edit sink, take copied) => {
+      (chunk, ahead) = copied
+      stretches.copy_in_turn(
+        edit sink.copier,
+        chunk,
+        ahead,
+        schema,
+        bytes => write(edit sink.output, bytes),
+      )
+    },
+  )
+
+  (drained, filled.copier, filled.output)
+}
+
+// Hands out an input's chunks until its allowance is used up.
+type Source<I> { input: I, allowance: Size = 0, has_ended: Bool = false }
+
+fn Source.next<I, E>(edit self, next_chunk: fn(edit I) -> Chunk fails E) -> Chunk? fails E {
+  if @allowance == 0 { return none }
+  @allowance -= 1
+  chunk = next_chunk(edit @input)
+  @has_ended = chunk.is_empty()
+  if @has_ended { none } else { chunk }
 }

@@ -136,8 +136,15 @@ pub type Lexer {
 
 pub fn Lexer.new() -> Lexer { Lexer {} }
 
+pub fn Lexer.is_between_tokens(self) -> Bool { @state is :blank and @held.is_empty() }
+
+// Counts the lines of whole tokens that were read some other way.
+pub fn Lexer.skip_lines(edit self, count: Size) { @lines += count }
+
 // Replaces the batch with the tokens of the next chunk. An empty chunk ends the input.
-pub fn Lexer.scan(edit self, chunk: Chunk, edit batch: Batch) {
+pub fn Lexer.scan(edit self, chunk: [u8], edit batch: Batch) {
+  require chunk.size <= max_chunk_size
+
   // The last batch has a token, if only an empty one, so whoever walks tokens gets to see the end.
   claim batch.is_last == chunk.is_empty()
   claim if batch.is_last { batch.count > 0 }
@@ -192,4 +199,4 @@ fn find_tokens(start: State, bytes: [u8], edit slots: [Token]) -> (Size, State) 
   (count, state)
 }
 
-simd fn count_lines(bytes: [u8]) -> Size { bytes.count(byte => byte == '\n') }
+pub simd fn count_lines(bytes: [u8]) -> Size { bytes.count(byte => byte == '\n') }

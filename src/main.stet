@@ -1,5 +1,6 @@
 // The command: it opens the files, runs the joiner, and reports how that went.
 import cli
+import file_changes { Writer }
 import io
 import system
 import ./joiner { Settings, Summary }
@@ -59,6 +60,48 @@ fn next_chunk(edit reader: io.Reader) -> Chunk fails Failure {
   (reader.next() catch error { fail unreadable(error) }) else []
 }
 
+const chunks_per_print = 32
+
+fn write_model(settings: Settings, take readers: List<io.Reader>, out: Path?) -> Summary {
+  var summary: Summary? = none
+  if out is some(path) {
+    // Any core can use a Writer, but only a regular file has one.
+    file_changes.save_by_writer(path, writer => {
+      (summary, writer) = joiner.join(
+        settings,
+        readers.take(),
+        next_chunk,
+        writer.take(),
+        Writer.add,
+        system.no_limit,
+        _ => {},
+      )
+    }) catch io.Error(error) {
+      // If nothing has been read yet, try the other way, which will meet any real fault again.
+      if readers.is_empty() { fail error }
+    }
+  }
+
+  if summary is none {
+    io.save_or_print(out, write => {
+      (summary, _) = joiner.join(
+        settings,
+        readers.take(),
+        next_chunk,
+        List<u8>(),
+        (edit held, bytes) => held.extend(bytes),
+        chunks_per_print,
+        held => {
+          write(held)
+          held.clear()
+        },
+      )
+    })
+  }
+
+  summary else panic("a join that didn't fail has a summary")
+}
+
 fn run(options: Options) -> Summary fails Failure {
   refuse_to_replace_input(options)
   settings = Settings {
@@ -67,14 +110,11 @@ fn run(options: Options) -> Summary fails Failure {
     max_shared_bytes: options.shared_bytes,
   }
 
-  var readers = options.models.map(file => io.reader(file.path())) catch error {
+  readers = options.models.map(file => io.reader(file.path())) catch error {
     fail unreadable(error)
   }
 
-  var summary = Summary { entities: 0, merged: 0 }
-  io.save_or_print(options.out?.path(), write => {
-    summary = joiner.join(readers.size, settings, index => next_chunk(edit readers[index]), write)
-  }) catch error {
+  write_model(settings, readers, options.out?.path()) catch error {
     fail match error {
       Failure(failure) => failure
       BadModel(bad) => Failure {
@@ -84,8 +124,6 @@ fn run(options: Options) -> Summary fails Failure {
       io.Error(cause) => Failure { fault: :cannot_write, message: "can't write the model: {cause}" }
     }
   }
-
-  summary
 }
 
 fn main() -> u8 {

@@ -10,12 +10,14 @@ pub data BadModel { index: Size, line: Int, problem: Problem }
 
 pub type Model {
   pub readonly index: Size,
-  grammar: Parser = Parser.new(),
+  grammar: Parser,
   batch: Batch = Batch.new(),
   next_token: Size = 0,
 }
 
-pub fn Model.new(index: Size) -> Model { Model { index } }
+pub fn Model.new(index: Size, grammar: Parser = Parser.new()) -> Model { Model { index, grammar } }
+
+pub fn Model.awaits_entity(self) -> Bool { @grammar.awaits_entity() }
 
 // Whether any token that has been fed is still to be walked.
 pub fn Model.has_tokens(self) -> Bool { @next_token < @batch.tokens().size }

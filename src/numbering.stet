@@ -39,11 +39,11 @@ pub fn Aliases.refer(self, number: Number) -> Number fails Problem {
 
 // Renumbers the data section of one model.
 pub type Renumbering {
-  aliases: Aliases,
-  base: Highest,          // the last number that was given out before this section
-  last_defined: Highest,  // in the model's own numbers
-  last_given: Highest,    // in the joined model's
-  highest_reference: Highest = 0,
+  pub readonly aliases: Frozen<Aliases>,  // Every core shares them.
+  pub readonly base: Highest,             // the last number that was given out before this section
+  pub readonly last_defined: Highest,     // in the model's own numbers
+  last_given: Highest,                    // in the joined model's
+  pub readonly highest_reference: Highest = 0,
 }
   claim @last_defined >= @aliases.last
   claim @last_given == @base + (@last_defined - @aliases.last)
@@ -54,10 +54,12 @@ pub type Renumbering {
   claim every method { @highest_reference >= old @highest_reference }
 
 pub fn Renumbering.new(take aliases: Aliases, base: Highest) -> Renumbering {
-  claim result.base == base and result.last_given == base and identical(result.aliases, old aliases)
+  claim result.base == base
+    and result.last_given == base
+    and identical(result.aliases.value, old aliases)
 
   last_defined = aliases.last
-  Renumbering { aliases, base, last_defined, last_given: base }
+  Renumbering { aliases: Frozen.of(aliases), base, last_defined, last_given: base }
 }
 
 // What a number of this model stands for in the joined one.

@@ -57,6 +57,11 @@ pub type Parser {
 
 pub fn Parser.new() -> Parser { Parser {} }
 
+// Starts after DATA, and between two entities.
+pub fn Parser.in_data() -> Parser { Parser { expected: :entity, is_in_data: true } }
+
+pub fn Parser.awaits_entity(self) -> Bool { @expected is :entity }
+
 pub inline fn Parser.accept(edit self, kind: State, text: [u8], schema: Schema) -> Meaning {
   // Only a reference is renumbered, and only a number in a length's field is converted.
   claim if succeeds and result is :definition(_) | :reference(_) { kind is :reference }
