@@ -3,6 +3,7 @@ import cli
 import file_changes { Writer }
 import io
 import system
+import tasks
 import ./joiner { Settings, Summary }
 import ./lengths { Unit }
 import ./lexer { Chunk }
@@ -60,22 +61,44 @@ fn next_chunk(edit reader: io.Reader) -> Chunk fails Failure {
   (reader.next() catch error { fail unreadable(error) }) else []
 }
 
+// A file that's being saved. The disk takes about as long as the join does, so it's set to work
+// every so often, and the save's own sync has little left to wait for.
+type Saving { writer: Writer, bytes_per_sync: Size, synced: Size = 0 }
+
+fn Saving.add(edit self, bytes: [u8]) fails io.Error {
+  @writer.add(bytes)
+  if @writer.position() - @synced < @bytes_per_sync { return }
+
+  // A sync that times out carries on, and if it then fails, so does the save. It's canceled if the
+  // time ran out before it could start, and the next one makes up for that.
+  @synced = @writer.position()
+  @writer.flush()
+  tasks.limit_waits(20us, () => @writer.sync()) catch io.Error { reason: :busy | :canceled, .. } {}
+}
+
 const chunks_per_print = 32
 
-fn write_model(settings: Settings, take readers: List<io.Reader>, out: Path?) -> Summary {
+fn write_model(
+  settings: Settings,
+  take readers: List<io.Reader>,
+  out: Path?,
+  bytes_per_sync: Size,
+) -> Summary {
   var summary: Summary? = none
   if out is some(path) {
     // Any core can use a Writer, but only a regular file has one.
     file_changes.save_by_writer(path, writer => {
-      (summary, writer) = joiner.join(
+      var saving = Saving { writer: writer.take(), bytes_per_sync }
+      (summary, saving) = joiner.join(
         settings,
         readers.take(),
         next_chunk,
-        writer.take(),
-        Writer.add,
+        saving,
+        Saving.add,
         system.no_limit,
         _ => {},
       )
+      writer = saving.writer.take()
     }) catch io.Error(error) {
       // If nothing has been read yet, try the other way, which will meet any real fault again.
       if readers.is_empty() { fail error }
@@ -102,7 +125,7 @@ fn write_model(settings: Settings, take readers: List<io.Reader>, out: Path?) ->
   summary else panic("a join that didn't fail has a summary")
 }
 
-fn run(options: Options) -> Summary fails Failure {
+fn run(options: Options, bytes_per_sync: Size) -> Summary fails Failure {
   refuse_to_replace_input(options)
   settings = Settings {
     schema: read_schema(options.schema),
@@ -114,7 +137,7 @@ fn run(options: Options) -> Summary fails Failure {
     fail unreadable(error)
   }
 
-  write_model(settings, readers, options.out?.path()) catch error {
+  write_model(settings, readers, options.out?.path(), bytes_per_sync) catch error {
     fail match error {
       Failure(failure) => failure
       BadModel(bad) => Failure {
@@ -126,9 +149,11 @@ fn run(options: Options) -> Summary fails Failure {
   }
 }
 
-fn main() -> u8 {
+fn main() -> u8 { run_and_report(bytes_per_sync: 16 << 20) }
+
+fn run_and_report(bytes_per_sync: Size) -> u8 {
   options = cli.read<Options>("joiner") catch error { return cli.report(error) }
-  summary = run(options) catch failure {
+  summary = run(options, bytes_per_sync) catch failure {
     return io.report(failure.fault.exit_code, "joiner: {system.unquoted_line(failure.message)}")
   }
 

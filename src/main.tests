@@ -97,6 +97,20 @@ test "whatever fails, the output is the old one or the new one" with scenarios {
   })
 }
 
+test "the same holds if syncs are started along the way" with scenarios {
+  files = [("types", sample_schema), ("walls", walls), ("notes", notes), ("out", "old")]
+  scenarios.run(
+    () => run_and_report(bytes_per_sync: 20),
+    autostart: false,
+    files: files.map(x => (x.0, x.1.bytes)),
+    () => {
+      check_all_or_nothing("-s types -o out walls notes")
+      expect run_command("-s types -o out walls notes") == CommandResult { stderr: summary }
+      expect read_file("out") == both
+    },
+  )
+}
+
 test "two joins to one output act as if one ran after the other" with scenarios {
   with_tool(() => check_concurrent("-s types -o out walls notes", "-s types -o out notes"))
 }
