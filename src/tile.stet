@@ -1,0 +1,273 @@
+// Checks the syntax of some whole entities, and finds their parts, 64 bytes at a time.
+//
+// It sorts the bytes into masks, and states the grammar as rules about those, so it takes no branch
+// for a token. It never says what's wrong: whatever it declines goes to the lexer and the parser.
+
+import masks
+import ./bits { all_bits, block_size }
+
+pub const max_blocks = 256
+pub const max_size = max_blocks * block_size
+
+// Blanks follow the text, so that a wide load from anywhere in it is in bounds.
+pub const padding = 128
+
+pub type Offset = Int where 0 <= it <= max_size
+pub type BlockCount = Int where 0 <= it <= max_blocks
+pub type Masks = [u64; max_blocks]
+
+// These begin with an empty mask, for the block before the first.
+type LeadingMasks = [u64; max_blocks + 1]
+
+// What the bytes are, even inside strings and comments.
+type Kinds {
+  digits: LeadingMasks = [0; max_blocks + 1],
+  letters: LeadingMasks = [0; max_blocks + 1],
+  underscores: LeadingMasks = [0; max_blocks + 1],
+  hashes: LeadingMasks = [0; max_blocks + 1],
+  minuses: LeadingMasks = [0; max_blocks + 1],
+  points: LeadingMasks = [0; max_blocks + 1],
+  strings: LeadingMasks = [0; max_blocks + 1],  // with their quotes
+  gaps: LeadingMasks = [0; max_blocks + 1],     // blanks and comments between tokens
+  dollars: Masks = [0; max_blocks],
+  opens: Masks = [0; max_blocks],
+  closes: Masks = [0; max_blocks],
+  commas: Masks = [0; max_blocks],
+  semicolons: Masks = [0; max_blocks],
+  depth_before: [u64; max_blocks] = [0; max_blocks],  // the count of open lists
+  byte_before: [u64; max_blocks] = [0; max_blocks],   // the last that isn't in a gap
+}
+
+// Its public masks mark the first byte of a token, unless they say otherwise.
+pub type Tile {
+  pub readonly text: [u8; max_size + padding] = [0; max_size + padding],
+  pub readonly size: Offset = 0,
+  pub readonly blocks: BlockCount = 0,
+  pub readonly tokens: Masks = [0; max_blocks],
+  pub readonly entities: Masks = [0; max_blocks],
+  pub readonly fields: Masks = [0; max_blocks],
+  pub readonly references: Masks = [0; max_blocks],   // at the first digit, with the definitions
+  pub readonly numbers: Masks = [0; max_blocks],      // at the first digit
+  pub readonly non_numbers: Masks = [0; max_blocks],  // the values that a length can't have
+  kinds: Kinds = Kinds {},
+}
+
+pub fn Tile.new() -> Tile { Tile {} }
+
+// Takes as many whole entities as fit from the start of the bytes, which is between two entities.
+// Returns false if there are none, or if they have a mistake, a word of over 64 bytes or lists more
+// than 6 deep. The caller has to check that each begins with a reference, `=`, a name and `(`.
+pub fn Tile.load(edit self, bytes: [u8]) -> Bool {
+  size = min(bytes.size, max_size)
+  @text[..size].copy_from(bytes[..size])
+  @text[size..size + padding].fill(' ')
+  @blocks = size.ceil_div(block_size)
+  @sort_bytes()
+  @cut_after_last_entity() and @apply_grammar()
+}
+
+simd fn Tile.sort_bytes(edit self) {
+  text = @text
+  edit kinds = @kinds
+  var in_string: u64 = 0, comment_end = 0, depth: u64 = 0, last_byte: u8 = ';'
+  for block in 0..@blocks {
+    at = block * block_size
+    var row = [u8(0); block_size]
+    for k in 0..block_size { row[k] = text[at + k] }
+
+    // A quote may hide a comment and a comment a quote, so comments are found one at a time.
+    var quotes = equal_to(row, '\''), comments: u64 = 0
+    if comment_end > at { comments = bits_before(comment_end - at) }
+    quotes &= ~comments
+    var quoted = bits.running_parity(quotes) ^ in_string
+    var slashes = equal_to(row, '/') & ~comments
+    while slashes & ~quoted != 0 {
+      start = (slashes & ~quoted).trailing_zeros()
+      comment_end = end_of_comment(text, at + start)
+      comments |= bits_before(comment_end - at) & ~bits_before(start)
+      quotes &= ~comments
+      slashes &= ~comments
+      quoted = bits.running_parity(quotes) ^ in_string
+    }
+
+    in_string = bits.spread(quoted, 63)
+    strings = quoted | quotes
+    gaps = (masks.bitmask_x64(k => is_blank(row[k])) & ~strings) | comments
+    opens = equal_to(row, '(') & ~(strings | comments)
+    closes = equal_to(row, ')') & ~(strings | comments)
+    kinds.strings[block + 1] = strings
+    kinds.gaps[block + 1] = gaps
+    kinds.opens[block] = opens
+    kinds.closes[block] = closes
+    kinds.depth_before[block] = depth
+    kinds.byte_before[block] = last_byte
+    depth = depth +% u64(opens.count_ones()) -% u64(closes.count_ones())
+    if gaps != all_bits { last_byte = text[at + 63 - (~gaps).leading_zeros()] }
+
+    kinds.digits[block + 1] = masks.bitmask_x64(k => row[k] -% '0' < 10)
+    kinds.letters[block + 1] = masks.bitmask_x64(k => (row[k] | 0x20) -% 'a' < 26)
+    kinds.underscores[block + 1] = equal_to(row, '_')
+    kinds.hashes[block + 1] = equal_to(row, '#')
+    kinds.minuses[block + 1] = equal_to(row, '-')
+    kinds.points[block + 1] = equal_to(row, '.')
+    kinds.dollars[block] = equal_to(row, '$')
+    kinds.commas[block] = equal_to(row, ',')
+    kinds.semicolons[block] = equal_to(row, ';')
+  }
+}
+
+inline fn equal_to(row: [u8; block_size], byte: u8) -> u64 {
+  masks.bitmask_x64(k => row[k] == byte)
+}
+
+// Each blank is at the place that its low four bits give, so one lookup tests for all of them.
+const blanks: [u8; 16] = [' ', 0, 0, 0, 0, 0, 0, 0, 0, '\t', '\n', 0, 0, '\r', 0, 0]
+
+inline fn is_blank(byte: u8) -> Bool { blanks[Int(byte & 15)] == byte }
+
+inline fn bits_before(bit: Size) -> u64 {
+  if bit < block_size { bits.below(bit) } else { all_bits }
+}
+
+// A stray slash or an unclosed comment hides the rest of the text, so the tile stops short of it.
+fn end_of_comment(text: [u8], start: Size) -> Size {
+  if text[start + 1] != '*' { return max_size }
+  start + 4 + (text[start + 2..].find_bytes("*/") else return max_size)
+}
+
+// Turns what follows the last semicolon into a gap.
+fn Tile.cut_after_last_entity(edit self) -> Bool {
+  edit kinds = @kinds
+  for block in reverse 0..@blocks {
+    ends = kinds.semicolons[block] & ~(kinds.strings[block + 1] | kinds.gaps[block + 1])
+    if ends == 0 { continue }
+
+    kept = bits_before(ends.bit_width())
+    kinds.gaps[block + 1] |= ~kept
+    kinds.strings[block + 1] &= kept
+    kinds.opens[block] &= kept
+    kinds.closes[block] &= kept
+    @size = block * block_size + ends.bit_width()
+    @blocks = block + 1
+    return true
+  }
+
+  false
+}
+
+simd fn Tile.apply_grammar(edit self) -> Bool {
+  kinds = @kinds
+  var mistakes: u64 = 0
+  for block in 0..@blocks {
+    now = kinds.words_at(block + 1)
+    earlier = kinds.words_at(block)
+    strings = kinds.strings[block + 1]
+    gaps = kinds.gaps[block + 1]
+    code = now.code
+    mistakes |= now.misspellings(earlier)
+
+    continued_words = now.all() & bits.next(now.all(), earlier.all()) & code
+    continued_strings = strings & bits.next(strings, kinds.strings[block])
+    tokens = ~(gaps | continued_words | continued_strings)
+    opens = kinds.opens[block]
+    closes = kinds.closes[block]
+    commas = kinds.commas[block] & code
+    semicolons = kinds.semicolons[block] & code
+    depth = depths(opens, closes, kinds.depth_before[block])
+    mistakes |= depth.out_of_range
+
+    // In a list, there's a value after each comma, after each ( unless it's empty, and nowhere
+    // else.
+    before = kinds.byte_before[block]
+    values = tokens & depth.inside & ~(commas | closes)
+    after_commas = bits.next_past(commas, gaps, before == ',') & tokens
+    after_opens = bits.next_past(opens, gaps, before == '(') & tokens
+    mistakes |= values ^ (after_commas | (after_opens & ~closes))
+    mistakes |= values & ~(now.all() | strings | kinds.dollars[block] | opens)
+
+    // A semicolon follows an entity's last ), and nothing else.
+    after_closes = bits.next_past(closes, gaps, before == ')') & tokens
+    mistakes |= semicolons ^ (after_closes & ~depth.inside)
+
+    after_minuses = bits.next(now.minuses, earlier.minuses)
+    @tokens[block] = tokens
+    @entities[block] = bits.next_past(semicolons, gaps, before == ';') & tokens
+    @fields[block] = values & depth.outermost
+    @references[block] = bits.next(now.hashes, earlier.hashes) & code
+    @numbers[block] = now.digits & (tokens | after_minuses) & code & depth.inside
+    @non_numbers[block] = values & (now.hashes | now.letters | strings)
+  }
+
+  mistakes == 0
+}
+
+// The bytes of a block that names, numbers and references are made of. Only those in `code`, which
+// is outside the strings and the gaps, are part of one.
+data Words {
+  digits: u64,
+  letters: u64,
+  underscores: u64,
+  hashes: u64,
+  minuses: u64,
+  points: u64,
+  code: u64,
+}
+
+inline fn Kinds.words_at(self, index: BlockCount) -> Words {
+  Words {
+    digits: @digits[index],
+    letters: @letters[index],
+    underscores: @underscores[index],
+    hashes: @hashes[index],
+    minuses: @minuses[index],
+    points: @points[index],
+    code: ~(@strings[index] | @gaps[index]),
+  }
+}
+
+inline fn Words.of_names(self) -> u64 { @letters | @underscores }
+inline fn Words.of_non_integers(self) -> u64 { @of_names() | @hashes | @points }
+inline fn Words.needing_digits(self) -> u64 { (@hashes | @minuses | @points) & @code }
+inline fn Words.all(self) -> u64 { @of_non_integers() | @minuses | @digits }
+
+// Returns 0 if each run of these bytes is a single name, number or reference.
+inline fn Words.misspellings(self, earlier: Words) -> u64 {
+  continued = bits.next(@all(), earlier.all())
+  in_names = bits.next_past(@of_names(), @digits, bits.carries(earlier.of_names(), earlier.digits))
+  after_non_integers = bits.next_past(
+    @of_non_integers(),
+    @digits,
+    bits.carries(earlier.of_non_integers(), earlier.digits),
+  )
+
+  late_signs = (@hashes | @minuses) & continued
+  stray_points = @points & (after_non_integers | ~bits.next(@digits, earlier.digits))
+  stray_letters = ((@letters & continued) | @underscores) & ~in_names
+  missing_digits = bits.next(@needing_digits(), earlier.needing_digits()) & ~@digits
+
+  // The rules above only look one block back, and a word that passes them is short enough.
+  fills_block = @all() & @code == all_bits
+  ((late_signs | stray_points | stray_letters) & @code) | missing_digits | u64(fills_block)
+}
+
+// The bytes before which at least one ( is open, and just one, and where the count leaves 0..=7.
+data Depths { inside: u64, outermost: u64, out_of_range: u64 }
+
+// Counts in binary, with a mask for each bit of the count. A bit flips when all below it carry.
+inline fn depths(opens: u64, closes: u64, start: u64) -> Depths {
+  flips_ones = opens | closes
+  ones = count_bit(flips_ones, start, 0)
+  flips_twos = flips_ones & (ones ^ closes)
+  twos = count_bit(flips_twos, start, 1)
+  flips_fours = flips_twos & (twos ^ closes)
+  fours = count_bit(flips_fours, start, 2)
+  Depths {
+    inside: ones | twos | fours,
+    outermost: ones & ~(twos | fours),
+    out_of_range: flips_fours & (fours ^ closes),
+  }
+}
+
+inline fn count_bit(flips: u64, start: u64, bit: bits.Bit) -> u64 {
+  bits.running_parity(flips <<% 1) ^ bits.spread(start, bit)
+}
