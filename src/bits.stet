@@ -33,3 +33,40 @@ pub inline fn next_past(marks: u64, skipped: u64, is_carried: Bool) -> u64 {
 
 // Whether the last byte of a block that isn't in `skipped` is a marked one.
 pub inline fn carries(marks: u64, skipped: u64) -> Bool { marks > ~(skipped | marks) }
+
+// Moves the lowest `count` flags to the lowest marks, one to each. It uses up both.
+pub inline fn deposit(edit flags: u64, edit marks: u64, count: Size) -> u64 {
+  var placed: u64 = 0
+  for k in 0..count {
+    rest = marks & (marks -% 1)
+    placed = if (flags & (u64(1) << k)) != 0 { placed | (marks ^ rest) } else { placed }
+    marks = rest
+  }
+
+  flags >>= count
+  placed
+}
+
+// Stores the offsets of the marked bytes, and returns how many there are. It stores `at_once` for
+// a block whether it has them or not, so that a block with fewer costs no mispredicted branch.
+pub inline fn list_offsets(marked: [u64], at_once: Size, edit offsets: [u16]) -> Size {
+  var count: Size = 0
+  for block, all_marks in marked {
+    start = u16(block * block_size)
+    var marks = all_marks, filled = count
+    loop {
+      edit slots = offsets[filled..filled + at_once]
+      for k in 0..at_once {
+        slots[k] = start +% u16(marks.trailing_zeros())
+        marks &= marks -% 1
+      }
+
+      if marks == 0 { break }
+      filled += at_once
+    }
+
+    count += all_marks.count_ones()
+  }
+
+  count
+}

@@ -11,6 +11,8 @@ pub type Schema { types: Map<List<u8>, EntityType> }
 // Returns the position of the type with this name.
 pub fn Schema.find(self, name: [u8]) -> Int? { @types.position(name) }
 
+pub fn Schema.type_count(self) -> Size { @types.size }
+
 pub fn Schema.type_at(self, position: Int) -> read EntityType { @types.value_at(position) }
 
 pub table Mistake | message: Str {

@@ -43,7 +43,7 @@ pub type Tile {
   pub readonly text: [u8; max_size + padding] = [0; max_size + padding],
   pub readonly size: Offset = 0,
   pub readonly blocks: BlockCount = 0,
-  pub readonly tokens: Masks = [0; max_blocks],
+  tokens: Masks = [0; max_blocks],
   pub readonly entities: Masks = [0; max_blocks],
   pub readonly fields: Masks = [0; max_blocks],
   pub readonly references: Masks = [0; max_blocks],   // at the first digit, with the definitions
@@ -64,6 +64,18 @@ pub fn Tile.load(edit self, bytes: [u8]) -> Bool {
   @blocks = size.ceil_div(block_size)
   @sort_bytes()
   @cut_after_last_entity() and @apply_grammar()
+}
+
+// Every token has one after it, but for the last semicolon.
+pub fn Tile.token_after(self, token: Offset) -> Offset {
+  var block = token / block_size
+  var later = @tokens[block] & ~bits_before(token % block_size + 1)
+  while later == 0 {
+    block += 1
+    later = @tokens[block]
+  }
+
+  block * block_size + later.trailing_zeros()
 }
 
 simd fn Tile.sort_bytes(edit self) {

@@ -1,0 +1,141 @@
+// Checks a tile's entities against the schema, and finds out which of their numbers are lengths.
+
+import masks
+import ./bits { block_size }
+import ./digits
+import ./numbering { Number }
+import ./schema { Schema }
+import ./tile { Masks, Offset, Tile, max_blocks, max_size }
+import ./type_table { TypeTable, max_fields, max_heading }
+
+// A tile takes even (); for an entity, and every field takes two bytes.
+const most_entities = max_size / 3
+const most_fields = max_size / 2
+const entities_at_once = 3
+
+pub type Entities {
+  pub readonly count: Size = 0,
+  pub readonly first: Number = 1,
+  pub readonly last: Number = 1,
+  pub readonly lengths: Masks = [0; max_blocks],  // at the first digit
+  starts: [u16; most_entities + entities_at_once] = [0; most_entities + entities_at_once],
+  fields_before: [u16; max_blocks + 1] = [0; max_blocks + 1],  // for each block
+
+  // The tile's fields are counted from 1 here.
+  is_length: [u8; most_fields + 2 * block_size] = [0; most_fields + 2 * block_size],
+  flags: Masks = [0; max_blocks],
+  unvisited: Masks = [0; max_blocks],
+  switches: Masks = [0; max_blocks],
+}
+
+pub fn Entities.new() -> Entities { Entities {} }
+
+// Returns false if the parser would refuse any of them, or if their numbers don't rise.
+pub fn Entities.check(edit self, tile: Tile, schema: Schema, types: TypeTable) -> Bool {
+  @check_headings(tile, schema, types) and @find_lengths(tile)
+}
+
+simd fn Entities.check_headings(edit self, tile: Tile, schema: Schema, types: TypeTable) -> Bool {
+  @count = bits.list_offsets(tile.entities[..tile.blocks], entities_at_once, edit @starts)
+  var field_count = 0
+  for block in 0..tile.blocks {
+    @fields_before[block] = u16(field_count)
+    field_count += tile.fields[block].count_ones()
+  }
+
+  var previous = 0, expected_fields = 0
+  for index in 0..@count {
+    start = Int(@starts[index])
+    block = start / block_size
+    fields =
+      @fields_before[block] + (tile.fields[block] & bits.below(start % block_size)).count_ones()
+    if fields != expected_fields or tile.text[start] != '#' { return false }
+
+    // Nearly always, the number is short and the name follows its equals sign at once.
+    word = digits.toggle_text(tile.text.load_le64(start + 1))
+    size = digits.leading(word)
+    var number = Int(digits.value(digits.align(word, size))), name = start + size + 2
+    if tile.text[name - 1] != '=' or not tile.text[name].is_letter() {
+      (number, name) = read_heading(tile, start) else return false
+    }
+
+    if number <= previous { return false }
+    if index == 0 { @first = number }
+    previous = number
+
+    if types.find(tile.text[name..name + max_heading]) is some(entry) {
+      @is_length[fields + 1..fields + 1 + max_fields].copy_from(entry.is_length)
+      expected_fields += entry.field_count
+    } else {
+      expected_fields += @note_fields(tile, name, schema, fields) else return false
+    }
+  }
+
+  @last = previous
+  expected_fields == field_count
+}
+
+// Returns the number of the definition that starts here, and where its type's name is.
+fn read_heading(tile: Tile, start: Offset) -> (Number, Offset)? {
+  number = try Number.of(try tile.text[start + 1..].span(decimal).parse_digits(10))
+  equals = tile.token_after(start)
+  if tile.text[equals] != '=' { return none }
+  (number, tile.token_after(equals))
+}
+
+const decimal = ascii_set("0123456789")
+const of_names = ascii_set_where(byte => byte is 'A'..='Z' | 'a'..='z' | '0'..='9' | '_')
+
+// Looks in the schema for a type that the table didn't find, and returns its count of fields.
+fn Entities.note_fields(
+  edit self,
+  tile: Tile,
+  name: Offset,
+  schema: Schema,
+  fields_before: Size,
+) -> Size? {
+  declared = schema.type_at(try schema.find(tile.text[name..tile.text.skip(name, of_names)]))
+  if declared.is_shared or tile.text[tile.token_after(name)] != '(' { return none }
+  if fields_before + declared.fields.size > most_fields { return none }
+
+  for at, field in declared.fields { @is_length[fields_before + 1 + at] = u8(field.is_length) }
+  declared.fields.size
+}
+
+simd fn Entities.find_lengths(edit self, tile: Tile) -> Bool {
+  // Bit 0 is for the field that the block begins in, and the others for the fields that follow.
+  for block in 0..tile.blocks {
+    first = Int(@fields_before[block])
+    @flags[block] = masks.bitmask_x64(k => @is_length[first + k] != 0)
+  }
+
+  // A switch is the start of a field that differs from the one before, as to being a length.
+  for block in 0..tile.blocks {
+    flags = @flags[block]
+    @switches[block] = bits.spread(flags, 0) & 1
+    @flags[block] = flags ^ (flags >> 1)
+    @unvisited[block] = tile.fields[block]
+  }
+
+  loop {
+    var unvisited: u64 = 0
+    for block in 0..tile.blocks {
+      var flags = @flags[block], fields = @unvisited[block]
+      @switches[block] ^= bits.deposit(edit flags, edit fields, 12)
+      @flags[block] = flags
+      @unvisited[block] = fields
+      unvisited |= fields
+    }
+
+    if unvisited == 0 { break }
+  }
+
+  var mistakes: u64 = 0
+  for block in 0..tile.blocks {
+    in_lengths = bits.running_parity(@switches[block])
+    @lengths[block] = tile.numbers[block] & in_lengths
+    mistakes |= tile.non_numbers[block] & in_lengths
+  }
+
+  mistakes == 0
+}
