@@ -25,7 +25,54 @@ pub inline fn align(word: u64, size: Int) -> u64 { word <<% ((64 - 8 * size) & 6
 pub inline fn order(digits: u64) -> u64 { digits.swap_bytes() }
 
 pub inline fn value(digits: u64) -> u64 {
-  pairs = (digits *% 10 +% (digits >> 8)) & 0x00ff_00ff_00ff_00ff
-  fours = (pairs *% 100 +% (pairs >> 16)) & 0x0000_ffff_0000_ffff
-  (fours & 0xffff) * 10_000 + (fours >> 32)
+  (high, low) = halves(digits)
+  high * 10_000 + low
+}
+
+// Returns the values of the first four digits and of the last four.
+inline fn halves(digits: u64) -> (u64, u64) {
+  pairs = ((digits <<% 3) +% (digits <<% 1) +% (digits >> 8)) & 0x00ff_00ff_00ff_00ff
+  (join_pairs(pairs), join_pairs(pairs >> 32))
+}
+
+inline fn join_pairs(pairs: u64) -> u64 {
+  (((pairs & 0xffff_ffff) * ((100 << 16) + 1)) >> 16) & 0xffff
+}
+
+// The opposite of `value`.
+pub fn of_value(number: Int) -> u64 {
+  require 0 <= number < limit
+
+  of_four(u64(number / 10_000)) | (of_four(u64(number % 10_000)) << 32)
+}
+
+// Returns the last eight digits of digits * multiplier + carry, and the next carry. The multiplier
+// and the carries are below 10,000.
+pub inline fn multiply(digits: u64, multiplier: u32, carry: u64) -> (u64, u64) {
+  (high, low) = halves(digits)
+  (from_low, new_low) = split(low * u64(multiplier) +% carry)
+  (from_high, new_high) = split(high * u64(multiplier) +% from_low)
+  (of_four(new_high) | (of_four(new_low) <<% 32), from_high)
+}
+
+// Divides a number below the limit by 10,000, and gives the remainder too.
+inline fn split(number: u64) -> (u64, u64) {
+  quotient = ((number & 0xffff_ffff) * 109_951_163) >> 40
+  (quotient, number -% quotient * 10_000)
+}
+
+// Returns the digits of a number below 10,000. It divides by 100, and then both halves by 10.
+inline fn of_four(number: u64) -> u64 {
+  hundreds = ((number & 0xffff_ffff) * 5243) >> 19
+  pairs = (number <<% 16) -% (hundreds & 0xffff_ffff) * ((100 << 16) - 1)
+  tens = (((pairs & 0xffff_ffff) * 103) >> 10) & 0x000f_000f
+  (pairs <<% 8) -% tens * ((10 << 8) - 1)
+}
+
+// Returns the last eight digits of the sum, and whether there's a ninth. The 246 that's added to
+// each byte makes it carry at 10, and is taken off again from those that didn't.
+pub inline fn add(first: u64, second: u64) -> (u64, Bool) {
+  sum = order(first) +% order(second) +% ones * 246
+  kept = sum & top_bits
+  (order((sum & (ones * 0x0f)) -% ((kept >> 5) | (kept >> 6))), sum >> 63 == 0)
 }
