@@ -10,7 +10,8 @@ import ./numbering { Renumbering }
 import ./schema { Schema }
 import ./shared_section { SharedSection }
 import ./shared_table { SharedTable }
-import ./stretches
+import ./stretches { Plan }
+import ./type_table { TypeTable }
 
 pub data Settings { schema: Schema, unit: Unit, max_shared_bytes: Size }
 pub data Summary { entities: Int, merged: Int }
@@ -46,6 +47,7 @@ pub fn join<I: Owned, O: Owned, E: Copy>(
   }
 
   var last_number = known.last_given, entities = Int(known.last_given)
+  types = TypeTable.new(settings.schema)
   write(edit output, "DATA;\n")
   for (reader, scanner, input, head) in take waiting {
     section = DataSection.new(head.scale, Renumbering.new(head.aliases, last_number))
@@ -53,11 +55,11 @@ pub fn join<I: Owned, O: Owned, E: Copy>(
     write(edit output, out)
     out.clear()
 
+    plan = Plan.new(section, settings.schema, types)
     var source = Source { input: reader }
     while not source.has_ended {
       source.allowance = chunks_per_flush
-      (source, copier, output) =
-        copy_chunks(source, next_chunk, copier, output, write, settings.schema)
+      (source, copier, output) = copy_chunks(source, next_chunk, copier, output, write, plan)
       flush(edit output)
     }
 
@@ -83,16 +85,15 @@ fn copy_chunks<I: Owned, O: Owned, E: Copy>(
   take copier: Copier,
   take output: O,
   write: concurrent fn(edit O, [u8]) fails E,
-  schema: Schema,
+  plan: Plan,
 ) -> (Source<I>, Copier, O) fails BadModel | E {
-  section = copier.section.for_stretch()
   (filled, drained) = cores.fold_stream(
     source,
     (edit from) => from.next(next_chunk),
     :in_order,
     Sink { copier, output },
     (take chunk) => {
-      ahead = stretches.copy_ahead(chunk, section, schema)
+      ahead = stretches.copy_ahead(chunk, plan)
       (chunk, ahead)
     },
     (edit sink, take copied) => {
@@ -101,7 +102,7 @@ fn copy_chunks<I: Owned, O: Owned, E: Copy>(
         edit sink.copier,
         chunk,
         ahead,
-        schema,
+        plan.schema,
         bytes => write(edit sink.output, bytes),
       )
     },

@@ -183,7 +183,7 @@ fn Parser.wrong_field_count(self, schema: Schema) -> Problem {
   :wrong_field_count(entity_type.name, entity_type.fields.size)
 }
 
-inline fn parse_number(reference: [u8]) -> Number {
+pub inline fn parse_number(reference: [u8]) -> Number {
   value = reference[1..].parse_digits(10) else fail Problem.bad_number
   Number.of(value) else fail Problem.bad_number
 }

@@ -1,12 +1,14 @@
+import sim
 import ./helpers { joined, sample_schema }
-import ./lengths
+import ./lengths { Scale, Unit }
 import ./numbering { Aliases, Renumbering }
 
 // Returns the stretch of a chunk in meters, whose numbers are to go up by 100.
 fn ahead(chunk: Str) -> Text {
   scale = lengths.scale_between(:m, :mm) else panic("they're metric")
   section = DataSection.new(scale, Renumbering.new(Aliases.new(), 100))
-  stretch = copy_ahead(chunk, section, schema.parse(sample_schema)) else return "none"
+  types = schema.parse(sample_schema)
+  stretch = copy_ahead(chunk, Plan.new(section, types, TypeTable.new(types))) else return "none"
   stretch.text.utf8_lossy()
 }
 
@@ -53,4 +55,129 @@ test "a reference past the last entity is remembered from any chunk" {
 test "entities after END are refused" {
   model = "MODEL m;DATA;{notes([1, 2])}END;{notes([3, 4, 5, 6, 7, 8])}"
   expect joined([model], chunk_size: each(40..90)) fails BadModel { line: 5, .. }
+}
+
+// The rest compare the fast way to copy entities with the plain one, which goes token by token.
+
+const varied_schema = """
+  shared FLOOR(height: length)
+  A(x: length, y: length)
+  WALL_2(name, size: length, parts, depth: length)
+  MARK()
+  A_NAME_THAT_IS_TOO_LONG_FOR_THE_TABLE(other, size: length)
+  """
+
+fn any_gap() -> Text {
+  if Sim.below(8) > 0 { return "" }
+  sim.one_of([" ", "\r\n\t", "/**/", "/* ' #1, (2.5); **/", " ".repeat(Sim.below(140))])
+}
+
+fn any_digits(most: Int) -> Text {
+  var text = ""
+  for _ in 0..=Sim.below(most) { text.add(sim.one_of(["0", "9", "{Sim.below(10)}"])) }
+  text
+}
+
+fn any_number() -> Text {
+  sign = sim.one_of(["", "", "-"])
+  whole = any_digits(sim.one_of([1, 4, 10]))
+  if Sim.below(3) == 0 {
+    "{sign}{whole}"
+  } else {
+    "{sign}{whole}.{any_digits(sim.one_of([2, 18]))}"
+  }
+}
+
+fn any_value(is_length: Bool, references: [Int], depth: Int) -> Text {
+  value = match Sim.below(if is_length { 5 } else { 9 }) {
+    0 if depth < 6 => {
+      items = List.filled_by(Sim.below(4), _ => any_value(is_length, references, depth + 1))
+      "({any_gap()}{items.join(",")})"
+    }
+    1 => Text("$")
+    5 | 6 => "#{sim.one_of(["", "", "", "00"])}{sim.one_of(references)}"
+    7 => "'{sim.one_of(["", "''", "it''s #2, 2.5", "/* é", ");\n#3=A("]).repeat(Sim.below(9))}'"
+    8 => Text(sim.one_of(["END", "a_1b", "Z9"]))
+    else => any_number()
+  }
+
+  "{any_gap()}{value}{any_gap()}"
+}
+
+data Sample { section: DataSection, text: List<u8> }
+
+// The numbers are chosen so that they often gain or lose a digit, or pass eight.
+fn any_sample(schema: Schema, scale: Scale, count: Int) -> Sample {
+  edges = [3, 990, 65_530, 9_999_990, 99_999_990, 999_999_999_990]
+  last_shared = sim.one_of(edges) + Sim.below(12)
+  var aliases = Aliases.new(), number = max(last_shared, sim.one_of(edges)), text = ""
+  aliases.add(1, sim.one_of(edges))
+  aliases.add(last_shared, 2)
+  for _ in 0..count {
+    number += 1 + Sim.below(3)
+    declared = schema.type_at(1 + Sim.below(4))
+    references = [1, last_shared, last_shared + 1, number, number + Sim.below(20)]
+    fields = declared.fields.map(field => any_value(field.is_length, references, 0)).join(",")
+    text.add("{any_gap()}#{number}{any_gap()}={any_gap()}{declared.name}{any_gap()}")
+    text.add("({fields}){any_gap()};")
+  }
+
+  renumbering = Renumbering.new(aliases, sim.one_of(edges))
+  Sample { section: DataSection.new(scale, renumbering), text: text.into_bytes() }
+}
+
+// Returns how many bytes the fast way took.
+fn compare_ways(sample: Sample, schema: Schema) -> Size {
+  types = TypeTable.new(schema)
+  plan = Plan.new(sample.section, schema, types)
+  var section = copy plan.section, fast = List<u8>()
+  size = copy_tiles(sample.text, plan, edit section, edit fast)
+
+  var copier = Copier.for_stretch(sample.section), plain = List<u8>()
+  copier.add(sample.text[..size], schema, edit plain)
+  expect copier.is_between_entities()
+  expect fast.utf8_lossy() == plain.utf8_lossy() and fast == plain
+  expect section.tally() == copier.section.tally()
+  size
+}
+
+test "the fast way takes ordinary entities, and agrees with the plain way" (from: Unit, to: Unit) {
+  scale = lengths.scale_between(from, to) else return
+  schema = schema.parse(varied_schema)
+  sample = any_sample(schema, scale, 1 + Sim.below(30))
+  expect compare_ways(sample, schema) == sample.text.size
+}
+
+test "the two agree over many tiles and batches" (from: Unit) {
+  scale = lengths.scale_between(from, :mm) else panic("it's metric")
+  schema = schema.parse(varied_schema)
+  sample = any_sample(schema, scale, 400)
+  expect compare_ways(sample, schema) == sample.text.size
+}
+
+test "the fast way takes no damage that the plain way refuses" (from: Unit) {
+  scale = lengths.scale_between(from, :mm) else panic("it's metric")
+  schema = schema.parse(varied_schema)
+  whole = any_sample(schema, scale, 3)
+  for _ in 0..20 {
+    var sample = copy whole
+    for _ in 0..=Sim.below(2) {
+      at = Sim.below(sample.text.size)
+      byte = sim.one_of([sim.one_of("'/*#019.-$(),=; A_".bytes), u8(Sim.below(256))])
+      if Sim.below(3) > 0 { sample.text.remove(at) }
+      if Sim.below(3) > 0 { sample.text.insert(at, byte) }
+    }
+
+    _ = compare_ways(sample, schema)
+  }
+}
+
+test "a tile may be full of numbers that grow" {
+  schema = schema.parse(varied_schema)
+  scale = lengths.scale_between(:ft, :mm) else panic("it's metric")
+  section = DataSection.new(scale, Renumbering.new(Aliases.new(), each(99_999_998, 1 << 59)))
+  value = each("9,", "#1,", "{"9".repeat(60)},")
+  values = value.repeat((tile.max_size - 30) / value.size)
+  text = if value == "#1," { "#1=WALL_2(({values}1),1,1,1);" } else { "#1=A(({values}1),1);" }
+  expect compare_ways(Sample { section, text: copy text.bytes }, schema) == text.size
 }
