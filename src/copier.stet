@@ -2,7 +2,7 @@
 // and words every problem there.
 
 import ./data_section { DataSection, Tally }
-import ./lexer { Batch, Lexer }
+import ./lexer { Batch, Lexer, batch_size }
 import ./model { BadModel, Model }
 import ./parser { Parser }
 import ./schema { Schema }
@@ -12,18 +12,19 @@ pub type Copier {
   input: Model,
   pub readonly section: DataSection,
   spare: Batch = Batch.new(),
+  out: List<u8> = [],
 }
 
 // Takes over a model that has been walked as far as DATA, and copies the tokens that are left.
-pub fn Copier.after_shared_section(
+pub fn Copier.after_shared_section<E>(
   take scanner: Lexer,
   take input: Model,
   take section: DataSection,
   schema: Schema,
-  edit out: List<u8>,
-) -> Copier fails BadModel {
+  write: fn([u8]) fails E,
+) -> Copier fails BadModel | E {
   var copier = Copier { scanner, input, section }
-  copier.section.copy_from(edit copier.input, schema, edit out)
+  copier.copy_tokens(schema, write)
   copier
 }
 
@@ -36,22 +37,29 @@ pub fn Copier.for_stretch(section: DataSection) -> Copier {
   }
 }
 
-// Each byte may take a token of 8, so a small batch saves memory and stays in the cache.
-const batch_size = 4096
-
-pub fn Copier.add(edit self, bytes: [u8], schema: Schema, edit out: List<u8>) fails BadModel {
-  for part in bytes.chunks(batch_size) { @copy_batch(part, schema, edit out) }
+pub fn Copier.add<E>(edit self, bytes: [u8], schema: Schema, write: fn([u8]) fails E)
+    fails BadModel | E {
+  for part in bytes.chunks(batch_size) {
+    @scan(part)
+    @copy_tokens(schema, write)
+  }
 }
 
 // Call this at the end of the input.
-pub fn Copier.finish(edit self, schema: Schema, edit out: List<u8>) fails BadModel {
-  if not @input.has_last_batch() { @copy_batch([], schema, edit out) }
+pub fn Copier.finish<E>(edit self, schema: Schema, write: fn([u8]) fails E) fails BadModel | E {
+  @scan([])
+  @copy_tokens(schema, write)
 }
 
-fn Copier.copy_batch(edit self, bytes: [u8], schema: Schema, edit out: List<u8>) fails BadModel {
+fn Copier.scan(edit self, bytes: [u8]) {
   @scanner.scan(bytes, edit @spare)
   @input.feed(edit @spare)
-  @section.copy_from(edit @input, schema, edit out)
+}
+
+fn Copier.copy_tokens<E>(edit self, schema: Schema, write: fn([u8]) fails E) fails BadModel | E {
+  @out.clear()
+  @section.copy_from(edit @input, schema, edit @out)
+  write(@out)
 }
 
 pub fn Copier.is_between_entities(self) -> Bool {

@@ -1,6 +1,5 @@
-import ./joiner { Settings }
+import ./joiner { Input, Output, Settings }
 import ./lengths { Unit }
-import ./lexer { Chunk }
 import ./schema
 
 pub const sample_schema = """
@@ -11,24 +10,25 @@ pub const sample_schema = """
 
 type Chunks { text: Text, size: Int, at: Size = 0 }
 
-fn Chunks.next(edit self) -> Chunk {
-  chunk = @text.bytes[@at..].first_items(@size)
-  @at += chunk.size
-  copy chunk
+Chunks is Input {
+  fn read_into(edit self, edit buffer: [u8]) -> Size {
+    chunk = @text.bytes[@at..].first_items(min(@size, buffer.size))
+    buffer[..chunk.size].copy_from(chunk)
+    @at += chunk.size
+    chunk.size
+  }
+}
+
+type Collected { bytes: List<u8> = [] }
+
+Collected is Output {
+  fn add(edit self, bytes: [u8]) { @bytes.extend(bytes) }
+  fn chunks_per_flush(self) -> Size { 100 }
 }
 
 // Joins the models, and reads them in chunks of this size.
 pub fn joined(models: [Text], unit: Unit = :mm, chunk_size: Int = 4096) -> Text {
   settings = Settings { schema: schema.parse(sample_schema), unit, max_shared_bytes: 1 << 20 }
   inputs = models.map(text => Chunks { text, size: chunk_size })
-  (_, out) = joiner.join(
-    settings,
-    inputs,
-    Chunks.next,
-    List<u8>(),
-    (edit out, bytes) => out.extend(bytes),
-    5,
-    _ => {},
-  )
-  out.utf8_lossy()
+  joiner.join(settings, inputs, Collected {}, _ => {}).1.bytes.utf8_lossy()
 }

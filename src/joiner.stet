@@ -1,46 +1,69 @@
 // Joins models in one pass: first the shared section of each, and then the rest of each.
 
 import cores
+import io
+import system
 import ./copier { Copier }
 import ./data_section { DataSection }
 import ./lengths { Unit }
-import ./lexer { Batch, Chunk, Lexer }
+import ./lexer { Batch, Lexer, batch_size }
 import ./model { BadModel, Model }
 import ./numbering { Renumbering }
 import ./schema { Schema }
 import ./shared_section { SharedSection }
 import ./shared_table { SharedTable }
-import ./stretches { Plan }
+import ./spares { Spares }
+import ./stretches { Chunk, Plan, Workspace }
 import ./type_table { TypeTable }
 
 pub data Settings { schema: Schema, unit: Unit, max_shared_bytes: Size }
 pub data Summary { entities: Int, merged: Int }
+pub data Unreadable { error: io.Error }
 
-// `next_chunk` reads on in an input, and returns an empty chunk at its end. It and `write` may run
-// on any core, in the order of the output. `flush` runs on the caller's core, at the end and
-// after at most `chunks_per_flush` chunks, for an output that can't be moved to another.
-pub fn join<I: Owned, O: Owned, E: Copy>(
+pub trait Input {
+  // Reads on, and returns how many bytes it got, which is 0 only at the end.
+  read_into(edit self, edit buffer: [u8]) -> Size fails Unreadable
+}
+
+pub trait Output {
+  // It's called in the order of the output, but on any core.
+  add(edit self, bytes: [u8]) fails io.Error
+
+  // How many chunks of input may be added for before the join has to call its `flush`.
+  chunks_per_flush(self) -> Size { system.no_limit }
+}
+
+// Hands out an input's chunks until its allowance is used up.
+type Source<I> { input: I, allowance: Size = 0, has_ended: Bool = false }
+
+// Joins up the chunks, in their order.
+type Sink<O> { copier: Copier, output: O }
+
+locked port Chunks = Spares<Chunk>
+locked port Workspaces = Spares<Box<Workspace>>
+
+// `flush` runs on the caller's core, for an output that no other can reach.
+pub fn join<I: Input + Owned, O: Output + Owned>(
   settings: Settings,
   take inputs: List<I>,
-  next_chunk: concurrent fn(edit I) -> Chunk fails E,
   take output: O,
-  write: concurrent fn(edit O, [u8]) fails E,
-  chunks_per_flush: Size,
-  flush: fn(edit O) fails E,
-) -> (Summary, O) fails BadModel | E {
+  flush: fn(edit O) fails io.Error,
+) -> (Summary, O) fails BadModel | Unreadable | io.Error {
   var known = SharedTable.new(settings.max_shared_bytes), out = List<u8>()
-  var waiting = List<(I, Lexer, Model, SharedSection)>(), batch = Batch.new()
-  write(edit output, "MODEL {settings.unit.name};\n")
+  var waiting = List<(I, Lexer, Model, SharedSection)>()
+  var buffer = List.filled(batch_size, u8(0)), batch = Batch.new()
+  output.add("MODEL {settings.unit.name};\n")
   for index, unread in take inputs {
     var reader = unread
     var scanner = Lexer.new(), input = Model.new(index), section = SharedSection.new(settings.unit)
     while not section.has_ended {
-      scanner.scan(next_chunk(edit reader), edit batch)
+      size = reader.read_into(edit buffer)
+      scanner.scan(buffer[..size], edit batch)
       input.feed(edit batch)
       section.copy_from(edit input, settings.schema, edit known, edit out)
-      write(edit output, out)
-      flush(edit output)
+      output.add(out)
       out.clear()
+      flush(edit output)
     }
 
     waiting.push((reader, scanner, input, section))
@@ -48,76 +71,71 @@ pub fn join<I: Owned, O: Owned, E: Copy>(
 
   var last_number = known.last_given, entities = Int(known.last_given)
   types = TypeTable.new(settings.schema)
-  write(edit output, "DATA;\n")
+  output.add("DATA;\n")
   for (reader, scanner, input, head) in take waiting {
     section = DataSection.new(head.scale, Renumbering.new(head.aliases, last_number))
-    var copier = Copier.after_shared_section(scanner, input, section, settings.schema, edit out)
-    write(edit output, out)
-    out.clear()
+    copier = Copier.after_shared_section(
+      scanner,
+      input,
+      section,
+      settings.schema,
+      bytes => output.add(bytes),
+    )
+    var source = Source { input: reader }, sink = Sink { copier, output }
 
-    plan = Plan.new(section, settings.schema, types)
-    var source = Source { input: reader }
-    while not source.has_ended {
-      source.allowance = chunks_per_flush
-      (source, copier, output) = copy_chunks(source, next_chunk, copier, output, write, plan)
-      flush(edit output)
+    // A tiny model ends here, and never starts the other cores.
+    size = source.input.read_into(edit buffer)
+    source.has_ended = size == 0
+    sink.copier.add(buffer[..size], settings.schema, bytes => sink.output.add(bytes))
+    with Chunks = Spares.new(), Workspaces = Spares.new() {
+      while not source.has_ended {
+        source.allowance = sink.output.chunks_per_flush()
+        (sink, source) = copy_chunks(source, sink, Plan.new(section, settings.schema, types))
+        flush(edit sink.output)
+      }
     }
 
-    copier.finish(settings.schema, edit out)
-    write(edit output, out)
-    out.clear()
-    last_number = copier.section.last_number else panic("a finished model has had its END")
-    entities += copier.section.entities
+    sink.copier.finish(settings.schema, bytes => sink.output.add(bytes))
+    last_number = sink.copier.section.last_number else panic("a finished model has had its END")
+    entities += sink.copier.section.entities
+    output = take sink.output
   }
 
   // This is the only END that's written, so the output of a failed join is never a whole model.
-  write(edit output, "END;\n")
+  output.add("END;\n")
   flush(edit output)
   (Summary { entities, merged: known.merged }, output)
 }
 
-type Sink<O> { copier: Copier, output: O }
-
 // Each core reads a chunk and copies what it can of it. They take turns to join those up.
-fn copy_chunks<I: Owned, O: Owned, E: Copy>(
+fn copy_chunks<I: Input + Owned, O: Output + Owned>(
   take source: Source<I>,
-  next_chunk: concurrent fn(edit I) -> Chunk fails E,
-  take copier: Copier,
-  take output: O,
-  write: concurrent fn(edit O, [u8]) fails E,
+  take sink: Sink<O>,
   plan: Plan,
-) -> (Source<I>, Copier, O) fails BadModel | E {
-  (filled, drained) = cores.fold_stream(
+) -> (Sink<O>, Source<I>) fails BadModel | Unreadable | io.Error {
+  cores.fold_stream(
     source,
-    (edit from) => from.next(next_chunk),
+    (edit from) => from.next(),
     :in_order,
-    Sink { copier, output },
+    sink,
     (take chunk) => {
-      ahead = stretches.copy_ahead(chunk, plan)
-      (chunk, ahead)
+      var workspace = Workspaces.get() else Box.of(Workspace.new())
+      chunk.copy_ahead(plan, edit workspace.value)
+      Workspaces.put(workspace)
+      chunk
     },
-    (edit sink, take copied) => {
-      (chunk, ahead) = copied
-      stretches.copy_in_turn(
-        edit sink.copier,
-        chunk,
-        ahead,
-        plan.schema,
-        bytes => write(edit sink.output, bytes),
-      )
+    (edit to, take chunk) => {
+      chunk.copy_in_turn(edit to.copier, plan.schema, bytes => to.output.add(bytes))
+      Chunks.put(chunk)
     },
   )
-
-  (drained, filled.copier, filled.output)
 }
 
-// Hands out an input's chunks until its allowance is used up.
-type Source<I> { input: I, allowance: Size = 0, has_ended: Bool = false }
-
-fn Source.next<I, E>(edit self, next_chunk: fn(edit I) -> Chunk fails E) -> Chunk? fails E {
+fn Source.next<I: Input>(edit self) -> Chunk? fails Unreadable {
   if @allowance == 0 { return none }
+
   @allowance -= 1
-  chunk = next_chunk(edit @input)
-  @has_ended = chunk.is_empty()
+  var chunk = Chunks.get() else Chunk.new()
+  @has_ended = chunk.refill((edit buffer) => @input.read_into(edit buffer)) == 0
   if @has_ended { none } else { chunk }
 }

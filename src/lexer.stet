@@ -6,7 +6,9 @@
 pub const max_word_size = 255
 
 pub const max_chunk_size = 1 << 20
-pub type Chunk = List<u8> where it.size <= max_chunk_size
+
+// How much to scan at once. Each byte takes a slot of 8, so a small batch stays in the cache.
+pub const batch_size = 4096
 
 // What the bytes of the current token amount to so far. A token's kind is its last state.
 pub table State | description: Str             | is_word: Bool = false {

@@ -4,9 +4,8 @@ import file_changes { Writer }
 import io
 import system
 import tasks
-import ./joiner { Settings, Summary }
+import ./joiner { Input, Output, Settings, Summary, Unreadable }
 import ./lengths { Unit }
-import ./lexer { Chunk }
 import ./model { BadModel }
 import ./schema { Schema }
 
@@ -34,6 +33,7 @@ table Fault    | exit_code: u8 {
   cannot_start | 2
   cannot_read  | 2
   cannot_write | 3
+  reader_left  | 141
 }
 
 data Failure { fault: Fault, message: Text }
@@ -57,68 +57,111 @@ fn refuse_to_replace_input(options: Options) fails Failure {
   }
 }
 
-fn next_chunk(edit reader: io.Reader) -> Chunk fails Failure {
-  (reader.next() catch error { fail unreadable(error) }) else []
+// A regular file is read straight into the caller's buffer, up to the size that it had at first.
+type Opened = file(io.File, size: Size, at: Size) | stream(io.Reader)
+
+fn open_input(path: Path) -> Opened fails io.Error {
+  file = io.open(path)
+  stat = file.stat()
+  if stat.kind is :file and stat.size > 0 {
+    :file(file, stat.size, 0)
+  } else {
+    :stream(file.into_reader())
+  }
+}
+
+Opened is Input {
+  fn read_into(edit self, edit buffer: [u8]) -> Size fails Unreadable {
+    @read_some(edit buffer) catch error { fail Unreadable { error } }
+  }
+}
+
+fn Opened.read_some(edit self, edit buffer: [u8]) -> Size fails io.Error {
+  match edit self {
+    :file(file, size, at) => {
+      count = min(buffer.size, size - at)
+      if file.read_at(at, edit buffer[..count]) < count { fail file.error(:busy) }
+      at += count
+      count
+    }
+    :stream(reader) => {
+      count = min(buffer.size, reader.fill(1))
+      buffer[..count].copy_from(reader.buffered()[..count])
+      reader.skip(count)
+      count
+    }
+  }
 }
 
 // A file that's being saved. The disk takes about as long as the join does, so it's set to work
 // every so often, and the save's own sync has little left to wait for.
 type Saving { writer: Writer, bytes_per_sync: Size, synced: Size = 0 }
 
-fn Saving.add(edit self, bytes: [u8]) fails io.Error {
-  @writer.add(bytes)
-  if @writer.position() - @synced < @bytes_per_sync { return }
+Saving is Output {
+  fn add(edit self, bytes: [u8]) fails io.Error {
+    @writer.add(bytes)
+    if @writer.position() - @synced >= @bytes_per_sync { @start_sync() }
+  }
+}
 
-  // A sync that times out carries on, and if it then fails, so does the save. It's canceled if the
-  // time ran out before it could start, and the next one makes up for that.
+// A sync that times out carries on, and if it then fails, so does the save. It's canceled if the
+// time ran out before it could start, and the next one makes up for that.
+fn Saving.start_sync(edit self) fails io.Error {
   @synced = @writer.position()
   @writer.flush()
   tasks.limit_waits(20us, () => @writer.sync()) catch io.Error { reason: :busy | :canceled, .. } {}
 }
 
-const chunks_per_print = 32
+// Standard output. Short pieces are gathered, since each write is a system call.
+type Printing { gathered: List<u8> = [] }
+
+const min_print_size = 32 << 10
+
+Printing is Output {
+  fn add(edit self, bytes: [u8]) fails io.Error {
+    if @gathered.size + bytes.size < min_print_size { return @gathered.extend(bytes) }
+    @flush()
+    io.write_stdout(bytes)
+  }
+}
+
+fn Printing.flush(edit self) fails io.Error {
+  io.write_stdout(@gathered)
+  @gathered.clear()
+}
+
+// What's for any other output, such as a named pipe, which only the main core can write to.
+type Holding { held: List<u8> = [] }
+
+Holding is Output {
+  fn add(edit self, bytes: [u8]) { @held.extend(bytes) }
+  fn chunks_per_flush(self) -> Size { 16 }
+}
 
 fn write_model(
   settings: Settings,
-  take readers: List<io.Reader>,
+  take inputs: List<Opened>,
   out: Path?,
   bytes_per_sync: Size,
 ) -> Summary {
+  path = out else return joiner.join(settings, inputs, Printing {}, Printing.flush).0
   var summary: Summary? = none
-  if out is some(path) {
-    // Any core can use a Writer, but only a regular file has one.
-    file_changes.save_by_writer(path, writer => {
-      var saving = Saving { writer: writer.take(), bytes_per_sync }
-      (summary, saving) = joiner.join(
-        settings,
-        readers.take(),
-        next_chunk,
-        saving,
-        Saving.add,
-        system.no_limit,
-        _ => {},
-      )
-      writer = saving.writer.take()
-    }) catch io.Error(error) {
-      // If nothing has been read yet, try the other way, which will meet any real fault again.
-      if readers.is_empty() { fail error }
-    }
+  file_changes.save_by_writer(path, writer => {
+    var saving = Saving { writer: writer.take(), bytes_per_sync }
+    (summary, saving) = joiner.join(settings, inputs.take(), saving, _ => {})
+    writer = saving.writer.take()
+  }) catch io.Error(error) {
+    // Only a regular file has a Writer, so go on unless the join has taken the inputs. If the fault
+    // was another, it comes up again.
+    if inputs.is_empty() { fail error }
   }
 
   if summary is none {
-    io.save_or_print(out, write => {
-      (summary, _) = joiner.join(
-        settings,
-        readers.take(),
-        next_chunk,
-        List<u8>(),
-        (edit held, bytes) => held.extend(bytes),
-        chunks_per_print,
-        held => {
-          write(held)
-          held.clear()
-        },
-      )
+    io.save_or_print(path, write => {
+      (summary, _) = joiner.join(settings, inputs.take(), Holding {}, holding => {
+        write(holding.held)
+        holding.held.clear()
+      })
     })
   }
 
@@ -133,16 +176,20 @@ fn run(options: Options, bytes_per_sync: Size) -> Summary fails Failure {
     max_shared_bytes: options.shared_bytes,
   }
 
-  readers = options.models.map(file => io.reader(file.path())) catch error {
+  inputs = options.models.map(file => open_input(file.path())) catch error {
     fail unreadable(error)
   }
 
-  write_model(settings, readers, options.out?.path(), bytes_per_sync) catch error {
+  write_model(settings, inputs, options.out?.path(), bytes_per_sync) catch error {
     fail match error {
-      Failure(failure) => failure
+      Unreadable(cause) => unreadable(cause.error)
       BadModel(bad) => Failure {
         fault: :bad_input,
         message: "{options.models[bad.index].text()}:{bad.line}: {bad.problem.message()}",
+      }
+      io.Error(cause) if cause.reason is :closed and options.out is none => Failure {
+        fault: :reader_left,
+        message: "",
       }
       io.Error(cause) => Failure { fault: :cannot_write, message: "can't write the model: {cause}" }
     }
@@ -154,6 +201,7 @@ fn main() -> u8 { run_and_report(bytes_per_sync: 16 << 20) }
 fn run_and_report(bytes_per_sync: Size) -> u8 {
   options = cli.read<Options>("joiner") catch error { return cli.report(error) }
   summary = run(options, bytes_per_sync) catch failure {
+    if failure.fault is :reader_left { return failure.fault.exit_code }  // as after `| head`
     return io.report(failure.fault.exit_code, "joiner: {system.unquoted_line(failure.message)}")
   }
 

@@ -7,6 +7,7 @@ import ./bits
 import ./digits
 import ./lengths { Scale, unscaled }
 import ./numbering { Highest, Number, Renumbering }
+import ./page { Page }
 import ./parser
 import ./problems { Problem }
 import ./short_lengths { Short, Steps }
@@ -70,7 +71,7 @@ pub fn Rewriter.rewrite(
   tile: Tile,
   lengths: Masks,
   rules: Rules,
-  edit out: List<u8>,
+  edit out: Page,
 ) -> Highest fails Problem {
   count = @list_edits(tile, lengths, rules.scale != unscaled)
   var progress = Progress { copied: 0, filled: out.size }
@@ -82,8 +83,8 @@ pub fn Rewriter.rewrite(
     progress = @write_batch(tile, first, size, rules, progress, edit out)
   }
 
-  out.truncate(progress.filled)
-  out.extend(tile.text[progress.copied..tile.size])
+  out.size = progress.filled
+  out.add(tile.text[progress.copied..tile.size])
   @highest
 }
 
@@ -177,24 +178,24 @@ simd fn Rewriter.write_batch(
   count: Size,
   rules: Rules,
   from: Progress,
-  edit out: List<u8>,
+  edit out: Page,
 ) -> Progress fails Problem {
   require 0 < count <= batch_size, first + count <= most_edits
 
   var copied = from.copied, filled = from.filled
   room = @offsets[first + count - 1] - copied + count * max_spelled + copy_size
-  out.grow_to(filled + room, 0)
+  out.room.grow_to(filled + room, 0)
   for index in 0..count {
     start = Int(@offsets[first + index])
     end = filled + start - copied
     loop {
-      out[filled..filled + copy_size].copy_from(tile.text[copied..copied + copy_size])
+      out.room[filled..filled + copy_size].copy_from(tile.text[copied..copied + copy_size])
       filled += copy_size
       if filled >= end { break }
       copied += copy_size
     }
 
-    edit spelled = out[end..end + max_spelled]
+    edit spelled = out.room[end..end + max_spelled]
     copied = start + Int(@old_size[index] & 31)
     if @new_size[index] != 0 {
       point = Int(@whole_size[index] & 15)
@@ -222,7 +223,7 @@ fn Rewriter.write_slowly(
   first_digit: Size,
   rules: Rules,
   filled: Size,
-  edit out: List<u8>,
+  edit out: Page,
 ) -> Progress fails Problem {
   end = tile.text.skip(first_digit, of_numbers)
   has_sign = tile.text[first_digit - 1] is '#' | '-'
@@ -238,7 +239,7 @@ fn Rewriter.write_slowly(
   }
 
   start = filled - Int(has_sign)
-  out.grow_by(text.size, 0)
-  out[start..start + text.size].copy_from(text)
+  out.room.grow_to(start + text.size + max_size + batch_size * max_spelled + copy_size, 0)
+  out.room[start..start + text.size].copy_from(text)
   Progress { copied: end, filled: start + text.size }
 }

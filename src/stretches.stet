@@ -8,13 +8,11 @@ import ./data_section { DataSection, Tally }
 import ./entities { Entities }
 import ./lexer
 import ./model { BadModel }
+import ./page { Page }
 import ./rewriter { Rewriter, Rules }
 import ./schema { Schema }
 import ./tile { Tile }
 import ./type_table { TypeTable }
-
-// The whole entities in chunk[start..end], as the joined model has them if the guess was right.
-pub data Stretch { start: Size, end: Size, text: List<u8>, tally: Tally, lines: Size }
 
 // All that a core needs to know of a model, which is the same for each of its chunks.
 pub type Plan {
@@ -33,73 +31,106 @@ pub fn Plan.new(section: DataSection, schema: Schema, types: TypeTable) -> Plan 
   }
 }
 
-// Returns none if the chunk has no whole entities, or seems to have a problem in its first.
-pub fn copy_ahead(chunk: [u8], plan: Plan) -> Stretch? {
+const chunk_size = 128 << 10
+
+// Some whole entities of a chunk.
+data Stretch { start: Size, end: Size, tally: Tally, lines: Size }
+
+// A part of the input. It's used again for a later one, so that its memory is only set up once.
+pub type Chunk {
+  buffer: List<u8> = List.filled(chunk_size, 0),
+  size: Size = 0,
+  ahead: Stretch? = none,
+  text: Page = Page.new(),  // the stretch as the joined model has it, if the guess was right
+}
+
+pub fn Chunk.new() -> Chunk { Chunk {} }
+
+// A core's scratch space.
+pub type Workspace {
+  tile: Tile = Tile.new(),
+  entities: Entities = Entities.new(),
+  rewriter: Rewriter = Rewriter.new(),
+}
+
+pub fn Workspace.new() -> Workspace { Workspace {} }
+
+// Gets the next chunk, and returns its size.
+pub fn Chunk.refill<E>(edit self, read_into: fn(edit [u8]) -> Size fails E) -> Size fails E {
+  @size = read_into(edit @buffer)
+  @size
+}
+
+pub fn Chunk.copy_ahead(edit self, plan: Plan, edit workspace: Workspace) {
+  @text.truncate(0)
+  @ahead = workspace.copy_stretch(@buffer[..@size], plan, edit @text)
+}
+
+// Returns none if the chunk has no whole entities, or seems to have a problem among them.
+fn Workspace.copy_stretch(edit self, chunk: [u8], plan: Plan, edit out: Page) -> Stretch? {
   start = try first_likely_end(chunk)
-  last_end = try last_likely_end(chunk)
-  var section = plan.section, text = List<u8>()
-  text.reserve(chunk.size + chunk.size / 4)
-  var end = start + copy_tiles(chunk[start..last_end], plan, edit section, edit text)
-  if end < last_end {
+  end = try last_likely_end(chunk)
+  var section = plan.section
+  copied = start + @copy_tiles(chunk[start..end], plan, edit section, edit out)
+  if copied < end {
     var copier = Copier.for_stretch(section)
-    copier.add(chunk[end..last_end], plan.schema, edit text) catch BadModel(_) { return none }
+    copier.add(chunk[copied..end], plan.schema, bytes => out.add(bytes)) catch BadModel(_) {
+      return none
+    }
+
     if not copier.is_between_entities() { return none }
     if copier.section.tally() is some(tally) { section.skip(tally) }
-    end = last_end
   }
 
-  tally = try section.tally()
-  Stretch { start, end, text, tally, lines: lexer.count_lines(chunk[start..end]) }
+  Stretch { start, end, tally: try section.tally(), lines: lexer.count_lines(chunk[start..end]) }
 }
 
 // Copies entities the fast way until it declines some, and returns how many bytes that took.
-fn copy_tiles(bytes: [u8], plan: Plan, edit section: DataSection, edit out: List<u8>) -> Size {
-  var tile = Tile.new(), entities = Entities.new(), rewriter = Rewriter.new(), copied = 0
-  while tile.load(bytes[copied..]) and entities.check(tile, plan.schema, plan.types) {
-    if entities.first <= section.renumbering.last_defined { break }
+fn Workspace.copy_tiles(
+  edit self,
+  bytes: [u8],
+  plan: Plan,
+  edit section: DataSection,
+  edit out: Page,
+) -> Size {
+  var copied = 0
+  while @tile.load(bytes[copied..]) and @entities.check(@tile, plan.schema, plan.types) {
+    if @entities.first <= section.renumbering.last_defined { break }
 
     size = out.size
-    highest = rewriter.rewrite(tile, entities.lengths, plan.rules, edit out) catch _ {
+    highest = @rewriter.rewrite(@tile, @entities.lengths, plan.rules, edit out) catch _ {
       out.truncate(size)
       break
     }
 
     section.skip(Tally {
-      count: entities.count,
-      first: entities.first,
-      last: entities.last,
+      count: @entities.count,
+      first: @entities.first,
+      last: @entities.last,
       highest,
     })
 
-    copied += tile.size
+    copied += @tile.size
   }
 
   copied
 }
 
-// Copies the model's next chunk. It uses the stretch if an entity did end where that starts.
-pub fn copy_in_turn<E>(
-  edit copier: Copier,
-  chunk: [u8],
-  ahead: Stretch?,
-  schema: Schema,
-  write: fn([u8]) fails E,
-) fails BadModel | E {
-  var out = List<u8>(), copied = 0
-  if ahead is some(stretch) {
-    copier.add(chunk[..stretch.start], schema, edit out)
+// Copies the chunk as the model's next. It uses the stretch if an entity did end where that starts.
+pub fn Chunk.copy_in_turn<E>(self, edit copier: Copier, schema: Schema, write: fn([u8]) fails E)
+    fails BadModel | E {
+  var copied = 0
+  if @ahead is some(stretch) {
+    copier.add(@buffer[..stretch.start], schema, write)
     copied = stretch.start
     if copier.can_skip(stretch.tally) {
       copier.skip(stretch.tally, stretch.lines)
-      write(out)
-      write(stretch.text)
-      out.clear()
+      write(@text.bytes())
       copied = stretch.end
     }
   }
 
-  copier.add(chunk[copied..], schema, edit out)
-  write(out)
+  copier.add(@buffer[copied..@size], schema, write)
 }
 
 fn first_likely_end(chunk: [u8]) -> Size? {

@@ -8,8 +8,9 @@ fn ahead(chunk: Str) -> Text {
   scale = lengths.scale_between(:m, :mm) else panic("they're metric")
   section = DataSection.new(scale, Renumbering.new(Aliases.new(), 100))
   types = schema.parse(sample_schema)
-  stretch = copy_ahead(chunk, Plan.new(section, types, TypeTable.new(types))) else return "none"
-  stretch.text.utf8_lossy()
+  var workspace = Workspace.new(), out = Page.new()
+  stretch = workspace.copy_stretch(chunk, Plan.new(section, types, TypeTable.new(types)), edit out)
+  if stretch is none { "none" } else { out.bytes().utf8_lossy() }
 }
 
 test ahead {
@@ -130,11 +131,12 @@ fn any_sample(schema: Schema, scale: Scale, count: Int) -> Sample {
 fn compare_ways(sample: Sample, schema: Schema) -> Size {
   types = TypeTable.new(schema)
   plan = Plan.new(sample.section, schema, types)
-  var section = copy plan.section, fast = List<u8>()
-  size = copy_tiles(sample.text, plan, edit section, edit fast)
+  var section = copy plan.section, workspace = Workspace.new(), out = Page.new()
+  size = workspace.copy_tiles(sample.text, plan, edit section, edit out)
+  fast = out.bytes()
 
   var copier = Copier.for_stretch(sample.section), plain = List<u8>()
-  copier.add(sample.text[..size], schema, edit plain)
+  copier.add(sample.text[..size], schema, bytes => plain.extend(bytes))
   expect copier.is_between_entities()
   expect fast.utf8_lossy() == plain.utf8_lossy() and fast == plain
   expect section.tally() == copier.section.tally()

@@ -15,6 +15,12 @@ cat "$demo/wiring.model" | join_models "$demo/structure.model" pipe /dev/stdin -
 wait
 diff joined piped
 
+# The output may be one too.
+cat pipe > through &
+join_models "$demo/structure.model" "$demo/plumbing.model" "$demo/wiring.model" -o pipe
+wait
+diff joined through
+
 # A joined model can be joined in its turn.
 join_models "$demo/structure.model" "$demo/plumbing.model" -o part
 join_models part "$demo/wiring.model" -o whole
