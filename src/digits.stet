@@ -15,11 +15,11 @@ pub inline fn toggle_text(word: u64) -> u64 { word ^ zeros }
 // Sets the top bit of the first byte that isn't a digit, and none before it. It has to be ASCII.
 pub inline fn non_digits(word: u64) -> u64 { (word +% ones * (0x80 - 10)) & top_bits }
 
-// How many digits the word starts with.
-pub inline fn leading(word: u64) -> Int { non_digits(word).trailing_zeros() >> 3 }
+// How many bits the digits at the start of the word take up.
+pub inline fn leading_bits(word: u64) -> u64 { u64(non_digits(word).trailing_zeros()) & ~u64(7) }
 
-// Keeps the first `size` digits, from 1 to 8, and puts zeros before them.
-pub inline fn align(word: u64, size: Int) -> u64 { word <<% ((64 - 8 * size) & 63) }
+// Keeps the digits in the first 8 to 64 bits, and puts zeros before them.
+pub inline fn align(word: u64, bits: u64) -> u64 { word <<% Int((0 -% bits) & 63) }
 
 // Returns a number that sorts as the digits' value does.
 pub inline fn order(digits: u64) -> u64 { digits.swap_bytes() }
@@ -69,10 +69,10 @@ inline fn of_four(number: u64) -> u64 {
   (pairs <<% 8) -% tens * ((10 << 8) - 1)
 }
 
-// Returns the last eight digits of the sum, and whether there's a ninth. The 246 that's added to
-// each byte makes it carry at 10, and is taken off again from those that didn't.
-pub inline fn add(first: u64, second: u64) -> (u64, Bool) {
+// Returns the last eight digits of the sum, and 1 if there's a ninth, or else 0. The 246 that's
+// added to each byte makes it carry at 10, and is taken off again from those that didn't.
+pub inline fn add(first: u64, second: u64) -> (u64, u64) {
   sum = order(first) +% order(second) +% ones * 246
   kept = sum & top_bits
-  (order((sum & (ones * 0x0f)) -% ((kept >> 5) | (kept >> 6))), sum >> 63 == 0)
+  (order((sum & (ones * 0x0f)) -% ((kept >> 5) | (kept >> 6))), ~sum >> 63)
 }

@@ -17,7 +17,7 @@ test "every four digits are spelled and read back" {
 
 test "sums and order are those of the values" (first: Small, second: Small) {
   sum = first + second
-  expect add(of_value(first), of_value(second)) == (plain_digits(sum % limit), sum >= limit)
+  expect add(of_value(first), of_value(second)) == (plain_digits(sum % limit), u64(sum / limit))
   expect (order(of_value(first)) < order(of_value(second))) == (first < second)
 }
 

@@ -53,8 +53,8 @@ simd fn Entities.check_headings(edit self, tile: Tile, schema: Schema, types: Ty
 
     // Nearly always, the number is short and the name follows its equals sign at once.
     word = digits.toggle_text(tile.text.load_le64(start + 1))
-    size = digits.leading(word)
-    var number = Int(digits.value(digits.align(word, size))), name = start + size + 2
+    used = digits.leading_bits(word)
+    var number = Int(digits.value(digits.align(word, used))), name = start + Int(used >> 3) + 2
     if tile.text[name - 1] != '=' or not tile.text[name].is_letter() {
       (number, name) = read_heading(tile, start) else return false
     }

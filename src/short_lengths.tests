@@ -5,7 +5,7 @@ import ./lengths { Unit }
 fn converted(number: Str, scale: Scale) -> List<u8>? {
   text = "{number},77.777777777777777777777777".bytes
   (parsed, size) = parse(text.load_le64(0), text.load_le64(8), text.load_le64(16))
-  expect parsed.lost != 0 or size == number.size
+  expect parsed.lost != 0 or size == u64(number.size)
 
   steps = steps_of(scale)
   var length = parsed
@@ -15,7 +15,10 @@ fn converted(number: Str, scale: Scale) -> List<u8>? {
   if spelled.lost != 0 { return none }
 
   fraction = concat([spelled.high.le_bytes(), spelled.low.le_bytes()])
-  concat([spelled.whole.le_bytes()[..spelled.whole_size], fraction[..spelled.fraction_size]])
+  concat([
+    spelled.whole.le_bytes()[..Int(spelled.whole_size)],
+    fraction[..Int(spelled.size - spelled.whole_size)],
+  ])
 }
 
 fn from_feet(number: Str) -> Text {

@@ -7,28 +7,28 @@ import ./numbering { Renumbering }
 // Adds to the number of an ordinary entity. To subtract, it adds the complement and drops a carry.
 pub data Shift {
   addend: u64,
-  must_carry: Bool,
+  carry: u64,
   last_shared: u64,  // as `digits.order` gives it
 }
 
 pub fn shift_of(renumbering: Renumbering) -> Shift {
   last_shared = renumbering.aliases.last
   if max(last_shared, renumbering.base) >= digits.limit {
-    return Shift { addend: 0, must_carry: false, last_shared: u64.max_value() }
+    return Shift { addend: 0, carry: 0, last_shared: u64.max_value() }
   }
 
   distance = renumbering.base - last_shared
   Shift {
     addend: digits.of_value(distance.floor_mod(digits.limit)),
-    must_carry: distance < 0,
+    carry: u64(distance < 0),
     last_shared: digits.order(digits.of_value(last_shared)),
   }
 }
 
-// Returns the new number's digits, and whether they're right.
-pub inline fn Shift.apply(self, number: u64) -> (u64, Bool) {
-  (sum, carried) = digits.add(number, @addend)
-  (sum, (digits.order(number) > @last_shared) & (carried == @must_carry))
+// Returns the new number's digits, and 0 if they're right.
+pub inline fn Shift.apply(self, number: u64) -> (u64, u64) {
+  (sum, carry) = digits.add(number, @addend)
+  (sum, if digits.order(number) > @last_shared { carry ^ @carry } else { 1 })
 }
 
 // The shared definitions that have low numbers, which is usually all of them.

@@ -9,6 +9,9 @@ import ./bits { all_bits, block_size }
 pub const max_blocks = 256
 pub const max_size = max_blocks * block_size
 
+// The blocks come in whole vectors of this many, since any left over would be done one at a time.
+const lanes = 8
+
 // Blanks follow the text, so that a wide load from anywhere in it is in bounds.
 pub const padding = 128
 
@@ -154,17 +157,21 @@ fn Tile.cut_after_last_entity(edit self) -> Bool {
     ends = kinds.semicolons[block] & ~(kinds.strings[block + 1] | kinds.gaps[block + 1])
     if ends == 0 { continue }
 
-    kept = bits_before(ends.bit_width())
-    kinds.gaps[block + 1] |= ~kept
-    kinds.strings[block + 1] &= kept
-    kinds.opens[block] &= kept
-    kinds.closes[block] &= kept
+    kinds.keep_only(block, bits_before(ends.bit_width()))
     @size = block * block_size + ends.bit_width()
-    @blocks = block + 1
+    @blocks = (block + 1).round_up(lanes)
+    for later in block + 1..@blocks { kinds.keep_only(later, 0) }
     return true
   }
 
   false
+}
+
+fn Kinds.keep_only(edit self, block: BlockCount, kept: u64) {
+  @gaps[block + 1] |= ~kept
+  @strings[block + 1] &= kept
+  @opens[block] &= kept
+  @closes[block] &= kept
 }
 
 simd fn Tile.apply_grammar(edit self) -> Bool {
