@@ -71,7 +71,8 @@ fn Workspace.copy_stretch(edit self, chunk: [u8], plan: Plan, edit out: Page) ->
   start = try first_likely_end(chunk)
   end = try last_likely_end(chunk)
   var section = plan.section
-  copied = start + @copy_tiles(chunk[start..end], plan, edit section, edit out)
+  (size, lines) = @copy_tiles(chunk[start..end], plan, edit section, edit out)
+  copied = start + size
   if copied < end {
     var copier = Copier.for_stretch(section)
     copier.add(chunk[copied..end], plan.schema, bytes => out.add(bytes)) catch BadModel(_) {
@@ -82,18 +83,24 @@ fn Workspace.copy_stretch(edit self, chunk: [u8], plan: Plan, edit out: Page) ->
     if copier.section.tally() is some(tally) { section.skip(tally) }
   }
 
-  Stretch { start, end, tally: try section.tally(), lines: lexer.count_lines(chunk[start..end]) }
+  Stretch {
+    start,
+    end,
+    tally: try section.tally(),
+    lines: lines + lexer.count_lines(chunk[copied..end]),
+  }
 }
 
-// Copies entities the fast way until it declines some, and returns how many bytes that took.
+// Copies entities the fast way until it declines some, and returns how many bytes and lines it
+// took.
 fn Workspace.copy_tiles(
   edit self,
   bytes: [u8],
   plan: Plan,
   edit section: DataSection,
   edit out: Page,
-) -> Size {
-  var copied = 0
+) -> (Size, Size) {
+  var copied = 0, lines = 0
   while @tile.load(bytes[copied..]) and @entities.check(@tile, plan.schema, plan.types) {
     if @entities.first <= section.renumbering.last_defined { break }
 
@@ -111,9 +118,10 @@ fn Workspace.copy_tiles(
     })
 
     copied += @tile.size
+    lines += @tile.lines
   }
 
-  copied
+  (copied, lines)
 }
 
 // Copies the chunk as the model's next. It uses the stretch if an entity did end where that starts.

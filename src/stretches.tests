@@ -70,7 +70,7 @@ const varied_schema = """
 
 fn any_gap() -> Text {
   if Sim.below(8) > 0 { return "" }
-  sim.one_of([" ", "\r\n\t", "/**/", "/* ' #1, (2.5); **/", " ".repeat(Sim.below(140))])
+  sim.one_of([" ", "\r\n\t", "/**/", "/*\n' #1, (2.5); **/", " ".repeat(Sim.below(140))])
 }
 
 fn any_digits(most: Int) -> Text {
@@ -132,7 +132,7 @@ fn compare_ways(sample: Sample, schema: Schema) -> Size {
   types = TypeTable.new(schema)
   plan = Plan.new(sample.section, schema, types)
   var section = copy plan.section, workspace = Workspace.new(), out = Page.new()
-  size = workspace.copy_tiles(sample.text, plan, edit section, edit out)
+  (size, lines) = workspace.copy_tiles(sample.text, plan, edit section, edit out)
   fast = out.bytes()
 
   var copier = Copier.for_stretch(sample.section), plain = List<u8>()
@@ -140,6 +140,7 @@ fn compare_ways(sample: Sample, schema: Schema) -> Size {
   expect copier.is_between_entities()
   expect fast.utf8_lossy() == plain.utf8_lossy() and fast == plain
   expect section.tally() == copier.section.tally()
+  expect lines == sample.text[..size].count(byte => byte == '\n')
   size
 }
 

@@ -32,6 +32,10 @@ type Kinds {
   points: LeadingMasks = [0; max_blocks + 1],
   strings: LeadingMasks = [0; max_blocks + 1],  // with their quotes
   gaps: LeadingMasks = [0; max_blocks + 1],     // blanks and comments between tokens
+  code_bits: [Masks; 4] = [[0; max_blocks]; 4],
+  quotes: Masks = [0; max_blocks],
+  slashes: Masks = [0; max_blocks],
+  newlines: Masks = [0; max_blocks],
   dollars: Masks = [0; max_blocks],
   opens: Masks = [0; max_blocks],
   closes: Masks = [0; max_blocks],
@@ -45,6 +49,7 @@ type Kinds {
 pub type Tile {
   pub readonly text: [u8; max_size + padding] = [0; max_size + padding],
   pub readonly size: Offset = 0,
+  pub readonly lines: Size = 0,
   pub readonly blocks: BlockCount = 0,
   tokens: Masks = [0; max_blocks],
   pub readonly entities: Masks = [0; max_blocks],
@@ -66,7 +71,11 @@ pub fn Tile.load(edit self, bytes: [u8]) -> Bool {
   @text[size..size + padding].fill(' ')
   @blocks = size.ceil_div(block_size)
   @sort_bytes()
-  @cut_after_last_entity() and @apply_grammar()
+  @find_strings_and_comments()
+  if not @cut_after_last_entity() { return false }
+
+  @look_back()
+  @apply_grammar()
 }
 
 // Every token has one after it, but for the last semicolon.
@@ -81,64 +90,140 @@ pub fn Tile.token_after(self, token: Offset) -> Offset {
   block * block_size + later.trailing_zeros()
 }
 
+// A comparison for each kind of byte would take twice as long as this, which looks up the kinds and
+// then takes their four bits apart.
 simd fn Tile.sort_bytes(edit self) {
   text = @text
   edit kinds = @kinds
-  var in_string: u64 = 0, comment_end = 0, depth: u64 = 0, last_byte: u8 = ';'
   for block in 0..@blocks {
-    at = block * block_size
-    var row = [u8(0); block_size]
-    for k in 0..block_size { row[k] = text[at + k] }
-
-    // A quote may hide a comment and a comment a quote, so comments are found one at a time.
-    var quotes = equal_to(row, '\''), comments: u64 = 0
-    if comment_end > at { comments = bits_before(comment_end - at) }
-    quotes &= ~comments
-    var quoted = bits.running_parity(quotes) ^ in_string
-    var slashes = equal_to(row, '/') & ~comments
-    while slashes & ~quoted != 0 {
-      start = (slashes & ~quoted).trailing_zeros()
-      comment_end = end_of_comment(text, at + start)
-      comments |= bits_before(comment_end - at) & ~bits_before(start)
-      quotes &= ~comments
-      slashes &= ~comments
-      quoted = bits.running_parity(quotes) ^ in_string
+    var row = [u8(0); block_size], codes = [u8(0); block_size]
+    for k in 0..block_size { row[k] = text[block * block_size + k] }
+    for k in 0..block_size { codes[k] = symbol_codes[Int(min(row[k], last_symbol))] }
+    for bit in 0..4 {
+      kinds.code_bits[bit][block] = masks.bitmask_x64(k => codes[k] & (u8(1) << bit) != 0)
     }
 
-    in_string = bits.spread(quoted, 63)
-    strings = quoted | quotes
-    gaps = (masks.bitmask_x64(k => is_blank(row[k])) & ~strings) | comments
-    opens = equal_to(row, '(') & ~(strings | comments)
-    closes = equal_to(row, ')') & ~(strings | comments)
-    kinds.strings[block + 1] = strings
-    kinds.gaps[block + 1] = gaps
-    kinds.opens[block] = opens
-    kinds.closes[block] = closes
-    kinds.depth_before[block] = depth
-    kinds.byte_before[block] = last_byte
-    depth = depth +% u64(opens.count_ones()) -% u64(closes.count_ones())
-    if gaps != all_bits { last_byte = text[at + 63 - (~gaps).leading_zeros()] }
-
-    kinds.digits[block + 1] = masks.bitmask_x64(k => row[k] -% '0' < 10)
     kinds.letters[block + 1] = masks.bitmask_x64(k => (row[k] | 0x20) -% 'a' < 26)
-    kinds.underscores[block + 1] = equal_to(row, '_')
-    kinds.hashes[block + 1] = equal_to(row, '#')
-    kinds.minuses[block + 1] = equal_to(row, '-')
-    kinds.points[block + 1] = equal_to(row, '.')
-    kinds.dollars[block] = equal_to(row, '$')
-    kinds.commas[block] = equal_to(row, ',')
-    kinds.semicolons[block] = equal_to(row, ';')
+    kinds.underscores[block + 1] = masks.bitmask_x64(k => row[k] == '_')
+  }
+
+  for block in 0..@blocks {
+    kinds.digits[block + 1] = kinds.marks_of(:digit, block)
+    kinds.hashes[block + 1] = kinds.marks_of(:hash, block)
+    kinds.minuses[block + 1] = kinds.marks_of(:minus, block)
+    kinds.points[block + 1] = kinds.marks_of(:point, block)
+    kinds.gaps[block + 1] = kinds.marks_of(:blank, block) | kinds.marks_of(:newline, block)
+    kinds.newlines[block] = kinds.marks_of(:newline, block)
+    kinds.quotes[block] = kinds.marks_of(:quote, block)
+    kinds.slashes[block] = kinds.marks_of(:slash, block)
+    kinds.dollars[block] = kinds.marks_of(:dollar, block)
+    kinds.opens[block] = kinds.marks_of(:open, block)
+    kinds.closes[block] = kinds.marks_of(:close, block)
+    kinds.commas[block] = kinds.marks_of(:comma, block)
+    kinds.semicolons[block] = kinds.marks_of(:semicolon, block)
   }
 }
 
-inline fn equal_to(row: [u8; block_size], byte: u8) -> u64 {
-  masks.bitmask_x64(k => row[k] == byte)
+table Symbol | bytes: Str {
+  other      | ""
+  digit      | "0123456789"
+  blank      | " \t\r"
+  newline    | "\n"
+  hash       | "#"
+  minus      | "-"
+  point      | "."
+  quote      | "'"
+  slash      | "/"
+  dollar     | "$"
+  open       | "("
+  close      | ")"
+  comma      | ","
+  semicolon  | ";"
 }
 
-// Each blank is at the place that its low four bits give, so one lookup tests for all of them.
-const blanks: [u8; 16] = [' ', 0, 0, 0, 0, 0, 0, 0, 0, '\t', '\n', 0, 0, '\r', 0, 0]
+// It stands for all the bytes above it too, none of which is a symbol.
+const last_symbol: u8 = '?'
+const symbol_codes = all_symbol_codes()
 
-inline fn is_blank(byte: u8) -> Bool { blanks[Int(byte & 15)] == byte }
+fn all_symbol_codes() -> [u8; 64] {
+  var codes = [u8(Int(Symbol.other)); 64]
+  for symbol in Symbol.all {
+    for byte in symbol.bytes.bytes { codes[byte] = u8(Int(symbol)) }
+  }
+
+  codes
+}
+
+inline fn Kinds.marks_of(self, symbol: Symbol, block: Int) -> u64 {
+  var marks = all_bits
+  for bit in 0..4 {
+    marks &= @code_bits[bit][block] ^ ~bits.spread(u64(Int(symbol)), bit)
+  }
+
+  marks
+}
+
+// A quote may hide a comment and a comment a quote, so comments are found one at a time. Each is
+// turned into blanks, as far as the masks go.
+simd fn Tile.find_strings_and_comments(edit self) {
+  edit kinds = @kinds
+  for block in 0..@blocks {
+    kinds.strings[block + 1] = bits.running_parity(kinds.quotes[block])
+  }
+
+  var in_string: u64 = 0
+  for block in 0..@blocks {
+    while kinds.slashes[block] & ~(kinds.strings[block + 1] ^ in_string) != 0 {
+      outside = kinds.slashes[block] & ~(kinds.strings[block + 1] ^ in_string)
+      start = block * block_size + outside.trailing_zeros()
+      kinds.blank_out(start, min(end_of_comment(@text, start), @blocks * block_size))
+    }
+
+    kinds.strings[block + 1] ^= in_string
+    in_string = bits.spread(kinds.strings[block + 1], 63)
+  }
+
+  for block in 0..@blocks {
+    strings = kinds.strings[block + 1] | kinds.quotes[block]
+    gaps = kinds.gaps[block + 1] & ~strings
+    kinds.strings[block + 1] = strings
+    kinds.gaps[block + 1] = gaps
+    kinds.opens[block] &= ~(strings | gaps)
+    kinds.closes[block] &= ~(strings | gaps)
+  }
+}
+
+fn Kinds.blank_out(edit self, start: Size, end: Size) {
+  for block in start / block_size..end.ceil_div(block_size) {
+    at = block * block_size
+    comment = bits_before(end - at) & ~bits_before(max(start - at, 0))
+    @gaps[block + 1] |= comment
+    @slashes[block] &= ~comment
+    @quotes[block] &= ~comment
+    @strings[block + 1] = bits.running_parity(@quotes[block])
+  }
+}
+
+// Notes what the grammar needs to know at the start of each block.
+simd fn Tile.look_back(edit self) {
+  edit kinds = @kinds
+  var lines: u64 = 0
+  for block in 0..@blocks {
+    kinds.depth_before[block] =
+      u64(kinds.opens[block].count_ones()) -% u64(kinds.closes[block].count_ones())
+    kinds.byte_before[block] = u64((~kinds.gaps[block + 1]).leading_zeros())
+    lines +%= u64(kinds.newlines[block].count_ones())
+  }
+
+  var depth: u64 = 0, last_byte: u64 = ';'
+  for block in 0..@blocks {
+    depth +%= replace(edit kinds.depth_before[block], depth)
+    in_gap = replace(edit kinds.byte_before[block], last_byte)
+    if in_gap < block_size { last_byte = @text[block * block_size + 63 - Int(in_gap)] }
+  }
+
+  @lines = Int(lines)
+}
 
 inline fn bits_before(bit: Size) -> u64 {
   if bit < block_size { bits.below(bit) } else { all_bits }
@@ -172,6 +257,7 @@ fn Kinds.keep_only(edit self, block: BlockCount, kept: u64) {
   @strings[block + 1] &= kept
   @opens[block] &= kept
   @closes[block] &= kept
+  @newlines[block] &= kept
 }
 
 simd fn Tile.apply_grammar(edit self) -> Bool {
