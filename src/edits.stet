@@ -39,14 +39,14 @@ pub fn Edits.compute(edit self, tile: Tile, offsets: [u16], steps: Steps?, shift
   padded = offsets.size.round_up(lanes)
   @gather(tile, offsets)
   @byte_before[offsets.size..padded].fill(0)
-  if steps is some(needed) {
+  highest = if steps is some(needed) {
     @convert(padded, needed)
     @spell_both_kinds(padded, shift)
   } else {
     @spell_references(padded, shift)
   }
 
-  @highest_reference(padded)
+  Int(digits.value(digits.order(highest)))
 }
 
 fn Edits.gather(edit self, tile: Tile, offsets: [u16]) {
@@ -95,11 +95,14 @@ simd fn Edits.convert(edit self, count: Count, steps: Steps) {
   }
 }
 
-simd fn Edits.spell_both_kinds(edit self, count: Count, shift: Shift) {
+// Returns the highest reference, as `digits.order` gives it.
+simd fn Edits.spell_both_kinds(edit self, count: Count, shift: Shift) -> u64 {
+  var highest: u64 = 0
   for index in 0..count {
     length = @short_at(index)
     is_reference = @byte_before[index] == '#'
     is_minus_zero = (@byte_before[index] == '-') & (length.whole | length.high | length.low == 0)
+    highest = max(highest, digits.order(@old_number[index]))
     (number, lost) = shift.apply(@old_number[index])
     @spell(index, Short {
       whole: if is_reference { number } else { length.whole },
@@ -108,18 +111,24 @@ simd fn Edits.spell_both_kinds(edit self, count: Count, shift: Shift) {
       lost: if is_reference { lost } else if is_minus_zero { 1 } else { length.lost },
     })
   }
+
+  highest
 }
 
 // This is all that a model needs if it's already in the output's unit.
-simd fn Edits.spell_references(edit self, count: Count, shift: Shift) {
+simd fn Edits.spell_references(edit self, count: Count, shift: Shift) -> u64 {
+  var highest: u64 = 0
   for index in 0..count {
     (parsed, size) = short_lengths.parse_whole(@whole[index], @high[index])
     is_reference = (@byte_before[index] == '#') & (parsed.lost == 0)
     @old_size[index] = size & 31
     @old_number[index] = if is_reference { parsed.whole } else { 0 }
+    highest = max(highest, digits.order(@old_number[index]))
     (number, lost) = shift.apply(@old_number[index])
     @spell(index, Short { whole: number, high: 0, low: 0, lost })
   }
+
+  highest
 }
 
 inline fn Edits.spell(edit self, index: Int, number: Short) {
@@ -129,10 +138,4 @@ inline fn Edits.spell(edit self, index: Int, number: Short) {
   @low[index] = spelled.low
   @whole_size[index] = spelled.whole_size & 31
   @new_size[index] = if spelled.lost == 0 { spelled.size & 31 } else { 0 }
-}
-
-simd fn Edits.highest_reference(self, count: Count) -> Int {
-  var highest: u64 = 0
-  for index in 0..count { highest = max(highest, digits.order(@old_number[index])) }
-  Int(digits.value(digits.order(highest)))
 }

@@ -18,7 +18,7 @@ pub type Entities {
   pub readonly first: Number = 1,
   pub readonly last: Number = 1,
   pub readonly lengths: Masks = [0; max_blocks],  // at the first digit
-  starts: [u16; most_entities + entities_at_once] = [0; most_entities + entities_at_once],
+  offsets: [u16; most_entities + entities_at_once] = [0; most_entities + entities_at_once],
   fields_before: [u16; max_blocks + 1] = [0; max_blocks + 1],  // for each block
 
   // The tile's fields are counted from 1 here.
@@ -32,36 +32,48 @@ pub fn Entities.new() -> Entities { Entities {} }
 
 // Returns false if the parser would refuse any of them, or if their numbers don't rise.
 pub fn Entities.check(edit self, tile: Tile, schema: Schema, types: TypeTable) -> Bool {
-  @check_headings(tile, schema, types) and @find_lengths(tile)
+  @check_numbers(tile) and @check_types(tile, schema, types) and @find_lengths(tile)
 }
 
-simd fn Entities.check_headings(edit self, tile: Tile, schema: Schema, types: TypeTable) -> Bool {
-  @count = bits.list_offsets(tile.entities[..tile.blocks], entities_at_once, edit @starts)
-  var field_count = 0
-  for block in 0..tile.blocks {
-    @fields_before[block] = u16(field_count)
-    field_count += tile.fields[block].count_ones()
-  }
-
-  var previous = 0, expected_fields = 0
-  for index in 0..@count {
-    start = Int(@starts[index])
-    block = start / block_size
-    fields =
-      @fields_before[block] + (tile.fields[block] & bits.below(start % block_size)).count_ones()
-    if fields != expected_fields or tile.text[start] != '#' { return false }
+// It also moves each offset on, from the entity's start to the name of its type.
+simd fn Entities.check_numbers(edit self, tile: Tile) -> Bool {
+  @count = bits.list_offsets(tile.entities[..tile.blocks], entities_at_once, edit @offsets)
+  var previous = 0
+  for index, edit offset in @offsets[..@count] {
+    start: Offset = offset
 
     // Nearly always, the number is short and the name follows its equals sign at once.
     word = digits.toggle_text(tile.text.load_le64(start + 1))
     used = digits.leading_bits(word)
     var number = Int(digits.value(digits.align(word, used))), name = start + Int(used >> 3) + 2
-    if tile.text[name - 1] != '=' or not tile.text[name].is_letter() {
+    if tile.text[start] != '#' or tile.text[name - 1] != '=' or tile.text[name] < 'A' {
       (number, name) = read_heading(tile, start) else return false
     }
 
     if number <= previous { return false }
     if index == 0 { @first = number }
     previous = number
+    offset = u16(name)
+  }
+
+  @last = previous
+  true
+}
+
+simd fn Entities.check_types(edit self, tile: Tile, schema: Schema, types: TypeTable) -> Bool {
+  var field_count = 0
+  for block in 0..tile.blocks {
+    @fields_before[block] = u16(field_count)
+    field_count += tile.fields[block].count_ones()
+  }
+
+  var expected_fields = 0
+  for index in 0..@count {
+    name = Int(@offsets[index])
+    block = name / block_size
+    fields =
+      @fields_before[block] + (tile.fields[block] & bits.below(name % block_size)).count_ones()
+    if fields != expected_fields { return false }
 
     if types.find(tile.text[name..name + max_heading]) is some(entry) {
       @is_length[fields + 1..fields + 1 + max_fields].copy_from(entry.is_length)
@@ -71,12 +83,12 @@ simd fn Entities.check_headings(edit self, tile: Tile, schema: Schema, types: Ty
     }
   }
 
-  @last = previous
   expected_fields == field_count
 }
 
 // Returns the number of the definition that starts here, and where its type's name is.
 fn read_heading(tile: Tile, start: Offset) -> (Number, Offset)? {
+  if tile.text[start] != '#' { return none }
   number = try Number.of(try tile.text[start + 1..].span(decimal).parse_digits(10))
   equals = tile.token_after(start)
   if tile.text[equals] != '=' { return none }
