@@ -95,19 +95,28 @@ fn Opened.read_some(edit self, edit buffer: [u8]) -> Size fails io.Error {
 
 // A file that's being saved. The disk takes about as long as the join does, so it's set to work
 // every so often, and the save's own sync has little left to wait for.
-type Saving { writer: Writer, bytes_per_sync: Size, synced: Size = 0 }
+type Saving { writer: Writer, bytes_per_sync: Size }
+
+// A Writer writes once it has this much. The system is quicker if that's at a round offset.
+const write_size = 256 << 10
 
 Saving is Output {
   fn add(edit self, bytes: [u8]) fails io.Error {
-    @writer.add(bytes)
-    if @writer.position() - @synced >= @bytes_per_sync { @start_sync() }
+    var rest = bytes
+    while not rest.is_empty() {
+      part = rest.first_items(min(@bytes_until(write_size), @bytes_until(@bytes_per_sync)))
+      @writer.add(part)
+      rest = rest[part.size..]
+      if @writer.position() % @bytes_per_sync == 0 { @start_sync() }
+    }
   }
 }
+
+fn Saving.bytes_until(self, multiple: Size) -> Size { multiple - @writer.position() % multiple }
 
 // A sync that times out carries on, and if it then fails, so does the save. It's canceled if the
 // time ran out before it could start, and the next one makes up for that.
 fn Saving.start_sync(edit self) fails io.Error {
-  @synced = @writer.position()
   @writer.flush()
   tasks.limit_waits(20us, () => @writer.sync()) catch io.Error { reason: :busy | :canceled, .. } {}
 }
