@@ -114,11 +114,14 @@ Saving is Output {
 
 fn Saving.bytes_until(self, multiple: Size) -> Size { multiple - @writer.position() % multiple }
 
-// A sync that times out carries on, and if it then fails, so does the save. It's canceled if the
-// time ran out before it could start, and the next one makes up for that.
+// Only the wait is canceled. The sync carries on, and if it then fails, so does the save. A time
+// limit would do too, but the shortest takes a millisecond.
 fn Saving.start_sync(edit self) fails io.Error {
   @writer.flush()
-  tasks.limit_waits(20us, () => @writer.sync()) catch io.Error { reason: :busy | :canceled, .. } {}
+  tasks.cancel_when(
+    () => @writer.sync(),
+    () => { _ = tasks.sleep(0s) },
+  ) catch io.Error { reason: :canceled, .. } {}
 }
 
 // Standard output. Short pieces are gathered, since each write is a system call.
