@@ -8,11 +8,11 @@ import ./data_section { DataSection }
 import ./lengths { Unit }
 import ./lexer { Batch, Lexer, batch_size }
 import ./model { BadModel, Model }
-import ./numbering { Renumbering }
+import ./numbering { Highest, Renumbering }
 import ./schema { Schema }
 import ./shared_section { SharedSection }
 import ./shared_table { SharedTable }
-import ./spares { Spares }
+import ./spares { Spare, Spares }
 import ./stretches { Chunk, Plan, Workspace }
 import ./type_table { TypeTable }
 
@@ -39,8 +39,14 @@ type Source<I> { input: I, allowance: Size = 0, has_ended: Bool = false }
 // Joins up the chunks, in their order.
 type Sink<O> { copier: Copier, output: O }
 
+// A core can work on one while another waits for its turn to be written.
+const chunks_per_core = 2
+
 locked port Chunks = Spares<Chunk>
 locked port Workspaces = Spares<Box<Workspace>>
+
+// A model that has been read as far as DATA.
+type Paused<I> { reader: I, scanner: Lexer, input: Model, head: SharedSection }
 
 // `flush` runs on the caller's core, for an output that no other can reach.
 pub fn join<I: Input + Owned, O: Output + Owned>(
@@ -50,61 +56,72 @@ pub fn join<I: Input + Owned, O: Output + Owned>(
   flush: fn(edit O) fails io.Error,
 ) -> (Summary, O) fails BadModel | Unreadable | io.Error {
   var known = SharedTable.new(settings.max_shared_bytes), out = List<u8>()
-  var waiting = List<(I, Lexer, Model, SharedSection)>()
-  var buffer = List.filled(batch_size, u8(0)), batch = Batch.new()
+  var waiting = List<Paused<I>>(), buffer = [u8(0); batch_size], batch = Batch.new()
   output.add("MODEL {settings.unit.name};\n")
   for index, unread in take inputs {
     var reader = unread
-    var scanner = Lexer.new(), input = Model.new(index), section = SharedSection.new(settings.unit)
-    while not section.has_ended {
+    var scanner = Lexer.new(), input = Model.new(index), head = SharedSection.new(settings.unit)
+    while not head.has_ended {
       size = reader.read_into(edit buffer)
       scanner.scan(buffer[..size], edit batch)
       input.feed(edit batch)
-      section.copy_from(edit input, settings.schema, edit known, edit out)
+      head.copy_from(edit input, settings.schema, edit known, edit out)
       output.add(out)
       out.clear()
       flush(edit output)
     }
 
-    waiting.push((reader, scanner, input, section))
+    waiting.push(Paused { reader, scanner, input, head })
   }
 
   var last_number = known.last_given, entities = Int(known.last_given)
   types = TypeTable.new(settings.schema)
   output.add("DATA;\n")
-  for (reader, scanner, input, head) in take waiting {
-    section = DataSection.new(head.scale, Renumbering.new(head.aliases, last_number))
-    copier = Copier.after_shared_section(
-      scanner,
-      input,
-      section,
-      settings.schema,
-      bytes => output.add(bytes),
-    )
-    var source = Source { input: reader }, sink = Sink { copier, output }
-
-    // A tiny model ends here, and never starts the other cores.
-    size = source.input.read_into(edit buffer)
-    source.has_ended = size == 0
-    sink.copier.add(buffer[..size], settings.schema, bytes => sink.output.add(bytes))
-    with Chunks = Spares.new(), Workspaces = Spares.new() {
-      while not source.has_ended {
-        source.allowance = sink.output.chunks_per_flush()
-        (sink, source) = copy_chunks(source, sink, Plan.new(section, settings.schema, types))
-        flush(edit sink.output)
-      }
+  with Chunks = Spares.new(chunks_per_core * cores.count()),
+      Workspaces = Spares.new(cores.count()) {
+    for paused in take waiting {
+      (section, filled) =
+        copy_data_section(paused, last_number, settings.schema, types, output, flush)
+      output = filled
+      last_number = section.last_number else panic("a finished model has had its END")
+      entities += section.entities
     }
-
-    sink.copier.finish(settings.schema, bytes => sink.output.add(bytes))
-    last_number = sink.copier.section.last_number else panic("a finished model has had its END")
-    entities += sink.copier.section.entities
-    output = take sink.output
   }
 
   // This is the only END that's written, so the output of a failed join is never a whole model.
   output.add("END;\n")
   flush(edit output)
   (Summary { entities, merged: known.merged }, output)
+}
+
+fn copy_data_section<I: Input + Owned, O: Output + Owned>(
+  take paused: Paused<I>,
+  base: Highest,
+  schema: Schema,
+  types: TypeTable,
+  take output: O,
+  flush: fn(edit O) fails io.Error,
+) -> (DataSection, O) fails BadModel | Unreadable | io.Error {
+  Paused { reader, scanner, input, head } = take paused
+  section = DataSection.new(head.scale, Renumbering.new(head.aliases, base))
+  copier = Copier.after_shared_section(scanner, input, section, schema, bytes => output.add(bytes))
+  var source = Source { input: reader }, sink = Sink { copier, output }
+
+  // A tiny model ends here, and never starts the other cores.
+  var buffer = [u8(0); batch_size]
+  size = source.input.read_into(edit buffer)
+  if size > 0 {
+    sink.copier.add(buffer[..size], schema, bytes => sink.output.add(bytes))
+    plan = Plan.new(section, schema, types)
+    while not source.has_ended {
+      source.allowance = sink.output.chunks_per_flush()
+      (sink, source) = copy_chunks(source, sink, plan)
+      flush(edit sink.output)
+    }
+  }
+
+  sink.copier.finish(schema, bytes => sink.output.add(bytes))
+  (sink.copier.section, sink.output)
 }
 
 // Each core reads a chunk and copies what it can of it. They take turns to join those up.
@@ -119,23 +136,23 @@ fn copy_chunks<I: Input + Owned, O: Output + Owned>(
     :in_order,
     sink,
     (take chunk) => {
-      var workspace = Workspaces.get() else Box.of(Workspace.new())
-      chunk.copy_ahead(plan, edit workspace.value)
+      var workspace = spares.get(Workspaces, () => Box.of(Workspace.new()))
+      chunk.value.copy_ahead(plan, edit workspace.value.value)
       Workspaces.put(workspace)
       chunk
     },
     (edit to, take chunk) => {
-      chunk.copy_in_turn(edit to.copier, plan.schema, bytes => to.output.add(bytes))
+      chunk.value.copy_in_turn(edit to.copier, plan.schema, bytes => to.output.add(bytes))
       Chunks.put(chunk)
     },
   )
 }
 
-fn Source.next<I: Input>(edit self) -> Chunk? fails Unreadable {
+fn Source.next<I: Input>(edit self) -> Spare<Chunk>? fails Unreadable {
   if @allowance == 0 { return none }
 
   @allowance -= 1
-  var chunk = Chunks.get() else Chunk.new()
-  @has_ended = chunk.refill((edit buffer) => @input.read_into(edit buffer)) == 0
+  var chunk = spares.get(Chunks, () => Chunk.new())
+  @has_ended = chunk.value.refill((edit buffer) => @input.read_into(edit buffer)) == 0
   if @has_ended { none } else { chunk }
 }

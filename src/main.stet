@@ -1,5 +1,6 @@
 // The command: it opens the files, runs the joiner, and reports how that went.
 import cli
+import cores
 import file_changes { Writer }
 import io
 import system
@@ -208,7 +209,13 @@ fn run(options: Options, bytes_per_sync: Size) -> Summary fails Failure {
   }
 }
 
-fn main() -> u8 { run_and_report(bytes_per_sync: 16 << 20) }
+// The cores write one at a time, so more than this would only wait, and take memory.
+const max_cores = 8
+
+fn main() -> u8 {
+  cores.at_most(max_cores)
+  run_and_report(bytes_per_sync: 16 << 20)
+}
 
 fn run_and_report(bytes_per_sync: Size) -> u8 {
   options = cli.read<Options>("joiner") catch error { return cli.report(error) }

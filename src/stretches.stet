@@ -44,7 +44,13 @@ pub type Chunk {
   text: Page = Page.new(),  // the stretch as the joined model has it, if the guess was right
 }
 
-pub fn Chunk.new() -> Chunk { Chunk {} }
+pub fn Chunk.new() -> Chunk {
+  var chunk = Chunk {}
+
+  // Growing would leave copies behind, and unused room is free.
+  chunk.text.room.reserve(2 * chunk_size)
+  chunk
+}
 
 // A core's scratch space.
 pub type Workspace {
