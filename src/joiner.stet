@@ -154,5 +154,8 @@ fn Source.next<I: Input>(edit self) -> Spare<Chunk>? fails Unreadable {
   @allowance -= 1
   var chunk = spares.get(Chunks, () => Chunk.new())
   @has_ended = chunk.value.refill((edit buffer) => @input.read_into(edit buffer)) == 0
-  if @has_ended { none } else { chunk }
+  if not @has_ended { return chunk }
+
+  Chunks.put(chunk)
+  none
 }

@@ -94,6 +94,14 @@ pub fn Renumbering.refer(edit self, number: Number) -> Number fails Problem {
   claim if succeeds { @target(number) == result and @highest_reference >= number }
 
   @highest_reference = max(@highest_reference, number)
+  @look_up(number)
+}
+
+// The same, for a caller that keeps track of the highest reference itself.
+pub fn Renumbering.look_up(self, number: Number) -> Number fails Problem {
+  claim succeeds == (@target(number) is some(joined) and joined <= max_number)
+  claim if succeeds { @target(number) == result }
+
   if number <= @aliases.last { @aliases.refer(number) } else { @shifted(number) }
 }
 

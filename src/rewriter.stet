@@ -44,6 +44,7 @@ pub type Rewriter {
   edited: Masks = [0; max_blocks],
   offsets: [u16; most_edits + edits_at_once] = [0; most_edits + edits_at_once],
   batch: Edits = Edits.new(),
+  long_text: List<u8> = [],
 }
 
 pub fn Rewriter.new() -> Rewriter { Rewriter {} }
@@ -75,7 +76,7 @@ pub fn Rewriter.rewrite(
       )
       if next == offsets.size { break }
 
-      copied = write_long_edit(tile, offsets[next], rules, edit highest, edit out)
+      copied = write_long_edit(tile, offsets[next], rules, edit highest, edit @long_text, edit out)
       next += 1
       if next == offsets.size { break }
     }
@@ -150,16 +151,16 @@ fn write_long_edit(
   first_digit: Offset,
   rules: Rules,
   edit highest: Highest,
+  edit text: List<u8>,
   edit out: Page,
 ) -> Offset fails Problem {
   has_sign = tile.text[first_digit - 1] is '#' | '-'
   end = tile.text.skip(first_digit, of_numbers)
   token = tile.text[first_digit - Int(has_sign)..end]
-  var text = List<u8>()
+  text.clear()
   if token[0] == '#' {
     number = parser.parse_number(token)
-    var renumbering = rules.renumbering
-    spelling.add_reference(renumbering.refer(number), edit text)
+    spelling.add_reference(rules.renumbering.look_up(number), edit text)
     highest = max(highest, number)
   } else {
     spelling.add_length(token, rules.scale, edit text)

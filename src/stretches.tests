@@ -58,6 +58,12 @@ test "entities after END are refused" {
   expect joined([model], chunk_size: each(40..90)) fails BadModel { line: 5, .. }
 }
 
+test "no core has to wait for a chunk that was never given back" {
+  start = Clock.monotonic()
+  _ = joined(List.filled(40, "MODEL m;DATA;{notes([1, 2, 3, 4])}END;"), chunk_size: 30)
+  expect Clock.monotonic() - start < 50ms
+}
+
 // The rest compare the fast way to copy entities with the plain one, which goes token by token.
 
 const varied_schema = """
