@@ -23,6 +23,9 @@ pub data Unreadable { error: io.Error }
 pub trait Input {
   // Reads on, and returns how many bytes it got, which is 0 only at the end.
   read_into(edit self, edit buffer: [u8]) -> Size fails Unreadable
+
+  // Whether one core would be done with it before the others had started.
+  is_small(self) -> Bool { false }
 }
 
 pub trait Output {
@@ -107,11 +110,16 @@ fn copy_data_section<I: Input + Owned, O: Output + Owned>(
   copier = Copier.after_shared_section(scanner, input, section, schema, bytes => output.add(bytes))
   var source = Source { input: reader }, sink = Sink { copier, output }
 
-  // A tiny model ends here, and never starts the other cores.
-  var buffer = [u8(0); batch_size]
-  size = source.input.read_into(edit buffer)
-  if size > 0 {
-    sink.copier.add(buffer[..size], schema, bytes => sink.output.add(bytes))
+  if source.input.is_small() {
+    var buffer = [u8(0); batch_size]
+    loop {
+      size = source.input.read_into(edit buffer)
+      if size == 0 { break }
+      sink.copier.add(buffer[..size], schema, bytes => sink.output.add(bytes))
+    }
+
+    flush(edit sink.output)
+  } else {
     plan = Plan.new(section, schema, types)
     while not source.has_ended {
       source.allowance = sink.output.chunks_per_flush()

@@ -75,6 +75,8 @@ Opened is Input {
   fn read_into(edit self, edit buffer: [u8]) -> Size fails Unreadable {
     @read_some(edit buffer) catch error { fail Unreadable { error } }
   }
+
+  fn is_small(self) -> Bool { self is :file(_, size, _) and size <= 64 << 10 }
 }
 
 fn Opened.read_some(edit self, edit buffer: [u8]) -> Size fails io.Error {

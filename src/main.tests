@@ -111,6 +111,31 @@ test "the same holds if syncs are started along the way" with scenarios {
   )
 }
 
+// It's large enough for several cores to share.
+fn long_model() -> Text {
+  entities = List.filled_by(300, at => "#{at + 1}=NOTE('{"x".repeat(900)}',#1);\n")
+  "MODEL mm;\nDATA;\n{entities.join("")}END;\n"
+}
+
+test "several cores write a long model in order, and all or nothing" with scenarios {
+  with_tool(() => {
+    write_file("long", long_model())
+    expect run_command("-s types long").stdout == long_model()
+    write_file("out", "old")
+    check_all_or_nothing("-s types -o out long")
+    expect run_command("-s types -o out long").exit_code == 0
+    expect read_file("out") == long_model()
+  })
+}
+
+test "a problem late in a long model has its line" with scenarios {
+  with_tool(() => {
+    write_file("long", long_model().replace("#250=NOTE", "#250=DOOR"))
+    expect run_command("-s types -o out long") == failed(1, "long:252: DOOR isn't in the schema")
+    expect read_file("out") is none
+  })
+}
+
 test "two joins to one output act as if one ran after the other" with scenarios {
   with_tool(() => check_concurrent("-s types -o out walls notes", "-s types -o out notes"))
 }
