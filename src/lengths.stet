@@ -43,7 +43,38 @@ const product_size = max_word_size + 16
 pub fn Scale.add_scaled(self, number: [u8], edit out: List<u8>) {
   require 1 <= number.size <= max_word_size
 
-  // This is long multiplication, from the last digit. The product is product[first..].
+  if not @add_by_int(number, edit out) { @add_by_digits(number, edit out) }
+}
+
+// Returns false, and adds nothing, unless the product fits an Int.
+fn Scale.add_by_int(self, number: [u8], edit out: List<u8>) -> Bool {
+  if number.size > 18 { return false }
+
+  is_negative = number[0] == '-'
+  var value = 0, places = Int(@places)
+  for at in Int(is_negative)..number.size {
+    if number[at] == '.' {
+      places += number.size - 1 - at
+    } else {
+      value = value * 10 + (number[at] - '0')
+    }
+  }
+
+  value = value.checked_mul(@multiplier) else return false
+  while places > 0 and value % 10 == 0 { (value, places) = (value / 10, places - 1) }
+  if is_negative and value != 0 { out.push('-') }
+
+  start = out.size
+  out.extend_number(value, 10)
+  while out.size - start <= places { out.insert(start, '0') }
+  if places > 0 { out.insert(out.size - places, '.') }
+  true
+}
+
+// This is long multiplication, from the last digit. The product is product[first..].
+fn Scale.add_by_digits(self, number: [u8], edit out: List<u8>) {
+  require 1 <= number.size <= max_word_size
+
   var product = [u8('0'); product_size], first = product_size, carry = 0, places = Int(@places)
   is_negative = number[0] == '-'
   for at in reverse Int(is_negative)..number.size {

@@ -66,3 +66,9 @@ test "the longest numbers, between all units" {
   number = each("9".repeat(255), "0." + "0".repeat(252) + "1", "-9." + "9".repeat(252))
   check_conversion(number, each(Unit.all), each(Unit.all))
 }
+
+test "numbers on both sides of what fits an Int, between all units" {
+  nines = "9".repeat(each(14..=19))
+  number = each(nines, "-{nines}", "9.{nines}", "0.{"0".repeat(nines.size - 1)}1")
+  check_conversion(number, each(Unit.all), each(:mm, :m, :inch))
+}
