@@ -4,9 +4,11 @@
 An argument sets how many pipes each of the three large models has.
 """
 import os
+import random
 import subprocess
 import sys
 import time
+from decimal import Decimal, getcontext
 
 SCHEMA = """shared FLOOR(name, height: length)
 POINT(x: length, y: length, z: length)
@@ -24,10 +26,11 @@ def save(name, pieces):
         file.writelines(pieces)
 
 
-def check(title, models, expected, max_megabytes=64):
+def check(title, models, expected, max_megabytes=64, unit="mm"):
     """Joins the models, and compares the output with the pieces in `expected`."""
     start = time.monotonic()
-    process = subprocess.Popen([os.environ["PROGRAM"], "-s", "schema", "-o", "out", *models])
+    options = ["-s", "schema", "-u", unit, "-o", "out"]
+    process = subprocess.Popen([os.environ["PROGRAM"], *options, *models])
     _, status, usage = os.wait4(process.pid, 0)
     size = sum(map(os.path.getsize, models)) // MEGABYTE
     print(f"{title}: {size} MB in {time.monotonic() - start:.2f} s")
@@ -69,6 +72,35 @@ def three_trades(count):
     check("three trades", [unit for unit, _, _ in UNITS], model("mm", floors(3048), *sections))
 
 
+def varied_numbers(unit, to, factor, first):
+    """Tries the vector code, which other tests run a lane at a time, on numbers of every size."""
+    rng, last = random.Random(unit + to), first + 20_000
+    getcontext().prec = 60
+
+    def digits(most):
+        return "".join(rng.choices("0001234567899", k=rng.randint(1, most)))
+
+    def length():
+        text = rng.choice(["", "-"]) + digits(rng.choice([3, 10]))
+        text += rng.choice(["", "." + digits(18)])
+        value = Decimal(text) * Decimal(factor)
+        return text, f"{value.normalize():f}" if value else "0"
+
+    # The model's numbers go down by FLOORS, since its floors are merged with the first model's.
+    old, new = [], []
+    for number in range(first, last):
+        gap = rng.choice([""] * 9 + [" ", "\n\t", "/* it's #1 */"])
+        floor, target, (before, after) = rng.randint(1, FLOORS), rng.randrange(first, last), length()
+        line = f"#%d{gap}={gap}PIPE('{digits(70)}''',#%d,({gap}#%d,{before}),(%s{gap},%s),$);\n"
+        old.append(line % (number, FLOORS + floor, target, before, before))
+        new.append(line % (number - FLOORS, floor, target - FLOORS, after, after))
+
+    shared = (f"#{FLOORS + n}=FLOOR('Level #{n}',0);\n" for n in range(1, FLOORS + 1))
+    save("first", model(to, floors(0)))
+    save("varied", model(unit, shared, old))
+    check(f"{unit} to {to}", ["first", "varied"], model(to, floors(0), new), unit=to)
+
+
 def repeated(text, megabytes):
     return [text * (MEGABYTE // len(text))] * megabytes
 
@@ -107,5 +139,10 @@ def full_table():
 
 save("schema", [SCHEMA])
 three_trades(int(sys.argv[1]) if len(sys.argv) > 1 else 300_000)
+varied_numbers("ft", "mm", "304.8", 990_000)
+varied_numbers("m", "mm", "1000", 99_990_000)
+varied_numbers("inch", "m", "0.0254", 200)
+varied_numbers("mm", "cm", "0.1", 9_990_000)
+varied_numbers("ft", "inch", "12", 10**15)
 one_huge_entity()
 full_table()
