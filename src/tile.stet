@@ -19,19 +19,21 @@ pub type Offset = Int where 0 <= it <= max_size
 pub type BlockCount = Int where 0 <= it <= max_blocks
 pub type Masks = [u64; max_blocks]
 
-// These begin with an empty mask, for the block before the first.
-type LeadingMasks = [u64; max_blocks + 1]
+// These begin with an empty mask for the block before the first. It's at the end of a whole vector
+// of them, so that the rest stay aligned.
+const lead = lanes
+type LeadingMasks = [u64; lead + max_blocks]
 
 // What the bytes are, even inside strings and comments.
 type Kinds {
-  digits: LeadingMasks = [0; max_blocks + 1],
-  letters: LeadingMasks = [0; max_blocks + 1],
-  underscores: LeadingMasks = [0; max_blocks + 1],
-  hashes: LeadingMasks = [0; max_blocks + 1],
-  minuses: LeadingMasks = [0; max_blocks + 1],
-  points: LeadingMasks = [0; max_blocks + 1],
-  strings: LeadingMasks = [0; max_blocks + 1],  // with their quotes
-  gaps: LeadingMasks = [0; max_blocks + 1],     // blanks and comments between tokens
+  digits: LeadingMasks = [0; lead + max_blocks],
+  letters: LeadingMasks = [0; lead + max_blocks],
+  underscores: LeadingMasks = [0; lead + max_blocks],
+  hashes: LeadingMasks = [0; lead + max_blocks],
+  minuses: LeadingMasks = [0; lead + max_blocks],
+  points: LeadingMasks = [0; lead + max_blocks],
+  strings: LeadingMasks = [0; lead + max_blocks],  // with their quotes
+  gaps: LeadingMasks = [0; lead + max_blocks],     // blanks and comments between tokens
   code_bits: [Masks; 4] = [[0; max_blocks]; 4],
   quotes: Masks = [0; max_blocks],
   slashes: Masks = [0; max_blocks],
@@ -103,16 +105,16 @@ simd fn Tile.sort_bytes(edit self) {
       kinds.code_bits[bit][block] = masks.bitmask_x64(k => codes[k] & (u8(1) << bit) != 0)
     }
 
-    kinds.letters[block + 1] = masks.bitmask_x64(k => (row[k] | 0x20) -% 'a' < 26)
-    kinds.underscores[block + 1] = masks.bitmask_x64(k => row[k] == '_')
+    kinds.letters[lead + block] = masks.bitmask_x64(k => (row[k] | 0x20) -% 'a' < 26)
+    kinds.underscores[lead + block] = masks.bitmask_x64(k => row[k] == '_')
   }
 
   for block in 0..@blocks {
-    kinds.digits[block + 1] = kinds.marks_of(:digit, block)
-    kinds.hashes[block + 1] = kinds.marks_of(:hash, block)
-    kinds.minuses[block + 1] = kinds.marks_of(:minus, block)
-    kinds.points[block + 1] = kinds.marks_of(:point, block)
-    kinds.gaps[block + 1] = kinds.marks_of(:blank, block) | kinds.marks_of(:newline, block)
+    kinds.digits[lead + block] = kinds.marks_of(:digit, block)
+    kinds.hashes[lead + block] = kinds.marks_of(:hash, block)
+    kinds.minuses[lead + block] = kinds.marks_of(:minus, block)
+    kinds.points[lead + block] = kinds.marks_of(:point, block)
+    kinds.gaps[lead + block] = kinds.marks_of(:blank, block) | kinds.marks_of(:newline, block)
     kinds.newlines[block] = kinds.marks_of(:newline, block)
     kinds.quotes[block] = kinds.marks_of(:quote, block)
     kinds.slashes[block] = kinds.marks_of(:slash, block)
@@ -168,26 +170,26 @@ inline fn Kinds.marks_of(self, symbol: Symbol, block: Int) -> u64 {
 simd fn Tile.find_strings_and_comments(edit self) {
   edit kinds = @kinds
   for block in 0..@blocks {
-    kinds.strings[block + 1] = bits.running_parity(kinds.quotes[block])
+    kinds.strings[lead + block] = bits.running_parity(kinds.quotes[block])
   }
 
   var in_string: u64 = 0
   for block in 0..@blocks {
-    while kinds.slashes[block] & ~(kinds.strings[block + 1] ^ in_string) != 0 {
-      outside = kinds.slashes[block] & ~(kinds.strings[block + 1] ^ in_string)
+    while kinds.slashes[block] & ~(kinds.strings[lead + block] ^ in_string) != 0 {
+      outside = kinds.slashes[block] & ~(kinds.strings[lead + block] ^ in_string)
       start = block * block_size + outside.trailing_zeros()
       kinds.blank_out(start, min(end_of_comment(@text, start), @blocks * block_size))
     }
 
-    kinds.strings[block + 1] ^= in_string
-    in_string = bits.spread(kinds.strings[block + 1], 63)
+    kinds.strings[lead + block] ^= in_string
+    in_string = bits.spread(kinds.strings[lead + block], 63)
   }
 
   for block in 0..@blocks {
-    strings = kinds.strings[block + 1] | kinds.quotes[block]
-    gaps = kinds.gaps[block + 1] & ~strings
-    kinds.strings[block + 1] = strings
-    kinds.gaps[block + 1] = gaps
+    strings = kinds.strings[lead + block] | kinds.quotes[block]
+    gaps = kinds.gaps[lead + block] & ~strings
+    kinds.strings[lead + block] = strings
+    kinds.gaps[lead + block] = gaps
     kinds.opens[block] &= ~(strings | gaps)
     kinds.closes[block] &= ~(strings | gaps)
   }
@@ -197,10 +199,10 @@ fn Kinds.blank_out(edit self, start: Size, end: Size) {
   for block in start / block_size..end.ceil_div(block_size) {
     at = block * block_size
     comment = bits_before(end - at) & ~bits_before(max(start - at, 0))
-    @gaps[block + 1] |= comment
+    @gaps[lead + block] |= comment
     @slashes[block] &= ~comment
     @quotes[block] &= ~comment
-    @strings[block + 1] = bits.running_parity(@quotes[block])
+    @strings[lead + block] = bits.running_parity(@quotes[block])
   }
 }
 
@@ -211,7 +213,7 @@ simd fn Tile.look_back(edit self) {
   for block in 0..@blocks {
     kinds.depth_before[block] =
       u64(kinds.opens[block].count_ones()) -% u64(kinds.closes[block].count_ones())
-    kinds.byte_before[block] = u64((~kinds.gaps[block + 1]).leading_zeros())
+    kinds.byte_before[block] = u64((~kinds.gaps[lead + block]).leading_zeros())
     lines +%= u64(kinds.newlines[block].count_ones())
   }
 
@@ -239,7 +241,7 @@ fn end_of_comment(text: [u8], start: Size) -> Size {
 fn Tile.cut_after_last_entity(edit self) -> Bool {
   edit kinds = @kinds
   for block in reverse 0..@blocks {
-    ends = kinds.semicolons[block] & ~(kinds.strings[block + 1] | kinds.gaps[block + 1])
+    ends = kinds.semicolons[block] & ~(kinds.strings[lead + block] | kinds.gaps[lead + block])
     if ends == 0 { continue }
 
     kinds.keep_only(block, bits_before(ends.bit_width()))
@@ -253,8 +255,8 @@ fn Tile.cut_after_last_entity(edit self) -> Bool {
 }
 
 fn Kinds.keep_only(edit self, block: BlockCount, kept: u64) {
-  @gaps[block + 1] |= ~kept
-  @strings[block + 1] &= kept
+  @gaps[lead + block] |= ~kept
+  @strings[lead + block] &= kept
   @opens[block] &= kept
   @closes[block] &= kept
   @newlines[block] &= kept
@@ -264,15 +266,15 @@ simd fn Tile.apply_grammar(edit self) -> Bool {
   kinds = @kinds
   var mistakes: u64 = 0
   for block in 0..@blocks {
-    now = kinds.words_at(block + 1)
-    earlier = kinds.words_at(block)
-    strings = kinds.strings[block + 1]
-    gaps = kinds.gaps[block + 1]
+    now = kinds.words_at(lead + block)
+    earlier = kinds.words_at(lead + block - 1)
+    strings = kinds.strings[lead + block]
+    gaps = kinds.gaps[lead + block]
     code = now.code
     mistakes |= now.misspellings(earlier)
 
     continued_words = now.all() & bits.next(now.all(), earlier.all()) & code
-    continued_strings = strings & bits.next(strings, kinds.strings[block])
+    continued_strings = strings & bits.next(strings, kinds.strings[lead + block - 1])
     tokens = ~(gaps | continued_words | continued_strings)
     opens = kinds.opens[block]
     closes = kinds.closes[block]
@@ -318,7 +320,7 @@ data Words {
   code: u64,
 }
 
-inline fn Kinds.words_at(self, index: BlockCount) -> Words {
+inline fn Kinds.words_at(self, index: Int) -> Words {
   Words {
     digits: @digits[index],
     letters: @letters[index],
