@@ -61,6 +61,7 @@ pub fn join<I: Input + Owned, O: Output + Owned>(
   var known = SharedTable.new(settings.max_shared_bytes), out = List<u8>()
   var waiting = List<Paused<I>>(), buffer = [u8(0); batch_size], batch = Batch.new()
   output.add("MODEL {settings.unit.name};\n")
+  flush(edit output)
   for index, unread in take inputs {
     var reader = unread
     var scanner = Lexer.new(), input = Model.new(index), head = SharedSection.new(settings.unit)

@@ -5,6 +5,7 @@ import file_changes { Writer }
 import io
 import system
 import tasks
+import unix { Process }
 import ./joiner { Input, Output, Settings, Summary, Unreadable }
 import ./lengths { Unit }
 import ./model { BadModel }
@@ -183,8 +184,18 @@ fn write_model(
   summary else panic("a join that didn't fail has a summary")
 }
 
+// The cores write one at a time, so more than this would only wait, and take memory.
+const max_cores = 8
+
+// Each core takes a few of the open files that the system allows, and the inputs come first.
+fn cores_for(input_count: Size) -> Int {
+  is_tight = Process.resource_limit(:files) is :ok(limit, _) and input_count + 8 * max_cores > limit
+  if is_tight { 1 } else { max_cores }
+}
+
 fn run(options: Options, bytes_per_sync: Size) -> Summary fails Failure {
   refuse_to_replace_input(options)
+  cores.at_most(cores_for(options.models.size))
   settings = Settings {
     schema: read_schema(options.schema),
     unit: options.unit,
@@ -211,13 +222,7 @@ fn run(options: Options, bytes_per_sync: Size) -> Summary fails Failure {
   }
 }
 
-// The cores write one at a time, so more than this would only wait, and take memory.
-const max_cores = 8
-
-fn main() -> u8 {
-  cores.at_most(max_cores)
-  run_and_report(bytes_per_sync: 16 << 20)
-}
+fn main() -> u8 { run_and_report(bytes_per_sync: 16 << 20) }
 
 fn run_and_report(bytes_per_sync: Size) -> u8 {
   options = cli.read<Options>("joiner") catch error { return cli.report(error) }

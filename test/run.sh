@@ -38,3 +38,8 @@ code=0
 join_models part > /dev/full 2> message || code=$?
 [ "$code" = 3 ]
 grep -q "can't write the model" message
+
+# The cores don't use up the open files that the inputs need.
+{ echo 'MODEL m;DATA;'; seq -f '#%g=POINT(1,2);' 9000; echo 'END;'; } > long
+(ulimit -n 64; join_models $(yes long | head -n 52) -o many)
+grep -q '^#468000=POINT(1000,2000);$' many
