@@ -1,4 +1,5 @@
-// Copies the rest of a model, after DATA. Nearly all of a join's time is spent here.
+// Copies the tokens of a model that come after DATA. This is the plain way, which stretches.stet
+// falls back on, and which its fast way is tested against.
 
 import ./lengths { Scale, unscaled }
 import ./model { Model }
@@ -43,6 +44,9 @@ pub fn DataSection.can_skip(self, tally: Tally) -> Bool {
 // Carries on as if this section had copied the entities itself.
 pub fn DataSection.skip(edit self, tally: Tally) {
   require @can_skip(tally)
+
+  // A number that's used again, or a reference past the model's end, will still be noticed.
+  claim @renumbering.last_defined == tally.last, @renumbering.highest_reference >= tally.highest
 
   {
     _ = @renumbering.define(tally.last)

@@ -7,13 +7,20 @@ import ./short_lengths { Short, Steps }
 import ./short_references { Shift }
 import ./tile { Tile, max_size }
 
+// With more, the compiler makes no AVX-512 version of the loops (see `stet build -v`).
 pub const batch_size = 256
+
+// The most bytes that a short number has, before or after.
+pub const max_text_size = 24
+
 pub type Count = Int where 0 <= it <= batch_size
 
 // The loops run over whole vectors of this many, since any left over would be done one at a time.
 const lanes = 8
 
 type Column = [u64; batch_size]
+
+// A size is at most `max_text_size`, so `& 31` loses nothing. A guard would stop the vector code.
 type Small = u64 where it < 32
 type Sizes = [Small; batch_size]
 

@@ -1,5 +1,4 @@
-// Output that's written in place. Unlike a list, it needn't be zeroed again each time that it's
-// used.
+// Output that's written in place. Unlike a list, it needn't be zeroed each time that it's used.
 
 pub data Page { room: List<u8>, size: Size }
 

@@ -1,7 +1,7 @@
 // Writes out a tile that has been checked, with its references shifted and its lengths converted.
 
 import ./bits
-import ./edits { Count, Edits, batch_size }
+import ./edits { Count, Edits, batch_size, max_text_size }
 import ./lengths { Scale, unscaled }
 import ./numbering { Highest, Renumbering }
 import ./page { Page }
@@ -31,6 +31,7 @@ pub fn Rules.new(scale: Scale, renumbering: Renumbering) -> Rules {
   }
 }
 
+// Every edit takes two bytes.
 const most_edits = max_size / 2
 const edits_at_once = 10
 
@@ -38,7 +39,7 @@ const edits_at_once = 10
 const copy_size = 64
 
 // The most that writing one edit may touch, from the start of the last copy before it.
-const edit_room = copy_size + 48
+const edit_room = copy_size + 2 * max_text_size
 
 pub type Rewriter {
   edited: Masks = [0; max_blocks],
@@ -63,7 +64,8 @@ pub fn Rewriter.rewrite(
     highest = max(highest, @batch.compute(tile, offsets, rules.steps, rules.shift))
     var next: Count = 0
     loop {
-      out.make_room(offsets[offsets.size - 1] - copied + (offsets.size - next) * 24 + edit_room)
+      unchanged = offsets[offsets.size - 1] - copied
+      out.make_room(unchanged + (offsets.size - next) * max_text_size + edit_room)
       (next, copied, out.size) = write_short_edits(
         tile,
         offsets,

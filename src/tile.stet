@@ -6,6 +6,7 @@
 import masks
 import ./bits { all_bits, block_size }
 
+// With more, the compiler makes no AVX-512 version of the loops over them (see `stet build -v`).
 pub const max_blocks = 256
 pub const max_size = max_blocks * block_size
 
@@ -24,7 +25,7 @@ pub type Masks = [u64; max_blocks]
 const lead = lanes
 type LeadingMasks = [u64; lead + max_blocks]
 
-// What the bytes are, even inside strings and comments.
+// What the bytes are. Most of these also mark bytes that are inside strings and comments.
 type Kinds {
   digits: LeadingMasks = [0; lead + max_blocks],
   letters: LeadingMasks = [0; lead + max_blocks],
@@ -34,7 +35,7 @@ type Kinds {
   points: LeadingMasks = [0; lead + max_blocks],
   strings: LeadingMasks = [0; lead + max_blocks],  // with their quotes
   gaps: LeadingMasks = [0; lead + max_blocks],     // blanks and comments between tokens
-  code_bits: [Masks; 4] = [[0; max_blocks]; 4],
+  code_bits: [Masks; 4] = [[0; max_blocks]; 4],    // of each byte's Symbol
   quotes: Masks = [0; max_blocks],
   slashes: Masks = [0; max_blocks],
   newlines: Masks = [0; max_blocks],
@@ -65,8 +66,8 @@ pub type Tile {
 pub fn Tile.new() -> Tile { Tile {} }
 
 // Takes as many whole entities as fit from the start of the bytes, which is between two entities.
-// Returns false if there are none, or if they have a mistake, a word of over 64 bytes or lists more
-// than 6 deep. The caller has to check that each begins with a reference, `=`, a name and `(`.
+// Returns false if there are none, or if they have a mistake, a word that fills a block or lists
+// more than 6 deep. The caller has to check that each begins with a reference, `=`, a name and `(`.
 pub fn Tile.load(edit self, bytes: [u8]) -> Bool {
   size = min(bytes.size, max_size)
   @text[..size].copy_from(bytes[..size])
@@ -92,8 +93,8 @@ pub fn Tile.token_after(self, token: Offset) -> Offset {
   block * block_size + later.trailing_zeros()
 }
 
-// A comparison for each kind of byte would take twice as long as this, which looks up the kinds and
-// then takes their four bits apart.
+// It looks up each byte's symbol, and takes the four bits of those apart. That's quicker than a
+// comparison for each symbol.
 simd fn Tile.sort_bytes(edit self) {
   text = @text
   edit kinds = @kinds
@@ -209,6 +210,9 @@ fn Kinds.blank_out(edit self, start: Size, end: Size) {
 // Notes what the grammar needs to know at the start of each block.
 simd fn Tile.look_back(edit self) {
   edit kinds = @kinds
+
+  // The first loop leaves each block's change of depth, and the size of its last gap, to the
+  // second.
   var lines: u64 = 0
   for block in 0..@blocks {
     kinds.depth_before[block] =
