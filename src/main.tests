@@ -3,6 +3,7 @@ import server/scenarios {
   CommandResult, check_all_or_nothing, check_concurrent, read_file, read_file_bytes, run_command,
   start_command, write_file,
 }
+import system { FakeDisk }
 import ./helpers { sample_schema }
 
 const walls = "MODEL m;\n#1=FLOOR('L1',3);\nDATA;\n#2=WALL('a''b',#1,(-0.5,$),/* #1 */X);\nEND;\n"
@@ -146,4 +147,14 @@ test "a reader that goes away ends the tool with 141" with scenarios {
     process.close_output()
     expect process.wait_for_exit(1m) == 141
   })
+}
+
+test "an input is read to the size that it had at first"
+    with Fs, Disk, FileInfo, FileControl = FakeDisk.new() {
+  io.save("model", "12345")
+  var grown = open_input("model"), shrunk = open_input("model"), buffer = [u8(0); 9]
+  io.open_to_write("model").resize(7)
+  expect grown.read_into(edit buffer) == 5 and grown.read_into(edit buffer) == 0
+  io.open_to_write("model").resize(3)
+  expect shrunk.read_into(edit buffer) fails Unreadable { error: io.Error { reason: :busy, .. } }
 }

@@ -16,6 +16,7 @@ fn ahead(chunk: Str) -> Text {
 test ahead {
   "a;b',$);#2=WALL($,#1,2.5,3);#3=NOTE($,$);#4=NO" => "#102=WALL($,#101,2500,3);#103=NOTE($,$);"
   "$);\n/* a */ #2=NOTE(';',$);\n#3 = NOTE"        => "\n/* a */ #102=NOTE(';',$);"
+  "$);#2=NOTE($,$);#3=NOTE('a bad guess);#4="      => "none"
   "no entity ends here"                            => "none"
   "$);#2=NOTE('only one does"                      => "none"
   "$);#2=DOOR();#3="                               => "none"
@@ -51,6 +52,15 @@ test "a reference past the last entity is remembered from any chunk" {
     line: 24,
     problem: :undefined(99),
   }
+}
+
+test "entities that the fast way declines are still copied, and their lines counted" {
+  deep = "{"(".repeat(9)}#1{")".repeat(9)}"
+  entities = List.filled_by(12, at => "#{at + 1}=NOTE('\n',{deep});\n").join("")
+  size = each(90, 130, 200)
+  expect joined(["MODEL m;DATA;{entities}END;"], chunk_size: size)
+    == "MODEL mm;\nDATA;\n{entities}END;\n"
+  expect joined(["MODEL m;DATA;{entities}?"], chunk_size: size) fails BadModel { line: 25, .. }
 }
 
 test "entities after END are refused" {
