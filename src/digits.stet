@@ -9,11 +9,11 @@ const ones: u64 = 0x0101_0101_0101_0101
 const zeros = ones * '0'
 const top_bits = ones * 0x80
 
-// Turns digits into their characters, and back. Any other ASCII byte becomes one above 9.
+// Turns digits into their characters, and back. Any other byte becomes one above 9.
 pub inline fn toggle_text(word: u64) -> u64 { word ^ zeros }
 
-// Sets the top bit of the first byte that isn't a digit, and none before it. It has to be ASCII.
-pub inline fn non_digits(word: u64) -> u64 { (word +% ones * (0x80 - 10)) & top_bits }
+// Sets the top bit of the first byte that isn't a digit, and none before it.
+pub inline fn non_digits(word: u64) -> u64 { ((word +% ones * (0x80 - 10)) | word) & top_bits }
 
 // How many bits the digits at the start of the word take up.
 pub inline fn leading_bits(word: u64) -> u64 { u64(non_digits(word).trailing_zeros()) & ~u64(7) }

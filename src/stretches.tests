@@ -191,6 +191,19 @@ test "the fast way takes no damage that the plain way refuses" (from: Unit) {
   }
 }
 
+test "the two agree on any byte at any place in an entity" {
+  set_time_limit(120s)
+  schema = schema.parse(varied_schema)
+  scale = lengths.scale_between(:ft, :mm) else panic("it's metric")
+  section = DataSection.new(scale, Renumbering.new(Aliases.new(), 7))
+  whole = "#4=WALL_2(B,-1.5,(#5,'a'),$);".bytes
+  at = each(0..whole.size)
+  for byte in 0..256 {
+    text = concat([whole[..at], [u8(byte)], whole[at..]])
+    _ = compare_ways(Sample { section, text }, schema)
+  }
+}
+
 test "a tile may be full of numbers that grow" {
   schema = schema.parse(varied_schema)
   scale = lengths.scale_between(:ft, :mm) else panic("it's metric")
