@@ -7,6 +7,7 @@ The spec leaves the format open. These choices are the ones that the owner is li
 2. **Should a reference to a number that its model skips be refused?** Noticing one among the ordinary entities would take memory for every entity. It's passed on, and points to nothing in the output too.
 3. **Should floors that agree in name and height, but differ in another field, be merged?** They aren't, since one of the two values would be lost. Nor is a definition that has an unset field, since an unknown height can't be said to agree.
 4. **Are there areas and volumes?** The spec only names lengths, so no other number is converted.
+5. **Does "a lexer table" have to be a table of states?** It's taken to mean any lexing by lookup. Most of a large model goes through a table of symbols and then bit masks, and only the rest goes through the lexer's table of states. With that table alone, a join takes over three times as long.
 
 ## Rules that must always hold
 1. Every reference still points to the same entity, or to its shared equivalent.
@@ -25,5 +26,6 @@ The spec leaves the format open. These choices are the ones that the owner is li
 - A join is refused if a new number would pass 18 digits, or a converted length 255 bytes.
 - A definition that gets merged counts toward `--shared-bytes` too, since its old number has to be remembered.
 - `--out` can't name an input or the schema.
-- All the inputs are open at once, so the system's limit on open files applies.
+- All the inputs are open at once, so the system's limit on open files applies. Within 64 of that limit, a join uses one core.
+- A regular file is read up to the size that it had when the join began. One that gets shorter can't be read.
 - A join that succeeds says on standard error how many entities it wrote and how many definitions it merged.

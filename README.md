@@ -41,10 +41,16 @@ An input may be a pipe, and a joined model can be joined again. The exit code is
 Each line declares a type and its fields. Every number in a `length` field is converted, even inside lists. Two definitions of a `shared` type are merged if all their fields agree: strings byte for byte, numbers by their exact value after conversion, and references by what they point to. One that has an unset value is never merged.
 
 ## Speed and memory
-On a four-core Xeon, using two cores, three models of 4.5 GB in all were read and joined in 10 seconds and under 10 MB of memory. Saving the result brought that to 15 seconds. A full table of 708,000 tiny shared definitions took 90 MB.
+On a four-core Xeon, three models of 2.3 GB in all, with 21 million entities, are joined and saved in about 1.5 seconds and 8 MB of memory (slow/load.py). Just copying that much to the disk takes 1.1 seconds. Without AVX-512 the join takes half as long again, and it uses at most eight cores. A full table of 708,000 tiny shared definitions takes 90 MB.
+
+There are two ways to copy an entity, which give the same bytes:
+- **The plain way** goes through the lexer's table and the parser, a token at a time. It takes the shared definitions, models of up to 64 KB, the entities at the edges of each 128 KB chunk, and the rest of a chunk once the fast way declines. It reports every problem.
+- **The fast way** takes nearly all of a large model, on every core. It looks up 64 bytes at a time in a table of symbols, checks the grammar with bit masks, and converts many numbers at once. It declines entities of over 16 KB, lists more than 6 deep, very long words and anything that's wrong.
+
+An entity that's longer than a chunk is copied by one core, at 80 to 300 MB a second. So is a chunk that begins or ends inside a string that looks like more entities.
 
 ## What's proved
-These are proved of the parts that make each decision. That the joiner passes them the right tokens, and writes out their answers, is only tested.
+These are proved of the parts that make each decision on the plain way. That the joiner passes them the right tokens, and writes out their answers, is only tested. **The fast way is only tested,** against the plain one. It finds strings and comments, shifts references and converts lengths by code of its own, so these proofs don't cover most of a large model's bytes.
 - **Numbers.** Each ordinary entity gets a number above all that were given out before it, and so does each shared definition that's kept.
 - **References.** A reference gets the same new number as the entity that it names, or that entity's shared equivalent. If a model is accepted, none of its references to ordinary entities lands in another model's range.
 - **Strings and comments.** By the lexer's rules, no token starts inside one, and only a quote or `*/` ends it. The parser renumbers every reference token and no other.
@@ -53,9 +59,11 @@ These are proved of the parts that make each decision. That the joiner passes th
 
 ## What's tested
 - Whole joins, against a plain version that works from generated data, in chunks as small as one byte, and on damaged models.
+- The fast way, against the plain way, on generated entities, on damaged ones, and with every byte at every place in one.
+- Wrong guesses at where a chunk's entities begin and end, and the lines of problems that come after them.
 - The lexer's lookup table, against its rules, for every state and byte.
 - Converted lengths, against big integers.
 - That a failed join prints no `END`, and that a failure, a kill or a power cut leaves the old output file or the whole new one.
-- The built program's output and memory on large models, a 180 MB entity and a full table (test/large.py).
+- The built program's output and memory on large models, numbers of every size, a 180 MB entity and a full table (test/large.py).
 
 A model's grammar, its fields and the order of its numbers are checked on every run. One fault isn't noticed: a reference to a number that's skipped after `DATA`. It points to nothing in the output too.
