@@ -41,7 +41,7 @@ An input may be a pipe, and a joined model can be joined again. The exit code is
 Each line declares a type and its fields. Every number in a `length` field is converted, even inside lists. Two definitions of a `shared` type are merged if all their fields agree: strings byte for byte, numbers by their exact value after conversion, and references by what they point to. One that has an unset value is never merged.
 
 ## Speed and memory
-On a four-core Xeon, three models of 2.3 GB in all, with 21 million entities, are joined and saved in about 1.5 seconds and 8 MB of memory (slow/load.py). Just copying that much to the disk takes 1.1 seconds. Without AVX-512 the join takes half as long again, and it uses at most eight cores. A full table of 708,000 tiny shared definitions takes 90 MB.
+On a four-core Xeon, three models of 2.3 GB in all, with 21 million entities, are joined and saved in about 1.5 seconds and 8 MB of memory (slow/load.py), or up to 2.5 seconds when the machine is busy. Just copying that much to the disk takes 1.1 seconds. Without AVX-512 the join takes half as long again, and it uses at most eight cores. A full table of 708,000 tiny shared definitions takes 90 MB.
 
 There are two ways to copy an entity, which give the same bytes:
 - **The plain way** goes through the lexer's table and the parser, a token at a time. It takes the shared definitions, models of up to 64 KB, the entities at the edges of each 128 KB chunk, and the rest of a chunk once the fast way declines. It reports every problem.
