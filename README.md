@@ -10,7 +10,7 @@ That prints [demo/joined.model](demo/joined.model). The structure's first floor,
 | Option | |
 |-|-|
 | `-s`, `--schema FILE` | The schema, which is required. |
-| `-o`, `--out FILE` | Saves the model, all or nothing. Without it, the model is printed. |
+| `-o`, `--out FILE` | Saves the model, all or nothing. Without it, the model is printed, and if the join then fails, its last line is `JOIN FAILED`. |
 | `-u`, `--unit NAME` | The joined model's unit, `mm` by default. Nothing is rounded, so `inch` only takes models in inches or feet, and `ft` only those in feet. |
 | `--shared-bytes N` | The most that the shared definitions of all the inputs may come to, 16 MiB by default. More than that is refused. |
 
@@ -63,7 +63,8 @@ These are proved of the parts that make each decision on the plain way. That the
 - Wrong guesses at where a chunk's entities begin and end, and the lines of problems that come after them.
 - The lexer's lookup table, against its rules, for every state and byte.
 - Converted lengths, against big integers.
-- That a failed join prints no `END`, and that a failure, a kill or a power cut leaves the old output file or the whole new one.
+- That a failed join prints no whole model, wherever an input is cut short and if it ends inside a string or a comment.
+- That a failure, a kill or a power cut leaves the old output file or the whole new one.
 - The built program's output and memory on large models, numbers of every size, a 180 MB entity and a full table (test/large.py).
 
 A model's grammar, its fields and the order of its numbers are checked on every run. One fault isn't noticed: a reference to a number that's skipped after `DATA`. It points to nothing in the output too.

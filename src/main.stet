@@ -154,13 +154,52 @@ Holding is Output {
   fn chunks_per_flush(self) -> Size { 16 }
 }
 
+// A string or a comment that's never closed takes in the rest of its model, down to the line that
+// says END, and that's printed before the fault shows. So a failed join prints one more line.
+const failure_line = "\nJOIN FAILED\n"
+
+fn print_model(settings: Settings, take inputs: List<Opened>) -> Summary {
+  joiner.join(settings, inputs, Printing {}, Printing.flush).0 catch failure {
+    io.write_stdout(failure_line) catch _ {}  // The first failure is the one to report.
+    fail failure
+  }
+}
+
+// Writes to an output that has no Writer, such as a named pipe.
+fn stream_model(settings: Settings, take inputs: List<Opened>, path: Path) -> Summary {
+  is_stream = path.display().starts_with("/dev/fd/")
+    or (io.stat(path) is some(stat) and stat.kind is not :file)
+  var summary: Summary? = none, refusal: BadModel? = none, lost_input: Unreadable? = none
+  io.save_or_print(path, write => {
+    summary = joiner.join(settings, inputs.take(), Holding {}, holding => {
+      write(holding.held)
+      holding.held.clear()
+    }).0 catch failure {
+      // Failing in here drops what's buffered. That's right for a file, but a stream needs its
+      // last line.
+      write(failure_line) catch _ {}
+      match failure {
+        BadModel(bad) if is_stream => refusal = bad
+        Unreadable(cause) if is_stream => lost_input = cause
+        else => fail failure
+      }
+
+      return
+    }
+  })
+
+  if refusal is some(bad) { fail bad }
+  if lost_input is some(cause) { fail cause }
+  summary else panic("a join that didn't fail has a summary")
+}
+
 fn write_model(
   settings: Settings,
   take inputs: List<Opened>,
   out: Path?,
   bytes_per_sync: Size,
 ) -> Summary {
-  path = out else return joiner.join(settings, inputs, Printing {}, Printing.flush).0
+  path = out else return print_model(settings, inputs)
   var summary: Summary? = none
   file_changes.save_by_writer(path, writer => {
     var saving = Saving { writer: writer.take(), bytes_per_sync }
@@ -172,16 +211,7 @@ fn write_model(
     if inputs.is_empty() { fail error }
   }
 
-  if summary is none {
-    io.save_or_print(path, write => {
-      (summary, _) = joiner.join(settings, inputs.take(), Holding {}, holding => {
-        write(holding.held)
-        holding.held.clear()
-      })
-    })
-  }
-
-  summary else panic("a join that didn't fail has a summary")
+  summary else stream_model(settings, inputs, path)
 }
 
 // The cores write one at a time, so more than this would only wait, and take memory.

@@ -91,6 +91,37 @@ test "a failed join leaves no whole model" with scenarios {
   })
 }
 
+// Neither a person who looks at the last line nor another join takes it for a whole model.
+fn expect_no_whole_model(command: Str) {
+  printed = run_command(command)
+  expect printed.exit_code == 1 and printed.stdout.ends_with("\nJOIN FAILED\n")
+  write_file("printed", printed.stdout)
+  expect run_command("-s types printed").exit_code == 1
+}
+
+test "a model that's cut short anywhere prints no whole model" with scenarios {
+  whole = "MODEL m;/*END;*/#1=FLOOR('END;',3);DATA;#2=NOTE('\nEND;\n',END);/*\nEND;\n*/END;"
+  inputs = each("cut", "cut walls", "walls cut")
+  with_tool(
+    () => for size in 0..whole.size {
+      write_file("cut", whole[..size])
+      expect_no_whole_model("-s types {inputs}")
+    }
+  )
+}
+
+test "a string or a comment that's left open doesn't pass its model's END off as the join's"
+    with scenarios {
+  model = each(notes, long_model())
+  opener = each("#999=NOTE('", "#999=NOTE($,$);/*")
+  with_tool(() => {
+    write_file("open", model.replace("END;", "{opener}\nEND;"))
+    expect_no_whole_model("-s types walls open")
+    write_file("open", model.replace("DATA;", "/*\nDATA;"))
+    expect_no_whole_model("-s types open")
+  })
+}
+
 test "whatever fails, the output is the old one or the new one" with scenarios {
   with_tool(() => {
     write_file("out", "old")

@@ -21,6 +21,23 @@ join_models "$demo/structure.model" "$demo/plumbing.model" "$demo/wiring.model" 
 wait
 diff joined through
 
+# What a failed join sends to a stream doesn't end as a whole model does, however much it is.
+fails_visibly() {
+  code=0
+  join_models open -o "$1" 2> message || code=$?
+  wait
+  [ "$code" = 1 ]
+  [ "$(tail -n 1 through)" = "JOIN FAILED" ]
+}
+
+for lines in 1 100000; do
+  { echo 'MODEL m;DATA;/* never closed'; yes 'END;' | head -n $lines; } > open
+  cat pipe > through &
+  fails_visibly pipe
+  fails_visibly /dev/stdout > through
+  fails_visibly /dev/fd/3 3> through
+done
+
 # A joined model can be joined in its turn.
 join_models "$demo/structure.model" "$demo/plumbing.model" -o part
 join_models part "$demo/wiring.model" -o whole
