@@ -9,6 +9,33 @@ const ones: u64 = 0x0101_0101_0101_0101
 const zeros = ones * '0'
 const top_bits = ones * 0x80
 
+pub spec fn byte_at(word: u64, at: Int) -> u8 {
+  require 0 <= at < count
+
+  u8.wrap(word >> (8 * at))
+}
+
+pub spec fn are_digits(word: u64) -> Bool {
+  every at in 0..count { byte_at(word, at) <= 9 }
+}
+
+// The number that a word's digits stand for.
+pub spec fn number_in(word: u64) -> Int {
+  claim result >= 0
+  claim if are_digits(word) { result < limit }
+
+  10_000 * four_from(word, 0) + four_from(word, 4)
+}
+
+spec fn four_from(word: u64, at: Int) -> Int {
+  require 0 <= at <= 4
+
+  1000 * byte_at(word, at)
+    + 100 * byte_at(word, at + 1)
+    + 10 * byte_at(word, at + 2)
+    + byte_at(word, at + 3)
+}
+
 // Turns digits into their characters, and back. Any other byte becomes one above 9.
 pub inline fn toggle_text(word: u64) -> u64 { word ^ zeros }
 
@@ -24,13 +51,24 @@ pub inline fn align(word: u64, bits: u64) -> u64 { word <<% Int((0 -% bits) & 63
 // Returns a number that sorts as the digits' value does.
 pub inline fn order(digits: u64) -> u64 { digits.swap_bytes() }
 
+pub proof fn order_is_by_value(first: u64, second: u64) {
+  require are_digits(first), are_digits(second)
+
+  claim (order(first) < order(second)) == (number_in(first) < number_in(second))
+}
+
 pub inline fn value(digits: u64) -> u64 {
+  claim if are_digits(digits) { result == number_in(digits) }
+
   (high, low) = halves(digits)
   high * 10_000 + low
 }
 
 // Returns the values of the first four digits and of the last four.
 inline fn halves(digits: u64) -> (u64, u64) {
+  claim if are_digits(digits) { result.0 == four_from(digits, 0) }
+  claim if are_digits(digits) { result.1 == four_from(digits, 4) }
+
   pairs = ((digits <<% 3) +% (digits <<% 1) +% (digits >> 8)) & 0x00ff_00ff_00ff_00ff
   (join_pairs(pairs), join_pairs(pairs >> 32))
 }
@@ -43,26 +81,50 @@ inline fn join_pairs(pairs: u64) -> u64 {
 pub fn of_value(number: Int) -> u64 {
   require 0 <= number < limit
 
-  of_four(u64(number / 10_000)) | (of_four(u64(number % 10_000)) << 32)
+  claim are_digits(result), number_in(result) == number
+
+  join_fours(of_four(u64(number / 10_000)), of_four(u64(number % 10_000)))
 }
 
 // Returns the last eight digits of digits * multiplier + carry, and the next carry. The multiplier
 // and the carries are below 10,000.
 pub inline fn multiply(digits: u64, multiplier: u32, carry: u64) -> (u64, u64) {
+  claim if are_digits(digits) and multiplier < 10_000 and carry < 10_000 {
+    are_digits(result.0)
+      and result.1 < 10_000
+      and result.1 * limit + number_in(result.0) == number_in(digits) * multiplier + carry
+  }
+
   (high, low) = halves(digits)
   (from_low, new_low) = split(low * u64(multiplier) +% carry)
   (from_high, new_high) = split(high * u64(multiplier) +% from_low)
-  (of_four(new_high) | (of_four(new_low) <<% 32), from_high)
+  (join_fours(of_four(new_high), of_four(new_low)), from_high)
+}
+
+inline fn join_fours(high: u64, low: u64) -> u64 {
+  claim if high < 1 << 32 {
+    every at in 0..4 {
+      byte_at(result, at) == byte_at(high, at) and byte_at(result, at + 4) == byte_at(low, at)
+    }
+  }
+
+  high | (low <<% 32)
 }
 
 // Divides a number below the limit by 10,000, and gives the remainder too.
 inline fn split(number: u64) -> (u64, u64) {
+  claim if number < limit { result.0 == number / 10_000 and result.1 == number % 10_000 }
+
   quotient = ((number & 0xffff_ffff) * 109_951_163) >> 40
   (quotient, number -% quotient * 10_000)
 }
 
 // Returns the digits of a number below 10,000. It divides by 100, and then both halves by 10.
 inline fn of_four(number: u64) -> u64 {
+  claim if number < 10_000 {
+    result < 1 << 32 and are_digits(result) and four_from(result, 0) == number
+  }
+
   hundreds = ((number & 0xffff_ffff) * 5243) >> 19
   pairs = (number <<% 16) -% (hundreds & 0xffff_ffff) * ((100 << 16) - 1)
   tens = (((pairs & 0xffff_ffff) * 103) >> 10) & 0x000f_000f
@@ -72,7 +134,30 @@ inline fn of_four(number: u64) -> u64 {
 // Returns the last eight digits of the sum, and 1 if there's a ninth, or else 0. The 246 that's
 // added to each byte makes it carry at 10, and is taken off again from those that didn't.
 pub inline fn add(first: u64, second: u64) -> (u64, u64) {
+  claim if are_digits(first) and are_digits(second) {
+    are_digits(result.0)
+      and result.1 * limit + number_in(result.0) == number_in(first) + number_in(second)
+  }
+
   sum = order(first) +% order(second) +% ones * 246
   kept = sum & top_bits
-  (order((sum & (ones * 0x0f)) -% ((kept >> 5) | (kept >> 6))), ~sum >> 63)
+  total = order((sum & (ones * 0x0f)) -% ((kept >> 5) | (kept >> 6)))
+  carry = ~sum >> 63
+
+  // Each digit is what adding on paper gives. A byte that didn't carry has its top bit set.
+  prove if are_digits(first) and are_digits(second) {
+    every at in 0..count {
+      byte_at(total, at) <= 9
+        and byte_at(total, at) + 10 * carry_from(sum, at)
+          == byte_at(first, at) + byte_at(second, at) + carry_from(sum, at + 1)
+    }
+  } by bits
+
+  prove carry == carry_from(sum, 0)
+
+  (total, carry)
+}
+
+spec fn carry_from(sum: u64, at: Int) -> Int {
+  if 0 <= at < count and not has_bit(sum, 63 - 8 * at) { 1 } else { 0 }
 }

@@ -63,7 +63,7 @@ pub fn Renumbering.new(take aliases: Aliases, base: Highest) -> Renumbering {
 }
 
 // What a number of this model stands for in the joined one.
-spec fn Renumbering.target(self, number: Int) -> Int? {
+pub spec fn Renumbering.target(self, number: Int) -> Int? {
   if number > @aliases.last {
     @base + (number - @aliases.last)
   } else if @aliases.joined.get(number) is some(joined) {
