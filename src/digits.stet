@@ -19,6 +19,25 @@ pub spec fn are_digits(word: u64) -> Bool {
   every at in 0..count { byte_at(word, at) <= 9 }
 }
 
+// How many of its bytes are digits, before the first that isn't.
+pub spec fn leading_count(word: u64) -> Int {
+  opaque
+
+  claim 0 <= result <= count
+  claim every at in 0..result { byte_at(word, at) <= 9 }
+  claim result == count or byte_at(word, result) > 9
+
+  if byte_at(word, 0) > 9 { return 0 }
+  if byte_at(word, 1) > 9 { return 1 }
+  if byte_at(word, 2) > 9 { return 2 }
+  if byte_at(word, 3) > 9 { return 3 }
+  if byte_at(word, 4) > 9 { return 4 }
+  if byte_at(word, 5) > 9 { return 5 }
+  if byte_at(word, 6) > 9 { return 6 }
+  if byte_at(word, 7) > 9 { return 7 }
+  count
+}
+
 // The number that a word's digits stand for.
 pub spec fn number_in(word: u64) -> Int {
   claim result >= 0
@@ -36,17 +55,59 @@ spec fn four_from(word: u64, at: Int) -> Int {
     + byte_at(word, at + 3)
 }
 
+pub spec fn text_of(word: u64) -> [u8] {
+  opaque
+
+  claim result.size == count
+  claim every at in 0..count { result[at] == byte_at(word, at) ^ '0' }
+
+  range_list(0, count).map(at => byte_at(word, at) ^ '0')
+}
+
+pub proof fn text_reads_back(word: u64) {
+  require are_digits(word)
+
+  spec text = text_of(word)
+  claim every at in 0..count { text[at] == '0' + byte_at(word, at) }
+  claim value_of_digits(text, 10) == number_in(word)
+
+  prove every at in 0..count { text[at] == '0' + byte_at(word, at) }
+  prove every at in 0..count {
+    value_of_digits(text[..at + 1], 10) == value_of_digits(text[..at], 10) * 10 + byte_at(word, at)
+  }
+
+  unfold value_of_digits(text, 10) 9
+}
+
 // Turns digits into their characters, and back. Any other byte becomes one above 9.
-pub inline fn toggle_text(word: u64) -> u64 { word ^ zeros }
+pub inline fn toggle_text(word: u64) -> u64 {
+  claim every at in 0..count { byte_at(result, at) == byte_at(word, at) ^ '0' }
+
+  word ^ zeros
+}
 
 // Sets the top bit of the first byte that isn't a digit, and none before it.
 pub inline fn non_digits(word: u64) -> u64 { ((word +% ones * (0x80 - 10)) | word) & top_bits }
 
 // How many bits the digits at the start of the word take up.
-pub inline fn leading_bits(word: u64) -> u64 { u64(non_digits(word).trailing_zeros()) & ~u64(7) }
+pub inline fn leading_bits(word: u64) -> u64 {
+  claim result == 8 * leading_count(word)
+
+  u64(non_digits(word).trailing_zeros()) & ~u64(7)
+}
 
 // Keeps the digits in the first 8 to 64 bits, and puts zeros before them.
-pub inline fn align(word: u64, bits: u64) -> u64 { word <<% Int((0 -% bits) & 63) }
+pub inline fn align(word: u64, bits: u64) -> u64 {
+  claim every size in 1..=count {
+    if bits == 8 * size {
+      every at in 0..count {
+        byte_at(result, at) == if at + size < count { 0 } else { byte_at(word, at + size - count) }
+      }
+    }
+  }
+
+  word <<% Int((0 -% bits) & 63)
+}
 
 // Returns a number that sorts as the digits' value does.
 pub inline fn order(digits: u64) -> u64 { digits.swap_bytes() }

@@ -1,5 +1,6 @@
 // Converts lengths between units. It works on their decimal digits, so nothing is ever rounded.
 
+import ./amounts { Amount, all_digits, amount_of, digits_in, is_number, shortest }
 import ./lexer { max_word_size }
 
 pub table Unit | micrometers: Int {
@@ -35,6 +36,42 @@ pub fn scale_between(from: Unit, to: Unit) -> Scale? {
   Scale { multiplier: from.micrometers * powers_of_ten[places] / to.micrometers, places }
 }
 
+pub spec fn Scale.apply(self, amount: Amount) -> Amount {
+  Amount { units: amount.units * @multiplier, places: amount.places + @places }
+}
+
+// The text that a length gets, on either way.
+pub spec fn Scale.spelling(self, number: [u8]) -> [u8] { shortest(@apply(amount_of(number))) }
+
+// How long a number of this unit is.
+pub spec fn in_micrometers(number: [u8], unit: Unit) -> Amount {
+  Amount { ..amount_of(number), units: amount_of(number).units * unit.micrometers }
+}
+
+// A converted length is exactly as long as it was.
+pub proof fn conversion_is_exact(number: [u8], from: Unit, to: Unit, scale: Scale) {
+  require scale_between(from, to) == scale
+
+  claim is_number(scale.spelling(number))
+  claim in_micrometers(scale.spelling(number), to).equals(in_micrometers(number, from))
+
+  before = amount_of(number)
+  after = amount_of(scale.spelling(number))
+  amounts.shortest_reads_back(scale.apply(before))
+  pow10_of_sum(before.places, scale.places)
+  factor = pow10(scale.places)
+  prove factor == powers_of_ten[scale.places] by { cases scale.places }
+  prove scale.multiplier * to.micrometers == from.micrometers * factor
+  prove after.units * pow10(before.places) * factor
+    == before.units * scale.multiplier * pow10(after.places)
+  prove after.units * pow10(before.places) * factor * to.micrometers
+    == before.units * (from.micrometers * factor) * pow10(after.places)
+  prove (
+    after.units * to.micrometers * pow10(before.places)
+      - before.units * from.micrometers * pow10(after.places)
+  ) * factor == 0
+}
+
 // There's room for the digits that a multiplier adds.
 const product_size = max_word_size + 16
 
@@ -43,16 +80,28 @@ const product_size = max_word_size + 16
 pub fn Scale.add_scaled(self, number: [u8], edit out: List<u8>) {
   require 1 <= number.size <= max_word_size
 
+  claim if is_number(number) { out == old out + @spelling(number) }
+
   if not @add_by_int(number, edit out) { @add_by_digits(number, edit out) }
 }
 
 // Returns false, and adds nothing, unless the product fits an Int.
 fn Scale.add_by_int(self, number: [u8], edit out: List<u8>) -> Bool {
+  claim if not result { out == old out }
+  claim if result and is_number(number) { out == old out + @spelling(number) }
+
   if number.size > 18 { return false }
 
   is_negative = number[0] == '-'
   var value = 0, places = Int(@places)
+  spec point = number.find_or_end('.')
   for at in Int(is_negative)..number.size {
+    invariant if is_number(number) {
+      value == value_of_digits(digits_in(number[..at]), 10)
+        and places == @places + if point < at { number.size - 1 - point } else { 0 }
+    }
+
+    prove number[..at + 1] == number[..at] + [number[at]]
     if number[at] == '.' {
       places += number.size - 1 - at
     } else {
@@ -61,50 +110,174 @@ fn Scale.add_by_int(self, number: [u8], edit out: List<u8>) -> Bool {
   }
 
   value = value.checked_mul(@multiplier) else return false
-  while places > 0 and value % 10 == 0 { (value, places) = (value / 10, places - 1) }
+  spec product = value
+  spec wanted = amounts.unsigned(value, places)
+  prove if is_number(number) {
+    @spelling(number) == if is_negative and value != 0 { ['-'] + wanted } else { wanted }
+  }
+
+  while places > 0 and value % 10 == 0 {
+    invariant amounts.unsigned(value, places) == wanted
+    invariant (value == 0) == (product == 0)
+
+    (value, places) = (value / 10, places - 1)
+  }
+
   if is_negative and value != 0 { out.push('-') }
+  add_with_point(value, places, edit out)
+  true
+}
+
+inline fn add_with_point(units: Int, places: Int, edit out: List<u8>) {
+  claim if units >= 0 and places >= 0 {
+    out == old out + amounts.with_point(zero_padded(units, places + 1), places)
+  }
 
   start = out.size
-  out.extend_number(value, 10)
-  while out.size - start <= places { out.insert(start, '0') }
+  out.extend_number(units, 10)
+  while out.size - start <= places {
+    invariant if units >= 0 {
+      out == old out + repeated_byte('0', out.size - start - decimal(units).size) + decimal(units)
+        and out.size - start <= max(places + 1, decimal(units).size)
+    }
+
+    out.insert(start, '0')
+  }
+
+  spec padded = zero_padded(units, places + 1)
+  prove if units >= 0 { out == old out + padded }
+  prove if units >= 0 and places > 0 {
+    out[..out.size - places] == old out + padded[..padded.size - places]
+      and out[out.size - places..] == padded[padded.size - places..]
+  }
+
   if places > 0 { out.insert(out.size - places, '.') }
-  true
 }
 
 // This is long multiplication, from the last digit. The product is product[first..].
 fn Scale.add_by_digits(self, number: [u8], edit out: List<u8>) {
   require 1 <= number.size <= max_word_size
 
+  claim if is_number(number) { out == old out + @spelling(number) }
+
   var product = [u8('0'); product_size], first = product_size, carry = 0, places = Int(@places)
   is_negative = number[0] == '-'
+  spec old_point = number.find_or_end('.')
   for at in reverse Int(is_negative)..number.size {
+    invariant is_product(
+      product,
+      first,
+      carry,
+      value_of_digits(digits_in(number[at..]), 10) * @multiplier,
+    ) or not is_number(number)
+    invariant if is_number(number) {
+      digits_in(number[at..]).size == product_size - first
+        and places
+          == @places + if at <= old_point < number.size { number.size - 1 - old_point } else { 0 }
+    }
+
+    prove number[at..] == [number[at]] + number[at + 1..]
     if number[at] == '.' {
       places += number.size - 1 - at
       continue
     }
 
+    spec earlier = product
+    spec earlier_carry = carry
     carry += Int(number[at] - '0') * @multiplier
     first -= 1
     product[first] = '0' + u8(carry % 10)
+    proof if is_number(number) {
+      done = digits_in(number[at + 1..])
+      prove digits_in(number[at..]) == [number[at]] + done
+      one_more_digit(number[at], done, @multiplier)
+      carry_one(
+        earlier,
+        product,
+        first,
+        earlier_carry,
+        carry,
+        value_of_digits(done, 10) * @multiplier,
+      )
+    }
+
     carry /= 10
   }
 
+  spec total = value_of_digits(digits_in(number), 10) * @multiplier
+  prove digits_in(number) == digits_in(number[Int(is_negative)..])
   while carry > 0 {
+    invariant if is_number(number) { is_product(product, first, carry, total) }
+
+    spec earlier = product
     first -= 1
     product[first] = '0' + u8(carry % 10)
+    proof if is_number(number) { carry_one(earlier, product, first, carry, carry, total) }
     carry /= 10
   }
 
+  proof if is_number(number) { amounts.leading_zeros(product, first) }
   point = product_size - places
   var start = min(first, point - 1), end = product_size
-  while start < point - 1 and product[start] == '0' { start += 1 }
-  while end > point and product[end - 1] == '0' { end -= 1 }
+  while start < point - 1 and product[start] == '0' {
+    invariant if is_number(number) {
+      every at in 0..start { product[at] == '0' }
+    }
 
+    start += 1
+  }
+
+  while end > point and product[end - 1] == '0' {
+    invariant every at in end..product_size { product[at] == '0' }
+
+    end -= 1
+  }
+
+  proof if is_number(number) { amounts.trimmed_is_shortest(product, start, point, end) }
   is_zero = end == point and product[start] == '0'
   if is_negative and not is_zero { out.push('-') }
+  spec before = out
   out.extend(product[start..point])
   if end > point {
     out.push('.')
     out.extend(product[point..end])
   }
+
+  prove if is_number(number) {
+    out == before + amounts.with_point(product[start..end], end - point)
+  }
+}
+
+// Whether the digits from `first` on, with the carry before them, make up the total.
+spec fn is_product(product: [u8], first: Int, carry: Int, total: Int) -> Bool {
+  0 <= first <= product.size
+    and carry >= 0
+    and all_digits(product)
+    and (every at in 0..first { product[at] == '0' })
+    and carry * pow10(product.size - first) + value_of_digits(product[first..], 10) == total
+}
+
+proof fn one_more_digit(digit: u8, rest: [u8], multiplier: Int) {
+  require amounts.is_digit(digit)
+
+  claim value_of_digits([digit] + rest, 10) * multiplier
+    == value_of_digits(rest, 10) * multiplier + (digit - '0') * multiplier * pow10(rest.size)
+
+  amounts.value_of_joined([digit], rest)
+  prove value_of_digits([digit], 10) == digit - '0'
+}
+
+// The carry goes up to `sum`, and its last digit is written at `first`.
+proof fn carry_one(before: [u8], after: [u8], first: Int, carry: Int, sum: Int, total: Int) {
+  require first >= 0, sum >= 0, is_product(before, first + 1, carry, total)
+  require after == before.with_item_at(first, u8('0' + sum % 10))
+
+  claim is_product(after, first, sum / 10, total + (sum - carry) * pow10(before.size - first - 1))
+
+  prove after[first..] == [after[first]] + before[first + 1..]
+
+  one_more_digit(after[first], before[first + 1..], 1)
+  place = pow10(before.size - first - 1)
+  prove pow10(before.size - first) == 10 * place
+  prove sum / 10 * (10 * place) + sum % 10 * place == sum * place
 }

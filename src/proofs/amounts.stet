@@ -33,6 +33,16 @@ pub proof fn leading_zeros(digits: [u8], count: Int) {
   prove digits[..count] + digits[count..] == digits
 }
 
+pub proof fn trailing_zeros(digits: [u8], end: Int) {
+  require 0 <= end <= digits.size, every at in end..digits.size { digits[at] == '0' }
+
+  claim value_of_digits(digits, 10) == value_of_digits(digits[..end], 10) * pow10(digits.size - end)
+
+  value_of_zeros(digits[end..])
+  value_of_joined(digits[..end], digits[end..])
+  prove digits[..end] + digits[end..] == digits
+}
+
 proof fn more_unsigned_places(units: Int, places: Int, more: Int) {
   require places >= 0, more >= 0
   decreases more
