@@ -1,4 +1,4 @@
-// Says what a number's text means, for the claims about lengths. None of this is compiled.
+// Says what a number's text means, for the claims about lengths.
 
 part proofs/amounts
 
@@ -25,6 +25,13 @@ pub spec fn is_number(text: [u8]) -> Bool {
   sign_size(text) < point
     and point != text.size - 1
     and every at in sign_size(text)..text.size { at == point or is_digit(text[at]) }
+}
+
+pub const of_numbers = ascii_set("0123456789.")
+
+// The digits and points that start here.
+pub spec fn number_at(text: [u8], start: Int) -> [u8] {
+  if 0 <= start <= text.size { text[start..text.skip(start, of_numbers)] } else { [] }
 }
 
 pub spec fn digits_in(text: [u8]) -> [u8] { text.filter(byte => is_digit(byte)) }

@@ -98,12 +98,13 @@ pub inline fn leading_bits(word: u64) -> u64 {
 
 // Keeps the digits in the first 8 to 64 bits, and puts zeros before them.
 pub inline fn align(word: u64, bits: u64) -> u64 {
-  claim every size in 1..=count {
-    if bits == 8 * size {
-      every at in 0..count {
-        byte_at(result, at) == if at + size < count { 0 } else { byte_at(word, at + size - count) }
-      }
+  spec size = bits / 8
+  claim if 8 <= bits <= 64 and bits % 8 == 0 {
+    every at in 0..count {
+      byte_at(result, at) == if at + size < count { 0 } else { byte_at(word, at + size - count) }
     }
+  } by {
+    cases size
   }
 
   word <<% Int((0 -% bits) & 63)

@@ -1,5 +1,6 @@
 // Writes out a tile that has been checked, with its references shifted and its lengths converted.
 
+import ./amounts { of_numbers }
 import ./bits
 import ./edits { Count, Edits, batch_size, max_text_size }
 import ./lengths { Scale, unscaled }
@@ -143,8 +144,6 @@ simd fn write_short_edits(
 }
 
 inline fn copy_block(from: [u8], edit to: [u8]) { to[..copy_size].copy_from(from[..copy_size]) }
-
-const of_numbers = ascii_set("0123456789.")
 
 // Writes any reference or length the plain way, and returns where it ends. Its # or its minus sign
 // has been copied already.

@@ -1,7 +1,9 @@
 // Converts a length that fits in three words of digits, with no branch, so that a loop over many
 // becomes vector code. Any other is marked as lost, and left to lengths.stet.
 
-import ./amounts { Amount }
+part proofs/short_lengths
+
+import ./amounts { Amount, all_digits, amount_of, is_number, number_at }
 import ./digits { are_digits, byte_at, leading_count, number_in }
 import ./lengths { Scale }
 
@@ -34,9 +36,30 @@ spec fn byte_among(first: u64, second: u64, third: u64, at: Int) -> u8 {
 
 spec fn Short.digit(self, at: Int) -> u8 { byte_among(@whole, @high, @low, at) }
 
+// Whether it has exactly this value, or is marked as lost.
+pub spec fn Short.stands_for(self, amount: Amount) -> Bool {
+  @lost != 0 or (@is_valid() and Amount { units: @units(), places: 16 }.equals(amount))
+}
+
+// Whether it has the digits of the text's first `size` bytes, of which `whole_size` come before any
+// point. The text has been toggled.
+spec fn Short.is_read_from(self, text: [u64; 3], whole_size: Int, size: Int) -> Bool {
+  every at in 0..24 {
+    from = at + whole_size - if at < 8 { 8 } else { 7 }
+    @digit(at) == if 0 <= from < size { byte_among(text[0], text[1], text[2], from) } else { 0 }
+  }
+}
+
 // Takes 16 bytes from the first digit of one of the lexer's numbers or references. Returns the
 // value of its whole part, and the size of that in bytes unless it's lost.
 pub inline fn parse_whole(first: u64, second: u64) -> (Short, u64) {
+  spec text = [digits.toggle_text(first), digits.toggle_text(second), u64(0)]
+  claim result.1 == leading_count(text[0])
+  claim if result.1 > 0 and result.0.lost == 0 {
+    byte_among(text[0], text[1], 0, result.1) > 9
+      and result.0.is_read_from(text, result.1, result.1)
+  }
+
   (start, rest) = (digits.toggle_text(first), digits.toggle_text(second))
   used = digits.leading_bits(start)
   is_too_large = (used == 64) & (rest & 0xff < 10)
@@ -46,36 +69,145 @@ pub inline fn parse_whole(first: u64, second: u64) -> (Short, u64) {
 
 // The same for all of a number, from 24 bytes.
 pub inline fn parse(first: u64, second: u64, third: u64) -> (Short, u64) {
+  spec text = [digits.toggle_text(first), digits.toggle_text(second), digits.toggle_text(third)]
+  spec whole_size = leading_count(text[0])
+  claim if whole_size > 0 and result.0.lost == 0 {
+    is_one_number(text, whole_size, result.1) and result.0.is_read_from(text, whole_size, result.1)
+  }
+
   start = digits.toggle_text(first)
   middle = digits.toggle_text(second)
   end = digits.toggle_text(third)
   used = digits.leading_bits(start)
 
-  // These are the 16 bytes from where the point would be. A point becomes a 0.
-  var high = ((start >> 8) >> Int((used -% 8) & 63)) | digits.align(middle, used)
-  var low = ((middle >> 8) >> Int((used -% 8) & 63)) | digits.align(end, used)
-  is_too_large = high & 0xff < 10
-  high = if high & 0xff == point { high ^ point } else { high }
+  // These are the 16 bytes from where the point would be.
+  high = bytes_from(start, middle, used)
+  low = bytes_from(middle, end, used)
+  prove if whole_size > 0 {
+    every at in 0..8 {
+      byte_at(high, at) == byte_among(start, middle, 0, at + whole_size)
+        and byte_at(low, at) == byte_among(middle, end, 0, at + whole_size)
+    }
+  }
 
-  in_high = before_first(digits.non_digits(high))
-  in_low = if in_high == all_bits { before_first(digits.non_digits(low)) } else { 0 }
-  high &= in_high
-  low &= in_low
-  length = Short {
-    whole: digits.align(start, used),
+  prove if whole_size > 0 {
+    every at in 0..16 {
+      byte_among(high, low, 0, at) == byte_among(start, middle, end, at + whole_size)
+    }
+  }
+
+  (fraction, bits) = parse_fraction(high, low)
+  length = Short { ..fraction, whole: digits.align(start, used) }
+  prove if whole_size > 0 {
+    every at in 0..8 {
+      length.digit(at) == byte_among(start, middle, end, at + whole_size - 8)
+    }
+  }
+
+  prove every at in 8..24 { length.digit(at) == fraction.digit(at) }
+  prove if fraction.lost == 0 { (used +% bits) >> 3 == whole_size + bits / 8 }
+
+  (length, (used +% bits) >> 3)
+}
+
+// Whether the first `size` bytes are digits, with a point after the whole part if that's there, and
+// no digit follows them.
+spec fn is_one_number(text: [u64; 3], whole_size: Int, size: Int) -> Bool {
+  1 <= whole_size <= size < 24
+    and (size > whole_size) == (byte_among(text[0], text[1], text[2], whole_size) == point)
+    and byte_among(text[0], text[1], text[2], size) > 9
+    and every at in 0..size {
+      at == whole_size or byte_among(text[0], text[1], text[2], at) <= 9
+    }
+}
+
+// The eight bytes that start after the first 8 to 64 bits of two words.
+inline fn bytes_from(word: u64, next: u64, bits: u64) -> u64 {
+  claim if 8 <= bits <= 64 and bits % 8 == 0 {
+    every at in 0..8 {
+      byte_at(result, at) == byte_among(word, next, 0, at + bits / 8)
+    }
+  }
+
+  early = (word >> 8) >> Int((bits -% 8) & 63)
+  late = digits.align(next, bits)
+  prove if 8 <= bits <= 64 and bits % 8 == 0 {
+    every at in 0..8 { byte_at(early, at) == byte_among(word, 0, 0, at + bits / 8) }
+  } by {
+    cases bits / 8
+  }
+
+  prove every at in 0..8 {
+    (byte_at(early, at) != 0 or byte_at(early | late, at) == byte_at(late, at))
+      and (byte_at(late, at) != 0 or byte_at(early | late, at) == byte_at(early, at))
+  }
+
+  early | late
+}
+
+// Reads any point and the digits after it, and returns how many bits they take up.
+inline fn parse_fraction(first: u64, second: u64) -> (Short, u64) {
+  spec size = result.1 / 8
+  claim if result.0.lost == 0 {
+    result.1 % 8 == 0
+      and size < 16
+      and (size > 0) == (byte_at(first, 0) == point)
+      and byte_among(first, second, 0, size) > 9
+      and (every at in 1..size { byte_among(first, second, 0, at) <= 9 })
+      and every at in 8..24 {
+        result.0.digit(at) == if at - 7 < size { byte_among(first, second, 0, at - 7) } else { 0 }
+      }
+  }
+
+  is_too_large = first & 0xff < 10
+  pointless = if first & 0xff == point { first ^ point } else { first }  // A point becomes a 0.
+  in_high = leading_mask(pointless)
+  in_low = if in_high == all_bits { leading_mask(second) } else { 0 }
+  high = pointless & in_high
+  low = second & in_low
+
+  spec count = leading_count(pointless)
+    + if in_high == all_bits { leading_count(second) } else { 0 }
+  prove every at in 1..8 { byte_at(pointless, at) == byte_at(first, at) }
+  prove if not is_too_large { (byte_at(pointless, 0) <= 9) == (byte_at(first, 0) == point) }
+  prove is_too_large == (byte_at(first, 0) <= 9)
+  prove u64(in_high.count_ones()) +% u64(in_low.count_ones()) == 8 * count
+  prove (in_low >> 56 == 0) == (count < 16)
+  prove every at in 0..8 {
+    byte_at(high, at) == if at < count { byte_at(pointless, at) } else { 0 }
+  }
+
+  prove every at in 0..8 {
+    byte_at(low, at) == if at + 8 < count { byte_at(second, at) } else { 0 }
+  }
+
+  fraction = Short {
+    whole: 0,
     high: (high >> 8) | (low <<% 56),
     low: low >> 8,
     lost: if is_too_large { all_bits } else { in_low >> 56 },
   }
 
-  (length, (used +% u64(in_high.count_ones()) +% u64(in_low.count_ones())) >> 3)
+  prove every at in 8..24 { fraction.digit(at) == byte_among(high, low, 0, at - 7) }
+
+  (fraction, u64(in_high.count_ones()) +% u64(in_low.count_ones()))
 }
 
 const all_bits = u64.max_value()
 const point = u64('.' ^ '0')
 
-// All the bits of the bytes before the first that has its top bit set.
-inline fn before_first(top_bits: u64) -> u64 { ((top_bits & (0 -% top_bits)) >> 7) -% 1 }
+// All the bits of the digits at the start of the word.
+inline fn leading_mask(word: u64) -> u64 {
+  claim result.count_ones() == 8 * leading_count(word)
+  claim (result == all_bits) == (leading_count(word) == 8),
+    (result >> 56 == 0) == (leading_count(word) < 8)
+  claim every at in 0..8 {
+    byte_at(word & result, at) == if at < leading_count(word) { byte_at(word, at) } else { 0 }
+  }
+
+  top_bits = digits.non_digits(word)
+  ((top_bits & (0 -% top_bits)) >> 7) -% 1
+}
 
 type Places = Int where 1 <= it < digits.count
 type Multiplier = u32 where it < 10_000
@@ -127,46 +259,6 @@ pub inline fn Short.move_point_right(self, places: Places) -> Short {
   moved
 }
 
-spec fn Short.text(self) -> [u8] {
-  digits.text_of(@whole) + digits.text_of(@high) + digits.text_of(@low)
-}
-
-proof fn text_reads_back(short: Short) {
-  require short.is_valid()
-
-  claim short.text().size == 24, amounts.all_digits(short.text())
-  claim every at in 0..24 { short.text()[at] == '0' + short.digit(at) }
-  claim value_of_digits(short.text(), 10) == short.units()
-
-  digits.text_reads_back(short.whole)
-  digits.text_reads_back(short.high)
-  digits.text_reads_back(short.low)
-  prove pow10(8) == digits.limit by { unfold pow10(8) 9 }
-  amounts.value_of_joined(digits.text_of(short.whole), digits.text_of(short.high))
-  amounts.value_of_joined(
-    digits.text_of(short.whole) + digits.text_of(short.high),
-    digits.text_of(short.low),
-  )
-}
-
-proof fn moved_digits(lower: Short, higher: Short, places: Places) {
-  require every at in 0..24 { higher.digit(at) == lower.digit(at + places) }
-  require every at in 0..places { lower.digit(at) == 0 }
-
-  claim higher.is_valid() == lower.is_valid()
-  claim if lower.is_valid() { higher.units() == lower.units() * pow10(places) }
-
-  prove higher.is_valid() == lower.is_valid() by { cases places }
-
-  if lower.is_valid() {
-    text_reads_back(lower)
-    text_reads_back(higher)
-    amounts.leading_zeros(lower.text(), places)
-    amounts.trailing_zeros(higher.text(), 24 - places)
-    prove higher.text()[..24 - places] == lower.text()[places..]
-  }
-}
-
 pub inline fn Short.move_point_left(self, places: Places) -> Short {
   claim if result.lost == 0 { @lost == 0 }
   claim if result.lost == 0 and @is_valid() {
@@ -207,13 +299,30 @@ pub inline fn Short.times(self, multiplier: Multiplier) -> Short {
 // The text of a number. The rest of each word is filler.
 pub data Spelled { whole: u64, whole_size: u64, high: u64, low: u64, size: u64, lost: u64 }
 
+pub spec fn Spelled.text(self) -> [u8] { range_list(0, @size).map(at => @byte(at)) }
+
+pub spec fn Spelled.byte(self, at: Int) -> u8 {
+  if at < @whole_size {
+    byte_among(@whole, 0, 0, at)
+  } else {
+    byte_among(@high, @low, 0, at - @whole_size)
+  }
+}
+
 // Spells it in its shortest form. The fraction includes its point.
 pub inline fn Short.spell(self) -> Spelled {
-  unused_bits = (@whole | (u64(1) << 56)).trailing_zeros() & 56
+  claim if result.lost == 0 { @lost == 0 }
+  claim if result.lost == 0 and @is_valid() {
+    1 <= result.whole_size <= 8
+      and result.whole_size <= result.size <= result.whole_size + 16
+      and result.text() == amounts.unsigned(@units(), 16)
+  }
+
+  unused_bits = unused_bits_of(@whole)
   high = @high <<% 8
   low = (@low <<% 8) | (@high >> 56)
-  zero_bits = u64(low.leading_zeros()) +% if low == 0 { u64(high.leading_zeros()) } else { 0 }
-  Spelled {
+  zero_bits = zero_bits_of(high, low)
+  spelled = Spelled {
     whole: digits.toggle_text(@whole) >> unused_bits,
     whole_size: (64 -% u64(unused_bits)) >> 3,
     high: digits.toggle_text(high | point),
@@ -221,4 +330,53 @@ pub inline fn Short.spell(self) -> Spelled {
     size: (199 -% u64(unused_bits) -% zero_bits) >> 3,
     lost: @lost | (@low >> 56),
   }
+
+  proof if spelled.lost == 0 and @is_valid() {
+    start = unused_bits / 8
+    fraction_size = 16 - zero_bits / 8
+    prove are_digits(high) and are_digits(low) and byte_at(high, 0) == 0 and @digit(23) == 0
+    prove every at in 1..16 { byte_among(high, low, 0, at) == @digit(at + 7) }
+    prove spelled.whole_size == 8 - start and spelled.size == 8 - start + fraction_size
+    prove every at in 0..8 - start { byte_at(spelled.whole, at) == '0' + @digit(start + at) } by {
+      cases start
+    }
+
+    prove byte_at(spelled.high, 0) == '.'
+    prove every at in 1..16 {
+      byte_among(spelled.high, spelled.low, 0, at) == '0' + @digit(at + 7)
+    }
+
+    spelled_without_zeros(self, spelled, start, max(7 + fraction_size, 8))
+  }
+
+  spelled
+}
+
+// How many bits the zeros at the start take up, though the last digit always stays.
+inline fn unused_bits_of(whole: u64) -> Int {
+  claim 0 <= result < 64, result % 8 == 0
+  claim every at in 0..8 {
+    if 8 * at < result { byte_at(whole, at) == 0 }
+  }
+
+  claim every at in 0..7 {
+    if 8 * at == result { byte_at(whole, at) != 0 }
+  }
+
+  (whole | (u64(1) << 56)).trailing_zeros() & 56
+}
+
+// How many bits of zeros end two words.
+inline fn zero_bits_of(high: u64, low: u64) -> u64 {
+  claim result <= 128
+  claim if are_digits(high) and are_digits(low) { result == 128 or result % 8 >= 4 }
+  claim every at in 0..16 {
+    if at >= 16 - result / 8 { byte_among(high, low, 0, at) == 0 }
+  }
+
+  claim every at in 0..16 {
+    if at == 15 - result / 8 { byte_among(high, low, 0, at) != 0 }
+  }
+
+  u64(low.leading_zeros()) +% if low == 0 { u64(high.leading_zeros()) } else { 0 }
 }
