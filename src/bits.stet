@@ -5,13 +5,29 @@ pub const all_bits = u64.max_value()
 
 pub type Bit = Int where 0 <= it < block_size
 
-pub inline fn below(bit: Bit) -> u64 { (u64(1) << bit) - 1 }
+pub spec fn is_marked(masks: [u64], at: Int) -> Bool {
+  0 <= at < masks.size * block_size and has_bit(masks[at / block_size], at % block_size)
+}
+
+pub inline fn below(bit: Bit) -> u64 {
+  claim every k in 0..block_size { has_bit(result, k) == (k < bit) }
+
+  (u64(1) << bit) - 1
+}
 
 // All bits if the given one is set, and otherwise none.
-pub inline fn spread(mask: u64, bit: Bit) -> u64 { 0 -% ((mask >> bit) & 1) }
+pub inline fn spread(mask: u64, bit: Bit) -> u64 {
+  claim result == if has_bit(mask, bit) { all_bits } else { 0 }
+
+  0 -% ((mask >> bit) & 1)
+}
 
 // Each bit of the result says whether an odd number are set, up to and including that one.
 pub inline fn running_parity(mask: u64) -> u64 {
+  claim every k in 0..block_size {
+    has_bit(result, k) == (has_bit(result, k - 1) != has_bit(mask, k))
+  }
+
   var parity = mask
   parity ^= parity <<% 1
   parity ^= parity <<% 2

@@ -94,6 +94,12 @@ fn step(state: State, byte: u8) -> Step {
   Step { next, begins_token: false }
 }
 
+// The kind of token that the text's last byte is in, by the rules above.
+pub spec fn state_after(start: State, text: [u8]) -> State {
+  last = text.last() else return start
+  step(state_after(start, text[..text.size - 1]), last).next
+}
+
 // The byte picks the row, so that all that one lookup waits for from the last is the column.
 const row_size = 32
 const steps: [[Step; row_size]; 256] = all_steps()

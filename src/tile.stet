@@ -3,8 +3,11 @@
 // It sorts the bytes into masks, and states the grammar as rules about those, so it takes no branch
 // for a token. It never says what's wrong: whatever it declines goes to the lexer and the parser.
 
+part proofs/tile_strings
+
 import masks
-import ./bits { all_bits, block_size }
+import ./bits { all_bits, block_size, is_marked }
+import ./lexer { State, state_after }
 
 // With more, the compiler makes no AVX-512 version of the loops over them (see `stet build -v`).
 pub const max_blocks = 256
@@ -69,6 +72,16 @@ pub fn Tile.new() -> Tile { Tile {} }
 // Returns false if there are none, or if they have a mistake, a word that fills a block or lists
 // more than 6 deep. The caller has to check that each begins with a reference, `=`, a name and `(`.
 pub fn Tile.load(edit self, bytes: [u8]) -> Bool {
+  claim if result { @size <= bytes.size and @text[..@size] == bytes[..@size] }
+
+  // It ends with a semicolon that isn't inside a string or a comment.
+  claim if result { state_after(:blank, bytes[..@size]) is :semicolon }
+
+  // It finds the strings, the comments and the blanks that the lexer does.
+  claim if result {
+    every at in 0..@size { @has_kind(at, state_after(:blank, bytes[..at + 1])) }
+  }
+
   size = min(bytes.size, max_size)
   @text[..size].copy_from(bytes[..size])
   @text[size..size + padding].fill(' ')
@@ -77,8 +90,21 @@ pub fn Tile.load(edit self, bytes: [u8]) -> Bool {
   @find_strings_and_comments()
   if not @cut_after_last_entity() { return false }
 
+  prove @size <= size and @text[..@size] == bytes[..@size]
+  proof ends_with_semicolon(self)
+  prove every at in 0..@size { @has_kind(at, state_after(:blank, bytes[..at + 1])) } by {
+    has_lexers_kind(self, at)
+    prove @text[..at + 1] == bytes[..at + 1]
+  }
+
   @look_back()
   @apply_grammar()
+}
+
+spec fn Tile.has_kind(self, at: Int, kind: State) -> Bool {
+  is_marked(@kinds.strings, lead * block_size + at) == (kind is :in_string | :string)
+    and is_marked(@kinds.gaps, lead * block_size + at)
+      == (kind is :blank | :slash | :in_comment | :comment_star | :comment)
 }
 
 // Every token has one after it, but for the last semicolon.
@@ -96,13 +122,41 @@ pub fn Tile.token_after(self, token: Offset) -> Offset {
 // It looks up each byte's symbol, and takes the four bits of those apart. That's quicker than a
 // comparison for each symbol.
 simd fn Tile.sort_bytes(edit self) {
+  claim @blocks == old @blocks, @text == old @text
+  claim every block in 0..@blocks { @kinds.has_symbols(@text, block) }
+  claim every block in 0..@blocks { @kinds.has_comments_before(@text, block, 0) }
+
   text = @text
   edit kinds = @kinds
   for block in 0..@blocks {
+    invariant every done in 0..block { kinds.has_codes(text, done) }
+    invariant every done in 0..block {
+      has_letters(text, done, kinds.letters[lead + done], kinds.underscores[lead + done])
+    }
+
     var row = [u8(0); block_size], codes = [u8(0); block_size]
-    for k in 0..block_size { row[k] = text[block * block_size + k] }
-    for k in 0..block_size { codes[k] = symbol_codes[Int(min(row[k], last_symbol))] }
+    for k in 0..block_size {
+      invariant every done in 0..k { row[done] == byte_at(text, block * block_size + done) }
+
+      row[k] = text[block * block_size + k]
+    }
+
+    for k in 0..block_size {
+      invariant every done in 0..k { codes[done] == code_of(row[done]) }
+
+      codes[k] = symbol_codes[Int(min(row[k], last_symbol))]
+    }
+
+    spec earlier = kinds.code_bits
     for bit in 0..4 {
+      invariant every other in 0..4 {
+        every done in 0..block { kinds.code_bits[other][done] == earlier[other][done] }
+      }
+
+      invariant every done in 0..bit {
+        has_code_bit(text, block, done, kinds.code_bits[done][block])
+      }
+
       kinds.code_bits[bit][block] = masks.bitmask_x64(k => codes[k] & (u8(1) << bit) != 0)
     }
 
@@ -111,6 +165,10 @@ simd fn Tile.sort_bytes(edit self) {
   }
 
   for block in 0..@blocks {
+    invariant every done in 0..block { kinds.has_symbols(text, done) }
+    invariant every done in 0..block { kinds.has_comments_before(text, done, 0) }
+
+    proof codes_give_symbols(kinds, text, block)
     kinds.digits[lead + block] = kinds.marks_of(:digit, block)
     kinds.hashes[lead + block] = kinds.marks_of(:hash, block)
     kinds.minuses[lead + block] = kinds.marks_of(:minus, block)
@@ -158,8 +216,18 @@ fn all_symbol_codes() -> [u8; 64] {
 }
 
 inline fn Kinds.marks_of(self, symbol: Symbol, block: Int) -> u64 {
+  proved require 0 <= block < max_blocks
+  claim never panics
+  claim every k in 0..block_size { has_bit(result, k) == @has_code(block, k, Int(symbol)) }
+
   var marks = all_bits
   for bit in 0..4 {
+    invariant every k in 0..block_size {
+      has_bit(marks, k) == every done in 0..bit {
+        has_bit(@code_bits[done][block], k) == has_bit(u64(Int(symbol)), done)
+      }
+    }
+
     marks &= @code_bits[bit][block] ^ ~bits.spread(u64(Int(symbol)), bit)
   }
 
@@ -169,24 +237,100 @@ inline fn Kinds.marks_of(self, symbol: Symbol, block: Int) -> u64 {
 // A quote may hide a comment and a comment a quote, so comments are found one at a time. Each is
 // turned into blanks, as far as the masks go.
 simd fn Tile.find_strings_and_comments(edit self) {
+  proved require every block in 0..@blocks { @kinds.has_comments_before(@text, block, 0) }
+  claim every block in 0..@blocks { @kinds.has_strings_and_gaps(@text, block, max_size) }
+
   edit kinds = @kinds
   for block in 0..@blocks {
     kinds.strings[lead + block] = bits.running_parity(kinds.quotes[block])
   }
 
   var in_string: u64 = 0
+  spec var searched = 0  // The comments before here have been found.
   for block in 0..@blocks {
+    invariant kinds.is_searched(@text, @blocks, block, searched, in_string)
+
     while kinds.slashes[block] & ~(kinds.strings[lead + block] ^ in_string) != 0 {
+      invariant kinds.is_searched(@text, @blocks, block, searched, in_string)
+
       outside = kinds.slashes[block] & ~(kinds.strings[lead + block] ^ in_string)
       start = block * block_size + outside.trailing_zeros()
-      kinds.blank_out(start, min(end_of_comment(@text, start), @blocks * block_size))
+      proof search_block(
+        @text,
+        block,
+        searched,
+        in_string,
+        kinds.gaps[lead + block],
+        kinds.slashes[block],
+        kinds.quotes[block],
+        outside.trailing_zeros(),
+      )
+      end = min(end_of_comment(@text, start), @blocks * block_size)
+      spec before = kinds
+      kinds.blank_out(start, end)
+      prove every other in 0..@blocks { kinds.has_comments_before(@text, other, end) } by {
+        prove before.has_comments_before(@text, other, searched)
+        blank_block(
+          @text,
+          other,
+          searched,
+          start,
+          end,
+          before.gaps[lead + other],
+          before.slashes[other],
+          before.quotes[other],
+        )
+      }
+
+      spec searched = end
+    }
+
+    proof search_block(
+      @text,
+      block,
+      searched,
+      in_string,
+      kinds.gaps[lead + block],
+      kinds.slashes[block],
+      kinds.quotes[block],
+      block_size,
+    )
+    spec next = max(searched, (block + 1) * block_size)
+    prove every other in 0..@blocks { kinds.has_comments_before(@text, other, next) } by {
+      blank_block(
+        @text,
+        other,
+        searched,
+        next,
+        next,
+        kinds.gaps[lead + other],
+        kinds.slashes[other],
+        kinds.quotes[other],
+      )
     }
 
     kinds.strings[lead + block] ^= in_string
     in_string = bits.spread(kinds.strings[lead + block], 63)
+    spec searched = next
   }
 
+  spec found = kinds
   for block in 0..@blocks {
+    invariant every done in 0..block { kinds.has_strings_and_gaps(@text, done, max_size) }
+    invariant every later in block..@blocks {
+      kinds.strings[lead + later] == found.strings[lead + later]
+        and kinds.gaps[lead + later] == found.gaps[lead + later]
+    }
+
+    proof finish_block(
+      @text,
+      block,
+      searched,
+      kinds.strings[lead + block],
+      kinds.gaps[lead + block],
+      kinds.slashes[block],
+      kinds.quotes[block],
+    )
     strings = kinds.strings[lead + block] | kinds.quotes[block]
     gaps = kinds.gaps[lead + block] & ~strings
     kinds.strings[lead + block] = strings
@@ -197,14 +341,40 @@ simd fn Tile.find_strings_and_comments(edit self) {
 }
 
 fn Kinds.blank_out(edit self, start: Size, end: Size) {
+  proved require start < end <= max_size
+  claim every block in 0..max_blocks {
+    if start / block_size <= block < end.ceil_div(block_size) {
+      @is_blanked(old self, block, start, end)
+    } else {
+      @is_unchanged(old self, block)
+    }
+  }
+
   for block in start / block_size..end.ceil_div(block_size) {
-    at = block * block_size
-    comment = bits_before(end - at) & ~bits_before(max(start - at, 0))
+    invariant every other in 0..max_blocks {
+      if start / block_size <= other < block {
+        @is_blanked(old self, other, start, end)
+      } else {
+        @is_unchanged(old self, other)
+      }
+    }
+
+    comment = bits_between(start, end, block)
     @gaps[lead + block] |= comment
     @slashes[block] &= ~comment
     @quotes[block] &= ~comment
     @strings[lead + block] = bits.running_parity(@quotes[block])
   }
+}
+
+// Marks the bytes of a block that are from `start` up to `end`.
+inline fn bits_between(start: Size, end: Size, block: BlockCount) -> u64 {
+  claim every k in 0..block_size {
+    has_bit(result, k) == (start <= block * block_size + k < end)
+  }
+
+  at = block * block_size
+  bits_before(max(end - at, 0)) & ~bits_before(max(start - at, 0))
 }
 
 // Notes what the grammar needs to know at the start of each block.
@@ -232,26 +402,72 @@ simd fn Tile.look_back(edit self) {
 }
 
 inline fn bits_before(bit: Size) -> u64 {
+  claim every k in 0..block_size { has_bit(result, k) == (k < bit) }
+
   if bit < block_size { bits.below(bit) } else { all_bits }
 }
 
 // A stray slash or an unclosed comment hides the rest of the text, so the tile stops short of it.
 fn end_of_comment(text: [u8], start: Size) -> Size {
-  if text[start + 1] != '*' { return max_size }
-  start + 4 + (text[start + 2..].find_bytes("*/") else return max_size)
+  proved require start < max_size < text.size, text[start] == '/', zone_at(text, start) is :code
+  claim start < result, result >= max_size or zone_at(text, result) is :code
+  claim every at in start..min(result, max_size) { is_hidden(text, at) }
+
+  prove zone_at(text, start + 1) is :slash
+  if text[start + 1] != '*' {
+    prove every at in start + 2..max_size + 1 { zone_at(text, at) is :past_stray_slash } by {
+      stray_slash_hides_the_rest(text, start + 2, at)
+    }
+
+    return max_size
+  }
+
+  inside = text[start + 2..]
+  found = inside.find_bytes("*/")
+  spec size = found else inside.size
+  prove every at in start + 2..min(start + 2 + size, text.size - 1) {
+    not (text[at] == '*' and text[at + 1] == '/')
+  } by {
+    prove not appears_at(inside, "*/", at - start - 2)
+  }
+
+  proof comment_goes_on(text, start, min(start + 3 + size, text.size))
+
+  start + 4 + (found else return max_size)
 }
 
 // Turns what follows the last semicolon into a gap.
 fn Tile.cut_after_last_entity(edit self) -> Bool {
+  proved require every block in 0..@blocks { @kinds.has_symbols(@text, block) }
+  proved require every block in 0..@blocks { @kinds.has_strings_and_gaps(@text, block, max_size) }
+  claim if result { @is_cut() and @size <= old @blocks * block_size }
+
   edit kinds = @kinds
   for block in reverse 0..@blocks {
     ends = kinds.semicolons[block] & ~(kinds.strings[lead + block] | kinds.gaps[lead + block])
     if ends == 0 { continue }
 
+    spec last = ends.bit_width() - 1
+    prove has_bit(ends, last)
+    prove kinds.has_symbols(@text, block) and kinds.has_strings_and_gaps(@text, block, max_size)
+    prove byte_at(@text, block * block_size + last) == ';'
+      and is_code(@text, block * block_size + last)
+
+    spec uncut = kinds
     kinds.keep_only(block, bits_before(ends.bit_width()))
     @size = block * block_size + ends.bit_width()
     @blocks = (block + 1).round_up(lanes)
-    for later in block + 1..@blocks { kinds.keep_only(later, 0) }
+    prove kinds.has_strings_and_gaps(@text, block, @size)
+    prove every done in 0..block { kinds.has_strings_and_gaps(@text, done, @size) } by {
+      prove uncut.has_strings_and_gaps(@text, done, max_size)
+    }
+
+    for later in block + 1..@blocks {
+      invariant every done in 0..later { kinds.has_strings_and_gaps(@text, done, @size) }
+
+      kinds.keep_only(later, 0)
+    }
+
     return true
   }
 
