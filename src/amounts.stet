@@ -34,6 +34,12 @@ pub spec fn number_at(text: [u8], start: Int) -> [u8] {
   if 0 <= start <= text.size { text[start..text.skip(start, of_numbers)] } else { [] }
 }
 
+// Whether this is the first digit of a well-spelled number, or of a reference.
+pub spec fn starts_number(text: [u8], start: Int) -> Bool {
+  number = number_at(text, start)
+  is_number(number) and (text.get(start - 1) != '#' or all_digits(number))
+}
+
 pub spec fn digits_in(text: [u8]) -> [u8] { text.filter(byte => is_digit(byte)) }
 
 pub spec fn amount_of(number: [u8]) -> Amount {

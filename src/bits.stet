@@ -38,7 +38,12 @@ pub inline fn running_parity(mask: u64) -> u64 {
 }
 
 // Marks the byte after each marked one. `earlier` is the same mask for the block before.
-pub inline fn next(marks: u64, earlier: u64) -> u64 { (marks <<% 1) | (earlier >> 63) }
+pub inline fn next(marks: u64, earlier: u64) -> u64 {
+  claim has_bit(result, 0) == has_bit(earlier, 63)
+  claim every k in 1..block_size { has_bit(result, k) == has_bit(marks, k - 1) }
+
+  (marks <<% 1) | (earlier >> 63)
+}
 
 // For each marked byte, marks the first after it that isn't in `skipped`. The addition carries
 // each mark through a run. `is_carried` says whether a mark is still on its way from earlier
@@ -49,6 +54,47 @@ pub inline fn next_past(marks: u64, skipped: u64, is_carried: Bool) -> u64 {
 
 // Whether the last byte of a block that isn't in `skipped` is a marked one.
 pub inline fn carries(marks: u64, skipped: u64) -> Bool { marks > ~(skipped | marks) }
+
+// A mark at `from` gets past a run that ends at `to`. They're -1 and 64 for the blocks around it.
+pub proof fn passes_run(marks: u64, skipped: u64, is_carried: Bool, from: Int, to: Int) {
+  require -1 <= from < to <= block_size, marks & skipped == 0
+  require if from < 0 { is_carried } else { has_bit(marks, from) },
+    to < block_size or not is_carried
+  require (every k in 0..block_size {
+    if from < k < to { has_bit(skipped, k) }
+  }),
+    not has_bit(skipped, to)
+
+  claim if to < block_size {
+    has_bit(next_past(marks, skipped, is_carried), to)
+  } else {
+    carries(marks, skipped)
+  }
+
+  pending = on_their_way(marks, skipped, is_carried)
+  prove every k in from + 1..min(to + 1, block_size) { has_bit(pending, k) }
+}
+
+// The bytes that a mark has reached, having passed only skipped ones.
+spec fn on_their_way(marks: u64, skipped: u64, is_carried: Bool) -> u64 {
+  opaque
+
+  claim has_bit(result, 0) == is_carried
+  claim if marks & skipped == 0 {
+    every k in 1..block_size {
+      has_bit(result, k)
+        == (has_bit(marks, k - 1) or (has_bit(result, k - 1) and has_bit(skipped, k - 1)))
+    }
+  }
+
+  claim next_past(marks, skipped, is_carried) == result & ~skipped
+  claim if marks & skipped == 0 and not is_carried {
+    carries(marks, skipped)
+      == (has_bit(marks, 63) or (has_bit(result, 63) and has_bit(skipped, 63)))
+  }
+
+  (((marks <<% 1) | u64(is_carried)) +% skipped) ^ skipped
+}
 
 // Moves the lowest `count` flags to the lowest marks, one to each. It uses up both.
 pub inline fn deposit(edit flags: u64, edit marks: u64, count: Size) -> u64 {

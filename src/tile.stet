@@ -3,9 +3,10 @@
 // It sorts the bytes into masks, and states the grammar as rules about those, so it takes no branch
 // for a token. It never says what's wrong: whatever it declines goes to the lexer and the parser.
 
-part proofs/tile_strings
+part proofs/tile_strings, proofs/tile_numbers
 
 import masks
+import ./amounts { number_at, starts_number }
 import ./bits { all_bits, block_size, is_marked }
 import ./lexer { State, state_after }
 
@@ -50,6 +51,7 @@ type Kinds {
   depth_before: [u64; max_blocks] = [0; max_blocks],  // the count of open lists
   byte_before: [u64; max_blocks] = [0; max_blocks],   // the last that isn't in a gap
 }
+  claim @hashes[lead - 1] == 0
 
 // Its public masks mark the first byte of a token, unless they say otherwise.
 pub type Tile {
@@ -82,6 +84,26 @@ pub fn Tile.load(edit self, bytes: [u8]) -> Bool {
     every at in 0..@size { @has_kind(at, state_after(:blank, bytes[..at + 1])) }
   }
 
+  // It marks every reference that the lexer finds, and nothing that only looks like one.
+  claim if result {
+    every at in 0..@blocks * block_size {
+      is_marked(@references, at) == (at < @size and state_after(:blank, bytes[..at]) is :hash)
+    }
+  }
+
+  // What it marks as a number is the first digit of one of the lexer's.
+  claim if result {
+    every at in 0..@blocks * block_size {
+      if is_marked(@numbers, at) {
+        at < @size
+          and state_after(:blank, bytes[..at]) is not :integer
+          and state_after(:blank, bytes[..at + 1]) is :integer
+      }
+    }
+  }
+
+  claim if result { @has_whole_numbers() }
+
   size = min(bytes.size, max_size)
   @text[..size].copy_from(bytes[..size])
   @text[size..size + padding].fill(' ')
@@ -98,7 +120,38 @@ pub fn Tile.load(edit self, bytes: [u8]) -> Bool {
   }
 
   @look_back()
-  @apply_grammar()
+  if not @apply_grammar() { return false }
+
+  prove @is_checked()
+  prove every at in 0..@blocks * block_size {
+    is_marked(@references, at) == (at < @size and state_after(:blank, bytes[..at]) is :hash)
+  } by {
+    marks_references(self, at)
+    prove if at < @size { @text[..at] == bytes[..at] }
+  }
+
+  prove every at in 0..@blocks * block_size {
+    if is_marked(@numbers, at) {
+      at < @size
+        and state_after(:blank, bytes[..at]) is not :integer
+        and state_after(:blank, bytes[..at + 1]) is :integer
+    }
+  } by {
+    marks_numbers(self, at)
+    prove @text[..at] == bytes[..at] and @text[..at + 1] == bytes[..at + 1]
+  }
+
+  proof numbers_are_whole(self)
+  true
+}
+
+// Each reference or number that's marked is well spelled, and ends before the tile does.
+pub spec fn Tile.has_whole_numbers(self) -> Bool {
+  every at in 0..@blocks * block_size {
+    if is_marked(@references, at) or is_marked(@numbers, at) {
+      starts_number(@text, at) and at + number_at(@text, at).size < @size
+    }
+  }
 }
 
 spec fn Tile.has_kind(self, at: Int, kind: State) -> Bool {
@@ -483,14 +536,25 @@ fn Kinds.keep_only(edit self, block: BlockCount, kept: u64) {
 }
 
 simd fn Tile.apply_grammar(edit self) -> Bool {
+  claim if result {
+    every block in 0..@blocks {
+      @kinds.has_grammar(block, @references[block], @numbers[block])
+    }
+  }
+
   kinds = @kinds
   var mistakes: u64 = 0
   for block in 0..@blocks {
+    invariant if mistakes == 0 {
+      every done in 0..block { kinds.has_grammar(done, @references[done], @numbers[done]) }
+    }
+
     now = kinds.words_at(lead + block)
     earlier = kinds.words_at(lead + block - 1)
     strings = kinds.strings[lead + block]
     gaps = kinds.gaps[lead + block]
     code = now.code
+    spec earlier_mistakes = mistakes
     mistakes |= now.misspellings(earlier)
 
     continued_words = now.all() & bits.next(now.all(), earlier.all()) & code
@@ -516,12 +580,14 @@ simd fn Tile.apply_grammar(edit self) -> Bool {
     after_closes = bits.next_past(closes, gaps, before == ')') & tokens
     mistakes |= semicolons ^ (after_closes & ~depth.inside)
 
+    prove if mistakes == 0 { earlier_mistakes == 0 and now.misspellings(earlier) == 0 }
     after_minuses = bits.next(now.minuses, earlier.minuses)
     @tokens[block] = tokens
     @entities[block] = bits.next_past(semicolons, gaps, before == ';') & tokens
     @fields[block] = values & depth.outermost
     @references[block] = bits.next(now.hashes, earlier.hashes) & code
     @numbers[block] = now.digits & (tokens | after_minuses) & code & depth.inside
+    prove now.has_numbers(earlier, @numbers[block])
     @non_numbers[block] = values & (now.hashes | now.letters | strings)
   }
 
@@ -559,6 +625,13 @@ inline fn Words.all(self) -> u64 { @of_non_integers() | @minuses | @digits }
 
 // Returns 0 if each run of these bytes is a single name, number or reference.
 inline fn Words.misspellings(self, earlier: Words) -> u64 {
+  spec is_carried = bits.carries(earlier.of_non_integers(), earlier.digits)
+  claim if result == 0 {
+    bits.next(@needing_digits(), earlier.needing_digits()) & ~@digits == 0
+      and @points & @code & bits.next_past(@of_non_integers(), @digits, is_carried) == 0
+      and @all() & @code != all_bits
+  }
+
   continued = bits.next(@all(), earlier.all())
   in_names = bits.next_past(@of_names(), @digits, bits.carries(earlier.of_names(), earlier.digits))
   after_non_integers = bits.next_past(
@@ -574,7 +647,16 @@ inline fn Words.misspellings(self, earlier: Words) -> u64 {
 
   // The rules above only look one block back, and a word that passes them is short enough.
   fills_block = @all() & @code == all_bits
-  ((late_signs | stray_points | stray_letters) & @code) | missing_digits | u64(fills_block)
+  strays = (late_signs | stray_points | stray_letters) & @code
+  proof no_stray_points(
+    late_signs,
+    @points,
+    after_non_integers,
+    ~bits.next(@digits, earlier.digits),
+    stray_letters,
+    @code,
+  )
+  strays | missing_digits | u64(fills_block)
 }
 
 // The bytes before which at least one ( is open, and just one, and where the count leaves 0..=7.
