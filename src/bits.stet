@@ -1,5 +1,7 @@
 // Works on masks, which have a bit for each byte of a block. The first byte has the lowest bit.
 
+part proofs/bits
+
 pub const block_size = 64
 pub const all_bits = u64.max_value()
 
@@ -7,6 +9,23 @@ pub type Bit = Int where 0 <= it < block_size
 
 pub spec fn is_marked(masks: [u64], at: Int) -> Bool {
   0 <= at < masks.size * block_size and has_bit(masks[at / block_size], at % block_size)
+}
+
+pub spec fn marked_between(masks: [u64], from: Int, to: Int) -> [Int] {
+  range_list(from, to).filter(at => is_marked(masks, at))
+}
+
+// The offsets of all the marked bytes, in order.
+pub spec fn all_marked(masks: [u64]) -> [Int] {
+  claim every at in result { is_marked(masks, at) }
+
+  marked_between(masks, 0, masks.size * block_size)
+}
+
+// Whether the first `count` offsets are these.
+pub spec fn lists(offsets: [u16], wanted: [Int], count: Int) -> Bool {
+  0 <= count <= min(offsets.size, wanted.size)
+    and every index in 0..count { offsets[index] == wanted[index] }
 }
 
 pub inline fn below(bit: Bit) -> u64 {
@@ -55,47 +74,6 @@ pub inline fn next_past(marks: u64, skipped: u64, is_carried: Bool) -> u64 {
 // Whether the last byte of a block that isn't in `skipped` is a marked one.
 pub inline fn carries(marks: u64, skipped: u64) -> Bool { marks > ~(skipped | marks) }
 
-// A mark at `from` gets past a run that ends at `to`. They're -1 and 64 for the blocks around it.
-pub proof fn passes_run(marks: u64, skipped: u64, is_carried: Bool, from: Int, to: Int) {
-  require -1 <= from < to <= block_size, marks & skipped == 0
-  require if from < 0 { is_carried } else { has_bit(marks, from) },
-    to < block_size or not is_carried
-  require (every k in 0..block_size {
-    if from < k < to { has_bit(skipped, k) }
-  }),
-    not has_bit(skipped, to)
-
-  claim if to < block_size {
-    has_bit(next_past(marks, skipped, is_carried), to)
-  } else {
-    carries(marks, skipped)
-  }
-
-  pending = on_their_way(marks, skipped, is_carried)
-  prove every k in from + 1..min(to + 1, block_size) { has_bit(pending, k) }
-}
-
-// The bytes that a mark has reached, having passed only skipped ones.
-spec fn on_their_way(marks: u64, skipped: u64, is_carried: Bool) -> u64 {
-  opaque
-
-  claim has_bit(result, 0) == is_carried
-  claim if marks & skipped == 0 {
-    every k in 1..block_size {
-      has_bit(result, k)
-        == (has_bit(marks, k - 1) or (has_bit(result, k - 1) and has_bit(skipped, k - 1)))
-    }
-  }
-
-  claim next_past(marks, skipped, is_carried) == result & ~skipped
-  claim if marks & skipped == 0 and not is_carried {
-    carries(marks, skipped)
-      == (has_bit(marks, 63) or (has_bit(result, 63) and has_bit(skipped, 63)))
-  }
-
-  (((marks <<% 1) | u64(is_carried)) +% skipped) ^ skipped
-}
-
 // Moves the lowest `count` flags to the lowest marks, one to each. It uses up both.
 pub inline fn deposit(edit flags: u64, edit marks: u64, count: Size) -> u64 {
   var placed: u64 = 0
@@ -112,15 +90,26 @@ pub inline fn deposit(edit flags: u64, edit marks: u64, count: Size) -> u64 {
 // Stores the offsets of the marked bytes, and returns how many there are. It stores `at_once` for
 // a block whether it has them or not, so that a block with fewer costs no mispredicted branch.
 pub inline fn list_offsets(marked: [u64], at_once: Size, edit offsets: [u16]) -> Size {
+  claim result == all_marked(marked).size, lists(offsets, all_marked(marked), result)
+
   var count: Size = 0
   for block, all_marks in marked {
+    invariant count == marked_between(marked, 0, block * block_size).size
+    invariant lists(offsets, marked_between(marked, 0, block * block_size), count)
+
     start = u16(block * block_size)
+    spec wanted = marked_between(marked, 0, (block + 1) * block_size)
+    proof one_more_block(marked, block)
     var marks = all_marks, filled = count
     loop {
-      edit slots = offsets[filled..filled + at_once]
-      for k in 0..at_once {
-        slots[k] = start +% u16(marks.trailing_zeros())
-        marks &= marks -% 1
+      invariant is_listed(offsets, wanted, filled, marks, start)
+
+      spec before = offsets
+      spec left = offsets_in(marks, start)
+      list_some(start, edit marks, edit offsets[filled..filled + at_once])
+      prove every index in 0..filled { offsets[index] == before[index] }
+      prove every index in filled..min(filled + at_once, wanted.size) {
+        offsets[index] == left[index - filled]
       }
 
       if marks == 0 { break }
@@ -131,4 +120,24 @@ pub inline fn list_offsets(marked: [u64], at_once: Size, edit offsets: [u16]) ->
   }
 
   count
+}
+
+// Fills the slots from the lowest marks, and clears those. Any slots left over get filler.
+inline fn list_some(start: u16, edit marks: u64, edit slots: [u16]) {
+  proved require start <= u16.max_value() - (block_size - 1)
+
+  spec wanted = offsets_in(old marks, start)
+  claim is_listed(slots, wanted, slots.size, marks, start)
+
+  for k in 0..slots.size {
+    invariant is_listed(slots, wanted, k, marks, start)
+
+    prove if marks != 0 {
+      offsets_in(marks, start)[0] == start + marks.trailing_zeros()
+        and offsets_in(marks, start)[1..] == offsets_in(marks & (marks -% 1), start)
+    }
+
+    slots[k] = start +% u16(marks.trailing_zeros())
+    marks &= marks -% 1
+  }
 }

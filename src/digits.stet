@@ -55,6 +55,8 @@ spec fn four_from(word: u64, at: Int) -> Int {
     + byte_at(word, at + 3)
 }
 
+pub proof fn only_zero_is_zero(word: u64) { claim (number_in(word) == 0) == (word == 0) }
+
 pub spec fn text_of(word: u64) -> [u8] {
   opaque
 

@@ -2,9 +2,14 @@
 //
 // Their bytes are gathered into columns, so that each step is a loop that becomes vector code.
 
-import ./digits
-import ./short_lengths { Short, Steps }
+part proofs/edits
+
+import ./amounts { number_at, starts_number }
+import ./digits { are_digits, number_in }
+import ./numbering { Renumbering }
+import ./short_lengths { Short, Spelled, Steps }
 import ./short_references { Shift }
+import ./spelling { named_at }
 import ./tile { Tile, max_size }
 
 // With more, the compiler makes no AVX-512 version of the loops (see `stet build -v`).
@@ -39,13 +44,64 @@ pub type Edits {
 
 pub fn Edits.new() -> Edits { Edits {} }
 
+// What's been worked out for one number.
+pub data Edit { spelled: Spelled, old_size: u64, old_number: u64 }
+
+pub spec fn Edits.at(self, index: Int) -> Edit {
+  require 0 <= index < batch_size
+
+  Edit { spelled: @spelled_at(index), old_size: @old_size[index], old_number: @old_number[index] }
+}
+
+// Whether all that it says is true of the token whose first digit is at `start`.
+pub spec fn Edit.is_right(
+  self,
+  text: [u8],
+  start: Int,
+  steps: Steps?,
+  renumbering: Renumbering,
+) -> Bool {
+  number = number_at(text, start)
+  sign = text.get(start - 1)
+  is_spelled = @spelled.size != 0
+  (@old_number == 0
+      or (sign == '#'
+        and are_digits(@old_number)
+        and number_in(@old_number) == named_at(text, start)))
+    and (@old_size == number.size or (@old_number == 0 and not is_spelled))
+    and if is_spelled {
+      @spelled.fits()
+        and if sign == '#' {
+          @old_number != 0
+            and renumbering.target(named_at(text, start)) is some(joined)
+            and @spelled.text() == signed_decimal(joined)
+        } else {
+          steps is some(needed)
+            and if sign == '-' {
+              ['-'] + @spelled.text() == needed.scale.spelling(['-'] + number)
+            } else {
+              @spelled.text() == needed.scale.spelling(number)
+            }
+        }
+    }
+}
+
 // Takes the offsets of the first digits. Returns the highest short reference, or 0.
 pub fn Edits.compute(edit self, tile: Tile, offsets: [u16], steps: Steps?, shift: Shift) -> Int {
   require offsets.size <= batch_size
+  proved require every offset in offsets { starts_number(tile.text, offset) }
+
+  // Any new text is the one that the plain way gives.
+  claim every index, offset in offsets {
+    @at(index).is_right(tile.text, offset, steps, shift.renumbering)
+  }
+
+  claim every index in 0..offsets.size { number_in(@old_number[index]) <= result }
 
   padded = offsets.size.round_up(lanes)
   @gather(tile, offsets)
   @byte_before[offsets.size..padded].fill(0)
+  spec gathered = self
   highest = if steps is some(needed) {
     @convert(padded, needed)
     @spell_both_kinds(padded, shift)
@@ -53,13 +109,39 @@ pub fn Edits.compute(edit self, tile: Tile, offsets: [u16], steps: Steps?, shift
     @spell_references(padded, shift)
   }
 
+  prove every index, offset in offsets {
+    @at(index).is_right(tile.text, offset, steps, shift.renumbering)
+  } by {
+    prove gathered.old_text(index) == text_at(tile.text, offset)
+    if steps is some(needed) {
+      either_kind_is_right(@at(index), tile.text, offset, needed, shift)
+    } else {
+      reference_is_right(@at(index), tile.text, offset, shift)
+    }
+  }
+
+  prove every index in 0..padded { are_digits(@old_number[index]) } by {
+    prove if index < offsets.size {
+      @at(index).is_right(tile.text, offsets[index], steps, shift.renumbering)
+    }
+  }
+
+  proof highest_has_most_value(@old_number[..padded], highest)
   Int(digits.value(digits.order(highest)))
 }
 
 fn Edits.gather(edit self, tile: Tile, offsets: [u16]) {
   require offsets.size <= batch_size
 
+  claim every index, offset in offsets {
+    0 < offset <= max_size and @old_text(index) == text_at(tile.text, offset)
+  }
+
   for index, offset in offsets {
+    invariant every done in 0..index {
+      0 < offsets[done] <= max_size and @old_text(done) == text_at(tile.text, offsets[done])
+    }
+
     start = Int(offset)
     if not (0 < start <= max_size) { panic("a digit is inside the tile") }
     @byte_before[index] = tile.text[start - 1]
@@ -82,41 +164,94 @@ inline fn Edits.set_short(edit self, index: Int, length: Short) {
 
 // Converts the references too, which is quicker than telling them apart.
 simd fn Edits.convert(edit self, count: Count, steps: Steps) {
+  claim every index in 0..count {
+    text = (old self).old_text(index)
+    @short_at(index) == text.parsed().0.scaled(steps) and @has_old(index, text, text.parsed())
+  }
+
   for index in 0..count {
+    invariant every other in 0..count {
+      text = (old self).old_text(other)
+      if other < index {
+        @short_at(other) == text.parsed().0 and @has_old(other, text, text.parsed())
+      } else {
+        @old_text(other) == text
+      }
+    }
+
     (length, size) = short_lengths.parse(@whole[index], @high[index], @low[index])
     @set_short(index, length)
     @old_size[index] = size & 31
-    is_reference = (@byte_before[index] == '#') & (length.lost == 0)
-    @old_number[index] = if is_reference { length.whole } else { 0 }
+    @old_number[index] = reference_in(length, @byte_before[index])
   }
 
+  spec parsed = self
   right = steps.places_right
   if right > 0 {
-    for index in 0..count { @set_short(index, @short_at(index).move_point_right(right)) }
+    for index in 0..count {
+      invariant every other in 0..count {
+        @short_at(other)
+          == if other < index {
+            parsed.short_at(other).with_point_moved(steps)
+          } else {
+            parsed.short_at(other)
+          }
+      }
+
+      @set_short(index, @short_at(index).move_point_right(right))
+    }
   } else if right < 0 {
-    for index in 0..count { @set_short(index, @short_at(index).move_point_left(-right)) }
+    for index in 0..count {
+      invariant every other in 0..count {
+        @short_at(other)
+          == if other < index {
+            parsed.short_at(other).with_point_moved(steps)
+          } else {
+            parsed.short_at(other)
+          }
+      }
+
+      @set_short(index, @short_at(index).move_point_left(-right))
+    }
   }
 
   if steps.multiplier != 1 {
-    for index in 0..count { @set_short(index, @short_at(index).times(steps.multiplier)) }
+    for index in 0..count {
+      invariant every other in 0..count {
+        @short_at(other)
+          == if other < index {
+            parsed.short_at(other).scaled(steps)
+          } else {
+            parsed.short_at(other).with_point_moved(steps)
+          }
+      }
+
+      @set_short(index, @short_at(index).times(steps.multiplier))
+    }
   }
 }
 
 // Returns the highest reference, as `digits.order` gives it.
 simd fn Edits.spell_both_kinds(edit self, count: Count, shift: Shift) -> u64 {
+  claim is_highest(@old_number[..count], result)
+  claim every index in 0..count {
+    @spelled_at(index).spells(
+      either_kind((old self).short_at(index), @byte_before[index], @old_number[index], shift)
+    )
+  }
+
   var highest: u64 = 0
   for index in 0..count {
-    length = @short_at(index)
-    is_reference = @byte_before[index] == '#'
-    is_minus_zero = (@byte_before[index] == '-') & (length.whole | length.high | length.low == 0)
+    invariant is_highest(@old_number[..index], highest)
+    invariant every later in index..count { @short_at(later) == (old self).short_at(later) }
+    invariant every done in 0..index {
+      @spelled_at(done).spells(
+        either_kind((old self).short_at(done), @byte_before[done], @old_number[done], shift)
+      )
+    }
+
     highest = max(highest, digits.order(@old_number[index]))
-    (number, lost) = shift.apply(@old_number[index])
-    @spell(index, Short {
-      whole: if is_reference { number } else { length.whole },
-      high: if is_reference { 0 } else { length.high },
-      low: if is_reference { 0 } else { length.low },
-      lost: if is_reference { lost } else if is_minus_zero { 1 } else { length.lost },
-    })
+    @spell(index, either_kind(@short_at(index), @byte_before[index], @old_number[index], shift))
   }
 
   highest
@@ -124,18 +259,54 @@ simd fn Edits.spell_both_kinds(edit self, count: Count, shift: Shift) -> u64 {
 
 // This is all that a model needs if it's already in the output's unit.
 simd fn Edits.spell_references(edit self, count: Count, shift: Shift) -> u64 {
+  claim is_highest(@old_number[..count], result)
+  claim every index in 0..count {
+    text = (old self).old_text(index)
+    @has_old(index, text, text.parsed_whole())
+      and @spelled_at(index).spells(shifted(@old_number[index], shift))
+  }
+
   var highest: u64 = 0
   for index in 0..count {
+    invariant is_highest(@old_number[..index], highest)
+    invariant every later in index..count { @old_text(later) == (old self).old_text(later) }
+    invariant every done in 0..index {
+      text = (old self).old_text(done)
+      @has_old(done, text, text.parsed_whole())
+        and @spelled_at(done).spells(shifted(@old_number[done], shift))
+    }
+
     (parsed, size) = short_lengths.parse_whole(@whole[index], @high[index])
-    is_reference = (@byte_before[index] == '#') & (parsed.lost == 0)
     @old_size[index] = size & 31
-    @old_number[index] = if is_reference { parsed.whole } else { 0 }
+    @old_number[index] = reference_in(parsed, @byte_before[index])
     highest = max(highest, digits.order(@old_number[index]))
-    (number, lost) = shift.apply(@old_number[index])
-    @spell(index, Short { whole: number, high: 0, low: 0, lost })
+    @spell(index, shifted(@old_number[index], shift))
   }
 
   highest
+}
+
+// Returns 0 unless it's a short reference.
+inline fn reference_in(parsed: Short, byte_before: u64) -> u64 {
+  if (byte_before == '#') & (parsed.lost == 0) { parsed.whole } else { 0 }
+}
+
+inline fn shifted(old_number: u64, shift: Shift) -> Short {
+  (number, lost) = shift.apply(old_number)
+  Short { whole: number, high: 0, low: 0, lost }
+}
+
+// A zero has to lose its minus sign, which is left to the plain way.
+inline fn either_kind(length: Short, byte_before: u64, old_number: u64, shift: Shift) -> Short {
+  is_reference = byte_before == '#'
+  is_minus_zero = (byte_before == '-') & (length.whole | length.high | length.low == 0)
+  reference = shifted(old_number, shift)
+  Short {
+    whole: if is_reference { reference.whole } else { length.whole },
+    high: if is_reference { 0 } else { length.high },
+    low: if is_reference { 0 } else { length.low },
+    lost: if is_reference { reference.lost } else if is_minus_zero { 1 } else { length.lost },
+  }
 }
 
 inline fn Edits.spell(edit self, index: Int, number: Short) {
@@ -145,4 +316,6 @@ inline fn Edits.spell(edit self, index: Int, number: Short) {
   @low[index] = spelled.low
   @whole_size[index] = spelled.whole_size & 31
   @new_size[index] = if spelled.lost == 0 { spelled.size & 31 } else { 0 }
+  prove if spelled.lost == 0 and number.is_valid() { @spelled_at(index) == spelled }
+  prove @spelled_at(index).spells(number)
 }

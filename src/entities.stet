@@ -32,6 +32,8 @@ pub fn Entities.new() -> Entities { Entities {} }
 
 // Returns false if the parser would refuse any of them, or if their numbers don't rise.
 pub fn Entities.check(edit self, tile: Tile, schema: Schema, types: TypeTable) -> Bool {
+  claim if result { tile.may_have(@lengths) }
+
   @check_numbers(tile) and @check_types(tile, schema, types) and @find_lengths(tile)
 }
 
@@ -115,6 +117,8 @@ fn Entities.note_fields(
 }
 
 simd fn Entities.find_lengths(edit self, tile: Tile) -> Bool {
+  claim tile.may_have(@lengths)
+
   // Bit 0 is for the field that the block begins in, and the others for the fields that follow.
   for block in 0..tile.blocks {
     first = Int(@fields_before[block])
@@ -144,6 +148,8 @@ simd fn Entities.find_lengths(edit self, tile: Tile) -> Bool {
 
   var mistakes: u64 = 0
   for block in 0..tile.blocks {
+    invariant every done in 0..block { @lengths[done] & ~tile.numbers[done] == 0 }
+
     in_lengths = bits.running_parity(@switches[block])
     @lengths[block] = tile.numbers[block] & in_lengths
     mistakes |= tile.non_numbers[block] & in_lengths

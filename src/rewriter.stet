@@ -1,7 +1,9 @@
 // Writes out a tile that has been checked, with its references shifted and its lengths converted.
 
-import ./amounts { of_numbers }
-import ./bits
+part proofs/rewriter
+
+import ./amounts { of_numbers, starts_number }
+import ./bits { is_marked }
 import ./edits { Count, Edits, batch_size, max_text_size }
 import ./lengths { Scale, unscaled }
 import ./numbering { Highest, Renumbering }
@@ -51,6 +53,16 @@ pub type Rewriter {
 
 pub fn Rewriter.new() -> Rewriter { Rewriter {} }
 
+// The first digits of a tile's references, and of its lengths if those change.
+pub spec fn edited_digits(tile: Tile, lengths: Masks, is_scaled: Bool) -> [Int] {
+  bits.all_marked(edited_masks(tile, lengths, is_scaled))
+}
+
+spec fn edited_masks(tile: Tile, lengths: Masks, is_scaled: Bool) -> [u64] {
+  range_list(0, tile.blocks)
+    .map(block => tile.references[block] | if is_scaled { lengths[block] } else { 0 })
+}
+
 // Adds the tile to `out`, and returns the highest number that it defines or refers to.
 pub fn Rewriter.rewrite(
   edit self,
@@ -59,9 +71,15 @@ pub fn Rewriter.rewrite(
   rules: Rules,
   edit out: Page,
 ) -> Highest fails Problem {
+  proved require tile.has_whole_numbers(), tile.may_have(lengths)
+
   count = @list_edits(tile, lengths, rules.steps is not none)
+  spec starts = edited_digits(tile, lengths, rules.steps is not none)
+  proof edits_start_numbers(tile, lengths, rules.steps is not none)
   var copied: Offset = 0, highest: Highest = 0
-  for offsets in @offsets[..count].chunks(batch_size) {
+  for first in 0..count by batch_size {
+    offsets = @offsets[first..min(first + batch_size, count)]
+    prove every index, offset in offsets { offset == starts[first + index] }
     highest = max(highest, @batch.compute(tile, offsets, rules.steps, rules.shift))
     var next: Count = 0
     loop {
@@ -90,10 +108,18 @@ pub fn Rewriter.rewrite(
 }
 
 simd fn Rewriter.list_edits(edit self, tile: Tile, lengths: Masks, is_scaled: Bool) -> Size {
+  spec starts = edited_digits(tile, lengths, is_scaled)
+  claim result == starts.size, bits.lists(@offsets, starts, result)
+
   for block in 0..tile.blocks {
+    invariant every done in 0..block {
+      @edited[done] == edited_masks(tile, lengths, is_scaled)[done]
+    }
+
     @edited[block] = tile.references[block] | if is_scaled { lengths[block] } else { 0 }
   }
 
+  prove @edited[..tile.blocks] == edited_masks(tile, lengths, is_scaled)
   bits.list_offsets(@edited[..tile.blocks], edits_at_once, edit @offsets)
 }
 

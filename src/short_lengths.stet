@@ -213,15 +213,16 @@ type Places = Int where 1 <= it < digits.count
 type Multiplier = u32 where it < 10_000
 
 // A scale, with the tens of its multiplier turned into places. A metric one needs no arithmetic.
-pub data Steps { places_right: Int where -digits.count < it < digits.count, multiplier: Multiplier }
-
-pub spec fn Steps.are_for(self, scale: Scale) -> Bool {
-  @places_right + scale.places >= 0
-    and @multiplier * pow10(@places_right + scale.places) == scale.multiplier
+pub type Steps {
+  pub readonly places_right: Int where -digits.count < it < digits.count,
+  pub readonly multiplier: Multiplier,
+  pub readonly scale: ProofOnly<Scale>,
 }
+  claim @places_right + @scale.places >= 0
+  claim @multiplier * pow10(@places_right + @scale.places) == @scale.multiplier
 
 pub fn steps_of(scale: Scale) -> Steps {
-  claim result.are_for(scale)
+  claim result.scale == scale
 
   var multiplier = Int(scale.multiplier), places_right = -scale.places
   while multiplier % 10 == 0 {
@@ -231,7 +232,26 @@ pub fn steps_of(scale: Scale) -> Steps {
     (multiplier, places_right) = (multiplier / 10, places_right + 1)
   }
 
-  Steps { places_right, multiplier: u32(multiplier) }
+  Steps { places_right, multiplier: u32(multiplier), scale: proof_only(scale) }
+}
+
+pub spec fn Short.with_point_moved(self, steps: Steps) -> Short {
+  right = steps.places_right
+  if right > 0 {
+    @move_point_right(right)
+  } else if right < 0 {
+    @move_point_left(-right)
+  } else {
+    self
+  }
+}
+
+pub spec fn Short.scaled(self, steps: Steps) -> Short {
+  if steps.multiplier == 1 {
+    @with_point_moved(steps)
+  } else {
+    @with_point_moved(steps).times(steps.multiplier)
+  }
 }
 
 pub inline fn Short.move_point_right(self, places: Places) -> Short {
@@ -309,13 +329,22 @@ pub spec fn Spelled.byte(self, at: Int) -> u8 {
   }
 }
 
+pub spec fn Spelled.fits(self) -> Bool {
+  1 <= @whole_size <= 8 and @whole_size <= @size <= @whole_size + 16
+}
+
+// Whether it's this number in its shortest form, unless it's empty.
+pub spec fn Spelled.spells(self, number: Short) -> Bool {
+  @size == 0
+    or (number.lost == 0
+      and if number.is_valid() { @fits() and @text() == amounts.unsigned(number.units(), 16) })
+}
+
 // Spells it in its shortest form. The fraction includes its point.
 pub inline fn Short.spell(self) -> Spelled {
   claim if result.lost == 0 { @lost == 0 }
   claim if result.lost == 0 and @is_valid() {
-    1 <= result.whole_size <= 8
-      and result.whole_size <= result.size <= result.whole_size + 16
-      and result.text() == amounts.unsigned(@units(), 16)
+    result.fits() and result.text() == amounts.unsigned(@units(), 16)
   }
 
   unused_bits = unused_bits_of(@whole)

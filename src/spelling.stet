@@ -1,17 +1,50 @@
 // Writes the two kinds of token that a join changes.
 
+import ./amounts { is_number, number_at }
 import ./lengths { Scale }
 import ./lexer { max_word_size }
-import ./numbering { Number }
+import ./numbering { Number, Renumbering }
 import ./problems { Problem }
 
+// Where the reference or the number with this first digit starts, counting its # or minus sign.
+pub spec fn token_start(text: [u8], first_digit: Int) -> Int {
+  if text.get(first_digit - 1) is some('#' | '-') { first_digit - 1 } else { first_digit }
+}
+
+pub spec fn token_end(text: [u8], first_digit: Int) -> Int {
+  first_digit + number_at(text, first_digit).size
+}
+
+// The number of the entity that the reference with this first digit names.
+pub spec fn named_at(text: [u8], first_digit: Int) -> Int {
+  value_of_digits(number_at(text, first_digit), 10)
+}
+
+// What the joined model has in place of the token with this first digit.
+pub spec fn new_token(
+  text: [u8],
+  first_digit: Int,
+  scale: Scale,
+  renumbering: Renumbering,
+) -> [u8] {
+  match text.get(first_digit - 1) {
+    some('#') => ['#'] + signed_decimal(renumbering.target(named_at(text, first_digit)) else 0)
+    some('-') => scale.spelling(['-'] + number_at(text, first_digit))
+    else => scale.spelling(number_at(text, first_digit))
+  }
+}
+
 pub inline fn add_reference(number: Number, edit out: List<u8>) {
+  claim out == old out + ['#'] + signed_decimal(number)
+
   out.push('#')
   out.extend_number(number, 10)
 }
 
 // The limit is checked again, so that the joined model can be joined in its turn.
 pub inline fn add_length(length: [u8], scale: Scale, edit out: List<u8>) fails Problem {
+  claim if is_number(length) { out == old out + scale.spelling(length) }
+
   start = out.size
   scale.add_scaled(length, edit out)
   if out.size - start > max_word_size { fail :converted_too_long }

@@ -145,6 +145,11 @@ pub fn Tile.load(edit self, bytes: [u8]) -> Bool {
   true
 }
 
+// Whether the lengths are some of its numbers.
+pub spec fn Tile.may_have(self, lengths: Masks) -> Bool {
+  every block in 0..@blocks { lengths[block] & ~@numbers[block] == 0 }
+}
+
 // Each reference or number that's marked is well spelled, and ends before the tile does.
 pub spec fn Tile.has_whole_numbers(self) -> Bool {
   every at in 0..@blocks * block_size {

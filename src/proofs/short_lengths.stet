@@ -10,7 +10,7 @@ pub proof fn parse_is_exact(text: [u8], start: Size) {
 
   spec parsed = parse(text.load_le64(start), text.load_le64(start + 8), text.load_le64(start + 16))
   claim parsed.0.stands_for(amount_of(number))
-  claim if parsed.0.lost == 0 { parsed.1 == number.size }
+  claim if parsed.0.lost == 0 { parsed.1 == number.size and number.size < 24 }
   claim if parsed.0.lost == 0 and all_digits(number) { has_whole(parsed.0, number) }
 
   words = toggled_at(text, start)
@@ -51,6 +51,29 @@ pub proof fn parse_whole_is_exact(text: [u8], start: Size) {
     amounts.with_point_reads_back(number, 0)
     has_value(parsed.0, words, number, size)
   }
+}
+
+// The steps multiply it by exactly the scale.
+pub proof fn scaling_is_exact(short: Short, steps: Steps, amount: Amount) {
+  require short.stands_for(amount), amount.places >= 0
+
+  claim short.scaled(steps).stands_for(steps.scale.apply(amount))
+  claim if short.scaled(steps).lost == 0 { short.lost == 0 }
+
+  if short.scaled(steps).lost != 0 { return }
+  (right, places) = (steps.places_right, steps.scale.places)
+  (before, moved, after) =
+    (short.units(), short.with_point_moved(steps).units(), short.scaled(steps).units())
+  prove after == moved * steps.multiplier
+  prove moved * pow10(places) == before * pow10(right + places) by {
+    if right >= 0 { pow10_of_sum(right, places) } else { pow10_of_sum(-right, right + places) }
+  }
+
+  prove after * pow10(places) == before * steps.scale.multiplier
+  prove before * pow10(amount.places) == amount.units * pow10(16)
+  pow10_of_sum(amount.places, places)
+  prove after * pow10(amount.places + places)
+    == before * pow10(amount.places) * steps.scale.multiplier
 }
 
 pub spec fn has_whole(short: Short, digits_text: [u8]) -> Bool {
