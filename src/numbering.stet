@@ -14,7 +14,7 @@ pub type Highest = Int where 0 <= it <= max_number
 
 // The number that each of one model's shared definitions has in the joined model.
 pub type Aliases { pub readonly joined: Map<Int, Number> = Map(), pub readonly last: Highest = 0 }
-  claim every number, _ in @joined { number <= @last }
+  claim every number, _ in @joined { 1 <= number <= @last }
 
 pub fn Aliases.new() -> Aliases { Aliases {} }
 

@@ -184,6 +184,8 @@ fn Parser.wrong_field_count(self, schema: Schema) -> Problem {
 }
 
 pub inline fn parse_number(reference: [u8]) -> Number {
+  claim if succeeds { result == value_of_digits(reference[1..], 10) }
+
   value = reference[1..].parse_digits(10) else fail Problem.bad_number
   Number.of(value) else fail Problem.bad_number
 }

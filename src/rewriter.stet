@@ -4,6 +4,7 @@ part proofs/rewriter
 
 import ./amounts { of_numbers, starts_number }
 import ./bits { is_marked }
+import ./digits
 import ./edits { Count, Edits, batch_size, max_text_size }
 import ./lengths { Scale, unscaled }
 import ./numbering { Highest, Renumbering }
@@ -12,19 +13,27 @@ import ./parser
 import ./problems { Problem }
 import ./short_lengths { Steps }
 import ./short_references { SharedNumbers, Shift }
-import ./spelling
+import ./spelling { named_at, new_token, token_end, token_start }
 import ./tile { Masks, Offset, Tile, max_blocks, max_size }
 
 // What's to be done to one model's numbers.
 pub type Rules {
-  scale: Scale,
+  pub readonly scale: Scale,
   steps: Steps?,  // none if the lengths keep their spelling
-  renumbering: Renumbering,
+  pub readonly renumbering: Renumbering,
   shift: Shift,
   shared: SharedNumbers,
 }
+  claim if @steps is some(steps) {
+    steps.scale == @scale and @scale != unscaled
+  } else {
+    @scale == unscaled
+  }
+  claim identical(@shift.renumbering, @renumbering), identical(@shared.renumbering, @renumbering)
 
 pub fn Rules.new(scale: Scale, renumbering: Renumbering) -> Rules {
+  claim result.scale == scale, identical(result.renumbering, renumbering)
+
   Rules {
     scale,
     steps: if scale == unscaled { none } else { short_lengths.steps_of(scale) },
@@ -63,6 +72,25 @@ spec fn edited_masks(tile: Tile, lengths: Masks, is_scaled: Bool) -> [u64] {
     .map(block => tile.references[block] | if is_scaled { lengths[block] } else { 0 })
 }
 
+// The text up to `end`, with a new token in place of each one whose first digit is listed.
+pub spec fn rewritten(text: [u8], first_digits: [Int], end: Int, rules: Rules) -> [u8] {
+  last = first_digits.last() else return between(text, 0, end)
+  rewritten(text, first_digits[..first_digits.size - 1], token_start(text, last), rules)
+    + new_token(text, last, rules.scale, rules.renumbering)
+    + between(text, token_end(text, last), end)
+}
+
+spec fn between(text: [u8], start: Int, end: Int) -> [u8] {
+  if 0 <= start <= end <= text.size { text[start..end] } else { [] }
+}
+
+// If it's a reference, it names something that has a new number, and is at most `highest`.
+pub spec fn is_counted(text: [u8], first_digit: Int, highest: Int, rules: Rules) -> Bool {
+  number = named_at(text, first_digit)
+  text.get(first_digit - 1) != '#'
+    or (number <= highest and rules.renumbering.target(number) is not none)
+}
+
 // Adds the tile to `out`, and returns the highest number that it defines or refers to.
 pub fn Rewriter.rewrite(
   edit self,
@@ -71,18 +99,43 @@ pub fn Rewriter.rewrite(
   rules: Rules,
   edit out: Page,
 ) -> Highest fails Problem {
-  proved require tile.has_whole_numbers(), tile.may_have(lengths)
+  proved require tile.has_whole_numbers(), tile.may_have(lengths), out.size <= out.room.size
+
+  // Each reference and each length is replaced, and every other byte is copied as it is.
+  spec starts = edited_digits(tile, lengths, rules.scale != unscaled)
+  claim if succeeds {
+    out.holds((old out).bytes() + rewritten(tile.text, starts, tile.size, rules))
+  }
+
+  claim if succeeds {
+    every start in starts { is_counted(tile.text, start, result, rules) }
+  }
+
+  // What was there stays, even if it fails.
+  claim out.size <= out.room.size, (old out).bytes().is_prefix_of(out.bytes())
 
   count = @list_edits(tile, lengths, rules.steps is not none)
-  spec starts = edited_digits(tile, lengths, rules.steps is not none)
+  spec job = Job { before: out.bytes(), text: tile.text, starts, rules }
   proof edits_start_numbers(tile, lengths, rules.steps is not none)
   var copied: Offset = 0, highest: Highest = 0
+  spec var done = 0
   for first in 0..count by batch_size {
+    invariant done == min(first, count), out.size <= out.room.size
+    invariant job.is_at(out.bytes(), done, copied), job.has_counted(done, highest)
+
     offsets = @offsets[first..min(first + batch_size, count)]
     prove every index, offset in offsets { offset == starts[first + index] }
     highest = max(highest, @batch.compute(tile, offsets, rules.steps, rules.shift))
+    spec highest_short = highest
+    prove job.has_batch(first, offsets, @batch, highest_short)
     var next: Count = 0
     loop {
+      invariant done == first + next,
+        next < offsets.size,
+        out.size <= out.room.size,
+        highest >= highest_short
+      invariant job.is_at(out.bytes(), done, copied), job.has_counted(done, highest)
+
       unchanged = offsets[offsets.size - 1] - copied
       out.make_room(unchanged + (offsets.size - next) * max_text_size + edit_room)
       (next, copied, out.size) = write_short_edits(
@@ -94,16 +147,25 @@ pub fn Rewriter.rewrite(
         copied,
         out.size,
         edit out.room,
+        proof_only(Progress { job, first, highest_short }),
       )
+      spec done = first + next
+      prove job.has_counted(done, highest)
       if next == offsets.size { break }
 
+      spec written = out.bytes()
+      proof starts_with_before(job, written, done, copied)
       copied = write_long_edit(tile, offsets[next], rules, edit highest, edit @long_text, edit out)
+      proof replace_token(job, written, done)
       next += 1
+      spec done += 1
       if next == offsets.size { break }
     }
   }
 
+  proof if copied <= tile.size { copy_more(job, out.bytes(), count, copied, tile.size) }
   out.add(tile.text[copied..tile.size])
+  proof starts_with_before(job, out.bytes(), count, tile.size)
   highest
 }
 
@@ -134,35 +196,67 @@ simd fn write_short_edits(
   copied_before: Offset,
   filled_before: Size,
   edit out: [u8],
+  progress: ProofOnly<Progress>,
 ) -> (Count, Offset, Size) {
+  spec job = progress.job
   require offsets.size <= batch_size
+  proved require first <= offsets.size, filled_before <= out.size, job.text == tile.text
+  proved require identical(shared, job.rules.shared)
+  proved require job.has_batch(progress.first, offsets, batch, progress.highest_short)
+  proved require job.is_at(out[..filled_before], progress.first + first, copied_before)
+
+  claim first <= result.0 <= offsets.size, result.2 <= out.size
+  claim result.0 == offsets.size or result.1 == offsets[result.0]
+  claim job.is_at(out[..result.2], progress.first + result.0, result.1)
+  claim every done in progress.first + first..progress.first + result.0 {
+    is_counted(job.text, job.starts[done], progress.highest_short, job.rules)
+  }
 
   var copied = Int(copied_before), filled = Int(filled_before)
   for index in first..offsets.size {
+    invariant 0 <= filled <= out.size, job.is_at(out[..filled], progress.first + index, copied)
+    invariant every done in progress.first + first..progress.first + index {
+      is_counted(job.text, job.starts[done], progress.highest_short, job.rules)
+    }
+
+    spec done = progress.first + index
     start = Int(offsets[index])
     if not (0 <= copied <= start <= max_size) { panic("edits are in order, and inside the tile") }
     while start - copied > copy_size {
+      invariant 0 <= filled <= out.size, copied <= start, job.is_at(out[..filled], done, copied)
+
+      spec written = out[..filled]
       copy_block(tile.text[copied..], edit out[filled..])
+      proof copy_more(job, written, done, copied, copied + copy_size)
+      prove out[..filled + copy_size] == written + job.text[copied..copied + copy_size]
       (copied, filled) = (copied + copy_size, filled + copy_size)
     }
 
     gap = start - copied
+    spec earlier = out[..filled]
+    spec written = earlier + job.text[copied..start]
+    proof copy_more(job, earlier, done, copied, start)
+    proof short_edit_is_right(job, progress.first, offsets, batch, progress.highest_short, index)
     edit room = out[filled..filled + edit_room]
     copy_block(tile.text[copied..], edit room)
+    prove room[..gap] == job.text[copied..start]
     filled += gap
     if batch.new_size[index] != 0 {
-      point = gap + Int(batch.whole_size[index])
-      room.store_le64(gap, batch.whole[index])
-      room.store_le64(point, batch.high[index])
-      room.store_le64(point + 8, batch.low[index])
+      store_spelled(batch, index, gap, edit room)
       filled += Int(batch.new_size[index])
+      prove out[..filled] == written + batch.spelled_at(index).text()
     } else if shared.find(batch.old_number[index]) is some((text, size)) {
-      room.store_le64(gap, text)
+      store_word(text, gap, edit room)
       filled += size
+      spec joined = signed_decimal(job.rules.renumbering.target(named_at(job.text, start)) else 0)
+      prove room[gap..gap + size] == joined
+      prove out[..filled] == written + joined
     } else {
+      prove out[..filled] == written
       return (index, start, filled)
     }
 
+    proof replace_digits(job, written, done, out[written.size..filled])
     copied = start + Int(batch.old_size[index])
   }
 
@@ -170,6 +264,28 @@ simd fn write_short_edits(
 }
 
 inline fn copy_block(from: [u8], edit to: [u8]) { to[..copy_size].copy_from(from[..copy_size]) }
+
+inline fn store_word(word: u64, at: Int, edit room: [u8]) {
+  claim 0 <= at <= room.size - 8, room[..at] == (old room)[..at]
+  claim every k in 0..8 { room[at + k] == digits.byte_at(word, k) } by { cases k }
+
+  room.store_le64(at, word)
+}
+
+// It writes filler after the text.
+inline fn store_spelled(batch: Edits, index: Int, at: Int, edit room: [u8]) {
+  proved require 0 <= index < batch_size, batch.spelled_at(index).fits()
+
+  spec spelled = batch.spelled_at(index)
+  claim 0 <= at, at + spelled.size <= room.size
+  claim room[..at + spelled.size] == (old room)[..at] + spelled.text()
+
+  point = at + Int(batch.whole_size[index])
+  store_word(batch.whole[index], at, edit room)
+  store_word(batch.high[index], point, edit room)
+  store_word(batch.low[index], point + 8, edit room)
+  prove every k in 0..Int(spelled.size) { room[at + k] == spelled.byte(k) }
+}
 
 // Writes any reference or length the plain way, and returns where it ends. Its # or its minus sign
 // has been copied already.
@@ -181,18 +297,37 @@ fn write_long_edit(
   edit text: List<u8>,
   edit out: Page,
 ) -> Offset fails Problem {
+  spec sign_size = first_digit - token_start(tile.text, first_digit)
+  proved require starts_number(tile.text, first_digit), out.size <= out.room.size
+
+  claim if fails { out == old out }
+  claim if succeeds {
+    result == token_end(tile.text, first_digit)
+      and highest >= old highest
+      and is_counted(tile.text, first_digit, highest, rules)
+      and out.holds(
+        (old out).bytes()[..max(old out.size - sign_size, 0)]
+          + new_token(tile.text, first_digit, rules.scale, rules.renumbering)
+      )
+  }
+
   has_sign = tile.text[first_digit - 1] is '#' | '-'
   end = tile.text.skip(first_digit, of_numbers)
   token = tile.text[first_digit - Int(has_sign)..end]
+  spec number = amounts.number_at(tile.text, first_digit)
+  prove token == if has_sign { [tile.text[first_digit - 1]] + number } else { number }
+  prove amounts.is_digit(number[0]) and if has_sign { token[1..] == number }
+  proof amounts.minus_negates(number)
   text.clear()
   if token[0] == '#' {
-    number = parser.parse_number(token)
-    spelling.add_reference(rules.renumbering.look_up(number), edit text)
-    highest = max(highest, number)
+    old_number = parser.parse_number(token)
+    spelling.add_reference(rules.renumbering.look_up(old_number), edit text)
+    highest = max(highest, old_number)
   } else {
     spelling.add_length(token, rules.scale, edit text)
   }
 
+  prove text == new_token(tile.text, first_digit, rules.scale, rules.renumbering)
   out.truncate(out.size - Int(has_sign))
   out.add(text)
   end

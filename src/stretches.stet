@@ -75,6 +75,8 @@ pub fn Chunk.copy_ahead(edit self, plan: Plan, edit workspace: Workspace) {
 
 // Returns none if the chunk has no whole entities, or seems to have a problem among them.
 fn Workspace.copy_stretch(edit self, chunk: [u8], plan: Plan, edit out: Page) -> Stretch? {
+  proved require out.size <= out.room.size
+
   start = try first_likely_end(chunk)
   end = try last_likely_end(chunk)
   var section = plan.section
@@ -106,8 +108,12 @@ fn Workspace.copy_tiles(
   edit section: DataSection,
   edit out: Page,
 ) -> (Size, Size) {
+  proved require out.size <= out.room.size
+
   var copied = 0, lines = 0
   while @tile.load(bytes[copied..]) and @entities.check(@tile, plan.schema, plan.types) {
+    invariant out.size <= out.room.size
+
     if @entities.first <= section.renumbering.last_defined { break }
 
     size = out.size

@@ -23,3 +23,126 @@ proof fn edits_start_numbers(tile: Tile, lengths: Masks, is_scaled: Bool) {
     edit_is_marked(tile, lengths, is_scaled, start)
   }
 }
+
+// What was in the output already, and what's to be added to it.
+spec data Job { before: List<u8>, text: List<u8>, starts: List<Int>, rules: Rules }
+
+// A batch begins with the job's edit number `first`.
+spec data Progress { job: Job, first: Int, highest_short: Int }
+
+// Whether this is the output once `done` edits have been made, and the text copied up to `copied`.
+spec fn Job.is_at(self, out: [u8], done: Int, copied: Int) -> Bool {
+  0 <= done <= @starts.size
+    and 0 <= copied <= @text.size
+    and (done == 0
+      or (0 <= @starts[done - 1] <= @text.size and token_end(@text, @starts[done - 1]) <= copied))
+    and out == @before + rewritten(@text, @starts[..done], copied, @rules)
+}
+
+spec fn Job.has_counted(self, count: Int, highest: Int) -> Bool {
+  count <= @starts.size
+    and every done in 0..count { is_counted(@text, @starts[done], highest, @rules) }
+}
+
+spec fn Job.has_batch(self, first: Int, offsets: [u16], batch: Edits, highest: Int) -> Bool {
+  0 <= first <= @starts.size - offsets.size
+    and offsets.size <= batch_size
+    and every index, offset in offsets {
+      offset == @starts[first + index]
+        and starts_number(@text, offset)
+        and batch.at(index).is_right(@text, offset, @rules.steps, @rules.renumbering)
+        and digits.number_in(batch.old_number[index]) <= highest
+    }
+}
+
+proof fn starts_with_before(job: Job, out: [u8], done: Int, copied: Int) {
+  require job.is_at(out, done, copied)
+
+  claim job.before.is_prefix_of(out)
+}
+
+proof fn copy_more(job: Job, out: [u8], done: Int, copied: Int, end: Int) {
+  require job.is_at(out, done, copied), copied <= end <= job.text.size
+
+  claim job.is_at(out + job.text[copied..end], done, end)
+
+  from = if done == 0 { 0 } else { token_end(job.text, job.starts[done - 1]) }
+  prove job.text[from..end] == job.text[from..copied] + job.text[copied..end]
+  prove rewritten(job.text, job.starts[..done], end, job.rules)
+    == rewritten(job.text, job.starts[..done], copied, job.rules) + job.text[copied..end]
+}
+
+// The text has been copied up to a token's first digit, and the new token replaces any sign.
+proof fn replace_token(job: Job, out: [u8], done: Int) {
+  require 0 <= done < job.starts.size
+
+  spec start = job.starts[done]
+
+  require job.is_at(out, done, start), starts_number(job.text, start)
+
+  spec sign = job.text[token_start(job.text, start)..start]
+  spec token = new_token(job.text, start, job.rules.scale, job.rules.renumbering)
+  claim sign.size <= out.size, out == out[..out.size - sign.size] + sign
+  claim job.is_at(out[..out.size - sign.size] + token, done + 1, token_end(job.text, start))
+
+  prove amounts.number_at(job.text, start)[0] == job.text[start] and of_numbers.has(job.text[start])
+  prove done == 0 or token_end(job.text, job.starts[done - 1]) < start
+  shorter = job.before + rewritten(job.text, job.starts[..done], start - sign.size, job.rules)
+  copy_more(job, shorter, done, start - sign.size, start)
+  prove out == shorter + sign and out[..out.size - sign.size] == shorter
+  prove job.starts[..done + 1][..done] == job.starts[..done]
+}
+
+spec fn Job.has_new_digits(self, start: Int, new_digits: [u8]) -> Bool {
+  between(@text, token_start(@text, start), start) + new_digits
+    == new_token(@text, start, @rules.scale, @rules.renumbering)
+}
+
+proof fn replace_digits(job: Job, out: [u8], done: Int, new_digits: [u8]) {
+  require 0 <= done < job.starts.size
+
+  spec start = job.starts[done]
+
+  require job.is_at(out, done, start),
+    starts_number(job.text, start),
+    job.has_new_digits(start, new_digits)
+
+  claim job.is_at(out + new_digits, done + 1, token_end(job.text, start))
+
+  replace_token(job, out, done)
+}
+
+proof fn short_edit_is_right(
+  job: Job,
+  first: Int,
+  offsets: [u16],
+  batch: Edits,
+  highest: Int,
+  index: Int,
+) {
+  require job.has_batch(first, offsets, batch, highest), 0 <= index < offsets.size
+
+  spec start = Int(offsets[index])
+  spec spelled = batch.spelled_at(index)
+  spec shared = job.rules.shared.find(batch.old_number[index])
+  spec joined = signed_decimal(job.rules.renumbering.target(named_at(job.text, start)) else 0)
+  claim start == job.starts[first + index], starts_number(job.text, start)
+  claim if spelled.size != 0 or shared is not none {
+    start + batch.old_size[index] == token_end(job.text, start)
+      and is_counted(job.text, start, highest, job.rules)
+  }
+
+  claim if spelled.size != 0 { spelled.fits() and job.has_new_digits(start, spelled.text()) }
+  claim if shared is some((text, size)) {
+    job.has_new_digits(start, joined)
+      and size == joined.size
+      and size < 8
+      and every at in 0..size { digits.byte_at(text, at) == joined[at] }
+  }
+
+  prove batch.at(index).is_right(job.text, start, job.rules.steps, job.rules.renumbering)
+  prove digits.are_digits(0) and digits.number_in(0) == 0
+  prove if job.text.get(start - 1) is some('#' | '-') {
+    between(job.text, start - 1, start) == [job.text[start - 1]]
+  }
+}
