@@ -15,6 +15,9 @@ pub type Copier {
   out: List<u8> = [],
 }
 
+// All of its input so far.
+pub spec fn Copier.seen(self) -> [u8] { @scanner.seen }
+
 // Takes over a model that has been walked as far as DATA, and copies the tokens that are left.
 pub fn Copier.after_shared_section<E>(
   take scanner: Lexer,
@@ -30,6 +33,8 @@ pub fn Copier.after_shared_section<E>(
 
 // Starts between two entities. It can't know the model or the line for a problem.
 pub fn Copier.for_stretch(section: DataSection) -> Copier {
+  claim result.seen().is_empty()
+
   Copier {
     scanner: Lexer.new(),
     input: Model.new(0, Parser.in_data()),
@@ -39,9 +44,17 @@ pub fn Copier.for_stretch(section: DataSection) -> Copier {
 
 pub fn Copier.add<E>(edit self, bytes: [u8], schema: Schema, write: fn([u8]) fails E)
     fails BadModel | E {
-  for part in bytes.chunks(batch_size) {
+  claim if succeeds { @seen() == (old self).seen() + bytes }
+
+  var rest = bytes
+  while not rest.is_empty() {
+    invariant @seen() + rest == (old self).seen() + bytes
+
+    part = rest.first_items(batch_size)
+    prove rest == part + rest[part.size..]
     @scan(part)
     @copy_tokens(schema, write)
+    rest = rest[part.size..]
   }
 }
 
@@ -63,6 +76,8 @@ fn Copier.copy_tokens<E>(edit self, schema: Schema, write: fn([u8]) fails E) fai
 }
 
 pub fn Copier.is_between_entities(self) -> Bool {
+  claim if result { @is_at_entity_end() }
+
   @scanner.is_between_tokens() and @input.awaits_entity()
 }
 
@@ -71,9 +86,17 @@ pub fn Copier.can_skip(self, tally: Tally) -> Bool {
 }
 
 // Passes over whole entities that were copied some other way.
-pub fn Copier.skip(edit self, tally: Tally, lines: Size) {
+pub fn Copier.skip(edit self, entities: ProofOnly<List<u8>>, tally: Tally, lines: Size) {
   require @can_skip(tally)
+  proved require lexer.ends_outside(entities)
 
-  @scanner.skip_lines(lines)
+  claim @seen() == (old self).seen() + entities
+
+  @scanner.skip(entities, lines)
   @section.skip(tally)
+}
+
+// Whether its parser is after DATA or a whole entity, and its input outside any string or comment.
+pub spec fn Copier.is_at_entity_end(self) -> Bool {
+  @input.awaits_entity() and lexer.ends_outside(@seen())
 }

@@ -310,6 +310,8 @@ inline fn either_kind(length: Short, byte_before: u64, old_number: u64, shift: S
 }
 
 inline fn Edits.spell(edit self, index: Int, number: Short) {
+  claim @spelled_at(index).spells(number)
+
   spelled = number.spell()
   @whole[index] = spelled.whole
   @high[index] = spelled.high
@@ -317,5 +319,4 @@ inline fn Edits.spell(edit self, index: Int, number: Short) {
   @whole_size[index] = spelled.whole_size & 31
   @new_size[index] = if spelled.lost == 0 { spelled.size & 31 } else { 0 }
   prove if spelled.lost == 0 and number.is_valid() { @spelled_at(index) == spelled }
-  prove @spelled_at(index).spells(number)
 }

@@ -2,6 +2,8 @@
 //
 // Every byte belongs to a token, even a blank, so the tokens can be put together into the input.
 
+part proofs/lexer
+
 // The format's limit on a name or a number. Strings and comments may be of any length.
 pub const max_word_size = 255
 
@@ -100,9 +102,13 @@ pub spec fn state_after(start: State, text: [u8]) -> State {
   step(state_after(start, text[..text.size - 1]), last).next
 }
 
+// Whether the text ends outside any string or comment, and not with a slash that may begin one.
+pub spec fn ends_outside(text: [u8]) -> Bool { context_of(state_after(:blank, text)) is :blank }
+
 // The byte picks the row, so that all that one lookup waits for from the last is the column.
 const row_size = 32
 const steps: [[Step; row_size]; 256] = all_steps()
+const has_every_step: Bool = agrees_with_rules(steps)
 
 fn all_steps() -> [[Step; row_size]; 256] {
   var rows = [[Step { next: :stray, begins_token: true }; row_size]; 256]
@@ -111,6 +117,12 @@ fn all_steps() -> [[Step; row_size]; 256] {
   }
 
   rows
+}
+
+fn agrees_with_rules(rows: [[Step; row_size]; 256]) -> Bool {
+  every byte in 0..256 {
+    State.all.all(state => rows[byte][Int(state)] == step(state, u8(byte)))
+  }
 }
 
 // A token starts where the one before it ends.
@@ -140,18 +152,42 @@ pub type Lexer {
   state: State = :blank,
   held: List<u8> = [],  // the start of a word that the next chunk may continue
   lines: Size = 0,
+  has_ended: Bool = false,
+  pub readonly seen: ProofOnly<List<u8>> = proof_only([]),  // all of the input so far
+}
+  claim not @state.is_word, @held.is_empty() or @state is :blank
+
+  // Wherever the chunks end, it knows whether the input so far is inside a string or a comment.
+  claim @has_ended
+    or context_of(state_after(@state, @held)) == context_of(state_after(:blank, @seen))
+
+pub fn Lexer.new() -> Lexer {
+  claim result.seen.is_empty()
+
+  Lexer {}
 }
 
-pub fn Lexer.new() -> Lexer { Lexer {} }
+pub fn Lexer.is_between_tokens(self) -> Bool {
+  claim if result { ends_outside(@seen) }
 
-pub fn Lexer.is_between_tokens(self) -> Bool { @state is :blank and @held.is_empty() }
+  @state is :blank and @held.is_empty() and not @has_ended
+}
 
-// Counts the lines of whole tokens that were read some other way.
-pub fn Lexer.skip_lines(edit self, count: Size) { @lines += count }
+// Passes over whole tokens that were read some other way, and counts their lines.
+pub fn Lexer.skip(edit self, skipped: ProofOnly<List<u8>>, lines: Size) {
+  proved require @is_between_tokens(), ends_outside(skipped)
+  claim @seen == old @seen + skipped
+
+  proof both_end_outside(@seen, skipped)
+  @seen = proof_only(@seen + skipped)
+  @lines += lines
+}
 
 // Replaces the batch with the tokens of the next chunk. An empty chunk ends the input.
 pub fn Lexer.scan(edit self, chunk: [u8], edit batch: Batch) {
   require chunk.size <= max_chunk_size
+
+  claim @seen == old @seen + chunk
 
   // The last batch has a token, if only an empty one, so whoever walks tokens gets to see the end.
   claim batch.is_last == chunk.is_empty()
@@ -164,10 +200,19 @@ pub fn Lexer.scan(edit self, chunk: [u8], edit batch: Batch) {
   batch.lines_before = @lines
 
   (count, last) = find_tokens(@state, batch.bytes, edit batch.slots)
+  prove batch.bytes == @held + chunk
+  proof read_on(@state, @held, chunk)
+  proof read_on(:blank, @seen, chunk)
+  proof if not @has_ended {
+    same_context(state_after(@state, @held), state_after(:blank, @seen), chunk)
+  }
+
+  @seen = proof_only(@seen + chunk)
   last_start = if count == 0 { 0 } else { Int(batch.slots[count - 1].end) }
   batch.count = count
   batch.is_last = chunk.is_empty()
   batch.unclosed = if last is :in_string | :in_comment | :comment_star { last } else { none }
+  if batch.is_last { @has_ended = true }
   @held.clear()
   @state = if last is :in_string | :string | :in_comment | :comment_star { last } else { :blank }
 
@@ -194,13 +239,24 @@ pub fn Lexer.scan(edit self, chunk: [u8], edit batch: Batch) {
 fn find_tokens(start: State, bytes: [u8], edit slots: [Token]) -> (Size, State) {
   require bytes.size <= slots.size, bytes.size <= 2 * max_chunk_size
 
+  claim result.1 == state_after(start, bytes), result.0 <= bytes.size
+  claim if not start.is_word { holds_word(result.1, bytes, slots[..result.0]) }
+
   var state = start, count: Size = 0
   for at, byte in bytes {
-    invariant count <= at
+    invariant count <= at, state == state_after(start, bytes[..at])
+    invariant if not start.is_word { holds_word(state, bytes[..at], slots[..count]) }
 
+    proof table_has_step(state, byte)
+    prove bytes[..at + 1][..at] == bytes[..at]
+    spec earlier = slots[..count]
     slots[count] = Token { kind: state, end: u32(at) }
     taken = steps[byte][Int(state)]
     count += Int(taken.begins_token)
+    prove slots[..count]
+      == if taken.begins_token { earlier + [Token { kind: state, end: u32(at) }] } else { earlier }
+    proof if not start.is_word { word_goes_on(state, bytes[..at], earlier, byte) }
+    prove bytes[..at + 1] == bytes[..at] + [byte]
     state = taken.next
   }
 

@@ -71,6 +71,22 @@ pub inline fn Parser.accept(edit self, kind: State, text: [u8], schema: Schema) 
   // No reference is overlooked.
   claim if succeeds and kind is :reference { result is :definition(_) | :reference(_) }
 
+  // It awaits an entity just after the semicolon that ends one, or DATA, and the gaps that follow.
+  claim if succeeds {
+    @awaits_entity()
+      == if kind is :blank | :in_comment | :comment {
+        (old self).awaits_entity()
+      } else {
+        kind is :semicolon
+          and (old @expected is :data_end or (old @expected is :entity_end and @is_in_data))
+      }
+  }
+
+  // An entity only ends after the ) that closes its fields.
+  claim if succeeds and @expected is :entity_end and old @expected is not :entity_end {
+    kind is :close and @depth <= 0
+  }
+
   if text.size > max_word_size and kind.is_word { fail Problem.word_too_long }
   if kind is :blank { return :blank }
   if kind is :in_comment | :comment { return :comment }

@@ -6,7 +6,7 @@
 import ./copier { Copier }
 import ./data_section { DataSection, Tally }
 import ./entities { Entities }
-import ./lexer
+import ./lexer { ends_outside }
 import ./model { BadModel }
 import ./page { Page }
 import ./rewriter { Rewriter, Rules }
@@ -37,6 +37,11 @@ const chunk_size = 128 << 10
 // Some whole entities of a chunk.
 data Stretch { start: Size, end: Size, tally: Tally, lines: Size }
 
+// If it starts outside any string or comment, it ends outside them too.
+spec fn Stretch.is_part_of(self, bytes: [u8], size: Int) -> Bool {
+  @start <= @end <= size <= bytes.size and ends_outside(bytes[@start..@end])
+}
+
 // A part of the input. It's used again for a later one, so that its memory is only set up once.
 pub type Chunk {
   buffer: List<u8> = List.filled(chunk_size, 0),
@@ -44,6 +49,7 @@ pub type Chunk {
   ahead: Stretch? = none,
   text: Page = Page.new(),  // the stretch as the joined model has it, if the guess was right
 }
+  claim if @ahead is some(stretch) { stretch.is_part_of(@buffer, @size) }
 
 pub fn Chunk.new() -> Chunk {
   var chunk = Chunk {}
@@ -64,6 +70,7 @@ pub fn Workspace.new() -> Workspace { Workspace {} }
 
 // Gets the next chunk, and returns its size.
 pub fn Chunk.refill<E>(edit self, read_into: fn(edit [u8]) -> Size fails E) -> Size fails E {
+  @ahead = none
   @size = read_into(edit @buffer)
   @size
 }
@@ -76,12 +83,14 @@ pub fn Chunk.copy_ahead(edit self, plan: Plan, edit workspace: Workspace) {
 // Returns none if the chunk has no whole entities, or seems to have a problem among them.
 fn Workspace.copy_stretch(edit self, chunk: [u8], plan: Plan, edit out: Page) -> Stretch? {
   proved require out.size <= out.room.size
+  claim if result is some(stretch) { stretch.is_part_of(chunk, chunk.size) }
 
   start = try first_likely_end(chunk)
   end = try last_likely_end(chunk)
   var section = plan.section
   (size, lines) = @copy_tiles(chunk[start..end], plan, edit section, edit out)
   copied = start + size
+  prove chunk[start..end][..size] == chunk[start..copied]
   if copied < end {
     var copier = Copier.for_stretch(section)
     copier.add(chunk[copied..end], plan.schema, bytes => out.add(bytes)) catch BadModel(_) {
@@ -89,6 +98,8 @@ fn Workspace.copy_stretch(edit self, chunk: [u8], plan: Plan, edit out: Page) ->
     }
 
     if not copier.is_between_entities() { return none }
+    proof lexer.both_end_outside(chunk[start..copied], chunk[copied..end])
+    prove chunk[start..end] == chunk[start..copied] + chunk[copied..end]
     if copier.section.tally() is some(tally) { section.skip(tally) }
   }
 
@@ -109,10 +120,12 @@ fn Workspace.copy_tiles(
   edit out: Page,
 ) -> (Size, Size) {
   proved require out.size <= out.room.size
+  claim result.0 <= bytes.size, ends_outside(bytes[..result.0])
 
   var copied = 0, lines = 0
   while @tile.load(bytes[copied..]) and @entities.check(@tile, plan.schema, plan.types) {
     invariant out.size <= out.room.size
+    invariant 0 <= copied <= bytes.size, ends_outside(bytes[..copied])
 
     if @entities.first <= section.renumbering.last_defined { break }
 
@@ -129,6 +142,8 @@ fn Workspace.copy_tiles(
       highest,
     })
 
+    proof lexer.both_end_outside(bytes[..copied], bytes[copied..][..@tile.size])
+    prove bytes[..copied + @tile.size] == bytes[..copied] + bytes[copied..][..@tile.size]
     copied += @tile.size
     lines += @tile.lines
   }
@@ -139,12 +154,22 @@ fn Workspace.copy_tiles(
 // Copies the chunk as the model's next. It uses the stretch if an entity did end where that starts.
 pub fn Chunk.copy_in_turn<E>(self, edit copier: Copier, schema: Schema, write: fn([u8]) fails E)
     fails BadModel | E {
+  // A stretch is used only where an entity really ended, given all of the model that came before.
+  claim before Copier.skip(waiting, _, _, _) {
+    @ahead is some(stretch)
+      and waiting.seen() == (old copier).seen() + @buffer[..stretch.start]
+      and waiting.is_at_entity_end()
+  }
+
+  // Whichever way its bytes go, none is left out or read twice.
+  claim if succeeds { copier.seen() == (old copier).seen() + @buffer[..@size] }
+
   var copied = 0
   if @ahead is some(stretch) {
     copier.add(@buffer[..stretch.start], schema, write)
     copied = stretch.start
     if copier.can_skip(stretch.tally) {
-      copier.skip(stretch.tally, stretch.lines)
+      copier.skip(proof_only(@buffer[stretch.start..stretch.end]), stretch.tally, stretch.lines)
       write(@text.bytes())
       copied = stretch.end
     }

@@ -274,8 +274,8 @@ fn all_symbol_codes() -> [u8; 64] {
 }
 
 inline fn Kinds.marks_of(self, symbol: Symbol, block: Int) -> u64 {
-  proved require 0 <= block < max_blocks
-  claim never panics
+  require 0 <= block < max_blocks
+
   claim every k in 0..block_size { has_bit(result, k) == @has_code(block, k, Int(symbol)) }
 
   var marks = all_bits
