@@ -14,6 +14,7 @@ pub type Copier {
   spare: Batch = Batch.new(),
   out: List<u8> = [],
 }
+  claim every method { @section.is_like(old @section) }
 
 // All of its input so far.
 pub spec fn Copier.seen(self) -> [u8] { @scanner.seen }
@@ -26,6 +27,8 @@ pub fn Copier.after_shared_section<E>(
   schema: Schema,
   write: fn([u8]) fails E,
 ) -> Copier fails BadModel | E {
+  claim if succeeds { result.section.is_like(old section) }
+
   var copier = Copier { scanner, input, section }
   copier.copy_tokens(schema, write)
   copier

@@ -17,8 +17,14 @@ pub type DataSection {
   pub readonly renumbering: Renumbering,
   first_defined: Number? = none,
   pub readonly entities: Size = 0,
-  pub readonly last_number: Highest? = none,  // It's known once END has been read.
+  has_ended: Bool = false,
   drops_blanks: Bool = true,  // Whatever is left out takes the blanks after it along.
+}
+  claim every method { @is_like(old self) }
+
+// Whether the two make the same changes to any entity.
+pub spec fn DataSection.is_like(self, other: DataSection) -> Bool {
+  @scale == other.scale and @renumbering.is_like(other.renumbering)
 }
 
 pub fn DataSection.new(scale: Scale, take renumbering: Renumbering) -> DataSection {
@@ -28,6 +34,15 @@ pub fn DataSection.new(scale: Scale, take renumbering: Renumbering) -> DataSecti
 // Returns a section that copies some of the same model's entities, from anywhere after its first.
 pub fn DataSection.for_stretch(self) -> DataSection {
   DataSection { scale: @scale, renumbering: @renumbering, drops_blanks: false }
+}
+
+// Returns the last number that it gave out. Call this once END has been read.
+pub fn DataSection.last_number(self) -> Highest {
+  claim result == @renumbering.last_given,
+    @renumbering.highest_reference <= @renumbering.last_defined
+
+  if not @has_ended { panic("a finished model has had its END") }
+  @renumbering.finish() catch _ { panic("END was accepted, and no reference follows it") }
 }
 
 pub fn DataSection.tally(self) -> Tally? {
@@ -92,7 +107,11 @@ fn DataSection.copy_one_walk(edit self, edit model: Model, schema: Schema, edit 
         copied = end
       }
       :frame | :section_end => {
-        if meaning is :section_end { @last_number = @renumbering.finish() }
+        if meaning is :section_end {
+          _ = @renumbering.finish()
+          @has_ended = true
+        }
+
         out.extend(bytes[copied..start])
         copied = end
         @drops_blanks = true

@@ -8,7 +8,7 @@ import ./data_section { DataSection }
 import ./lengths { Unit }
 import ./lexer { Batch, Lexer, batch_size }
 import ./model { BadModel, Model }
-import ./numbering { Highest, Renumbering }
+import ./numbering { Highest, Numbers, Renumbering }
 import ./schema { Schema }
 import ./shared_section { SharedSection }
 import ./shared_table { SharedTable }
@@ -17,7 +17,7 @@ import ./stretches { Chunk, Plan, Workspace }
 import ./type_table { TypeTable }
 
 pub data Settings { schema: Schema, unit: Unit, max_shared_bytes: Size }
-pub data Summary { entities: Int, merged: Int }
+pub data Summary { entities: Int, merged: Int, numbers: ProofOnly<Numbers> }
 pub data Unreadable { error: io.Error }
 
 pub trait Input {
@@ -40,7 +40,8 @@ pub trait Output {
 type Source<I> { input: I, allowance: Size = 0, has_ended: Bool = false }
 
 // Joins up the chunks, in their order.
-type Sink<O> { copier: Copier, output: O }
+type Sink<O> { copier: Copier, output: O, section: ProofOnly<DataSection> }
+  claim @copier.section.is_like(@section)
 
 // A core can work on one while another waits for its turn to be written.
 const chunks_per_core = 2
@@ -58,14 +59,25 @@ pub fn join<I: Input + Owned, O: Output + Owned>(
   take output: O,
   flush: fn(edit O) fails io.Error,
 ) -> (Summary, O) fails BadModel | Unreadable | io.Error {
+  // Each model's numbers begin above the last model's, and above all the shared definitions'.
+  claim if succeeds {
+    result.0.numbers.models.size == (old inputs).size and result.0.numbers.are_in_turn()
+  }
+
   var known = SharedTable.new(settings.max_shared_bytes), out = List<u8>()
   var waiting = List<Paused<I>>(), buffer = [u8(0); batch_size], batch = Batch.new()
   output.add("MODEL {settings.unit.name};\n")
   flush(edit output)
   for index, unread in take inputs {
+    invariant waiting.size == index
+    invariant every paused in waiting { paused.head.aliases.are_at_most(known.last_given) }
+
     var reader = unread
     var scanner = Lexer.new(), input = Model.new(index), head = SharedSection.new(settings.unit)
     while not head.has_ended {
+      invariant head.aliases.are_at_most(known.last_given)
+      invariant every paused in waiting { paused.head.aliases.are_at_most(known.last_given) }
+
       size = reader.read_into(edit buffer)
       scanner.scan(buffer[..size], edit batch)
       input.feed(edit batch)
@@ -79,15 +91,20 @@ pub fn join<I: Input + Owned, O: Output + Owned>(
   }
 
   var last_number = known.last_given, entities = Int(known.last_given)
+  spec var numbers = Numbers { last_shared: known.last_given, models: [] }
   types = TypeTable.new(settings.schema)
   output.add("DATA;\n")
   with Chunks = Spares.new(chunks_per_core * cores.count()),
       Workspaces = Spares.new(cores.count()) {
-    for paused in take waiting {
+    for index, paused in take waiting {
+      invariant numbers.last_shared == known.last_given, numbers.models.size == index
+      invariant numbers.are_in_turn(), last_number == numbers.base_of(index)
+
       (section, filled) =
         copy_data_section(paused, last_number, settings.schema, types, output, flush)
       output = filled
-      last_number = section.last_number else panic("a finished model has had its END")
+      last_number = section.last_number()
+      spec numbers = Numbers { ..numbers, models: numbers.models + [section.renumbering] }
       entities += section.entities
     }
   }
@@ -95,7 +112,7 @@ pub fn join<I: Input + Owned, O: Output + Owned>(
   // This is the only END that's written, so the output of a failed join is never a whole model.
   output.add("END;\n")
   flush(edit output)
-  (Summary { entities, merged: known.merged }, output)
+  (Summary { entities, merged: known.merged, numbers: proof_only(numbers) }, output)
 }
 
 fn copy_data_section<I: Input + Owned, O: Output + Owned>(
@@ -106,10 +123,16 @@ fn copy_data_section<I: Input + Owned, O: Output + Owned>(
   take output: O,
   flush: fn(edit O) fails io.Error,
 ) -> (DataSection, O) fails BadModel | Unreadable | io.Error {
+  claim if succeeds {
+    result.0.renumbering.base == base
+      and identical(result.0.renumbering.aliases.value, (old paused).head.aliases)
+  }
+
   Paused { reader, scanner, input, head } = take paused
   section = DataSection.new(head.scale, Renumbering.new(head.aliases, base))
   copier = Copier.after_shared_section(scanner, input, section, schema, bytes => output.add(bytes))
-  var source = Source { input: reader }, sink = Sink { copier, output }
+  var source = Source { input: reader }
+  var sink = Sink { copier, output, section: proof_only(section) }
 
   if source.input.is_small() {
     var buffer = [u8(0); batch_size]
@@ -123,6 +146,8 @@ fn copy_data_section<I: Input + Owned, O: Output + Owned>(
   } else {
     plan = Plan.new(section, schema, types)
     while not source.has_ended {
+      invariant sink.section.is_like(section)
+
       source.allowance = sink.output.chunks_per_flush()
       (sink, source) = copy_chunks(source, sink, plan)
       flush(edit sink.output)
@@ -139,6 +164,10 @@ fn copy_chunks<I: Input + Owned, O: Output + Owned>(
   take sink: Sink<O>,
   plan: Plan,
 ) -> (Sink<O>, Source<I>) fails BadModel | Unreadable | io.Error {
+  // The cores copy ahead with the numbers and the scale that the model's own copier has.
+  proved require sink.section.is_like(plan.section)
+  claim if succeeds { result.0.section.is_like(plan.section) }
+
   cores.fold_stream(
     source,
     (edit from) => from.next(),
@@ -151,10 +180,16 @@ fn copy_chunks<I: Input + Owned, O: Output + Owned>(
       chunk
     },
     (edit to, take chunk) => {
-      chunk.value.copy_in_turn(edit to.copier, plan.schema, bytes => to.output.add(bytes))
+      to.add(chunk.value, plan.schema)
       Chunks.put(chunk)
     },
   )
+}
+
+fn Sink.add<O: Output>(edit self, chunk: Chunk, schema: Schema) fails BadModel | io.Error {
+  claim identical(@section, old @section)
+
+  chunk.copy_in_turn(edit @copier, schema, bytes => @output.add(bytes))
 }
 
 fn Source.next<I: Input>(edit self) -> Spare<Chunk>? fails Unreadable {

@@ -18,6 +18,10 @@ pub type Aliases { pub readonly joined: Map<Int, Number> = Map(), pub readonly l
 
 pub fn Aliases.new() -> Aliases { Aliases {} }
 
+pub spec fn Aliases.are_at_most(self, highest: Int) -> Bool {
+  every _, joined in @joined { joined <= highest }
+}
+
 pub fn Aliases.add(edit self, number: Number, joined: Number) fails Problem {
   claim succeeds == (number > old @last)
   claim if succeeds { @joined.get(number) == joined and @last == number }
@@ -42,7 +46,7 @@ pub type Renumbering {
   pub readonly aliases: Frozen<Aliases>,  // Every core shares them.
   pub readonly base: Highest,             // the last number that was given out before this section
   pub readonly last_defined: Highest,     // in the model's own numbers
-  last_given: Highest,                    // in the joined model's
+  pub readonly last_given: Highest,       // in the joined model's
   pub readonly highest_reference: Highest = 0,
 }
   claim @last_defined >= @aliases.last
@@ -71,6 +75,11 @@ pub spec fn Renumbering.target(self, number: Int) -> Int? {
   } else {
     none
   }
+}
+
+// Whether the two give every number the same meaning.
+pub spec fn Renumbering.is_like(self, other: Renumbering) -> Bool {
+  @base == other.base and identical(@aliases, other.aliases)
 }
 
 // Returns the new number of an entity that's being defined.
@@ -130,4 +139,61 @@ pub proof fn ordinary_entities_stay_apart(renumbering: Renumbering, first: Numbe
   require renumbering.aliases.last < first < second
 
   claim renumbering.target(first) != renumbering.target(second)
+}
+
+// How a whole join has numbered its models.
+pub spec data Numbers { last_shared: Int, models: List<Renumbering> }
+
+pub spec fn Numbers.base_of(self, index: Int) -> Int {
+  if 0 < index <= @models.size { @models[index - 1].last_given } else { @last_shared }
+}
+
+// Each model begins where the one before it ended, and refers to nothing past its own end.
+pub spec fn Numbers.are_in_turn(self) -> Bool {
+  every index, model in @models {
+    model.base == @base_of(index)
+      and model.aliases.value.are_at_most(@last_shared)
+      and model.highest_reference <= model.last_defined
+  }
+}
+
+proof fn bases_rise(numbers: Numbers, first: Int, second: Int) {
+  require numbers.are_in_turn(), 0 <= first <= second <= numbers.models.size
+  decreases second
+
+  claim numbers.base_of(first) <= numbers.base_of(second)
+
+  if first < second {
+    bases_rise(numbers, first, second - 1)
+    prove numbers.models[second - 1].base == numbers.base_of(second - 1)
+  }
+}
+
+// An ordinary entity's new number is no other's, in its own model or another, and no shared
+// definition's. So a reference to anything else doesn't land on it either.
+pub proof fn no_number_is_given_twice(
+  numbers: Numbers,
+  index: Int,
+  number: Int,
+  other_index: Int,
+  other_number: Int,
+) {
+  require numbers.are_in_turn(),
+    0 <= index < numbers.models.size,
+    0 <= other_index < numbers.models.size
+
+  spec model = numbers.models[index]
+  spec other = numbers.models[other_index]
+
+  require model.aliases.last < number <= model.last_defined
+  require other_number <= max(other.last_defined, other.highest_reference)
+
+  claim model.target(number) is some(joined) and joined > numbers.last_shared
+  claim if model.target(number) == other.target(other_number) {
+    index == other_index and number == other_number
+  }
+
+  bases_rise(numbers, 0, index)
+  if index < other_index { bases_rise(numbers, index + 1, other_index) }
+  if other_index < index { bases_rise(numbers, other_index + 1, index) }
 }

@@ -36,7 +36,17 @@ pub fn SharedSection.copy_from(
   edit known: SharedTable,
   edit out: List<u8>,
 ) {
+  claim known.last_given >= old known.last_given
+  claim if (old @aliases).are_at_most(old known.last_given) {
+    @aliases.are_at_most(known.last_given)
+  }
+
   model.walk(schema, (meaning, bytes, start, end) => {
+    invariant known.last_given >= old known.last_given
+    invariant if (old @aliases).are_at_most(old known.last_given) {
+      @aliases.are_at_most(known.last_given)
+    }
+
     text = bytes[start..end]
     if meaning is :definition(number) {
       known.make_room(text.size)

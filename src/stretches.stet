@@ -16,13 +16,17 @@ import ./type_table { TypeTable }
 
 // All that a core needs to know of a model, which is the same for each of its chunks.
 pub type Plan {
-  section: DataSection,
+  pub readonly section: DataSection,
   rules: Rules,
   pub readonly schema: read Schema,
   types: read TypeTable,
 }
+  // The fast way and the plain way work from the same scale and the same numbers.
+  claim @rules.scale == @section.scale, @rules.renumbering.is_like(@section.renumbering)
 
 pub fn Plan.new(section: DataSection, schema: Schema, types: TypeTable) -> Plan {
+  claim result.section.is_like(section)
+
   Plan {
     section: section.for_stretch(),
     rules: Rules.new(section.scale, section.renumbering),
@@ -35,7 +39,13 @@ pub fn Plan.new(section: DataSection, schema: Schema, types: TypeTable) -> Plan 
 const chunk_size = 128 << 10
 
 // Some whole entities of a chunk.
-data Stretch { start: Size, end: Size, tally: Tally, lines: Size }
+data Stretch {
+  start: Size,
+  end: Size,
+  tally: Tally,
+  lines: Size,
+  copied_by: ProofOnly<DataSection>,
+}
 
 // If it starts outside any string or comment, it ends outside them too.
 spec fn Stretch.is_part_of(self, bytes: [u8], size: Int) -> Bool {
@@ -75,7 +85,14 @@ pub fn Chunk.refill<E>(edit self, read_into: fn(edit [u8]) -> Size fails E) -> S
   @size
 }
 
+// Whether what's been copied ahead has this section's numbers and lengths.
+pub spec fn Chunk.is_for(self, section: DataSection) -> Bool {
+  if @ahead is some(stretch) { stretch.copied_by.is_like(section) }
+}
+
 pub fn Chunk.copy_ahead(edit self, plan: Plan, edit workspace: Workspace) {
+  claim @is_for(plan.section)
+
   @text.truncate(0)
   @ahead = workspace.copy_stretch(@buffer[..@size], plan, edit @text)
 }
@@ -83,7 +100,9 @@ pub fn Chunk.copy_ahead(edit self, plan: Plan, edit workspace: Workspace) {
 // Returns none if the chunk has no whole entities, or seems to have a problem among them.
 fn Workspace.copy_stretch(edit self, chunk: [u8], plan: Plan, edit out: Page) -> Stretch? {
   proved require out.size <= out.room.size
-  claim if result is some(stretch) { stretch.is_part_of(chunk, chunk.size) }
+  claim if result is some(stretch) {
+    stretch.is_part_of(chunk, chunk.size) and stretch.copied_by.is_like(plan.section)
+  }
 
   start = try first_likely_end(chunk)
   end = try last_likely_end(chunk)
@@ -108,6 +127,7 @@ fn Workspace.copy_stretch(edit self, chunk: [u8], plan: Plan, edit out: Page) ->
     end,
     tally: try section.tally(),
     lines: lines + lexer.count_lines(chunk[copied..end]),
+    copied_by: proof_only(section),
   }
 }
 
@@ -120,11 +140,13 @@ fn Workspace.copy_tiles(
   edit out: Page,
 ) -> (Size, Size) {
   proved require out.size <= out.room.size
+  proved require section.is_like(plan.section)
+  claim section.is_like(plan.section)
   claim result.0 <= bytes.size, ends_outside(bytes[..result.0])
 
   var copied = 0, lines = 0
   while @tile.load(bytes[copied..]) and @entities.check(@tile, plan.schema, plan.types) {
-    invariant out.size <= out.room.size
+    invariant out.size <= out.room.size, section.is_like(plan.section)
     invariant 0 <= copied <= bytes.size, ends_outside(bytes[..copied])
 
     if @entities.first <= section.renumbering.last_defined { break }
@@ -154,6 +176,8 @@ fn Workspace.copy_tiles(
 // Copies the chunk as the model's next. It uses the stretch if an entity did end where that starts.
 pub fn Chunk.copy_in_turn<E>(self, edit copier: Copier, schema: Schema, write: fn([u8]) fails E)
     fails BadModel | E {
+  claim copier.section.is_like(old copier.section)
+
   // A stretch is used only where an entity really ended, given all of the model that came before.
   claim before Copier.skip(waiting, _, _, _) {
     @ahead is some(stretch)
