@@ -18,6 +18,9 @@ pub spec fn marked_between(masks: [u64], from: Int, to: Int) -> [Int] {
 // The offsets of all the marked bytes, in order.
 pub spec fn all_marked(masks: [u64]) -> [Int] {
   claim every at in result { is_marked(masks, at) }
+  claim every at in 0..masks.size * block_size {
+    if is_marked(masks, at) { result.has(at) }
+  }
 
   marked_between(masks, 0, masks.size * block_size)
 }

@@ -1,10 +1,13 @@
 // Checks a tile's entities against the schema, and finds out which of their numbers are lengths.
 
 import masks
-import ./bits { block_size }
+import ./amounts { starts_number }
+import ./bits { block_size, is_marked }
 import ./digits
 import ./numbering { Number }
 import ./schema { Schema }
+import ./short_lengths
+import ./spelling { named_at }
 import ./tile { Masks, Offset, Tile, max_blocks, max_size }
 import ./type_table { TypeTable, max_fields, max_heading }
 
@@ -30,18 +33,52 @@ pub type Entities {
 
 pub fn Entities.new() -> Entities { Entities {} }
 
+// Whether each entity that the tile marks begins with a number, and those rise from first to last.
+pub spec fn rise(tile: Tile, first: Int, last: Int) -> Bool {
+  every start in 0..tile.size {
+    if is_marked(tile.entities[..tile.blocks], start) {
+      is_within(tile.text, start, first, last) and every earlier in 0..start {
+        if is_marked(tile.entities[..tile.blocks], earlier) {
+          are_in_order(tile.text, earlier, start)
+        }
+      }
+    }
+  }
+}
+
+pub spec fn is_within(text: [u8], start: Int, first: Int, last: Int) -> Bool {
+  text.get(start) == '#'
+    and if starts_number(text, start + 1) { first <= named_at(text, start + 1) <= last }
+}
+
+pub spec fn are_in_order(text: [u8], earlier: Int, later: Int) -> Bool {
+  if starts_number(text, earlier + 1) and starts_number(text, later + 1) {
+    named_at(text, earlier + 1) < named_at(text, later + 1)
+  }
+}
+
 // Returns false if the parser would refuse any of them, or if their numbers don't rise.
 pub fn Entities.check(edit self, tile: Tile, schema: Schema, types: TypeTable) -> Bool {
-  claim if result { tile.may_have(@lengths) }
+  claim if result { tile.may_have(@lengths) and rise(tile, @first, @last) }
 
   @check_numbers(tile) and @check_types(tile, schema, types) and @find_lengths(tile)
 }
 
 // It also moves each offset on, from the entity's start to the name of its type.
 simd fn Entities.check_numbers(edit self, tile: Tile) -> Bool {
+  claim if result { rise(tile, @first, @last) }
+
   @count = bits.list_offsets(tile.entities[..tile.blocks], entities_at_once, edit @offsets)
+  spec starts = bits.all_marked(tile.entities[..tile.blocks])
   var previous = 0
   for index, edit offset in @offsets[..@count] {
+    invariant every later in index..@count { @offsets[later] == starts[later] }
+    invariant index == 0 or @first <= previous
+    invariant every done in 0..index { is_within(tile.text, starts[done], @first, previous) }
+    invariant every done in 0..index {
+      every earlier in 0..done { are_in_order(tile.text, starts[earlier], starts[done]) }
+    }
+
     start: Offset = offset
 
     // Nearly always, the number is short and the name follows its equals sign at once.
@@ -52,12 +89,21 @@ simd fn Entities.check_numbers(edit self, tile: Tile) -> Bool {
       (number, name) = read_heading(tile, start) else return false
     }
 
+    prove is_within(tile.text, start, number, number) by {
+      if starts_number(tile.text, start + 1)
+          and tile.text[start] == '#'
+          and tile.text[start + 1 + Int(used >> 3)] == '=' {
+        short_lengths.one_word_is_exact(tile.text, start + 1)
+      }
+    }
+
     if number <= previous { return false }
     if index == 0 { @first = number }
     previous = number
     offset = u16(name)
   }
 
+  proof bits.marks_are_in_order(tile.entities[..tile.blocks], tile.blocks * block_size)
   @last = previous
   true
 }
@@ -90,6 +136,18 @@ simd fn Entities.check_types(edit self, tile: Tile, schema: Schema, types: TypeT
 
 // Returns the number of the definition that starts here, and where its type's name is.
 fn read_heading(tile: Tile, start: Offset) -> (Number, Offset)? {
+  claim if result is some((number, _)) { is_within(tile.text, start, number, number) }
+
+  proof if starts_number(tile.text, start + 1) and tile.text[start] == '#' {
+    digits_text = amounts.number_at(tile.text, start + 1)
+    prove every at in start + 1..start + 1 + digits_text.size {
+      tile.text[at] == digits_text[at - start - 1]
+    }
+
+    skip_is(tile.text, start + 1, decimal, start + 1 + digits_text.size)
+    prove tile.text[start + 1..].span(decimal) == digits_text
+  }
+
   if tile.text[start] != '#' { return none }
   number = try Number.of(try tile.text[start + 1..].span(decimal).parse_digits(10))
   equals = tile.token_after(start)

@@ -105,6 +105,24 @@ pub spec fn state_after(start: State, text: [u8]) -> State {
 // Whether the text ends outside any string or comment, and not with a slash that may begin one.
 pub spec fn ends_outside(text: [u8]) -> Bool { context_of(state_after(:blank, text)) is :blank }
 
+pub spec fn State.is_gap(self) -> Bool {
+  self is :blank | :slash | :in_comment | :comment_star | :comment
+}
+
+// Whether there are only blanks and comments since the text's last semicolon, or since its start.
+pub spec fn ends_after_semicolon(text: [u8]) -> Bool {
+  state = state_after(:blank, text)
+  text.is_empty()
+    or state is :semicolon
+    or (state.is_gap() and ends_after_semicolon(text[..text.size - 1]))
+}
+
+pub spec fn starts_entity(text: [u8], at: Int) -> Bool {
+  0 <= at < text.size
+    and ends_after_semicolon(text[..at])
+    and not state_after(:blank, text[..at + 1]).is_gap()
+}
+
 // The byte picks the row, so that all that one lookup waits for from the last is the column.
 const row_size = 32
 const steps: [[Step; row_size]; 256] = all_steps()

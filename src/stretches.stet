@@ -3,14 +3,18 @@
 // It has to guess where an entity ends, since a string or a comment may look like anything. The
 // guess is checked when the chunk's turn comes, so a wrong one only costs time.
 
+import ./amounts { starts_number }
+import ./bits { is_marked }
 import ./copier { Copier }
 import ./data_section { DataSection, Tally }
 import ./entities { Entities }
-import ./lexer { ends_outside }
+import ./lexer { ends_outside, starts_entity, state_after }
+import ./lengths
 import ./model { BadModel }
 import ./page { Page }
 import ./rewriter { Rewriter, Rules }
 import ./schema { Schema }
+import ./spelling { named_at }
 import ./tile { Tile }
 import ./type_table { TypeTable }
 
@@ -145,24 +149,9 @@ fn Workspace.copy_tiles(
   claim result.0 <= bytes.size, ends_outside(bytes[..result.0])
 
   var copied = 0, lines = 0
-  while @tile.load(bytes[copied..]) and @entities.check(@tile, plan.schema, plan.types) {
+  while @copy_tile(bytes[copied..], plan, edit section, edit out) {
     invariant out.size <= out.room.size, section.is_like(plan.section)
     invariant 0 <= copied <= bytes.size, ends_outside(bytes[..copied])
-
-    if @entities.first <= section.renumbering.last_defined { break }
-
-    size = out.size
-    highest = @rewriter.rewrite(@tile, @entities.lengths, plan.rules, edit out) catch _ {
-      out.truncate(size)
-      break
-    }
-
-    section.skip(Tally {
-      count: @entities.count,
-      first: @entities.first,
-      last: @entities.last,
-      highest,
-    })
 
     proof lexer.both_end_outside(bytes[..copied], bytes[copied..][..@tile.size])
     prove bytes[..copied + @tile.size] == bytes[..copied] + bytes[copied..][..@tile.size]
@@ -171,6 +160,104 @@ fn Workspace.copy_tiles(
   }
 
   (copied, lines)
+}
+
+spec fn Workspace.edited(self, plan: Plan) -> [Int] {
+  rewriter.edited_digits(@tile, @entities.lengths, plan.rules.scale != lengths.unscaled)
+}
+
+// Copies as many entities as fit in a tile, unless it declines them. Its claims sum up the fast
+// way.
+fn Workspace.copy_tile(
+  edit self,
+  bytes: [u8],
+  plan: Plan,
+  edit section: DataSection,
+  edit out: Page,
+) -> Bool {
+  proved require out.size <= out.room.size, section.is_like(plan.section)
+  claim section.is_like(plan.section)
+  claim if not result {
+    out.holds((old out).bytes()) and identical(section, old section)
+  }
+
+  // It takes the bytes up to a semicolon, and copies all of them but the tokens that it edits.
+  claim if result {
+    @tile.size <= bytes.size
+      and @tile.text[..@tile.size] == bytes[..@tile.size]
+      and state_after(:blank, bytes[..@tile.size]) is :semicolon
+      and out.holds(
+        (old out).bytes() + rewriter.rewritten(@tile.text, @edited(plan), @tile.size, plan.rules)
+      )
+  }
+
+  // It edits only what the lexer takes for a reference or a number, so no string and no comment.
+  claim if result {
+    every at in @edited(plan) {
+      0 <= at < @tile.size
+        and at + amounts.number_at(@tile.text, at).size < @tile.size
+        and (state_after(:blank, bytes[..at]) is :hash
+          or state_after(:blank, bytes[..at + 1]) is :integer)
+    }
+  }
+
+  // It edits every reference, which has a new number, and one past the model's end will be noticed.
+  claim if result {
+    every at in 0..@tile.size {
+      if state_after(:blank, bytes[..at]) is :hash {
+        @edited(plan).has(at)
+          and rewriter.is_counted(@tile.text, at, section.renumbering.highest_reference, plan.rules)
+      }
+    }
+  }
+
+  // Each entity has a number above all that came before it.
+  claim if result {
+    every start in 0..@tile.size {
+      if starts_entity(bytes, start) {
+        @tile.text[start] == '#'
+          and old section.renumbering.last_defined
+            < named_at(@tile.text, start + 1)
+            <= section.renumbering.last_defined
+          and every earlier in 0..start {
+            if starts_entity(bytes, earlier) {
+              named_at(@tile.text, earlier + 1) < named_at(@tile.text, start + 1)
+            }
+          }
+      }
+    }
+  }
+
+  if not (@tile.load(bytes) and @entities.check(@tile, plan.schema, plan.types)) { return false }
+  if @entities.first <= section.renumbering.last_defined { return false }
+
+  filled = out.size
+  highest = @rewriter.rewrite(@tile, @entities.lengths, plan.rules, edit out) catch _ {
+    out.truncate(filled)
+    return false
+  }
+
+  section.skip(Tally {
+    count: @entities.count,
+    first: @entities.first,
+    last: @entities.last,
+    highest,
+  })
+
+  spec is_scaled = plan.rules.scale != lengths.unscaled
+  proof rewriter.edits_are_marked(@tile, @entities.lengths, is_scaled)
+  prove every start in 0..@tile.size {
+    if starts_entity(bytes, start) {
+      @tile.text[start] == '#' and starts_number(@tile.text, start + 1)
+    }
+  } by {
+    prove is_marked(@tile.entities[..@tile.blocks], start)
+    prove @tile.text[start] == '#' and bytes[start] == @tile.text[..@tile.size][start]
+    lexer.hash_starts_reference(bytes, start)
+    prove is_marked(@tile.references, start + 1)
+  }
+
+  true
 }
 
 // Copies the chunk as the model's next. It uses the stretch if an entity did end where that starts.

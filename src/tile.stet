@@ -3,7 +3,7 @@
 // It sorts the bytes into masks, and states the grammar as rules about those, so it takes no branch
 // for a token. It never says what's wrong: whatever it declines goes to the lexer and the parser.
 
-part proofs/tile_strings, proofs/tile_numbers
+part proofs/tile_strings, proofs/tile_numbers, proofs/tile_entities
 
 import masks
 import ./amounts { number_at, starts_number }
@@ -51,7 +51,9 @@ type Kinds {
   depth_before: [u64; max_blocks] = [0; max_blocks],  // the count of open lists
   byte_before: [u64; max_blocks] = [0; max_blocks],   // the last that isn't in a gap
 }
-  claim @hashes[lead - 1] == 0
+  claim @digits[lead - 1] == 0, @letters[lead - 1] == 0, @underscores[lead - 1] == 0
+  claim @hashes[lead - 1] == 0, @minuses[lead - 1] == 0, @points[lead - 1] == 0
+  claim @strings[lead - 1] == 0
 
 // Its public masks mark the first byte of a token, unless they say otherwise.
 pub type Tile {
@@ -74,7 +76,9 @@ pub fn Tile.new() -> Tile { Tile {} }
 // Returns false if there are none, or if they have a mistake, a word that fills a block or lists
 // more than 6 deep. The caller has to check that each begins with a reference, `=`, a name and `(`.
 pub fn Tile.load(edit self, bytes: [u8]) -> Bool {
-  claim if result { @size <= bytes.size and @text[..@size] == bytes[..@size] }
+  claim if result {
+    @size <= min(bytes.size, @blocks * block_size) and @text[..@size] == bytes[..@size]
+  }
 
   // It ends with a semicolon that isn't inside a string or a comment.
   claim if result { state_after(:blank, bytes[..@size]) is :semicolon }
@@ -103,6 +107,13 @@ pub fn Tile.load(edit self, bytes: [u8]) -> Bool {
   }
 
   claim if result { @has_whole_numbers() }
+
+  // It overlooks no entity.
+  claim if result {
+    every at in 0..@size {
+      if lexer.starts_entity(bytes, at) { is_marked(@entities[..@blocks], at) }
+    }
+  }
 
   size = min(bytes.size, max_size)
   @text[..size].copy_from(bytes[..size])
@@ -141,6 +152,13 @@ pub fn Tile.load(edit self, bytes: [u8]) -> Bool {
     prove @text[..at] == bytes[..at] and @text[..at + 1] == bytes[..at + 1]
   }
 
+  prove every at in 0..@size {
+    if lexer.starts_entity(bytes, at) { is_marked(@entities[..@blocks], at) }
+  } by {
+    prove @text[..at] == bytes[..at] and @text[..at + 1] == bytes[..at + 1]
+    marks_entity(self, at)
+  }
+
   proof numbers_are_whole(self)
   true
 }
@@ -161,8 +179,7 @@ pub spec fn Tile.has_whole_numbers(self) -> Bool {
 
 spec fn Tile.has_kind(self, at: Int, kind: State) -> Bool {
   is_marked(@kinds.strings, lead * block_size + at) == (kind is :in_string | :string)
-    and is_marked(@kinds.gaps, lead * block_size + at)
-      == (kind is :blank | :slash | :in_comment | :comment_star | :comment)
+    and is_marked(@kinds.gaps, lead * block_size + at) == kind.is_gap()
 }
 
 // Every token has one after it, but for the last semicolon.
@@ -437,12 +454,21 @@ inline fn bits_between(start: Size, end: Size, block: BlockCount) -> u64 {
 
 // Notes what the grammar needs to know at the start of each block.
 simd fn Tile.look_back(edit self) {
+  proved require @is_cut()
+  claim every block in 0..@blocks {
+    knows_semicolon(@text, block, @size, @kinds.byte_before[block])
+  }
+
   edit kinds = @kinds
 
   // The first loop leaves each block's change of depth, and the size of its last gap, to the
   // second.
   var lines: u64 = 0
   for block in 0..@blocks {
+    invariant every done in 0..block {
+      kinds.byte_before[done] == (~kinds.gaps[lead + done]).leading_zeros()
+    }
+
     kinds.depth_before[block] =
       u64(kinds.opens[block].count_ones()) -% u64(kinds.closes[block].count_ones())
     kinds.byte_before[block] = u64((~kinds.gaps[lead + block]).leading_zeros())
@@ -451,6 +477,25 @@ simd fn Tile.look_back(edit self) {
 
   var depth: u64 = 0, last_byte: u64 = ';'
   for block in 0..@blocks {
+    invariant every later in block..@blocks {
+      kinds.byte_before[later] == (~kinds.gaps[lead + later]).leading_zeros()
+    }
+
+    invariant every done in 0..block {
+      knows_semicolon(@text, done, @size, kinds.byte_before[done])
+    }
+
+    invariant knows_semicolon(@text, block, @size, last_byte)
+
+    prove kinds.has_strings_and_gaps(@text, block, @size)
+    proof looks_past_gap(
+      @text,
+      block,
+      @size,
+      kinds.strings[lead + block],
+      kinds.gaps[lead + block],
+      last_byte,
+    )
     depth +%= replace(edit kinds.depth_before[block], depth)
     in_gap = replace(edit kinds.byte_before[block], last_byte)
     if in_gap < block_size { last_byte = @text[block * block_size + 63 - Int(in_gap)] }
@@ -541,6 +586,7 @@ fn Kinds.keep_only(edit self, block: BlockCount, kept: u64) {
 }
 
 simd fn Tile.apply_grammar(edit self) -> Bool {
+  claim every block in 0..@blocks { @entities[block] == @kinds.entities_in(block) }
   claim if result {
     every block in 0..@blocks {
       @kinds.has_grammar(block, @references[block], @numbers[block])
@@ -550,6 +596,7 @@ simd fn Tile.apply_grammar(edit self) -> Bool {
   kinds = @kinds
   var mistakes: u64 = 0
   for block in 0..@blocks {
+    invariant every done in 0..block { @entities[done] == kinds.entities_in(done) }
     invariant if mistakes == 0 {
       every done in 0..block { kinds.has_grammar(done, @references[done], @numbers[done]) }
     }

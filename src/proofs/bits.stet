@@ -23,7 +23,7 @@ pub proof fn passes_run(marks: u64, skipped: u64, is_carried: Bool, from: Int, t
 }
 
 // The bytes that a mark has reached, having passed only skipped ones.
-spec fn on_their_way(marks: u64, skipped: u64, is_carried: Bool) -> u64 {
+pub spec fn on_their_way(marks: u64, skipped: u64, is_carried: Bool) -> u64 {
   opaque
 
   claim has_bit(result, 0) == is_carried
@@ -98,4 +98,22 @@ proof fn one_more_block(masks: [u64], block: Int) {
   rest_of_block(masks, block, 0, masks[block])
   prove range_list(0, start + block_size)
     == range_list(0, start) + range_list(start, start + block_size)
+}
+
+pub proof fn marks_are_in_order(masks: [u64], end: Int) {
+  require end >= 0
+  decreases end
+
+  spec marked = marked_between(masks, 0, end)
+  claim every at in marked { at < end }
+  claim every later in 0..marked.size {
+    every earlier in 0..later { marked[earlier] < marked[later] }
+  }
+
+  if end > 0 {
+    marks_are_in_order(masks, end - 1)
+    prove range_list(0, end) == range_list(0, end - 1) + [end - 1]
+    prove marked
+      == marked_between(masks, 0, end - 1) + if is_marked(masks, end - 1) { [end - 1] } else { [] }
+  }
 }

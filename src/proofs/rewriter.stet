@@ -14,6 +14,32 @@ proof fn edit_is_marked(tile: Tile, lengths: Masks, is_scaled: Bool, at: Int) {
   prove has_bit(tile.references[block], k) or has_bit(lengths[block], k)
 }
 
+proof fn reference_is_edited(tile: Tile, lengths: Masks, is_scaled: Bool, at: Int) {
+  require 0 <= at < tile.blocks * bits.block_size, is_marked(tile.references, at)
+
+  claim edited_digits(tile, lengths, is_scaled).has(at)
+
+  prove is_marked(edited_masks(tile, lengths, is_scaled), at)
+}
+
+pub proof fn edits_are_marked(tile: Tile, lengths: Masks, is_scaled: Bool) {
+  require tile.may_have(lengths)
+
+  spec edited = edited_digits(tile, lengths, is_scaled)
+  claim every at in edited {
+    0 <= at < tile.blocks * bits.block_size
+      and (is_marked(tile.references, at) or is_marked(tile.numbers, at))
+  } by {
+    edit_is_marked(tile, lengths, is_scaled, at)
+  }
+
+  claim every at in 0..tile.blocks * bits.block_size {
+    if is_marked(tile.references, at) { edited.has(at) }
+  } by {
+    reference_is_edited(tile, lengths, is_scaled, at)
+  }
+}
+
 proof fn edits_start_numbers(tile: Tile, lengths: Masks, is_scaled: Bool) {
   require tile.has_whole_numbers(), tile.may_have(lengths)
 

@@ -53,6 +53,23 @@ pub proof fn parse_whole_is_exact(text: [u8], start: Size) {
   }
 }
 
+// The same for a definition's number, if an equals sign follows what's in one word.
+pub proof fn one_word_is_exact(text: [u8], start: Size) {
+  require start + 24 <= text.size
+
+  spec word = digits.toggle_text(text.load_le64(start))
+  spec used = digits.leading_bits(word)
+  spec number = number_at(text, start)
+
+  require number.size > 0, all_digits(number), text[start + Int(used >> 3)] == '='
+
+  claim digits.value(digits.align(word, used)) == value_of_digits(number, 10)
+
+  toggled_word(text, start + 8)
+  prove is_toggled(byte_at(digits.toggle_text(text.load_le64(start + 8)), 0), text[start + 8])
+  parse_whole_is_exact(text, start)
+}
+
 // The steps multiply it by exactly the scale.
 pub proof fn scaling_is_exact(short: Short, steps: Steps, amount: Amount) {
   require short.stands_for(amount), amount.places >= 0
