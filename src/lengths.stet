@@ -72,6 +72,35 @@ pub proof fn conversion_is_exact(number: [u8], from: Unit, to: Unit, scale: Scal
   ) * factor == 0
 }
 
+// Two lengths are converted to the same text exactly when they're equally long.
+pub proof fn equal_once_converted(
+  to: Unit,
+  number: [u8],
+  unit: Unit,
+  scale: Scale,
+  other_number: [u8],
+  other_unit: Unit,
+  other_scale: Scale,
+) {
+  require scale_between(unit, to) == scale, scale_between(other_unit, to) == other_scale
+
+  spec first = in_micrometers(number, unit)
+  spec second = in_micrometers(other_number, other_unit)
+  claim (scale.spelling(number) == other_scale.spelling(other_number)) == first.equals(second)
+
+  (text, other_text) = (scale.spelling(number), other_scale.spelling(other_number))
+  (scaled, other_scaled) =
+    (scale.apply(amount_of(number)), other_scale.apply(amount_of(other_number)))
+  conversion_is_exact(number, unit, to, scale)
+  conversion_is_exact(other_number, other_unit, to, other_scale)
+  amounts.shortest_reads_back(scaled)
+  amounts.shortest_reads_back(other_scaled)
+  amounts.one_spelling(scaled, other_scaled)
+  amounts.compare_equals(in_micrometers(text, to), first, in_micrometers(other_text, to), second)
+  amounts.compare_equals(amount_of(text), scaled, amount_of(other_text), other_scaled)
+  amounts.compare_multiples(amount_of(text), amount_of(other_text), to.micrometers)
+}
+
 // There's room for the digits that a multiplier adds.
 const product_size = max_word_size + 16
 

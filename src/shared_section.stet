@@ -1,5 +1,7 @@
 // Copies a model up to DATA, and leaves out each definition that the output already has.
 
+import ./amounts { amount_of, is_number }
+import ./keys { Value }
 import ./lengths { Scale, Unit, unscaled }
 import ./model { Model }
 import ./numbering { Aliases, Number }
@@ -78,6 +80,17 @@ fn SharedSection.copy_between_definitions(
 }
 
 fn SharedSection.end_definition(edit self, edit known: SharedTable, edit out: List<u8>) {
+  // It gets the number of an earlier definition that has its key, and otherwise a new one.
+  claim if succeeds and old @pending is some(ended) {
+    @aliases.joined.get(ended.number) is some(joined)
+      and if not ended.has_unset_value and (old known).number_for(ended.key) is some(earlier) {
+        joined == earlier
+      } else {
+        joined > old known.last_given
+          and (ended.has_unset_value or known.number_for(ended.key) == joined)
+      }
+  }
+
   pending = @pending.take() else panic("a definition has begun")
 
   // What's unknown can't be said to agree.
@@ -93,8 +106,30 @@ fn SharedSection.end_definition(edit self, edit known: SharedTable, edit out: Li
   }
 }
 
+// What a token adds to a key. A string may come in pieces, which add up to the same.
+spec fn value_of(meaning: Meaning, text: [u8], scale: Scale, aliases: Aliases) -> Value? {
+  match meaning {
+    :blank | :comment => none
+    :reference(number) => :reference(aliases.joined.get(number) else 0)
+    :length => :number(scale.apply(amount_of(text)))
+    :number => :number(amount_of(text))
+    else => if text is [byte] and Value.mark(byte).is_valid() { :mark(byte) } else { :text(text) }
+  }
+}
+
 // The key has no blanks or comments, and has every number in its shortest form.
 fn Pending.add(edit self, meaning: Meaning, text: [u8], scale: Scale, aliases: Aliases) {
+  claim if succeeds and (meaning is not :length | :number or is_number(text)) {
+    @key == old @key + (value_of(meaning, text, scale, aliases)?.spelled() else [])
+  }
+
+  claim if succeeds {
+    @has_unset_value == (old @has_unset_value or meaning is :unset)
+  }
+
+  // A string is written as it was read.
+  claim if succeeds and meaning is :verbatim { @text == old @text + text }
+
   match meaning {
     :blank | :comment => @text.extend(text)
     :reference(number) => {

@@ -25,6 +25,8 @@ pub type SharedTable {
 
 pub fn SharedTable.new(max_bytes: Size) -> SharedTable { SharedTable { max_bytes } }
 
+pub spec fn SharedTable.number_for(self, key: Key) -> Number? { @numbers.get(key) }
+
 // Call this for each piece of a definition as it's read, so that even one endless definition can't
 // fill the memory. One that gets merged counts too, since its old number has to be remembered.
 pub fn SharedTable.make_room(edit self, bytes: Size) fails Problem {

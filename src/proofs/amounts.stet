@@ -80,6 +80,39 @@ proof fn equal_to_the_same(same: Amount, first: Amount, second: Amount) {
   prove (first.units * pow10(second.places) - second.units * pow10(first.places)) * scale == 0
 }
 
+pub proof fn compare_equals(
+  first: Amount,
+  like_first: Amount,
+  second: Amount,
+  like_second: Amount,
+) {
+  require first.equals(like_first), second.equals(like_second)
+
+  claim first.equals(second) == like_first.equals(like_second)
+
+  if first.equals(second) {
+    equal_to_the_same(first, second, like_first)
+    equal_to_the_same(second, like_first, like_second)
+  }
+
+  if like_first.equals(like_second) {
+    equal_to_the_same(like_first, like_second, first)
+    equal_to_the_same(like_second, first, second)
+  }
+}
+
+pub proof fn compare_multiples(first: Amount, second: Amount, factor: Int) {
+  require factor > 0
+
+  claim first.equals(second) == Amount { ..first, units: first.units * factor }.equals(Amount {
+    ..second,
+    units: second.units * factor,
+  })
+
+  difference = first.units * pow10(second.places) - second.units * pow10(first.places)
+  prove (difference * factor == 0) == (difference == 0)
+}
+
 proof fn all_digits_are_kept(digits: [u8]) {
   require all_digits(digits)
 
