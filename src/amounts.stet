@@ -85,7 +85,6 @@ pub proof fn shortest_reads_back(amount: Amount) {
 
   size = amount.units.abs()
   unsigned_reads_back(size, amount.places)
-  minus_negates(unsigned(size, amount.places))
 }
 
 // Two amounts are spelled alike exactly when they're equal.
@@ -94,7 +93,6 @@ pub proof fn one_spelling(first: Amount, second: Amount) {
 
   claim (shortest(first) == shortest(second)) == first.equals(second)
 
-  shortest_reads_back(first)
   shortest_reads_back(second)
   if shortest(first) == shortest(second) {
     equal_to_the_same(amount_of(shortest(first)), first, second)

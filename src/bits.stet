@@ -107,13 +107,7 @@ pub inline fn list_offsets(marked: [u64], at_once: Size, edit offsets: [u16]) ->
     loop {
       invariant is_listed(offsets, wanted, filled, marks, start)
 
-      spec before = offsets
-      spec left = offsets_in(marks, start)
       list_some(start, edit marks, edit offsets[filled..filled + at_once])
-      prove every index in 0..filled { offsets[index] == before[index] }
-      prove every index in filled..min(filled + at_once, wanted.size) {
-        offsets[index] == left[index - filled]
-      }
 
       if marks == 0 { break }
       filled += at_once

@@ -54,7 +54,6 @@ pub fn Copier.add<E>(edit self, bytes: [u8], schema: Schema, write: fn([u8]) fai
     invariant @seen() + rest == (old self).seen() + bytes
 
     part = rest.first_items(batch_size)
-    prove rest == part + rest[part.size..]
     @scan(part)
     @copy_tokens(schema, write)
     rest = rest[part.size..]

@@ -73,12 +73,9 @@ pub proof fn text_reads_back(word: u64) {
   claim every at in 0..count { text[at] == '0' + byte_at(word, at) }
   claim value_of_digits(text, 10) == number_in(word)
 
-  prove every at in 0..count { text[at] == '0' + byte_at(word, at) }
   prove every at in 0..count {
     value_of_digits(text[..at + 1], 10) == value_of_digits(text[..at], 10) * 10 + byte_at(word, at)
   }
-
-  unfold value_of_digits(text, 10) 9
 }
 
 // Turns digits into their characters, and back. Any other byte becomes one above 9.
@@ -105,8 +102,6 @@ pub inline fn align(word: u64, bits: u64) -> u64 {
     every at in 0..count {
       byte_at(result, at) == if at + size < count { 0 } else { byte_at(word, at + size - count) }
     }
-  } by {
-    cases size
   }
 
   word <<% Int((0 -% bits) & 63)

@@ -138,10 +138,6 @@ fn Edits.gather(edit self, tile: Tile, offsets: [u16]) {
   }
 
   for index, offset in offsets {
-    invariant every done in 0..index {
-      0 < offsets[done] <= max_size and @old_text(done) == text_at(tile.text, offsets[done])
-    }
-
     start = Int(offset)
     if not (0 < start <= max_size) { panic("a digit is inside the tile") }
     @byte_before[index] = tile.text[start - 1]
@@ -270,11 +266,6 @@ simd fn Edits.spell_references(edit self, count: Count, shift: Shift) -> u64 {
   for index in 0..count {
     invariant is_highest(@old_number[..index], highest)
     invariant every later in index..count { @old_text(later) == (old self).old_text(later) }
-    invariant every done in 0..index {
-      text = (old self).old_text(done)
-      @has_old(done, text, text.parsed_whole())
-        and @spelled_at(done).spells(shifted(@old_number[done], shift))
-    }
 
     (parsed, size) = short_lengths.parse_whole(@whole[index], @high[index])
     @old_size[index] = size & 31
@@ -318,5 +309,4 @@ inline fn Edits.spell(edit self, index: Int, number: Short) {
   @low[index] = spelled.low
   @whole_size[index] = spelled.whole_size & 31
   @new_size[index] = if spelled.lost == 0 { spelled.size & 31 } else { 0 }
-  prove if spelled.lost == 0 and number.is_valid() { @spelled_at(index) == spelled }
 }

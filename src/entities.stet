@@ -138,16 +138,6 @@ simd fn Entities.check_types(edit self, tile: Tile, schema: Schema, types: TypeT
 fn read_heading(tile: Tile, start: Offset) -> (Number, Offset)? {
   claim if result is some((number, _)) { is_within(tile.text, start, number, number) }
 
-  proof if starts_number(tile.text, start + 1) and tile.text[start] == '#' {
-    digits_text = amounts.number_at(tile.text, start + 1)
-    prove every at in start + 1..start + 1 + digits_text.size {
-      tile.text[at] == digits_text[at - start - 1]
-    }
-
-    skip_is(tile.text, start + 1, decimal, start + 1 + digits_text.size)
-    prove tile.text[start + 1..].span(decimal) == digits_text
-  }
-
   if tile.text[start] != '#' { return none }
   number = try Number.of(try tile.text[start + 1..].span(decimal).parse_digits(10))
   equals = tile.token_after(start)
@@ -206,8 +196,6 @@ simd fn Entities.find_lengths(edit self, tile: Tile) -> Bool {
 
   var mistakes: u64 = 0
   for block in 0..tile.blocks {
-    invariant every done in 0..block { @lengths[done] & ~tile.numbers[done] == 0 }
-
     in_lengths = bits.running_parity(@switches[block])
     @lengths[block] = tile.numbers[block] & in_lengths
     mistakes |= tile.non_numbers[block] & in_lengths

@@ -75,7 +75,6 @@ pub fn join<I: Input + Owned, O: Output + Owned>(
     var reader = unread
     var scanner = Lexer.new(), input = Model.new(index), head = SharedSection.new(settings.unit)
     while not head.has_ended {
-      invariant head.aliases.are_at_most(known.last_given)
       invariant every paused in waiting { paused.head.aliases.are_at_most(known.last_given) }
 
       size = reader.read_into(edit buffer)
@@ -146,8 +145,6 @@ fn copy_data_section<I: Input + Owned, O: Output + Owned>(
   } else {
     plan = Plan.new(section, schema, types)
     while not source.has_ended {
-      invariant sink.section.is_like(section)
-
       source.allowance = sink.output.chunks_per_flush()
       (sink, source) = copy_chunks(source, sink, plan)
       flush(edit sink.output)

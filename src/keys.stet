@@ -76,26 +76,8 @@ pub proof fn equal_keys_agree(first: [Value], second: [Value]) {
   if second.size > 0 { first_token(second) }
   if first.size == 0 or second.size == 0 { return }
 
-  (head, other_head) = (first[0].spelled(), second[0].spelled())
-  prove is_definition(first[1..]) and is_definition(second[1..])
   equal_keys_agree(first[1..], second[1..])
   spelled_alike(first[0], second[0])
-  if key_of(first) == key_of(second) {
-    ends_no_sooner(first, second)
-    ends_no_sooner(second, first)
-    prove head == key_of(first)[..head.size] and other_head == key_of(second)[..head.size]
-    prove key_of(first[1..]) == key_of(first)[head.size..]
-      and key_of(second[1..]) == key_of(second)[head.size..]
-    prove every at in 1..first.size {
-      first[at] == first[1..][at - 1] and second[at] == second[1..][at - 1]
-    }
-
-    prove all_agree(first, second)
-  }
-
-  prove if all_agree(first, second) {
-    first[0].agrees_with(second[0]) and all_agree(first[1..], second[1..])
-  }
 }
 
 // The tokens of =FLOOR(name,height);
@@ -133,11 +115,7 @@ pub proof fn equal_floors(
     == (name == other_name
       and in_micrometers(height, unit).equals(in_micrometers(other_height, other_unit)))
 
-  has_no_marks("FLOOR".bytes)
-  prove is_definition(first) and is_definition(second)
   equal_keys_agree(first, second)
-  prove all_agree(first, second)
-    == (first[3].agrees_with(second[3]) and first[5].agrees_with(second[5]))
   amounts.one_spelling(scale.apply(amount_of(height)), other_scale.apply(amount_of(other_height)))
   lengths.equal_once_converted(to, height, unit, scale, other_height, other_unit, other_scale)
 }
@@ -167,13 +145,7 @@ proof fn spelled_alike(first: Value, second: Value) {
   claim (first.spelled() == second.spelled()) == first.agrees_with(second)
 
   has_its_own_start(first)
-  has_its_own_start(second)
   if first is :number(amount) and second is :number(other) { amounts.one_spelling(amount, other) }
-  if first is :reference(joined) and second is :reference(other) {
-    distinct_ints_print_differently(joined, other)
-    prove first.spelled()[1..] == signed_decimal(joined)
-      and second.spelled()[1..] == signed_decimal(other)
-  }
 }
 
 proof fn first_token(values: [Value]) {
@@ -187,23 +159,4 @@ proof fn first_token(values: [Value]) {
     or (is_one_token(head) and head.size < key.size and is_mark(key[head.size]))
 
   has_its_own_start(values[0])
-  if values[0] is not :mark(_) {
-    prove values[1].is_valid() and is_mark(key_of(values[1..])[0])
-  }
-}
-
-// A token ends at the first mark that's outside the quotes.
-proof fn ends_no_sooner(first: [Value], second: [Value]) {
-  require is_definition(first), is_definition(second), first.size > 0, second.size > 0
-  require key_of(first) == key_of(second)
-
-  spec head = first[0].spelled()
-  spec other_head = second[0].spelled()
-  claim head.size >= other_head.size
-
-  first_token(first)
-  first_token(second)
-  prove if head.size < other_head.size {
-    other_head[..head.size] == head and other_head[head.size] == key_of(first)[head.size]
-  }
 }

@@ -60,16 +60,12 @@ pub proof fn conversion_is_exact(number: [u8], from: Unit, to: Unit, scale: Scal
   amounts.shortest_reads_back(scale.apply(before))
   pow10_of_sum(before.places, scale.places)
   factor = pow10(scale.places)
-  prove factor == powers_of_ten[scale.places] by { cases scale.places }
+  prove factor == powers_of_ten[scale.places]
   prove scale.multiplier * to.micrometers == from.micrometers * factor
   prove after.units * pow10(before.places) * factor
     == before.units * scale.multiplier * pow10(after.places)
   prove after.units * pow10(before.places) * factor * to.micrometers
     == before.units * (from.micrometers * factor) * pow10(after.places)
-  prove (
-    after.units * to.micrometers * pow10(before.places)
-      - before.units * from.micrometers * pow10(after.places)
-  ) * factor == 0
 }
 
 // Two lengths are converted to the same text exactly when they're equally long.
@@ -97,7 +93,6 @@ pub proof fn equal_once_converted(
   amounts.shortest_reads_back(other_scaled)
   amounts.one_spelling(scaled, other_scaled)
   amounts.compare_equals(in_micrometers(text, to), first, in_micrometers(other_text, to), second)
-  amounts.compare_equals(amount_of(text), scaled, amount_of(other_text), other_scaled)
   amounts.compare_multiples(amount_of(text), amount_of(other_text), to.micrometers)
 }
 
@@ -130,7 +125,6 @@ fn Scale.add_by_int(self, number: [u8], edit out: List<u8>) -> Bool {
         and places == @places + if point < at { number.size - 1 - point } else { 0 }
     }
 
-    prove number[..at + 1] == number[..at] + [number[at]]
     if number[at] == '.' {
       places += number.size - 1 - at
     } else {
@@ -141,9 +135,6 @@ fn Scale.add_by_int(self, number: [u8], edit out: List<u8>) -> Bool {
   value = value.checked_mul(@multiplier) else return false
   spec product = value
   spec wanted = amounts.unsigned(value, places)
-  prove if is_number(number) {
-    @spelling(number) == if is_negative and value != 0 { ['-'] + wanted } else { wanted }
-  }
 
   while places > 0 and value % 10 == 0 {
     invariant amounts.unsigned(value, places) == wanted
@@ -173,13 +164,6 @@ inline fn add_with_point(units: Int, places: Int, edit out: List<u8>) {
     out.insert(start, '0')
   }
 
-  spec padded = zero_padded(units, places + 1)
-  prove if units >= 0 { out == old out + padded }
-  prove if units >= 0 and places > 0 {
-    out[..out.size - places] == old out + padded[..padded.size - places]
-      and out[out.size - places..] == padded[padded.size - places..]
-  }
-
   if places > 0 { out.insert(out.size - places, '.') }
 }
 
@@ -205,7 +189,6 @@ fn Scale.add_by_digits(self, number: [u8], edit out: List<u8>) {
           == @places + if at <= old_point < number.size { number.size - 1 - old_point } else { 0 }
     }
 
-    prove number[at..] == [number[at]] + number[at + 1..]
     if number[at] == '.' {
       places += number.size - 1 - at
       continue
@@ -218,7 +201,6 @@ fn Scale.add_by_digits(self, number: [u8], edit out: List<u8>) {
     product[first] = '0' + u8(carry % 10)
     proof if is_number(number) {
       done = digits_in(number[at + 1..])
-      prove digits_in(number[at..]) == [number[at]] + done
       one_more_digit(number[at], done, @multiplier)
       carry_one(
         earlier,
@@ -234,7 +216,6 @@ fn Scale.add_by_digits(self, number: [u8], edit out: List<u8>) {
   }
 
   spec total = value_of_digits(digits_in(number), 10) * @multiplier
-  prove digits_in(number) == digits_in(number[Int(is_negative)..])
   while carry > 0 {
     invariant if is_number(number) { is_product(product, first, carry, total) }
 
@@ -248,19 +229,8 @@ fn Scale.add_by_digits(self, number: [u8], edit out: List<u8>) {
   proof if is_number(number) { amounts.leading_zeros(product, first) }
   point = product_size - places
   var start = min(first, point - 1), end = product_size
-  while start < point - 1 and product[start] == '0' {
-    invariant if is_number(number) {
-      every at in 0..start { product[at] == '0' }
-    }
-
-    start += 1
-  }
-
-  while end > point and product[end - 1] == '0' {
-    invariant every at in end..product_size { product[at] == '0' }
-
-    end -= 1
-  }
+  while start < point - 1 and product[start] == '0' { start += 1 }
+  while end > point and product[end - 1] == '0' { end -= 1 }
 
   proof if is_number(number) { amounts.trimmed_is_shortest(product, start, point, end) }
   is_zero = end == point and product[start] == '0'
@@ -291,9 +261,6 @@ proof fn one_more_digit(digit: u8, rest: [u8], multiplier: Int) {
 
   claim value_of_digits([digit] + rest, 10) * multiplier
     == value_of_digits(rest, 10) * multiplier + (digit - '0') * multiplier * pow10(rest.size)
-
-  amounts.value_of_joined([digit], rest)
-  prove value_of_digits([digit], 10) == digit - '0'
 }
 
 // The carry goes up to `sum`, and its last digit is written at `first`.
@@ -303,10 +270,5 @@ proof fn carry_one(before: [u8], after: [u8], first: Int, carry: Int, sum: Int, 
 
   claim is_product(after, first, sum / 10, total + (sum - carry) * pow10(before.size - first - 1))
 
-  prove after[first..] == [after[first]] + before[first + 1..]
-
   one_more_digit(after[first], before[first + 1..], 1)
-  place = pow10(before.size - first - 1)
-  prove pow10(before.size - first) == 10 * place
-  prove sum / 10 * (10 * place) + sum % 10 * place == sum * place
 }

@@ -218,9 +218,7 @@ pub fn Lexer.scan(edit self, chunk: [u8], edit batch: Batch) {
   batch.lines_before = @lines
 
   (count, last) = find_tokens(@state, batch.bytes, edit batch.slots)
-  prove batch.bytes == @held + chunk
   proof read_on(@state, @held, chunk)
-  proof read_on(:blank, @seen, chunk)
   proof if not @has_ended {
     same_context(state_after(@state, @held), state_after(:blank, @seen), chunk)
   }
@@ -262,19 +260,12 @@ fn find_tokens(start: State, bytes: [u8], edit slots: [Token]) -> (Size, State) 
 
   var state = start, count: Size = 0
   for at, byte in bytes {
-    invariant count <= at, state == state_after(start, bytes[..at])
     invariant if not start.is_word { holds_word(state, bytes[..at], slots[..count]) }
 
     proof table_has_step(state, byte)
-    prove bytes[..at + 1][..at] == bytes[..at]
-    spec earlier = slots[..count]
     slots[count] = Token { kind: state, end: u32(at) }
     taken = steps[byte][Int(state)]
     count += Int(taken.begins_token)
-    prove slots[..count]
-      == if taken.begins_token { earlier + [Token { kind: state, end: u32(at) }] } else { earlier }
-    proof if not start.is_word { word_goes_on(state, bytes[..at], earlier, byte) }
-    prove bytes[..at + 1] == bytes[..at] + [byte]
     state = taken.next
   }
 

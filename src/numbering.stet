@@ -163,10 +163,7 @@ proof fn bases_rise(numbers: Numbers, first: Int, second: Int) {
 
   claim numbers.base_of(first) <= numbers.base_of(second)
 
-  if first < second {
-    bases_rise(numbers, first, second - 1)
-    prove numbers.models[second - 1].base == numbers.base_of(second - 1)
-  }
+  if first < second { bases_rise(numbers, first, second - 1) }
 }
 
 // An ordinary entity's new number is no other's, in its own model or another, and no shared
@@ -194,6 +191,5 @@ pub proof fn no_number_is_given_twice(
   }
 
   bases_rise(numbers, 0, index)
-  if index < other_index { bases_rise(numbers, index + 1, other_index) }
   if other_index < index { bases_rise(numbers, other_index + 1, index) }
 }

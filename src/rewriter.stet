@@ -120,14 +120,12 @@ pub fn Rewriter.rewrite(
   var copied: Offset = 0, highest: Highest = 0
   spec var done = 0
   for first in 0..count by batch_size {
-    invariant done == min(first, count), out.size <= out.room.size
     invariant job.is_at(out.bytes(), done, copied), job.has_counted(done, highest)
 
     offsets = @offsets[first..min(first + batch_size, count)]
     prove every index, offset in offsets { offset == starts[first + index] }
     highest = max(highest, @batch.compute(tile, offsets, rules.steps, rules.shift))
     spec highest_short = highest
-    prove job.has_batch(first, offsets, @batch, highest_short)
     var next: Count = 0
     loop {
       invariant done == first + next,
@@ -150,11 +148,9 @@ pub fn Rewriter.rewrite(
         proof_only(Progress { job, first, highest_short }),
       )
       spec done = first + next
-      prove job.has_counted(done, highest)
       if next == offsets.size { break }
 
       spec written = out.bytes()
-      proof starts_with_before(job, written, done, copied)
       copied = write_long_edit(tile, offsets[next], rules, edit highest, edit @long_text, edit out)
       proof replace_token(job, written, done)
       next += 1
@@ -165,7 +161,6 @@ pub fn Rewriter.rewrite(
 
   proof if copied <= tile.size { copy_more(job, out.bytes(), count, copied, tile.size) }
   out.add(tile.text[copied..tile.size])
-  proof starts_with_before(job, out.bytes(), count, tile.size)
   highest
 }
 
@@ -181,7 +176,6 @@ simd fn Rewriter.list_edits(edit self, tile: Tile, lengths: Masks, is_scaled: Bo
     @edited[block] = tile.references[block] | if is_scaled { lengths[block] } else { 0 }
   }
 
-  prove @edited[..tile.blocks] == edited_masks(tile, lengths, is_scaled)
   bits.list_offsets(@edited[..tile.blocks], edits_at_once, edit @offsets)
 }
 
@@ -215,20 +209,14 @@ simd fn write_short_edits(
   var copied = Int(copied_before), filled = Int(filled_before)
   for index in first..offsets.size {
     invariant 0 <= filled <= out.size, job.is_at(out[..filled], progress.first + index, copied)
-    invariant every done in progress.first + first..progress.first + index {
-      is_counted(job.text, job.starts[done], progress.highest_short, job.rules)
-    }
 
     spec done = progress.first + index
     start = Int(offsets[index])
     if not (0 <= copied <= start <= max_size) { panic("edits are in order, and inside the tile") }
     while start - copied > copy_size {
-      invariant 0 <= filled <= out.size, copied <= start, job.is_at(out[..filled], done, copied)
-
       spec written = out[..filled]
       copy_block(tile.text[copied..], edit out[filled..])
       proof copy_more(job, written, done, copied, copied + copy_size)
-      prove out[..filled + copy_size] == written + job.text[copied..copied + copy_size]
       (copied, filled) = (copied + copy_size, filled + copy_size)
     }
 
@@ -248,11 +236,7 @@ simd fn write_short_edits(
     } else if shared.find(batch.old_number[index]) is some((text, size)) {
       store_word(text, gap, edit room)
       filled += size
-      spec joined = signed_decimal(job.rules.renumbering.target(named_at(job.text, start)) else 0)
-      prove room[gap..gap + size] == joined
-      prove out[..filled] == written + joined
     } else {
-      prove out[..filled] == written
       return (index, start, filled)
     }
 
@@ -267,7 +251,7 @@ inline fn copy_block(from: [u8], edit to: [u8]) { to[..copy_size].copy_from(from
 
 inline fn store_word(word: u64, at: Int, edit room: [u8]) {
   claim 0 <= at <= room.size - 8, room[..at] == (old room)[..at]
-  claim every k in 0..8 { room[at + k] == digits.byte_at(word, k) } by { cases k }
+  claim every k in 0..8 { room[at + k] == digits.byte_at(word, k) }
 
   room.store_le64(at, word)
 }
@@ -284,7 +268,6 @@ inline fn store_spelled(batch: Edits, index: Int, at: Int, edit room: [u8]) {
   store_word(batch.whole[index], at, edit room)
   store_word(batch.high[index], point, edit room)
   store_word(batch.low[index], point + 8, edit room)
-  prove every k in 0..Int(spelled.size) { room[at + k] == spelled.byte(k) }
 }
 
 // Writes any reference or length the plain way, and returns where it ends. Its # or its minus sign
@@ -314,10 +297,6 @@ fn write_long_edit(
   has_sign = tile.text[first_digit - 1] is '#' | '-'
   end = tile.text.skip(first_digit, of_numbers)
   token = tile.text[first_digit - Int(has_sign)..end]
-  spec number = amounts.number_at(tile.text, first_digit)
-  prove token == if has_sign { [tile.text[first_digit - 1]] + number } else { number }
-  prove amounts.is_digit(number[0]) and if has_sign { token[1..] == number }
-  proof amounts.minus_negates(number)
   text.clear()
   if token[0] == '#' {
     old_number = parser.parse_number(token)
@@ -327,7 +306,6 @@ fn write_long_edit(
     spelling.add_length(token, rules.scale, edit text)
   }
 
-  prove text == new_token(tile.text, first_digit, rules.scale, rules.renumbering)
   out.truncate(out.size - Int(has_sign))
   out.add(text)
   end

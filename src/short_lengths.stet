@@ -98,14 +98,8 @@ pub inline fn parse(first: u64, second: u64, third: u64) -> (Short, u64) {
 
   (fraction, bits) = parse_fraction(high, low)
   length = Short { ..fraction, whole: digits.align(start, used) }
-  prove if whole_size > 0 {
-    every at in 0..8 {
-      length.digit(at) == byte_among(start, middle, end, at + whole_size - 8)
-    }
-  }
 
   prove every at in 8..24 { length.digit(at) == fraction.digit(at) }
-  prove if fraction.lost == 0 { (used +% bits) >> 3 == whole_size + bits / 8 }
 
   (length, (used +% bits) >> 3)
 }
@@ -133,8 +127,6 @@ inline fn bytes_from(word: u64, next: u64, bits: u64) -> u64 {
   late = digits.align(next, bits)
   prove if 8 <= bits <= 64 and bits % 8 == 0 {
     every at in 0..8 { byte_at(early, at) == byte_among(word, 0, 0, at + bits / 8) }
-  } by {
-    cases bits / 8
   }
 
   prove every at in 0..8 {
@@ -226,9 +218,6 @@ pub fn steps_of(scale: Scale) -> Steps {
 
   var multiplier = Int(scale.multiplier), places_right = -scale.places
   while multiplier % 10 == 0 {
-    invariant places_right + scale.places >= 0
-    invariant multiplier * pow10(places_right + scale.places) == scale.multiplier
-
     (multiplier, places_right) = (multiplier / 10, places_right + 1)
   }
 
@@ -363,17 +352,8 @@ pub inline fn Short.spell(self) -> Spelled {
   proof if spelled.lost == 0 and @is_valid() {
     start = unused_bits / 8
     fraction_size = 16 - zero_bits / 8
-    prove are_digits(high) and are_digits(low) and byte_at(high, 0) == 0 and @digit(23) == 0
     prove every at in 1..16 { byte_among(high, low, 0, at) == @digit(at + 7) }
-    prove spelled.whole_size == 8 - start and spelled.size == 8 - start + fraction_size
-    prove every at in 0..8 - start { byte_at(spelled.whole, at) == '0' + @digit(start + at) } by {
-      cases start
-    }
-
-    prove byte_at(spelled.high, 0) == '.'
-    prove every at in 1..16 {
-      byte_among(spelled.high, spelled.low, 0, at) == '0' + @digit(at + 7)
-    }
+    prove every at in 0..8 - start { byte_at(spelled.whole, at) == '0' + @digit(start + at) }
 
     spelled_without_zeros(self, spelled, start, max(7 + fraction_size, 8))
   }

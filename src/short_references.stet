@@ -98,10 +98,6 @@ pub fn SharedNumbers.new(renumbering: Renumbering) -> SharedNumbers {
 
   var spelled = List<u64>()
   for number, joined in renumbering.aliases.joined {
-    invariant every listed, text in spelled {
-      text == 0 or is_new_number(renumbering, listed, text, Int(text >> 56))
-    }
-
     if number >= max_listed { break }
     text = "{joined}"
     if text.size >= 8 { continue }

@@ -113,7 +113,6 @@ fn Workspace.copy_stretch(edit self, chunk: [u8], plan: Plan, edit out: Page) ->
   var section = plan.section
   (size, lines) = @copy_tiles(chunk[start..end], plan, edit section, edit out)
   copied = start + size
-  prove chunk[start..end][..size] == chunk[start..copied]
   if copied < end {
     var copier = Copier.for_stretch(section)
     copier.add(chunk[copied..end], plan.schema, bytes => out.add(bytes)) catch BadModel(_) {
@@ -122,7 +121,6 @@ fn Workspace.copy_stretch(edit self, chunk: [u8], plan: Plan, edit out: Page) ->
 
     if not copier.is_between_entities() { return none }
     proof lexer.both_end_outside(chunk[start..copied], chunk[copied..end])
-    prove chunk[start..end] == chunk[start..copied] + chunk[copied..end]
     if copier.section.tally() is some(tally) { section.skip(tally) }
   }
 
@@ -150,11 +148,7 @@ fn Workspace.copy_tiles(
 
   var copied = 0, lines = 0
   while @copy_tile(bytes[copied..], plan, edit section, edit out) {
-    invariant out.size <= out.room.size, section.is_like(plan.section)
-    invariant 0 <= copied <= bytes.size, ends_outside(bytes[..copied])
-
     proof lexer.both_end_outside(bytes[..copied], bytes[copied..][..@tile.size])
-    prove bytes[..copied + @tile.size] == bytes[..copied] + bytes[copied..][..@tile.size]
     copied += @tile.size
     lines += @tile.lines
   }
@@ -250,11 +244,6 @@ fn Workspace.copy_tile(
     if starts_entity(bytes, start) {
       @tile.text[start] == '#' and starts_number(@tile.text, start + 1)
     }
-  } by {
-    prove is_marked(@tile.entities[..@tile.blocks], start)
-    prove @tile.text[start] == '#' and bytes[start] == @tile.text[..@tile.size][start]
-    lexer.hash_starts_reference(bytes, start)
-    prove is_marked(@tile.references, start + 1)
   }
 
   true

@@ -123,22 +123,18 @@ pub fn Tile.load(edit self, bytes: [u8]) -> Bool {
   @find_strings_and_comments()
   if not @cut_after_last_entity() { return false }
 
-  prove @size <= size and @text[..@size] == bytes[..@size]
   proof ends_with_semicolon(self)
   prove every at in 0..@size { @has_kind(at, state_after(:blank, bytes[..at + 1])) } by {
     has_lexers_kind(self, at)
-    prove @text[..at + 1] == bytes[..at + 1]
   }
 
   @look_back()
   if not @apply_grammar() { return false }
 
-  prove @is_checked()
   prove every at in 0..@blocks * block_size {
     is_marked(@references, at) == (at < @size and state_after(:blank, bytes[..at]) is :hash)
   } by {
     marks_references(self, at)
-    prove if at < @size { @text[..at] == bytes[..at] }
   }
 
   prove every at in 0..@blocks * block_size {
@@ -149,13 +145,11 @@ pub fn Tile.load(edit self, bytes: [u8]) -> Bool {
     }
   } by {
     marks_numbers(self, at)
-    prove @text[..at] == bytes[..at] and @text[..at + 1] == bytes[..at + 1]
   }
 
   prove every at in 0..@size {
     if lexer.starts_entity(bytes, at) { is_marked(@entities[..@blocks], at) }
   } by {
-    prove @text[..at] == bytes[..at] and @text[..at + 1] == bytes[..at + 1]
     marks_entity(self, at)
   }
 
@@ -210,24 +204,9 @@ simd fn Tile.sort_bytes(edit self) {
     }
 
     var row = [u8(0); block_size], codes = [u8(0); block_size]
-    for k in 0..block_size {
-      invariant every done in 0..k { row[done] == byte_at(text, block * block_size + done) }
-
-      row[k] = text[block * block_size + k]
-    }
-
-    for k in 0..block_size {
-      invariant every done in 0..k { codes[done] == code_of(row[done]) }
-
-      codes[k] = symbol_codes[Int(min(row[k], last_symbol))]
-    }
-
-    spec earlier = kinds.code_bits
+    for k in 0..block_size { row[k] = text[block * block_size + k] }
+    for k in 0..block_size { codes[k] = symbol_codes[Int(min(row[k], last_symbol))] }
     for bit in 0..4 {
-      invariant every other in 0..4 {
-        every done in 0..block { kinds.code_bits[other][done] == earlier[other][done] }
-      }
-
       invariant every done in 0..bit {
         has_code_bit(text, block, done, kinds.code_bits[done][block])
       }
@@ -240,7 +219,6 @@ simd fn Tile.sort_bytes(edit self) {
   }
 
   for block in 0..@blocks {
-    invariant every done in 0..block { kinds.has_symbols(text, done) }
     invariant every done in 0..block { kinds.has_comments_before(text, done, 0) }
 
     proof codes_give_symbols(kinds, text, block)
@@ -297,12 +275,6 @@ inline fn Kinds.marks_of(self, symbol: Symbol, block: Int) -> u64 {
 
   var marks = all_bits
   for bit in 0..4 {
-    invariant every k in 0..block_size {
-      has_bit(marks, k) == every done in 0..bit {
-        has_bit(@code_bits[done][block], k) == has_bit(u64(Int(symbol)), done)
-      }
-    }
-
     marks &= @code_bits[bit][block] ^ ~bits.spread(u64(Int(symbol)), bit)
   }
 
@@ -344,7 +316,6 @@ simd fn Tile.find_strings_and_comments(edit self) {
       spec before = kinds
       kinds.blank_out(start, end)
       prove every other in 0..@blocks { kinds.has_comments_before(@text, other, end) } by {
-        prove before.has_comments_before(@text, other, searched)
         blank_block(
           @text,
           other,
@@ -371,32 +342,13 @@ simd fn Tile.find_strings_and_comments(edit self) {
       block_size,
     )
     spec next = max(searched, (block + 1) * block_size)
-    prove every other in 0..@blocks { kinds.has_comments_before(@text, other, next) } by {
-      blank_block(
-        @text,
-        other,
-        searched,
-        next,
-        next,
-        kinds.gaps[lead + other],
-        kinds.slashes[other],
-        kinds.quotes[other],
-      )
-    }
 
     kinds.strings[lead + block] ^= in_string
     in_string = bits.spread(kinds.strings[lead + block], 63)
     spec searched = next
   }
 
-  spec found = kinds
   for block in 0..@blocks {
-    invariant every done in 0..block { kinds.has_strings_and_gaps(@text, done, max_size) }
-    invariant every later in block..@blocks {
-      kinds.strings[lead + later] == found.strings[lead + later]
-        and kinds.gaps[lead + later] == found.gaps[lead + later]
-    }
-
     proof finish_block(
       @text,
       block,
@@ -465,10 +417,6 @@ simd fn Tile.look_back(edit self) {
   // second.
   var lines: u64 = 0
   for block in 0..@blocks {
-    invariant every done in 0..block {
-      kinds.byte_before[done] == (~kinds.gaps[lead + done]).leading_zeros()
-    }
-
     kinds.depth_before[block] =
       u64(kinds.opens[block].count_ones()) -% u64(kinds.closes[block].count_ones())
     kinds.byte_before[block] = u64((~kinds.gaps[lead + block]).leading_zeros())
@@ -477,17 +425,10 @@ simd fn Tile.look_back(edit self) {
 
   var depth: u64 = 0, last_byte: u64 = ';'
   for block in 0..@blocks {
-    invariant every later in block..@blocks {
-      kinds.byte_before[later] == (~kinds.gaps[lead + later]).leading_zeros()
-    }
-
     invariant every done in 0..block {
       knows_semicolon(@text, done, @size, kinds.byte_before[done])
     }
 
-    invariant knows_semicolon(@text, block, @size, last_byte)
-
-    prove kinds.has_strings_and_gaps(@text, block, @size)
     proof looks_past_gap(
       @text,
       block,
@@ -516,11 +457,8 @@ fn end_of_comment(text: [u8], start: Size) -> Size {
   claim start < result, result >= max_size or zone_at(text, result) is :code
   claim every at in start..min(result, max_size) { is_hidden(text, at) }
 
-  prove zone_at(text, start + 1) is :slash
   if text[start + 1] != '*' {
-    prove every at in start + 2..max_size + 1 { zone_at(text, at) is :past_stray_slash } by {
-      stray_slash_hides_the_rest(text, start + 2, at)
-    }
+    prove every at in start + 2..max_size + 1 { zone_at(text, at) is :past_stray_slash }
 
     return max_size
   }
@@ -556,20 +494,11 @@ fn Tile.cut_after_last_entity(edit self) -> Bool {
     prove byte_at(@text, block * block_size + last) == ';'
       and is_code(@text, block * block_size + last)
 
-    spec uncut = kinds
     kinds.keep_only(block, bits_before(ends.bit_width()))
     @size = block * block_size + ends.bit_width()
     @blocks = (block + 1).round_up(lanes)
-    prove kinds.has_strings_and_gaps(@text, block, @size)
-    prove every done in 0..block { kinds.has_strings_and_gaps(@text, done, @size) } by {
-      prove uncut.has_strings_and_gaps(@text, done, max_size)
-    }
 
-    for later in block + 1..@blocks {
-      invariant every done in 0..later { kinds.has_strings_and_gaps(@text, done, @size) }
-
-      kinds.keep_only(later, 0)
-    }
+    for later in block + 1..@blocks { kinds.keep_only(later, 0) }
 
     return true
   }

@@ -110,10 +110,5 @@ pub proof fn marks_are_in_order(masks: [u64], end: Int) {
     every earlier in 0..later { marked[earlier] < marked[later] }
   }
 
-  if end > 0 {
-    marks_are_in_order(masks, end - 1)
-    prove range_list(0, end) == range_list(0, end - 1) + [end - 1]
-    prove marked
-      == marked_between(masks, 0, end - 1) + if is_marked(masks, end - 1) { [end - 1] } else { [] }
-  }
+  if end > 0 { marks_are_in_order(masks, end - 1) }
 }

@@ -63,8 +63,6 @@ proof fn highest_has_most_value(numbers: [u64], highest: u64) {
   claim are_digits(digits.order(highest))
   claim every number in numbers { number_in(number) <= number_in(digits.order(highest)) }
 
-  prove every number in numbers { digits.order(digits.order(number)) == number }
-  prove digits.order(digits.order(highest)) == highest
   prove are_digits(digits.order(highest))
   prove every number in numbers { number_in(number) <= number_in(digits.order(highest)) } by {
     digits.order_is_by_value(digits.order(highest), number)
@@ -79,11 +77,8 @@ proof fn shifted_is_right(spelled: Spelled, old_number: u64, shift: Shift) {
   claim shift.renumbering.target(number_in(old_number)) is some(joined)
     and spelled.text() == signed_decimal(joined)
 
-  prove are_digits(0) and number_in(0) == 0
-
   number = shifted(old_number, shift)
   joined = number_in(number.whole)
-  prove pow10(16) == digits.limit * digits.limit by { unfold pow10(16) 17 }
   prove number.is_valid() and number.units() == joined * pow10(16)
   amounts.more_places(amounts.Amount { units: joined, places: 0 }, 16)
   prove amounts.unsigned(joined, 0) == signed_decimal(joined)
@@ -121,14 +116,9 @@ proof fn either_kind_is_right(found: Edit, text: [u8], start: Size, steps: Steps
   if found.spelled.size == 0 { return }
 
   if text[start - 1] == '#' {
-    prove either_kind(length, before.byte_before, found.old_number, shift)
-      == shifted(found.old_number, shift)
     shifted_is_right(found.spelled, found.old_number, shift)
   } else {
     short_lengths.scaling_is_exact(before.parsed().0, steps, amounts.amount_of(number))
-    prove length.lost == 0
-      and either_kind(length, before.byte_before, found.old_number, shift) == length
-    prove amounts.sign_size(number) == 0
     length_is_right(length, number, steps)
   }
 }
@@ -146,15 +136,11 @@ proof fn length_is_right(length: Short, number: [u8], steps: Steps) {
   }
 
   amounts.one_spelling(amounts.Amount { units: length.units(), places: 16 }, scaled)
-  amounts.minus_negates(number)
-  prove scaled.units >= 0
   if length.whole | length.high | length.low != 0 {
     digits.only_zero_is_zero(length.whole)
     digits.only_zero_is_zero(length.high)
     digits.only_zero_is_zero(length.low)
     prove length.units() > 0
     prove length.units() * pow10(scaled.places) > 0
-    prove scaled.units > 0
-    prove steps.scale.apply(amounts.amount_of(['-'] + number)).units == -scaled.units
   }
 }

@@ -13,10 +13,7 @@ pub proof fn read_on(start: State, first: [u8], second: [u8]) {
 
   claim state_after(start, first + second) == state_after(state_after(start, first), second)
 
-  if second.size > 0 {
-    read_on(start, first, second[..second.size - 1])
-    prove (first + second)[..first.size + second.size - 1] == first + second[..second.size - 1]
-  }
+  if second.size > 0 { read_on(start, first, second[..second.size - 1]) }
 }
 
 proof fn same_context(first: State, second: State, text: [u8]) {
@@ -41,15 +38,12 @@ pub proof fn hash_starts_reference(text: [u8], at: Int) {
   require starts_entity(text, at), text[at] == '#'
 
   claim state_after(:blank, text[..at + 1]) is :hash
-
-  prove text[..at + 1][..at] == text[..at]
 }
 
 proof fn table_has_step(state: State, byte: u8) {
   claim steps[byte][Int(state)] == step(state, byte)
 
   prove has_every_step
-  prove State.all[Int(state)] == state
 }
 
 // If the text ends in a word, reading that again from its start gives the same state.
@@ -59,21 +53,4 @@ spec fn holds_word(state: State, text: [u8], tokens: [Token]) -> Bool {
       and last.end <= text.size
       and (state is not :slash or last.end == text.size - 1)
       and state_after(:blank, text[last.end..]) == state)
-}
-
-proof fn word_goes_on(state: State, text: [u8], tokens: [Token], byte: u8) {
-  require holds_word(state, text, tokens), text.size <= 2 * max_chunk_size
-
-  spec taken = step(state, byte)
-  claim holds_word(
-    taken.next,
-    text + [byte],
-    if taken.begins_token { tokens + [Token { kind: state, end: u32(text.size) }] } else { tokens },
-  )
-
-  start = if taken.begins_token { text.size } else { Int(tokens.last()?.end else 0) }
-  if taken.next.is_word {
-    prove (text + [byte])[start..] == text[start..] + [byte]
-    prove (text[start..] + [byte])[..text.size - start] == text[start..]
-  }
 }

@@ -7,19 +7,6 @@ proof fn edit_is_marked(tile: Tile, lengths: Masks, is_scaled: Bool, at: Int) {
 
   claim 0 <= at < tile.blocks * bits.block_size
   claim is_marked(tile.references, at) or is_marked(tile.numbers, at)
-
-  (block, k) = (at / bits.block_size, at % bits.block_size)
-  prove lengths[block] & ~tile.numbers[block] == 0
-  prove not has_bit(lengths[block] & ~tile.numbers[block], k)
-  prove has_bit(tile.references[block], k) or has_bit(lengths[block], k)
-}
-
-proof fn reference_is_edited(tile: Tile, lengths: Masks, is_scaled: Bool, at: Int) {
-  require 0 <= at < tile.blocks * bits.block_size, is_marked(tile.references, at)
-
-  claim edited_digits(tile, lengths, is_scaled).has(at)
-
-  prove is_marked(edited_masks(tile, lengths, is_scaled), at)
 }
 
 pub proof fn edits_are_marked(tile: Tile, lengths: Masks, is_scaled: Bool) {
@@ -35,8 +22,6 @@ pub proof fn edits_are_marked(tile: Tile, lengths: Masks, is_scaled: Bool) {
 
   claim every at in 0..tile.blocks * bits.block_size {
     if is_marked(tile.references, at) { edited.has(at) }
-  } by {
-    reference_is_edited(tile, lengths, is_scaled, at)
   }
 }
 
@@ -81,21 +66,10 @@ spec fn Job.has_batch(self, first: Int, offsets: [u16], batch: Edits, highest: I
     }
 }
 
-proof fn starts_with_before(job: Job, out: [u8], done: Int, copied: Int) {
-  require job.is_at(out, done, copied)
-
-  claim job.before.is_prefix_of(out)
-}
-
 proof fn copy_more(job: Job, out: [u8], done: Int, copied: Int, end: Int) {
   require job.is_at(out, done, copied), copied <= end <= job.text.size
 
   claim job.is_at(out + job.text[copied..end], done, end)
-
-  from = if done == 0 { 0 } else { token_end(job.text, job.starts[done - 1]) }
-  prove job.text[from..end] == job.text[from..copied] + job.text[copied..end]
-  prove rewritten(job.text, job.starts[..done], end, job.rules)
-    == rewritten(job.text, job.starts[..done], copied, job.rules) + job.text[copied..end]
 }
 
 // The text has been copied up to a token's first digit, and the new token replaces any sign.
@@ -111,12 +85,8 @@ proof fn replace_token(job: Job, out: [u8], done: Int) {
   claim sign.size <= out.size, out == out[..out.size - sign.size] + sign
   claim job.is_at(out[..out.size - sign.size] + token, done + 1, token_end(job.text, start))
 
-  prove amounts.number_at(job.text, start)[0] == job.text[start] and of_numbers.has(job.text[start])
-  prove done == 0 or token_end(job.text, job.starts[done - 1]) < start
   shorter = job.before + rewritten(job.text, job.starts[..done], start - sign.size, job.rules)
   copy_more(job, shorter, done, start - sign.size, start)
-  prove out == shorter + sign and out[..out.size - sign.size] == shorter
-  prove job.starts[..done + 1][..done] == job.starts[..done]
 }
 
 spec fn Job.has_new_digits(self, start: Int, new_digits: [u8]) -> Bool {
@@ -134,8 +104,6 @@ proof fn replace_digits(job: Job, out: [u8], done: Int, new_digits: [u8]) {
     job.has_new_digits(start, new_digits)
 
   claim job.is_at(out + new_digits, done + 1, token_end(job.text, start))
-
-  replace_token(job, out, done)
 }
 
 proof fn short_edit_is_right(
@@ -164,11 +132,5 @@ proof fn short_edit_is_right(
       and size == joined.size
       and size < 8
       and every at in 0..size { digits.byte_at(text, at) == joined[at] }
-  }
-
-  prove batch.at(index).is_right(job.text, start, job.rules.steps, job.rules.renumbering)
-  prove digits.are_digits(0) and digits.number_in(0) == 0
-  prove if job.text.get(start - 1) is some('#' | '-') {
-    between(job.text, start - 1, start) == [job.text[start - 1]]
   }
 }

@@ -41,7 +41,6 @@ pub proof fn parse_whole_is_exact(text: [u8], start: Size) {
       == byte_among(all_words[0], all_words[1], all_words[2], at)
   }
 
-  prove every at in 0..number.size { number[at] == text[start + at] }
   prove byte_at(words[0], 0) == byte_among(words[0], words[1], 0, 0)
   if parsed.0.lost == 0 {
     size = Int(parsed.1)
@@ -65,7 +64,6 @@ pub proof fn one_word_is_exact(text: [u8], start: Size) {
 
   claim digits.value(digits.align(word, used)) == value_of_digits(number, 10)
 
-  toggled_word(text, start + 8)
   prove is_toggled(byte_at(digits.toggle_text(text.load_le64(start + 8)), 0), text[start + 8])
   parse_whole_is_exact(text, start)
 }
@@ -86,11 +84,7 @@ pub proof fn scaling_is_exact(short: Short, steps: Steps, amount: Amount) {
     if right >= 0 { pow10_of_sum(right, places) } else { pow10_of_sum(-right, right + places) }
   }
 
-  prove after * pow10(places) == before * steps.scale.multiplier
-  prove before * pow10(amount.places) == amount.units * pow10(16)
   pow10_of_sum(amount.places, places)
-  prove after * pow10(amount.places + places)
-    == before * pow10(amount.places) * steps.scale.multiplier
 }
 
 pub spec fn has_whole(short: Short, digits_text: [u8]) -> Bool {
@@ -114,17 +108,6 @@ spec fn is_toggled(byte: u8, character: u8) -> Bool {
     and (byte > 9 or character == '0' + byte)
 }
 
-proof fn toggled_word(text: [u8], start: Size) {
-  require start + 8 <= text.size
-
-  claim every at in 0..8 {
-    is_toggled(byte_at(digits.toggle_text(text.load_le64(start)), at), text[start + at])
-  }
-
-  prove every at in 0..8 { byte_at(text.load_le64(start), at) == text[start + at] } by { cases at }
-  prove every byte: u8 { is_toggled(byte ^ '0', byte) }
-}
-
 proof fn toggled_bytes(text: [u8], start: Size) {
   require start + 24 <= text.size
 
@@ -132,10 +115,6 @@ proof fn toggled_bytes(text: [u8], start: Size) {
   claim every at in 0..24 {
     is_toggled(byte_among(words[0], words[1], words[2], at), text[start + at])
   }
-
-  toggled_word(text, start)
-  toggled_word(text, start + 8)
-  toggled_word(text, start + 16)
 }
 
 proof fn reads_number(text: [u8], start: Size, whole_size: Int, size: Int) {
@@ -150,19 +129,10 @@ proof fn reads_number(text: [u8], start: Size, whole_size: Int, size: Int) {
   toggled_bytes(text, start)
   prove every at in 0..size {
     if at == whole_size { text[start + at] == '.' } else { amounts.is_digit(text[start + at]) }
-  } by {
-    prove is_toggled(byte_among(words[0], words[1], words[2], at), text[start + at])
   }
 
   prove is_toggled(byte_among(words[0], words[1], words[2], size), text[start + size])
-  prove every at in 0..number.size { number[at] == text[start + at] }
-  prove if number.size < size { amounts.of_numbers.has(text[start + number.size]) }
   prove number.size >= size
-  prove if size > whole_size {
-    number[whole_size] == '.' and number.find_or_end('.') == whole_size
-  }
-
-  prove if number.size > size { number[size] == '.' }
 }
 
 proof fn has_value(short: Short, words: [u64; 3], number: [u8], whole_size: Int) {
@@ -179,36 +149,19 @@ proof fn has_value(short: Short, words: [u64; 3], number: [u8], whole_size: Int)
   places = amount_of(number).places
   kept = number[..whole_size] + number[number.size - places..]
   (start, end) = (8 - whole_size, 8 + places)
-  prove all_digits(kept)
   amounts.with_point_reads_back(kept, places)
   prove amounts.with_point(kept, places) == number
   prove every at in 0..24 {
     short.digit(at) == if start <= at < end { kept[at - start] - '0' } else { 0 }
   }
 
-  prove every at in 0..24 { short.digit(at) <= 9 }
-  digits_make_valid(short)
   text_reads_back(short)
   amounts.trailing_zeros(short.text(), end)
   amounts.leading_zeros(short.text()[..end], start)
   prove short.text()[..end][start..] == kept
   pow10_of_sum(16 - places, places)
   prove short.units() == amount_of(number).units * pow10(16 - places)
-  if all_digits(number) {
-    prove places == 0
-    digits.text_reads_back(short.whole)
-    prove short.text()[..end] == digits.text_of(short.whole)
-  }
-}
-
-proof fn digits_make_valid(short: Short) {
-  require every at in 0..24 { short.digit(at) <= 9 }
-
-  claim short.is_valid()
-
-  prove every at in 0..8 {
-    short.digit(at) <= 9 and short.digit(at + 8) <= 9 and short.digit(at + 16) <= 9
-  }
+  if all_digits(number) { prove places == 0 }
 }
 
 spec fn Short.text(self) -> [u8] {
@@ -225,7 +178,6 @@ proof fn text_reads_back(short: Short) {
   digits.text_reads_back(short.whole)
   digits.text_reads_back(short.high)
   digits.text_reads_back(short.low)
-  prove pow10(8) == digits.limit by { unfold pow10(8) 9 }
   amounts.value_of_joined(digits.text_of(short.whole), digits.text_of(short.high))
   amounts.value_of_joined(
     digits.text_of(short.whole) + digits.text_of(short.high),
@@ -239,8 +191,6 @@ proof fn moved_digits(lower: Short, higher: Short, places: Places) {
 
   claim higher.is_valid() == lower.is_valid()
   claim if lower.is_valid() { higher.units() == lower.units() * pow10(places) }
-
-  prove higher.is_valid() == lower.is_valid() by { cases places }
 
   if lower.is_valid() {
     text_reads_back(lower)
@@ -268,5 +218,4 @@ proof fn spelled_without_zeros(short: Short, spelled: Spelled, start: Int, end: 
   amounts.trimmed_is_shortest(short.text(), start, 8, end)
   wanted = amounts.with_point(short.text()[start..end], end - 8)
   prove every at in 0..spelled.size { spelled.byte(at) == wanted[at] }
-  prove spelled.text() == wanted
 }

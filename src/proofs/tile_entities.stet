@@ -28,15 +28,6 @@ spec fn Kinds.entities_in(self, block: Int) -> u64 {
     & ~(gaps | continued_words | continued_strings)
 }
 
-proof fn across_gap(text: [u8], from: Int, to: Int) {
-  require 0 <= from <= to, every at in from..to { is_gap(text, at) }
-  decreases to - from
-
-  claim follows_semicolon(text, to) == follows_semicolon(text, from)
-
-  if from < to { across_gap(text, from, to - 1) }
-}
-
 proof fn last_gap(gaps: u64) {
   spec size = (~gaps).leading_zeros()
   claim every k in 0..block_size {
@@ -71,14 +62,6 @@ proof fn looks_past_gap(
 
   if end >= size { return }
   last_gap(gaps)
-  prove every at in end - in_gap..end { is_gap(text, at) } by {
-    prove has_bit(gaps, at - block * block_size)
-  }
-
-  across_gap(text, end - in_gap, end)
-  prove if in_gap < block_size {
-    not has_bit(gaps, 63 - in_gap) and not is_gap(text, end - 1 - in_gap)
-  }
 }
 
 proof fn kind_at(tile: Tile, at: Int) {
@@ -89,8 +72,6 @@ proof fn kind_at(tile: Tile, at: Int) {
   claim (kind is :semicolon) == (tile.text[at] == ';' and is_code(tile.text, at))
 
   lexes_like_zones(tile, at)
-  lexes_like_zones(tile, at + 1)
-  prove tile.text[..at + 1][..at] == tile.text[..at]
 }
 
 proof fn follows_like_lexer(tile: Tile, at: Int) {
@@ -102,7 +83,6 @@ proof fn follows_like_lexer(tile: Tile, at: Int) {
   if at > 0 {
     follows_like_lexer(tile, at - 1)
     kind_at(tile, at - 1)
-    prove tile.text[..at][..at - 1] == tile.text[..at - 1]
   }
 }
 
@@ -119,9 +99,6 @@ proof fn bits_at(tile: Tile, block: Int, k: Int) {
   claim has_bit(words.all(), k) == is_in_word(tile.text[at])
 
   words_describe(tile, block, k)
-  prove tile.kinds.has_strings_and_gaps(tile.text, block, tile.size)
-    and tile.kinds.has_symbols(tile.text, block)
-  prove has_bit(tile.kinds.semicolons[block], k) == (tile.text[at] == ';')
 }
 
 spec fn Kinds.awaiting_entity(self, block: Int) -> u64 {

@@ -48,20 +48,6 @@ proof fn words_describe(tile: Tile, block: Int, k: Int) {
   spec words = tile.kinds.words_at(lead + block)
   claim has_bit(words.code, k) == (at < tile.size and is_code(tile.text, at))
   claim if block * block_size < tile.size { words.describes(k, tile.text[at]) }
-
-  prove tile.kinds.has_strings_and_gaps(tile.text, block, tile.size)
-  prove has_bit(tile.kinds.strings[lead + block], k)
-    == (at < tile.size and is_quoted(tile.text, at))
-  prove has_bit(tile.kinds.gaps[lead + block], k) == (at >= tile.size or is_gap(tile.text, at))
-  if block * block_size < tile.size {
-    prove tile.kinds.has_symbols(tile.text, block)
-    prove has_bit(words.letters, k) == is_letter(tile.text[at])
-    prove has_bit(words.underscores, k) == (tile.text[at] == '_')
-    prove has_bit(words.digits, k) == amounts.is_digit(tile.text[at])
-    prove has_bit(words.hashes, k) == (tile.text[at] == '#')
-    prove has_bit(words.minuses, k) == (tile.text[at] == '-')
-    prove has_bit(words.points, k) == (tile.text[at] == '.')
-  }
 }
 
 // The words of the byte at `at`, and of the one before it.
@@ -108,19 +94,10 @@ proof fn spelling_rules(now: Words, earlier: Words, k: bits.Bit) {
   }
 
   claim now.all() & now.code != all_bits
-
-  are_apart(bits.next(now.needing_digits(), earlier.needing_digits()), all_bits, ~now.digits, k)
-  are_apart(now.points, now.code, bits.next_past(now.of_non_integers(), now.digits, is_carried), k)
 }
 
 proof fn no_stray_points(signs: u64, points: u64, late: u64, early: u64, letters: u64, code: u64) {
   claim if (signs | (points & (late | early)) | letters) & code == 0 { points & code & late == 0 }
-}
-
-proof fn are_apart(first: u64, second: u64, third: u64, k: bits.Bit) {
-  require first & second & third == 0
-
-  claim not (has_bit(first, k) and has_bit(second, k) and has_bit(third, k))
 }
 
 proof fn sign_has_digit(tile: Tile, at: Int) {
@@ -152,10 +129,6 @@ proof fn state_at(tile: Tile, at: Int) {
   claim if state is :word | :hash | :reference | :minus | :integer | :point | :decimal {
     is_in_word(byte)
   }
-
-  lexes_like_zones(tile, at - 1)
-  lexes_like_zones(tile, at)
-  prove tile.text[..at][..at - 1] == tile.text[..at - 1]
 }
 
 proof fn marks_references(tile: Tile, at: Int) {
@@ -169,10 +142,7 @@ proof fn marks_references(tile: Tile, at: Int) {
   words_around(tile, at)
   prove is_marked(tile.references, at)
     == (at < tile.size and is_code(tile.text, at) and byte_at(tile.text, at - 1) == '#')
-  if 0 < at < tile.size {
-    state_at(tile, at)
-    if tile.text[at - 1] == '#' and is_code(tile.text, at - 1) { sign_has_digit(tile, at - 1) }
-  }
+  if 0 < at < tile.size { state_at(tile, at) }
 }
 
 proof fn number_rule(now: Words, earlier: Words, numbers: u64, k: bits.Bit) {
@@ -201,7 +171,6 @@ proof fn marks_numbers(tile: Tile, at: Int) {
     tile.numbers[block],
     at % block_size,
   )
-  prove tile.text[..at + 1][..at] == tile.text[..at]
   if at > 0 { state_at(tile, at) }
 }
 
@@ -226,9 +195,7 @@ proof fn kinds_are_apart(tile: Tile, block: Int) {
     words_describe(tile, block, k)
   }
 
-  prove every k in 0..block_size { not has_bit(words.of_non_integers() & words.digits, k) } by {
-    words_describe(tile, block, k)
-  }
+  prove every k in 0..block_size { not has_bit(words.of_non_integers() & words.digits, k) }
 }
 
 proof fn no_block_of_digits(tile: Tile, block: Int) {
@@ -240,10 +207,7 @@ proof fn no_block_of_digits(tile: Tile, block: Int) {
   }
 
   words = tile.kinds.words_at(lead + block)
-  words_around(tile, start)
-  spelling_rules(words, tile.kinds.words_at(lead + block - 1), 0)
   k = (~(words.all() & words.code)).trailing_zeros()
-  prove k < block_size and not has_bit(words.all() & words.code, k)
   words_describe(tile, block, k)
 }
 
@@ -299,9 +263,6 @@ proof fn number_is_whole(tile: Tile, start: Int) {
   claim starts_number(tile.text, start), start + number.size < tile.size
 
   end = start + number.size
-  prove every at in start..end { amounts.is_digit(tile.text[at]) or tile.text[at] == '.' }
-  prove end < tile.size and not amounts.is_digit(tile.text[end])
-  prove every at in 0..number.size { number[at] == tile.text[start + at] }
   number_is_code(tile.text, start, end)
   point = start + number.find_or_end('.')
   if point < end {

@@ -52,27 +52,6 @@ spec fn is_gap(text: [u8], at: Int) -> Bool {
   is_hidden(text, at) or (is_blank(byte_at(text, at)) and not is_quoted(text, at))
 }
 
-proof fn zones_are_the_lexers(text: [u8], at: Int) {
-  require 0 <= at <= text.size, zone_at(text, at) is not :past_stray_slash
-  decreases at
-
-  claim zone_of(state_after(:blank, text[..at])) == zone_at(text, at)
-
-  if at > 0 {
-    zones_are_the_lexers(text, at - 1)
-    prove text[..at][..at - 1] == text[..at - 1]
-  }
-}
-
-proof fn stray_slash_hides_the_rest(text: [u8], from: Int, to: Int) {
-  require 0 <= from <= to <= text.size, zone_at(text, from) is :past_stray_slash
-  decreases to - from
-
-  claim zone_at(text, to) is :past_stray_slash
-
-  if from < to { stray_slash_hides_the_rest(text, from, to - 1) }
-}
-
 // The masks of a block, once the comments that come before `searched` have been blanked out.
 spec fn are_blanked(
   text: [u8],
@@ -162,15 +141,6 @@ proof fn one_more_byte(
   } else {
     at < searched or is_open(text, at + 1)
   }
-
-  parity = bits.running_parity(quotes)
-  prove has_bit(strings, k) == (has_bit(parity, k) != (in_string != 0))
-  prove if k > 0 {
-    has_bit(strings, k - 1) == (has_bit(parity, k - 1) != (in_string != 0))
-  }
-
-  prove has_bit(slashes & ~strings, k) == (has_bit(slashes, k) and not has_bit(strings, k))
-  prove has_bit(parity, k) == (has_bit(parity, k - 1) != has_bit(quotes, k))
 }
 
 // Until */ comes, everything is part of the comment.
@@ -183,8 +153,6 @@ proof fn comment_goes_on(text: [u8], start: Int, end: Int) {
   claim every at in start + 1..end + 1 { not is_open(text, at) }
   claim zone_at(text, end)
     == if end > start + 2 and text[end - 1] == '*' { :comment_star } else { :comment }
-
-  prove zone_at(text, start + 1) is :slash
 
   if end > start + 2 { comment_goes_on(text, start, end - 1) }
 }
@@ -328,14 +296,6 @@ proof fn has_its_code(kinds: Kinds, text: [u8], block: Int, k: Int, symbol: Symb
 
   spec code = code_of(byte_at(text, block * block_size + k))
   claim kinds.has_code(block, k, Int(symbol)) == (code == Int(symbol))
-
-  codes_are_right(byte_at(text, block * block_size + k))
-  prove every bit in 0..4 {
-    has_bit(kinds.code_bits[bit][block], k) == has_bit(code, bit)
-  }
-
-  prove (code == Int(symbol))
-    == every bit in 0..4 { has_bit(code, bit) == has_bit(u64(Int(symbol)), bit) }
 }
 
 proof fn marks_have_code(kinds: Kinds, text: [u8], block: Int, symbol: Symbol) {
@@ -419,12 +379,6 @@ proof fn lexes_like_zones(tile: Tile, at: Int) {
   require tile.is_cut(), 0 <= at <= tile.size
 
   claim zone_of(state_after(:blank, tile.text[..at])) == zone_at(tile.text, at)
-
-  if zone_at(tile.text, at) is :past_stray_slash {
-    stray_slash_hides_the_rest(tile.text, at, tile.size)
-  }
-
-  zones_are_the_lexers(tile.text, at)
 }
 
 proof fn ends_with_semicolon(tile: Tile) {
@@ -433,7 +387,6 @@ proof fn ends_with_semicolon(tile: Tile) {
   claim state_after(:blank, tile.text[..tile.size]) is :semicolon
 
   lexes_like_zones(tile, tile.size - 1)
-  prove tile.text[..tile.size][..tile.size - 1] == tile.text[..tile.size - 1]
 }
 
 proof fn has_lexers_kind(tile: Tile, at: Int) {
@@ -442,10 +395,6 @@ proof fn has_lexers_kind(tile: Tile, at: Int) {
   claim tile.has_kind(at, state_after(:blank, tile.text[..at + 1]))
 
   lexes_like_zones(tile, at)
-  lexes_like_zones(tile, at + 1)
-  prove tile.text[..at + 1][..at] == tile.text[..at]
   (block, k) = (at / block_size, at % block_size)
-  prove tile.kinds.has_strings_and_gaps(tile.text, block, tile.size)
-  prove has_bit(tile.kinds.strings[lead + block], k) == is_quoted(tile.text, at)
   prove has_bit(tile.kinds.gaps[lead + block], k) == is_gap(tile.text, at)
 }
