@@ -72,6 +72,7 @@ pub proof fn equal_keys_agree(first: [Value], second: [Value]) {
 
   claim (key_of(first) == key_of(second)) == all_agree(first, second)
 
+  // A token ends at the first mark that's outside the quotes, so equal keys begin with equal ones.
   if first.size > 0 { first_token(first) }
   if second.size > 0 { first_token(second) }
   if first.size == 0 or second.size == 0 { return }

@@ -302,62 +302,25 @@ simd fn Tile.find_strings_and_comments(edit self) {
 
       outside = kinds.slashes[block] & ~(kinds.strings[lead + block] ^ in_string)
       start = block * block_size + outside.trailing_zeros()
-      proof search_block(
-        @text,
-        block,
-        searched,
-        in_string,
-        kinds.gaps[lead + block],
-        kinds.slashes[block],
-        kinds.quotes[block],
-        outside.trailing_zeros(),
-      )
+      proof search_block(kinds, @text, block, searched, in_string, outside.trailing_zeros())
       end = min(end_of_comment(@text, start), @blocks * block_size)
       spec before = kinds
       kinds.blank_out(start, end)
       prove every other in 0..@blocks { kinds.has_comments_before(@text, other, end) } by {
-        blank_block(
-          @text,
-          other,
-          searched,
-          start,
-          end,
-          before.gaps[lead + other],
-          before.slashes[other],
-          before.quotes[other],
-        )
+        blank_block(before, @text, other, searched, start, end)
       }
 
       spec searched = end
     }
 
-    proof search_block(
-      @text,
-      block,
-      searched,
-      in_string,
-      kinds.gaps[lead + block],
-      kinds.slashes[block],
-      kinds.quotes[block],
-      block_size,
-    )
-    spec next = max(searched, (block + 1) * block_size)
-
+    proof search_block(kinds, @text, block, searched, in_string, block_size)
     kinds.strings[lead + block] ^= in_string
     in_string = bits.spread(kinds.strings[lead + block], 63)
-    spec searched = next
+    spec searched = max(searched, (block + 1) * block_size)
   }
 
   for block in 0..@blocks {
-    proof finish_block(
-      @text,
-      block,
-      searched,
-      kinds.strings[lead + block],
-      kinds.gaps[lead + block],
-      kinds.slashes[block],
-      kinds.quotes[block],
-    )
+    proof finish_block(kinds, @text, block, searched)
     strings = kinds.strings[lead + block] | kinds.quotes[block]
     gaps = kinds.gaps[lead + block] & ~strings
     kinds.strings[lead + block] = strings
@@ -429,14 +392,7 @@ simd fn Tile.look_back(edit self) {
       knows_semicolon(@text, done, @size, kinds.byte_before[done])
     }
 
-    proof looks_past_gap(
-      @text,
-      block,
-      @size,
-      kinds.strings[lead + block],
-      kinds.gaps[lead + block],
-      last_byte,
-    )
+    proof looks_past_gap(kinds, @text, block, @size, last_byte)
     depth +%= replace(edit kinds.depth_before[block], depth)
     in_gap = replace(edit kinds.byte_before[block], last_byte)
     if in_gap < block_size { last_byte = @text[block * block_size + 63 - Int(in_gap)] }

@@ -39,18 +39,11 @@ proof fn last_gap(gaps: u64) {
   }
 }
 
-proof fn looks_past_gap(
-  text: [u8],
-  block: Int,
-  size: Int,
-  strings: u64,
-  gaps: u64,
-  last_byte: u64,
-) {
-  require block >= 0,
-    are_strings_and_gaps(text, block, size, strings, gaps),
+proof fn looks_past_gap(kinds: Kinds, text: [u8], block: Int, size: Int, last_byte: u64) {
+  require kinds.has_strings_and_gaps(text, block, size),
     knows_semicolon(text, block, size, last_byte)
 
+  spec gaps = kinds.gaps[lead + block]
   spec in_gap = (~gaps).leading_zeros()
   spec end = (block + 1) * block_size
   claim knows_semicolon(

@@ -72,19 +72,22 @@ spec fn are_blanked(
 
 // Up to the first slash that's outside the strings, the count of quotes says what's inside one.
 proof fn search_block(
+  kinds: Kinds,
   text: [u8],
   block: Int,
   searched: Int,
   in_string: u64,
-  gaps: u64,
-  slashes: u64,
-  quotes: u64,
   count: Int,
 ) {
+  require 0 <= block < max_blocks
+
+  spec gaps = kinds.gaps[lead + block]
+  spec slashes = kinds.slashes[block]
+  spec quotes = kinds.quotes[block]
   spec start = block * block_size
   spec strings = bits.running_parity(quotes) ^ in_string
 
-  require 0 <= block, start + block_size <= text.size, 0 <= count <= block_size
+  require start + block_size <= text.size, 0 <= count <= block_size
   require are_blanked(text, block, searched, gaps, slashes, quotes)
   require start <= searched, searched >= start + block_size or is_open(text, searched)
   require in_string == if zone_at(text, start) is :string { all_bits } else { 0 }
@@ -106,7 +109,7 @@ proof fn search_block(
   }
 
   if count > 0 {
-    search_block(text, block, searched, in_string, gaps, slashes, quotes, count - 1)
+    search_block(kinds, text, block, searched, in_string, count - 1)
     one_more_byte(text, block, searched, in_string, gaps, slashes, quotes, count - 1)
   }
 
@@ -207,16 +210,13 @@ spec fn Kinds.is_unchanged(self, before: Kinds, block: Int) -> Bool {
 }
 
 // The next comment is from `start` up to `end`.
-proof fn blank_block(
-  text: [u8],
-  block: BlockCount,
-  searched: Int,
-  start: Size,
-  end: Size,
-  gaps: u64,
-  slashes: u64,
-  quotes: u64,
-) {
+proof fn blank_block(kinds: Kinds, text: [u8], block: Int, searched: Int, start: Size, end: Size) {
+  require 0 <= block < max_blocks
+
+  spec gaps = kinds.gaps[lead + block]
+  spec slashes = kinds.slashes[block]
+  spec quotes = kinds.quotes[block]
+
   require are_blanked(text, block, searched, gaps, slashes, quotes), searched <= start <= end
   require every at in searched..start { not is_hidden(text, at) }
   require every at in start..end { is_hidden(text, at) }
@@ -242,16 +242,15 @@ spec fn Kinds.has_strings_and_gaps(self, text: [u8], block: Int, size: Int) -> B
     and are_strings_and_gaps(text, block, size, @strings[lead + block], @gaps[lead + block])
 }
 
-proof fn finish_block(
-  text: [u8],
-  block: Int,
-  searched: Int,
-  strings: u64,
-  gaps: u64,
-  slashes: u64,
-  quotes: u64,
-) {
-  require 0 <= block < max_blocks, max_size <= text.size, searched >= (block + 1) * block_size
+proof fn finish_block(kinds: Kinds, text: [u8], block: Int, searched: Int) {
+  require 0 <= block < max_blocks
+
+  spec gaps = kinds.gaps[lead + block]
+  spec slashes = kinds.slashes[block]
+  spec quotes = kinds.quotes[block]
+  spec strings = kinds.strings[lead + block]
+
+  require max_size <= text.size, searched >= (block + 1) * block_size
   require are_blanked(text, block, searched, gaps, slashes, quotes),
     are_in_strings(text, block, strings)
 
