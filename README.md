@@ -50,12 +50,28 @@ There are two ways to copy an entity, which give the same bytes:
 An entity that's longer than a chunk is copied by one core, at 80 to 300 MB a second. So is a chunk that begins or ends inside a string that looks like more entities.
 
 ## What's proved
-These are proved of the parts that make each decision on the plain way. That the joiner passes them the right tokens, and writes out their answers, is only tested. **The fast way is only tested,** against the plain one. It finds strings and comments, shifts references and converts lengths by code of its own, so these proofs don't cover most of a large model's bytes.
+`stet prove --list-claims` lists the claims. Their longer proofs are in src/proofs/.
+
+**For the whole join**
+- **Numbers.** Each model's numbers begin above the last model's, and above every shared definition's. So an ordinary entity's new number is nobody else's, and no reference lands in another model's range. That's proved of each model's numbering, which the points below tie to the entities.
+- **Chunks.** What a core copied ahead is used only where the parser awaits an entity, and where all of the model before it ends outside any string or comment. It ends outside them too, and the rest of its chunk is read once, in order. Writing the pieces out in that order is only tested, and so is handing on a stretch's first, last and highest numbers.
+
+**For each tile that the fast way takes,** which is up to 16 KB of entities (`Workspace.copy_tile` sums this up)
+- **Strings and comments.** It finds exactly those that the lexer's rules do. It changes only references and numbers outside them, and copies every other byte as it is.
+- **References.** It replaces every one with the number that the model's numbering gives, whether it shifts it or looks up a shared definition. It notes the highest, so that one past the model's end is refused.
+- **Numbers.** Each entity begins with a number, which is above those before it.
+- **Lengths.** A number that it converts is multiplied exactly, and gets the same text as on the plain way.
+- These are only tested: which numbers it takes for lengths, that it declines the wrong types, fields and punctuation, and that it takes ordinary entities at all.
+
+**For the parts that make each decision on the plain way.** That the joiner passes them the right tokens, and writes out their answers, is only tested.
 - **Numbers.** Each ordinary entity gets a number above all that were given out before it, and so does each shared definition that's kept.
-- **References.** A reference gets the same new number as the entity that it names, or that entity's shared equivalent. If a model is accepted, none of its references to ordinary entities lands in another model's range.
-- **Strings and comments.** By the lexer's rules, no token starts inside one, and only a quote or `*/` ends it. The parser renumbers every reference token and no other.
-- **Merging.** A definition is merged exactly when an earlier one has the same key, and definitions with different keys never share a number. The bytes counted against the table never pass its bound. Building a key from a name and a converted height is only tested.
-- **Units.** The factor between two units is exact. Multiplying a length by it is only tested.
+- **References.** A reference gets the same new number as the entity that it names, or that entity's shared equivalent.
+- **Strings and comments.** By the lexer's rules, no token starts inside one, and only a quote or `*/` ends it. Its table follows those rules. The parser renumbers every reference token and no other.
+- **Lengths.** A converted length is exactly as long as it was, between any two units that are accepted.
+- **Merging.** Unless it has an unset value, a definition is merged exactly when an earlier one has the same key, and definitions with different keys never share a number. Two keys are equal exactly when the definitions agree in every token, so for two floors, when they have the same name and are exactly as high. That takes the tokens to follow the grammar, which the parser checks on every run.
+- **Memory.** The bytes counted against the table never pass its bound. The program's real memory is only tested.
+
+The proofs are about runs that don't panic. Most indexes are still checked as the program runs.
 
 ## What's tested
 - Whole joins, against a plain version that works from generated data, in chunks as small as one byte, and on damaged models.
