@@ -189,3 +189,13 @@ test "an input is read to the size that it had at first"
   io.open_to_write("model").resize(3)
   expect shrunk.read_into(edit buffer) fails Unreadable { error: io.Error { reason: :busy, .. } }
 }
+
+test "a model that's exported again during the join isn't mixed with its old self"
+    with Fs, Disk, FileInfo, FileControl = FakeDisk.new() {
+  io.save("model", "floor 1, wall 1")
+  var model = open_input("model"), buffer = [u8(0); 9]
+  expect model.read_into(edit buffer) == 9
+  _ = tasks.sleep(1s)
+  io.open_to_write("model").write_at(0, "floor 2, wall 2")
+  expect model.read_into(edit buffer) fails Unreadable { error: io.Error { reason: :changed, .. } }
+}
