@@ -1,8 +1,9 @@
 // These tests run the real main on a simulated machine.
 import server/scenarios {
-  CommandResult, check_all_or_nothing, check_concurrent, read_file, read_file_bytes, run_command,
-  start_command, write_file,
+  CommandResult, check_all_or_nothing, check_concurrent, main_host, read_file, read_file_bytes,
+  run_command, start_command, write_file,
 }
+import sim
 import system { FakeDisk }
 import ./helpers { sample_schema }
 
@@ -198,4 +199,37 @@ test "a model that's exported again during the join isn't mixed with its old sel
   _ = tasks.sleep(1s)
   io.open_to_write("model").write_at(0, "floor 2, wall 2")
   expect model.read_into(edit buffer) fails Unreadable { error: io.Error { reason: :changed, .. } }
+}
+
+// Every part of it shows which version it is. It's in the output's unit, so it joins to itself.
+fn export(version: Int, count: Int) -> Text {
+  entities = List.filled_by(count, at => "#{at + 2}=NOTE('{"x".repeat(900)}',{version});\n")
+  "MODEL mm;\n#1=FLOOR('L1',{version});\nDATA;\n{entities.join("")}END;\n"
+}
+
+test "whenever a model is written over, the join is of one whole version or can't read it"
+    with scenarios {
+  set_time_limit(120s)
+  count = each(6, 160)  // for one core, and for several
+  (first, second) = (export(1, count), export(2, count + each(-1, 0, 1)))
+  last_operation = 40
+  operation = each(1..=last_operation)
+  with_tool(() => {
+    write_file("model", first)
+    write_file("out", "old")
+    _ = tasks.sleep(1s)
+    (result, change) = sim.pause_at_file_operation(
+      operation,
+      1m,
+      () => run_command("-s types -o out model"),
+      _ => write_file("model", second),
+    )
+
+    if operation == last_operation { expect change is none }  // So no operation was left out.
+    if result.exit_code == 0 {
+      expect read_file("out") == first or read_file("out") == second
+    } else {
+      expect change is not none and result.exit_code == 2 and read_file("out") == "old"
+    }
+  })
 }
