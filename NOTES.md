@@ -28,5 +28,5 @@ The spec leaves the format open. These choices are the ones that the owner is li
 - A failed join ends a pipe that `--out` names with `JOIN FAILED`, as it does standard output. One that's killed or can't write adds no such line, so only its exit code tells.
 - `--out` can't name an input or the schema.
 - All the inputs are open at once, so the system's limit on open files applies. Within 64 of that limit, a join uses one core.
-- A regular file is read up to the size that it had when the join began. One that gets shorter can't be read.
+- A model that's written to while it's being read can't be read, even if it only grows. That's judged by its size and its time of modification. One that's replaced by a rename is joined as it was.
 - A join that succeeds says on standard error how many entities it wrote and how many definitions it merged.

@@ -80,6 +80,7 @@ The proofs are about runs that don't panic. Most indexes are still checked as th
 - The lexer's lookup table, against its rules, for every state and byte.
 - Converted lengths, against big integers.
 - That a failed join prints no whole model, wherever an input is cut short and if it ends inside a string or a comment.
+- That a model that's written over at any point of a join is never mixed with its old version.
 - That a failure, a kill or a power cut leaves the old output file or the whole new one.
 - The built program's output and memory on large models, numbers of every size, a 180 MB entity and a full table (test/large.py).
 

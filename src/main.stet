@@ -59,14 +59,14 @@ fn refuse_to_replace_input(options: Options) fails Failure {
   }
 }
 
-// A regular file is read straight into the caller's buffer, up to the size that it had at first.
-type Opened = file(io.File, size: Size, at: Size) | stream(io.Reader)
+// A regular file is read straight into the caller's buffer, for as long as it stays as it was.
+type Opened = file(io.File, at_first: io.Stat, at: Size) | stream(io.Reader)
 
 fn open_input(path: Path) -> Opened fails io.Error {
   file = io.open(path)
   stat = file.stat()
   if stat.kind is :file and stat.size > 0 {
-    :file(file, stat.size, 0)
+    :file(file, stat, 0)
   } else {
     :stream(file.into_reader())
   }
@@ -77,14 +77,17 @@ Opened is Input {
     @read_some(edit buffer) catch error { fail Unreadable { error } }
   }
 
-  fn is_small(self) -> Bool { self is :file(_, size, _) and size <= 64 << 10 }
+  fn is_small(self) -> Bool { self is :file(_, at_first, _) and at_first.size <= 64 << 10 }
 }
 
 fn Opened.read_some(edit self, edit buffer: [u8]) -> Size fails io.Error {
   match edit self {
-    :file(file, size, at) => {
-      count = min(buffer.size, size - at)
-      if file.read_at(at, edit buffer[..count]) < count { fail file.error(:busy) }
+    :file(file, at_first, at) => {
+      count = min(buffer.size, at_first.size - at)
+      is_short = file.read_at(at, edit buffer[..count]) < count
+
+      // This comes after the read, so that no byte of a later version is ever passed on.
+      if is_short or has_changed(file, at_first) { fail file.error(:changed) }
       at += count
       count
     }
@@ -95,6 +98,11 @@ fn Opened.read_some(edit self, edit buffer: [u8]) -> Size fails io.Error {
       count
     }
   }
+}
+
+fn has_changed(file: io.File, at_first: io.Stat) -> Bool fails io.Error {
+  now = file.stat()
+  now.size != at_first.size or now.modified != at_first.modified
 }
 
 // A file that's being saved. The disk takes about as long as the join does, so it's set to work

@@ -181,14 +181,21 @@ test "a reader that goes away ends the tool with 141" with scenarios {
   })
 }
 
-test "an input is read to the size that it had at first"
+test "an input that grows or shrinks can't be read"
     with Fs, Disk, FileInfo, FileControl = FakeDisk.new() {
   io.save("model", "12345")
-  var grown = open_input("model"), shrunk = open_input("model"), buffer = [u8(0); 9]
-  io.open_to_write("model").resize(7)
-  expect grown.read_into(edit buffer) == 5 and grown.read_into(edit buffer) == 0
-  io.open_to_write("model").resize(3)
-  expect shrunk.read_into(edit buffer) fails Unreadable { error: io.Error { reason: :busy, .. } }
+  var model = open_input("model"), buffer = [u8(0); 9]
+  io.open_to_write("model").resize(each(3, 7))
+  expect model.read_into(edit buffer) fails Unreadable { error: io.Error { reason: :changed, .. } }
+}
+
+test "an input is still read whole once another file has taken its name"
+    with Fs, Disk, FileInfo, FileControl = FakeDisk.new() {
+  io.save("model", "12345")
+  var model = open_input("model"), buffer = [u8(0); 9]
+  io.save("model", "abcdefg")
+  expect model.read_into(edit buffer) == 5 and buffer[..5] == "12345"
+  expect model.read_into(edit buffer) == 0
 }
 
 test "a model that's exported again during the join isn't mixed with its old self"
