@@ -30,12 +30,14 @@ fails_visibly() {
   [ "$(tail -n 1 through)" = "JOIN FAILED" ]
 }
 
+ln -s /dev/stdout link_to_stdout
 for lines in 1 100000; do
   { echo 'MODEL m;DATA;/* never closed'; yes 'END;' | head -n $lines; } > open
   cat pipe > through &
   fails_visibly pipe
   fails_visibly /dev/stdout > through
   fails_visibly /dev/fd/3 3> through
+  fails_visibly link_to_stdout > through
 done
 
 # A joined model can be joined in its turn.
