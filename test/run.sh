@@ -21,23 +21,43 @@ join_models "$demo/structure.model" "$demo/plumbing.model" "$demo/wiring.model" 
 wait
 diff joined through
 
-# What a failed join sends to a stream doesn't end as a whole model does, however much it is.
+# What a failed join sends to a stream doesn't end as a whole model does, however much it is, and
+# however the stream is named. On standard error, the message comes after it.
 fails_visibly() {
   code=0
-  join_models open -o "$1" 2> message || code=$?
+  join_models open -o "$1" || code=$?
   wait
   [ "$code" = 1 ]
-  [ "$(tail -n 1 through)" = "JOIN FAILED" ]
+  [ "$(grep -v '^joiner: ' through | tail -n 1)" = "JOIN FAILED" ]
 }
 
-ln -s /dev/stdout link_to_stdout
+# Prints the name, another spelling of it, a link to it and a link to that.
+names_for() {
+  ln -sf "$1" near
+  ln -sf near far
+  echo "$1" "$(dirname "$1")/./$(basename "$1")" near far
+}
+
 for lines in 1 100000; do
   { echo 'MODEL m;DATA;/* never closed'; yes 'END;' | head -n $lines; } > open
-  cat pipe > through &
-  fails_visibly pipe
-  fails_visibly /dev/stdout > through
-  fails_visibly /dev/fd/3 3> through
-  fails_visibly link_to_stdout > through
+  for name in $(names_for pipe); do
+    cat pipe > through &
+    fails_visibly "$name" 2> message
+  done
+
+  for stream in /dev/stdout /dev/fd/1 /proc/self/fd/1; do
+    for name in $(names_for $stream); do fails_visibly "$name" > through 2> message; done
+  done
+
+  for name in $(names_for /dev/stderr); do fails_visibly "$name" 2> through; done
+  for name in /dev/fd/3 /dev/./fd/3; do fails_visibly "$name" 3> through 2> message; done
+
+  # A file is left as it was.
+  for name in $(names_for kept); do
+    echo old > kept
+    if join_models open -o "$name" 2> message; then exit 1; fi
+    [ "$(cat kept)" = old ]
+  done
 done
 
 # A joined model can be joined in its turn.
