@@ -175,21 +175,18 @@ fn print_model(settings: Settings, take inputs: List<Opened>) -> Summary {
 
 // Writes to an output that has no Writer, such as a named pipe.
 fn stream_model(settings: Settings, take inputs: List<Opened>, path: Path) -> Summary {
-  is_stream = path.display().starts_with("/dev/fd/")
-    or (io.stat(path) is some(stat) and stat.kind is not :file)
   var summary: Summary? = none, refusal: BadModel? = none, lost_input: Unreadable? = none
   io.save_or_print(path, write => {
     summary = joiner.join(settings, inputs.take(), Holding {}, holding => {
       write(holding.held)
       holding.held.clear()
     }).0 catch failure {
-      // Failing in here drops what's buffered. That's right for a file, but a stream needs its
-      // last line.
+      // Failing in here would drop what's buffered, and this line with it.
       write(failure_line) catch _ {}
       match failure {
-        BadModel(bad) if is_stream => refusal = bad
-        Unreadable(cause) if is_stream => lost_input = cause
-        else => fail failure
+        BadModel(bad) => refusal = bad
+        Unreadable(cause) => lost_input = cause
+        io.Error(error) => fail error
       }
 
       return
@@ -199,6 +196,18 @@ fn stream_model(settings: Settings, take inputs: List<Opened>, path: Path) -> Su
   if refusal is some(bad) { fail bad }
   if lost_input is some(cause) { fail cause }
   summary else panic("a join that didn't fail has a summary")
+}
+
+// Only a regular file has a Writer. This says whether that's why the path was refused one.
+fn is_stream(path: Path, refusal: io.Error) -> Bool fails io.Error {
+  match refusal.reason {
+    :invalid | :not_file => true
+    // That's also how a link to a stream is refused, as under /proc.
+    :denied => (io.stat(path) is some(stat) and stat.kind is not :file)
+      or io.is_same_file(path, "/dev/stdout")
+      or io.is_same_file(path, "/dev/stderr")
+    else => false
+  }
 }
 
 fn write_model(
@@ -214,9 +223,7 @@ fn write_model(
     (summary, saving) = joiner.join(settings, inputs.take(), saving, _ => {})
     writer = saving.writer.take()
   }) catch io.Error(error) {
-    // Only a regular file has a Writer, so go on unless the join has taken the inputs. If the fault
-    // was another, it comes up again.
-    if inputs.is_empty() { fail error }
+    if inputs.is_empty() or not is_stream(path, error) { fail error }  // A join takes the inputs.
   }
 
   summary else stream_model(settings, inputs, path)

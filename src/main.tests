@@ -92,6 +92,16 @@ test "a failed join leaves no whole model" with scenarios {
   })
 }
 
+test "a file that can't be saved at first isn't taken for a stream"
+    with Fs, Disk, FileInfo, FileControl = FakeDisk.new() {
+  io.save("late", notes + "?")
+  io.save("out", "old")
+  settings = Settings { schema: schema.parse(sample_schema), unit: :mm, max_shared_bytes: 99 }
+  Disk.draft.answer_next(:failed(each(:denied, :full, :busy, :too_many, :other)))
+  expect write_model(settings, [open_input("late")], "out", 1 << 20) fails io.Error { .. }
+  expect io.read("out") == "old".bytes
+}
+
 // Neither a person who looks at the last line nor another join takes it for a whole model.
 fn expect_no_whole_model(command: Str) {
   printed = run_command(command)

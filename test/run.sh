@@ -52,6 +52,13 @@ for lines in 1 100000; do
   for name in $(names_for /dev/stderr); do fails_visibly "$name" 2> through; done
   for name in /dev/fd/3 /dev/./fd/3; do fails_visibly "$name" 3> through 2> message; done
 
+  for name in $(names_for /proc/self/fd/3); do  # as zsh names >(command)
+    cat pipe > through &
+    { join_models open -o "$name" 2> message || [ $? = 1 ]; } 3> pipe
+    wait
+    [ "$(tail -n 1 through)" = "JOIN FAILED" ]
+  done
+
   # A file is left as it was.
   for name in $(names_for kept); do
     echo old > kept
