@@ -79,6 +79,13 @@ join_models part -o link 2> message || code=$?
 [ "$code" = 2 ]
 grep -q 'the output would replace part' message
 
+# Nor may standard output be one.
+cp "$demo/plumbing.model" model
+code=0
+join_models model >> model 2> message || code=$?
+cmp model "$demo/plumbing.model"
+[ "$code" = 2 ]
+
 # Lost output is a failure.
 code=0
 join_models part > /dev/full 2> message || code=$?
