@@ -79,12 +79,34 @@ join_models part -o link 2> message || code=$?
 [ "$code" = 2 ]
 grep -q 'the output would replace part' message
 
-# Nor may standard output be one.
-cp "$demo/plumbing.model" model
+# No input is harmed, however the output gets to it.
+is_refused() {
+  code=0
+  "$PROGRAM" -s schema first /dev/stdin "$@" < second 2> message || code=$?
+  cmp schema "$demo/building.schema" >&2
+  cmp first "$demo/structure.model" >&2
+  cmp second "$demo/plumbing.model" >&2
+  [ "$code" = 2 ]
+}
+
+cat "$demo/building.schema" > schema
+cat "$demo/structure.model" > first
+cat "$demo/plumbing.model" > second
+for input in schema first second; do
+  ln -f $input hard
+  for name in $(names_for $input) hard; do
+    is_refused -o "$name"
+    is_refused >> "$name"
+    is_refused 1<> "$name"
+    is_refused -o /dev/stdout >> "$name"
+    is_refused -o /dev/fd/3 3<> "$name"
+  done
+done
+
+# A device isn't harmed by being both, as a terminal may be. This one is just an empty model.
 code=0
-join_models model >> model 2> message || code=$?
-cmp model "$demo/plumbing.model"
-[ "$code" = 2 ]
+join_models /dev/stdin < /dev/null > /dev/null 2> message || code=$?
+[ "$code" = 1 ]
 
 # Lost output is a failure.
 code=0
