@@ -49,10 +49,19 @@ fn read_schema(file: cli.File) -> Schema fails Failure {
   }
 }
 
+// The file that the model goes to. A terminal or a socket can be an input too, and come to no harm.
+fn output_file(options: Options) -> Path? {
+  if options.out is some(out) { return out.path() }
+
+  // Printing still has to work on a system that won't say where it goes.
+  stat = try (io.stat("/dev/stdout") catch _ { none })
+  if stat.kind is :file { "/dev/stdout" } else { none }
+}
+
 fn refuse_to_replace_input(options: Options) fails Failure {
-  out = options.out else return
+  out = output_file(options) else return
   for input in options.models + [options.schema] {
-    is_input = io.is_same_file(input.path(), out.path()) catch error { fail unreadable(error) }
+    is_input = io.is_same_file(input.path(), out) catch error { fail unreadable(error) }
     if is_input {
       fail Failure { fault: :cannot_start, message: "the output would replace {input.text()}" }
     }
