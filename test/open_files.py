@@ -1,5 +1,8 @@
 #!/usr/bin/env python3
-"""Runs the built program, $PROGRAM, close to its limit on open files."""
+"""Runs the built program, $PROGRAM, close to its limit on open files.
+
+However the files came to be open, a join does just what it would on one core.
+"""
 import os
 import resource
 import subprocess
@@ -8,20 +11,37 @@ LIMIT = 128
 POINTS = 100_000  # enough to start the other cores
 
 
-def join(pipe_count):
+def filled_pipe():
+    reader, writer = os.pipe()
+    os.write(writer, b"MODEL m;DATA;#1=POINT(1);END;")
+    os.close(writer)
+    return reader
+
+
+def join(pipe_count, idle_count, options, variables):
     """Names each pipe as a shell does for <(command), so the program has it open twice."""
-    writers = [subprocess.Popen(["cat", "long"], stdout=subprocess.PIPE) for _ in range(pipe_count)]
-    pipes = [writer.stdout.fileno() for writer in writers]
+    pipes = [filled_pipe() for _ in range(pipe_count)]
+    idle = [os.open("schema", os.O_RDONLY) for _ in range(idle_count)]
+    models = ["long", *(f"/dev/fd/{pipe}" for pipe in pipes)]
     result = subprocess.run(
-        [os.environ["PROGRAM"], "-s", "schema", *(f"/dev/fd/{pipe}" for pipe in pipes)],
-        pass_fds=pipes,
+        [os.environ["PROGRAM"], "-s", "schema", *options, *models],
+        pass_fds=pipes + idle,
         preexec_fn=lambda: resource.setrlimit(resource.RLIMIT_NOFILE, (LIMIT, LIMIT)),
-        capture_output=True,
+        env=os.environ | variables,
+        stdout=subprocess.DEVNULL,
+        stderr=subprocess.PIPE,
     )
-    for writer in writers:
-        writer.stdout.close()
-        writer.wait()
+    for file in pipes + idle:
+        os.close(file)
     return result
+
+
+def exit_code(pipe_count, idle_count, options):
+    on_one = join(pipe_count, idle_count, options, {"STET_CORES": "1"})
+    on_all = join(pipe_count, idle_count, options, {})
+    assert on_all.returncode == on_one.returncode, (pipe_count, idle_count, on_all.stderr)
+    assert on_all.returncode == 0 or b"too many files are open" in on_all.stderr, on_all.stderr
+    return on_all.returncode
 
 
 with open("schema", "w") as schema:
@@ -29,5 +49,9 @@ with open("schema", "w") as schema:
 with open("long", "w") as model:
     model.writelines(["MODEL m;DATA;", *(f"#{n + 1}=POINT(1);\n" for n in range(POINTS)), "END;"])
 
-result = join(60)
-assert result.returncode == 0, result.stderr
+# Each range begins with room to spare, and ends past the limit.
+for options in [], ["-o", "out"]:
+    codes = [exit_code(count, 0, options) for count in range(55, 63)]
+    assert codes[0] == 0 and codes[-1] != 0, codes
+    codes = [exit_code(0, count, options) for count in range(110, 124)]
+    assert codes[0] == 0 and codes[-1] != 0, codes
