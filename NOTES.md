@@ -27,6 +27,6 @@ The spec leaves the format open. These choices are the ones that the owner is li
 - A definition that gets merged counts toward `--shared-bytes` too, since its old number has to be remembered.
 - A failed join ends a pipe or another stream that `--out` names with `JOIN FAILED`, as it does standard output. One that's killed or can't write adds no such line, so only its exit code tells.
 - `--out` can't name an input or the schema, and standard output can't be sent to one.
-- All the inputs are open at once, so the system's limit on open files applies. Within 64 of that limit, a join uses one core.
+- All the inputs are open at once, so the system's limit on open files applies, and a `<(command)` counts twice. Within 64 of that limit, a join uses one core.
 - A model that's written to while it's being read can't be read, even if it only grows. That's judged by its size and its time of modification. One that's replaced by a rename is joined as it was.
 - A join that succeeds says on standard error how many entities it wrote and how many definitions it merged.
