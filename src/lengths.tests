@@ -22,6 +22,11 @@ test converted {
   "12", :inch, :ft                => "inexact"
 }
 
+// The proofs take these sizes from the same table as the code does.
+test "each unit has its standard size" {
+  expect Unit.all.map(unit => converted("1", unit, :mm)) == ["1", "10", "1000", "25.4", "304.8"]
+}
+
 // Returns the length in micrometers, times 10 to the power of 300 so that it's whole.
 fn exact_value(number: Str, unit: Unit) -> big.Integer {
   (whole, after_point) = number.cut('.')
