@@ -26,6 +26,8 @@ The spec leaves the format open. These choices are the ones that the owner is li
 - A join is refused if a new number would pass 18 digits, or a converted length 255 bytes.
 - A definition that gets merged counts toward `--shared-bytes` too, since its old number has to be remembered.
 - A failed join ends a pipe or another stream that `--out` names with `JOIN FAILED`, as it does standard output. One that's killed or can't write adds no such line, so only its exit code tells.
+- A join that can't begin, for a wrong option, a bad schema or a model that won't open, writes nothing. It doesn't open a pipe that `--out` names, so that pipe's reader keeps waiting.
+- A join that's interrupted or killed leaves its unfinished output in a hidden file beside `--out`, until the next save there.
 - `--out` can't name an input or the schema, and standard output can't be sent to one.
 - All the inputs are open at once, so the system's limit on open files applies, and a `<(command)` counts twice. Within 64 of that limit, a join uses one core.
 - A model that's written to while it's being read can't be read, even if it only grows. That's judged by its size and its time of modification. One that's replaced by a rename is joined as it was.

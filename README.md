@@ -53,8 +53,10 @@ An entity that's longer than a chunk is copied by one core, at 80 to 300 MB a se
 `stet prove --list-claims` lists the claims. Their longer proofs are in src/proofs/.
 
 **For the whole join**
-- **Numbers.** Each model's numbers begin above the last model's, and above every shared definition's. So an ordinary entity's new number is nobody else's, and no reference lands in another model's range. That's proved of each model's numbering, which the points below tie to the entities.
+- **Numbers.** Each model's numbers begin above the last model's, and above every shared definition's. So an ordinary entity's new number is nobody else's, and no reference lands in another model's range. That's proved of each model's numbering. That every entity and every chunk is then copied with its own model's numbering is only tested.
 - **Chunks.** What a core copied ahead is used only where the parser awaits an entity, and where all of the model before it ends outside any string or comment. It ends outside them too, and the rest of its chunk is read once, in order. Writing the pieces out in that order is only tested, and so is handing on a stretch's first, last and highest numbers.
+
+That each model's lengths are converted from its own unit to the output's is only tested, and so is the size of each unit.
 
 **For each tile that the fast way takes,** which is up to 16 KB of entities (`Workspace.copy_tile` sums this up)
 - **Strings and comments.** It finds exactly those that the lexer's rules do. It changes only references and numbers outside them, and copies every other byte as it is.
@@ -63,7 +65,7 @@ An entity that's longer than a chunk is copied by one core, at 80 to 300 MB a se
 - **Lengths.** A number that it converts is multiplied exactly, and gets the same text as on the plain way.
 - These are only tested: which numbers it takes for lengths, that it declines the wrong types, fields and punctuation, and that it takes ordinary entities at all.
 
-**For the parts that make each decision on the plain way.** That the joiner passes them the right tokens, and writes out their answers, is only tested.
+**For the parts that make each decision on the plain way.** That the joiner calls the right one for each token, and writes out its answer, is only tested.
 - **Numbers.** Each ordinary entity gets a number above all that were given out before it, and so does each shared definition that's kept.
 - **References.** A reference gets the same new number as the entity that it names, or that entity's shared equivalent.
 - **Strings and comments.** By the lexer's rules, no token starts inside one, and only a quote or `*/` ends it. Its table follows those rules. The parser renumbers every reference token and no other.
@@ -81,7 +83,8 @@ The proofs are about runs that don't panic. Most indexes are still checked as th
 - Converted lengths, against big integers.
 - That a failed join prints no whole model, wherever an input is cut short and if it ends inside a string or a comment.
 - That a model that's written over at any point of a join is never mixed with its old version.
+- That no input is harmed, and that a failed join's last line gets through, however the output is named (test/run.sh).
 - That a failure, a kill or a power cut leaves the old output file or the whole new one.
-- The built program's output and memory on large models, numbers of every size, a 180 MB entity and a full table (test/large.py).
+- The built program's output and memory on large models, numbers of every size, a 180 MB entity and a full table (test/large.py), and its work near the limit on open files (test/open_files.py).
 
 A model's grammar, its fields and the order of its numbers are checked on every run. One fault isn't noticed: a reference to a number that's skipped after `DATA`. It points to nothing in the output too.
