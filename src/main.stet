@@ -243,8 +243,12 @@ const max_cores = 8
 
 // Each core takes a few of the open files that the system allows, and the inputs come first.
 fn cores_for(input_count: Size) -> Int {
-  // A shell passes on one for each <(command). Not every system lists them.
-  already_open = io.list_names("/dev/fd").size catch _ { 0 }
+  // A shell passes on one for each <(command). Not every system lists them, and to list them takes
+  // a few more.
+  already_open = io.list_names("/dev/fd").size catch error {
+    if error.reason is :missing { 0 } else { return 1 }
+  }
+
   wanted = already_open + input_count + 8 * max_cores
   is_tight = Process.resource_limit(:files) is :ok(limit, _) and wanted > limit
   if is_tight { 1 } else { max_cores }
