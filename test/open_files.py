@@ -44,6 +44,7 @@ def exit_code(pipe_count, idle_count, options):
     return on_all.returncode
 
 
+os.closerange(3, LIMIT)  # Any that this script inherited would be spare in the program.
 with open("schema", "w") as schema:
     schema.write("POINT(x: length)\n")
 with open("long", "w") as model:
