@@ -160,7 +160,10 @@ fn Entities.note_fields(
   if declared.is_shared or tile.text[tile.token_after(name)] != '(' { return none }
   if fields_before + declared.fields.size > most_fields { return none }
 
-  for at, field in declared.fields { @is_length[fields_before + 1 + at] = u8(field.is_length) }
+  for at, field in declared.fields {
+    @is_length[fields_before + 1 + at] = u8(field.mark.is_length())
+  }
+
   declared.fields.size
 }
 

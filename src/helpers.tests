@@ -27,8 +27,13 @@ Collected is Output {
 }
 
 // Joins the models, and reads them in chunks of this size.
-pub fn joined(models: [Text], unit: Unit = :mm, chunk_size: Int = 4096) -> Text {
-  settings = Settings { schema: schema.parse(sample_schema), unit, max_shared_bytes: 1 << 20 }
+pub fn joined(
+  models: [Text],
+  unit: Unit = :mm,
+  chunk_size: Int = 4096,
+  types: Str = sample_schema,
+) -> Text {
+  settings = Settings { schema: schema.parse(types), unit, max_shared_bytes: 1 << 20 }
   inputs = models.map(text => Chunks { text, size: chunk_size })
   joiner.join(settings, inputs, Collected {}, _ => {}).1.bytes.utf8_lossy()
 }

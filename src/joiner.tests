@@ -36,6 +36,12 @@ test "references move, lengths are converted, and strings and comments stay" {
     """
 }
 
+test "without a move, coordinates and points are joined as lengths are" {
+  types = helpers.sample_schema.replace(": length", ": {each("x", "y", "z", "points")}")
+  expect joined([structure, plumbing], chunk_size: each(1, 4096), types: types)
+    == joined([structure, plumbing])
+}
+
 test "models may be empty, and may have comments anywhere" {
   empty = "/*a*/MODEL /*b*/ m ;DATA/*c*/;/*d*/ END /*e*/ ; /*f*/"
   expect joined([empty, "MODEL m;DATA;END;"], :m, each(1, 4096))

@@ -134,7 +134,7 @@ fn Parser.accept_type(edit self, name: [u8], schema: Schema) -> Meaning {
   if not entity_type.is_shared and not @is_in_data { fail Problem.not_shared(entity_type.name) }
 
   @field = 0
-  @is_length = entity_type.fields.first() is some(first) and first.is_length
+  @is_length = entity_type.fields.first() is some(first) and first.mark.is_length()
   @advance(:fields, :verbatim)
 }
 
@@ -165,7 +165,7 @@ inline fn Parser.next_value(edit self, schema: Schema) -> Meaning {
   if @depth == 1 {
     @field += 1
     field = schema.type_at(@type_position).fields.get(@field) else fail @wrong_field_count(schema)
-    @is_length = field.is_length
+    @is_length = field.mark.is_length()
   }
 
   @advance(:value, :verbatim)

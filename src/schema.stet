@@ -1,9 +1,14 @@
 // Reads a schema, which has a line for each type of entity:
 //
-//   shared FLOOR(name, height: length)  // A comment.
-//   WALL(name, floor, thickness: length)
+//   shared FLOOR(name, height: z)  // A comment.
+//   WALL(name, floor, outline: points, thickness: length)
 
-pub data Field { name: Text, is_length: Bool }
+// What a field's numbers are. All but the plain ones are lengths, and the last four can be moved.
+pub type Mark = plain | length | x | y | z | points
+
+pub fn Mark.is_length(self) -> Bool { self is not :plain }
+
+pub data Field { name: Text, mark: Mark }
 pub data EntityType { name: Text, is_shared: Bool, fields: List<Field> }
 
 pub type Schema { types: Map<List<u8>, EntityType> }
@@ -55,10 +60,12 @@ fn parse_type(declaration: Str) -> EntityType fails Mistake {
 }
 
 fn parse_field(text: Str) -> Field fails Mistake {
-  (name, mark) = text.cut(':')
+  (name, after_colon) = text.cut(':')
   if not is_name(name.trim()) { fail :bad_field }
-  if mark is some(word) and word.trim() != "length" { fail :bad_field }
-  Field { name: name.trim(), is_length: mark is not none }
+  word = after_colon else return Field { name: name.trim(), mark: :plain }
+  mark = Mark.from_name(word.trim()) else fail :bad_field
+  if not mark.is_length() { fail :bad_field }
+  Field { name: name.trim(), mark }
 }
 
 fn is_name(text: Str) -> Bool {

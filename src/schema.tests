@@ -3,7 +3,7 @@ test "types, marks and comments" {
   expect schema.type_at(schema.find("FLOOR") else panic("it's declared")) == EntityType {
     name: "FLOOR",
     is_shared: true,
-    fields: [Field { name: "name", is_length: false }, Field { name: "height", is_length: true }],
+    fields: [Field { name: "name", mark: :plain }, Field { name: "height", mark: :length }],
   }
 
   expect schema.type_at(schema.find("MARK_2") else panic("it's declared"))
@@ -11,8 +11,13 @@ test "types, marks and comments" {
   expect schema.find("floor") is none
 }
 
+test "a field may be marked as a coordinate, or as points" {
+  marks = parse("A(a: x, b:y, c : z , d: points)").type_at(0).fields.map(field => field.mark)
+  expect marks == [:x, :y, :z, :points]
+}
+
 test "a misspelled mark is refused, since its lengths would go unconverted" {
-  field = each("x: lenght", "x length", "x:", ": length", "x,", "x,,y")
+  field = each("x: lenght", "x length", "x:", ": length", "x,", "x,,y", "x: X", "x: plain")
   expect parse("A()\nB({field})") fails BadSchema { line: 2, mistake: :bad_field }
 }
 

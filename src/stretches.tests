@@ -78,10 +78,10 @@ test "no core has to wait for a chunk that was never given back" {
 
 const varied_schema = """
   shared FLOOR(height: length)
-  A(x: length, y: length)
-  WALL_2(name, size: length, parts, depth: length)
+  A(x: x, y: y)
+  WALL_2(name, size: length, parts, depth: z)
   MARK()
-  A_NAME_THAT_IS_TOO_LONG_FOR_THE_TABLE(other, size: length)
+  A_NAME_THAT_IS_TOO_LONG_FOR_THE_TABLE(other, size: points)
   """
 
 fn any_gap() -> Text {
@@ -134,7 +134,8 @@ fn any_sample(schema: Schema, scale: Scale, count: Int) -> Sample {
     number += 1 + Sim.below(3)
     declared = schema.type_at(1 + Sim.below(4))
     references = [1, last_shared, last_shared + 1, number, number + Sim.below(20)]
-    fields = declared.fields.map(field => any_value(field.is_length, references, 0)).join(",")
+    fields =
+      declared.fields.map(field => any_value(field.mark.is_length(), references, 0)).join(",")
     text.add("{any_gap()}#{number}{any_gap()}={any_gap()}{declared.name}{any_gap()}")
     text.add("({fields}){any_gap()};")
   }

@@ -29,7 +29,7 @@ pub fn TypeTable.new(schema: Schema) -> TypeTable {
 
     var entry = Entry { ..blank, field_count: declared.fields.size }
     entry.heading[..size + 1].copy_from("{declared.name}(")
-    for at, field in declared.fields { entry.is_length[at] = u8(field.is_length) }
+    for at, field in declared.fields { entry.is_length[at] = u8(field.mark.is_length()) }
 
     edit slot = types.slots[slot_of(entry.heading, size)]
     if slot == 0 {
