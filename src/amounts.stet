@@ -9,6 +9,15 @@ pub spec fn Amount.equals(self, other: Amount) -> Bool {
   @units * pow10(other.places) == other.units * pow10(@places)
 }
 
+pub spec fn Amount.plus(self, other: Amount) -> Amount {
+  Amount {
+    units: @units * pow10(other.places) + other.units * pow10(@places),
+    places: @places + other.places,
+  }
+}
+
+pub spec fn Amount.negated(self) -> Amount { Amount { ..self, units: -@units } }
+
 pub spec fn is_digit(byte: u8) -> Bool { '0' <= byte <= '9' }
 
 pub spec fn all_digits(text: [u8]) -> Bool {

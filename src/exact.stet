@@ -1,0 +1,77 @@
+// Does exact arithmetic on decimal numbers of any size.
+
+import big
+import ./amounts { Amount, amount_of, is_number, shortest }
+import ./lengths { Scale }
+
+// It's units / 10^places.
+pub data Exact { units: big.Integer, places: Size }
+
+pub spec fn Exact.amount(self) -> Amount { Amount { units: @units.value(), places: @places } }
+
+// The number is one of the lexer's.
+pub fn Exact.read(number: [u8]) -> Exact {
+  claim if is_number(number) { result.amount() == amount_of(number) }
+
+  digits = number.filter(byte => byte.is_digit()).into_text() else panic("digits are text")
+  size = big.Nat.parse_decimal(digits) else panic("a number has digits, and isn't very long")
+  Exact {
+    units: big.Integer.from_sign_and_magnitude(number[0] == '-', size),
+    places: max(number.size - 1 - number.find_or_end('.'), 0),
+  }
+}
+
+pub fn Exact.scaled(self, scale: Scale) -> Exact {
+  claim result.amount() == scale.apply(@amount())
+
+  Exact { units: @units.mul_int(scale.multiplier), places: @places + scale.places }
+}
+
+pub fn Exact.plus(self, other: Exact) -> Exact {
+  claim result.amount() == @amount().plus(other.amount())
+
+  Exact {
+    units: times_power_of_ten(@units, other.places).add(times_power_of_ten(other.units, @places)),
+    places: @places + other.places,
+  }
+}
+
+pub fn Exact.minus(self, other: Exact) -> Exact {
+  claim result.amount() == @amount().plus(other.amount().negated())
+
+  @plus(Exact { ..other, units: other.units.neg() })
+}
+
+pub fn times_power_of_ten(number: big.Integer, exponent: Size) -> big.Integer {
+  claim result.value() == number.value() * pow10(exponent)
+
+  number.mul(big.Integer.from_int(10).pow(exponent))
+}
+
+// Adds its shortest form.
+pub fn Exact.spell(self, edit out: List<u8>) {
+  claim out == old out + shortest(@amount())
+
+  if @units.negative { out.push('-') }
+  start = out.size
+  out.extend(@units.magnitude.decimal())
+  place_point(start, @places, edit out, proof_only(@units.magnitude.value()))
+}
+
+// Turns the digits from `start` on into the shortest form of their value over 10^places.
+pub inline fn place_point(start: Size, places: Size, edit out: List<u8>, units: ProofOnly<Int>) {
+  proved require start <= out.size, units >= 0, out[start..] == decimal(units)
+
+  claim out == (old out)[..start] + amounts.unsigned(units, places)
+
+  if out[start] == '0' { return }
+
+  var left = places
+  while left > 0 and out[out.size - 1] == '0' {
+    out.truncate(out.size - 1)
+    left -= 1
+  }
+
+  while out.size - start <= left { out.insert(start, '0') }
+  if left > 0 { out.insert(out.size - left, '.') }
+}
