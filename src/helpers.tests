@@ -1,4 +1,4 @@
-import ./joiner { Input, Output, Settings }
+import ./joiner { Input, Output, Settings, Summary }
 import ./lengths { Unit }
 import ./schema
 
@@ -33,7 +33,12 @@ pub fn joined(
   chunk_size: Int = 4096,
   types: Str = sample_schema,
 ) -> Text {
+  join_all(models, unit, chunk_size, types).1
+}
+
+pub fn join_all(models: [Text], unit: Unit, chunk_size: Int, types: Str) -> (Summary, Text) {
   settings = Settings { schema: schema.parse(types), unit, max_shared_bytes: 1 << 20 }
   inputs = models.map(text => Chunks { text, size: chunk_size })
-  joiner.join(settings, inputs, Collected {}, _ => {}).1.bytes.utf8_lossy()
+  (summary, output) = joiner.join(settings, inputs, Collected {}, _ => {})
+  (summary, output.bytes.utf8_lossy())
 }

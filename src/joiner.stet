@@ -5,6 +5,7 @@ import io
 import system
 import ./copier { Copier }
 import ./data_section { DataSection }
+import ./floors { Floors }
 import ./lengths { Unit }
 import ./lexer { Batch, Lexer, batch_size }
 import ./model { BadModel, Model }
@@ -17,7 +18,7 @@ import ./stretches { Chunk, Plan, Workspace }
 import ./type_table { TypeTable }
 
 pub data Settings { schema: Schema, unit: Unit, max_shared_bytes: Size }
-pub data Summary { entities: Int, merged: Int, numbers: ProofOnly<Numbers> }
+pub data Summary { entities: Int, merged: Int, floors: Floors, numbers: ProofOnly<Numbers> }
 pub data Unreadable { error: io.Error }
 
 pub trait Input {
@@ -64,7 +65,7 @@ pub fn join<I: Input + Owned, O: Output + Owned>(
     result.0.numbers.models.size == (old inputs).size and result.0.numbers.are_in_turn()
   }
 
-  var known = SharedTable.new(settings.max_shared_bytes), out = List<u8>()
+  var known = SharedTable.new(settings.max_shared_bytes), floors = Floors.new(), out = List<u8>()
   var waiting = List<Paused<I>>(), buffer = [u8(0); batch_size], batch = Batch.new()
   output.add("MODEL {settings.unit.name};\n")
   flush(edit output)
@@ -80,7 +81,7 @@ pub fn join<I: Input + Owned, O: Output + Owned>(
       size = reader.read_into(edit buffer)
       scanner.scan(buffer[..size], edit batch)
       input.feed(edit batch)
-      head.copy_from(edit input, settings.schema, edit known, edit out)
+      head.copy_from(edit input, settings.schema, edit known, edit floors, edit out)
       output.add(out)
       out.clear()
       flush(edit output)
@@ -111,7 +112,7 @@ pub fn join<I: Input + Owned, O: Output + Owned>(
   // This is the only END that's written, so the output of a failed join is never a whole model.
   output.add("END;\n")
   flush(edit output)
-  (Summary { entities, merged: known.merged, numbers: proof_only(numbers) }, output)
+  (Summary { entities, merged: known.merged, floors, numbers: proof_only(numbers) }, output)
 }
 
 fn copy_data_section<I: Input + Owned, O: Output + Owned>(

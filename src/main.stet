@@ -292,6 +292,12 @@ fn run_and_report(bytes_per_sync: Size) -> u8 {
     return io.report(failure.fault.exit_code, "joiner: {system.unquoted_line(failure.message)}")
   }
 
+  summary.floors.for_each_warning(
+    options.models.map(model => model.text()),
+    options.unit,
+    warning => io.print_error("joiner: {system.unquoted_line(warning)}"),
+  )
+
   entities = summary.entities.with_noun("entity", "entities")
   merged = summary.merged.with_noun("shared definition", "shared definitions")
   io.print_error("joiner: wrote {entities}, and merged {merged}")

@@ -44,6 +44,24 @@ test "the joined model is printed or saved" with scenarios {
   })
 }
 
+test "a join that succeeds warns of a floor that stays apart, on one line" with scenarios {
+  with_tool(() => {
+    write_file("types", "shared FLOOR(name, height: z)")
+    for name in ["a", "b"] {
+      height = if name == "a" { 3048 } else { 3050 }
+      write_file(name, "MODEL mm;#1=FLOOR('First\nfloor',{height});DATA;END;")
+    }
+
+    expect run_command("-s types -o out a b") == CommandResult {
+      stderr: "joiner: b: FLOOR 'First\\x0afloor' is 2 mm above the one in a\n"
+        + "joiner: wrote 2 entities, and merged 0 shared definitions\n",
+    }
+
+    expect run_command("-s types -o out a b walls")
+      == failed(1, "walls:4: WALL isn't in the schema")
+  })
+}
+
 test "a string may hold any bytes, in either section" with scenarios {
   quoted = concat(["'", List.filled_by(256, byte => u8(byte)).replace("'", "''"), "'"])
   text = concat(["MODEL mm;\n#1=FLOOR(", quoted, ",0);DATA;\n#2=NOTE(", quoted, ",#1);END;\n"])

@@ -1,6 +1,7 @@
 // Copies a model up to DATA, and leaves out each definition that the output already has.
 
 import ./amounts { amount_of, is_number }
+import ./floors { Floors }
 import ./keys { Value }
 import ./lengths { Scale, Unit, unscaled }
 import ./model { Model }
@@ -36,6 +37,7 @@ pub fn SharedSection.copy_from(
   edit model: Model,
   schema: Schema,
   edit known: SharedTable,
+  edit floors: Floors,
   edit out: List<u8>,
 ) {
   claim known.last_given >= old known.last_given
@@ -43,6 +45,7 @@ pub fn SharedSection.copy_from(
     @aliases.are_at_most(known.last_given)
   }
 
+  index = model.index
   model.walk(schema, (meaning, bytes, start, end) => {
     invariant known.last_given >= old known.last_given
     invariant if (old @aliases).are_at_most(old known.last_given) {
@@ -56,7 +59,10 @@ pub fn SharedSection.copy_from(
     } else if edit @pending is some(pending) {
       known.make_room(text.size)
       pending.add(meaning, text, @scale, @aliases)
-      if meaning is :entity_end { @end_definition(edit known, edit out) }
+      if meaning is :entity_end {
+        (key, joined) = @end_definition(edit known, edit out)
+        floors.note(key, schema, index, joined)
+      }
     } else {
       @copy_between_definitions(meaning, text, edit out)
     }
@@ -79,7 +85,12 @@ fn SharedSection.copy_between_definitions(
   if not @drops_blanks { out.extend(text) }
 }
 
-fn SharedSection.end_definition(edit self, edit known: SharedTable, edit out: List<u8>) {
+// Returns its key, and its number in the joined model.
+fn SharedSection.end_definition(
+  edit self,
+  edit known: SharedTable,
+  edit out: List<u8>,
+) -> (Key, Number) {
   // It gets the number of an earlier definition that has its key, and otherwise a new one.
   claim if succeeds and old @pending is some(ended) {
     @aliases.joined.get(ended.number) is some(joined)
@@ -96,14 +107,18 @@ fn SharedSection.end_definition(edit self, edit known: SharedTable, edit out: Li
   // What's unknown can't be said to agree.
   placement = known.place(if pending.has_unset_value { none } else { pending.key })
   @drops_blanks = placement is :merged(_)
-  match placement {
-    :merged(number) => @aliases.add(pending.number, number)
-    :kept(number) => {
-      @aliases.add(pending.number, number)
-      spelling.add_reference(number, edit out)
-      out.extend(pending.text)
-    }
+  number = match placement {
+    :merged(earlier) => earlier
+    :kept(given) => given
   }
+
+  @aliases.add(pending.number, number)
+  if placement is :kept(_) {
+    spelling.add_reference(number, edit out)
+    out.extend(pending.text)
+  }
+
+  (pending.key, number)
 }
 
 // What a token adds to a key. A string may come in pieces, which add up to the same.

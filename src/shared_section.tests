@@ -10,13 +10,13 @@ const sample_schema = """
 // Returns what's kept of these shared sections, in millimeters. Each begins with its unit.
 fn kept(sections: [Str], max_bytes: Size = 1000) -> Text {
   types = schema.parse(sample_schema)
-  var known = SharedTable.new(max_bytes), out = List<u8>()
+  var known = SharedTable.new(max_bytes), floors = Floors.new(), out = List<u8>()
   for index, text in sections {
     var input = Model.new(index), section = SharedSection.new(:mm)
     var scanner = Lexer.new(), batch = Batch.new()
     scanner.scan(copy "MODEL {text}DATA;".bytes, edit batch)
     input.feed(edit batch)
-    section.copy_from(edit input, types, edit known, edit out)
+    section.copy_from(edit input, types, edit known, edit floors, edit out)
     expect section.has_ended
   }
 
