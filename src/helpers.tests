@@ -1,3 +1,4 @@
+import sim
 import ./joiner { Input, Output, Settings, Summary }
 import ./lengths { Unit }
 import ./schema
@@ -41,4 +42,21 @@ pub fn join_all(models: [Text], unit: Unit, chunk_size: Int, types: Str) -> (Sum
   inputs = models.map(text => Chunks { text, size: chunk_size })
   (summary, output) = joiner.join(settings, inputs, Collected {}, _ => {})
   (summary, output.bytes.utf8_lossy())
+}
+
+fn any_digits(most: Int) -> Text {
+  var text = ""
+  for _ in 0..=Sim.below(most) { text.add(sim.one_of(["0", "9", "{Sim.below(10)}"])) }
+  text
+}
+
+// Its whole part has up to this many digits.
+pub fn any_number(most: Int = 10) -> Text {
+  sign = sim.one_of(["", "", "-"])
+  whole = any_digits(sim.one_of([1, 4, most]))
+  if Sim.below(3) == 0 {
+    "{sign}{whole}"
+  } else {
+    "{sign}{whole}.{any_digits(sim.one_of([2, most + 8]))}"
+  }
 }

@@ -20,6 +20,10 @@ pub fn Schema.type_count(self) -> Size { @types.size }
 
 pub fn Schema.type_at(self, position: Int) -> read EntityType { @types.value_at(position) }
 
+pub fn Schema.has_mark(self, mark: Mark) -> Bool {
+  @types.any((_, declared) => declared.fields.any(field => field.mark == mark))
+}
+
 pub table Mistake | message: Str {
   bad_type        | "expected a type, such as WALL(name, thickness: length)"
   bad_field       | "expected a field, such as name or thickness: length"

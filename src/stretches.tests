@@ -1,5 +1,5 @@
 import sim
-import ./helpers { joined, sample_schema }
+import ./helpers { any_number, joined, sample_schema }
 import ./lengths { Scale, Unit }
 import ./numbering { Aliases, Renumbering }
 
@@ -87,22 +87,6 @@ const varied_schema = """
 fn any_gap() -> Text {
   if Sim.below(8) > 0 { return "" }
   sim.one_of([" ", "\r\n\t", "/**/", "/*\n' #1, (2.5); **/", " ".repeat(Sim.below(140))])
-}
-
-fn any_digits(most: Int) -> Text {
-  var text = ""
-  for _ in 0..=Sim.below(most) { text.add(sim.one_of(["0", "9", "{Sim.below(10)}"])) }
-  text
-}
-
-fn any_number() -> Text {
-  sign = sim.one_of(["", "", "-"])
-  whole = any_digits(sim.one_of([1, 4, 10]))
-  if Sim.below(3) == 0 {
-    "{sign}{whole}"
-  } else {
-    "{sign}{whole}.{any_digits(sim.one_of([2, 18]))}"
-  }
 }
 
 fn any_value(is_length: Bool, references: [Int], depth: Int) -> Text {
