@@ -101,7 +101,7 @@ fn DataSection.copy_one_walk(edit self, edit model: Model, schema: Schema, edit 
         spelling.add_reference(@renumbering.refer(number), edit out)
         copied = end
       }
-      :length => if is_scaled {
+      :length | :coordinate(_) => if is_scaled {
         out.extend(bytes[copied..start])
         spelling.add_length(bytes[start..end], @scale, edit out)
         copied = end

@@ -10,9 +10,11 @@
 
 import ./lengths { Unit }
 import ./lexer { State, max_word_size }
+import ./moves { Axis }
 import ./numbering { Number }
+import ./points { Points }
 import ./problems { Problem }
-import ./schema { Schema }
+import ./schema { Mark, Schema }
 
 pub type Meaning =
   | blank
@@ -22,7 +24,8 @@ pub type Meaning =
   | definition(Number)
   | reference(Number)
   | length
-  | number  // one that isn't a length
+  | coordinate(Axis)  // only in a model that a move names
+  | number            // one that isn't a length
   | unset
   | verbatim  // a string, a name or punctuation
   | entity_end
@@ -48,24 +51,32 @@ table Expected | description: Str {
 
 pub type Parser {
   expected: Expected = :header,
+  is_moved: Bool,
   is_in_data: Bool = false,
   type_position: Int = 0,  // of the current entity's type, in the schema
   field: Size = 0,
-  is_length: Bool = false,  // whether that field is one
-  depth: Int = 0,           // 1 among an entity's fields, and more in a list
+  mark: Mark = :plain,  // that field's, though only a moved model has more than lengths
+  points: Points = Points.new(),
+  depth: Int = 0,  // 1 among an entity's fields, and more in a list
 }
 
-pub fn Parser.new() -> Parser { Parser {} }
+pub fn Parser.new(is_moved: Bool = false) -> Parser { Parser { is_moved } }
 
 // Starts after DATA, and between two entities.
-pub fn Parser.in_data() -> Parser { Parser { expected: :entity, is_in_data: true } }
+pub fn Parser.in_data(is_moved: Bool = false) -> Parser {
+  Parser { expected: :entity, is_moved, is_in_data: true }
+}
 
 pub fn Parser.awaits_entity(self) -> Bool { @expected is :entity }
 
 pub inline fn Parser.accept(edit self, kind: State, text: [u8], schema: Schema) -> Meaning {
   // Only a reference is renumbered, and only a number in a length's field is converted.
   claim if succeeds and result is :definition(_) | :reference(_) { kind is :reference }
-  claim if succeeds and result is :length { kind is :integer | :decimal and @is_length }
+  claim if succeeds and result is :length { kind is :integer | :decimal and @mark is :length }
+  claim if succeeds and result is :coordinate(axis) {
+    kind is :integer | :decimal and (@mark == axis.mark or @mark is :points)
+  }
+
   claim if succeeds and kind is :in_string | :string { result is :verbatim }
 
   // No reference is overlooked.
@@ -134,17 +145,33 @@ fn Parser.accept_type(edit self, name: [u8], schema: Schema) -> Meaning {
   if not entity_type.is_shared and not @is_in_data { fail Problem.not_shared(entity_type.name) }
 
   @field = 0
-  @is_length = entity_type.fields.first() is some(first) and first.mark.is_length()
+  @begin_field(entity_type.fields.first()?.mark else :plain)
   @advance(:fields, :verbatim)
+}
+
+inline fn Parser.begin_field(edit self, mark: Mark) {
+  @mark = if mark.is_length() and not @is_moved { :length } else { mark }
 }
 
 inline fn Parser.accept_value(edit self, kind: State, text: [u8], schema: Schema) -> Meaning {
   match kind {
-    :integer | :decimal => @advance(:separator, if @is_length { :length } else { :number })
-    :unset => @advance(:separator, :unset)
-    :open => @open_list()
+    :integer | :decimal => @advance(:separator, @accept_number(schema))
+    :unset => {
+      if @mark is :points {
+        @points.add_unset() catch _ { fail @not_a_point(schema) }
+      }
+
+      @advance(:separator, :unset)
+    }
+    :open => {
+      if @mark is :points {
+        @points.open_list() catch _ { fail @not_a_point(schema) }
+      }
+
+      @open_list()
+    }
     :close if @expected is :first_value => @close_list(schema)
-    :reference | :string | :in_string | :word if @is_length => {
+    :reference | :string | :in_string | :word if @mark.is_length() => {
       entity_type = schema.type_at(@type_position)
       fail Problem.not_a_length(entity_type.name, entity_type.fields[@field].name)
     }
@@ -152,6 +179,17 @@ inline fn Parser.accept_value(edit self, kind: State, text: [u8], schema: Schema
     :string | :word => @advance(:separator, :verbatim)
     :in_string => :verbatim
     else => fail @unexpected(kind, text)
+  }
+}
+
+inline fn Parser.accept_number(edit self, schema: Schema) -> Meaning {
+  match @mark {
+    :plain => :number
+    :length => :length
+    :x => :coordinate(:x)
+    :y => :coordinate(:y)
+    :z => :coordinate(:z)
+    :points => :coordinate(@points.add_number() catch _ { fail @not_a_point(schema) })
   }
 }
 
@@ -165,13 +203,17 @@ inline fn Parser.next_value(edit self, schema: Schema) -> Meaning {
   if @depth == 1 {
     @field += 1
     field = schema.type_at(@type_position).fields.get(@field) else fail @wrong_field_count(schema)
-    @is_length = field.mark.is_length()
+    @begin_field(field.mark)
   }
 
   @advance(:value, :verbatim)
 }
 
 inline fn Parser.close_list(edit self, schema: Schema) -> Meaning {
+  if @mark is :points {
+    @points.close_list() catch _ { fail @not_a_point(schema) }
+  }
+
   @depth -= 1
   if @depth > 0 { return @advance(:separator, :verbatim) }
 
@@ -197,6 +239,11 @@ fn Parser.unexpected(self, kind: State, text: [u8]) -> Problem {
 fn Parser.wrong_field_count(self, schema: Schema) -> Problem {
   entity_type = schema.type_at(@type_position)
   :wrong_field_count(entity_type.name, entity_type.fields.size)
+}
+
+fn Parser.not_a_point(self, schema: Schema) -> Problem {
+  entity_type = schema.type_at(@type_position)
+  :not_a_point(entity_type.name, entity_type.fields[@field].name)
 }
 
 pub inline fn parse_number(reference: [u8]) -> Number {

@@ -1,11 +1,20 @@
 import ./lexer { Batch, Lexer }
 
-const sample_schema = "shared FLOOR(name, height: length)\nWALL(size: length, other)\nMARK()"
+const sample_schema = """
+  shared FLOOR(name, height: length)
+  WALL(size: length, other)
+  MARK()
+  POST(east: x, north: y, levels: z, width: length, load)
+  PIPE(route: points, spare: points)
+  """
 
 // Returns the tokens that a joiner has to act on, or the message for the first problem.
-fn meanings(model: Str) -> Text {
+fn meanings(model: Str, is_moved: Bool = false) -> Text {
   types = schema.parse(sample_schema)
-  var scanner = Lexer.new(), batch = Batch.new(), parser = Parser.new(), found = List<Text>()
+  var scanner = Lexer.new()
+  var batch = Batch.new()
+  var parser = Parser.new(is_moved)
+  var found = List<Text>()
   for chunk in [copy model.bytes, List<u8>()] {
     scanner.scan(chunk, edit batch)
     var start = 0
@@ -17,6 +26,7 @@ fn meanings(model: Str) -> Text {
         :definition(number) => found.push("define {number}")
         :reference(number) => found.push("refer {number}")
         :length => found.push("length {text.utf8_lossy()}")
+        :coordinate(axis) => found.push("{axis.name} {text.utf8_lossy()}")
         else => {}
       }
     }
@@ -62,4 +72,36 @@ test "the limits on numbers and words" {
   expect in_data("#1=WALL($,{"7".repeat(255)});") == "m, define 1"
   expect in_data("#1=WALL($,{"7".repeat(256)});") == Problem.word_too_long.message()
   expect in_data("#1=WALL($,'{"7".repeat(256)}');") == "m, define 1"
+}
+
+fn moved(entity: Str) -> Text {
+  meanings("MODEL m;DATA;#1={entity};END;", true).trim_prefix("m, define 1").trim_prefix(", ")
+}
+
+test moved {
+  "POST(1,(2,(3),$),(4,5,6,7),8,9)"        => "x 1, y 2, y 3, z 4, z 5, z 6, z 7, length 8"
+  "PIPE((1,2,3),(4, /* 0, */ 5))"          => "x 1, y 2, z 3, x 4, y 5"
+  "PIPE((((0,1),$),(($,2,3),(4,$)),()),$)" => "x 0, y 1, y 2, z 3, x 4"
+  "PIPE(($,$,$,$,($,$,1)),($))"            => "z 1"
+  "PIPE(('a',1),$)"                        => "PIPE's route is a length, so it has to be a number, a list or $"
+}
+
+test "a number that isn't in a point is refused, but only in a model that's moved" {
+  field = each(
+    "1",
+    "(1)",
+    "(1,2,3,4)",
+    "(1,2,3,$)",
+    "($,$,$,1)",
+    "(1,())",
+    "(1,2,(3,4))",
+    "((),1,2)",
+    "($,(),1)",
+    "((1,2),3)",
+    "((1,2),(3))",
+  )
+  expect moved("PIPE({field},(1,2))") == Problem.not_a_point("PIPE", "route").message()
+  expect moved("PIPE({each("$", "(1,2)")},{field})")
+    == Problem.not_a_point("PIPE", "spare").message()
+  expect in_data("#1=PIPE({field},$);").starts_with("m, define 1, length 1")
 }

@@ -13,6 +13,7 @@ pub type Problem =
   | not_shared(name: Text)
   | wrong_field_count(name: Text, count: Int)
   | not_a_length(name: Text, field: Text)
+  | not_a_point(name: Text, field: Text)
   | number_out_of_order(number: Int, previous: Int)
   | not_a_shared_definition(number: Int)
   | undefined(number: Int)
@@ -33,6 +34,8 @@ pub fn Problem.message(self) -> Text {
     :wrong_field_count(name, count) => "{name} has to have {count.with_noun("field", "fields")}"
     :not_a_length(name, field) =>
       "{name}'s {field} is a length, so it has to be a number, a list or $"
+    :not_a_point(name, field) =>
+      "{name}'s {field} is moved, so each number has to be in a list of two or three numbers or $"
     :number_out_of_order(number, previous) =>
       "#{number} is defined after #{previous}, but entity numbers have to rise"
     :not_a_shared_definition(number) => "#{number} isn't an earlier shared definition"

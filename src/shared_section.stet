@@ -126,7 +126,7 @@ spec fn value_of(meaning: Meaning, text: [u8], scale: Scale, aliases: Aliases) -
   match meaning {
     :blank | :comment => none
     :reference(number) => :reference(aliases.joined.get(number) else 0)
-    :length => :number(scale.apply(amount_of(text)))
+    :length | :coordinate(_) => :number(scale.apply(amount_of(text)))
     :number => :number(amount_of(text))
     else => if text is [byte] and Value.mark(byte).is_valid() { :mark(byte) } else { :text(text) }
   }
@@ -134,7 +134,7 @@ spec fn value_of(meaning: Meaning, text: [u8], scale: Scale, aliases: Aliases) -
 
 // The key has no blanks or comments, and has every number in its shortest form.
 fn Pending.add(edit self, meaning: Meaning, text: [u8], scale: Scale, aliases: Aliases) {
-  claim if succeeds and (meaning is not :length | :number or is_number(text)) {
+  claim if succeeds and (meaning is not :length | :coordinate(_) | :number or is_number(text)) {
     @key == old @key + (value_of(meaning, text, scale, aliases)?.spelled() else [])
   }
 
@@ -152,7 +152,7 @@ fn Pending.add(edit self, meaning: Meaning, text: [u8], scale: Scale, aliases: A
       spelling.add_reference(joined, edit @text)
       spelling.add_reference(joined, edit @key)
     }
-    :length => {
+    :length | :coordinate(_) => {
       if scale == unscaled {
         @text.extend(text)
       } else {
