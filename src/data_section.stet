@@ -3,6 +3,7 @@
 
 import ./lengths { Scale, unscaled }
 import ./model { Model }
+import ./moves { Move }
 import ./numbering { Highest, Number, Renumbering }
 import ./problems { Problem }
 import ./schema { Schema }
@@ -14,6 +15,7 @@ pub data Tally { count: Size, first: Number, last: Number, highest: Number }
 
 pub type DataSection {
   pub readonly scale: Scale,
+  pub readonly move: Move?,
   pub readonly renumbering: Renumbering,
   first_defined: Number? = none,
   pub readonly entities: Size = 0,
@@ -24,16 +26,20 @@ pub type DataSection {
 
 // Whether the two make the same changes to any entity.
 pub spec fn DataSection.is_like(self, other: DataSection) -> Bool {
-  @scale == other.scale and @renumbering.is_like(other.renumbering)
+  @scale == other.scale and @move == other.move and @renumbering.is_like(other.renumbering)
 }
 
-pub fn DataSection.new(scale: Scale, take renumbering: Renumbering) -> DataSection {
-  DataSection { scale, renumbering }
+pub fn DataSection.new(
+  scale: Scale,
+  take renumbering: Renumbering,
+  take move: Move? = none,
+) -> DataSection {
+  DataSection { scale, move, renumbering }
 }
 
 // Returns a section that copies some of the same model's entities, from anywhere after its first.
 pub fn DataSection.for_stretch(self) -> DataSection {
-  DataSection { scale: @scale, renumbering: @renumbering, drops_blanks: false }
+  DataSection { scale: @scale, move: @move, renumbering: @renumbering, drops_blanks: false }
 }
 
 // Returns the last number that it gave out. Call this once END has been read.
@@ -99,6 +105,11 @@ fn DataSection.copy_one_walk(edit self, edit model: Model, schema: Schema, edit 
       :reference(number) => {
         out.extend(bytes[copied..start])
         spelling.add_reference(@renumbering.refer(number), edit out)
+        copied = end
+      }
+      :coordinate(axis) if @move?.along(axis) is some(offset) => {
+        out.extend(bytes[copied..start])
+        spelling.add_coordinate(bytes[start..end], @scale, offset, edit out)
         copied = end
       }
       :length | :coordinate(_) => if is_scaled {

@@ -1,6 +1,7 @@
 import sim
 import ./joiner { Input, Output, Settings, Summary }
 import ./lengths { Unit }
+import ./moves
 import ./schema
 
 pub const sample_schema = """
@@ -33,12 +34,21 @@ pub fn joined(
   unit: Unit = :mm,
   chunk_size: Int = 4096,
   types: Str = sample_schema,
+  move_options: [Text] = [],
 ) -> Text {
-  join_all(models, unit, chunk_size, types).1
+  join_all(models, unit, chunk_size, types, move_options).1
 }
 
-pub fn join_all(models: [Text], unit: Unit, chunk_size: Int, types: Str) -> (Summary, Text) {
-  settings = Settings { schema: schema.parse(types), unit, max_shared_bytes: 1 << 20 }
+pub fn join_all(
+  models: [Text],
+  unit: Unit,
+  chunk_size: Int,
+  types: Str,
+  move_options: [Text] = [],
+) -> (Summary, Text) {
+  marked = schema.parse(types)
+  each_move = moves.parse(move_options, models.size, unit, marked)
+  settings = Settings { schema: marked, unit, moves: each_move, max_shared_bytes: 1 << 20 }
   inputs = models.map(text => Chunks { text, size: chunk_size })
   (summary, output) = joiner.join(settings, inputs, Collected {}, _ => {})
   (summary, output.bytes.utf8_lossy())

@@ -9,7 +9,9 @@ import ./floors { Floors }
 import ./lengths { Unit }
 import ./lexer { Batch, Lexer, batch_size }
 import ./model { BadModel, Model }
+import ./moves { Move }
 import ./numbering { Highest, Numbers, Renumbering }
+import ./parser { Parser }
 import ./schema { Schema }
 import ./shared_section { SharedSection }
 import ./shared_table { SharedTable }
@@ -17,7 +19,9 @@ import ./spares { Spare, Spares }
 import ./stretches { Chunk, Plan, Workspace }
 import ./type_table { TypeTable }
 
-pub data Settings { schema: Schema, unit: Unit, max_shared_bytes: Size }
+// There's a move, or none, for each input.
+pub data Settings { schema: Schema, unit: Unit, moves: List<Move?>, max_shared_bytes: Size }
+
 pub data Summary { entities: Int, merged: Int, floors: Floors, numbers: ProofOnly<Numbers> }
 pub data Unreadable { error: io.Error }
 
@@ -73,8 +77,10 @@ pub fn join<I: Input + Owned, O: Output + Owned>(
     invariant waiting.size == index
     invariant every paused in waiting { paused.head.aliases.are_at_most(known.last_given) }
 
-    var reader = unread
-    var scanner = Lexer.new(), input = Model.new(index), head = SharedSection.new(settings.unit)
+    move = settings.moves[index]
+    var reader = unread, scanner = Lexer.new()
+    var input = Model.new(index, Parser.new(move is not none))
+    var head = SharedSection.new(settings.unit, move)
     while not head.has_ended {
       invariant every paused in waiting { paused.head.aliases.are_at_most(known.last_given) }
 
@@ -129,7 +135,7 @@ fn copy_data_section<I: Input + Owned, O: Output + Owned>(
   }
 
   Paused { reader, scanner, input, head } = take paused
-  section = DataSection.new(head.scale, Renumbering.new(head.aliases, base))
+  section = DataSection.new(head.scale, Renumbering.new(head.aliases, base), head.move)
   copier = Copier.after_shared_section(scanner, input, section, schema, bytes => output.add(bytes))
   var source = Source { input: reader }
   var sink = Sink { copier, output, section: proof_only(section) }
@@ -162,7 +168,7 @@ fn copy_chunks<I: Input + Owned, O: Output + Owned>(
   take sink: Sink<O>,
   plan: Plan,
 ) -> (Sink<O>, Source<I>) fails BadModel | Unreadable | io.Error {
-  // The cores copy ahead with the numbers and the scale that the model's own copier has.
+  // The cores copy ahead with the numbers, the scale and the move that the model's own copier has.
   proved require sink.section.is_like(plan.section)
   claim if succeeds { result.0.section.is_like(plan.section) }
 

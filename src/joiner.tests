@@ -75,3 +75,15 @@ test "a length is refused rather than rounded or cut" {
     ..,
   }
 }
+
+test "a moved coordinate may have 255 bytes, however long it was before the offset" {
+  types = "shared FLOOR(height: z)\nPOST(height: z)"
+  nines = "9".repeat(254)
+  model = each("MODEL m;#1=FLOOR({nines});DATA;END;", "MODEL m;DATA;#1=POST({nines});END;")
+  expect joined([model], :mm, 4096, types, ["1=0,0,-{nines}m"]).contains("(0);")
+  expect joined([model], :m, 4096, types, ["1=0,0,1m"]).contains("(1{"0".repeat(254)});")
+  expect joined([model], :m, 4096, types, ["1=0,0,0.5m"]) fails BadModel {
+    problem: :moved_too_long,
+    ..,
+  }
+}

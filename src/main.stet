@@ -9,14 +9,16 @@ import unix { Process }
 import ./joiner { Input, Output, Settings, Summary, Unreadable }
 import ./lengths { Unit }
 import ./model { BadModel }
+import ./moves { Move }
 import ./schema { Schema }
 
 // Joins building models into one, and merges the shared definitions that agree.
 data Options {
   models: Models,
-  schema: cli.File,               // the types, and which of their fields are lengths
+  schema: cli.File,               // the types, and which fields are lengths and coordinates
   out: cli.File?,                 // write the joined model here, and not to standard output
   unit: Unit = :mm,               // the joined model's unit
+  move: List<Text>,               // move the Nth model along x, y and z, as in 2=120m,-45.5m,0
   shared_bytes: Size = 16777216,  // the most that all shared definitions may come to
 }
 
@@ -27,6 +29,7 @@ Options is cli.Cli {
   schema as "-s --schema FILE",
   out as "-o --out FILE",
   unit as "-u --unit",
+  move as "--move N=X,Y,Z",
   shared_bytes as "--shared-bytes N"
 }
 
@@ -46,6 +49,12 @@ fn read_schema(file: cli.File) -> Schema fails Failure {
   text = io.read_text(file.path()) catch error { fail unreadable(error) }
   schema.parse(text) catch bad {
     fail Failure { fault: :bad_input, message: "{file.text()}:{bad.line}: {bad.mistake.message}" }
+  }
+}
+
+fn read_moves(options: Options, types: Schema) -> List<Move?> fails Failure {
+  moves.parse(options.move, options.models.size, options.unit, types) catch bad {
+    fail Failure { fault: :cannot_start, message: "--move {bad.option}: {bad.mistake.message()}" }
   }
 }
 
@@ -257,9 +266,11 @@ fn cores_for(input_count: Size) -> Int {
 fn run(options: Options, bytes_per_sync: Size) -> Summary fails Failure {
   refuse_to_replace_input(options)
   cores.at_most(cores_for(options.models.size))
+  types = read_schema(options.schema)
   settings = Settings {
-    schema: read_schema(options.schema),
+    schema: types,
     unit: options.unit,
+    moves: read_moves(options, types),
     max_shared_bytes: options.shared_bytes,
   }
 

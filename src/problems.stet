@@ -20,6 +20,7 @@ pub type Problem =
   | out_of_numbers(number: Int)
   | inexact_unit(from: Unit, to: Unit)
   | converted_too_long
+  | moved_too_long
   | table_full(max_bytes: Int)
 
 pub fn Problem.message(self) -> Text {
@@ -43,6 +44,7 @@ pub fn Problem.message(self) -> Text {
     :out_of_numbers(number) => "#{number} would need more than 18 digits in the joined model"
     :inexact_unit(from, to) => "lengths in {from.name} can't all be written exactly in {to.name}"
     :converted_too_long => "a converted length would be longer than {max_word_size} bytes"
+    :moved_too_long => "a moved coordinate would be longer than {max_word_size} bytes"
     :table_full(max_bytes) =>
       "the shared definitions come to more than {max_bytes} bytes (see --shared-bytes)"
   }

@@ -5,6 +5,7 @@ import ./floors { Floors }
 import ./keys { Value }
 import ./lengths { Scale, Unit, unscaled }
 import ./model { Model }
+import ./moves { Move }
 import ./numbering { Aliases, Number }
 import ./parser { Meaning }
 import ./problems { Problem }
@@ -22,6 +23,7 @@ type Pending {
 
 pub type SharedSection {
   output_unit: Unit,
+  pub readonly move: Move?,
   pub readonly scale: Scale = unscaled,
   pub readonly aliases: Aliases = Aliases.new(),
   pub readonly has_ended: Bool = false,
@@ -29,7 +31,9 @@ pub type SharedSection {
   drops_blanks: Bool = true,  // Whatever is left out takes the blanks after it along.
 }
 
-pub fn SharedSection.new(output_unit: Unit) -> SharedSection { SharedSection { output_unit } }
+pub fn SharedSection.new(output_unit: Unit, take move: Move? = none) -> SharedSection {
+  SharedSection { output_unit, move }
+}
 
 // Copies as much of the section as the model has been fed.
 pub fn SharedSection.copy_from(
@@ -58,7 +62,7 @@ pub fn SharedSection.copy_from(
       @pending = Pending { number }
     } else if edit @pending is some(pending) {
       known.make_room(text.size)
-      pending.add(meaning, text, @scale, @aliases)
+      pending.add(meaning, text, @scale, @move, @aliases)
       if meaning is :entity_end {
         (key, joined) = @end_definition(edit known, edit out)
         floors.note(key, schema, index, joined)
@@ -122,10 +126,18 @@ fn SharedSection.end_definition(
 }
 
 // What a token adds to a key. A string may come in pieces, which add up to the same.
-spec fn value_of(meaning: Meaning, text: [u8], scale: Scale, aliases: Aliases) -> Value? {
+spec fn value_of(
+  meaning: Meaning,
+  text: [u8],
+  scale: Scale,
+  move: Move?,
+  aliases: Aliases,
+) -> Value? {
   match meaning {
     :blank | :comment => none
     :reference(number) => :reference(aliases.joined.get(number) else 0)
+    :coordinate(axis) if move?.along(axis) is some(offset) =>
+      :number(scale.apply(amount_of(text)).plus(offset.amount()))
     :length | :coordinate(_) => :number(scale.apply(amount_of(text)))
     :number => :number(amount_of(text))
     else => if text is [byte] and Value.mark(byte).is_valid() { :mark(byte) } else { :text(text) }
@@ -133,9 +145,16 @@ spec fn value_of(meaning: Meaning, text: [u8], scale: Scale, aliases: Aliases) -
 }
 
 // The key has no blanks or comments, and has every number in its shortest form.
-fn Pending.add(edit self, meaning: Meaning, text: [u8], scale: Scale, aliases: Aliases) {
+fn Pending.add(
+  edit self,
+  meaning: Meaning,
+  text: [u8],
+  scale: Scale,
+  move: Move?,
+  aliases: Aliases,
+) {
   claim if succeeds and (meaning is not :length | :coordinate(_) | :number or is_number(text)) {
-    @key == old @key + (value_of(meaning, text, scale, aliases)?.spelled() else [])
+    @key == old @key + (value_of(meaning, text, scale, move, aliases)?.spelled() else [])
   }
 
   claim if succeeds {
@@ -151,6 +170,11 @@ fn Pending.add(edit self, meaning: Meaning, text: [u8], scale: Scale, aliases: A
       joined = aliases.refer(number)
       spelling.add_reference(joined, edit @text)
       spelling.add_reference(joined, edit @key)
+    }
+    :coordinate(axis) if move?.along(axis) is some(offset) => {
+      start = @text.size
+      spelling.add_coordinate(text, scale, offset, edit @text)
+      @key.extend(@text[start..])
     }
     :length | :coordinate(_) => {
       if scale == unscaled {

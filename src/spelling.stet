@@ -1,9 +1,10 @@
-// Writes the two kinds of token that a join changes.
+// Writes the kinds of token that a join changes.
 
 import ./amounts { is_number, number_at }
 import ./lengths { Scale }
 import ./lexer { max_word_size }
 import ./numbering { Number, Renumbering }
+import ./offsets { Offset }
 import ./problems { Problem }
 
 // Where the reference or the number with this first digit starts, counting its # or minus sign.
@@ -48,4 +49,13 @@ pub inline fn add_length(length: [u8], scale: Scale, edit out: List<u8>) fails P
   start = out.size
   scale.add_scaled(length, edit out)
   if out.size - start > max_word_size { fail :converted_too_long }
+}
+
+pub fn add_coordinate(number: [u8], scale: Scale, offset: Offset, edit out: List<u8>)
+    fails Problem {
+  claim if is_number(number) { out == old out + offset.spelling(number, scale) }
+
+  start = out.size
+  offset.add_moved(number, scale, edit out)
+  if out.size - start > max_word_size { fail :moved_too_long }
 }

@@ -222,6 +222,7 @@ fn Workspace.copy_tile(
     }
   }
 
+  if section.move is not none { return false }
   if not (@tile.load(bytes) and @entities.check(@tile, plan.schema, plan.types)) { return false }
   if @entities.first <= section.renumbering.last_defined { return false }
 
