@@ -1,8 +1,13 @@
 // Compares the joiner with a plain version, which never reads any text. It's given each model as
 // data, and works out the joined model from what the rules say.
-import ./helpers { joined }
+import ./helpers { join_all, joined }
 import ./lengths { Unit }
 import ./model { BadModel }
+
+const types = """
+  shared FLOOR(name, height: z)
+  WALL(name, floor, outline: length, layers, east: x, north: y, route: points)
+  """
 
 // Text that looks like references, lengths, comments and keywords.
 table Decoy | text: Str {
@@ -33,7 +38,9 @@ data Floor { skip: Skip, is_upper: Bool, height: Length? }
 data Wall { skip: Skip, name: Decoy, gap: Gap, target: u8, outline: Length, layers: Length }
 type Floors = List<Floor> where it.size <= 4
 type Walls = List<Wall> where it.size <= 6
-data Plan { unit: Unit, floors: Floors, walls: Walls }
+data Distance { length: Length, unit: Unit }
+data Offsets { x: Distance?, y: Distance?, z: Distance? }  // none for a plain 0
+data Plan { unit: Unit, move: Offsets?, floors: Floors, walls: Walls }
 type Plans = List<Plan> where 1 <= it.size <= 4
 
 table tenths_of_mm(unit: Unit) -> Int {
@@ -47,9 +54,16 @@ table tenths_of_mm(unit: Unit) -> Int {
 // In hundred-thousandths of a millimeter.
 fn size_of(length: Length, unit: Unit) -> Int { length.ten_thousandths * tenths_of_mm(unit) }
 
-fn in_mm(length: Length, unit: Unit) -> Text {
-  if unit == :mm { return length.text }
-  size = size_of(length, unit)
+fn offset_size(offset: Distance?) -> Int {
+  if offset is some(by) { size_of(by.length, by.unit) } else { 0 }
+}
+
+fn in_mm(length: Length, unit: Unit, offset: Distance? = none) -> Text {
+  if unit == :mm and offset_size(offset) == 0 { return length.text }
+  spelled(size_of(length, unit) + offset_size(offset))
+}
+
+fn spelled(size: Int) -> Text {
   sign = if size < 0 { "-" } else { "" }
   var digits = "{size.abs() / 100_000}.{(size.abs() % 100_000).zero_pad(5)}"
   while digits.ends_with("0") { digits.truncate(digits.size - 1) }
@@ -62,20 +76,29 @@ fn own_numbers(plan: Plan) -> List<Int> {
   List.filled_by(skips.size, at => skips[..at + 1].sum() + at + 1)
 }
 
-fn floor_line(number: Int, floor: Floor, unit: Unit) -> Text {
-  height = floor.height.map(length => in_mm(length, unit)) else "$"
-  "#{number}=FLOOR('{if floor.is_upper { "L#1" } else { "l#1" }}',{height});\n"
+const unmoved = Offsets { x: none, y: none, z: none }
+
+fn name_of(floor: Floor) -> Str {
+  if floor.is_upper { "'L#1'" } else { "'l#1'" }
+}
+
+fn floor_line(number: Int, floor: Floor, unit: Unit, move: Offsets) -> Text {
+  height = floor.height.map(length => in_mm(length, unit, move.z)) else "$"
+  "#{number}=FLOOR({name_of(floor)},{height});\n"
 }
 
 // The wall may refer to any floor or wall of its model, including itself and later ones.
-fn wall_lines(plan: Plan, numbers: [Int], unit: Unit) -> Text {
+fn wall_lines(plan: Plan, numbers: [Int], unit: Unit, move: Offsets) -> Text {
   var lines = ""
   for at, wall in plan.walls {
     gap = wall.gap.text
     target = numbers[Int(wall.target) % numbers.size]
     outline = in_mm(wall.outline, unit)
     lines.add("#{numbers[plan.floors.size + at]}{gap}=WALL({gap}'{wall.name.text}',#{target}{gap},")
-    lines.add("(({outline}{gap}),{outline}),({wall.layers.text},#{target}));\n")
+    lines.add("(({outline}{gap}),{outline}),({wall.layers.text},#{target}),")
+    [x, y, z] = [move.x, move.y, move.z].map(offset => in_mm(wall.outline, unit, offset))
+      else panic("there are three")
+    lines.add("{x},({y},({y})),(({x},{gap}{y},{z}),$,(($,$,{z}),({x},$))));\n")
   }
 
   lines
@@ -85,8 +108,47 @@ fn wall_lines(plan: Plan, numbers: [Int], unit: Unit) -> Text {
 fn text_of(plan: Plan) -> Text {
   numbers = own_numbers(plan)
   var text = "MODEL {plan.unit.name};\n"
-  for at, floor in plan.floors { text.add(floor_line(numbers[at], floor, :mm)) }
-  text + "DATA;\n{wall_lines(plan, numbers, :mm)}END;\n"
+  for at, floor in plan.floors { text.add(floor_line(numbers[at], floor, :mm, unmoved)) }
+  text + "DATA;\n{wall_lines(plan, numbers, :mm, unmoved)}END;\n"
+}
+
+fn move_options(plans: [Plan]) -> List<Text> {
+  var options = List<Text>()
+  for at, plan in plans {
+    move = plan.move else continue
+    offsets = [move.x, move.y, move.z].map(
+      offset => offset.map(by => by.length.text + by.unit.name) else "0"
+    )
+    options.push("{at + 1}={offsets.join(",")}")
+  }
+
+  options
+}
+
+fn height_of(length: Length, plan: Plan) -> Int {
+  size_of(length, plan.unit) + offset_size((plan.move else unmoved).z)
+}
+
+const model_names: [Str; 4] = ["a", "b", "c", "d"]
+
+// These floors have no other field, so one that's level with the first is merged with it.
+fn plain_warnings(plans: Plans) -> List<Text> {
+  var firsts = Map<Bool, (Int, Int)>(), warnings = List<Text>()
+  for at, plan in plans {
+    for floor in plan.floors {
+      height = height_of(floor.height else continue, plan)
+      (first_at, first_height) = firsts.get_or_insert(floor.is_upper, (at, height))
+      if height == first_height { continue }
+
+      side = if height > first_height { "above" } else { "below" }
+      distance = "{spelled((height - first_height).abs())} mm {side}"
+      warnings.push(
+        "{model_names[at]}: FLOOR {name_of(floor)} is {distance} the one in {model_names[first_at]}"
+      )
+    }
+  }
+
+  warnings
 }
 
 fn plain_join(plans: Plans) -> Text {
@@ -94,13 +156,13 @@ fn plain_join(plans: Plans) -> Text {
   for plan in plans {
     var numbers = List<Int>()
     for floor in plan.floors {
-      level = (floor.is_upper, floor.height.map(length => size_of(length, plan.unit)))
+      level = (floor.is_upper, floor.height.map(length => height_of(length, plan)))
       if floor.height is not none and kept.find(level) is some(at) {
         numbers.push(at + 1)
       } else {
         kept.push(level)
         numbers.push(kept.size)
-        text.add(floor_line(kept.size, floor, plan.unit))
+        text.add(floor_line(kept.size, floor, plan.unit, plan.move else unmoved))
       }
     }
 
@@ -116,19 +178,24 @@ fn plain_join(plans: Plans) -> Text {
       numbers.push(last)
     }
 
-    text.add(wall_lines(plan, numbers, plan.unit))
+    text.add(wall_lines(plan, numbers, plan.unit, plan.move else unmoved))
   }
 
   text + "END;\n"
 }
 
 test "the joiner agrees with the plain version" (plans: Plans, extra: u8) {
-  expect joined(plans.map(text_of), chunk_size: 1 + Int(extra)) == plain_join(plans)
+  (summary, text) = join_all(plans.map(text_of), :mm, 1 + Int(extra), types, move_options(plans))
+  expect text == plain_join(plans)
+
+  var warnings = List<Text>()
+  summary.floors.for_each_warning(model_names, :mm, line => warnings.push(line))
+  expect warnings == plain_warnings(plans)
 }
 
 // Returns the joined model, or where and why the input was refused.
-fn outcome(models: [Text], chunk_size: Int) -> Text {
-  joined(models, chunk_size: chunk_size) catch BadModel(bad) {
+fn outcome(models: [Text], options: [Text], chunk_size: Int) -> Text {
+  joined(models, :mm, chunk_size, types, options) catch BadModel(bad) {
     "{bad.index}:{bad.line}: {bad.problem.message()}"
   }
 }
@@ -145,9 +212,10 @@ test "damage is refused or joined soundly, wherever the chunks end" (
   if removes { bytes.remove(at) } else { bytes.insert(at, alphabet[Int(pick) % alphabet.size]) }
 
   models = [bytes.into_text_lossy(), text_of(plan)]
-  result = outcome(models, 4096)
-  expect outcome(models, 1) == result
+  options = move_options([plan])
+  result = outcome(models, options, 4096)
+  expect outcome(models, options, 1) == result
 
   // What was written is a model with rising numbers, which another join leaves as it is.
-  if result.starts_with("MODEL") { expect joined([result]) == result }
+  if result.starts_with("MODEL") { expect joined([result], types: types) == result }
 }
