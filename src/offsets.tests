@@ -47,3 +47,16 @@ test "the longest coordinates and offsets" {
   longest = ["9".repeat(255), "0." + "0".repeat(252) + "1", "-9." + "9".repeat(252), "0"]
   check_move(each(longest), each(:mm, :ft), each(longest), each(:m, :inch), each(:mm, :m))
 }
+
+test "sums on both sides of what fits an Int, and an i128" {
+  nines = "9".repeat(each(17, 18, 19, 28, 29, 30, 35, 36, 37, 38, 39))
+  tiny = "0.{"0".repeat(nines.size - 1)}1"
+  for number in [nines, "-{nines}", "9.{nines}", tiny, "1"] {
+    for by in [nines, "-{nines}", tiny, "1", "-0.1"] {
+      check_move(number, :mm, by, :mm, :mm)
+      check_move(number, :ft, by, :m, :mm)
+    }
+  }
+}
+
+test "a sum that's the lowest i128" { check_move("-1", :mm, "{i128.min_value() + 1}", :mm, :mm) }
