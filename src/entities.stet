@@ -5,7 +5,7 @@ import ./amounts { starts_number }
 import ./bits { block_size, is_marked }
 import ./digits
 import ./numbering { Number }
-import ./schema { Schema }
+import ./schema { Mark, Schema }
 import ./short_lengths
 import ./spelling { named_at }
 import ./tile { Masks, Offset, Tile, max_blocks, max_size }
@@ -24,8 +24,8 @@ pub type Entities {
   offsets: [u16; most_entities + entities_at_once] = [0; most_entities + entities_at_once],
   fields_before: [u16; max_blocks + 1] = [0; max_blocks + 1],  // for each block
 
-  // The tile's fields are counted from 1 here.
-  is_length: [u8; most_fields + 2 * block_size] = [0; most_fields + 2 * block_size],
+  // Each field's mark, as its flag. The tile's fields are counted from 1 here.
+  marks: [u8; most_fields + 2 * block_size] = [0; most_fields + 2 * block_size],
   flags: Masks = [0; max_blocks],
   unvisited: Masks = [0; max_blocks],
   switches: Masks = [0; max_blocks],
@@ -124,7 +124,7 @@ simd fn Entities.check_types(edit self, tile: Tile, schema: Schema, types: TypeT
     if fields != expected_fields { return false }
 
     if types.find(tile.text[name..name + max_heading]) is some(entry) {
-      @is_length[fields + 1..fields + 1 + max_fields].copy_from(entry.is_length)
+      @marks[fields + 1..fields + 1 + max_fields].copy_from(entry.marks)
       expected_fields += entry.field_count
     } else {
       expected_fields += @note_fields(tile, name, schema, fields) else return false
@@ -160,9 +160,7 @@ fn Entities.note_fields(
   if declared.is_shared or tile.text[tile.token_after(name)] != '(' { return none }
   if fields_before + declared.fields.size > most_fields { return none }
 
-  for at, field in declared.fields {
-    @is_length[fields_before + 1 + at] = u8(field.mark.is_length())
-  }
+  for at, field in declared.fields { @marks[fields_before + 1 + at] = field.mark.flag }
 
   declared.fields.size
 }
@@ -170,13 +168,32 @@ fn Entities.note_fields(
 simd fn Entities.find_lengths(edit self, tile: Tile) -> Bool {
   claim tile.may_have(@lengths)
 
+  @find_switches(tile, u8.max_value())
+  var mistakes: u64 = 0
+  for block in 0..tile.blocks {
+    in_lengths = bits.running_parity(@switches[block])
+    @lengths[block] = tile.numbers[block] & in_lengths
+    mistakes |= tile.non_numbers[block] & in_lengths
+  }
+
+  mistakes == 0
+}
+
+// Marks the bytes from the start of each field that has this mark up to the start of the next
+// field.
+pub simd fn Entities.find_fields(edit self, tile: Tile, mark: Mark, edit found: Masks) {
+  @find_switches(tile, mark.flag)
+  for block in 0..tile.blocks { found[block] = bits.running_parity(@switches[block]) }
+}
+
+inline fn Entities.find_switches(edit self, tile: Tile, wanted: u8) {
   // Bit 0 is for the field that the block begins in, and the others for the fields that follow.
   for block in 0..tile.blocks {
     first = Int(@fields_before[block])
-    @flags[block] = masks.bitmask_x64(k => @is_length[first + k] != 0)
+    @flags[block] = masks.bitmask_x64(k => @marks[first + k] & wanted != 0)
   }
 
-  // A switch is the start of a field that differs from the one before, as to being a length.
+  // A switch is the start of a field that differs from the one before, as to having a wanted mark.
   for block in 0..tile.blocks {
     flags = @flags[block]
     @switches[block] = bits.spread(flags, 0) & 1
@@ -196,13 +213,4 @@ simd fn Entities.find_lengths(edit self, tile: Tile) -> Bool {
 
     if unvisited == 0 { break }
   }
-
-  var mistakes: u64 = 0
-  for block in 0..tile.blocks {
-    in_lengths = bits.running_parity(@switches[block])
-    @lengths[block] = tile.numbers[block] & in_lengths
-    mistakes |= tile.non_numbers[block] & in_lengths
-  }
-
-  mistakes == 0
 }

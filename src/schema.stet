@@ -4,7 +4,14 @@
 //   WALL(name, floor, outline: points, thickness: length)
 
 // What a field's numbers are. All but the plain ones are lengths, and the last four can be moved.
-pub type Mark = plain | length | x | y | z | points
+pub table Mark | flag: u8 {
+  plain        | 0
+  length       | 1
+  x            | 2
+  y            | 4
+  z            | 8
+  points       | 16
+}
 
 pub fn Mark.is_length(self) -> Bool { self is not :plain }
 

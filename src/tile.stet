@@ -188,6 +188,11 @@ pub fn Tile.token_after(self, token: Offset) -> Offset {
   block * block_size + later.trailing_zeros()
 }
 
+// Marks the tokens of a block that are (, ) and $.
+pub inline fn Tile.list_parts(self, block: Int) -> (u64, u64, u64) {
+  (@kinds.opens[block], @kinds.closes[block], @kinds.dollars[block] & @tokens[block])
+}
+
 // It looks up each byte's symbol, and takes the four bits of those apart. That's quicker than a
 // comparison for each symbol.
 simd fn Tile.sort_bytes(edit self) {

@@ -8,8 +8,8 @@ pub const max_heading = 32
 pub const max_fields = 32
 
 pub data Entry {
-  heading: [u8; max_heading],   // the name and its (
-  is_length: [u8; max_fields],  // 1 or 0
+  heading: [u8; max_heading],  // the name and its (
+  marks: [u8; max_fields],     // their flags
   field_count: Int where 0 <= it <= max_fields,
 }
 
@@ -20,7 +20,7 @@ type Slot = Int where 0 <= it < 1 << slot_bits
 pub type TypeTable { slots: [u16; 1 << slot_bits], entries: List<Entry> }
 
 pub fn TypeTable.new(schema: Schema) -> TypeTable {
-  blank = Entry { heading: [0; max_heading], is_length: [0; max_fields], field_count: 0 }
+  blank = Entry { heading: [0; max_heading], marks: [0; max_fields], field_count: 0 }
   var types = TypeTable { slots: [0; 1 << slot_bits], entries: [blank] }
   for position in 0..schema.type_count() {
     declared = schema.type_at(position)
@@ -29,7 +29,7 @@ pub fn TypeTable.new(schema: Schema) -> TypeTable {
 
     var entry = Entry { ..blank, field_count: declared.fields.size }
     entry.heading[..size + 1].copy_from("{declared.name}(")
-    for at, field in declared.fields { entry.is_length[at] = u8(field.mark.is_length()) }
+    for at, field in declared.fields { entry.marks[at] = field.mark.flag }
 
     edit slot = types.slots[slot_of(entry.heading, size)]
     if slot == 0 {

@@ -1,0 +1,90 @@
+// Finds the numbers in a tile that a move changes, and checks its points, with no branch for a
+// token. It's the fast way's counterpart of points.stet.
+
+import ./bits { block_size }
+import ./entities { Entities }
+import ./moves { Axis, Move }
+import ./tile { Masks, Offset, Tile, max_blocks }
+
+// At a number's first digit, these hold the two bits of 1, 2 or 3 if it moves along x, y or z.
+pub type Coordinates {
+  ones: Masks = [0; max_blocks],
+  twos: Masks = [0; max_blocks],
+  in_fields: Masks = [0; max_blocks],
+}
+
+pub fn Coordinates.new() -> Coordinates { Coordinates {} }
+
+// The first digits of the numbers that move.
+pub inline fn Coordinates.moved_in(self, block: Int) -> u64 { @ones[block] | @twos[block] }
+
+// Returns 0 if the number doesn't move, and otherwise one more than its axis's position.
+pub inline fn Coordinates.code_at(self, first_digit: Offset) -> u64 {
+  (block, bit) = (first_digit / block_size, first_digit % block_size)
+  ((@ones[block] >> bit) & 1) + 2 * ((@twos[block] >> bit) & 1)
+}
+
+pub fn Coordinates.axis_at(self, first_digit: Offset) -> Axis? {
+  code = Int(@code_at(first_digit))
+  if code == 0 { none } else { Axis.all[code - 1] }
+}
+
+// Takes entities that have been checked. Returns false if the parser would refuse any point.
+pub fn Coordinates.find(edit self, tile: Tile, edit entities: Entities, move: Move?) -> Bool {
+  @ones.fill(0)
+  @twos.fill(0)
+  offsets = move else return true
+  for axis in Axis.all {
+    if offsets.along(axis) is none { continue }
+
+    entities.find_fields(tile, axis.mark, edit @in_fields)
+    for block in 0..tile.blocks { @add(axis, block, tile.numbers[block] & @in_fields[block]) }
+  }
+
+  entities.find_fields(tile, :points, edit @in_fields)
+  @find_in_points(tile, offsets)
+}
+
+inline fn Coordinates.add(edit self, axis: Axis, block: Int, numbers: u64) {
+  if axis is :x | :z { @ones[block] |= numbers }
+  if axis is :y | :z { @twos[block] |= numbers }
+}
+
+// It steps from each ( through three places. A list is a point from its first number on.
+fn Coordinates.find_in_points(edit self, tile: Tile, move: Move) -> Bool {
+  var places = [Stepper {}; 3], points = [Stepper {}; 3], mistakes: u64 = 0
+  for block in 0..tile.blocks {
+    numbers = tile.numbers[block] & @in_fields[block]
+    (opens, closes, unset) = tile.list_parts(block)
+
+    // The start of a field is a stop, but no value, so an entity's own ( begins no point.
+    values = (numbers | unset) & ~tile.fields[block]
+    stops = opens | closes | values | tile.fields[block]
+    var at_place = opens, after_point: u64 = 0, placed: u64 = 0
+    for place, axis in Axis.all {
+      at_place = places[place].step(at_place, stops) & values
+      after_point = points[place].step(at_place & (numbers | after_point), stops)
+      mistakes |= after_point & ~match axis {
+        :x => values
+        :y => values | closes
+        :z => closes
+      }
+
+      placed |= at_place
+      if move.along(axis) is not none { @add(axis, block, at_place & numbers) }
+    }
+
+    mistakes |= numbers & ~placed
+  }
+
+  mistakes == 0
+}
+
+// Takes marks on to their next stops, a block at a time.
+type Stepper { is_carried: Bool = false }
+
+inline fn Stepper.step(edit self, marks: u64, stops: u64) -> u64 {
+  next = bits.next_past(marks, ~stops, @is_carried)
+  if stops != 0 { @is_carried = bits.carries(marks, ~stops) }
+  next
+}
