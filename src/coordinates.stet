@@ -4,7 +4,7 @@
 import ./bits { block_size }
 import ./entities { Entities }
 import ./moves { Axis, Move }
-import ./tile { Masks, Offset, Tile, max_blocks }
+import ./tile { Masks, Offset, Tile, max_blocks, max_size }
 
 // At a number's first digit, these hold the two bits of 1, 2 or 3 if it moves along x, y or z.
 pub type Coordinates {
@@ -24,7 +24,9 @@ pub inline fn Coordinates.code_at(self, first_digit: Offset) -> u64 {
   ((@ones[block] >> bit) & 1) + 2 * ((@twos[block] >> bit) & 1)
 }
 
-pub fn Coordinates.axis_at(self, first_digit: Offset) -> Axis? {
+pub fn Coordinates.axis_at(self, first_digit: Int) -> Axis? {
+  if not (0 <= first_digit < max_size) { return none }
+
   code = Int(@code_at(first_digit))
   if code == 0 { none } else { Axis.all[code - 1] }
 }

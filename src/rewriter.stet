@@ -1,13 +1,17 @@
-// Writes out a tile that has been checked, with its references shifted and its lengths converted.
+// Writes out a tile that has been checked, with its references shifted, its lengths converted and
+// its coordinates moved.
 
 part proofs/rewriter
 
 import ./amounts { of_numbers, starts_number }
 import ./bits { is_marked }
+import ./coordinates { Coordinates }
 import ./digits
 import ./edits { Count, Edits, batch_size, max_text_size }
 import ./lengths { Scale, unscaled }
+import ./moves { Move }
 import ./numbering { Highest, Renumbering }
+import ./offsets
 import ./page { Page }
 import ./parser
 import ./problems { Problem }
@@ -20,6 +24,7 @@ import ./tile { Masks, Offset, Tile, max_blocks, max_size }
 pub type Rules {
   pub readonly scale: Scale,
   steps: Steps?,  // none if the lengths keep their spelling
+  pub readonly move: Move?,
   pub readonly renumbering: Renumbering,
   shift: Shift,
   shared: SharedNumbers,
@@ -31,16 +36,22 @@ pub type Rules {
   }
   claim identical(@shift.renumbering, @renumbering), identical(@shared.renumbering, @renumbering)
 
-pub fn Rules.new(scale: Scale, renumbering: Renumbering) -> Rules {
-  claim result.scale == scale, identical(result.renumbering, renumbering)
+pub fn Rules.new(scale: Scale, move: Move?, renumbering: Renumbering) -> Rules {
+  claim result.scale == scale, result.move == move, identical(result.renumbering, renumbering)
 
   Rules {
     scale,
     steps: if scale == unscaled { none } else { short_lengths.steps_of(scale) },
+    move,
     renumbering,
     shift: short_references.shift_of(renumbering),
     shared: SharedNumbers.new(renumbering),
   }
+}
+
+// The offset of the number with this first digit, if it moves.
+fn Rules.offset_at(self, coordinates: Coordinates, first_digit: Int) -> read offsets.Offset? {
+  @move?.along(try coordinates.axis_at(first_digit))
 }
 
 // Every edit takes two bytes.
@@ -62,21 +73,47 @@ pub type Rewriter {
 
 pub fn Rewriter.new() -> Rewriter { Rewriter {} }
 
-// The first digits of a tile's references, and of its lengths if those change.
-pub spec fn edited_digits(tile: Tile, lengths: Masks, is_scaled: Bool) -> [Int] {
-  bits.all_marked(edited_masks(tile, lengths, is_scaled))
+// The first digits of a tile's references, and of those of its lengths that change.
+pub spec fn edited_digits(
+  tile: Tile,
+  lengths: Masks,
+  coordinates: Coordinates,
+  is_scaled: Bool,
+) -> [Int] {
+  bits.all_marked(edited_masks(tile, lengths, coordinates, is_scaled))
 }
 
-spec fn edited_masks(tile: Tile, lengths: Masks, is_scaled: Bool) -> [u64] {
+spec fn edited_masks(
+  tile: Tile,
+  lengths: Masks,
+  coordinates: Coordinates,
+  is_scaled: Bool,
+) -> [u64] {
   range_list(0, tile.blocks)
-    .map(block => tile.references[block] | if is_scaled { lengths[block] } else { 0 })
+    .map(block => tile.references[block] | changed_in(block, lengths, coordinates, is_scaled))
+}
+
+inline fn changed_in(block: Int, lengths: Masks, coordinates: Coordinates, is_scaled: Bool) -> u64 {
+  if is_scaled { lengths[block] } else { lengths[block] & coordinates.moved_in(block) }
 }
 
 // The text up to `end`, with a new token in place of each one whose first digit is listed.
-pub spec fn rewritten(text: [u8], first_digits: [Int], end: Int, rules: Rules) -> [u8] {
+pub spec fn rewritten(
+  text: [u8],
+  first_digits: [Int],
+  end: Int,
+  coordinates: Coordinates,
+  rules: Rules,
+) -> [u8] {
   last = first_digits.last() else return between(text, 0, end)
-  rewritten(text, first_digits[..first_digits.size - 1], token_start(text, last), rules)
-    + new_token(text, last, rules.scale, rules.renumbering)
+  rewritten(
+    text,
+    first_digits[..first_digits.size - 1],
+    token_start(text, last),
+    coordinates,
+    rules,
+  )
+    + new_token(text, last, rules.scale, rules.offset_at(coordinates, last), rules.renumbering)
     + between(text, token_end(text, last), end)
 }
 
@@ -96,15 +133,16 @@ pub fn Rewriter.rewrite(
   edit self,
   tile: Tile,
   lengths: Masks,
+  coordinates: Coordinates,
   rules: Rules,
   edit out: Page,
 ) -> Highest fails Problem {
   proved require tile.has_whole_numbers(), tile.may_have(lengths), out.size <= out.room.size
 
   // Each reference and each length is replaced, and every other byte is copied as it is.
-  spec starts = edited_digits(tile, lengths, rules.scale != unscaled)
+  spec starts = edited_digits(tile, lengths, coordinates, rules.scale != unscaled)
   claim if succeeds {
-    out.holds((old out).bytes() + rewritten(tile.text, starts, tile.size, rules))
+    out.holds((old out).bytes() + rewritten(tile.text, starts, tile.size, coordinates, rules))
   }
 
   claim if succeeds {
@@ -114,9 +152,9 @@ pub fn Rewriter.rewrite(
   // What was there stays, even if it fails.
   claim out.size <= out.room.size, (old out).bytes().is_prefix_of(out.bytes())
 
-  count = @list_edits(tile, lengths, rules.steps is not none)
-  spec job = Job { before: out.bytes(), text: tile.text, starts, rules }
-  proof edits_start_numbers(tile, lengths, rules.steps is not none)
+  count = @list_edits(tile, lengths, coordinates, rules.steps is not none)
+  spec job = Job { before: out.bytes(), text: tile.text, starts, coordinates, rules }
+  proof edits_start_numbers(tile, lengths, coordinates, rules.steps is not none)
   var copied: Offset = 0, highest: Highest = 0
   spec var done = 0
   for first in 0..count by batch_size {
@@ -140,6 +178,7 @@ pub fn Rewriter.rewrite(
         tile,
         offsets,
         @batch,
+        coordinates,
         rules.shared,
         next,
         copied,
@@ -151,7 +190,15 @@ pub fn Rewriter.rewrite(
       if next == offsets.size { break }
 
       spec written = out.bytes()
-      copied = write_long_edit(tile, offsets[next], rules, edit highest, edit @long_text, edit out)
+      copied = write_long_edit(
+        tile,
+        offsets[next],
+        coordinates,
+        rules,
+        edit highest,
+        edit @long_text,
+        edit out,
+      )
       proof replace_token(job, written, done)
       next += 1
       spec done += 1
@@ -164,16 +211,22 @@ pub fn Rewriter.rewrite(
   highest
 }
 
-simd fn Rewriter.list_edits(edit self, tile: Tile, lengths: Masks, is_scaled: Bool) -> Size {
-  spec starts = edited_digits(tile, lengths, is_scaled)
+simd fn Rewriter.list_edits(
+  edit self,
+  tile: Tile,
+  lengths: Masks,
+  coordinates: Coordinates,
+  is_scaled: Bool,
+) -> Size {
+  spec starts = edited_digits(tile, lengths, coordinates, is_scaled)
   claim result == starts.size, bits.lists(@offsets, starts, result)
 
   for block in 0..tile.blocks {
     invariant every done in 0..block {
-      @edited[done] == edited_masks(tile, lengths, is_scaled)[done]
+      @edited[done] == edited_masks(tile, lengths, coordinates, is_scaled)[done]
     }
 
-    @edited[block] = tile.references[block] | if is_scaled { lengths[block] } else { 0 }
+    @edited[block] = tile.references[block] | changed_in(block, lengths, coordinates, is_scaled)
   }
 
   bits.list_offsets(@edited[..tile.blocks], edits_at_once, edit @offsets)
@@ -185,6 +238,7 @@ simd fn write_short_edits(
   tile: Tile,
   offsets: [u16],
   batch: Edits,
+  coordinates: Coordinates,
   shared: SharedNumbers,
   first: Count,
   copied_before: Offset,
@@ -229,7 +283,9 @@ simd fn write_short_edits(
     copy_block(tile.text[copied..], edit room)
     prove room[..gap] == job.text[copied..start]
     filled += gap
-    if batch.new_size[index] != 0 {
+    if coordinates.code_at(start) != 0 {
+      return (index, start, filled)
+    } else if batch.new_size[index] != 0 {
       store_spelled(batch, index, gap, edit room)
       filled += Int(batch.new_size[index])
       prove out[..filled] == written + batch.spelled_at(index).text()
@@ -270,11 +326,12 @@ inline fn store_spelled(batch: Edits, index: Int, at: Int, edit room: [u8]) {
   store_word(batch.low[index], point + 8, edit room)
 }
 
-// Writes any reference or length the plain way, and returns where it ends. Its # or its minus sign
-// has been copied already.
+// Writes any reference, length or coordinate the plain way, and returns where it ends. Its # or its
+// minus sign has been copied already.
 fn write_long_edit(
   tile: Tile,
   first_digit: Offset,
+  coordinates: Coordinates,
   rules: Rules,
   edit highest: Highest,
   edit text: List<u8>,
@@ -289,8 +346,13 @@ fn write_long_edit(
       and highest >= old highest
       and is_counted(tile.text, first_digit, highest, rules)
       and out.holds(
-        (old out).bytes()[..max(old out.size - sign_size, 0)]
-          + new_token(tile.text, first_digit, rules.scale, rules.renumbering)
+        (old out).bytes()[..max(old out.size - sign_size, 0)] + new_token(
+          tile.text,
+          first_digit,
+          rules.scale,
+          rules.offset_at(coordinates, first_digit),
+          rules.renumbering,
+        )
       )
   }
 
@@ -302,6 +364,8 @@ fn write_long_edit(
     old_number = parser.parse_number(token)
     spelling.add_reference(rules.renumbering.look_up(old_number), edit text)
     highest = max(highest, old_number)
+  } else if rules.offset_at(coordinates, first_digit) is some(offset) {
+    spelling.add_coordinate(token, rules.scale, offset, edit text)
   } else {
     spelling.add_length(token, rules.scale, edit text)
   }

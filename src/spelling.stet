@@ -26,13 +26,18 @@ pub spec fn new_token(
   text: [u8],
   first_digit: Int,
   scale: Scale,
+  offset: Offset?,
   renumbering: Renumbering,
 ) -> [u8] {
   match text.get(first_digit - 1) {
     some('#') => ['#'] + signed_decimal(renumbering.target(named_at(text, first_digit)) else 0)
-    some('-') => scale.spelling(['-'] + number_at(text, first_digit))
-    else => scale.spelling(number_at(text, first_digit))
+    some('-') => new_length(['-'] + number_at(text, first_digit), scale, offset)
+    else => new_length(number_at(text, first_digit), scale, offset)
   }
+}
+
+pub spec fn new_length(number: [u8], scale: Scale, offset: Offset?) -> [u8] {
+  if offset is some(by) { by.spelling(number, scale) } else { scale.spelling(number) }
 }
 
 pub inline fn add_reference(number: Number, edit out: List<u8>) {

@@ -5,6 +5,7 @@
 
 import ./amounts { starts_number }
 import ./bits { is_marked }
+import ./coordinates { Coordinates }
 import ./copier { Copier }
 import ./data_section { DataSection, Tally }
 import ./entities { Entities }
@@ -25,15 +26,16 @@ pub type Plan {
   pub readonly schema: read Schema,
   types: read TypeTable,
 }
-  // The fast way and the plain way work from the same scale and the same numbers.
-  claim @rules.scale == @section.scale, @rules.renumbering.is_like(@section.renumbering)
+  // The fast way and the plain way work from the same scale, move and numbers.
+  claim @rules.scale == @section.scale, @rules.move == @section.move
+  claim @rules.renumbering.is_like(@section.renumbering)
 
 pub fn Plan.new(section: DataSection, schema: Schema, types: TypeTable) -> Plan {
   claim result.section.is_like(section)
 
   Plan {
     section: section.for_stretch(),
-    rules: Rules.new(section.scale, section.renumbering),
+    rules: Rules.new(section.scale, section.move, section.renumbering),
     schema,
     types,
   }
@@ -77,6 +79,7 @@ pub fn Chunk.new() -> Chunk {
 pub type Workspace {
   tile: Tile = Tile.new(),
   entities: Entities = Entities.new(),
+  coordinates: Coordinates = Coordinates.new(),
   rewriter: Rewriter = Rewriter.new(),
 }
 
@@ -157,7 +160,12 @@ fn Workspace.copy_tiles(
 }
 
 spec fn Workspace.edited(self, plan: Plan) -> [Int] {
-  rewriter.edited_digits(@tile, @entities.lengths, plan.rules.scale != lengths.unscaled)
+  rewriter.edited_digits(
+    @tile,
+    @entities.lengths,
+    @coordinates,
+    plan.rules.scale != lengths.unscaled,
+  )
 }
 
 // Copies as many entities as fit in a tile, unless it declines them. Its claims sum up the fast
@@ -181,7 +189,8 @@ fn Workspace.copy_tile(
       and @tile.text[..@tile.size] == bytes[..@tile.size]
       and state_after(:blank, bytes[..@tile.size]) is :semicolon
       and out.holds(
-        (old out).bytes() + rewriter.rewritten(@tile.text, @edited(plan), @tile.size, plan.rules)
+        (old out).bytes()
+          + rewriter.rewritten(@tile.text, @edited(plan), @tile.size, @coordinates, plan.rules)
       )
   }
 
@@ -222,12 +231,18 @@ fn Workspace.copy_tile(
     }
   }
 
-  if section.move is not none { return false }
   if not (@tile.load(bytes) and @entities.check(@tile, plan.schema, plan.types)) { return false }
+  if not @coordinates.find(@tile, edit @entities, plan.rules.move) { return false }
   if @entities.first <= section.renumbering.last_defined { return false }
 
   filled = out.size
-  highest = @rewriter.rewrite(@tile, @entities.lengths, plan.rules, edit out) catch _ {
+  highest = @rewriter.rewrite(
+    @tile,
+    @entities.lengths,
+    @coordinates,
+    plan.rules,
+    edit out,
+  ) catch _ {
     out.truncate(filled)
     return false
   }
@@ -240,7 +255,7 @@ fn Workspace.copy_tile(
   })
 
   spec is_scaled = plan.rules.scale != lengths.unscaled
-  proof rewriter.edits_are_marked(@tile, @entities.lengths, is_scaled)
+  proof rewriter.edits_are_marked(@tile, @entities.lengths, @coordinates, is_scaled)
   prove every start in 0..@tile.size {
     if starts_entity(bytes, start) {
       @tile.text[start] == '#' and starts_number(@tile.text, start + 1)

@@ -1,7 +1,9 @@
 import sim
 import ./helpers { any_number, joined, sample_schema }
 import ./lengths { Scale, Unit }
+import ./moves { Move }
 import ./numbering { Aliases, Renumbering }
+import ./offsets { Offset }
 
 // Returns the stretch of a chunk in meters, whose numbers are to go up by 100.
 fn ahead(chunk: Str) -> Text {
@@ -82,6 +84,7 @@ const varied_schema = """
   WALL_2(name, size: length, parts, depth: z)
   MARK()
   A_NAME_THAT_IS_TOO_LONG_FOR_THE_TABLE(other, size: points)
+  PIPE(route: points, width: length, spare: points)
   """
 
 fn any_gap() -> Text {
@@ -105,10 +108,32 @@ fn any_value(is_length: Bool, references: [Int], depth: Int) -> Text {
   "{any_gap()}{value}{any_gap()}"
 }
 
+// What a moved model may have in a points field.
+fn any_points(depth: Int) -> Text {
+  kind = Sim.below(if depth < 5 { 4 } else { 3 })
+  items = if kind == 3 {
+    List.filled_by(Sim.below(6), _ => any_points(depth + 1))
+  } else {
+    List.filled_by(
+      2 + Sim.below(2),
+      _ => "{any_gap()}{sim.one_of([any_number(), any_number(), "$"])}{any_gap()}",
+    )
+  }
+
+  if kind == 0 { "{any_gap()}$" } else { "{any_gap()}({items.join(",")}){any_gap()}" }
+}
+
+fn any_offset() -> Offset? {
+  offset = Offset.new(any_number(sim.one_of([6, 18])), lengths.unscaled)
+  if offset.is_zero() or Sim.below(4) == 0 { none } else { offset }
+}
+
+fn any_move() -> Move { Move { offsets: [any_offset(), any_offset(), any_offset()] } }
+
 data Sample { section: DataSection, text: List<u8> }
 
 // The numbers are chosen so that they often gain or lose a digit, or pass eight.
-fn any_sample(schema: Schema, scale: Scale, count: Int) -> Sample {
+fn any_sample(schema: Schema, scale: Scale, move: Move?, count: Int) -> Sample {
   edges = [3, 990, 65_530, 9_999_990, 99_999_990, 999_999_999_990]
   last_shared = sim.one_of(edges) + Sim.below(12)
   var aliases = Aliases.new(), number = max(last_shared, sim.one_of(edges)), text = ""
@@ -116,16 +141,21 @@ fn any_sample(schema: Schema, scale: Scale, count: Int) -> Sample {
   aliases.add(last_shared, 2)
   for _ in 0..count {
     number += 1 + Sim.below(3)
-    declared = schema.type_at(1 + Sim.below(4))
+    declared = schema.type_at(1 + Sim.below(5))
     references = [1, last_shared, last_shared + 1, number, number + Sim.below(20)]
-    fields =
-      declared.fields.map(field => any_value(field.mark.is_length(), references, 0)).join(",")
+    fields = declared.fields
+      .map(field => if field.mark is :points and move is not none {
+        any_points(0)
+      } else {
+        any_value(field.mark.is_length(), references, 0)
+      })
+      .join(",")
     text.add("{any_gap()}#{number}{any_gap()}={any_gap()}{declared.name}{any_gap()}")
     text.add("({fields}){any_gap()};")
   }
 
   renumbering = Renumbering.new(aliases, sim.one_of(edges))
-  Sample { section: DataSection.new(scale, renumbering), text: text.into_bytes() }
+  Sample { section: DataSection.new(scale, renumbering, move), text: text.into_bytes() }
 }
 
 // Returns how many bytes the fast way took.
@@ -148,21 +178,21 @@ fn compare_ways(sample: Sample, schema: Schema) -> Size {
 test "the fast way takes ordinary entities, and agrees with the plain way" (from: Unit, to: Unit) {
   scale = lengths.scale_between(from, to) else return
   schema = schema.parse(varied_schema)
-  sample = any_sample(schema, scale, 1 + Sim.below(30))
+  sample = any_sample(schema, scale, each(none, any_move()), 1 + Sim.below(30))
   expect compare_ways(sample, schema) == sample.text.size
 }
 
 test "the two agree over many tiles and batches" (from: Unit) {
   scale = lengths.scale_between(from, :mm) else panic("it's metric")
   schema = schema.parse(varied_schema)
-  sample = any_sample(schema, scale, 400)
+  sample = any_sample(schema, scale, each(none, any_move()), 400)
   expect compare_ways(sample, schema) == sample.text.size
 }
 
 test "the fast way takes no damage that the plain way refuses" (from: Unit) {
   scale = lengths.scale_between(from, :mm) else panic("it's metric")
   schema = schema.parse(varied_schema)
-  whole = any_sample(schema, scale, 3)
+  whole = any_sample(schema, scale, each(none, any_move()), 3)
   for _ in 0..20 {
     var sample = copy whole
     for _ in 0..=Sim.below(2) {
@@ -189,6 +219,35 @@ test "the two agree on any byte at any place in an entity" {
   }
 }
 
+test "the two take the same fields for points, among all the small ones" {
+  set_time_limit(120s)
+  schema = schema.parse(varied_schema)
+  move = moves.parse(["1=1m,2m,3m"], 1, :mm, schema)[0]
+  section = DataSection.new(lengths.unscaled, Renumbering.new(Aliases.new(), 0), move)
+  for field in all_values(each(1..=6)) {
+    text = "{" ".repeat(48)}#1=PIPE({field},1,{field});".into_bytes()
+    var copier = Copier.for_stretch(section), is_taken = true
+    copier.add(text, schema, _ => {}) catch _ { is_taken = false }
+    expect (compare_ways(Sample { section, text }, schema) > 0) == is_taken
+  }
+}
+
+// Every value that's made of exactly this many numbers, unset values and lists.
+fn all_values(size: Int) -> List<Text> {
+  if size == 1 { ["-1", "$", "()"] } else { all_items(size - 1).map(items => "({items})") }
+}
+
+fn all_items(size: Int) -> List<Text> {
+  var found = all_values(size)
+  for first_size in 1..size {
+    for first in all_values(first_size) {
+      found.append(all_items(size - first_size).map(rest => "{first},{rest}"))
+    }
+  }
+
+  found
+}
+
 test "a tile may be full of numbers that grow" {
   schema = schema.parse(varied_schema)
   scale = lengths.scale_between(:ft, :mm) else panic("it's metric")
@@ -196,5 +255,14 @@ test "a tile may be full of numbers that grow" {
   value = each("9,", "#1,", "{"9".repeat(60)},")
   values = value.repeat((tile.max_size - 30) / value.size)
   text = if value == "#1," { "#1=WALL_2(({values}1),1,1,1);" } else { "#1=A(({values}1),1);" }
+  expect compare_ways(Sample { section, text: copy text.bytes }, schema) == text.size
+}
+
+test "a tile may be full of coordinates that grow" {
+  schema = schema.parse(varied_schema)
+  by = each("-9999999999999999.999999999999999", "9".repeat(200))
+  move = moves.parse(["1={by}mm,0,0"], 1, :mm, schema)[0]
+  section = DataSection.new(lengths.unscaled, Renumbering.new(Aliases.new(), 0), move)
+  text = "#1=A(({"9,".repeat((tile.max_size - 30) / 2)}1),1);"
   expect compare_ways(Sample { section, text: copy text.bytes }, schema) == text.size
 }

@@ -2,22 +2,33 @@
 
 part of rewriter
 
-proof fn edit_is_marked(tile: Tile, lengths: Masks, is_scaled: Bool, at: Int) {
-  require tile.may_have(lengths), is_marked(edited_masks(tile, lengths, is_scaled), at)
+proof fn edit_is_marked(
+  tile: Tile,
+  lengths: Masks,
+  coordinates: Coordinates,
+  is_scaled: Bool,
+  at: Int,
+) {
+  require tile.may_have(lengths), is_marked(edited_masks(tile, lengths, coordinates, is_scaled), at)
 
   claim 0 <= at < tile.blocks * bits.block_size
   claim is_marked(tile.references, at) or is_marked(tile.numbers, at)
 }
 
-pub proof fn edits_are_marked(tile: Tile, lengths: Masks, is_scaled: Bool) {
+pub proof fn edits_are_marked(
+  tile: Tile,
+  lengths: Masks,
+  coordinates: Coordinates,
+  is_scaled: Bool,
+) {
   require tile.may_have(lengths)
 
-  spec edited = edited_digits(tile, lengths, is_scaled)
+  spec edited = edited_digits(tile, lengths, coordinates, is_scaled)
   claim every at in edited {
     0 <= at < tile.blocks * bits.block_size
       and (is_marked(tile.references, at) or is_marked(tile.numbers, at))
   } by {
-    edit_is_marked(tile, lengths, is_scaled, at)
+    edit_is_marked(tile, lengths, coordinates, is_scaled, at)
   }
 
   claim every at in 0..tile.blocks * bits.block_size {
@@ -25,18 +36,33 @@ pub proof fn edits_are_marked(tile: Tile, lengths: Masks, is_scaled: Bool) {
   }
 }
 
-proof fn edits_start_numbers(tile: Tile, lengths: Masks, is_scaled: Bool) {
+proof fn edits_start_numbers(
+  tile: Tile,
+  lengths: Masks,
+  coordinates: Coordinates,
+  is_scaled: Bool,
+) {
   require tile.has_whole_numbers(), tile.may_have(lengths)
 
-  claim every start in edited_digits(tile, lengths, is_scaled) {
+  claim every start in edited_digits(tile, lengths, coordinates, is_scaled) {
     starts_number(tile.text, start)
   } by {
-    edit_is_marked(tile, lengths, is_scaled, start)
+    edit_is_marked(tile, lengths, coordinates, is_scaled, start)
   }
 }
 
 // What was in the output already, and what's to be added to it.
-spec data Job { before: List<u8>, text: List<u8>, starts: List<Int>, rules: Rules }
+spec data Job {
+  before: List<u8>,
+  text: List<u8>,
+  starts: List<Int>,
+  coordinates: Coordinates,
+  rules: Rules,
+}
+
+spec fn Job.token_at(self, start: Int) -> [u8] {
+  new_token(@text, start, @rules.scale, @rules.offset_at(@coordinates, start), @rules.renumbering)
+}
 
 // A batch begins with the job's edit number `first`.
 spec data Progress { job: Job, first: Int, highest_short: Int }
@@ -47,7 +73,7 @@ spec fn Job.is_at(self, out: [u8], done: Int, copied: Int) -> Bool {
     and 0 <= copied <= @text.size
     and (done == 0
       or (0 <= @starts[done - 1] <= @text.size and token_end(@text, @starts[done - 1]) <= copied))
-    and out == @before + rewritten(@text, @starts[..done], copied, @rules)
+    and out == @before + rewritten(@text, @starts[..done], copied, @coordinates, @rules)
 }
 
 spec fn Job.has_counted(self, count: Int, highest: Int) -> Bool {
@@ -81,17 +107,17 @@ proof fn replace_token(job: Job, out: [u8], done: Int) {
   require job.is_at(out, done, start), starts_number(job.text, start)
 
   spec sign = job.text[token_start(job.text, start)..start]
-  spec token = new_token(job.text, start, job.rules.scale, job.rules.renumbering)
+  spec token = job.token_at(start)
   claim sign.size <= out.size, out == out[..out.size - sign.size] + sign
   claim job.is_at(out[..out.size - sign.size] + token, done + 1, token_end(job.text, start))
 
-  shorter = job.before + rewritten(job.text, job.starts[..done], start - sign.size, job.rules)
+  shorter = job.before
+    + rewritten(job.text, job.starts[..done], start - sign.size, job.coordinates, job.rules)
   copy_more(job, shorter, done, start - sign.size, start)
 }
 
 spec fn Job.has_new_digits(self, start: Int, new_digits: [u8]) -> Bool {
-  between(@text, token_start(@text, start), start) + new_digits
-    == new_token(@text, start, @rules.scale, @rules.renumbering)
+  between(@text, token_start(@text, start), start) + new_digits == @token_at(start)
 }
 
 proof fn replace_digits(job: Job, out: [u8], done: Int, new_digits: [u8]) {
