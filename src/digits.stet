@@ -192,23 +192,25 @@ inline fn of_four(number: u64) -> u64 {
 
 // Returns the last eight digits of the sum, and 1 if there's a ninth, or else 0. The 246 that's
 // added to each byte makes it carry at 10, and is taken off again from those that didn't.
-pub inline fn add(first: u64, second: u64) -> (u64, u64) {
-  claim if are_digits(first) and are_digits(second) {
+pub inline fn add(first: u64, second: u64, carry_in: u64 = 0) -> (u64, u64) {
+  claim if are_digits(first) and are_digits(second) and carry_in <= 1 {
     are_digits(result.0)
-      and result.1 * limit + number_in(result.0) == number_in(first) + number_in(second)
+      and result.1 * limit + number_in(result.0) == number_in(first) + number_in(second) + carry_in
   }
 
-  sum = order(first) +% order(second) +% ones * 246
+  sum = order(first) +% order(second) +% ones * 246 +% carry_in
   kept = sum & top_bits
   total = order((sum & (ones * 0x0f)) -% ((kept >> 5) | (kept >> 6)))
   carry = ~sum >> 63
 
   // Each digit is what adding on paper gives. A byte that didn't carry has its top bit set.
-  prove if are_digits(first) and are_digits(second) {
+  prove if are_digits(first) and are_digits(second) and carry_in <= 1 {
     every at in 0..count {
       byte_at(total, at) <= 9
         and byte_at(total, at) + 10 * carry_from(sum, at)
-          == byte_at(first, at) + byte_at(second, at) + carry_from(sum, at + 1)
+          == byte_at(first, at)
+            + byte_at(second, at)
+            + if at == count - 1 { Int(carry_in) } else { carry_from(sum, at + 1) }
     }
   } by bits
 
@@ -219,4 +221,15 @@ pub inline fn add(first: u64, second: u64) -> (u64, u64) {
 
 spec fn carry_from(sum: u64, at: Int) -> Int {
   if 0 <= at < count and not has_bit(sum, 63 - 8 * at) { 1 } else { 0 }
+}
+
+// Takes each digit from 9, or leaves them as they are.
+pub inline fn complement_if(digits: u64, is_wanted: Bool) -> u64 {
+  claim if are_digits(digits) {
+    are_digits(result)
+      and number_in(result)
+        == if is_wanted { limit - 1 - number_in(digits) } else { number_in(digits) }
+  }
+
+  if is_wanted { ones * 9 -% digits } else { digits }
 }

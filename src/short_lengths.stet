@@ -362,7 +362,7 @@ pub inline fn Short.spell(self) -> Spelled {
 }
 
 // How many bits the zeros at the start take up, though the last digit always stays.
-inline fn unused_bits_of(whole: u64) -> Int {
+pub inline fn unused_bits_of(whole: u64) -> Int {
   claim 0 <= result < 64, result % 8 == 0
   claim every at in 0..8 {
     if 8 * at < result { byte_at(whole, at) == 0 }
