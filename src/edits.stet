@@ -21,13 +21,13 @@ pub const max_text_size = 24
 pub type Count = Int where 0 <= it <= batch_size
 
 // The loops run over whole vectors of this many, since any left over would be done one at a time.
-const lanes = 8
+pub const lanes = 8
 
-type Column = [u64; batch_size]
+pub type Column = [u64; batch_size]
 
 // A size is at most `max_text_size`, so `& 31` loses nothing. A guard would stop the vector code.
-type Small = u64 where it < 32
-type Sizes = [Small; batch_size]
+pub type Small = u64 where it < 32
+pub type Sizes = [Small; batch_size]
 
 pub type Edits {
   // These three hold each number's old text, then its digits, and at last its new text.
@@ -39,7 +39,7 @@ pub type Edits {
   pub readonly old_size: Sizes = [0; batch_size],
   pub readonly old_number: Column = [0; batch_size],  // a short reference's digits, or else 0
   lost: Column = [0; batch_size],
-  byte_before: Column = [0; batch_size],
+  pub readonly byte_before: Column = [0; batch_size],
 }
 
 pub fn Edits.new() -> Edits { Edits {} }
@@ -51,6 +51,19 @@ pub spec fn Edits.at(self, index: Int) -> Edit {
   require 0 <= index < batch_size
 
   Edit { spelled: @spelled_at(index), old_size: @old_size[index], old_number: @old_number[index] }
+}
+
+pub inline fn Edits.spelled_at(self, index: Int) -> Spelled {
+  require 0 <= index < batch_size
+
+  Spelled {
+    whole: @whole[index],
+    whole_size: @whole_size[index],
+    high: @high[index],
+    low: @low[index],
+    size: @new_size[index],
+    lost: 0,
+  }
 }
 
 // Whether all that it says is true of the token whose first digit is at `start`.
@@ -130,6 +143,14 @@ pub fn Edits.compute(edit self, tile: Tile, offsets: [u16], steps: Steps?, shift
   Int(digits.value(digits.order(highest)))
 }
 
+// Only reads and converts the numbers, for a caller that will add to them.
+pub fn Edits.read_lengths(edit self, tile: Tile, offsets: [u16], steps: Steps) {
+  require offsets.size <= batch_size
+
+  @gather(tile, offsets)
+  @convert(offsets.size.round_up(lanes), steps)
+}
+
 fn Edits.gather(edit self, tile: Tile, offsets: [u16]) {
   require offsets.size <= batch_size
 
@@ -147,7 +168,7 @@ fn Edits.gather(edit self, tile: Tile, offsets: [u16]) {
   }
 }
 
-inline fn Edits.short_at(self, index: Int) -> Short {
+pub inline fn Edits.short_at(self, index: Int) -> Short {
   Short { whole: @whole[index], high: @high[index], low: @low[index], lost: @lost[index] }
 }
 

@@ -7,15 +7,17 @@ import ./amounts { of_numbers, starts_number }
 import ./bits { is_marked }
 import ./coordinates { Coordinates }
 import ./digits
-import ./edits { Count, Edits, batch_size, max_text_size }
+import ./edits { Count, Edits, batch_size }
 import ./lengths { Scale, unscaled }
+import ./moved_edits { MovedEdits, ShortMove }
 import ./moves { Move }
 import ./numbering { Highest, Renumbering }
 import ./offsets
 import ./page { Page }
 import ./parser
 import ./problems { Problem }
-import ./short_lengths { Steps }
+import ./short_lengths { Spelled, Steps }
+import ./short_moves { WideText }
 import ./short_references { SharedNumbers, Shift }
 import ./spelling { named_at, new_token, token_end, token_start }
 import ./tile { Masks, Offset, Tile, max_blocks, max_size }
@@ -25,6 +27,7 @@ pub type Rules {
   pub readonly scale: Scale,
   steps: Steps?,  // none if the lengths keep their spelling
   pub readonly move: Move?,
+  short_move: ShortMove?,
   pub readonly renumbering: Renumbering,
   shift: Shift,
   shared: SharedNumbers,
@@ -43,6 +46,7 @@ pub fn Rules.new(scale: Scale, move: Move?, renumbering: Renumbering) -> Rules {
     scale,
     steps: if scale == unscaled { none } else { short_lengths.steps_of(scale) },
     move,
+    short_move: move.map(offsets => ShortMove.new(scale, offsets)),
     renumbering,
     shift: short_references.shift_of(renumbering),
     shared: SharedNumbers.new(renumbering),
@@ -61,6 +65,8 @@ const edits_at_once = 10
 // The text before an edit is copied this many bytes at a time, and any excess is written over.
 const copy_size = 64
 
+const max_text_size = max(edits.max_text_size, moved_edits.max_text_size)
+
 // The most that writing one edit may touch, from the start of the last copy before it.
 const edit_room = copy_size + 2 * max_text_size
 
@@ -68,6 +74,7 @@ pub type Rewriter {
   edited: Masks = [0; max_blocks],
   offsets: [u16; most_edits + edits_at_once] = [0; most_edits + edits_at_once],
   batch: Edits = Edits.new(),
+  moved: MovedEdits = MovedEdits.new(),
   long_text: List<u8> = [],
 }
 
@@ -163,6 +170,7 @@ pub fn Rewriter.rewrite(
     offsets = @offsets[first..min(first + batch_size, count)]
     prove every index, offset in offsets { offset == starts[first + index] }
     highest = max(highest, @batch.compute(tile, offsets, rules.steps, rules.shift))
+    if rules.short_move is some(move) { @moved.compute(tile, offsets, coordinates, move) }
     spec highest_short = highest
     var next: Count = 0
     loop {
@@ -178,7 +186,8 @@ pub fn Rewriter.rewrite(
         tile,
         offsets,
         @batch,
-        coordinates,
+        @moved,
+        rules.short_move is not none,
         rules.shared,
         next,
         copied,
@@ -238,7 +247,8 @@ simd fn write_short_edits(
   tile: Tile,
   offsets: [u16],
   batch: Edits,
-  coordinates: Coordinates,
+  moved: MovedEdits,
+  is_moved: Bool,
   shared: SharedNumbers,
   first: Count,
   copied_before: Offset,
@@ -283,10 +293,19 @@ simd fn write_short_edits(
     copy_block(tile.text[copied..], edit room)
     prove room[..gap] == job.text[copied..start]
     filled += gap
-    if coordinates.code_at(start) != 0 {
-      return (index, start, filled)
-    } else if batch.new_size[index] != 0 {
-      store_spelled(batch, index, gap, edit room)
+    if is_moved and moved.codes[index] != 0 {
+      text = moved.text_at(index)
+      if text.rest.size == 0 { return (index, start, filled) }
+
+      // Any minus sign has been copied, and the new text has its own.
+      filled -= Int(moved.lengths.byte_before[index] == '-')
+      filled += store_moved(text, edit out[filled..filled + max_text_size])
+      copied = start + Int(moved.lengths.old_size[index])
+      continue
+    }
+
+    if batch.new_size[index] != 0 {
+      store_spelled(batch.spelled_at(index), gap, edit room)
       filled += Int(batch.new_size[index])
       prove out[..filled] == written + batch.spelled_at(index).text()
     } else if shared.find(batch.old_number[index]) is some((text, size)) {
@@ -313,17 +332,29 @@ inline fn store_word(word: u64, at: Int, edit room: [u8]) {
 }
 
 // It writes filler after the text.
-inline fn store_spelled(batch: Edits, index: Int, at: Int, edit room: [u8]) {
-  proved require 0 <= index < batch_size, batch.spelled_at(index).fits()
+inline fn store_spelled(spelled: Spelled, at: Int, edit room: [u8]) {
+  proved require spelled.fits()
 
-  spec spelled = batch.spelled_at(index)
   claim 0 <= at, at + spelled.size <= room.size
   claim room[..at + spelled.size] == (old room)[..at] + spelled.text()
 
-  point = at + Int(batch.whole_size[index])
-  store_word(batch.whole[index], at, edit room)
-  store_word(batch.high[index], point, edit room)
-  store_word(batch.low[index], point + 8, edit room)
+  point = at + Int(spelled.whole_size)
+  store_word(spelled.whole, at, edit room)
+  store_word(spelled.high, point, edit room)
+  store_word(spelled.low, point + 8, edit room)
+}
+
+// Returns the size of the text, and writes filler after it.
+inline fn store_moved(text: WideText, edit room: [u8]) -> Int {
+  proved require text.fits()
+
+  claim 0 <= result <= room.size, room[..result] == text.text()
+
+  room[0] = '-'
+  store_word(text.top, Int(text.sign_size), edit room)
+  rest_start = Int(text.sign_size + text.top_size)
+  store_spelled(text.rest, rest_start, edit room)
+  rest_start + Int(text.rest.size)
 }
 
 // Writes any reference, length or coordinate the plain way, and returns where it ends. Its # or its

@@ -39,19 +39,6 @@ spec fn Edits.has_old(self, index: Int, text: OldText, parsed: (Short, u64)) -> 
     and @old_number[index] == reference_in(parsed.0, text.byte_before)
 }
 
-pub spec fn Edits.spelled_at(self, index: Int) -> Spelled {
-  require 0 <= index < batch_size
-
-  Spelled {
-    whole: @whole[index],
-    whole_size: @whole_size[index],
-    high: @high[index],
-    low: @low[index],
-    size: @new_size[index],
-    lost: 0,
-  }
-}
-
 spec fn is_highest(numbers: [u64], highest: u64) -> Bool {
   (every number in numbers { digits.order(number) <= highest })
     and (highest == 0 or any number in numbers { digits.order(number) == highest })
