@@ -39,7 +39,7 @@ pub type Edits {
   pub readonly old_size: Sizes = [0; batch_size],
   pub readonly old_number: Column = [0; batch_size],  // a short reference's digits, or else 0
   lost: Column = [0; batch_size],
-  pub readonly byte_before: Column = [0; batch_size],
+  byte_before: Column = [0; batch_size],
 }
 
 pub fn Edits.new() -> Edits { Edits {} }

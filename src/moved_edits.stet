@@ -1,21 +1,23 @@
 // Works out the new text for the coordinates in a batch of edits, in columns as edits.stet does.
 
 import ./coordinates { Coordinates }
+import ./digits
 import ./edits { Column, Count, Edits, Sizes, batch_size, lanes }
-import ./lengths { Scale }
+import ./lengths { Scale, unscaled }
 import ./moves { Axis, Move }
 import ./short_lengths { Spelled, Steps }
 import ./short_moves { Wide, WideText }
-import ./tile { Tile }
+import ./tile { Tile, max_size }
 
 // The most bytes that a short coordinate has once it's moved.
 pub const max_text_size = 33
 
 // A model's scale and its move, as the vector code takes them.
-pub type ShortMove { steps: Steps, x: Wide, y: Wide, z: Wide }
+pub type ShortMove { is_scaled: Bool, steps: Steps, x: Wide, y: Wide, z: Wide }
 
 pub fn ShortMove.new(scale: Scale, move: Move) -> ShortMove {
   ShortMove {
+    is_scaled: scale != unscaled,
     steps: short_lengths.steps_of(scale),
     x: wide_offset(move, :x),
     y: wide_offset(move, :y),
@@ -32,8 +34,14 @@ inline fn ShortMove.offset_for(self, code: u64) -> Wide {
 }
 
 pub type MovedEdits {
-  pub readonly lengths: Edits = Edits.new(),     // converted, but not yet moved
   pub readonly codes: Column = [0; batch_size],  // as `Coordinates.code_at` gives them
+  pub readonly old_sign_size: Sizes = [0; batch_size],
+  pub readonly old_size: Sizes = [0; batch_size],
+  old_top: Column = [0; batch_size],
+  old_top_size: Sizes = [0; batch_size],
+  rest_starts: [u16; batch_size] = [0; batch_size],
+  rests: Edits = Edits.new(),  // what follows each top, converted but not yet moved
+
   sign_size: Sizes = [0; batch_size],
   top: Column = [0; batch_size],
   top_size: Sizes = [0; batch_size],
@@ -75,20 +83,54 @@ pub fn MovedEdits.compute(
 ) {
   require offsets.size <= batch_size
 
-  for index, offset in offsets { @codes[index] = coordinates.code_at(offset) }
-  @lengths.read_lengths(tile, offsets, move.steps)
+  @gather(tile, offsets, coordinates, move.is_scaled)
+  @rests.read_lengths(tile, @rest_starts[..offsets.size], move.steps)
   @move_and_spell(offsets.size.round_up(lanes), move)
+}
+
+simd fn MovedEdits.gather(
+  edit self,
+  tile: Tile,
+  offsets: [u16],
+  coordinates: Coordinates,
+  is_scaled: Bool,
+) {
+  require offsets.size <= batch_size
+
+  for index, offset in offsets {
+    start = Int(offset)
+    if not (0 < start < max_size) { panic("a digit is inside the tile") }
+    (top, top_size) = if is_scaled { (0, 0) } else { top_at(tile.text, start) }
+    @codes[index] = coordinates.code_at(start)
+    @old_sign_size[index] = u64(tile.text[start - 1] == '-')
+    @old_top[index] = top
+    @old_top_size[index] = top_size
+    @rest_starts[index] = offset + u16(top_size)
+  }
+}
+
+// Returns the digits that a Short has no room for at the start of a number, and how many they are.
+// If it also had to be converted, such a number would be a long edit even without a move.
+inline fn top_at(text: [u8], start: Size) -> (u64, u64) {
+  first = digits.toggle_text(text.load_le64(start))
+  if digits.non_digits(first) != 0 { return (0, 0) }
+
+  bits = digits.leading_bits(digits.toggle_text(text.load_le64(start + 8)))
+  if bits == 0 { (0, 0) } else { (digits.align(first, bits), bits >> 3) }
+}
+
+inline fn MovedEdits.length_at(self, index: Int) -> Wide {
+  Wide {
+    is_negative: @old_sign_size[index] != 0,
+    top: @old_top[index],
+    rest: @rests.short_at(index),
+  }
 }
 
 simd fn MovedEdits.move_and_spell(edit self, count: Count, move: ShortMove) {
   for index in 0..count {
-    length = Wide {
-      is_negative: @lengths.byte_before[index] == '-',
-      top: 0,
-      rest: @lengths.short_at(index),
-    }
-
-    spelled = length.plus(move.offset_for(@codes[index])).spell()
+    spelled = @length_at(index).plus(move.offset_for(@codes[index])).spell()
+    @old_size[index] = (@old_top_size[index] + @rests.old_size[index]) & 31
     @sign_size[index] = spelled.sign_size & 31
     @top[index] = spelled.top
     @top_size[index] = spelled.top_size & 31

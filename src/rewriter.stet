@@ -298,9 +298,9 @@ simd fn write_short_edits(
       if text.rest.size == 0 { return (index, start, filled) }
 
       // Any minus sign has been copied, and the new text has its own.
-      filled -= Int(moved.lengths.byte_before[index] == '-')
+      filled -= Int(moved.old_sign_size[index])
       filled += store_moved(text, edit out[filled..filled + max_text_size])
-      copied = start + Int(moved.lengths.old_size[index])
+      copied = start + Int(moved.old_size[index])
       continue
     }
 

@@ -266,3 +266,19 @@ test "a tile may be full of coordinates that grow" {
   text = "#1=A(({"9,".repeat((tile.max_size - 30) / 2)}1),1);"
   expect compare_ways(Sample { section, text: copy text.bytes }, schema) == text.size
 }
+
+test "the two agree on a coordinate of any size, as far from the origin as a survey grid's" {
+  schema = schema.parse(varied_schema)
+  scale = lengths.scale_between(each(:mm, :m), :mm) else panic("it's metric")
+  move = moves.parse(["1=-5000000.5m,0.001mm,0"], 1, :mm, schema)[0]
+  section = DataSection.new(scale, Renumbering.new(Aliases.new(), 0), move)
+  whole = each("123456789012345678", "000000000999999999")
+  for whole_size in 1..=18 {
+    for places in 0..=17 {
+      fraction = if places == 0 { "" } else { ".{"98765432109876543"[..places]}" }
+      number = whole[..whole_size] + fraction
+      text = "#1=A(({number},-{number}),-{number});"
+      expect compare_ways(Sample { section, text: copy text.bytes }, schema) == text.size
+    }
+  }
+}
