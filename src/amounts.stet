@@ -96,6 +96,19 @@ pub proof fn shortest_reads_back(amount: Amount) {
   unsigned_reads_back(size, amount.places)
 }
 
+// A sum doesn't depend on how many places its terms are written with.
+pub proof fn sum_of_equals(first: Amount, like_first: Amount, second: Amount, like_second: Amount) {
+  require first.places >= 0,
+    like_first.places >= 0,
+    second.places == first.places,
+    like_second.places >= 0
+  require first.equals(like_first), second.equals(like_second)
+
+  claim Amount { ..first, units: first.units + second.units }.equals(like_first.plus(like_second))
+
+  pow10_of_sum(like_first.places, like_second.places)
+}
+
 // Two amounts are spelled alike exactly when they're equal.
 pub proof fn one_spelling(first: Amount, second: Amount) {
   require first.places >= 0, second.places >= 0

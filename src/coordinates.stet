@@ -4,7 +4,7 @@
 import ./bits { block_size }
 import ./entities { Entities }
 import ./moves { Axis, Move }
-import ./tile { Masks, Offset, Tile, max_blocks, max_size }
+import ./tile { Masks, Tile, max_blocks, max_size }
 
 // At a number's first digit, these hold the two bits of 1, 2 or 3 if it moves along x, y or z.
 pub type Coordinates {
@@ -16,31 +16,55 @@ pub type Coordinates {
 pub fn Coordinates.new() -> Coordinates { Coordinates {} }
 
 // The first digits of the numbers that move.
-pub inline fn Coordinates.moved_in(self, block: Int) -> u64 { @ones[block] | @twos[block] }
+pub inline fn Coordinates.moved_in(self, block: Int) -> u64 {
+  require 0 <= block < max_blocks
+
+  @ones[block] | @twos[block]
+}
 
 // Returns 0 if the number doesn't move, and otherwise one more than its axis's position.
-pub inline fn Coordinates.code_at(self, first_digit: Offset) -> u64 {
+pub inline fn Coordinates.code_at(self, first_digit: Int) -> u64 {
+  require 0 <= first_digit < max_size
+
   (block, bit) = (first_digit / block_size, first_digit % block_size)
   ((@ones[block] >> bit) & 1) + 2 * ((@twos[block] >> bit) & 1)
 }
 
 pub fn Coordinates.axis_at(self, first_digit: Int) -> Axis? {
-  if not (0 <= first_digit < max_size) { return none }
+  require 0 <= first_digit < max_size
 
-  code = Int(@code_at(first_digit))
-  if code == 0 { none } else { Axis.all[code - 1] }
+  axis_of(@code_at(first_digit))
+}
+
+pub table axis_of(code: u64) -> Axis? {
+  0    => none
+  1    => :x
+  2    => :y
+  else => :z
+}
+
+pub spec fn Coordinates.are_numbers_of(self, tile: Tile) -> Bool {
+  every block in 0..tile.blocks { @moved_in(block) & ~tile.numbers[block] == 0 }
 }
 
 // Takes entities that have been checked. Returns false if the parser would refuse any point.
 pub fn Coordinates.find(edit self, tile: Tile, edit entities: Entities, move: Move?) -> Bool {
+  claim @are_numbers_of(tile)
+
   @ones.fill(0)
   @twos.fill(0)
   offsets = move else return true
   for axis in Axis.all {
+    invariant @are_numbers_of(tile)
+
     if offsets.along(axis) is none { continue }
 
     entities.find_fields(tile, axis.mark, edit @in_fields)
-    for block in 0..tile.blocks { @add(axis, block, tile.numbers[block] & @in_fields[block]) }
+    for block in 0..tile.blocks {
+      invariant @are_numbers_of(tile)
+
+      @add(axis, block, tile.numbers[block] & @in_fields[block])
+    }
   }
 
   entities.find_fields(tile, :points, edit @in_fields)
@@ -48,14 +72,22 @@ pub fn Coordinates.find(edit self, tile: Tile, edit entities: Entities, move: Mo
 }
 
 inline fn Coordinates.add(edit self, axis: Axis, block: Int, numbers: u64) {
+  claim every other in 0..max_blocks {
+    @moved_in(other) == (old self).moved_in(other) | if other == block { numbers } else { 0 }
+  }
+
   if axis is :x | :z { @ones[block] |= numbers }
   if axis is :y | :z { @twos[block] |= numbers }
 }
 
 // It steps from each ( through three places. A list is a point from its first number on.
 fn Coordinates.find_in_points(edit self, tile: Tile, move: Move) -> Bool {
+  claim if (old self).are_numbers_of(tile) { @are_numbers_of(tile) }
+
   var places = [Stepper {}; 3], points = [Stepper {}; 3], mistakes: u64 = 0
   for block in 0..tile.blocks {
+    invariant if (old self).are_numbers_of(tile) { @are_numbers_of(tile) }
+
     numbers = tile.numbers[block] & @in_fields[block]
     (opens, closes, unset) = tile.list_parts(block)
 
@@ -64,6 +96,8 @@ fn Coordinates.find_in_points(edit self, tile: Tile, move: Move) -> Bool {
     stops = opens | closes | values | tile.fields[block]
     var at_place = opens, after_point: u64 = 0, placed: u64 = 0
     for place, axis in Axis.all {
+      invariant if (old self).are_numbers_of(tile) { @are_numbers_of(tile) }
+
       at_place = places[place].step(at_place, stops) & values
       after_point = points[place].step(at_place & (numbers | after_point), stops)
       mistakes |= after_point & ~match axis {
@@ -73,13 +107,21 @@ fn Coordinates.find_in_points(edit self, tile: Tile, move: Move) -> Bool {
       }
 
       placed |= at_place
-      if move.along(axis) is not none { @add(axis, block, at_place & numbers) }
+      if move.along(axis) is not none {
+        spec before = @moved_in(block)
+        @add(axis, block, at_place & numbers)
+        proof adds_only_numbers(before, at_place, tile.numbers[block], @in_fields[block])
+      }
     }
 
     mistakes |= numbers & ~placed
   }
 
   mistakes == 0
+}
+
+proof fn adds_only_numbers(moved: u64, at_place: u64, numbers: u64, in_fields: u64) {
+  claim if moved & ~numbers == 0 { (moved | (at_place & (numbers & in_fields))) & ~numbers == 0 }
 }
 
 // Takes marks on to their next stops, a block at a time.

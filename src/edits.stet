@@ -143,12 +143,30 @@ pub fn Edits.compute(edit self, tile: Tile, offsets: [u16], steps: Steps?, shift
   Int(digits.value(digits.order(highest)))
 }
 
+// Whether it's this number once converted, and has its size as text, unless it's lost.
+pub spec fn is_read(length: Short, old_size: Int, number: [u8], steps: Steps) -> Bool {
+  length.stands_for(steps.scale.apply(amounts.amount_of(number)))
+    and (length.lost != 0 or (old_size == number.size and old_size < max_text_size))
+}
+
 // Only reads and converts the numbers, for a caller that will add to them.
 pub fn Edits.read_lengths(edit self, tile: Tile, offsets: [u16], steps: Steps) {
   require offsets.size <= batch_size
+  proved require every offset in offsets { starts_number(tile.text, offset) }
+
+  claim every index, offset in offsets {
+    is_read(@short_at(index), @old_size[index], number_at(tile.text, offset), steps)
+  }
 
   @gather(tile, offsets)
+  spec gathered = self
   @convert(offsets.size.round_up(lanes), steps)
+  prove every index, offset in offsets {
+    is_read(@short_at(index), @old_size[index], number_at(tile.text, offset), steps)
+  } by {
+    prove gathered.old_text(index) == text_at(tile.text, offset)
+    length_is_read(@short_at(index), @old_size[index], tile.text, offset, steps)
+  }
 }
 
 fn Edits.gather(edit self, tile: Tile, offsets: [u16]) {

@@ -45,6 +45,7 @@ pub fn Exact.minus(self, other: Exact) -> Exact {
 pub fn times_power_of_ten(number: big.Integer, exponent: Size) -> big.Integer {
   claim result.value() == number.value() * pow10(exponent)
 
+  proof pow10_is_a_power(exponent)
   number.mul(big.Integer.from_int(10).pow(exponent))
 }
 
@@ -55,23 +56,57 @@ pub fn Exact.spell(self, edit out: List<u8>) {
   if @units.negative { out.push('-') }
   start = out.size
   out.extend(@units.magnitude.decimal())
-  place_point(start, @places, edit out, proof_only(@units.magnitude.value()))
+  proof decimal_back(@units.magnitude.value())
+  place_point(start, @places, edit out)
 }
 
 // Turns the digits from `start` on into the shortest form of their value over 10^places.
-pub inline fn place_point(start: Size, places: Size, edit out: List<u8>, units: ProofOnly<Int>) {
-  proved require start <= out.size, units >= 0, out[start..] == decimal(units)
+pub inline fn place_point(start: Size, places: Size, edit out: List<u8>) {
+  proved require start <= out.size, out[start..] == decimal(value_of_digits(out[start..], 10))
 
-  claim out == (old out)[..start] + amounts.unsigned(units, places)
+  spec before = (old out)[..start]
+  spec wanted = amounts.unsigned(value_of_digits((old out)[start..], 10), places)
+  claim out == before + wanted
 
-  if out[start] == '0' { return }
-
-  var left = places
-  while left > 0 and out[out.size - 1] == '0' {
-    out.truncate(out.size - 1)
-    left -= 1
+  if out[start] == '0' {
+    proof zero_has_no_places(places)
+    return
   }
 
-  while out.size - start <= left { out.insert(start, '0') }
+  var left = places
+  spec var units = value_of_digits(out[start..], 10)
+  while left > 0 and out[out.size - 1] == '0' {
+    invariant units > 0, out == before + decimal(units), amounts.unsigned(units, left) == wanted
+
+    out.truncate(out.size - 1)
+    left -= 1
+    spec units /= 10
+  }
+
+  while out.size - start <= left {
+    invariant out
+      == before + repeated_byte('0', out.size - start - decimal(units).size) + decimal(units)
+    invariant out.size - start <= max(left + 1, decimal(units).size)
+
+    out.insert(start, '0')
+  }
+
+  prove out == before + zero_padded(units, left + 1)
   if left > 0 { out.insert(out.size - left, '.') }
+}
+
+proof fn zero_has_no_places(places: Size) {
+  decreases places
+
+  claim amounts.unsigned(0, places) == ['0']
+
+  if places > 0 { zero_has_no_places(places - 1) }
+}
+
+proof fn pow10_is_a_power(exponent: Size) {
+  decreases exponent
+
+  claim big.power(10, exponent) == pow10(exponent)
+
+  if exponent > 0 { pow10_is_a_power(exponent - 1) }
 }

@@ -1,10 +1,14 @@
 // Works out the new text for the coordinates in a batch of edits, in columns as edits.stet does.
 
-import ./coordinates { Coordinates }
+part proofs/moved_edits
+
+import ./amounts { Amount, amount_of, number_at, starts_number }
+import ./coordinates { Coordinates, axis_of }
 import ./digits
 import ./edits { Column, Count, Edits, Sizes, batch_size, lanes }
 import ./lengths { Scale, unscaled }
 import ./moves { Axis, Move }
+import ./offsets { Offset }
 import ./short_lengths { Spelled, Steps }
 import ./short_moves { Wide, WideText }
 import ./tile { Tile, max_size }
@@ -13,15 +17,29 @@ import ./tile { Tile, max_size }
 pub const max_text_size = 33
 
 // A model's scale and its move, as the vector code takes them.
-pub type ShortMove { is_scaled: Bool, steps: Steps, x: Wide, y: Wide, z: Wide }
+pub type ShortMove {
+  is_scaled: Bool,
+  pub readonly steps: Steps,
+  x: Wide,
+  y: Wide,
+  z: Wide,
+  pub readonly exact: ProofOnly<Move>,
+}
+  claim @is_scaled == (@steps.scale != unscaled)
+  claim stands_for(@x, @exact.along(:x)),
+    stands_for(@y, @exact.along(:y)),
+    stands_for(@z, @exact.along(:z))
 
 pub fn ShortMove.new(scale: Scale, move: Move) -> ShortMove {
+  claim result.steps.scale == scale, result.exact == move
+
   ShortMove {
     is_scaled: scale != unscaled,
     steps: short_lengths.steps_of(scale),
     x: wide_offset(move, :x),
     y: wide_offset(move, :y),
     z: wide_offset(move, :z),
+    exact: proof_only(move),
   }
 }
 
@@ -72,6 +90,31 @@ pub inline fn MovedEdits.text_at(self, index: Int) -> WideText {
   }
 }
 
+// What's been worked out for one coordinate.
+pub data MovedEdit { code: u64, new: WideText, old_sign_size: u64, old_size: u64 }
+
+pub spec fn MovedEdits.at(self, index: Int) -> MovedEdit {
+  require 0 <= index < batch_size
+
+  MovedEdit {
+    code: @codes[index],
+    new: @text_at(index),
+    old_sign_size: @old_sign_size[index],
+    old_size: @old_size[index],
+  }
+}
+
+// Whether all that it says is true of the number whose first digit is at `start`.
+pub spec fn MovedEdit.is_right(self, text: [u8], start: Int, move: ShortMove) -> Bool {
+  axis = axis_of(@code) else return true
+  @new.rest.size == 0
+    or (@new.fits()
+      and @old_sign_size == Int(text.get(start - 1) == '-')
+      and @old_size == number_at(text, start).size
+      and move.exact.along(axis) is some(offset)
+      and @new.text() == offset.spelling(signed_number_at(text, start), move.steps.scale))
+}
+
 // Takes the offsets of the first digits. It moves the other edits too, which is quicker than
 // leaving them out.
 pub fn MovedEdits.compute(
@@ -82,10 +125,25 @@ pub fn MovedEdits.compute(
   move: ShortMove,
 ) {
   require offsets.size <= batch_size
+  proved require every offset in offsets { starts_number(tile.text, offset) }
+
+  // Any new text is the one that the plain way gives.
+  claim every index, offset in offsets {
+    0 < offset < max_size
+      and @codes[index] == coordinates.code_at(offset)
+      and @at(index).is_right(tile.text, offset, move)
+  }
 
   @gather(tile, offsets, coordinates, move.is_scaled)
+  prove every index in 0..offsets.size { starts_number(tile.text, @rest_starts[index]) } by {
+    top_is_split_off(tile.text, offsets[index], move.is_scaled)
+  }
+
   @rests.read_lengths(tile, @rest_starts[..offsets.size], move.steps)
   @move_and_spell(offsets.size.round_up(lanes), move)
+  prove every index, offset in offsets { @at(index).is_right(tile.text, offset, move) } by {
+    moved_is_right(@at(index), @length_at(index), @rests.old_size[index], tile.text, offset, move)
+  }
 }
 
 simd fn MovedEdits.gather(
@@ -97,10 +155,18 @@ simd fn MovedEdits.gather(
 ) {
   require offsets.size <= batch_size
 
+  claim every index, offset in offsets {
+    @has_gathered(index, tile.text, offset, coordinates, is_scaled)
+  }
+
   for index, offset in offsets {
+    invariant every done in 0..index {
+      @has_gathered(done, tile.text, offsets[done], coordinates, is_scaled)
+    }
+
     start = Int(offset)
     if not (0 < start < max_size) { panic("a digit is inside the tile") }
-    (top, top_size) = if is_scaled { (0, 0) } else { top_at(tile.text, start) }
+    (top, top_size) = top_at(tile.text, start, is_scaled)
     @codes[index] = coordinates.code_at(start)
     @old_sign_size[index] = u64(tile.text[start - 1] == '-')
     @old_top[index] = top
@@ -109,14 +175,19 @@ simd fn MovedEdits.gather(
   }
 }
 
-// Returns the digits that a Short has no room for at the start of a number, and how many they are.
+// Returns the digits that come before the last eight of a number's whole part, and how many they
+// are, unless they fill a word.
 // If it also had to be converted, such a number would be a long edit even without a move.
-inline fn top_at(text: [u8], start: Size) -> (u64, u64) {
+inline fn top_at(text: [u8], start: Size, is_scaled: Bool) -> (u64, u64) {
+  require start + 16 <= text.size
+
+  if is_scaled { return (0, 0) }
+
   first = digits.toggle_text(text.load_le64(start))
   if digits.non_digits(first) != 0 { return (0, 0) }
 
   bits = digits.leading_bits(digits.toggle_text(text.load_le64(start + 8)))
-  if bits == 0 { (0, 0) } else { (digits.align(first, bits), bits >> 3) }
+  if bits == 0 or bits == 64 { (0, 0) } else { (digits.align(first, bits), bits >> 3) }
 }
 
 inline fn MovedEdits.length_at(self, index: Int) -> Wide {
@@ -128,7 +199,11 @@ inline fn MovedEdits.length_at(self, index: Int) -> Wide {
 }
 
 simd fn MovedEdits.move_and_spell(edit self, count: Count, move: ShortMove) {
+  claim every index in 0..count { @has_moved(index, move) }
+
   for index in 0..count {
+    invariant every done in 0..index { @has_moved(done, move) }
+
     spelled = @length_at(index).plus(move.offset_for(@codes[index])).spell()
     @old_size[index] = (@old_top_size[index] + @rests.old_size[index]) & 31
     @sign_size[index] = spelled.sign_size & 31

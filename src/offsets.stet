@@ -1,6 +1,6 @@
 // Adds an offset to a coordinate. Nothing is ever rounded.
 
-import ./amounts { Amount, amount_of, is_number, shortest }
+import ./amounts { Amount, amount_of, digits_in, is_number, shortest }
 import ./exact { Exact }
 import ./lengths { Scale }
 import ./lexer { max_word_size }
@@ -33,6 +33,10 @@ pub fn Offset.add_moved(self, number: [u8], scale: Scale, edit out: List<u8>) {
   claim if is_number(number) { out == old out + @spelling(number, scale) }
 
   if @small_sum(number, scale) is some((units, places)) and -half * half < units < half * half {
+    proof if is_number(number) {
+      amounts.one_spelling(Amount { units, places }, scale.apply(amount_of(number)).plus(@amount()))
+    }
+
     spell_small(units, places, edit out)
   } else {
     Exact.read(number).scaled(scale).plus(@size).spell(edit out)
@@ -45,13 +49,24 @@ const half = powers_of_ten[half_size]
 const powers_of_ten: [i128; 2 * half_size + 1] = all_powers_of_ten()
 
 fn all_powers_of_ten() -> [i128; 2 * half_size + 1] {
+  claim every exponent in 0..result.size { result[exponent] == pow10(exponent) }
+
   var powers = [i128(1); 2 * half_size + 1]
-  for exponent in 1..powers.size { powers[exponent] = powers[exponent - 1] * 10 }
+  for exponent in 1..powers.size {
+    invariant every done in 0..exponent { powers[done] == pow10(done) }
+
+    powers[exponent] = powers[exponent - 1] * 10
+  }
+
   powers
 }
 
 // Returns the sum's units and places, if the work fits an i128, which needs no allocation.
 inline fn Offset.small_sum(self, number: [u8], scale: Scale) -> (i128, Size)? {
+  claim if is_number(number) and result is some((units, places)) {
+    Amount { units, places }.equals(scale.apply(amount_of(number)).plus(@amount()))
+  }
+
   if number.size > 30 { return none }
 
   (units, own_places) = read_small(number)
@@ -59,13 +74,34 @@ inline fn Offset.small_sum(self, number: [u8], scale: Scale) -> (i128, Size)? {
   common = max(places, @size.places)
   coordinate = try with_zeros(units * scale.multiplier, common - places)
   offset = try with_zeros(try @small_units, common - @size.places)
+  proof if is_number(number) {
+    pow10_of_sum(places, common - places)
+    pow10_of_sum(@size.places, common - @size.places)
+    amounts.sum_of_equals(
+      Amount { units: coordinate, places: common },
+      scale.apply(amount_of(number)),
+      Amount { units: offset, places: common },
+      @amount(),
+    )
+  }
+
   (try coordinate.checked_add(offset), common)
 }
 
 inline fn read_small(number: [u8]) -> (i128, Size) {
+  claim if is_number(number) {
+    Amount { units: result.0, places: result.1 } == amount_of(number)
+  }
+
   is_negative = number[0] == '-'
   var value: i128 = 0, places = 0
+  spec point = number.find_or_end('.')
   for at in Int(is_negative)..number.size {
+    invariant if is_number(number) {
+      value == value_of_digits(digits_in(number[..at]), 10)
+        and places == if point < at { number.size - 1 - point } else { 0 }
+    }
+
     if number[at] == '.' {
       places = number.size - 1 - at
     } else {
@@ -77,10 +113,16 @@ inline fn read_small(number: [u8]) -> (i128, Size) {
 }
 
 inline fn with_zeros(units: i128, count: Size) -> i128? {
+  claim if result is some(longer) { longer == units * pow10(count) }
+
   units.checked_mul(try powers_of_ten.get(count))
 }
 
 inline fn spell_small(units: i128, places: Size, edit out: List<u8>) {
+  proved require -half * half < units < half * half
+
+  claim out == old out + shortest(Amount { units, places })
+
   if units < 0 { out.push('-') }
   start = out.size
   size = units.abs()
@@ -92,7 +134,26 @@ inline fn spell_small(units: i128, places: Size, edit out: List<u8>) {
     middle = out.size
     out.extend_number(Int(half + size % half), 10)
     out.remove(middle)
+    proof digits_in_two_parts(size, half_size)
   }
 
-  exact.place_point(start, places, edit out, proof_only(size))
+  prove out[start..] == decimal(size)
+  proof decimal_back(size)
+  exact.place_point(start, places, edit out)
+}
+
+proof fn digits_in_two_parts(number: Int, low_size: Size) {
+  spec limit = pow10(low_size)
+
+  require number >= limit
+  decreases low_size
+
+  claim decimal(limit + number % limit).size == low_size + 1
+  claim decimal(number) == decimal(number / limit) + decimal(limit + number % limit)[1..]
+
+  if low_size == 0 { return }
+  lower = pow10(low_size - 1)
+  digits_in_two_parts(number / 10, low_size - 1)
+  prove number / 10 / lower == number / limit
+  prove number % limit == 10 * (number / 10 % lower) + number % 10
 }

@@ -37,6 +37,11 @@ pub type Rules {
   } else {
     @scale == unscaled
   }
+  claim if @short_move is some(short) {
+    short.steps.scale == @scale and @move == some(short.exact)
+  } else {
+    @move is none
+  }
   claim identical(@shift.renumbering, @renumbering), identical(@shared.renumbering, @renumbering)
 
 pub fn Rules.new(scale: Scale, move: Move?, renumbering: Renumbering) -> Rules {
@@ -54,7 +59,8 @@ pub fn Rules.new(scale: Scale, move: Move?, renumbering: Renumbering) -> Rules {
 }
 
 // The offset of the number with this first digit, if it moves.
-fn Rules.offset_at(self, coordinates: Coordinates, first_digit: Int) -> read offsets.Offset? {
+spec fn Rules.offset_at(self, coordinates: Coordinates, first_digit: Int) -> offsets.Offset? {
+  if not (0 <= first_digit < max_size) { return none }
   @move?.along(try coordinates.axis_at(first_digit))
 }
 
@@ -101,6 +107,8 @@ spec fn edited_masks(
 }
 
 inline fn changed_in(block: Int, lengths: Masks, coordinates: Coordinates, is_scaled: Bool) -> u64 {
+  require 0 <= block < max_blocks
+
   if is_scaled { lengths[block] } else { lengths[block] & coordinates.moved_in(block) }
 }
 
@@ -135,6 +143,12 @@ pub spec fn is_counted(text: [u8], first_digit: Int, highest: Int, rules: Rules)
     or (number <= highest and rules.renumbering.target(number) is not none)
 }
 
+pub spec fn moves_no_reference(tile: Tile, coordinates: Coordinates) -> Bool {
+  every at in 1..tile.blocks * bits.block_size {
+    if coordinates.code_at(at) != 0 { tile.text[at - 1] != '#' }
+  }
+}
+
 // Adds the tile to `out`, and returns the highest number that it defines or refers to.
 pub fn Rewriter.rewrite(
   edit self,
@@ -145,6 +159,7 @@ pub fn Rewriter.rewrite(
   edit out: Page,
 ) -> Highest fails Problem {
   proved require tile.has_whole_numbers(), tile.may_have(lengths), out.size <= out.room.size
+  proved require moves_no_reference(tile, coordinates)
 
   // Each reference and each length is replaced, and every other byte is copied as it is.
   spec starts = edited_digits(tile, lengths, coordinates, rules.scale != unscaled)
@@ -171,6 +186,12 @@ pub fn Rewriter.rewrite(
     prove every index, offset in offsets { offset == starts[first + index] }
     highest = max(highest, @batch.compute(tile, offsets, rules.steps, rules.shift))
     if rules.short_move is some(move) { @moved.compute(tile, offsets, coordinates, move) }
+    prove every index, offset in offsets {
+      job.has_moved(offset, @moved.at(index), rules.short_move is not none)
+    } by {
+      edit_is_marked(tile, lengths, coordinates, rules.steps is not none, offset)
+    }
+
     spec highest_short = highest
     var next: Count = 0
     loop {
@@ -261,6 +282,7 @@ simd fn write_short_edits(
   proved require first <= offsets.size, filled_before <= out.size, job.text == tile.text
   proved require identical(shared, job.rules.shared)
   proved require job.has_batch(progress.first, offsets, batch, progress.highest_short)
+  proved require every index, offset in offsets { job.has_moved(offset, moved.at(index), is_moved) }
   proved require job.is_at(out[..filled_before], progress.first + first, copied_before)
 
   claim first <= result.0 <= offsets.size, result.2 <= out.size
@@ -298,8 +320,12 @@ simd fn write_short_edits(
       if text.rest.size == 0 { return (index, start, filled) }
 
       // Any minus sign has been copied, and the new text has its own.
+      proof replace_token(job, written, done)
+      prove out[..filled] == written
       filled -= Int(moved.old_sign_size[index])
+      spec kept = out[..filled]
       filled += store_moved(text, edit out[filled..filled + max_text_size])
+      prove out[..filled] == kept + job.token_at(start)
       copied = start + Int(moved.old_size[index])
       continue
     }
@@ -395,7 +421,8 @@ fn write_long_edit(
     old_number = parser.parse_number(token)
     spelling.add_reference(rules.renumbering.look_up(old_number), edit text)
     highest = max(highest, old_number)
-  } else if rules.offset_at(coordinates, first_digit) is some(offset) {
+  } else if coordinates.axis_at(first_digit) is some(axis)
+      and rules.move?.along(axis) is some(offset) {
     spelling.add_coordinate(token, rules.scale, offset, edit text)
   } else {
     spelling.add_length(token, rules.scale, edit text)

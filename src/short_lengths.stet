@@ -336,6 +336,8 @@ pub inline fn Short.spell(self) -> Spelled {
     result.fits() and result.text() == amounts.unsigned(@units(), 16)
   }
 
+  claim if result.lost == 0 and @is_valid() { result.has_fraction_of(self) }
+
   unused_bits = unused_bits_of(@whole)
   high = @high <<% 8
   low = (@low <<% 8) | (@high >> 56)

@@ -42,10 +42,15 @@ pub fn Wide.of(offset: Offset) -> Wide {
   top = take_word(edit left)
   if left != 0 { return lost }
 
-  Wide { is_negative: units.negative, top, rest: Short { whole, high, low, lost: 0 } }
+  wide = Wide { is_negative: units.negative, top, rest: Short { whole, high, low, lost: 0 } }
+  prove wide.amount().units == units.value()
+  proof pow10_of_sum(more_places, offset.size.places)
+  wide
 }
 
 fn take_word(edit units: i128) -> u64 {
+  claim are_digits(result), units * digits.limit + number_in(result) == old units
+
   word = digits.of_value(Int(units % digits.limit))
   units /= digits.limit
   word
@@ -111,9 +116,11 @@ inline fn Wide.add_digits(self, other: Wide, carry: u64) -> (Wide, u64) {
 pub data WideText { sign_size: u64, top: u64, top_size: u64, rest: Spelled }
 
 pub spec fn WideText.text(self) -> [u8] {
-  (if @sign_size == 1 { ['-'] } else { [] })
-    + range_list(0, min(@top_size, 8)).map(at => digits.byte_at(@top, at))
-    + @rest.text()
+  (if @sign_size == 1 { ['-'] } else { [] }) + @top_text() + @rest.text()
+}
+
+pub spec fn WideText.top_text(self) -> [u8] {
+  range_list(0, min(@top_size, 8)).map(at => digits.byte_at(@top, at))
 }
 
 pub spec fn WideText.fits(self) -> Bool { @sign_size <= 1 and @top_size <= 8 and @rest.fits() }
@@ -129,7 +136,7 @@ pub inline fn Wide.spell(self) -> WideText {
   is_zero = @top | @rest.whole | @rest.high | @rest.low == 0
   unused_bits = short_lengths.unused_bits_of(@top)
   rest = @rest.spell()
-  WideText {
+  text = WideText {
     sign_size: if @is_negative & (not is_zero) { 1 } else { 0 },
     top: digits.toggle_text(@top) >> unused_bits,
     top_size: if has_top { (64 -% u64(unused_bits)) >> 3 } else { 0 },
@@ -140,4 +147,26 @@ pub inline fn Wide.spell(self) -> WideText {
       size: if has_top { rest.size +% 8 -% rest.whole_size } else { rest.size },
     },
   }
+
+  proof if rest.lost == 0 and @is_valid() {
+    digits.only_zero_is_zero(@top)
+    digits.only_zero_is_zero(@rest.whole)
+    digits.only_zero_is_zero(@rest.high)
+    digits.only_zero_is_zero(@rest.low)
+    prove is_zero == (@size() == 0)
+    prove text.fits()
+    if has_top {
+      start = unused_bits / 8
+      prove every at in 0..8 - start {
+        digits.byte_at(text.top, at) == digits.byte_at(digits.toggle_text(@top), start + at)
+      }
+
+      prove text.top_text() == digits.text_of(@top)[start..]
+      short_lengths.spelled_after_top(@top, start, @rest, text.rest)
+    }
+
+    prove text.top_text() + text.rest.text() == amounts.unsigned(@size(), 16)
+  }
+
+  text
 }

@@ -235,6 +235,7 @@ fn Workspace.copy_tile(
   if not @coordinates.find(@tile, edit @entities, plan.rules.move) { return false }
   if @entities.first <= section.renumbering.last_defined { return false }
 
+  proof only_numbers_move(@tile, @coordinates, bytes)
   filled = out.size
   highest = @rewriter.rewrite(
     @tile,
@@ -263,6 +264,31 @@ fn Workspace.copy_tile(
   }
 
   true
+}
+
+proof fn only_numbers_move(tile: Tile, found: Coordinates, bytes: [u8]) {
+  require found.are_numbers_of(tile),
+    tile.size <= bytes.size,
+    tile.text[..tile.size] == bytes[..tile.size]
+  require every at in 0..tile.blocks * bits.block_size {
+    if is_marked(tile.numbers, at) {
+      at < tile.size and state_after(:blank, bytes[..at + 1]) is :integer
+    }
+  }
+
+  claim rewriter.moves_no_reference(tile, found)
+
+  prove every at in 1..tile.blocks * bits.block_size {
+    if found.code_at(at) != 0 { is_marked(tile.numbers, at) }
+  } by {
+    prove found.moved_in(at / bits.block_size) & ~tile.numbers[at / bits.block_size] == 0
+  }
+
+  prove every at in 1..tile.size {
+    if state_after(:blank, bytes[..at + 1]) is :integer { bytes[at - 1] != '#' }
+  } by {
+    unfold state_after(:blank, bytes[..at + 1]) 2
+  }
 }
 
 // Copies the chunk as the model's next. It uses the stretch if an entity did end where that starts.

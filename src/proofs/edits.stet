@@ -131,3 +131,15 @@ proof fn length_is_right(length: Short, number: [u8], steps: Steps) {
     prove length.units() * pow10(scaled.places) > 0
   }
 }
+
+proof fn length_is_read(length: Short, old_size: u64, text: [u8], start: Size, steps: Steps) {
+  spec parsed = text_at(text, start).parsed()
+
+  require 0 < start <= text.size - 24, starts_number(text, start)
+  require length == parsed.0.scaled(steps), old_size == parsed.1 & 31
+
+  claim is_read(length, old_size, number_at(text, start), steps)
+
+  short_lengths.parse_is_exact(text, start)
+  short_lengths.scaling_is_exact(parsed.0, steps, amounts.amount_of(number_at(text, start)))
+}

@@ -92,6 +92,18 @@ spec fn Job.has_batch(self, first: Int, offsets: [u16], batch: Edits, highest: I
     }
 }
 
+// Whether a coordinate is known for one, and any new text for it is right.
+spec fn Job.has_moved(self, start: Int, found: moved_edits.MovedEdit, is_moved: Bool) -> Bool {
+  if not is_moved or found.code == 0 { return @rules.offset_at(@coordinates, start) is none }
+
+  @text.get(start - 1) != '#'
+    and (found.new.rest.size == 0
+      or (found.new.fits()
+        and found.new.text() == @token_at(start)
+        and start - found.old_sign_size == token_start(@text, start)
+        and start + found.old_size == token_end(@text, start)))
+}
+
 proof fn copy_more(job: Job, out: [u8], done: Int, copied: Int, end: Int) {
   require job.is_at(out, done, copied), copied <= end <= job.text.size
 
@@ -152,7 +164,10 @@ proof fn short_edit_is_right(
       and is_counted(job.text, start, highest, job.rules)
   }
 
-  claim if spelled.size != 0 { spelled.fits() and job.has_new_digits(start, spelled.text()) }
+  claim if spelled.size != 0 and job.rules.offset_at(job.coordinates, start) is none {
+    spelled.fits() and job.has_new_digits(start, spelled.text())
+  }
+
   claim if shared is some((text, size)) {
     job.has_new_digits(start, joined)
       and size == joined.size

@@ -219,3 +219,38 @@ proof fn spelled_without_zeros(short: Short, spelled: Spelled, start: Int, end: 
   wanted = amounts.with_point(short.text()[start..end], end - 8)
   prove every at in 0..spelled.size { spelled.byte(at) == wanted[at] }
 }
+
+// Where the digits that it spells end, among a Short's.
+spec fn Spelled.end(self) -> Int { 8 + max(@size - @whole_size - 1, 0) }
+
+// Whether what follows its whole part is this number's fraction, in its shortest form.
+pub spec fn Spelled.has_fraction_of(self, short: Short) -> Bool {
+  @size != @whole_size + 1
+    and @end() < 24
+    and (every at in @end()..24 { short.digit(at) == 0 })
+    and (@end() == 8 or short.digit(@end() - 1) != 0)
+    and byte_at(@high, 0) == '.'
+    and every at in 1..16 { byte_among(@high, @low, 0, at) == '0' + short.digit(at + 7) }
+}
+
+// After more digits, which begin at `start` in `top`, a Short is spelled with all of its whole
+// part.
+pub proof fn spelled_after_top(top: u64, start: Int, short: Short, spelled: Spelled) {
+  require are_digits(top), 0 <= start < 8, byte_at(top, start) != 0
+  require every at in 0..start { byte_at(top, at) == 0 }
+  require short.is_valid(), spelled.fits(), spelled.has_fraction_of(short)
+  require spelled.whole_size == 8, spelled.whole == digits.toggle_text(short.whole)
+
+  claim digits.text_of(top)[start..] + spelled.text()
+    == amounts.unsigned(number_in(top) * pow10(24) + short.units(), 16)
+
+  all = digits.text_of(top) + short.text()
+  digits.text_reads_back(top)
+  text_reads_back(short)
+  amounts.value_of_joined(digits.text_of(top), short.text())
+  prove every at in 8..32 { all[at] == '0' + short.digit(at - 8) }
+  amounts.trimmed_is_shortest(all, start, 16, 8 + spelled.end())
+  wanted = amounts.with_point(short.text()[..spelled.end()], spelled.end() - 8)
+  prove every at in 0..spelled.size { spelled.byte(at) == wanted[at] }
+  prove spelled.text() == wanted
+}
