@@ -16,6 +16,8 @@ pub spec fn Amount.plus(self, other: Amount) -> Amount {
   }
 }
 
+pub spec fn Amount.times(self, factor: Int) -> Amount { Amount { ..self, units: @units * factor } }
+
 pub spec fn Amount.negated(self) -> Amount { Amount { ..self, units: -@units } }
 
 pub spec fn is_digit(byte: u8) -> Bool { '0' <= byte <= '9' }

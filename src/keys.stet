@@ -8,7 +8,7 @@ import ./lengths { Scale, Unit, in_micrometers }
 pub spec type Value =
   | mark(u8)        // = ( ) , or ;
   | text(List<u8>)  // a name, a whole string or $
-  | number(Amount)  // after conversion, if it's a length
+  | number(Amount)  // after any conversion and any move
   | reference(Int)  // by its new number
 
 pub spec fn Value.spelled(self) -> [u8] {
@@ -82,14 +82,14 @@ pub proof fn equal_keys_agree(first: [Value], second: [Value]) {
 }
 
 // The tokens of =FLOOR(name,height);
-pub spec fn floor(name: [u8], height: [u8], scale: Scale) -> [Value] {
+pub spec fn floor(name: [u8], height: Amount) -> [Value] {
   [
     :mark('='),
     :text("FLOOR".bytes),
     :mark('('),
     :text(name),
     :mark(','),
-    :number(scale.apply(amount_of(height))),
+    :number(height),
     :mark(')'),
     :mark(';'),
   ]
@@ -110,8 +110,8 @@ pub proof fn equal_floors(
   require Value.text(name).is_valid(), lengths.scale_between(unit, to) == scale
   require Value.text(other_name).is_valid(), lengths.scale_between(other_unit, to) == other_scale
 
-  spec first = floor(name, height, scale)
-  spec second = floor(other_name, other_height, other_scale)
+  spec first = floor(name, scale.apply(amount_of(height)))
+  spec second = floor(other_name, other_scale.apply(amount_of(other_height)))
   claim (key_of(first) == key_of(second))
     == (name == other_name
       and in_micrometers(height, unit).equals(in_micrometers(other_height, other_unit)))
@@ -119,6 +119,22 @@ pub proof fn equal_floors(
   equal_keys_agree(first, second)
   amounts.one_spelling(scale.apply(amount_of(height)), other_scale.apply(amount_of(other_height)))
   lengths.equal_once_converted(to, height, unit, scale, other_height, other_unit, other_scale)
+}
+
+// The same goes for heights that have been moved, which offsets.move_is_exact says are exact.
+pub proof fn equal_moved_floors(
+  name: [u8],
+  height: Amount,
+  other_name: [u8],
+  other_height: Amount,
+) {
+  require Value.text(name).is_valid(), Value.text(other_name).is_valid()
+  require height.places >= 0, other_height.places >= 0
+
+  claim (key_of(floor(name, height)) == key_of(floor(other_name, other_height)))
+    == (name == other_name and height.equals(other_height))
+
+  equal_keys_agree(floor(name, height), floor(other_name, other_height))
 }
 
 proof fn has_no_marks(text: [u8]) {

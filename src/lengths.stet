@@ -68,6 +68,15 @@ pub proof fn conversion_is_exact(number: [u8], from: Unit, to: Unit, scale: Scal
     == before.units * (from.micrometers * factor) * pow10(after.places)
 }
 
+pub proof fn scale_keeps_size(number: [u8], from: Unit, to: Unit, scale: Scale) {
+  require scale_between(from, to) == scale
+
+  claim scale.apply(amount_of(number)).times(to.micrometers).equals(in_micrometers(number, from))
+
+  pow10_of_sum(amount_of(number).places, scale.places)
+  prove scale.multiplier * to.micrometers == from.micrometers * pow10(scale.places)
+}
+
 // Two lengths are converted to the same text exactly when they're equally long.
 pub proof fn equal_once_converted(
   to: Unit,

@@ -2,7 +2,7 @@
 
 import ./amounts { Amount, amount_of, digits_in, is_number, shortest }
 import ./exact { Exact }
-import ./lengths { Scale }
+import ./lengths { Scale, Unit, in_micrometers }
 import ./lexer { max_word_size }
 
 // How far a model moves along one axis, in the output's unit.
@@ -24,6 +24,66 @@ pub fn Offset.is_zero(self) -> Bool { @size.units.is_zero() }
 // The text that a coordinate gets, on either way.
 pub spec fn Offset.spelling(self, number: [u8], scale: Scale) -> [u8] {
   shortest(scale.apply(amount_of(number)).plus(@amount()))
+}
+
+// A coordinate ends up exactly where it was plus its offset, whatever their units and the output's.
+pub proof fn move_is_exact(
+  to: Unit,
+  number: [u8],
+  unit: Unit,
+  scale: Scale,
+  by: [u8],
+  by_unit: Unit,
+  by_scale: Scale,
+  offset: Offset,
+) {
+  require lengths.scale_between(unit, to) == scale, lengths.scale_between(by_unit, to) == by_scale
+  require offset.amount() == by_scale.apply(amount_of(by))
+
+  spec moved = offset.spelling(number, scale)
+  claim is_number(moved)
+  claim in_micrometers(moved, to)
+    .equals(in_micrometers(number, unit).plus(in_micrometers(by, by_unit)))
+
+  first = scale.apply(amount_of(number))
+  sum = first.plus(offset.amount())
+  amounts.shortest_reads_back(sum)
+  lengths.scale_keeps_size(number, unit, to, scale)
+  lengths.scale_keeps_size(by, by_unit, to, by_scale)
+  amounts.equal_sums(
+    first.times(to.micrometers),
+    in_micrometers(number, unit),
+    offset.amount().times(to.micrometers),
+    in_micrometers(by, by_unit),
+  )
+  prove sum.times(to.micrometers)
+    == first.times(to.micrometers).plus(offset.amount().times(to.micrometers))
+  amounts.compare_multiples(amount_of(moved), sum, to.micrometers)
+  amounts.equal_to_the_same(
+    sum.times(to.micrometers),
+    in_micrometers(moved, to),
+    in_micrometers(number, unit).plus(in_micrometers(by, by_unit)),
+  )
+}
+
+// Nothing is stretched or pulled apart: two coordinates on one axis stay as far apart as they were.
+pub proof fn move_is_rigid(first: [u8], second: [u8], scale: Scale, offset: Offset) {
+  spec start = scale.apply(amount_of(first))
+  spec end = scale.apply(amount_of(second))
+  spec new_start = amount_of(offset.spelling(first, scale))
+  spec new_end = amount_of(offset.spelling(second, scale))
+  claim new_end.plus(new_start.negated()).equals(end.plus(start.negated()))
+
+  (exact_start, exact_end) = (start.plus(offset.amount()), end.plus(offset.amount()))
+  amounts.shortest_reads_back(exact_start)
+  amounts.shortest_reads_back(exact_end)
+  amounts.equal_sums(new_end, exact_end, new_start.negated(), exact_start.negated())
+  amounts.same_term_cancels(end, start, offset.amount())
+  amounts.equal_to_the_same(
+    exact_end.plus(exact_start.negated()),
+    new_end.plus(new_start.negated()),
+    end.plus(start.negated()),
+  )
 }
 
 // Adds the coordinate, converted and then moved, in its shortest form.

@@ -53,7 +53,7 @@ pub proof fn more_places(amount: Amount, more: Int) {
   more_unsigned_places(-amount.units, amount.places, more)
 }
 
-proof fn equal_to_the_same(same: Amount, first: Amount, second: Amount) {
+pub proof fn equal_to_the_same(same: Amount, first: Amount, second: Amount) {
   require same.equals(first), same.equals(second)
 
   claim first.equals(second)
@@ -77,6 +77,27 @@ pub proof fn compare_multiples(first: Amount, second: Amount, factor: Int) {
     ..second,
     units: second.units * factor,
   })
+}
+
+pub proof fn equal_sums(first: Amount, like_first: Amount, second: Amount, like_second: Amount) {
+  require first.places >= 0, like_first.places >= 0, second.places >= 0, like_second.places >= 0
+  require first.equals(like_first), second.equals(like_second)
+
+  claim first.plus(second).equals(like_first.plus(like_second))
+
+  pow10_of_sum(first.places, second.places)
+  pow10_of_sum(like_first.places, like_second.places)
+}
+
+pub proof fn same_term_cancels(first: Amount, second: Amount, term: Amount) {
+  require first.places >= 0, second.places >= 0, term.places >= 0
+
+  claim first.plus(term).plus(second.plus(term).negated()).equals(first.plus(second.negated()))
+
+  pow10_of_sum(first.places, term.places)
+  pow10_of_sum(second.places, term.places)
+  pow10_of_sum(first.places, second.places)
+  pow10_of_sum(first.places + term.places, second.places + term.places)
 }
 
 proof fn all_digits_are_kept(digits: [u8]) {
