@@ -60,11 +60,7 @@ pub fn Coordinates.find(edit self, tile: Tile, edit entities: Entities, move: Mo
     if offsets.along(axis) is none { continue }
 
     entities.find_fields(tile, axis.mark, edit @in_fields)
-    for block in 0..tile.blocks {
-      invariant @are_numbers_of(tile)
-
-      @add(axis, block, tile.numbers[block] & @in_fields[block])
-    }
+    for block in 0..tile.blocks { @add(axis, block, tile.numbers[block] & @in_fields[block]) }
   }
 
   entities.find_fields(tile, :points, edit @in_fields)
@@ -96,8 +92,6 @@ fn Coordinates.find_in_points(edit self, tile: Tile, move: Move) -> Bool {
     stops = opens | closes | values | tile.fields[block]
     var at_place = opens, after_point: u64 = 0, placed: u64 = 0
     for place, axis in Axis.all {
-      invariant if (old self).are_numbers_of(tile) { @are_numbers_of(tile) }
-
       at_place = places[place].step(at_place, stops) & values
       after_point = points[place].step(at_place & (numbers | after_point), stops)
       mistakes |= after_point & ~match axis {

@@ -159,12 +159,10 @@ pub fn Edits.read_lengths(edit self, tile: Tile, offsets: [u16], steps: Steps) {
   }
 
   @gather(tile, offsets)
-  spec gathered = self
   @convert(offsets.size.round_up(lanes), steps)
   prove every index, offset in offsets {
     is_read(@short_at(index), @old_size[index], number_at(tile.text, offset), steps)
   } by {
-    prove gathered.old_text(index) == text_at(tile.text, offset)
     length_is_read(@short_at(index), @old_size[index], tile.text, offset, steps)
   }
 }

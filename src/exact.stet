@@ -56,7 +56,6 @@ pub fn Exact.spell(self, edit out: List<u8>) {
   if @units.negative { out.push('-') }
   start = out.size
   out.extend(@units.magnitude.decimal())
-  proof decimal_back(@units.magnitude.value())
   place_point(start, @places, edit out)
 }
 
@@ -86,7 +85,6 @@ pub inline fn place_point(start: Size, places: Size, edit out: List<u8>) {
   while out.size - start <= left {
     invariant out
       == before + repeated_byte('0', out.size - start - decimal(units).size) + decimal(units)
-    invariant out.size - start <= max(left + 1, decimal(units).size)
 
     out.insert(start, '0')
   }

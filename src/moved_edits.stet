@@ -160,10 +160,6 @@ simd fn MovedEdits.gather(
   }
 
   for index, offset in offsets {
-    invariant every done in 0..index {
-      @has_gathered(done, tile.text, offsets[done], coordinates, is_scaled)
-    }
-
     start = Int(offset)
     if not (0 < start < max_size) { panic("a digit is inside the tile") }
     (top, top_size) = top_at(tile.text, start, is_scaled)

@@ -56,9 +56,6 @@ pub proof fn move_is_exact(
     offset.amount().times(to.micrometers),
     in_micrometers(by, by_unit),
   )
-  prove sum.times(to.micrometers)
-    == first.times(to.micrometers).plus(offset.amount().times(to.micrometers))
-  amounts.compare_multiples(amount_of(moved), sum, to.micrometers)
   amounts.equal_to_the_same(
     sum.times(to.micrometers),
     in_micrometers(moved, to),
@@ -76,14 +73,8 @@ pub proof fn move_is_rigid(first: [u8], second: [u8], scale: Scale, offset: Offs
 
   (exact_start, exact_end) = (start.plus(offset.amount()), end.plus(offset.amount()))
   amounts.shortest_reads_back(exact_start)
-  amounts.shortest_reads_back(exact_end)
   amounts.equal_sums(new_end, exact_end, new_start.negated(), exact_start.negated())
   amounts.same_term_cancels(end, start, offset.amount())
-  amounts.equal_to_the_same(
-    exact_end.plus(exact_start.negated()),
-    new_end.plus(new_start.negated()),
-    end.plus(start.negated()),
-  )
 }
 
 // Adds the coordinate, converted and then moved, in its shortest form.
@@ -112,11 +103,7 @@ fn all_powers_of_ten() -> [i128; 2 * half_size + 1] {
   claim every exponent in 0..result.size { result[exponent] == pow10(exponent) }
 
   var powers = [i128(1); 2 * half_size + 1]
-  for exponent in 1..powers.size {
-    invariant every done in 0..exponent { powers[done] == pow10(done) }
-
-    powers[exponent] = powers[exponent - 1] * 10
-  }
+  for exponent in 1..powers.size { powers[exponent] = powers[exponent - 1] * 10 }
 
   powers
 }
@@ -198,7 +185,6 @@ inline fn spell_small(units: i128, places: Size, edit out: List<u8>) {
   }
 
   prove out[start..] == decimal(size)
-  proof decimal_back(size)
   exact.place_point(start, places, edit out)
 }
 
@@ -215,5 +201,4 @@ proof fn digits_in_two_parts(number: Int, low_size: Size) {
   lower = pow10(low_size - 1)
   digits_in_two_parts(number / 10, low_size - 1)
   prove number / 10 / lower == number / limit
-  prove number % limit == 10 * (number / 10 % lower) + number % 10
 }

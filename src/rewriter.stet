@@ -321,11 +321,8 @@ simd fn write_short_edits(
 
       // Any minus sign has been copied, and the new text has its own.
       proof replace_token(job, written, done)
-      prove out[..filled] == written
       filled -= Int(moved.old_sign_size[index])
-      spec kept = out[..filled]
       filled += store_moved(text, edit out[filled..filled + max_text_size])
-      prove out[..filled] == kept + job.token_at(start)
       copied = start + Int(moved.old_size[index])
       continue
     }

@@ -278,16 +278,8 @@ proof fn only_numbers_move(tile: Tile, found: Coordinates, bytes: [u8]) {
 
   claim rewriter.moves_no_reference(tile, found)
 
-  prove every at in 1..tile.blocks * bits.block_size {
-    if found.code_at(at) != 0 { is_marked(tile.numbers, at) }
-  } by {
-    prove found.moved_in(at / bits.block_size) & ~tile.numbers[at / bits.block_size] == 0
-  }
-
   prove every at in 1..tile.size {
     if state_after(:blank, bytes[..at + 1]) is :integer { bytes[at - 1] != '#' }
-  } by {
-    unfold state_after(:blank, bytes[..at + 1]) 2
   }
 }
 

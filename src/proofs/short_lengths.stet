@@ -248,7 +248,6 @@ pub proof fn spelled_after_top(top: u64, start: Int, short: Short, spelled: Spel
   digits.text_reads_back(top)
   text_reads_back(short)
   amounts.value_of_joined(digits.text_of(top), short.text())
-  prove every at in 8..32 { all[at] == '0' + short.digit(at - 8) }
   amounts.trimmed_is_shortest(all, start, 16, 8 + spelled.end())
   wanted = amounts.with_point(short.text()[..spelled.end()], spelled.end() - 8)
   prove every at in 0..spelled.size { spelled.byte(at) == wanted[at] }
