@@ -1,5 +1,6 @@
 #!/usr/bin/env python3
-"""Writes three models of one building, and times the built program, $PROGRAM, as it joins them.
+"""Writes three models of one building, and times the built program, $PROGRAM, as it joins them,
+first as they are and then with each one moved onto a survey grid.
 
 An argument sets how many entities each model has. The default makes about 700 MB of each.
 """
@@ -11,13 +12,13 @@ import sys
 import time
 from decimal import Decimal
 
-SCHEMA = """shared FLOOR(name, height: length)
+SCHEMA = """shared FLOOR(name, height: z)
 shared MATERIAL(name, density)
 shared PROFILE(name, material, width: length, depth: length)
-POINT(x: length, y: length, z: length)
+POINT(x: x, y: y, z: z)
 DIRECTION(x, y, z)
 PLACEMENT(origin, axis, parent)
-MESH(vertices: length, faces, is_closed)
+MESH(vertices: points, faces, is_closed)
 WALL(id, name, floor, material, placement, shape, height: length, thickness: length)
 PIPE(id, name, floor, profile, diameter: length, placement, run: length)
 SOCKET(id, name, floor, placement, volts)
@@ -98,6 +99,14 @@ def write_model(trade, unit, foot, site, count):
         os.fsync(file.fileno())
 
 
+def time_join(title, options):
+    start = time.monotonic()
+    trades = [trade[0] for trade in TRADES]
+    subprocess.run([os.environ["PROGRAM"], "-s", "schema", "-o", "out", *options, *trades], check=True)
+    print(f"{title} in {time.monotonic() - start:.2f} s")
+    os.remove("out")
+
+
 if __name__ == "__main__":
     count = int(sys.argv[1]) if len(sys.argv) > 1 else 7_000_000
     with open("schema", "w") as file:
@@ -105,7 +114,5 @@ if __name__ == "__main__":
     with multiprocessing.Pool() as pool:
         pool.starmap(write_model, [(*trade, count) for trade in TRADES])
 
-    start = time.monotonic()
-    trades = [trade[0] for trade in TRADES]
-    subprocess.run([os.environ["PROGRAM"], "-s", "schema", "-o", "out", *trades], check=True)
-    print(f"joined in {time.monotonic() - start:.2f} s")
+    time_join("joined", [])
+    time_join("moved and joined", [f"--move={n + 1}=512000.25m,-4340000m,10ft" for n in range(len(TRADES))])

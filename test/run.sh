@@ -5,8 +5,15 @@ set -e
 demo=$(dirname "$0")/../demo
 join_models() { "$PROGRAM" -s "$demo/building.schema" "$@"; }
 
-join_models "$demo/structure.model" "$demo/plumbing.model" "$demo/wiring.model" > joined
+join_models "$demo/structure.model" "$demo/plumbing.model" "$demo/wiring.model" > joined 2> message
 diff "$demo/joined.model" joined
+grep -q "wiring.model: FLOOR 'First' is 2 mm above the one in .*structure.model$" message
+
+# The move in README.md lines that floor up.
+join_models --move 3=120m,-45.5m,-2mm \
+  "$demo/structure.model" "$demo/plumbing.model" "$demo/wiring.model" > moved 2> message
+grep -q '^#10=POINT(124200,-45380);$' moved
+[ "$(cat message)" = "joiner: wrote 11 entities, and merged 3 shared definitions" ]
 
 # Each input is read once, so it may be a pipe.
 mkfifo pipe
