@@ -27,7 +27,7 @@ None.
 - A warning spells a floor's name as its model does, with control characters escaped, and cuts it short after 100 bytes. A join that fails warns of no floors.
 - A model is refused if it's cut short, has a type that the schema lacks, has the wrong count of fields, has anything but numbers, lists and `$` in a length, or refers past its last entity or to a number that's skipped before `DATA`.
 - A join is refused if a new number would pass 18 digits, or a converted length or a moved coordinate 255 bytes. For a coordinate, only its size after the move counts.
-- A definition that gets merged counts toward `--shared-bytes` too, since its old number has to be remembered.
+- A definition that gets merged counts toward `--shared-bytes` too, since its old number has to be remembered. Each counts as its model spells it, before any conversion or move.
 - A failed join ends a pipe or another stream that `--out` names with `JOIN FAILED`, as it does standard output. One that's killed or can't write adds no such line, so only its exit code tells.
 - A join that can't begin, for a wrong option, a bad schema or a model that won't open, writes nothing. It doesn't open a pipe that `--out` names, so that pipe's reader keeps waiting.
 - Signals aren't caught. A join that's interrupted or killed leaves its unfinished output in a hidden file beside `--out`, until the next save there.

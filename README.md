@@ -1,17 +1,18 @@
 # Building Model Stream Joiner
 
-Joins building models into one without loading them. It reads each file once, shifts its references, converts its lengths to one unit, and merges the shared definitions that agree, such as floors. Strings and comments aren't touched, whatever they look like.
+Joins building models into one without loading them. It reads each file once, shifts its references, converts its lengths to one unit, moves it if you ask, and merges the shared definitions that agree, such as floors. Strings and comments aren't touched, whatever they look like.
 
     stet build -o tmp/joiner
     tmp/joiner -s demo/building.schema demo/structure.model demo/plumbing.model demo/wiring.model
 
-That prints [demo/joined.model](demo/joined.model). The structure's first floor, at 3.048 m, is merged with the plumbing's, at 10 ft. The wiring's is at 3050 mm, so it stays apart.
+That prints [demo/joined.model](demo/joined.model). The structure's first floor, at 3.048 m, is merged with the plumbing's, at 10 ft. The wiring's is at 3050 mm, so it stays apart, and the join warns of that.
 
 | Option | |
 |-|-|
 | `-s`, `--schema FILE` | The schema, which is required. |
 | `-o`, `--out FILE` | Saves the model, all or nothing. Without it, the model is printed, and if the join then fails, its last line is `JOIN FAILED`. |
 | `-u`, `--unit NAME` | The joined model's unit, `mm` by default. Nothing is rounded, so `inch` only takes models in inches or feet, and `ft` only those in feet. |
+| `--move N=X,Y,Z` | Moves the Nth input by these offsets. Each input may have one. |
 | `--shared-bytes N` | The most that the shared definitions of all the inputs may come to, 16 MiB by default. More than that is refused. |
 
 An input may be a pipe, and a joined model can be joined again. The exit code is 1 if a model or the schema is refused, 2 for a wrong option or a file that can't be read, and 3 if the output can't be written.
@@ -35,19 +36,41 @@ An input may be a pipe, and a joined model can be joined again. The exit code is
 
 ## Schemas
 
-    shared FLOOR(name, height: length)  // A comment.
-    PIPE(name, floor, material, route: length, diameter: length)
+    shared FLOOR(name, height: z)  // A comment.
+    PIPE(name, floor, material, route: points, diameter: length)
 
-Each line declares a type and its fields. Every number in a `length` field is converted, even inside lists. Two definitions of a `shared` type are merged if all their fields agree: strings byte for byte, numbers by their exact value after conversion, and references by what they point to. One that has an unset value is never merged.
+Each line declares a type and its fields. Every number in a `length` field is converted, even inside lists. Areas and volumes aren't converted, so don't mark them.
+
+Two definitions of a `shared` type are merged if all their fields agree: strings byte for byte, numbers by their exact value after conversion and any move, and references by what they point to. One that has an unset value is never merged.
+
+A field that's marked `x`, `y`, `z` or `points` is a length that a move changes too. **Mark only coordinates that are measured from the model's origin.** A size, a direction or a position that's measured from something else, such as a sill's height above its floor, must not move. Mark it `length`, or not at all if it has no unit.
+- Every number in an `x`, `y` or `z` field, even inside lists, is a coordinate on that axis.
+- In a `points` field, at any depth, a list that directly holds a number is a point. It has two or three values, each a number or `$`, which are x, y and z by their places. A model that a move names is refused for any other number there.
+
+## Lining models up
+The join above says which floor doesn't line up, on standard error, and still exits with 0:
+
+    joiner: demo/wiring.model: FLOOR 'First' is 2 mm above the one in demo/structure.model
+
+Here a floor is a shared definition whose first field is a string and whose first `z` field is a single number. There's a line for each one that isn't merged with the first floor of its type and name. It may also be `below`, or `level with` that one if another field differs or is unset. The difference is exact, after any moves, and in the output's unit.
+
+This moves the third input 120 m along x, -45.5 m along y and 2 mm down, so that its floor is merged too:
+
+    tmp/joiner -s demo/building.schema --move 3=120m,-45.5m,-2mm \
+      demo/structure.model demo/plumbing.model demo/wiring.model
+
+An offset is a number and a unit, or a plain `0`. It's added exactly, after the conversion, and nothing is rotated. It's a wrong option to give one in a unit that `--unit` wouldn't take from a model, or to move along an axis that the schema never marks, where `points` marks all three.
 
 ## Speed and memory
-On a four-core Xeon, three models of 2.3 GB in all, with 21 million entities, are joined and saved in about 1.5 seconds and 8 MB of memory (slow/load.py), or up to 2.5 seconds when the machine is busy. Just copying that much to the disk takes 1.1 seconds. Without AVX-512 the join takes half as long again, and it uses at most eight cores. A full table of 708,000 tiny shared definitions takes 90 MB.
+On a four-core Xeon, three models of 2.3 GB in all, with 21 million entities, are joined and saved in about 1.5 seconds and 8 MB of memory (slow/load.py), or up to 2.5 seconds when the machine is busy. Just copying that much to the disk takes 1.1 seconds. Without AVX-512 the join takes half as long again, and it uses at most eight cores. A full table of 708,000 tiny shared definitions takes 90 MB, and one of 590,000 floors that all have different names takes 155 MB.
+
+Moving all three of those models onto a survey grid took 3.5 seconds and the same 8 MB, on a machine where they took 2.2 seconds unmoved. The worst that was measured is a model of nothing but points of five digits or so, which a move made twice as large and three times as slow.
 
 There are two ways to copy an entity, which give the same bytes:
 - **The plain way** goes through the lexer's table and the parser, a token at a time. It takes the shared definitions, models of up to 64 KB, the entities at the edges of each 128 KB chunk, and the rest of a chunk once the fast way declines. It reports every problem.
-- **The fast way** takes nearly all of a large model, on every core. It looks up 64 bytes at a time in a table of symbols, checks the grammar with bit masks, and converts many numbers at once. It declines entities of over 16 KB, lists more than 6 deep, very long words and anything that's wrong.
+- **The fast way** takes nearly all of a large model, on every core. It looks up 64 bytes at a time in a table of symbols, checks the grammar with bit masks, and converts and moves many numbers at once. It declines entities of over 16 KB, lists more than 6 deep, very long words and anything that's wrong.
 
-An entity that's longer than a chunk is copied by one core, at 80 to 300 MB a second. So is a chunk that begins or ends inside a string that looks like more entities.
+An entity that's longer than a chunk is copied by one core, at 80 to 300 MB a second, or about 50 if it's all points that move. So is a chunk that begins or ends inside a string that looks like more entities.
 
 ## What's proved
 `stet prove --list-claims` lists the claims. Their longer proofs are in src/proofs/.
@@ -56,35 +79,37 @@ An entity that's longer than a chunk is copied by one core, at 80 to 300 MB a se
 - **Numbers.** Each model's numbers begin above the last model's, and above every shared definition's. So an ordinary entity's new number is nobody else's, and no reference lands in another model's range. That's proved of each model's numbering. That every entity and every chunk is then copied with its own model's numbering is only tested.
 - **Chunks.** What a core copied ahead is used only where the parser awaits an entity, and where all of the model before it ends outside any string or comment. It ends outside them too, and the rest of its chunk is read once, in order. Writing the pieces out in that order is only tested, and so is handing on a stretch's first, last and highest numbers.
 
-That each model's lengths are converted from its own unit to the output's is only tested, and so is the size of each unit.
+That each model's lengths are converted from its own unit to the output's, and moved by its own offsets, is only tested. So are the size of each unit, reading `--move`, and finding and wording the warnings about floors.
 
 **For each tile that the fast way takes,** which is up to 16 KB of entities (`Workspace.copy_tile` sums this up)
 - **Strings and comments.** It finds exactly those that the lexer's rules do. It changes only references and numbers outside them, and copies every other byte as it is.
 - **References.** It replaces every one with the number that the model's numbering gives, whether it shifts it or looks up a shared definition. It notes the highest, so that one past the model's end is refused.
 - **Numbers.** Each entity begins with a number, which is above those before it.
 - **Lengths.** A number that it converts is multiplied exactly, and gets the same text as on the plain way.
-- These are only tested: which numbers it takes for lengths, that it declines the wrong types, fields and punctuation, and that it takes ordinary entities at all.
+- **Moves.** A number that it moves gets the same text as on the plain way, given its axis.
+- These are only tested: which numbers it takes for lengths and for coordinates, and on which axis, that it declines the wrong types, fields, points and punctuation, and that it takes ordinary entities at all.
 
 **For the parts that make each decision on the plain way.** That the joiner calls the right one for each token, and writes out its answer, is only tested.
 - **Numbers.** Each ordinary entity gets a number above all that were given out before it, and so does each shared definition that's kept.
 - **References.** A reference gets the same new number as the entity that it names, or that entity's shared equivalent.
 - **Strings and comments.** By the lexer's rules, no token starts inside one, and only a quote or `*/` ends it. Its table follows those rules. The parser renumbers every reference token and no other.
 - **Lengths.** A converted length is exactly as long as it was, between any two units that are accepted.
-- **Merging.** Unless it has an unset value, a definition is merged exactly when an earlier one has the same key, and definitions with different keys never share a number. Two keys are equal exactly when the definitions agree in every token, so for two floors, when they have the same name and are exactly as high. That takes the tokens to follow the grammar, which the parser checks on every run.
+- **Moves.** A moved coordinate is exactly where it was plus the offset, in any units that are accepted, and is written in its shortest form. Two that get the same offset stay exactly as far apart. Which axis a number in a point is on, and which points are refused, is only tested.
+- **Merging.** Unless it has an unset value, a definition is merged exactly when an earlier one has the same key, and definitions with different keys never share a number. Two keys are equal exactly when the definitions agree in every token, so for two floors, when they have the same name and are exactly as high, after any move. That takes the tokens to follow the grammar, which the parser checks on every run.
 - **Memory.** The bytes counted against the table never pass its bound. The program's real memory is only tested.
 
 The proofs are about runs that don't panic. Most indexes are still checked as the program runs.
 
 ## What's tested
-- Whole joins, against a plain version that works from generated data, in chunks as small as one byte, and on damaged models.
-- The fast way, against the plain way, on generated entities, on damaged ones, and with every byte at every place in one.
+- Whole joins, with their moves and warnings, against a plain version that works from generated data, in chunks as small as one byte, and on damaged models.
+- The fast way, against the plain way, on generated entities, on damaged ones, and with every byte at every place in one. For a moved model, also on every `points` field of up to six values and lists.
 - Wrong guesses at where a chunk's entities begin and end, and the lines of problems that come after them.
 - The lexer's lookup table, against its rules, for every state and byte.
-- Converted lengths, against big integers.
+- Converted lengths and moved coordinates, against big integers.
 - That a failed join prints no whole model, wherever an input is cut short and if it ends inside a string or a comment.
 - That a model that's written over at any point of a join is never mixed with its old version.
 - That no input is harmed, and that a failed join's last line gets through, however the output is named (test/run.sh).
 - That a failure, a kill or a power cut leaves the old output file or the whole new one.
-- The built program's output and memory on large models, numbers of every size, a 180 MB entity and a full table (test/large.py), and its work near the limit on open files (test/open_files.py).
+- The built program's output and memory on large models, moved and not, numbers of every size, a 180 MB entity and a full table (test/large.py), and its work near the limit on open files (test/open_files.py).
 
 A model's grammar, its fields and the order of its numbers are checked on every run. One fault isn't noticed: a reference to a number that's skipped after `DATA`. It points to nothing in the output too.
