@@ -102,14 +102,10 @@ spec fn edited_masks(
   coordinates: Coordinates,
   is_scaled: Bool,
 ) -> [u64] {
-  range_list(0, tile.blocks)
-    .map(block => tile.references[block] | changed_in(block, lengths, coordinates, is_scaled))
-}
-
-inline fn changed_in(block: Int, lengths: Masks, coordinates: Coordinates, is_scaled: Bool) -> u64 {
-  require 0 <= block < max_blocks
-
-  if is_scaled { lengths[block] } else { lengths[block] & coordinates.moved_in(block) }
+  range_list(0, tile.blocks).map(block => {
+    moved = lengths[block] & coordinates.moved_in(block)
+    tile.references[block] | if is_scaled { lengths[block] } else { moved }
+  })
 }
 
 // The text up to `end`, with a new token in place of each one whose first digit is listed.
@@ -256,7 +252,8 @@ simd fn Rewriter.list_edits(
       @edited[done] == edited_masks(tile, lengths, coordinates, is_scaled)[done]
     }
 
-    @edited[block] = tile.references[block] | changed_in(block, lengths, coordinates, is_scaled)
+    changing = if is_scaled { bits.all_bits } else { coordinates.moved_in(block) }
+    @edited[block] = tile.references[block] | (lengths[block] & changing)
   }
 
   bits.list_offsets(@edited[..tile.blocks], edits_at_once, edit @offsets)
