@@ -7,26 +7,28 @@ None.
 1. Every reference still points to the same entity, or to its shared equivalent.
 2. No two entities get the same number.
 3. Strings pass through unchanged, whatever they look like.
-4. Two floors are merged only when their names and their converted, moved heights agree exactly.
+4. Two floors are merged only when their names and their converted, moved heights agree exactly, before any rounding.
 5. Every length is converted exactly, and no other number changes.
 6. A move is exact and rigid: every coordinate of that model changes by exactly its axis's offset, and no other length, plain number or string changes.
-7. A bigger model takes no more memory, moved or not. Only what's remembered of the shared definitions grows, and that's bounded.
-8. A join that fails never leaves something that passes for a whole model, and no join harms an input.
+7. Only `--decimals N` rounds, once, after rules 5 and 6: each length that's written is the nearest number of at most N decimals to its exact value, and a tie goes away from zero. It changes no plain number, string or comment.
+8. A bigger model takes no more memory, whatever is done to its lengths. Only what's remembered of the shared definitions grows, and that's bounded.
+9. A join that fails never leaves something that passes for a whole model, and no join harms an input.
 
 ## Other rules
 - A model that's out of order is refused: its shared definitions come first, and its entity numbers rise.
 - Any lexing by lookup counts as the spec's "lexer table".
 - The shared definitions that are kept are numbered from 1, in the order of the inputs. Each model's other entities follow, with their gaps kept.
-- Of two definitions that agree, the first is kept as it was spelled. That holds within one model too. The other goes with the comments inside it, and no other comment is dropped.
-- A converted length is written in its shortest form. One that's already in the output's unit keeps its spelling.
+- Of two definitions that agree, the first is kept as it was spelled, but for its lengths that change. That holds within one model too. The other goes with the comments inside it, and no other comment is dropped.
+- A converted length is written in its shortest form. One that's already in the output's unit keeps its spelling, unless there's `--decimals`, which puts every length in its shortest form and never writes `-0`.
 - A moved coordinate is written in its shortest form, and never as `-0`. On an axis whose offset is zero, however that's spelled, it's written as a length is.
+- `--decimals` doesn't change what's merged, warned of or refused, which all go by the exact values. So two definitions may be written alike and both be kept, and a warning's distance isn't rounded.
 - A move that's all zeros still names its model, so that model's points are checked. A list with no number directly in it isn't a point, and may be of any size.
 - A bad point that spans lines is reported on the line where that first shows.
 - Only `0` can go without a unit in a move. A unit that `--unit` wouldn't take is a wrong option even on a zero, and an offset's number has at most 255 bytes.
 - A floor is compared with the first floor of its type and name, even in its own model. It's warned of even if it's merged with a later one.
 - A warning spells a floor's name as its model does, with control characters escaped, and cuts it short after 100 bytes. A join that fails warns of no floors.
 - A model is refused if it's cut short, has a type that the schema lacks, has the wrong count of fields, has anything but numbers, lists and `$` in a length, or refers past its last entity or to a number that's skipped before `DATA`.
-- A join is refused if a new number would pass 18 digits, or a converted length or a moved coordinate 255 bytes. For a coordinate, only its size after the move counts.
+- A join is refused if a new number would pass 18 digits, or a converted length or a moved coordinate 255 bytes. For a coordinate, only its size after the move counts. Both are measured before any rounding.
 - A definition that gets merged counts toward `--shared-bytes` too, since its old number has to be remembered. Each counts as its model spells it, before any conversion or move.
 - A failed join ends a pipe or another stream that `--out` names with `JOIN FAILED`, as it does standard output. One that's killed or can't write adds no such line, so only its exit code tells.
 - A join that can't begin, for a wrong option, a bad schema or a model that won't open, writes nothing. It doesn't open a pipe that `--out` names, so that pipe's reader keeps waiting.
