@@ -1,11 +1,12 @@
 // Copies the tokens of a model that come after DATA. This is the plain way, which stretches.stet
 // falls back on, and which its fast way is tested against.
 
-import ./lengths { Scale, unscaled }
+import ./lengths { Scale }
 import ./model { Model }
 import ./moves { Move }
 import ./numbering { Highest, Number, Renumbering }
 import ./problems { Problem }
+import ./rounding { Decimals }
 import ./schema { Schema }
 import ./spelling
 
@@ -16,6 +17,7 @@ pub data Tally { count: Size, first: Number, last: Number, highest: Number }
 pub type DataSection {
   pub readonly scale: Scale,
   pub readonly move: Move?,
+  pub readonly decimals: Decimals?,
   pub readonly renumbering: Renumbering,
   first_defined: Number? = none,
   pub readonly entities: Size = 0,
@@ -26,20 +28,30 @@ pub type DataSection {
 
 // Whether the two make the same changes to any entity.
 pub spec fn DataSection.is_like(self, other: DataSection) -> Bool {
-  @scale == other.scale and @move == other.move and @renumbering.is_like(other.renumbering)
+  @scale == other.scale
+    and @move == other.move
+    and @decimals == other.decimals
+    and @renumbering.is_like(other.renumbering)
 }
 
 pub fn DataSection.new(
   scale: Scale,
   take renumbering: Renumbering,
   take move: Move? = none,
+  decimals: Decimals? = none,
 ) -> DataSection {
-  DataSection { scale, move, renumbering }
+  DataSection { scale, move, decimals, renumbering }
 }
 
 // Returns a section that copies some of the same model's entities, from anywhere after its first.
 pub fn DataSection.for_stretch(self) -> DataSection {
-  DataSection { scale: @scale, move: @move, renumbering: @renumbering, drops_blanks: false }
+  DataSection {
+    scale: @scale,
+    move: @move,
+    decimals: @decimals,
+    renumbering: @renumbering,
+    drops_blanks: false,
+  }
 }
 
 // Returns the last number that it gave out. Call this once END has been read.
@@ -87,7 +99,7 @@ pub fn DataSection.copy_from(edit self, edit model: Model, schema: Schema, edit 
 
 // The bytes between two changes are copied in one piece.
 fn DataSection.copy_one_walk(edit self, edit model: Model, schema: Schema, edit out: List<u8>) {
-  is_scaled = @scale != unscaled
+  respells = rounding.respells_lengths(@scale, @decimals)
   var copied = model.position()
   model.walk(schema, (meaning, bytes, start, end) => {
     match meaning {
@@ -109,12 +121,12 @@ fn DataSection.copy_one_walk(edit self, edit model: Model, schema: Schema, edit 
       }
       :coordinate(axis) if @move?.along(axis) is some(offset) => {
         out.extend(bytes[copied..start])
-        spelling.add_coordinate(bytes[start..end], @scale, offset, edit out)
+        spelling.add_coordinate(bytes[start..end], @scale, offset, @decimals, edit out)
         copied = end
       }
-      :length | :coordinate(_) => if is_scaled {
+      :length | :coordinate(_) => if respells {
         out.extend(bytes[copied..start])
-        spelling.add_length(bytes[start..end], @scale, edit out)
+        spelling.add_length(bytes[start..end], @scale, @decimals, edit out)
         copied = end
       }
       :frame | :section_end => {

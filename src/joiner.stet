@@ -12,6 +12,7 @@ import ./model { BadModel, Model }
 import ./moves { Move }
 import ./numbering { Highest, Numbers, Renumbering }
 import ./parser { Parser }
+import ./rounding { Decimals }
 import ./schema { Schema }
 import ./shared_section { SharedSection }
 import ./shared_table { SharedTable }
@@ -20,7 +21,13 @@ import ./stretches { Chunk, Plan, Workspace }
 import ./type_table { TypeTable }
 
 // There's a move, or none, for each input.
-pub data Settings { schema: Schema, unit: Unit, moves: List<Move?>, max_shared_bytes: Size }
+pub data Settings {
+  schema: Schema,
+  unit: Unit,
+  moves: List<Move?>,
+  decimals: Decimals? = none,
+  max_shared_bytes: Size,
+}
 
 pub data Summary { entities: Int, merged: Int, floors: Floors, numbers: ProofOnly<Numbers> }
 pub data Unreadable { error: io.Error }
@@ -80,7 +87,7 @@ pub fn join<I: Input + Owned, O: Output + Owned>(
     move = settings.moves[index]
     var reader = unread, scanner = Lexer.new()
     var input = Model.new(index, Parser.new(move is not none))
-    var head = SharedSection.new(settings.unit, move)
+    var head = SharedSection.new(settings.unit, move, settings.decimals)
     while not head.has_ended {
       invariant every paused in waiting { paused.head.aliases.are_at_most(known.last_given) }
 
@@ -135,7 +142,8 @@ fn copy_data_section<I: Input + Owned, O: Output + Owned>(
   }
 
   Paused { reader, scanner, input, head } = take paused
-  section = DataSection.new(head.scale, Renumbering.new(head.aliases, base), head.move)
+  section =
+    DataSection.new(head.scale, Renumbering.new(head.aliases, base), head.move, head.decimals)
   copier = Copier.after_shared_section(scanner, input, section, schema, bytes => output.add(bytes))
   var source = Source { input: reader }
   var sink = Sink { copier, output, section: proof_only(section) }
@@ -168,7 +176,7 @@ fn copy_chunks<I: Input + Owned, O: Output + Owned>(
   take sink: Sink<O>,
   plan: Plan,
 ) -> (Sink<O>, Source<I>) fails BadModel | Unreadable | io.Error {
-  // The cores copy ahead with the numbers, the scale and the move that the model's own copier has.
+  // The cores copy ahead with the same numbers, scale, move and decimals as the model's own copier.
   proved require sink.section.is_like(plan.section)
   claim if succeeds { result.0.section.is_like(plan.section) }
 

@@ -10,6 +10,7 @@ import ./joiner { Input, Output, Settings, Summary, Unreadable }
 import ./lengths { Unit }
 import ./model { BadModel }
 import ./moves { Move }
+import ./rounding { Decimals }
 import ./schema { Schema }
 
 // Joins building models into one, and merges the shared definitions that agree.
@@ -19,6 +20,7 @@ data Options {
   out: cli.File?,                 // write the joined model here, and not to standard output
   unit: Unit = :mm,               // the joined model's unit
   move: List<Text>,               // move the Nth model along x, y and z, as in 2=120m,-45.5m,0
+  decimals: Decimals?,            // round every length to at most this many decimals
   shared_bytes: Size = 16777216,  // the most that all shared definitions may come to
 }
 
@@ -30,6 +32,7 @@ Options is cli.Cli {
   out as "-o --out FILE",
   unit as "-u --unit",
   move as "--move N=X,Y,Z",
+  decimals as "--decimals N",
   shared_bytes as "--shared-bytes N"
 }
 
@@ -271,6 +274,7 @@ fn run(options: Options, bytes_per_sync: Size) -> Summary fails Failure {
     schema: types,
     unit: options.unit,
     moves: read_moves(options, types),
+    decimals: options.decimals,
     max_shared_bytes: options.shared_bytes,
   }
 

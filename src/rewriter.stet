@@ -417,9 +417,9 @@ fn write_long_edit(
     highest = max(highest, old_number)
   } else if coordinates.axis_at(first_digit) is some(axis)
       and rules.move?.along(axis) is some(offset) {
-    spelling.add_coordinate(token, rules.scale, offset, edit text)
+    spelling.add_coordinate(token, rules.scale, offset, none, edit text)
   } else {
-    spelling.add_length(token, rules.scale, edit text)
+    spelling.add_length(token, rules.scale, none, edit text)
   }
 
   out.truncate(out.size - Int(has_sign))

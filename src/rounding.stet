@@ -1,11 +1,21 @@
 // Rounds a length to a count of decimals. It's the last thing that's done to one.
 
 import ./exact
+import ./lengths { Scale, unscaled }
 
 pub type Decimals = Int where 0 <= it <= 18
 
+// If not, a length that isn't moved keeps its spelling.
+pub fn respells_lengths(scale: Scale, decimals: Decimals?) -> Bool {
+  scale != unscaled or decimals is not none
+}
+
 // Rounds the number that `out` has from `start` on. It's in its shortest form, before and after.
-pub fn round(start: Size, decimals: Decimals, edit out: List<u8>) {
+pub inline fn round(start: Size, decimals: Decimals?, edit out: List<u8>) {
+  if decimals is some(count) { round_to(start, count, edit out) }
+}
+
+fn round_to(start: Size, decimals: Decimals, edit out: List<u8>) {
   point = start + out[start..].find_or_end('.')
   end = point + 1 + decimals
   if out.size <= end { return }

@@ -9,6 +9,7 @@ import ./moves { Move }
 import ./numbering { Aliases, Number }
 import ./parser { Meaning }
 import ./problems { Problem }
+import ./rounding { Decimals }
 import ./schema { Schema }
 import ./shared_table { Key, SharedTable }
 import ./spelling
@@ -24,6 +25,7 @@ type Pending {
 pub type SharedSection {
   output_unit: Unit,
   pub readonly move: Move?,
+  pub readonly decimals: Decimals?,
   pub readonly scale: Scale = unscaled,
   pub readonly aliases: Aliases = Aliases.new(),
   pub readonly has_ended: Bool = false,
@@ -31,8 +33,12 @@ pub type SharedSection {
   drops_blanks: Bool = true,  // Whatever is left out takes the blanks after it along.
 }
 
-pub fn SharedSection.new(output_unit: Unit, take move: Move? = none) -> SharedSection {
-  SharedSection { output_unit, move }
+pub fn SharedSection.new(
+  output_unit: Unit,
+  take move: Move? = none,
+  decimals: Decimals? = none,
+) -> SharedSection {
+  SharedSection { output_unit, move, decimals }
 }
 
 // Copies as much of the section as the model has been fed.
@@ -62,7 +68,7 @@ pub fn SharedSection.copy_from(
       @pending = Pending { number }
     } else if edit @pending is some(pending) {
       known.make_room(text.size)
-      pending.add(meaning, text, @scale, @move, @aliases)
+      pending.add(meaning, text, @scale, @move, @decimals, @aliases)
       if meaning is :entity_end {
         (key, joined) = @end_definition(edit known, edit out)
         floors.note(key, schema, index, joined)
@@ -144,13 +150,15 @@ spec fn value_of(
   }
 }
 
-// The key has no blanks or comments, and has every number in its shortest form.
+// The key has no blanks or comments, and has every number in its shortest form. Only the text is
+// rounded, so definitions that differ stay apart even if they're written alike.
 fn Pending.add(
   edit self,
   meaning: Meaning,
   text: [u8],
   scale: Scale,
   move: Move?,
+  decimals: Decimals?,
   aliases: Aliases,
 ) {
   claim if succeeds and (meaning is not :length | :coordinate(_) | :number or is_number(text)) {
@@ -173,14 +181,15 @@ fn Pending.add(
     }
     :coordinate(axis) if move?.along(axis) is some(offset) => {
       start = @text.size
-      spelling.add_coordinate(text, scale, offset, edit @text)
+      spelling.add_coordinate(text, scale, offset, none, edit @text)
       @key.extend(@text[start..])
+      rounding.round(start, decimals, edit @text)
     }
     :length | :coordinate(_) => {
-      if scale == unscaled {
-        @text.extend(text)
+      if rounding.respells_lengths(scale, decimals) {
+        spelling.add_length(text, scale, decimals, edit @text)
       } else {
-        spelling.add_length(text, scale, edit @text)
+        @text.extend(text)
       }
 
       scale.add_scaled(text, edit @key)

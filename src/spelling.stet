@@ -6,6 +6,7 @@ import ./lexer { max_word_size }
 import ./numbering { Number, Renumbering }
 import ./offsets { Offset }
 import ./problems { Problem }
+import ./rounding { Decimals }
 
 // Where the reference or the number with this first digit starts, counting its # or minus sign.
 pub spec fn token_start(text: [u8], first_digit: Int) -> Int {
@@ -47,20 +48,31 @@ pub inline fn add_reference(number: Number, edit out: List<u8>) {
   out.extend_number(number, 10)
 }
 
-// The limit is checked again, so that the joined model can be joined in its turn.
-pub inline fn add_length(length: [u8], scale: Scale, edit out: List<u8>) fails Problem {
-  claim if is_number(length) { out == old out + scale.spelling(length) }
+// The limit is checked again, so that the joined model can be joined in its turn. That's done
+// before any rounding, so that the same joins are refused with it and without.
+pub inline fn add_length(length: [u8], scale: Scale, decimals: Decimals?, edit out: List<u8>)
+    fails Problem {
+  claim if is_number(length) and decimals is none { out == old out + scale.spelling(length) }
 
   start = out.size
   scale.add_scaled(length, edit out)
   if out.size - start > max_word_size { fail :converted_too_long }
+  rounding.round(start, decimals, edit out)
 }
 
-pub fn add_coordinate(number: [u8], scale: Scale, offset: Offset, edit out: List<u8>)
-    fails Problem {
-  claim if is_number(number) { out == old out + offset.spelling(number, scale) }
+pub fn add_coordinate(
+  number: [u8],
+  scale: Scale,
+  offset: Offset,
+  decimals: Decimals?,
+  edit out: List<u8>,
+) fails Problem {
+  claim if is_number(number) and decimals is none {
+    out == old out + offset.spelling(number, scale)
+  }
 
   start = out.size
   offset.add_moved(number, scale, edit out)
   if out.size - start > max_word_size { fail :moved_too_long }
+  rounding.round(start, decimals, edit out)
 }

@@ -231,6 +231,7 @@ fn Workspace.copy_tile(
     }
   }
 
+  if section.decimals is not none { return false }
   if not (@tile.load(bytes) and @entities.check(@tile, plan.schema, plan.types)) { return false }
   if not @coordinates.find(@tile, edit @entities, plan.rules.move) { return false }
   if @entities.first <= section.renumbering.last_defined { return false }
