@@ -2,6 +2,7 @@ import sim
 import ./joiner { Input, Output, Settings, Summary }
 import ./lengths { Unit }
 import ./moves
+import ./rounding { Decimals }
 import ./schema
 
 pub const sample_schema = """
@@ -35,8 +36,9 @@ pub fn joined(
   chunk_size: Int = 4096,
   types: Str = sample_schema,
   move_options: [Text] = [],
+  decimals: Decimals? = none,
 ) -> Text {
-  join_all(models, unit, chunk_size, types, move_options).1
+  join_all(models, unit, chunk_size, types, move_options, decimals).1
 }
 
 pub fn join_all(
@@ -45,10 +47,18 @@ pub fn join_all(
   chunk_size: Int,
   types: Str,
   move_options: [Text] = [],
+  decimals: Decimals? = none,
 ) -> (Summary, Text) {
   marked = schema.parse(types)
   each_move = moves.parse(move_options, models.size, unit, marked)
-  settings = Settings { schema: marked, unit, moves: each_move, max_shared_bytes: 1 << 20 }
+  settings = Settings {
+    schema: marked,
+    unit,
+    moves: each_move,
+    decimals,
+    max_shared_bytes: 1 << 20,
+  }
+
   inputs = models.map(text => Chunks { text, size: chunk_size })
   (summary, output) = joiner.join(settings, inputs, Collected {}, _ => {})
   (summary, output.bytes.utf8_lossy())

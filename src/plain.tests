@@ -23,7 +23,7 @@ table Gap | text: Str {
   comment | "/* ' #1 **/"
 }
 
-// These are chosen so that heights in different units often agree.
+// These are chosen so that heights in different units often agree, or do once they're rounded.
 table Length | text: Str  | ten_thousandths: Int {
   zero       | "-0.0"     | 0
   ten        | "10"       | 100_000
@@ -31,6 +31,7 @@ table Length | text: Str  | ten_thousandths: Int {
   nearly     | "3.0481"   | 30_481
   in_mm      | "03048.00" | 30_480_000
   below      | "-120"     | -1_200_000
+  tie        | "-0.050"   | -500
 }
 
 type Skip = Int where 0 <= it <= 2
@@ -42,6 +43,7 @@ data Distance { length: Length, unit: Unit }
 data Offsets { x: Distance?, y: Distance?, z: Distance? }  // none for a plain 0
 data Plan { unit: Unit, move: Offsets?, floors: Floors, walls: Walls }
 type Plans = List<Plan> where 1 <= it.size <= 4
+type Decimals = Int where 0 <= it <= 6  // No length here has more than five.
 
 table tenths_of_mm(unit: Unit) -> Int {
   :mm   => 10
@@ -58,9 +60,19 @@ fn offset_size(offset: Distance?) -> Int {
   if offset is some(by) { size_of(by.length, by.unit) } else { 0 }
 }
 
-fn in_mm(length: Length, unit: Unit, offset: Distance? = none) -> Text {
-  if unit == :mm and offset_size(offset) == 0 { return length.text }
-  spelled(size_of(length, unit) + offset_size(offset))
+fn in_mm(length: Length, unit: Unit, decimals: Decimals?, offset: Distance? = none) -> Text {
+  if unit == :mm and offset_size(offset) == 0 and decimals is none { return length.text }
+  size = size_of(length, unit) + offset_size(offset)
+  spelled(
+    if decimals is some(count) and count < 5 { nearest(size, 10.pow(5 - count)) } else { size }
+  )
+}
+
+// Of two multiples of the step that are equally near, it takes the one that's further from zero.
+fn nearest(size: Int, step: Int) -> Int {
+  below = size.floor_div(step) * step
+  [below, below + step].min_by(multiple => ((multiple - size).abs(), -multiple.abs()))
+    else panic("there are two")
 }
 
 fn spelled(size: Int) -> Text {
@@ -82,21 +94,21 @@ fn name_of(floor: Floor) -> Str {
   if floor.is_upper { "'L#1'" } else { "'l#1'" }
 }
 
-fn floor_line(number: Int, floor: Floor, unit: Unit, move: Offsets) -> Text {
-  height = floor.height.map(length => in_mm(length, unit, move.z)) else "$"
+fn floor_line(number: Int, floor: Floor, unit: Unit, move: Offsets, decimals: Decimals?) -> Text {
+  height = floor.height.map(length => in_mm(length, unit, decimals, move.z)) else "$"
   "#{number}=FLOOR({name_of(floor)},{height});\n"
 }
 
 // The wall may refer to any floor or wall of its model, including itself and later ones.
-fn wall_lines(plan: Plan, numbers: [Int], unit: Unit, move: Offsets) -> Text {
+fn wall_lines(plan: Plan, numbers: [Int], unit: Unit, move: Offsets, decimals: Decimals?) -> Text {
   var lines = ""
   for at, wall in plan.walls {
     gap = wall.gap.text
     target = numbers[Int(wall.target) % numbers.size]
-    outline = in_mm(wall.outline, unit)
+    outline = in_mm(wall.outline, unit, decimals)
     lines.add("#{numbers[plan.floors.size + at]}{gap}=WALL({gap}'{wall.name.text}',#{target}{gap},")
     lines.add("(({outline}{gap}),{outline}),({wall.layers.text},#{target}),")
-    [x, y, z] = [move.x, move.y, move.z].map(offset => in_mm(wall.outline, unit, offset))
+    [x, y, z] = [move.x, move.y, move.z].map(offset => in_mm(wall.outline, unit, decimals, offset))
       else panic("there are three")
     lines.add("{x},({y},({y})),(({x},{gap}{y},{z}),$,(($,$,{z}),({x},$))));\n")
   }
@@ -108,8 +120,8 @@ fn wall_lines(plan: Plan, numbers: [Int], unit: Unit, move: Offsets) -> Text {
 fn text_of(plan: Plan) -> Text {
   numbers = own_numbers(plan)
   var text = "MODEL {plan.unit.name};\n"
-  for at, floor in plan.floors { text.add(floor_line(numbers[at], floor, :mm, unmoved)) }
-  text + "DATA;\n{wall_lines(plan, numbers, :mm, unmoved)}END;\n"
+  for at, floor in plan.floors { text.add(floor_line(numbers[at], floor, :mm, unmoved, none)) }
+  text + "DATA;\n{wall_lines(plan, numbers, :mm, unmoved, none)}END;\n"
 }
 
 fn move_options(plans: [Plan]) -> List<Text> {
@@ -151,7 +163,7 @@ fn plain_warnings(plans: Plans) -> List<Text> {
   warnings
 }
 
-fn plain_join(plans: Plans) -> Text {
+fn plain_join(plans: Plans, decimals: Decimals?) -> Text {
   var text = "MODEL mm;\n", kept = List<(Bool, Int?)>(), floor_numbers = List<List<Int>>()
   for plan in plans {
     var numbers = List<Int>()
@@ -162,7 +174,7 @@ fn plain_join(plans: Plans) -> Text {
       } else {
         kept.push(level)
         numbers.push(kept.size)
-        text.add(floor_line(kept.size, floor, plan.unit, plan.move else unmoved))
+        text.add(floor_line(kept.size, floor, plan.unit, plan.move else unmoved, decimals))
       }
     }
 
@@ -178,15 +190,16 @@ fn plain_join(plans: Plans) -> Text {
       numbers.push(last)
     }
 
-    text.add(wall_lines(plan, numbers, plan.unit, plan.move else unmoved))
+    text.add(wall_lines(plan, numbers, plan.unit, plan.move else unmoved, decimals))
   }
 
   text + "END;\n"
 }
 
-test "the joiner agrees with the plain version" (plans: Plans, extra: u8) {
-  (summary, text) = join_all(plans.map(text_of), :mm, 1 + Int(extra), types, move_options(plans))
-  expect text == plain_join(plans)
+test "the joiner agrees with the plain version" (plans: Plans, decimals: Decimals?, extra: u8) {
+  (summary, text) =
+    join_all(plans.map(text_of), :mm, 1 + Int(extra), types, move_options(plans), decimals)
+  expect text == plain_join(plans, decimals)
 
   var warnings = List<Text>()
   summary.floors.for_each_warning(model_names, :mm, line => warnings.push(line))
@@ -194,8 +207,8 @@ test "the joiner agrees with the plain version" (plans: Plans, extra: u8) {
 }
 
 // Returns the joined model, or where and why the input was refused.
-fn outcome(models: [Text], options: [Text], chunk_size: Int) -> Text {
-  joined(models, :mm, chunk_size, types, options) catch BadModel(bad) {
+fn outcome(models: [Text], options: [Text], decimals: Decimals?, chunk_size: Int) -> Text {
+  joined(models, :mm, chunk_size, types, options, decimals) catch BadModel(bad) {
     "{bad.index}:{bad.line}: {bad.problem.message()}"
   }
 }
@@ -205,6 +218,7 @@ test "damage is refused or joined soundly, wherever the chunks end" (
   position: u16,
   pick: u8,
   removes: Bool,
+  decimals: Decimals,
 ) {
   alphabet = "'/*#019.-$(),=; \nA?".bytes
   var bytes = text_of(plan).into_bytes()
@@ -213,9 +227,14 @@ test "damage is refused or joined soundly, wherever the chunks end" (
 
   models = [bytes.into_text_lossy(), text_of(plan)]
   options = move_options([plan])
-  result = outcome(models, options, 4096)
-  expect outcome(models, options, 1) == result
+  result = outcome(models, options, none, 4096)
+  expect outcome(models, options, none, 1) == result
 
   // What was written is a model with rising numbers, which another join leaves as it is.
   if result.starts_with("MODEL") { expect joined([result], types: types) == result }
+
+  // Rounding changes no refusal, and gives what rounding the exact join would.
+  rounded = outcome(models, options, decimals, 4096)
+  expect rounded
+    == if result.starts_with("MODEL") { outcome([result], [], decimals, 1) } else { result }
 }
