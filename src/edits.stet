@@ -9,6 +9,7 @@ import ./digits { are_digits, number_in }
 import ./numbering { Renumbering }
 import ./short_lengths { Short, Spelled, Steps }
 import ./short_references { Shift }
+import ./short_rounding { Rounding }
 import ./spelling { named_at }
 import ./tile { Tile, max_size }
 
@@ -117,6 +118,7 @@ pub fn Edits.compute(edit self, tile: Tile, offsets: [u16], steps: Steps?, shift
   spec gathered = self
   highest = if steps is some(needed) {
     @convert(padded, needed)
+    if needed.rounding is some(rounding) { @round(padded, rounding) }
     @spell_both_kinds(padded, shift)
   } else {
     @spell_references(padded, shift)
@@ -264,6 +266,10 @@ simd fn Edits.convert(edit self, count: Count, steps: Steps) {
   }
 }
 
+simd fn Edits.round(edit self, count: Count, rounding: Rounding) {
+  for index in 0..count { @set_short(index, rounding.of_short(@short_at(index))) }
+}
+
 // Returns the highest reference, as `digits.order` gives it.
 simd fn Edits.spell_both_kinds(edit self, count: Count, shift: Shift) -> u64 {
   claim is_highest(@old_number[..count], result)
@@ -290,7 +296,7 @@ simd fn Edits.spell_both_kinds(edit self, count: Count, shift: Shift) -> u64 {
   highest
 }
 
-// This is all that a model needs if it's already in the output's unit.
+// This is all that a model needs if its lengths keep their spelling.
 simd fn Edits.spell_references(edit self, count: Count, shift: Shift) -> u64 {
   claim is_highest(@old_number[..count], result)
   claim every index in 0..count {

@@ -9,6 +9,7 @@ import ./edits { Column, Count, Edits, Sizes, batch_size, lanes }
 import ./lengths { Scale, unscaled }
 import ./moves { Axis, Move }
 import ./offsets { Offset }
+import ./rounding { Decimals }
 import ./short_lengths { Spelled, Steps }
 import ./short_moves { Wide, WideText }
 import ./tile { Tile, max_size }
@@ -16,7 +17,7 @@ import ./tile { Tile, max_size }
 // The most bytes that a short coordinate has once it's moved.
 pub const max_text_size = 33
 
-// A model's scale and its move, as the vector code takes them.
+// A model's scale, its move and any rounding, as the vector code takes them.
 pub type ShortMove {
   is_scaled: Bool,
   pub readonly steps: Steps,
@@ -30,12 +31,12 @@ pub type ShortMove {
     stands_for(@y, @exact.along(:y)),
     stands_for(@z, @exact.along(:z))
 
-pub fn ShortMove.new(scale: Scale, move: Move) -> ShortMove {
+pub fn ShortMove.new(scale: Scale, move: Move, decimals: Decimals?) -> ShortMove {
   claim result.steps.scale == scale, result.exact == move
 
   ShortMove {
     is_scaled: scale != unscaled,
-    steps: short_lengths.steps_of(scale),
+    steps: short_lengths.steps_of(scale, decimals),
     x: wide_offset(move, :x),
     y: wide_offset(move, :y),
     z: wide_offset(move, :z),
@@ -197,18 +198,35 @@ inline fn MovedEdits.length_at(self, index: Int) -> Wide {
 simd fn MovedEdits.move_and_spell(edit self, count: Count, move: ShortMove) {
   claim every index in 0..count { @has_moved(index, move) }
 
-  for index in 0..count {
-    invariant every done in 0..index { @has_moved(done, move) }
+  // With one loop for both, a join that doesn't round would do the work for it too.
+  if move.steps.rounding is some(rounding) {
+    for index in 0..count {
+      invariant every done in 0..index { @has_moved(done, move) }
 
-    spelled = @length_at(index).plus(move.offset_for(@codes[index])).spell()
-    @old_size[index] = (@old_top_size[index] + @rests.old_size[index]) & 31
-    @sign_size[index] = spelled.sign_size & 31
-    @top[index] = spelled.top
-    @top_size[index] = spelled.top_size & 31
-    @whole[index] = spelled.rest.whole
-    @whole_size[index] = spelled.rest.whole_size & 31
-    @high[index] = spelled.rest.high
-    @low[index] = spelled.rest.low
-    @rest_size[index] = if spelled.rest.lost == 0 { spelled.rest.size & 31 } else { 0 }
+      @spell(index, rounding.of_wide(@sum_at(index, move)))
+    }
+  } else {
+    for index in 0..count {
+      invariant every done in 0..index { @has_moved(done, move) }
+
+      @spell(index, @sum_at(index, move))
+    }
   }
+}
+
+inline fn MovedEdits.sum_at(self, index: Int, move: ShortMove) -> Wide {
+  @length_at(index).plus(move.offset_for(@codes[index]))
+}
+
+inline fn MovedEdits.spell(edit self, index: Int, coordinate: Wide) {
+  spelled = coordinate.spell()
+  @old_size[index] = (@old_top_size[index] + @rests.old_size[index]) & 31
+  @sign_size[index] = spelled.sign_size & 31
+  @top[index] = spelled.top
+  @top_size[index] = spelled.top_size & 31
+  @whole[index] = spelled.rest.whole
+  @whole_size[index] = spelled.rest.whole_size & 31
+  @high[index] = spelled.rest.high
+  @low[index] = spelled.rest.low
+  @rest_size[index] = if spelled.rest.lost == 0 { spelled.rest.size & 31 } else { 0 }
 }

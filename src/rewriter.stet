@@ -1,5 +1,5 @@
-// Writes out a tile that has been checked, with its references shifted, its lengths converted and
-// its coordinates moved.
+// Writes out a tile that has been checked, with its references shifted, its lengths converted, its
+// coordinates moved, and both rounded if that's wanted.
 
 part proofs/rewriter
 
@@ -8,7 +8,7 @@ import ./bits { is_marked }
 import ./coordinates { Coordinates }
 import ./digits
 import ./edits { Count, Edits, batch_size }
-import ./lengths { Scale, unscaled }
+import ./lengths { Scale }
 import ./moved_edits { MovedEdits, ShortMove }
 import ./moves { Move }
 import ./numbering { Highest, Renumbering }
@@ -16,6 +16,7 @@ import ./offsets
 import ./page { Page }
 import ./parser
 import ./problems { Problem }
+import ./rounding { Decimals, respells_lengths }
 import ./short_lengths { Spelled, Steps }
 import ./short_moves { WideText }
 import ./short_references { SharedNumbers, Shift }
@@ -25,6 +26,7 @@ import ./tile { Masks, Offset, Tile, max_blocks, max_size }
 // What's to be done to one model's numbers.
 pub type Rules {
   pub readonly scale: Scale,
+  pub readonly decimals: Decimals?,
   steps: Steps?,  // none if the lengths keep their spelling
   pub readonly move: Move?,
   short_move: ShortMove?,
@@ -33,9 +35,9 @@ pub type Rules {
   shared: SharedNumbers,
 }
   claim if @steps is some(steps) {
-    steps.scale == @scale and @scale != unscaled
+    steps.scale == @scale and respells_lengths(@scale, @decimals)
   } else {
-    @scale == unscaled
+    not respells_lengths(@scale, @decimals)
   }
   claim if @short_move is some(short) {
     short.steps.scale == @scale and @move == some(short.exact)
@@ -44,14 +46,25 @@ pub type Rules {
   }
   claim identical(@shift.renumbering, @renumbering), identical(@shared.renumbering, @renumbering)
 
-pub fn Rules.new(scale: Scale, move: Move?, renumbering: Renumbering) -> Rules {
-  claim result.scale == scale, result.move == move, identical(result.renumbering, renumbering)
+pub fn Rules.new(
+  scale: Scale,
+  move: Move?,
+  decimals: Decimals?,
+  renumbering: Renumbering,
+) -> Rules {
+  claim result.scale == scale, result.move == move, result.decimals == decimals
+  claim identical(result.renumbering, renumbering)
 
   Rules {
     scale,
-    steps: if scale == unscaled { none } else { short_lengths.steps_of(scale) },
+    decimals,
+    steps: if respells_lengths(scale, decimals) {
+      short_lengths.steps_of(scale, decimals)
+    } else {
+      none
+    },
     move,
-    short_move: move.map(offsets => ShortMove.new(scale, offsets)),
+    short_move: move.map(offsets => ShortMove.new(scale, offsets, decimals)),
     renumbering,
     shift: short_references.shift_of(renumbering),
     shared: SharedNumbers.new(renumbering),
@@ -91,20 +104,20 @@ pub spec fn edited_digits(
   tile: Tile,
   lengths: Masks,
   coordinates: Coordinates,
-  is_scaled: Bool,
+  respells: Bool,
 ) -> [Int] {
-  bits.all_marked(edited_masks(tile, lengths, coordinates, is_scaled))
+  bits.all_marked(edited_masks(tile, lengths, coordinates, respells))
 }
 
 spec fn edited_masks(
   tile: Tile,
   lengths: Masks,
   coordinates: Coordinates,
-  is_scaled: Bool,
+  respells: Bool,
 ) -> [u64] {
   range_list(0, tile.blocks).map(block => {
     moved = lengths[block] & coordinates.moved_in(block)
-    tile.references[block] | if is_scaled { lengths[block] } else { moved }
+    tile.references[block] | if respells { lengths[block] } else { moved }
   })
 }
 
@@ -158,7 +171,8 @@ pub fn Rewriter.rewrite(
   proved require moves_no_reference(tile, coordinates)
 
   // Each reference and each length is replaced, and every other byte is copied as it is.
-  spec starts = edited_digits(tile, lengths, coordinates, rules.scale != unscaled)
+  spec starts =
+    edited_digits(tile, lengths, coordinates, respells_lengths(rules.scale, rules.decimals))
   claim if succeeds {
     out.holds((old out).bytes() + rewritten(tile.text, starts, tile.size, coordinates, rules))
   }
@@ -242,17 +256,17 @@ simd fn Rewriter.list_edits(
   tile: Tile,
   lengths: Masks,
   coordinates: Coordinates,
-  is_scaled: Bool,
+  respells: Bool,
 ) -> Size {
-  spec starts = edited_digits(tile, lengths, coordinates, is_scaled)
+  spec starts = edited_digits(tile, lengths, coordinates, respells)
   claim result == starts.size, bits.lists(@offsets, starts, result)
 
   for block in 0..tile.blocks {
     invariant every done in 0..block {
-      @edited[done] == edited_masks(tile, lengths, coordinates, is_scaled)[done]
+      @edited[done] == edited_masks(tile, lengths, coordinates, respells)[done]
     }
 
-    changing = if is_scaled { bits.all_bits } else { coordinates.moved_in(block) }
+    changing = if respells { bits.all_bits } else { coordinates.moved_in(block) }
     @edited[block] = tile.references[block] | (lengths[block] & changing)
   }
 
@@ -417,9 +431,9 @@ fn write_long_edit(
     highest = max(highest, old_number)
   } else if coordinates.axis_at(first_digit) is some(axis)
       and rules.move?.along(axis) is some(offset) {
-    spelling.add_coordinate(token, rules.scale, offset, none, edit text)
+    spelling.add_coordinate(token, rules.scale, offset, rules.decimals, edit text)
   } else {
-    spelling.add_length(token, rules.scale, none, edit text)
+    spelling.add_length(token, rules.scale, rules.decimals, edit text)
   }
 
   out.truncate(out.size - Int(has_sign))

@@ -6,6 +6,8 @@ part proofs/short_lengths
 import ./amounts { Amount, all_digits, amount_of, is_number, number_at }
 import ./digits { are_digits, byte_at, leading_count, number_in }
 import ./lengths { Scale }
+import ./rounding { Decimals }
+import ./short_rounding { Rounding }
 
 // Eight digits, a point and sixteen more. `lost` isn't 0 if any digit didn't fit.
 pub data Short { whole: u64, high: u64, low: u64, lost: u64 }
@@ -208,12 +210,13 @@ type Multiplier = u32 where it < 10_000
 pub type Steps {
   pub readonly places_right: Int where -digits.count < it < digits.count,
   pub readonly multiplier: Multiplier,
+  pub readonly rounding: Rounding?,  // It comes last, after any move.
   pub readonly scale: ProofOnly<Scale>,
 }
   claim @places_right + @scale.places >= 0
   claim @multiplier * pow10(@places_right + @scale.places) == @scale.multiplier
 
-pub fn steps_of(scale: Scale) -> Steps {
+pub fn steps_of(scale: Scale, decimals: Decimals? = none) -> Steps {
   claim result.scale == scale
 
   var multiplier = Int(scale.multiplier), places_right = -scale.places
@@ -221,7 +224,12 @@ pub fn steps_of(scale: Scale) -> Steps {
     (multiplier, places_right) = (multiplier / 10, places_right + 1)
   }
 
-  Steps { places_right, multiplier: u32(multiplier), scale: proof_only(scale) }
+  Steps {
+    places_right,
+    multiplier: u32(multiplier),
+    rounding: decimals.map(count => Rounding.new(count)),
+    scale: proof_only(scale),
+  }
 }
 
 pub spec fn Short.with_point_moved(self, steps: Steps) -> Short {

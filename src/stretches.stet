@@ -10,10 +10,10 @@ import ./copier { Copier }
 import ./data_section { DataSection, Tally }
 import ./entities { Entities }
 import ./lexer { ends_outside, starts_entity, state_after }
-import ./lengths
 import ./model { BadModel }
 import ./page { Page }
 import ./rewriter { Rewriter, Rules }
+import ./rounding { respells_lengths }
 import ./schema { Schema }
 import ./spelling { named_at }
 import ./tile { Tile }
@@ -26,8 +26,10 @@ pub type Plan {
   pub readonly schema: read Schema,
   types: read TypeTable,
 }
-  // The fast way and the plain way work from the same scale, move and numbers.
-  claim @rules.scale == @section.scale, @rules.move == @section.move
+  // The fast way and the plain way work from the same scale, move, decimals and numbers.
+  claim @rules.scale == @section.scale,
+    @rules.move == @section.move,
+    @rules.decimals == @section.decimals
   claim @rules.renumbering.is_like(@section.renumbering)
 
 pub fn Plan.new(section: DataSection, schema: Schema, types: TypeTable) -> Plan {
@@ -35,7 +37,7 @@ pub fn Plan.new(section: DataSection, schema: Schema, types: TypeTable) -> Plan 
 
   Plan {
     section: section.for_stretch(),
-    rules: Rules.new(section.scale, section.move, section.renumbering),
+    rules: Rules.new(section.scale, section.move, section.decimals, section.renumbering),
     schema,
     types,
   }
@@ -164,7 +166,7 @@ spec fn Workspace.edited(self, plan: Plan) -> [Int] {
     @tile,
     @entities.lengths,
     @coordinates,
-    plan.rules.scale != lengths.unscaled,
+    respells_lengths(plan.rules.scale, plan.rules.decimals),
   )
 }
 
@@ -231,7 +233,6 @@ fn Workspace.copy_tile(
     }
   }
 
-  if section.decimals is not none { return false }
   if not (@tile.load(bytes) and @entities.check(@tile, plan.schema, plan.types)) { return false }
   if not @coordinates.find(@tile, edit @entities, plan.rules.move) { return false }
   if @entities.first <= section.renumbering.last_defined { return false }
@@ -256,8 +257,8 @@ fn Workspace.copy_tile(
     highest,
   })
 
-  spec is_scaled = plan.rules.scale != lengths.unscaled
-  proof rewriter.edits_are_marked(@tile, @entities.lengths, @coordinates, is_scaled)
+  spec respells = respells_lengths(plan.rules.scale, plan.rules.decimals)
+  proof rewriter.edits_are_marked(@tile, @entities.lengths, @coordinates, respells)
   prove every start in 0..@tile.size {
     if starts_entity(bytes, start) {
       @tile.text[start] == '#' and starts_number(@tile.text, start + 1)

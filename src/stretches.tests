@@ -4,6 +4,7 @@ import ./lengths { Scale, Unit }
 import ./moves { Move }
 import ./numbering { Aliases, Renumbering }
 import ./offsets { Offset }
+import ./rounding { Decimals }
 
 // Returns the stretch of a chunk in meters, whose numbers are to go up by 100.
 fn ahead(chunk: Str) -> Text {
@@ -133,7 +134,13 @@ fn any_move() -> Move { Move { offsets: [any_offset(), any_offset(), any_offset(
 data Sample { section: DataSection, text: List<u8> }
 
 // The numbers are chosen so that they often gain or lose a digit, or pass eight.
-fn any_sample(schema: Schema, scale: Scale, move: Move?, count: Int) -> Sample {
+fn any_sample(
+  schema: Schema,
+  scale: Scale,
+  move: Move?,
+  count: Int,
+  decimals: Decimals? = none,
+) -> Sample {
   edges = [3, 990, 65_530, 9_999_990, 99_999_990, 999_999_999_990]
   last_shared = sim.one_of(edges) + Sim.below(12)
   var aliases = Aliases.new(), number = max(last_shared, sim.one_of(edges)), text = ""
@@ -155,7 +162,7 @@ fn any_sample(schema: Schema, scale: Scale, move: Move?, count: Int) -> Sample {
   }
 
   renumbering = Renumbering.new(aliases, sim.one_of(edges))
-  Sample { section: DataSection.new(scale, renumbering, move), text: text.into_bytes() }
+  Sample { section: DataSection.new(scale, renumbering, move, decimals), text: text.into_bytes() }
 }
 
 // Returns how many bytes the fast way took.
@@ -179,6 +186,13 @@ test "the fast way takes ordinary entities, and agrees with the plain way" (from
   scale = lengths.scale_between(from, to) else return
   schema = schema.parse(varied_schema)
   sample = any_sample(schema, scale, each(none, any_move()), 1 + Sim.below(30))
+  expect compare_ways(sample, schema) == sample.text.size
+}
+
+test "the two agree when lengths are rounded" (from: Unit, to: Unit, decimals: Decimals) {
+  scale = lengths.scale_between(from, to) else return
+  schema = schema.parse(varied_schema)
+  sample = any_sample(schema, scale, each(none, any_move()), 1 + Sim.below(60), decimals)
   expect compare_ways(sample, schema) == sample.text.size
 }
 
@@ -281,4 +295,28 @@ test "the two agree on a coordinate of any size, as far from the origin as a sur
       expect compare_ways(Sample { section, text: copy text.bytes }, schema) == text.size
     }
   }
+}
+
+test "the two agree where rounding adds a digit, or leaves a zero" {
+  schema = schema.parse(varied_schema)
+  move = each(none, moves.parse(["1=0.5mm,0,0"], 1, :mm, schema)[0])
+  decimals = each(0, 7, 8, 15, 16)
+  section = DataSection.new(lengths.unscaled, Renumbering.new(Aliases.new(), 0), move, decimals)
+  for whole in ["0", "9", "9".repeat(8), "9".repeat(15), "9".repeat(16)] {
+    for digit in ["0", "9"] {
+      numbers = List.filled_by(18, places => "{whole}.{digit.repeat(places)}5").join(",-")
+      field = "({numbers},{numbers.replace("-", "")},-{whole}.4,-0.5,-0.6)"
+      text = "#1=A({field},{field});"
+      expect compare_ways(Sample { section, text: copy text.bytes }, schema) == text.size
+    }
+  }
+}
+
+test "the fast way too declines a length that's too long before it's rounded" {
+  schema = schema.parse(varied_schema)
+  scale = lengths.scale_between(:mm, :m) else panic("it's metric")
+  move = each(none, moves.parse(["1=1m,0,0"], 1, :m, schema)[0])
+  section = DataSection.new(scale, Renumbering.new(Aliases.new(), 0), move, 1)
+  text = "#1=A(0.{"1".repeat(253)},1);"
+  expect compare_ways(Sample { section, text: copy text.bytes }, schema) == 0
 }

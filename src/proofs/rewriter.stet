@@ -6,10 +6,10 @@ proof fn edit_is_marked(
   tile: Tile,
   lengths: Masks,
   coordinates: Coordinates,
-  is_scaled: Bool,
+  respells: Bool,
   at: Int,
 ) {
-  require tile.may_have(lengths), is_marked(edited_masks(tile, lengths, coordinates, is_scaled), at)
+  require tile.may_have(lengths), is_marked(edited_masks(tile, lengths, coordinates, respells), at)
 
   claim 0 <= at < tile.blocks * bits.block_size
   claim is_marked(tile.references, at) or is_marked(tile.numbers, at)
@@ -19,16 +19,16 @@ pub proof fn edits_are_marked(
   tile: Tile,
   lengths: Masks,
   coordinates: Coordinates,
-  is_scaled: Bool,
+  respells: Bool,
 ) {
   require tile.may_have(lengths)
 
-  spec edited = edited_digits(tile, lengths, coordinates, is_scaled)
+  spec edited = edited_digits(tile, lengths, coordinates, respells)
   claim every at in edited {
     0 <= at < tile.blocks * bits.block_size
       and (is_marked(tile.references, at) or is_marked(tile.numbers, at))
   } by {
-    edit_is_marked(tile, lengths, coordinates, is_scaled, at)
+    edit_is_marked(tile, lengths, coordinates, respells, at)
   }
 
   claim every at in 0..tile.blocks * bits.block_size {
@@ -36,18 +36,13 @@ pub proof fn edits_are_marked(
   }
 }
 
-proof fn edits_start_numbers(
-  tile: Tile,
-  lengths: Masks,
-  coordinates: Coordinates,
-  is_scaled: Bool,
-) {
+proof fn edits_start_numbers(tile: Tile, lengths: Masks, coordinates: Coordinates, respells: Bool) {
   require tile.has_whole_numbers(), tile.may_have(lengths)
 
-  claim every start in edited_digits(tile, lengths, coordinates, is_scaled) {
+  claim every start in edited_digits(tile, lengths, coordinates, respells) {
     starts_number(tile.text, start)
   } by {
-    edit_is_marked(tile, lengths, coordinates, is_scaled, start)
+    edit_is_marked(tile, lengths, coordinates, respells, start)
   }
 }
 
