@@ -1,6 +1,6 @@
 #!/usr/bin/env python3
 """Writes three models of one building, and times the built program, $PROGRAM, as it joins them,
-first as they are and then with each one moved onto a survey grid.
+as they are and with each one moved onto a survey grid, and both ways again with one decimal.
 
 An argument sets how many entities each model has. The default makes about 700 MB of each.
 """
@@ -103,7 +103,7 @@ def time_join(title, options):
     start = time.monotonic()
     trades = [trade[0] for trade in TRADES]
     subprocess.run([os.environ["PROGRAM"], "-s", "schema", "-o", "out", *options, *trades], check=True)
-    print(f"{title} in {time.monotonic() - start:.2f} s")
+    print(f"{title} in {time.monotonic() - start:.2f} s, to {os.path.getsize('out') / 1e9:.2f} GB")
     os.remove("out")
 
 
@@ -115,4 +115,7 @@ if __name__ == "__main__":
         pool.starmap(write_model, [(*trade, count) for trade in TRADES])
 
     time_join("joined", [])
-    time_join("moved and joined", [f"--move={n + 1}=512000.25m,-4340000m,10ft" for n in range(len(TRADES))])
+    moves = [f"--move={n + 1}=512000.25m,-4340000m,10ft" for n in range(len(TRADES))]
+    time_join("moved and joined", moves)
+    time_join("rounded and joined", ["--decimals=1"])
+    time_join("moved, rounded and joined", [*moves, "--decimals=1"])

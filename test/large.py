@@ -9,7 +9,7 @@ import random
 import subprocess
 import sys
 import time
-from decimal import Decimal, getcontext
+from decimal import ROUND_HALF_UP, Decimal, getcontext
 
 SCHEMA = """shared FLOOR(name, height: z)
 POINT(x: x, y: y, z: z)
@@ -28,10 +28,13 @@ def save(name, pieces):
         file.writelines(pieces)
 
 
-def check(title, models, expected, max_megabytes=64, unit="mm", moves=(), warnings=()):
+def check(title, models, expected, max_megabytes=64, unit="mm", moves=(), warnings=(), decimals=None):
     """Joins the models, and compares the output with the pieces in `expected`."""
     start = time.monotonic()
     options = ["-s", "schema", "-u", unit, "-o", "out", *(f"--move={move}" for move in moves)]
+    if decimals is not None:
+        options.append(f"--decimals={decimals}")
+        title += f", rounded to {decimals}"
     with open("messages", "w") as messages:
         process = subprocess.Popen([os.environ["PROGRAM"], *options, *models], stderr=messages)
     _, status, usage = os.wait4(process.pid, 0)
@@ -47,6 +50,12 @@ def check(title, models, expected, max_megabytes=64, unit="mm", moves=(), warnin
         for warning in warnings:
             assert messages.readline() == f"joiner: {warning}\n", f"{title}: expected {warning}"
         assert messages.read().startswith("joiner: wrote "), title
+
+
+def spelled(value, decimals):
+    if decimals is not None:
+        value = value.quantize(Decimal(10) ** -decimals, ROUND_HALF_UP)
+    return f"{value.normalize():f}" if value else "0"
 
 
 def floors(storey):
@@ -82,8 +91,11 @@ def three_trades(count):
     moves = [f"{n + 1}={10 ** (6 + n)}m,0,0" for n in range(len(UNITS))]
     check("three trades, moved", [unit for unit, _, _ in UNITS], model("mm", floors(3048), *sections), moves=moves)
 
+    sections = [pipes(count, FLOORS + 2 * count * n, 3048, "38") for n in range(len(UNITS))]
+    check("three trades", [unit for unit, _, _ in UNITS], model("mm", floors(3048), *sections), decimals=0)
 
-def varied_numbers(unit, to, factor, first):
+
+def varied_numbers(unit, to, factor, first, decimals=None):
     """Tries the vector code, which other tests run a lane at a time, on numbers of every size."""
     rng, last = random.Random(unit + to), first + 20_000
     getcontext().prec = 60
@@ -94,8 +106,7 @@ def varied_numbers(unit, to, factor, first):
     def length():
         text = rng.choice(["", "-"]) + digits(rng.choice([3, 10]))
         text += rng.choice(["", "." + digits(18)])
-        value = Decimal(text) * Decimal(factor)
-        return text, f"{value.normalize():f}" if value else "0"
+        return text, spelled(Decimal(text) * Decimal(factor), decimals)
 
     # The model's numbers go down by FLOORS, since its floors are merged with the first model's.
     old, new = [], []
@@ -109,10 +120,10 @@ def varied_numbers(unit, to, factor, first):
     shared = (f"#{FLOORS + n}=FLOOR('Level #{n}',0);\n" for n in range(1, FLOORS + 1))
     save("first", model(to, floors(0)))
     save("varied", model(unit, shared, old))
-    check(f"{unit} to {to}", ["first", "varied"], model(to, floors(0), new), unit=to)
+    check(f"{unit} to {to}", ["first", "varied"], model(to, floors(0), new), unit=to, decimals=decimals)
 
 
-def varied_coordinates(unit, to, factor, offsets):
+def varied_coordinates(unit, to, factor, offsets, decimals=None):
     """Tries the vector code for a move, and the plain way on the meshes that are too long for it."""
     rng = random.Random(unit + to + offsets[0])
     getcontext().prec = 90
@@ -124,10 +135,9 @@ def varied_coordinates(unit, to, factor, offsets):
         text = rng.choice(["", "-"]) + digits(3, 8, 18) + rng.choice(["", "." + digits(3, 18)])
         if unit == to and rng.random() < 0.02:
             text = f"{Decimal(offset).copy_negate():f}"
-        if unit == to and not Decimal(offset):
+        if unit == to and not Decimal(offset) and decimals is None:
             return text, text
-        value = Decimal(text) * Decimal(factor) + Decimal(offset)
-        return text, f"{value.normalize():f}" if value else "0"
+        return text, spelled(Decimal(text) * Decimal(factor) + Decimal(offset), decimals)
 
     def listed(pairs):
         gap = rng.choice([""] * 9 + [" ", "/* (1, */"])
@@ -144,7 +154,7 @@ def varied_coordinates(unit, to, factor, offsets):
 
     save("varied", model(unit, [], old))
     move = "1=" + ",".join(offset + to for offset in offsets)
-    check(f"{unit} to {to}, moved", ["varied"], model(to, [], new), unit=to, moves=[move])
+    check(f"{unit} to {to}, moved", ["varied"], model(to, [], new), unit=to, moves=[move], decimals=decimals)
 
 
 def one_huge_mesh():
@@ -156,6 +166,8 @@ def one_huge_mesh():
 
     save("huge", model("m", [], entity("(1,2.5,3),")))
     check("one huge mesh, moved", ["huge"], model("mm", [], entity("(0,2500,3001),")), moves=["1=-1m,0,1mm"])
+    expected = model("m", [], entity("(0,3,3),"))
+    check("one huge mesh, moved", ["huge"], expected, unit="m", moves=["1=-1.4m,0,1mm"], decimals=0)
 
 
 def repeated(text, megabytes):
@@ -206,6 +218,11 @@ def table_full_of_floors():
     warnings = (f"full: FLOOR '{n}' is 2 mm above the one in full" for n in range(1, count + 1))
     check("a table full of floors", ["full", "full"], expected, 256, moves=["2=0,0,2mm"], warnings=warnings)
 
+    expected = model("mm", itertools.chain(shared(0, 0), shared(count, 0)))
+    warnings = (f"full: FLOOR '{n}' is 0.4 mm above the one in full" for n in range(1, count + 1))
+    moves = ["2=0,0,0.4mm"]
+    check("a table full of floors", ["full", "full"], expected, 256, moves=moves, warnings=warnings, decimals=0)
+
 
 save("schema", [SCHEMA])
 three_trades(int(sys.argv[1]) if len(sys.argv) > 1 else 300_000)
@@ -218,6 +235,12 @@ varied_coordinates("mm", "mm", "1", ["-5000000000.25", "0", "0.001"])
 varied_coordinates("m", "m", "1", ["9999999999999999", "-0.0000000000000001", "-12"])
 varied_coordinates("ft", "mm", "304.8", ["512000250", "-4340000000", "3048"])
 varied_coordinates("mm", "m", "0.001", ["0", "99999999.999", "-0.5"])
+for places in (0, 1, 7, 8, 15, 18):
+    varied_numbers("mm", "mm", "1", 990_000, places)
+    varied_numbers("ft", "mm", "304.8", 200, places)
+varied_coordinates("mm", "mm", "1", ["-5000000000.25", "0", "0.001"], 1)
+varied_coordinates("m", "m", "1", ["9999999999999999", "-0.0000000000000001", "-12"], 0)
+varied_coordinates("ft", "mm", "304.8", ["512000250", "-4340000000", "3048"], 9)
 one_huge_entity()
 one_huge_mesh()
 full_table()
