@@ -7,10 +7,11 @@ part proofs/edits
 import ./amounts { number_at, starts_number }
 import ./digits { are_digits, number_in }
 import ./numbering { Renumbering }
+import ./rounding
 import ./short_lengths { Short, Spelled, Steps }
 import ./short_references { Shift }
 import ./short_rounding { Rounding }
-import ./spelling { named_at }
+import ./spelling { named_at, new_length }
 import ./tile { Tile, max_size }
 
 // With more, the compiler makes no AVX-512 version of the loops (see `stet build -v`).
@@ -92,9 +93,10 @@ pub spec fn Edit.is_right(
         } else {
           steps is some(needed)
             and if sign == '-' {
-              ['-'] + @spelled.text() == needed.scale.spelling(['-'] + number)
+              ['-'] + @spelled.text()
+                == new_length(['-'] + number, needed.scale, none, needed.decimals())
             } else {
-              @spelled.text() == needed.scale.spelling(number)
+              @spelled.text() == new_length(number, needed.scale, none, needed.decimals())
             }
         }
     }
@@ -118,7 +120,7 @@ pub fn Edits.compute(edit self, tile: Tile, offsets: [u16], steps: Steps?, shift
   spec gathered = self
   highest = if steps is some(needed) {
     @convert(padded, needed)
-    if needed.rounding is some(rounding) { @round(padded, rounding) }
+    if needed.rounding is some(wanted) { @round(padded, wanted) }
     @spell_both_kinds(padded, shift)
   } else {
     @spell_references(padded, shift)
@@ -266,8 +268,19 @@ simd fn Edits.convert(edit self, count: Count, steps: Steps) {
   }
 }
 
-simd fn Edits.round(edit self, count: Count, rounding: Rounding) {
-  for index in 0..count { @set_short(index, rounding.of_short(@short_at(index))) }
+simd fn Edits.round(edit self, count: Count, wanted: Rounding) {
+  claim every index in 0..count {
+    @short_at(index) == wanted.of_short((old self).short_at(index))
+  }
+
+  for index in 0..count {
+    invariant every later in index..count { @short_at(later) == (old self).short_at(later) }
+    invariant every done in 0..index {
+      @short_at(done) == wanted.of_short((old self).short_at(done))
+    }
+
+    @set_short(index, wanted.of_short(@short_at(index)))
+  }
 }
 
 // Returns the highest reference, as `digits.order` gives it.

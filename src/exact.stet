@@ -61,11 +61,12 @@ pub fn Exact.spell(self, edit out: List<u8>) {
 
 // Turns the digits from `start` on into the shortest form of their value over 10^places.
 pub inline fn place_point(start: Size, places: Size, edit out: List<u8>) {
-  proved require start <= out.size, out[start..] == decimal(value_of_digits(out[start..], 10))
+  proved require start <= out.size
 
+  spec are_digits = (old out)[start..] == decimal(value_of_digits((old out)[start..], 10))
   spec before = (old out)[..start]
   spec wanted = amounts.unsigned(value_of_digits((old out)[start..], 10), places)
-  claim out == before + wanted
+  claim if are_digits { out == before + wanted }
 
   if out[start] == '0' {
     proof zero_has_no_places(places)
@@ -75,7 +76,9 @@ pub inline fn place_point(start: Size, places: Size, edit out: List<u8>) {
   var left = places
   spec var units = value_of_digits(out[start..], 10)
   while left > 0 and out[out.size - 1] == '0' {
-    invariant units > 0, out == before + decimal(units), amounts.unsigned(units, left) == wanted
+    invariant if are_digits {
+      units > 0 and out == before + decimal(units) and amounts.unsigned(units, left) == wanted
+    }
 
     out.truncate(out.size - 1)
     left -= 1
@@ -83,13 +86,14 @@ pub inline fn place_point(start: Size, places: Size, edit out: List<u8>) {
   }
 
   while out.size - start <= left {
-    invariant out
-      == before + repeated_byte('0', out.size - start - decimal(units).size) + decimal(units)
+    invariant if are_digits {
+      out == before + repeated_byte('0', out.size - start - decimal(units).size) + decimal(units)
+    }
 
     out.insert(start, '0')
   }
 
-  prove out == before + zero_padded(units, left + 1)
+  prove if are_digits { out == before + zero_padded(units, left + 1) }
   if left > 0 { out.insert(out.size - left, '.') }
 }
 

@@ -12,6 +12,8 @@ import ./offsets { Offset }
 import ./rounding { Decimals }
 import ./short_lengths { Spelled, Steps }
 import ./short_moves { Wide, WideText }
+import ./short_rounding
+import ./spelling { new_length }
 import ./tile { Tile, max_size }
 
 // The most bytes that a short coordinate has once it's moved.
@@ -32,7 +34,7 @@ pub type ShortMove {
     stands_for(@z, @exact.along(:z))
 
 pub fn ShortMove.new(scale: Scale, move: Move, decimals: Decimals?) -> ShortMove {
-  claim result.steps.scale == scale, result.exact == move
+  claim result.steps.scale == scale, result.steps.decimals() == decimals, result.exact == move
 
   ShortMove {
     is_scaled: scale != unscaled,
@@ -113,7 +115,12 @@ pub spec fn MovedEdit.is_right(self, text: [u8], start: Int, move: ShortMove) ->
       and @old_sign_size == Int(text.get(start - 1) == '-')
       and @old_size == number_at(text, start).size
       and move.exact.along(axis) is some(offset)
-      and @new.text() == offset.spelling(signed_number_at(text, start), move.steps.scale))
+      and @new.text() == new_length(
+        signed_number_at(text, start),
+        move.steps.scale,
+        offset,
+        move.steps.decimals(),
+      ))
 }
 
 // Takes the offsets of the first digits. It moves the other edits too, which is quicker than
@@ -199,11 +206,11 @@ simd fn MovedEdits.move_and_spell(edit self, count: Count, move: ShortMove) {
   claim every index in 0..count { @has_moved(index, move) }
 
   // With one loop for both, a join that doesn't round would do the work for it too.
-  if move.steps.rounding is some(rounding) {
+  if move.steps.rounding is some(wanted) {
     for index in 0..count {
       invariant every done in 0..index { @has_moved(done, move) }
 
-      @spell(index, rounding.of_wide(@sum_at(index, move)))
+      @spell(index, wanted.of_wide(@sum_at(index, move)))
     }
   } else {
     for index in 0..count {

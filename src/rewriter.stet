@@ -8,7 +8,7 @@ import ./bits { is_marked }
 import ./coordinates { Coordinates }
 import ./digits
 import ./edits { Count, Edits, batch_size }
-import ./lengths { Scale }
+import ./lengths { Scale, unscaled }
 import ./moved_edits { MovedEdits, ShortMove }
 import ./moves { Move }
 import ./numbering { Highest, Renumbering }
@@ -35,12 +35,14 @@ pub type Rules {
   shared: SharedNumbers,
 }
   claim if @steps is some(steps) {
-    steps.scale == @scale and respells_lengths(@scale, @decimals)
+    steps.scale == @scale and steps.decimals() == @decimals and @edits_every_length()
   } else {
-    not respells_lengths(@scale, @decimals)
+    not @edits_every_length()
   }
   claim if @short_move is some(short) {
-    short.steps.scale == @scale and @move == some(short.exact)
+    short.steps.scale == @scale
+      and short.steps.decimals() == @decimals
+      and @move == some(short.exact)
   } else {
     @move is none
   }
@@ -70,6 +72,8 @@ pub fn Rules.new(
     shared: SharedNumbers.new(renumbering),
   }
 }
+
+pub spec fn Rules.edits_every_length(self) -> Bool { @scale != unscaled or @decimals is not none }
 
 // The offset of the number with this first digit, if it moves.
 spec fn Rules.offset_at(self, coordinates: Coordinates, first_digit: Int) -> offsets.Offset? {
@@ -137,7 +141,14 @@ pub spec fn rewritten(
     coordinates,
     rules,
   )
-    + new_token(text, last, rules.scale, rules.offset_at(coordinates, last), rules.renumbering)
+    + new_token(
+      text,
+      last,
+      rules.scale,
+      rules.offset_at(coordinates, last),
+      rules.decimals,
+      rules.renumbering,
+    )
     + between(text, token_end(text, last), end)
 }
 
@@ -171,8 +182,7 @@ pub fn Rewriter.rewrite(
   proved require moves_no_reference(tile, coordinates)
 
   // Each reference and each length is replaced, and every other byte is copied as it is.
-  spec starts =
-    edited_digits(tile, lengths, coordinates, respells_lengths(rules.scale, rules.decimals))
+  spec starts = edited_digits(tile, lengths, coordinates, rules.edits_every_length())
   claim if succeeds {
     out.holds((old out).bytes() + rewritten(tile.text, starts, tile.size, coordinates, rules))
   }
@@ -416,6 +426,7 @@ fn write_long_edit(
           first_digit,
           rules.scale,
           rules.offset_at(coordinates, first_digit),
+          rules.decimals,
           rules.renumbering,
         )
       )

@@ -3,7 +3,7 @@ import ./helpers { any_number }
 import ./lengths { unscaled }
 
 // What comes before the number has to be left alone.
-fn rounded(number: Str, decimals: Decimals) -> Text {
+fn rounded_text(number: Str, decimals: Decimals) -> Text {
   before = "(-9.9,9"
   var out = copy before.bytes
   unscaled.add_scaled(number, edit out)
@@ -12,7 +12,7 @@ fn rounded(number: Str, decimals: Decimals) -> Text {
   out[before.size..].utf8_lossy()
 }
 
-test rounded {
+test rounded_text {
   "3200.0000000000016", 3      => "3200"
   "101.5999999998984", 3       => "101.6"
   "2.5", 0                     => "3"
@@ -38,7 +38,7 @@ fn value_of(number: Str) -> big.Integer {
 }
 
 fn check_rounding(number: Str, decimals: Decimals) {
-  result = rounded(number, decimals)
+  result = rounded_text(number, decimals)
   expect (result.cut('.').1 else "").size <= decimals
 
   // It's less than half a step away, or just that and further from zero.

@@ -216,8 +216,12 @@ pub type Steps {
   claim @places_right + @scale.places >= 0
   claim @multiplier * pow10(@places_right + @scale.places) == @scale.multiplier
 
+pub spec fn Steps.decimals(self) -> Decimals? {
+  if @rounding is some(wanted) { wanted.decimals } else { none }
+}
+
 pub fn steps_of(scale: Scale, decimals: Decimals? = none) -> Steps {
-  claim result.scale == scale
+  claim result.scale == scale, result.decimals() == decimals
 
   var multiplier = Int(scale.multiplier), places_right = -scale.places
   while multiplier % 10 == 0 {
@@ -249,6 +253,10 @@ pub spec fn Short.scaled(self, steps: Steps) -> Short {
   } else {
     @with_point_moved(steps).times(steps.multiplier)
   }
+}
+
+pub spec fn Short.rounded(self, steps: Steps) -> Short {
+  if steps.rounding is some(wanted) { wanted.of_short(self) } else { self }
 }
 
 pub inline fn Short.move_point_right(self, places: Places) -> Short {

@@ -13,7 +13,6 @@ import ./lexer { ends_outside, starts_entity, state_after }
 import ./model { BadModel }
 import ./page { Page }
 import ./rewriter { Rewriter, Rules }
-import ./rounding { respells_lengths }
 import ./schema { Schema }
 import ./spelling { named_at }
 import ./tile { Tile }
@@ -162,12 +161,7 @@ fn Workspace.copy_tiles(
 }
 
 spec fn Workspace.edited(self, plan: Plan) -> [Int] {
-  rewriter.edited_digits(
-    @tile,
-    @entities.lengths,
-    @coordinates,
-    respells_lengths(plan.rules.scale, plan.rules.decimals),
-  )
+  rewriter.edited_digits(@tile, @entities.lengths, @coordinates, plan.rules.edits_every_length())
 }
 
 // Copies as many entities as fit in a tile, unless it declines them. Its claims sum up the fast
@@ -257,7 +251,7 @@ fn Workspace.copy_tile(
     highest,
   })
 
-  spec respells = respells_lengths(plan.rules.scale, plan.rules.decimals)
+  spec respells = plan.rules.edits_every_length()
   proof rewriter.edits_are_marked(@tile, @entities.lengths, @coordinates, respells)
   prove every start in 0..@tile.size {
     if starts_entity(bytes, start) {

@@ -88,7 +88,8 @@ proof fn reference_is_right(found: Edit, text: [u8], start: Size, shift: Shift) 
 
 proof fn either_kind_is_right(found: Edit, text: [u8], start: Size, steps: Steps, shift: Shift) {
   spec before = text_at(text, start)
-  spec length = before.parsed().0.scaled(steps)
+  spec converted = before.parsed().0.scaled(steps)
+  spec length = converted.rounded(steps)
 
   require 0 < start <= text.size - 24, starts_number(text, start)
   require found.old_size == before.parsed().1 & 31
@@ -106,22 +107,32 @@ proof fn either_kind_is_right(found: Edit, text: [u8], start: Size, steps: Steps
     shifted_is_right(found.spelled, found.old_number, shift)
   } else {
     short_lengths.scaling_is_exact(before.parsed().0, steps, amounts.amount_of(number))
+    if steps.rounding is some(wanted) {
+      short_rounding.agrees_with_plain(
+        wanted,
+        converted.units(),
+        false,
+        steps.scale.apply(amounts.amount_of(number)),
+      )
+    }
+
     length_is_right(length, number, steps)
   }
 }
 
 proof fn length_is_right(length: Short, number: [u8], steps: Steps) {
-  spec scaled = steps.scale.apply(amounts.amount_of(number))
+  spec scaled = rounding.rounded(steps.scale.apply(amounts.amount_of(number)), steps.decimals())
 
   require amounts.is_number(number), amounts.sign_size(number) == 0
   require length.lost == 0, length.stands_for(scaled)
 
   spec text = amounts.unsigned(length.units(), 16)
-  claim text == steps.scale.spelling(number)
+  claim text == new_length(number, steps.scale, none, steps.decimals())
   claim if length.whole | length.high | length.low != 0 {
-    ['-'] + text == steps.scale.spelling(['-'] + number)
+    ['-'] + text == new_length(['-'] + number, steps.scale, none, steps.decimals())
   }
 
+  amounts.minus_negates(number)
   amounts.one_spelling(amounts.Amount { units: length.units(), places: 16 }, scaled)
   if length.whole | length.high | length.low != 0 {
     digits.only_zero_is_zero(length.whole)

@@ -33,10 +33,14 @@ spec fn is_stored(stored: WideText, text: WideText) -> Bool {
   stored.rest.size == 0 or (text.rest.lost == 0 and if text.fits() { stored == text })
 }
 
+spec fn ShortMove.rounded(self, sum: Wide) -> Wide {
+  if @steps.rounding is some(wanted) { wanted.of_wide(sum) } else { sum }
+}
+
 spec fn MovedEdits.has_moved(self, index: Int, move: ShortMove) -> Bool {
   require 0 <= index < batch_size
 
-  is_stored(@text_at(index), @length_at(index).plus(move.offset_for(@codes[index])).spell())
+  is_stored(@text_at(index), move.rounded(@sum_at(index, move)).spell())
     and @old_size[index] == (@old_top_size[index] + @rests.old_size[index]) % 32
 }
 
@@ -106,7 +110,7 @@ proof fn moved_is_right(
     length.is_negative == (text[start - 1] == '-')
   require edits.is_read(length.rest, rest_size, number_at(text, start + top_size), move.steps)
   require found.old_size == (top_size + rest_size) % 32
-  require is_stored(found.new, length.plus(offset).spell())
+  require is_stored(found.new, move.rounded(length.plus(offset)).spell())
 
   claim found.is_right(text, start, move)
 
@@ -126,5 +130,10 @@ proof fn moved_is_right(
   )
   prove length.amount().equals(scaled)
   amounts.sum_of_equals(length.amount(), scaled, offset.amount(), exact.amount())
-  amounts.one_spelling(sum.amount(), scaled.plus(exact.amount()))
+  moved = scaled.plus(exact.amount())
+  if move.steps.rounding is some(wanted) {
+    short_rounding.agrees_with_plain(wanted, sum.size(), sum.is_negative, moved)
+  }
+
+  amounts.one_spelling(move.rounded(sum).amount(), rounding.rounded(moved, move.steps.decimals()))
 }

@@ -56,7 +56,14 @@ spec data Job {
 }
 
 spec fn Job.token_at(self, start: Int) -> [u8] {
-  new_token(@text, start, @rules.scale, @rules.offset_at(@coordinates, start), @rules.renumbering)
+  new_token(
+    @text,
+    start,
+    @rules.scale,
+    @rules.offset_at(@coordinates, start),
+    @rules.decimals,
+    @rules.renumbering,
+  )
 }
 
 // A batch begins with the job's edit number `first`.

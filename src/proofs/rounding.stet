@@ -1,0 +1,136 @@
+// Lemmas about rounding an amount, and about rounding its digits.
+
+part of rounding
+
+pub spec fn is_shortest(number: [u8]) -> Bool {
+  is_number(number) and number == shortest(amount_of(number))
+}
+
+// Whether this many of the last decimal's steps is within half a step of the amount's size.
+pub spec fn is_near(size: Int, amount: Amount, decimals: Int) -> Bool {
+  (2 * size - 1) * pow10(amount.places)
+    <= 2 * amount.units.abs() * pow10(decimals)
+    < (2 * size + 1) * pow10(amount.places)
+}
+
+pub proof fn only_one_is_near(size: Int, amount: Amount, decimals: Decimals) {
+  claim is_near(size, amount, decimals) == (size == rounded(amount, decimals).units.abs())
+}
+
+// It doesn't depend on how many places an amount is written with.
+pub proof fn equals_round_alike(first: Amount, second: Amount, decimals: Decimals?) {
+  require first.places >= 0, second.places >= 0, first.equals(second)
+
+  claim rounded(first, decimals).equals(rounded(second, decimals))
+  claim written(first, decimals) == written(second, decimals)
+
+  amounts.one_spelling(first, second)
+  count = decimals else return
+  size = rounded(first, count).units.abs()
+  only_one_is_near(size, first, count)
+  (p, q) = (pow10(first.places), pow10(second.places))
+  prove first.units.abs() * q == second.units.abs() * p
+  prove (2 * size - 1) * p * q <= 2 * first.units.abs() * q * pow10(count) < (2 * size + 1) * p * q
+  prove (2 * size - 1) * p * q <= 2 * second.units.abs() * p * pow10(count) < (2 * size + 1) * p * q
+  only_one_is_near(size, second, count)
+  prove (first.units < 0) == (second.units < 0)
+}
+
+// So the exact text can be written first, and then rounded.
+pub proof fn text_rounds_as_amount(amount: Amount, decimals: Decimals?) {
+  require amount.places >= 0
+
+  claim is_shortest(shortest(amount))
+  claim written(amount_of(shortest(amount)), decimals) == written(amount, decimals)
+
+  amounts.shortest_reads_back(amount)
+  amounts.one_spelling(amount_of(shortest(amount)), amount)
+  equals_round_alike(amount_of(shortest(amount)), amount, decimals)
+}
+
+proof fn few_places_stay(amount: Amount, decimals: Decimals) {
+  require 0 <= amount.places <= decimals
+
+  claim written(amount, decimals) == shortest(amount)
+
+  more = decimals - amount.places
+  pow10_of_sum(more, amount.places)
+  only_one_is_near(amount.units.abs() * pow10(more), amount, decimals)
+  amounts.more_places(amount, more)
+}
+
+spec fn kept_digits(number: [u8], decimals: Int) -> [u8] {
+  point = number.find_or_end('.')
+  if not (amounts.sign_size(number) <= point and 0 <= decimals < number.size - point) { return [] }
+  number[amounts.sign_size(number)..point] + number[point + 1..point + 1 + decimals]
+}
+
+proof fn first_dropped_decides(number: [u8], decimals: Decimals) {
+  spec point = number.find_or_end('.')
+  spec end = point + 1 + decimals
+
+  require is_number(number), end < number.size
+
+  spec kept = kept_digits(number, decimals)
+  claim kept.size > 0, all_digits(kept)
+  claim rounded(amount_of(number), decimals).units.abs()
+    == value_of_digits(kept, 10) + Int(number[end] >= '5')
+
+  dropped = number[end..]
+  amount = amount_of(number)
+  unsigned = number[amounts.sign_size(number)..]
+  prove all_digits(kept + dropped)
+  amounts.with_point_reads_back(kept + dropped, amount.places)
+  prove amounts.with_point(kept + dropped, amount.places) == unsigned
+  if amounts.sign_size(number) == 1 {
+    amounts.minus_negates(unsigned)
+    prove ['-'] + unsigned == number
+  }
+
+  amounts.value_of_joined(kept, dropped)
+  step = pow10(dropped.size)
+  prove amount.units.abs() == value_of_digits(kept, 10) * step + value_of_digits(dropped, 10)
+  first_digit_decides(dropped)
+  size = value_of_digits(kept, 10) + Int(number[end] >= '5')
+  prove (2 * size - 1) * step <= 2 * amount.units.abs() < (2 * size + 1) * step
+  pow10_of_sum(dropped.size, decimals)
+  prove (2 * size - 1) * step * pow10(decimals)
+    <= 2 * amount.units.abs() * pow10(decimals)
+    < (2 * size + 1) * step * pow10(decimals)
+  only_one_is_near(size, amount, decimals)
+}
+
+proof fn first_digit_decides(digits: [u8]) {
+  require all_digits(digits), digits.size > 0
+  decreases digits.size
+
+  claim 0 <= value_of_digits(digits, 10) < pow10(digits.size)
+  claim (2 * value_of_digits(digits, 10) >= pow10(digits.size)) == (digits[0] >= '5')
+
+  if digits.size > 1 { first_digit_decides(digits[..digits.size - 1]) }
+}
+
+// The nines at the end have become zeros, and the digit before them has gone up, or is a new 1.
+proof fn nines_carry(before: [u8], after: [u8], nines: Int) {
+  spec end = before.size - nines
+  spec new_end = after.size - nines
+
+  require nines >= 0, end >= 0, new_end > 0, all_digits(before), all_digits(after)
+  require every at in end..before.size { before[at] == '9' }
+  require every at in new_end..after.size { after[at] == '0' }
+  require if end == 0 {
+    after[..new_end] == ['1']
+  } else {
+    new_end == end
+      and after[..end - 1] == before[..end - 1]
+      and after[end - 1] == before[end - 1] + 1
+  }
+
+  decreases nines
+
+  claim value_of_digits(after, 10) == value_of_digits(before, 10) + 1
+
+  if nines > 0 {
+    nines_carry(before[..before.size - 1], after[..after.size - 1], nines - 1)
+  }
+}
