@@ -20,6 +20,14 @@ pub spec fn Amount.times(self, factor: Int) -> Amount { Amount { ..self, units: 
 
 pub spec fn Amount.negated(self) -> Amount { Amount { ..self, units: -@units } }
 
+pub spec fn Amount.is_at_most(self, other: Amount) -> Bool {
+  @units * pow10(other.places) <= other.units * pow10(@places)
+}
+
+pub spec fn Amount.size(self) -> Amount { Amount { ..self, units: @units.abs() } }
+
+pub spec fn Amount.distance_to(self, other: Amount) -> Amount { @plus(other.negated()).size() }
+
 pub spec fn is_digit(byte: u8) -> Bool { '0' <= byte <= '9' }
 
 pub spec fn all_digits(text: [u8]) -> Bool {

@@ -25,6 +25,75 @@ pub spec fn written(amount: Amount, decimals: Decimals?) -> [u8] {
   shortest(rounded(amount, decimals))
 }
 
+// What's written is a number with no more decimals than were asked for, and isn't a minus zero.
+pub proof fn has_few_decimals(amount: Amount, decimals: Decimals) {
+  require amount.places >= 0
+
+  spec text = written(amount, decimals)
+  claim is_shortest(text), amount_of(text).places <= decimals
+  claim text[0] != '-' or amount_of(text).units != 0
+
+  near = rounded(amount, decimals)
+  text_rounds_as_amount(near, none)
+  amounts.shortest_reads_back(near)
+  no_more_places(near.units.abs(), decimals)
+  if amount_of(text).units == 0 {
+    amounts.one_spelling(near, Amount { units: 0, places: 0 })
+    prove text == ['0']
+  }
+}
+
+// No other number with so few decimals is nearer, and one that's as near is no further from zero.
+pub proof fn is_nearest(amount: Amount, decimals: Decimals, other: Amount) {
+  require amount.places >= 0, 0 <= other.places <= decimals
+
+  spec chosen = amount_of(written(amount, decimals))
+  claim chosen.distance_to(amount).is_at_most(other.distance_to(amount))
+  claim if other.distance_to(amount).is_at_most(chosen.distance_to(amount)) {
+    other.size().is_at_most(chosen.size())
+  }
+
+  near = rounded(amount, decimals)
+  more = decimals - other.places
+  rival = Amount { units: other.units * pow10(more), places: decimals }
+  pow10_of_sum(more, other.places)
+  amounts.shortest_reads_back(near)
+  beats_rival(amount, decimals, rival)
+  equal_distances(chosen, near, amount)
+  equal_distances(other, rival, amount)
+  order_of_equals(
+    chosen.distance_to(amount),
+    near.distance_to(amount),
+    other.distance_to(amount),
+    rival.distance_to(amount),
+  )
+  order_of_equals(
+    other.distance_to(amount),
+    rival.distance_to(amount),
+    chosen.distance_to(amount),
+    near.distance_to(amount),
+  )
+  order_of_equals(other.size(), rival.size(), chosen.size(), near.size())
+}
+
+// Nothing changes places: what was below something is never written above it, and two ends that
+// met still do, whatever units they came in.
+pub proof fn keeps_order(lower: Amount, higher: Amount, decimals: Decimals) {
+  require lower.places >= 0, higher.places >= 0, lower.is_at_most(higher)
+
+  claim amount_of(written(lower, decimals)).is_at_most(amount_of(written(higher, decimals)))
+  claim if lower.equals(higher) { written(lower, decimals) == written(higher, decimals) }
+
+  (low, high) = (rounded(lower, decimals), rounded(higher, decimals))
+  if lower.equals(higher) { equals_round_alike(lower, higher, decimals) }
+  if lower.units >= 0 { larger_rounds_larger(lower, higher, decimals) }
+  if higher.units < 0 { larger_rounds_larger(higher, lower, decimals) }
+  prove low.units <= high.units
+  amounts.shortest_reads_back(low)
+  amounts.shortest_reads_back(high)
+  order_of_equals(amount_of(shortest(low)), low, amount_of(shortest(high)), high)
+}
+
 // Rounds the number that `out` has from `start` on. It's in its shortest form, before and after.
 pub inline fn round(start: Size, decimals: Decimals?, edit out: List<u8>) {
   proved require start <= out.size

@@ -169,8 +169,17 @@ fn Pending.add(
     @has_unset_value == (old @has_unset_value or meaning is :unset)
   }
 
-  // A string is written as it was read.
-  claim if succeeds and meaning is :verbatim { @text == old @text + text }
+  // A string, a comment or a plain number is written as it was read.
+  claim if succeeds and meaning is :verbatim | :comment | :number { @text == old @text + text }
+
+  // With decimals, a length is written as its exact value in the key is rounded.
+  claim if succeeds
+      and meaning is :length | :coordinate(_)
+      and is_number(text)
+      and decimals is not none {
+    value_of(meaning, text, scale, move, aliases) is some(:number(exact))
+      and @text == old @text + rounding.written(exact, decimals)
+  }
 
   match meaning {
     :blank | :comment => @text.extend(text)
@@ -183,6 +192,10 @@ fn Pending.add(
       start = @text.size
       spelling.add_coordinate(text, scale, offset, none, edit @text)
       @key.extend(@text[start..])
+      proof rounding.text_rounds_as_amount(
+        scale.apply(amount_of(text)).plus(offset.amount()),
+        decimals,
+      )
       rounding.round(start, decimals, edit @text)
     }
     :length | :coordinate(_) => {

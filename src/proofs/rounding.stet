@@ -134,3 +134,67 @@ proof fn nines_carry(before: [u8], after: [u8], nines: Int) {
     nines_carry(before[..before.size - 1], after[..after.size - 1], nines - 1)
   }
 }
+
+proof fn no_more_places(units: Int, places: Int) {
+  require units >= 0, places >= 0
+  decreases places
+
+  spec text = amounts.unsigned(units, places)
+  claim amount_of(text).places <= places, amount_of(['-'] + text).places <= places
+
+  if places > 0 and units % 10 == 0 {
+    no_more_places(units / 10, places - 1)
+  } else {
+    int_reads_back(units, places + 1)
+    amounts.with_point_reads_back(zero_padded(units, places + 1), places)
+    amounts.minus_negates(text)
+  }
+}
+
+proof fn beats_rival(amount: Amount, decimals: Decimals, rival: Amount) {
+  require amount.places >= 0, rival.places == decimals
+
+  spec near = rounded(amount, decimals)
+  claim near.distance_to(amount).is_at_most(rival.distance_to(amount))
+  claim if rival.distance_to(amount).is_at_most(near.distance_to(amount)) {
+    rival.size().is_at_most(near.size())
+  }
+
+  only_one_is_near(near.units.abs(), amount, decimals)
+  step = pow10(amount.places)
+  prove if rival.units > near.units { rival.units * step >= near.units * step + step }
+  prove if rival.units < near.units { rival.units * step <= near.units * step - step }
+  (gap, rival_gap) = (near.distance_to(amount).units, rival.distance_to(amount).units)
+  prove gap <= rival_gap
+  prove if gap == rival_gap { rival.units.abs() <= near.units.abs() }
+}
+
+proof fn larger_rounds_larger(smaller: Amount, larger: Amount, decimals: Decimals) {
+  require smaller.places >= 0, larger.places >= 0, smaller.size().is_at_most(larger.size())
+
+  spec low = rounded(smaller, decimals).units.abs()
+  spec high = rounded(larger, decimals).units.abs()
+  claim low <= high
+
+  only_one_is_near(low, smaller, decimals)
+  only_one_is_near(high, larger, decimals)
+  (p, q) = (pow10(smaller.places), pow10(larger.places))
+  prove (2 * low - 1) * p * q <= 2 * smaller.units.abs() * q * pow10(decimals)
+  prove smaller.units.abs() * q * pow10(decimals) <= larger.units.abs() * p * pow10(decimals)
+  prove 2 * larger.units.abs() * p * pow10(decimals) < (2 * high + 1) * p * q
+}
+
+proof fn equal_distances(first: Amount, like_first: Amount, to: Amount) {
+  require first.places >= 0, like_first.places >= 0, to.places >= 0, first.equals(like_first)
+
+  claim first.distance_to(to).equals(like_first.distance_to(to))
+  claim first.size().equals(like_first.size())
+
+  amounts.equal_sums(first, like_first, to.negated(), to.negated())
+}
+
+proof fn order_of_equals(first: Amount, like_first: Amount, second: Amount, like_second: Amount) {
+  require first.equals(like_first), second.equals(like_second)
+
+  claim first.is_at_most(second) == like_first.is_at_most(like_second)
+}
