@@ -273,14 +273,7 @@ simd fn Edits.round(edit self, count: Count, wanted: Rounding) {
     @short_at(index) == wanted.of_short((old self).short_at(index))
   }
 
-  for index in 0..count {
-    invariant every later in index..count { @short_at(later) == (old self).short_at(later) }
-    invariant every done in 0..index {
-      @short_at(done) == wanted.of_short((old self).short_at(done))
-    }
-
-    @set_short(index, wanted.of_short(@short_at(index)))
-  }
+  for index in 0..count { @set_short(index, wanted.of_short(@short_at(index))) }
 }
 
 // Returns the highest reference, as `digits.order` gives it.

@@ -35,12 +35,8 @@ pub proof fn has_few_decimals(amount: Amount, decimals: Decimals) {
 
   near = rounded(amount, decimals)
   text_rounds_as_amount(near, none)
-  amounts.shortest_reads_back(near)
   no_more_places(near.units.abs(), decimals)
-  if amount_of(text).units == 0 {
-    amounts.one_spelling(near, Amount { units: 0, places: 0 })
-    prove text == ['0']
-  }
+  if amount_of(text).units == 0 { amounts.one_spelling(near, Amount { units: 0, places: 0 }) }
 }
 
 // No other number with so few decimals is nearer, and one that's as near is no further from zero.
@@ -61,19 +57,6 @@ pub proof fn is_nearest(amount: Amount, decimals: Decimals, other: Amount) {
   beats_rival(amount, decimals, rival)
   equal_distances(chosen, near, amount)
   equal_distances(other, rival, amount)
-  order_of_equals(
-    chosen.distance_to(amount),
-    near.distance_to(amount),
-    other.distance_to(amount),
-    rival.distance_to(amount),
-  )
-  order_of_equals(
-    other.distance_to(amount),
-    rival.distance_to(amount),
-    chosen.distance_to(amount),
-    near.distance_to(amount),
-  )
-  order_of_equals(other.size(), rival.size(), chosen.size(), near.size())
 }
 
 // Nothing changes places: what was below something is never written above it, and two ends that
@@ -89,6 +72,8 @@ pub proof fn keeps_order(lower: Amount, higher: Amount, decimals: Decimals) {
   if lower.units >= 0 { larger_rounds_larger(lower, higher, decimals) }
   if higher.units < 0 { larger_rounds_larger(higher, lower, decimals) }
   prove low.units <= high.units
+
+  // Each text has the value that it was rounded to.
   amounts.shortest_reads_back(low)
   amounts.shortest_reads_back(high)
   order_of_equals(amount_of(shortest(low)), low, amount_of(shortest(high)), high)
@@ -143,7 +128,6 @@ fn round_to(start: Size, decimals: Decimals, edit out: List<u8>) {
     out.remove(first)
   }
 
-  proof if is_number(number) { amounts.is_padded(out[first..], 1) }
   is_zero = out[first] == '0'
   exact.place_point(first, decimals, edit out)
   if is_zero { out.remove_range(start, first) }  // It loses any minus sign.
@@ -160,12 +144,6 @@ fn add_one(first: Size, edit out: List<u8>) {
 
   var end = out.size
   while end > first and out[end - 1] == '9' {
-    invariant out.size == old out.size,
-      end <= out.size,
-      first <= end or end == out.size,
-      out[..end] == (old out)[..end]
-    invariant every at in end..out.size { out[at] == '0' and (old out)[at] == '9' }
-
     end -= 1
     out[end] = '0'
   }

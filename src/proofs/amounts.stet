@@ -141,7 +141,7 @@ pub proof fn minus_negates(number: [u8]) {
   claim amount_of(negative) == Amount { ..amount_of(number), units: -amount_of(number).units }
 }
 
-pub proof fn is_padded(digits: [u8], width: Int) {
+proof fn is_padded(digits: [u8], width: Int) {
   require all_digits(digits), 1 <= width <= digits.size, digits.size == width or digits[0] != '0'
   decreases digits.size
 

@@ -27,13 +27,12 @@ pub proof fn equals_round_alike(first: Amount, second: Amount, decimals: Decimal
   amounts.one_spelling(first, second)
   count = decimals else return
   size = rounded(first, count).units.abs()
+
+  // What's near the first is near the second, as multiplying both by p * q shows.
   only_one_is_near(size, first, count)
   (p, q) = (pow10(first.places), pow10(second.places))
   prove first.units.abs() * q == second.units.abs() * p
-  prove (2 * size - 1) * p * q <= 2 * first.units.abs() * q * pow10(count) < (2 * size + 1) * p * q
-  prove (2 * size - 1) * p * q <= 2 * second.units.abs() * p * pow10(count) < (2 * size + 1) * p * q
   only_one_is_near(size, second, count)
-  prove (first.units < 0) == (second.units < 0)
 }
 
 // So the exact text can be written first, and then rounded.
@@ -55,7 +54,6 @@ proof fn few_places_stay(amount: Amount, decimals: Decimals) {
 
   more = decimals - amount.places
   pow10_of_sum(more, amount.places)
-  only_one_is_near(amount.units.abs() * pow10(more), amount, decimals)
   amounts.more_places(amount, more)
 }
 
@@ -79,20 +77,14 @@ proof fn first_dropped_decides(number: [u8], decimals: Decimals) {
   dropped = number[end..]
   amount = amount_of(number)
   unsigned = number[amounts.sign_size(number)..]
-  prove all_digits(kept + dropped)
   amounts.with_point_reads_back(kept + dropped, amount.places)
   prove amounts.with_point(kept + dropped, amount.places) == unsigned
-  if amounts.sign_size(number) == 1 {
-    amounts.minus_negates(unsigned)
-    prove ['-'] + unsigned == number
-  }
+  if amounts.sign_size(number) == 1 { amounts.minus_negates(unsigned) }
 
   amounts.value_of_joined(kept, dropped)
   step = pow10(dropped.size)
-  prove amount.units.abs() == value_of_digits(kept, 10) * step + value_of_digits(dropped, 10)
   first_digit_decides(dropped)
   size = value_of_digits(kept, 10) + Int(number[end] >= '5')
-  prove (2 * size - 1) * step <= 2 * amount.units.abs() < (2 * size + 1) * step
   pow10_of_sum(dropped.size, decimals)
   prove (2 * size - 1) * step * pow10(decimals)
     <= 2 * amount.units.abs() * pow10(decimals)
@@ -142,13 +134,7 @@ proof fn no_more_places(units: Int, places: Int) {
   spec text = amounts.unsigned(units, places)
   claim amount_of(text).places <= places, amount_of(['-'] + text).places <= places
 
-  if places > 0 and units % 10 == 0 {
-    no_more_places(units / 10, places - 1)
-  } else {
-    int_reads_back(units, places + 1)
-    amounts.with_point_reads_back(zero_padded(units, places + 1), places)
-    amounts.minus_negates(text)
-  }
+  if places > 0 and units % 10 == 0 { no_more_places(units / 10, places - 1) }
 }
 
 proof fn beats_rival(amount: Amount, decimals: Decimals, rival: Amount) {
@@ -176,12 +162,13 @@ proof fn larger_rounds_larger(smaller: Amount, larger: Amount, decimals: Decimal
   spec high = rounded(larger, decimals).units.abs()
   claim low <= high
 
+  // Each size is within half a step of its amount, so the low one is less than a step above the
+  // high.
   only_one_is_near(low, smaller, decimals)
   only_one_is_near(high, larger, decimals)
   (p, q) = (pow10(smaller.places), pow10(larger.places))
   prove (2 * low - 1) * p * q <= 2 * smaller.units.abs() * q * pow10(decimals)
   prove smaller.units.abs() * q * pow10(decimals) <= larger.units.abs() * p * pow10(decimals)
-  prove 2 * larger.units.abs() * p * pow10(decimals) < (2 * high + 1) * p * q
 }
 
 proof fn equal_distances(first: Amount, like_first: Amount, to: Amount) {

@@ -12,13 +12,8 @@ pub proof fn agrees_with_plain(rounding: Rounding, units: Int, is_negative: Bool
   spec cut = Amount { units: if is_negative { -size } else { size }, places: 16 }
   claim cut.equals(rounded(exact, rounding.decimals))
 
-  prove cut.equals(rounded(short, rounding.decimals)) by { cases rounding.decimals }
+  prove cut.equals(rounded(short, rounding.decimals))
   equals_round_alike(short, exact, rounding.decimals)
-  amounts.equal_to_the_same(
-    rounded(short, rounding.decimals),
-    cut,
-    rounded(exact, rounding.decimals),
-  )
 }
 
 spec fn half_after(count: Int) -> Int {
@@ -34,16 +29,11 @@ proof fn cut_is_right(count: Int, word: u64) {
   require -8 <= count <= 18, are_digits(word)
 
   spec cut = cut_after(count)
-  claim are_digits(cut.half), number_in(cut.half) == half_after(count) by { cases count }
-  claim are_digits(word & cut.kept),
-      number_in(word & cut.kept) == kept_of(number_in(word), count) by {
-    cases count
-  }
+  claim are_digits(cut.half), number_in(cut.half) == half_after(count)
+  claim are_digits(word & cut.kept), number_in(word & cut.kept) == kept_of(number_in(word), count)
 
   prove every at in 0..8 {
     byte_at(word & cut.kept, at) == if at < count { byte_at(word, at) } else { 0 }
-  } by {
-    cases count
   }
 }
 
@@ -56,16 +46,11 @@ proof fn words_are_cut(rounding: Rounding, units: Int, whole: Int, high: Int, lo
     == units + half_after(count) * limit + half_after(count - 8)
 
   claim (whole * limit + kept_of(high, count)) * limit + kept_of(low, count - 8)
-      == rounding.of_units(units) by {
-    cases count
-  }
+    == rounding.of_units(units)
 }
 
 proof fn top_stays(rounding: Rounding, top: Int, units: Int) {
   require top >= 0, units >= 0
 
-  claim rounding.of_units(top * pow10(24) + units)
-      == top * pow10(24) + rounding.of_units(units) by {
-    cases rounding.decimals
-  }
+  claim rounding.of_units(top * pow10(24) + units) == top * pow10(24) + rounding.of_units(units)
 }
