@@ -22,6 +22,7 @@ None.
 - A converted length is written in its shortest form. One that's already in the output's unit keeps its spelling, unless there's `--decimals`, which puts every length in its shortest form and never writes `-0`.
 - A moved coordinate is written in its shortest form, and never as `-0`. On an axis whose offset is zero, however that's spelled, it's written as a length is.
 - `--decimals` doesn't change what's merged, warned of or refused, which all go by the exact values. So two definitions may be written alike and both be kept, and a warning's distance isn't rounded.
+- The N of `--decimals` is read as `--shared-bytes` is, so it may have a sign or leading zeros, but no point.
 - A move that's all zeros still names its model, so that model's points are checked. A list with no number directly in it isn't a point, and may be of any size.
 - A bad point that spans lines is reported on the line where that first shows.
 - Only `0` can go without a unit in a move. A unit that `--unit` wouldn't take is a wrong option even on a zero, and an offset's number has at most 255 bytes.

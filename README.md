@@ -1,6 +1,6 @@
 # Building Model Stream Joiner
 
-Joins building models into one without loading them. It reads each file once, shifts its references, converts its lengths to one unit, moves it if you ask, and merges the shared definitions that agree, such as floors. Strings and comments aren't touched, whatever they look like.
+Joins building models into one without loading them. It reads each file once, shifts its references, converts its lengths to one unit, moves it and rounds it if you ask, and merges the shared definitions that agree, such as floors. Strings and comments aren't touched, whatever they look like.
 
     stet build -o tmp/joiner
     tmp/joiner -s demo/building.schema demo/structure.model demo/plumbing.model demo/wiring.model
@@ -11,8 +11,9 @@ That prints [demo/joined.model](demo/joined.model). The structure's first floor,
 |-|-|
 | `-s`, `--schema FILE` | The schema, which is required. |
 | `-o`, `--out FILE` | Saves the model, all or nothing. Without it, the model is printed, and if the join then fails, its last line is `JOIN FAILED`. |
-| `-u`, `--unit NAME` | The joined model's unit, `mm` by default. Nothing is rounded, so `inch` only takes models in inches or feet, and `ft` only those in feet. |
+| `-u`, `--unit NAME` | The joined model's unit, `mm` by default. A conversion has to be exact, even with `--decimals`, so `inch` only takes models in inches or feet, and `ft` only those in feet. |
 | `--move N=X,Y,Z` | Moves the Nth input by these offsets. Each input may have one. |
+| `--decimals N` | Writes every length with at most N decimals, from 0 to 18. Without it, nothing is rounded. |
 | `--shared-bytes N` | The most that the shared definitions of all the inputs may come to, 16 MiB by default. More than that is refused. |
 
 An input may be a pipe, and a joined model can be joined again. The exit code is 1 if a model or the schema is refused, 2 for a wrong option or a file that can't be read, and 3 if the output can't be written.
@@ -61,14 +62,26 @@ This moves the third input 120 m along x, -45.5 m along y and 2 mm down, so that
 
 An offset is a number and a unit, or a plain `0`. It's added exactly, after the conversion, and nothing is rotated. It's a wrong option to give one in a unit that `--unit` wouldn't take from a model, or to move along an axis that the schema never marks, where `points` marks all three.
 
+## Fewer decimals
+A model in feet comes out with long tails, such as 101.5999999998984 mm for 0.333333333333 ft. This writes that as `101.6`:
+
+    tmp/joiner -s demo/building.schema --decimals 1 \
+      demo/structure.model demo/plumbing.model demo/wiring.model
+
+Every number in a `length`, `x`, `y`, `z` or `points` field is rounded to the nearest, even in a shared definition or a model that's already in the output's unit. That's done once, after its conversion and any move. A tie goes away from zero, so the demo's 19.05 mm pipe becomes `19.1`. Each is written in its shortest form, and never as `-0`. Plain numbers, strings and comments stay as they are.
+
+What's merged, warned of or refused still goes by the exact values. So floors at 3048 and 3048.04 mm are both written as `3048`, but stay two floors, with a warning that one is 0.04 mm above the other. The joined model has only the rounded values, so **joining it again would merge those two.** Round in the last join.
+
 ## Speed and memory
 On a four-core Xeon, three models of 2.3 GB in all, with 21 million entities, are joined and saved in about 1.5 seconds and 8 MB of memory (slow/load.py), or up to 2.5 seconds when the machine is busy. Just copying that much to the disk takes 1.1 seconds. Without AVX-512 the join takes half as long again, and it uses at most eight cores. A full table of 708,000 tiny shared definitions takes 90 MB, and one of 590,000 floors that all have different names takes 155 MB.
 
 Moving all three of those models onto a survey grid took 3.5 seconds and the same 8 MB, on a machine where they took 2.2 seconds unmoved. The worst that was measured is a model of nothing but points of five digits or so, which a move made twice as large and three times as slow.
 
+With `--decimals 1`, those models took 1.2 seconds and the same 8 MB, on a machine where they took 1.3 seconds without it, since the output is 16% smaller. Moved as well, they took 1.9 seconds, against 2.0. A length that has more than eight digits before its point or fifteen after it, or that rounds to zero from below, is rounded by itself. Models of nothing but those, already in the output's unit, were the worst that was measured: they took about three and a half times as long as without the option, at 650 to 800 MB a second.
+
 There are two ways to copy an entity, which give the same bytes:
 - **The plain way** goes through the lexer's table and the parser, a token at a time. It takes the shared definitions, models of up to 64 KB, the entities at the edges of each 128 KB chunk, and the rest of a chunk once the fast way declines. It reports every problem.
-- **The fast way** takes nearly all of a large model, on every core. It looks up 64 bytes at a time in a table of symbols, checks the grammar with bit masks, and converts and moves many numbers at once. It declines entities of over 16 KB, lists more than 6 deep, very long words and anything that's wrong.
+- **The fast way** takes nearly all of a large model, on every core. It looks up 64 bytes at a time in a table of symbols, checks the grammar with bit masks, and converts, moves and rounds many numbers at once. It declines entities of over 16 KB, lists more than 6 deep, very long words and anything that's wrong.
 
 An entity that's longer than a chunk is copied by one core, at 80 to 300 MB a second, or about 50 if it's all points that move. So is a chunk that begins or ends inside a string that looks like more entities.
 
@@ -79,7 +92,7 @@ An entity that's longer than a chunk is copied by one core, at 80 to 300 MB a se
 - **Numbers.** Each model's numbers begin above the last model's, and above every shared definition's. So an ordinary entity's new number is nobody else's, and no reference lands in another model's range. That's proved of each model's numbering. That every entity and every chunk is then copied with its own model's numbering is only tested.
 - **Chunks.** What a core copied ahead is used only where the parser awaits an entity, and where all of the model before it ends outside any string or comment. It ends outside them too, and the rest of its chunk is read once, in order. Writing the pieces out in that order is only tested, and so is handing on a stretch's first, last and highest numbers.
 
-That each model's lengths are converted from its own unit to the output's, and moved by its own offsets, is only tested. So are the size of each unit, reading `--move`, and finding and wording the warnings about floors.
+That each model's lengths are converted from its own unit to the output's, moved by its own offsets and rounded to the decimals that were asked for, is only tested. So are the size of each unit, reading `--move` and `--decimals`, and finding and wording the warnings about floors.
 
 **For each tile that the fast way takes,** which is up to 16 KB of entities (`Workspace.copy_tile` sums this up)
 - **Strings and comments.** It finds exactly those that the lexer's rules do. It changes only references and numbers outside them, and copies every other byte as it is.
@@ -87,29 +100,32 @@ That each model's lengths are converted from its own unit to the output's, and m
 - **Numbers.** Each entity begins with a number, which is above those before it.
 - **Lengths.** A number that it converts is multiplied exactly, and gets the same text as on the plain way.
 - **Moves.** A number that it moves gets the same text as on the plain way, given its axis.
+- **Rounding.** With `--decimals`, it rewrites every number that it takes for a length, after any move, and each gets the same text as on the plain way.
 - These are only tested: which numbers it takes for lengths and for coordinates, and on which axis, that it declines the wrong types, fields, points and punctuation, and that it takes ordinary entities at all.
 
 **For the parts that make each decision on the plain way.** That the joiner calls the right one for each token, and writes out its answer, is only tested.
 - **Numbers.** Each ordinary entity gets a number above all that were given out before it, and so does each shared definition that's kept.
 - **References.** A reference gets the same new number as the entity that it names, or that entity's shared equivalent.
 - **Strings and comments.** By the lexer's rules, no token starts inside one, and only a quote or `*/` ends it. Its table follows those rules. The parser renumbers every reference token and no other.
-- **Lengths.** A converted length is exactly as long as it was, between any two units that are accepted.
-- **Moves.** A moved coordinate is exactly where it was plus the offset, in any units that are accepted, and is written in its shortest form. Two that get the same offset stay exactly as far apart. Which axis a number in a point is on, and which points are refused, is only tested.
-- **Merging.** Unless it has an unset value, a definition is merged exactly when an earlier one has the same key, and definitions with different keys never share a number. Two keys are equal exactly when the definitions agree in every token, so for two floors, when they have the same name and are exactly as high, after any move. That takes the tokens to follow the grammar, which the parser checks on every run.
+- **Lengths.** Before any rounding, a converted length is exactly as long as it was, between any two units that are accepted.
+- **Moves.** Before any rounding, a moved coordinate is exactly where it was plus the offset, in any units that are accepted, and is written in its shortest form. Two that get the same offset stay exactly as far apart. Which axis a number in a point is on, and which points are refused, is only tested.
+- **Rounding.** A rounded length has at most N decimals, and no other such number is nearer to its exact value, converted and moved. A tie goes away from zero. It's in its shortest form, and isn't `-0`. Equal lengths are written alike, and a lower one is never written above a higher. Whether a length is refused as too long doesn't depend on the rounding.
+- **Merging.** Unless it has an unset value, a definition is merged exactly when an earlier one has the same key, and definitions with different keys never share a number. Two keys are equal exactly when the definitions agree in every token, so for two floors, when they have the same name and are exactly as high, after any move and before any rounding. That takes the tokens to follow the grammar, which the parser checks on every run.
 - **Memory.** The bytes counted against the table never pass its bound. The program's real memory is only tested.
 
 The proofs are about runs that don't panic. Most indexes are still checked as the program runs.
 
 ## What's tested
-- Whole joins, with their moves and warnings, against a plain version that works from generated data, in chunks as small as one byte, and on damaged models.
+- Whole joins, with their moves, rounding and warnings, against a plain version that works from generated data, in chunks as small as one byte, and on damaged models.
 - The fast way, against the plain way, on generated entities, on damaged ones, and with every byte at every place in one. For a moved model, also on every `points` field of up to six values and lists.
 - Wrong guesses at where a chunk's entities begin and end, and the lines of problems that come after them.
 - The lexer's lookup table, against its rules, for every state and byte.
-- Converted lengths and moved coordinates, against big integers.
+- Converted, moved and rounded lengths, against big integers, and that rounding never makes one's text longer.
+- That `--decimals` changes no refusal of a damaged model, and gives what rounding the exact join would.
 - That a failed join prints no whole model, wherever an input is cut short and if it ends inside a string or a comment.
 - That a model that's written over at any point of a join is never mixed with its old version.
 - That no input is harmed, and that a failed join's last line gets through, however the output is named (test/run.sh).
 - That a failure, a kill or a power cut leaves the old output file or the whole new one.
-- The built program's output and memory on large models, moved and not, numbers of every size, a 180 MB entity and a full table (test/large.py), and its work near the limit on open files (test/open_files.py).
+- The built program's output and memory on large models, moved, rounded and neither, numbers of every size, a 180 MB entity and a full table (test/large.py), and its work near the limit on open files (test/open_files.py).
 
 A model's grammar, its fields and the order of its numbers are checked on every run. One fault isn't noticed: a reference to a number that's skipped after `DATA`. It points to nothing in the output too.

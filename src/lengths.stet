@@ -40,7 +40,7 @@ pub spec fn Scale.apply(self, amount: Amount) -> Amount {
   Amount { units: amount.units * @multiplier, places: amount.places + @places }
 }
 
-// The text that a length gets, on either way.
+// The text that a length gets, on either way, unless it's then rounded.
 pub spec fn Scale.spelling(self, number: [u8]) -> [u8] { shortest(@apply(amount_of(number))) }
 
 // How long a number of this unit is.

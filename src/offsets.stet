@@ -21,7 +21,7 @@ pub spec fn Offset.amount(self) -> Amount { @size.amount() }
 
 pub fn Offset.is_zero(self) -> Bool { @size.units.is_zero() }
 
-// The text that a coordinate gets, on either way.
+// The text that a coordinate gets, on either way, unless it's then rounded.
 pub spec fn Offset.spelling(self, number: [u8], scale: Scale) -> [u8] {
   shortest(scale.apply(amount_of(number)).plus(@amount()))
 }
