@@ -77,7 +77,7 @@ On a four-core Xeon, three models of 2.3 GB in all, with 21 million entities, ar
 
 Moving all three of those models onto a survey grid took 3.5 seconds and the same 8 MB, on a machine where they took 2.2 seconds unmoved. The worst that was measured is a model of nothing but points of five digits or so, which a move made twice as large and three times as slow.
 
-With `--decimals 1`, those models took 1.2 seconds and the same 8 MB, on a machine where they took 1.3 seconds without it, since the output is 16% smaller. Moved as well, they took 1.9 seconds, against 2.0. A length that has more than eight digits before its point or fifteen after it, or that rounds to zero from below, is rounded by itself. Models of nothing but those, already in the output's unit, were the worst that was measured: they took about three and a half times as long as without the option, at 650 to 800 MB a second.
+With `--decimals 1`, those models took 1.2 seconds and the same 8 MB, on a machine where they took 1.3 seconds without it, since the output is 16% smaller. Moved as well, they took 1.9 seconds, against 2.0. A length that has more than eight digits before its point or fifteen after it, or that rounds to zero from below, is rounded by itself. Models of nothing but those, already in the output's unit, were the worst that was measured: they took about three and a half times as long as without the option, at about 750 MB a second.
 
 There are two ways to copy an entity, which give the same bytes:
 - **The plain way** goes through the lexer's table and the parser, a token at a time. It takes the shared definitions, models of up to 64 KB, the entities at the edges of each 128 KB chunk, and the rest of a chunk once the fast way declines. It reports every problem.
