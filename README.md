@@ -89,29 +89,32 @@ An entity that's longer than a chunk is copied by one core, at 80 to 300 MB a se
 `stet prove --list-claims` lists the claims. Their longer proofs are in src/proofs/.
 
 **For the whole join**
-- **Numbers.** Each model's numbers begin above the last model's, and above every shared definition's. So an ordinary entity's new number is nobody else's, and no reference lands in another model's range. That's proved of each model's numbering. That every entity and every chunk is then copied with its own model's numbering is only tested.
-- **Chunks.** What a core copied ahead is used only where the parser awaits an entity, and where all of the model before it ends outside any string or comment. It ends outside them too, and the rest of its chunk is read once, in order. Writing the pieces out in that order is only tested, and so is handing on a stretch's first, last and highest numbers.
+- **Entity numbers.** Each model gets a range of new numbers, above the last model's and above every shared definition's. So an ordinary entity's new number is nobody else's, and no reference lands in another model's range.
+- **Chunks.** No byte of a chunk is skipped or read twice. The plain way passes over what another core has copied only if that part begins between two entities, and begins and ends outside any string or comment.
 
-That each model's lengths are converted from its own unit to the output's, moved by its own offsets and rounded to the decimals that were asked for, is only tested. So are the size of each unit, reading `--move` and `--decimals`, and finding and wording the warnings about floors.
-
-**For each tile that the fast way takes,** which is up to 16 KB of entities (`Workspace.copy_tile` sums this up)
-- **Strings and comments.** It finds exactly those that the lexer's rules do. It changes only references and numbers outside them, and copies every other byte as it is.
-- **References.** It replaces every one with the number that the model's numbering gives, whether it shifts it or looks up a shared definition. It notes the highest, so that one past the model's end is refused.
-- **Numbers.** Each entity begins with a number, which is above those before it.
-- **Lengths.** A number that it converts is multiplied exactly, and gets the same text as on the plain way.
-- **Moves.** A number that it moves gets the same text as on the plain way, given its axis.
-- **Rounding.** With `--decimals`, it rewrites every number that it takes for a length, after any move, and each gets the same text as on the plain way.
-- These are only tested: which numbers it takes for lengths and for coordinates, and on which axis, that it declines the wrong types, fields, points and punctuation, and that it takes ordinary entities at all.
-
-**For the parts that make each decision on the plain way.** That the joiner calls the right one for each token, and writes out its answer, is only tested.
-- **Numbers.** Each ordinary entity gets a number above all that were given out before it, and so does each shared definition that's kept.
+**For each step of the plain way**
+- **Entity numbers.** Each ordinary entity gets a number above all that were given out before it, and so does each shared definition that's kept.
 - **References.** A reference gets the same new number as the entity that it names, or that entity's shared equivalent.
-- **Strings and comments.** By the lexer's rules, no token starts inside one, and only a quote or `*/` ends it. Its table follows those rules. The parser renumbers every reference token and no other.
+- **Strings and comments.** By the lexer's rules, no token starts inside one, and only a quote or `*/` ends it. Its table follows those rules. The parser takes every reference token for a reference, and no other token.
 - **Lengths.** Before any rounding, a converted length is exactly as long as it was, between any two units that are accepted.
-- **Moves.** Before any rounding, a moved coordinate is exactly where it was plus the offset, in any units that are accepted, and is written in its shortest form. Two that get the same offset stay exactly as far apart. Which axis a number in a point is on, and which points are refused, is only tested.
-- **Rounding.** A rounded length has at most N decimals, and no other such number is nearer to its exact value, converted and moved. A tie goes away from zero. It's in its shortest form, and isn't `-0`. Equal lengths are written alike, and a lower one is never written above a higher. Whether a length is refused as too long doesn't depend on the rounding.
-- **Merging.** Unless it has an unset value, a definition is merged exactly when an earlier one has the same key, and definitions with different keys never share a number. Two keys are equal exactly when the definitions agree in every token, so for two floors, when they have the same name and are exactly as high, after any move and before any rounding. That takes the tokens to follow the grammar, which the parser checks on every run.
-- **Memory.** The bytes counted against the table never pass its bound. The program's real memory is only tested.
+- **Moves.** Before any rounding, a moved coordinate is exactly where it was plus the offset, and is in its shortest form. Two that get the same offset stay exactly as far apart.
+- **Rounding.** A rounded length is the nearest number of at most N decimals to its exact value, converted and moved. A tie goes away from zero. It's in its shortest form, and isn't `-0`. Equal lengths are written alike, and a lower one is never written above a higher. Rounding doesn't change which lengths are refused as too long.
+- **Merging.** A definition with no unset value is merged exactly when an earlier one agrees with it in its type and every field. So two floors are merged only if they have the same name and are exactly as high, after any move and before any rounding. The proof assumes that both follow the grammar, which is checked on every run.
+- **Memory.** The count of the shared definitions' bytes never passes `--shared-bytes`.
+
+**For each run of entities that the fast way takes,** which is up to 16 KB (`Workspace.copy_tile` sums this up)
+- **Entity numbers.** Each entity begins with a number, which is above those before it.
+- **References.** Every one gets the same new number as on the plain way. The highest is noted, for the check that none is past the model's end.
+- **Strings and comments.** It finds exactly those that the lexer's rules do. It changes only references and numbers outside them, and copies every other byte as it is.
+- **Lengths, moves and rounding.** Each number that it takes for a length or a coordinate gets the same text as on the plain way.
+
+**Where the proofs stop.** They cover the steps above, and not the whole path from the inputs to the output. These are only tested:
+- **Which numbers are lengths or coordinates, and on which axis,** on both ways. So are reading the schema and the options, and the size of each unit.
+- That each entity is copied with its own model's numbering, unit and move, and with the decimals that were asked for.
+- That the plain way cuts a model into the right tokens, and takes the right step for each. So there, it's only tested that a string comes out unchanged.
+- That the right pieces are written out, in order, and that the checks on entity numbers carry on from one chunk to the next.
+- That a sound model is accepted, and that one with wrong types, fields, points or punctuation is refused.
+- The warnings about floors, saving all or nothing, and the program's real memory.
 
 The proofs are about runs that don't panic. Most indexes are still checked as the program runs.
 
@@ -123,7 +126,7 @@ The proofs are about runs that don't panic. Most indexes are still checked as th
 - Converted, moved and rounded lengths, against big integers, and that rounding never makes one's text longer.
 - That `--decimals` changes no refusal of a damaged model, and gives what rounding the exact join would.
 - That a failed join prints no whole model, wherever an input is cut short and if it ends inside a string or a comment.
-- That a model that's written over at any point of a join is never mixed with its old version.
+- That a model that's written over at any point of a join is never mixed with its old version, as long as its size or its time of modification changes.
 - That no input is harmed, and that a failed join's last line gets through, however the output is named (test/run.sh).
 - That a failure, a kill or a power cut leaves the old output file or the whole new one.
 - The built program's output and memory on large models, moved, rounded and neither, numbers of every size, a 180 MB entity and a full table (test/large.py), and its work near the limit on open files (test/open_files.py).
