@@ -99,6 +99,35 @@ test "an input is never replaced" with scenarios {
   })
 }
 
+const leftover = ".o.af63e24c8601f6be.saving~"  // what a killed join with `-o o` leaves
+
+test "an input that a killed join left isn't removed" with scenarios {
+  (contents, inputs) = each(
+    (walls, "-s types {leftover} notes"),
+    (walls, "-s types {leftover} cut"),
+    (sample_schema, "-s {leftover} walls"),
+  )
+  with_tool(() => {
+    write_file(leftover, contents)
+    write_file("cut", "MODEL mm;DATA;")
+    result = run_command("{inputs} -o o")
+    expect read_file(leftover) == contents and read_file("o") is none
+    expect result == failed(2, "saving the output would remove {leftover}")
+  })
+}
+
+test "a leftover can be joined to any other output, and goes once it's no input" with scenarios {
+  with_tool(() => {
+    write_file(leftover, walls)
+    expect run_command("-s types {leftover} notes").stdout == both
+    expect run_command("-s types {leftover} notes -o other") == CommandResult { stderr: summary }
+    expect read_file("other") == both and read_file(leftover) == walls
+
+    expect run_command("-s types walls notes -o o") == CommandResult { stderr: summary }
+    expect read_file(leftover) is none
+  })
+}
+
 test "a failed join leaves no whole model" with scenarios {
   with_tool(() => {
     write_file("late", notes + "?")
