@@ -18,6 +18,8 @@ That prints [demo/joined.model](demo/joined.model). The structure's first floor,
 
 An input may be a pipe, and a joined model can be joined again. The exit code is 1 if a model or the schema is refused, 2 for a wrong option or a file that can't be read, and 3 if the output can't be written.
 
+A join that's killed leaves a hidden file beside `--out`, which the next save there removes. So a join to that `--out` is refused, with exit 2, if the file is one of its inputs or its schema. To use the file, rename it or choose another `--out`.
+
 ## Models
 
     MODEL ft;

@@ -2,11 +2,13 @@
 import cli
 import cores
 import file_changes { Writer }
+import file_details
 import io
 import system
 import tasks
 import unix { Process }
 import ./joiner { Input, Output, Settings, Summary, Unreadable }
+import ./leftovers
 import ./lengths { Unit }
 import ./model { BadModel }
 import ./moves { Move }
@@ -70,12 +72,36 @@ fn output_file(options: Options) -> Path? {
   if stat.kind is :file { "/dev/stdout" } else { none }
 }
 
-fn refuse_to_replace_input(options: Options) fails Failure {
+// Whether a save to `out` may take this input for a killed save's leftover, and remove it.
+fn is_leftover(input: Path, out: Path) -> Bool fails io.Error {
+  file = file_details.metadata(input, follow: true) else return false
+  if file.kind is not :file { return false }
+
+  // Where this fails, a save does too, before it removes anything.
+  target = file_details.resolve_link(out) catch io.Error { reason: :denied | :not_folder, .. } {
+    return false
+  }
+
+  // A file that's given as /dev/stdin may have no name.
+  real_path = io.real_path(input) catch io.Error { reason: :missing, .. } { return false }
+
+  // The limit that lets the output be saved covers its hidden files too.
+  path = system.any_path(leftovers.path_like(real_path, target.display()))
+  file_details.metadata(path, follow: false) is some(leftover) and leftover.is_same_file(file)
+}
+
+fn refuse_to_harm_input(options: Options) fails Failure | io.Error {
   out = output_file(options) else return
   for input in options.models + [options.schema] {
-    is_input = io.is_same_file(input.path(), out) catch error { fail unreadable(error) }
-    if is_input {
+    if io.is_same_file(input.path(), out) {
       fail Failure { fault: :cannot_start, message: "the output would replace {input.text()}" }
+    }
+
+    if options.out is not none and is_leftover(input.path(), out) {
+      fail Failure {
+        fault: :cannot_start,
+        message: "saving the output would remove {input.text()}",
+      }
     }
   }
 }
@@ -267,7 +293,7 @@ fn cores_for(input_count: Size) -> Int {
 }
 
 fn run(options: Options, bytes_per_sync: Size) -> Summary fails Failure {
-  refuse_to_replace_input(options)
+  refuse_to_harm_input(options) catch io.Error(error) { fail unreadable(error) }
   cores.at_most(cores_for(options.models.size))
   types = read_schema(options.schema)
   settings = Settings {

@@ -86,6 +86,7 @@ test "each failure has its message and its exit code" with scenarios {
     expect run_command("-s x walls") == failed(2, "\"x\": no such file or folder")
     expect run_command("-s types").exit_code == 2
     expect run_command("-s types -o no/out walls").exit_code == 3
+    expect run_command("-s types -o notes/out walls").exit_code == 3
     expect read_file("out") is none
   })
 }
