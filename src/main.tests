@@ -272,6 +272,23 @@ test "a model that's exported again during the join isn't mixed with its old sel
   expect model.read_into(edit buffer) fails Unreadable { error: io.Error { reason: :changed, .. } }
 }
 
+// Writes a file in place and gives it back its time of modification, as `cp -p` may.
+fn write_keeping_time(path: Path, text: Str) {
+  earlier = file_details.metadata_of(io.open(path))
+  io.open_to_write(path).write_at(0, text)
+  file_details.set_times(path, earlier.modified, earlier.accessed)
+}
+
+test "a model that's written over can't be read, though it has kept its size and its time"
+    with Fs, Disk, FileInfo, FileControl = FakeDisk.new() {
+  io.save("model", "floor 1, wall 1")
+  var model = open_input("model"), buffer = [u8(0); 9]
+  expect model.read_into(edit buffer) == 9
+  _ = tasks.sleep(1s)
+  write_keeping_time("model", "floor 2, wall 2")
+  expect model.read_into(edit buffer) fails Unreadable { error: io.Error { reason: :changed, .. } }
+}
+
 // Every part of it shows which version it is. It's in the output's unit, so it joins to itself.
 fn export(version: Int, count: Int) -> Text {
   entities = List.filled_by(count, at => "#{at + 2}=NOTE('{"x".repeat(900)}',{version});\n")
