@@ -289,6 +289,53 @@ test "a model that's written over can't be read, though it has kept its size and
   expect model.read_into(edit buffer) fails Unreadable { error: io.Error { reason: :changed, .. } }
 }
 
+// What may happen to a model's file after it's opened.
+type Event = read_on | write | write_keeping_time | link | unlink | chmod
+
+test "whatever is done to a model's file, only the version that was opened is read"
+    with Fs, Disk, FileInfo, FileControl = FakeDisk.new() {
+  opened = each("00000", "")
+  io.save("model", opened)
+  if each(false, true) { file_details.make_hard_link("model", "link") }
+  events = [each(Event.all), :read_on, each(Event.all), each(Event.all), :read_on]
+  var model = open_input("model"), buffer = [u8(0); 1], seen = List<u8>()
+  for index, event in events {
+    _ = tasks.sleep(1s)
+    version = "{index + 1}".repeat(5)
+    match event {
+      :read_on => {
+        count = model.read_into(edit buffer) catch failure {
+          expect failure.error.reason == :changed
+            and events[..index].any(done => done is not :read_on)
+          return
+        }
+
+        seen.extend(buffer[..count])
+        expect opened.bytes.starts_with(seen)
+      }
+      :write => io.open_to_write("model").write_at(0, version)
+      :write_keeping_time => write_keeping_time("model", version)
+      :link => if not io.exists("link") { file_details.make_hard_link("model", "link") }
+      :unlink => io.remove("link")
+      :chmod => file_details.chmod("model", 0o600)
+    }
+  }
+}
+
+test "a model that loses its name is read as it was, unless it's then written to"
+    with Fs, Disk, FileInfo, FileControl = FakeDisk.new() {
+  io.save("model", "12345")
+  if each(false, true) { file_details.make_hard_link("model", "link") }
+  writer = io.open_to_write("model")
+  var model = open_input("model"), buffer = [u8(0); 3]
+  _ = tasks.sleep(1s)
+  if each(false, true) { io.rename("model", "model.bak") }
+  if each(false, true) { io.save("model", "another") } else { io.remove("model") }
+  expect model.read_into(edit buffer) == 3 and buffer[..] == "123"
+  writer.write_at(0, "abcde")
+  expect model.read_into(edit buffer) fails Unreadable { error: io.Error { reason: :changed, .. } }
+}
+
 // Every part of it shows which version it is. It's in the output's unit, so it joins to itself.
 fn export(version: Int, count: Int) -> Text {
   entities = List.filled_by(count, at => "#{at + 2}=NOTE('{"x".repeat(900)}',{version});\n")
