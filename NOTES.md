@@ -13,6 +13,7 @@ None.
 7. Only `--decimals N` rounds, once, after rules 5 and 6: each length that's written is the nearest number of at most N decimals to its exact value, and a tie goes away from zero. It changes no plain number, string or comment.
 8. A bigger model takes no more memory, whatever is done to its lengths. Only what's remembered of the shared definitions grows, and that's bounded.
 9. A join that fails never leaves something that passes for a whole model, and no join removes or changes an input or its schema, however it's named.
+10. A join that succeeds holds just one version of each model, within the limit that README.md gives.
 
 ## Other rules
 - A model that's out of order is refused: its shared definitions come first, and its entity numbers rise.
@@ -37,5 +38,5 @@ None.
 - `--out` can't name an input or the schema, and standard output can't be sent to one.
 - Joins that overlap number their hidden files. Any of those is refused as an input or the schema with that `--out`, though a save only removes the first that isn't in use. A hard link to the unnumbered one is refused too.
 - All the inputs are open at once, so the system's limit on open files applies, and a `<(command)` counts twice. Within 64 of that limit, a join uses one core.
-- A model that's written to while it's being read can't be read, even if it only grows. That's judged by its size and its time of modification. One that's replaced by a rename is joined as it was.
+- A model whose file is empty when it's opened is taken to be empty, whatever is written to it later.
 - A join that succeeds says on standard error how many entities it wrote and how many definitions it merged.

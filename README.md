@@ -74,6 +74,14 @@ Every number in a `length`, `x`, `y`, `z` or `points` field is rounded to the ne
 
 What's merged, warned of or refused still goes by the exact values. So floors at 3048 and 3048.04 mm are both written as `3048`, but stay two floors, with a warning that one is 0.04 mm above the other. The joined model has only the rounded values, so **joining it again would merge those two.** Round in the last join.
 
+## A model that changes during the join
+The join fails, with exit 2, if the system records **any change to a model's file while its name still leads to it.** That catches `cp -p`, even with the same size and time of modification. It also refuses harmless changes, such as to the file's permissions, owner or hard links. A model that's replaced by a rename, moved or removed is joined as it was. But `/dev/stdin` leads to its file for as long as that has any name, so there a move counts as a change.
+
+These can't be noticed:
+- A write that leaves the size and the time of modification as they were, if the model's name also stops leading to that file before the join next reads from it.
+- A write that the system gives no new time. That may be one through a memory mapping, one that began before the file was opened or within a clock tick of its last change, or one on a disk that doesn't keep the time of a change or reports it late, such as FAT or a network's.
+- A change to whatever fills a pipe, or a file that gives its size as 0, as those in /proc do.
+
 ## Speed and memory
 On a four-core Xeon, three models of 2.3 GB in all, with 21 million entities, are joined and saved in about 1.5 seconds and 8 MB of memory (slow/load.py), or up to 2.5 seconds when the machine is busy. Just copying that much to the disk takes 1.1 seconds. Without AVX-512 the join takes half as long again, and it uses at most eight cores. A full table of 708,000 tiny shared definitions takes 90 MB, and one of 590,000 floors that all have different names takes 155 MB.
 
@@ -128,8 +136,8 @@ The proofs are about runs that don't panic. Most indexes are still checked as th
 - Converted, moved and rounded lengths, against big integers, and that rounding never makes one's text longer.
 - That `--decimals` changes no refusal of a damaged model, and gives what rounding the exact join would.
 - That a failed join prints no whole model, wherever an input is cut short and if it ends inside a string or a comment.
-- That a model that's written over at any point of a join is never mixed with its old version, as long as its size or its time of modification changes.
-- That no input is harmed, and that a failed join's last line gets through, however the output is named (test/run.sh).
+- That a model that's written over at any point of a join is never mixed with its old version, and that a write that keeps its size and its time is noticed too, even among changes to its links and permissions.
+- That no input is harmed, and that a failed join's last line gets through, however the output is named (test/run.sh). That no input is removed, whatever a killed join leaves (test/leftovers.py).
 - That a failure, a kill or a power cut leaves the old output file or the whole new one.
 - The built program's output and memory on large models, moved, rounded and neither, numbers of every size, a 180 MB entity and a full table (test/large.py), and its work near the limit on open files (test/open_files.py).
 
