@@ -89,6 +89,8 @@ Moving all three of those models onto a survey grid took 3.5 seconds and the sam
 
 With `--decimals 1`, those models took 1.2 seconds and the same 8 MB, on a machine where they took 1.3 seconds without it, since the output is 16% smaller. Moved as well, they took 1.9 seconds, against 2.0. A length that has more than eight digits before its point or fifteen after it, or that rounds to zero from below, is rounded by itself. Models of nothing but those, already in the output's unit, were the worst that was measured: they took about three and a half times as long as without the option, at about 750 MB a second.
 
+If the system refuses it a thread, as at a limit on processes, a join carries on with fewer cores and gives the same bytes. It gets its cores before it writes anything, and can do without any thread that it asks for later.
+
 There are two ways to copy an entity, which give the same bytes:
 - **The plain way** goes through the lexer's table and the parser, a token at a time. It takes the shared definitions, models of up to 64 KB, the entities at the edges of each 128 KB chunk, and the rest of a chunk once the fast way declines. It reports every problem.
 - **The fast way** takes nearly all of a large model, on every core. It looks up 64 bytes at a time in a table of symbols, checks the grammar with bit masks, and converts, moves and rounds many numbers at once. It declines entities of over 16 KB, lists more than 6 deep, very long words and anything that's wrong.
@@ -139,6 +141,6 @@ The proofs are about runs that don't panic. Most indexes are still checked as th
 - That a model that's written over at any point of a join is never mixed with its old version, and that a write that keeps its size and its time is noticed too, even among changes to its links and permissions.
 - That no input is harmed, and that a failed join's last line gets through, however the output is named (test/run.sh). That no input is removed, whatever a killed join leaves (test/leftovers.py).
 - That a failure, a kill or a power cut leaves the old output file or the whole new one.
-- The built program's output and memory on large models, moved, rounded and neither, numbers of every size, a 180 MB entity and a full table (test/large.py), and its work near the limit on open files (test/open_files.py).
+- The built program's output and memory on large models, moved, rounded and neither, numbers of every size, a 180 MB entity and a full table (test/large.py), and its work near the limit on open files (test/open_files.py) and when it's refused threads (test/threads.py, which needs strace).
 
 A model's grammar, its fields and the order of its numbers are checked on every run. One fault isn't noticed: a reference to a number that's skipped after `DATA`. It points to nothing in the output too.

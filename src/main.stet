@@ -14,6 +14,7 @@ import ./model { BadModel }
 import ./moves { Move }
 import ./rounding { Decimals }
 import ./schema { Schema }
+import ./threads
 
 // Joins building models into one, and merges the shared definitions that agree.
 data Options {
@@ -321,6 +322,7 @@ fn run(options: Options, bytes_per_sync: Size) -> Summary fails Failure {
     fail unreadable(error)
   }
 
+  if not inputs.all(input => input.is_small()) { threads.start() }
   write_model(settings, inputs, options.out?.path(), bytes_per_sync) catch error {
     fail match error {
       Unreadable(cause) => unreadable(cause.error)
