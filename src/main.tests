@@ -62,6 +62,28 @@ test "a join that succeeds warns of a floor that stays apart, on one line" with 
   })
 }
 
+// Returns the name as it's shown in the warning about two floors that have it.
+fn name_in_warning(name: [u8]) -> Text {
+  write_file("types", "shared FLOOR(name, height: z)")
+  write_file("a", concat(["MODEL mm;#1=FLOOR('", name, "',0);DATA;END;"]))
+  write_file("b", concat(["MODEL mm;#1=FLOOR('", name, "',2);DATA;END;"]))
+  result = run_command("-s types -o out a b")
+  expect result.exit_code == 0
+  result.stderr.lines()[0]
+      .strip_prefix("joiner: b: FLOOR '")
+      ?.strip_suffix("' is 2 mm above the one in a")
+    else panic("the first line is the warning")
+}
+
+test "a warning shows the bytes of a name that isn't UTF-8" with scenarios {
+  with_tool(() => {
+    expect name_in_warning(concat(["Erdgescho", [0xdf]])) == `Erdgescho\x{df}`
+    expect name_in_warning([0xcf, 0xee, 0xe4, 0xe2, 0xe0, 0xeb])
+      == `\x{cf}\x{ee}\x{e4}\x{e2}\x{e0}\x{eb}`
+    expect name_in_warning("a".repeat(99) + "é") == "a".repeat(99) + "..."
+  })
+}
+
 test "a string may hold any bytes, in either section" with scenarios {
   quoted = concat(["'", List.filled_by(256, byte => u8(byte)).replace("'", "''"), "'"])
   text = concat(["MODEL mm;\n#1=FLOOR(", quoted, ",0);DATA;\n#2=NOTE(", quoted, ",#1);END;\n"])
