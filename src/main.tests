@@ -84,6 +84,55 @@ test "a warning shows the bytes of a name that isn't UTF-8" with scenarios {
   })
 }
 
+// Some bytes of a name that are shown together or not at all.
+data Glyph { bytes: List<u8>, shown: Text }
+
+// No piece begins with a byte that could finish the one before it.
+fn pieces_of_names() -> List<List<Glyph>> {
+  var pieces: List<List<Glyph>> = [
+    [Glyph { bytes: ['\n'], shown: `\x0a` }],
+    // Inside a file's name, this character stands for the byte df.
+    [Glyph { bytes: [0xf4, 0x8f, 0xbb, 0x9f], shown: `\x{f4}\x{8f}\x{bb}\x{9f}` }],
+  ]
+
+  for shown in ["", "a", "é", "€", "\u{fffd}", "🏠"] {
+    pieces.push([Glyph { bytes: shown.bytes, shown }])
+  }
+
+  broken: List<List<u8>> = [
+    [0xdf],
+    [0xff],
+    [0xe2, 0x82],
+    [0xc0, 0x80],
+    [0xf0, 0x9f, 0x8f],
+    [0xed, 0xa0, 0x80],
+  ]
+  for bytes in broken {
+    pieces.push(bytes.map(byte => Glyph { bytes: [byte], shown: "\\x\{{byte.hex(2)}\}" }))
+  }
+
+  pieces
+}
+
+test "a warning shows all of a name that fits in 100 bytes, and says if there's more"
+    with scenarios {
+  start = List.filled(each(0, 96, 97, 98, 99, 100), Glyph { bytes: [0xe9], shown: `\x{e9}` })
+  with_tool(
+    () => for first in pieces_of_names() {
+      for second in pieces_of_names() {
+        var name = List<u8>(), expected = ""
+        for glyph in start + first + second {
+          name.extend(glyph.bytes)
+          if name.size <= 100 { expected.add(glyph.shown) }
+        }
+
+        if name.size > 100 { expected.add("...") }
+        expect name_in_warning(name) == expected
+      }
+    }
+  )
+}
+
 test "a string may hold any bytes, in either section" with scenarios {
   quoted = concat(["'", List.filled_by(256, byte => u8(byte)).replace("'", "''"), "'"])
   text = concat(["MODEL mm;\n#1=FLOOR(", quoted, ",0);DATA;\n#2=NOTE(", quoted, ",#1);END;\n"])
