@@ -14,6 +14,7 @@ None.
 8. A bigger model takes no more memory, whatever is done to its lengths. Only what's remembered of the shared definitions grows, and that's bounded.
 9. A join that fails never leaves something that passes for a whole model, and no join removes or changes an input or its schema, however it's named.
 10. A join that succeeds holds just one version of each model, within the limit that README.md gives.
+11. A warning never drops or replaces a byte of a floor's name without showing it.
 
 ## Other rules
 - A model that's out of order is refused: its shared definitions come first, and its entity numbers rise.
@@ -28,7 +29,7 @@ None.
 - A bad point that spans lines is reported on the line where that first shows.
 - Only `0` can go without a unit in a move. A unit that `--unit` wouldn't take is a wrong option even on a zero, and an offset's number has at most 255 bytes.
 - A floor is compared with the first floor of its type and name, even in its own model. It's warned of even if it's merged with a later one.
-- A warning spells a floor's name as its model does, with control characters escaped, and cuts it short after 100 bytes. A join that fails warns of no floors.
+- A warning spells a floor's name as its model does, with control characters escaped, and never cuts a character in two. The private-use characters U+10FE80 to U+10FEFF are shown as their four bytes, as in a file's name. A join that fails warns of no floors.
 - A model is refused if it's cut short, has a type that the schema lacks, has the wrong count of fields, has anything but numbers, lists and `$` in a length, or refers past its last entity or to a number that's skipped before `DATA`.
 - A join is refused if a new number would pass 18 digits, or a converted length or a moved coordinate 255 bytes. For a coordinate, only its size after the move counts. Both are measured before any rounding.
 - A definition that gets merged counts toward `--shared-bytes` too, since its old number has to be remembered. Each counts as its model spells it, before any conversion or move.

@@ -55,7 +55,7 @@ The join above says which floor doesn't line up, on standard error, and still ex
 
     joiner: demo/wiring.model: FLOOR 'First' is 2 mm above the one in demo/structure.model
 
-Here a floor is a shared definition whose first field is a string and whose first `z` field is a single number. There's a line for each one that isn't merged with the first floor of its type and name. It may also be `below`, or `level with` that one if another field differs or is unset. The difference is exact, after any moves, and in the output's unit.
+Here a floor is a shared definition whose first field is a string and whose first `z` field is a single number. There's a line for each one that isn't merged with the first floor of its type and name. It may also be `below`, or `level with` that one if another field differs or is unset. The difference is exact, after any moves, and in the output's unit. A byte of the name that isn't part of a UTF-8 character is shown as in `'Erdgescho\x{df}'`. A name of over 100 bytes is cut short, and ends with `...`.
 
 This moves the third input 120 m along x, -45.5 m along y and 2 mm down, so that its floor is merged too:
 

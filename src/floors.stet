@@ -2,6 +2,7 @@
 //
 // What it remembers is bounded, since every floor has been counted against the shared table.
 
+import system
 import ./exact { Exact }
 import ./lengths { Unit }
 import ./numbering { Number }
@@ -84,6 +85,17 @@ fn shown(title: [u8]) -> Text {
   open = title.find_or_end('(')
   name = title[open + 2..title.size - 1]
   ellipsis = if name.size > max_name_shown { "..." } else { "" }
-  start = name.first_items(max_name_shown).trim_partial_char()
-  "{title[1..open].utf8_lossy()} '{start.utf8_lossy()}{ellipsis}'"
+  "{title[1..open].utf8_lossy()} '{system.decode_file_name(cut_short(name))}{ellipsis}'"
+}
+
+// No character is cut in two. A byte that isn't part of one stands by itself.
+fn cut_short(name: [u8]) -> [u8] {
+  var end = 0
+  while end < name.size {
+    size = if name.decode_char(end) is some((_, whole)) { whole } else { 1 }
+    if end + size > max_name_shown { break }
+    end += size
+  }
+
+  name[..end]
 }
