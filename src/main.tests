@@ -258,6 +258,40 @@ test "a string or a comment that's left open doesn't pass its model's END off as
   })
 }
 
+test "a string or a comment that's never closed is reported where it opens" with scenarios {
+  (model, line, what) = each(
+    (
+      "MODEL mm;\nDATA;\n#1=SOCKET('Hall,$,#2,$);\n#2=POINT(1,2);\n#3=POINT(3,4);\nEND;\n",
+      3,
+      "string",
+    ),
+    (
+      "MODEL mm;\n#1=FLOOR('Ground',0);\n#2=FLOOR(\n'First,3048);\n"
+        + "DATA;\n#3=SOCKET('',#1,$,$);\nEND;\n",
+      4,
+      "string",
+    ),
+    (
+      "MODEL mm;\nDATA;\n#1=POINT(1,2);\n/* Closed\nhere. *//* It's open\n"
+        + "#2=POINT(3,4);\n/* and still open.\nEND;\n",
+      5,
+      "comment",
+    ),
+  )
+  with_tool(() => {
+    write_file(
+      "s",
+      "shared FLOOR(name, height: z)\nPOINT(x: x, y: y)\nSOCKET(name, floor, position, fed_by)\n",
+    )
+    write_file("a", "MODEL m;\n#1=FLOOR('First',3.048);\nDATA;\n#2=POINT(1,2.5);\nEND;\n")
+    write_file("b", model)
+    for inputs in ["b", "a b"] {
+      expect run_command("-s s {inputs} -o out")
+        == failed(1, "b:{line}: the file ends inside a {what}")
+    }
+  })
+}
+
 test "whatever fails, the output is the old one or the new one" with scenarios {
   with_tool(() => {
     write_file("out", "old")
