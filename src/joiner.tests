@@ -1,3 +1,4 @@
+import sim
 import ./helpers { joined }
 
 const structure = """
@@ -53,6 +54,42 @@ test "a reference past a model's last entity doesn't get the next model's" {
     index: 0,
     line: 3,
     problem: :undefined(2),
+  }
+}
+
+// Text that can't close a string or a comment, though it may look as if it opens one.
+fn any_filling() -> Text {
+  pieces = ["\n", "\r\n", "''", " /* ", "*", "a", ");\n#9=NOTE("]
+  List.filled_by(Sim.below(6), _ => sim.one_of(pieces)).join("")
+}
+
+test "whatever is around it, a string or a comment that's left open has the line where it opens" (
+  floors: u8,
+  notes: u8,
+  is_in_data: Bool,
+) {
+  var sound = "MODEL m;"
+  for number in 1..=floors % 3 {
+    sound.add("#{number}=FLOOR('{any_filling()}',0);/*{any_filling()}*/")
+  }
+
+  if is_in_data {
+    sound.add("DATA;")
+    for at in 0..notes % 30 {
+      sound.add("\n#{at + 3}=NOTE('{any_filling()}',/*{any_filling()}*/$);")
+    }
+  }
+
+  entity = if is_in_data { "#99=NOTE(" } else { "#99=FLOOR(" }
+  (lead, opener, what) =
+    sim.one_of([(entity, "'", "a string"), (entity, "/*", "a comment"), ("", "/*", "a comment")])
+  sound.add(lead + sim.one_of(["", "\n", "/*\n*/"]))
+  model = sound + opener + any_filling() + any_filling()
+  expected = BadModel { index: 0, line: sound.count("\n") + 1, problem: :unclosed(what) }
+  for chunk_size in [1, 2, 7, 100, 4096] {
+    var refusal: BadModel? = none
+    _ = joined([model], chunk_size: chunk_size) catch BadModel(bad) { refusal = bad }
+    expect refusal == expected
   }
 }
 

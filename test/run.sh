@@ -115,6 +115,19 @@ code=0
 join_models /dev/stdin < /dev/null > /dev/null 2> message || code=$?
 [ "$code" = 1 ]
 
+# What's never closed is reported where it opens, however much comes before it and after it.
+for opener in "#999999=SOCKET('" '/*'; do
+  {
+    echo 'MODEL m;DATA;'
+    seq -f '#%g=POINT(1,2);' 500000
+    echo "$opener"
+    yes "#1=SOCKET('',$,$,$); /*" | head -n 500000
+  } > open
+
+  join_models open -o out 2>&1 | grep -q '^joiner: open:500002: the file ends inside'
+  cat open | join_models /dev/stdin -o out 2>&1 | grep -q 'stdin:500002: the file ends inside'
+done
+
 # Lost output is a failure.
 code=0
 join_models part > /dev/full 2> message || code=$?
