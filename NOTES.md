@@ -26,6 +26,7 @@ None.
 - `--decimals` doesn't change what's merged, warned of or refused, which all go by the exact values. So two definitions may be written alike and both be kept, and a warning's distance isn't rounded.
 - The N of `--decimals` is read as `--shared-bytes` is, so it may have a sign or leading zeros, but no point.
 - A move that's all zeros still names its model, so that model's points are checked. A list with no number directly in it isn't a point, and may be of any size.
+- A string or a comment that's never closed is reported on the line where it opens. A doubled quote doesn't open a new string.
 - A bad point that spans lines is reported on the line where that first shows.
 - Only `0` can go without a unit in a move. A unit that `--unit` wouldn't take is a wrong option even on a zero, and an offset's number has at most 255 bytes.
 - A floor is compared with the first floor of its type and name, even in its own model. It's warned of even if it's merged with a later one.

@@ -152,6 +152,7 @@ pub type Batch {
   pub readonly bytes: List<u8> = [],
   pub readonly is_last: Bool = false,
   pub readonly unclosed: State? = none,  // the string or comment that it stops inside
+  pub readonly opened_on: Int = 1,  // the line where that opens, which may be in an earlier batch
   slots: List<Token> = [],  // It never shrinks, so that it needn't be filled for each chunk.
   count: Size = 0,
   lines_before: Size = 0,
@@ -170,6 +171,7 @@ pub type Lexer {
   state: State = :blank,
   held: List<u8> = [],  // the start of a word that the next chunk may continue
   lines: Size = 0,
+  token_line: Int = 1,  // where the latest token begins
   has_ended: Bool = false,
   pub readonly seen: ProofOnly<List<u8>> = proof_only([]),  // all of the input so far
 }
@@ -247,7 +249,10 @@ pub fn Lexer.scan(edit self, chunk: [u8], edit batch: Batch) {
     batch.count += 1
   }
 
-  @lines += count_lines(batch.bytes)
+  @lines += count_lines(batch.bytes[..last_start])
+  if count > 0 { @token_line = @lines + 1 }  // Otherwise it's all one token that began earlier.
+  batch.opened_on = @token_line
+  @lines += count_lines(batch.bytes[last_start..])
 }
 
 // Stores every token but the last, and returns how many there are and the state of the last.

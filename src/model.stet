@@ -57,7 +57,8 @@ pub inline fn Model.walk(
       grammar.finish()
     }
   } catch problem {
-    fail BadModel { index: @index, line: @batch.line_at(start), problem }
+    line = if problem is :unclosed(_) { @batch.opened_on } else { @batch.line_at(start) }
+    fail BadModel { index: @index, line, problem }
   }
 
   @grammar = grammar
