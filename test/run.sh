@@ -86,10 +86,10 @@ join_models part -o link 2> message || code=$?
 [ "$code" = 2 ]
 grep -q 'the output would replace part' message
 
-# No input is harmed, however the output gets to it.
+# No input is harmed, however the output or a message gets to it.
 is_refused() {
   code=0
-  "$PROGRAM" -s schema first /dev/stdin "$@" < second 2> message || code=$?
+  "$PROGRAM" -s schema first /dev/stdin "$@" < second || code=$?
   cmp schema "$demo/building.schema" >&2
   cmp first "$demo/structure.model" >&2
   cmp second "$demo/plumbing.model" >&2
@@ -107,7 +107,9 @@ for input in schema first second; do
     is_refused 1<> "$name"
     is_refused -o /dev/stdout >> "$name"
     is_refused -o /dev/fd/3 3<> "$name"
-  done
+    is_refused -o out 2>> "$name"
+    is_refused >> "$name" 2>&1
+  done 2> message
 done
 
 # A device isn't harmed by being both, as a terminal may be. This one is just an empty model.
