@@ -37,7 +37,7 @@ None.
 - A failed join ends a pipe or another stream that `--out` names with `JOIN FAILED`, as it does standard output. One that's killed or can't write adds no such line, so only its exit code tells.
 - A join that can't begin, for a wrong option, a bad schema or a model that won't open, writes nothing. It doesn't open a pipe that `--out` names, so that pipe's reader keeps waiting.
 - Signals aren't caught. A join that's interrupted or killed leaves its unfinished output in a hidden file beside `--out`, until the next save there.
-- `--out` can't name an input or the schema, and standard output can't be sent to one.
+- `--out` can't name an input or the schema, and standard output can't be sent to one. Nor can standard error, and then the join exits with 2 and no message.
 - Joins that overlap number their hidden files. Any of those is refused as an input or the schema with that `--out`, though a save only removes the first that isn't in use. A hard link to the unnumbered one is refused too.
 - All the inputs are open at once, so the system's limit on open files applies, and a `<(command)` counts twice. Within 64 of that limit, a join uses one core.
 - A model whose file is empty when it's opened is taken to be empty, whatever is written to it later.

@@ -136,6 +136,7 @@ The proofs are about runs that don't panic. Most indexes are still checked as th
 - Wrong guesses at where a chunk's entities begin and end, and the lines of problems that come after them.
 - The lexer's lookup table, against its rules, for every state and byte.
 - Converted, moved and rounded lengths, against big integers, and that rounding never makes one's text longer.
+- That a warning shows every byte of a floor's name up to its cut, and that a string or a comment that's never closed is reported where it opens.
 - That `--decimals` changes no refusal of a damaged model, and gives what rounding the exact join would.
 - That a failed join prints no whole model, wherever an input is cut short and if it ends inside a string or a comment.
 - That a model that's written over at any point of a join is never mixed with its old version, and that a write that keeps its size and its time is noticed too, even among changes to its links and permissions.

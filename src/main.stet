@@ -64,13 +64,25 @@ fn read_moves(options: Options, types: Schema) -> List<Move?> fails Failure {
   }
 }
 
-// The file that the model goes to. A terminal or a socket can be an input too, and come to no harm.
+// Whether a stream goes to a file. A terminal or a socket can be an input too, and come to no harm.
+fn is_redirected(stream: Path) -> Bool {
+  // Printing still has to work on a system that won't say where it goes.
+  (io.stat(stream) catch _ { none }) is some(stat) and stat.kind is :file
+}
+
+// The file that the model goes to.
 fn output_file(options: Options) -> Path? {
   if options.out is some(out) { return out.path() }
+  if is_redirected("/dev/stdout") { "/dev/stdout" } else { none }
+}
 
-  // Printing still has to work on a system that won't say where it goes.
-  stat = try (io.stat("/dev/stdout") catch _ { none })
-  if stat.kind is :file { "/dev/stdout" } else { none }
+fn Options.inputs(self) -> List<cli.File> { @models + [@schema] }
+
+// An input that can't be looked up is reported when it's opened.
+fn messages_go_to_input(options: Options) -> Bool {
+  is_redirected("/dev/stderr")
+    and options.inputs()
+      .any(input => io.is_same_file(input.path(), "/dev/stderr") catch _ { false })
 }
 
 // Whether a save to `out` may take this input for a killed save's leftover, and remove it.
@@ -93,7 +105,7 @@ fn is_leftover(input: Path, out: Path) -> Bool fails io.Error {
 
 fn refuse_to_harm_input(options: Options) fails Failure | io.Error {
   out = output_file(options) else return
-  for input in options.models + [options.schema] {
+  for input in options.inputs() {
     if io.is_same_file(input.path(), out) {
       fail Failure { fault: :cannot_start, message: "the output would replace {input.text()}" }
     }
@@ -343,6 +355,8 @@ fn main() -> u8 { run_and_report(bytes_per_sync: 16 << 20) }
 
 fn run_and_report(bytes_per_sync: Size) -> u8 {
   options = cli.read<Options>("joiner") catch error { return cli.report(error) }
+  if messages_go_to_input(options) { return Fault.cannot_start.exit_code }  // It can't say why.
+
   summary = run(options, bytes_per_sync) catch failure {
     if failure.fault is :reader_left { return failure.fault.exit_code }  // as after `| head`
     return io.report(failure.fault.exit_code, "joiner: {system.unquoted_line(failure.message)}")
