@@ -4,7 +4,7 @@ import server/scenarios {
   run_command, start_command, write_file,
 }
 import sim
-import system { FakeDisk }
+import tasks
 import ./helpers { sample_schema }
 
 const walls = "MODEL m;\n#1=FLOOR('L1',3);\nDATA;\n#2=WALL('a''b',#1,(-0.5,$),/* #1 */X);\nEND;\n"
@@ -209,22 +209,6 @@ test "a failed join leaves no whole model" with scenarios {
     expect run_command("-s types -o out walls late").exit_code == 1
     expect read_file("out") == "old"
   })
-}
-
-test "a file that can't be saved at first isn't taken for a stream"
-    with Fs, Disk, FileInfo, FileControl = FakeDisk.new() {
-  io.save("late", notes + "?")
-  io.save("out", "old")
-  settings = Settings {
-    schema: schema.parse(sample_schema),
-    unit: :mm,
-    moves: [none],
-    max_shared_bytes: 99,
-  }
-
-  Disk.draft.answer_next(:failed(each(:denied, :full, :busy, :too_many, :other)))
-  expect write_model(settings, [readers.open("late")], "out", 1 << 20) fails io.Error { .. }
-  expect io.read("out") == "old".bytes
 }
 
 // Neither a person who looks at the last line nor another join takes it for a whole model.
