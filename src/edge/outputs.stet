@@ -76,29 +76,56 @@ fn print_model(settings: Settings, take inputs: List<Opened>) -> Summary {
   }
 }
 
+// How far a join has come. It runs inside the closure that's handed its output, and that closure
+// may never be called, and can't return a result.
+type Stage =
+  | waiting(List<Opened>)
+  | begun
+  | joined(Summary)
+  | refused(BadModel)
+  | lost_input(Unreadable)
+
+fn Stage.begin(edit self) -> List<Opened> {
+  :waiting(inputs) = replace(edit self, :begun) else panic("a join begins once")
+  inputs
+}
+
+fn Stage.outcome(take self) -> Summary fails BadModel | Unreadable {
+  match take self {
+    :joined(summary) => summary
+    :refused(bad) => fail bad
+    :lost_input(cause) => fail cause
+    :waiting(_) | :begun => panic("an output that didn't fail has had its join")
+  }
+}
+
+fn save_model(settings: Settings, edit stage: Stage, path: Path, bytes_per_sync: Size) {
+  file_changes.save_by_writer(path, writer => {
+    saving = Saving { writer: writer.take(), bytes_per_sync }
+    var (summary, filled) = joiner.join(settings, stage.begin(), saving, _ => {})
+    writer = filled.writer.take()
+    stage = :joined(summary)
+  })
+}
+
 // Writes to an output that has no Writer, such as a named pipe.
-fn stream_model(settings: Settings, take inputs: List<Opened>, path: Path) -> Summary {
-  var summary: Summary? = none, refusal: BadModel? = none, lost_input: Unreadable? = none
+fn stream_model(settings: Settings, edit stage: Stage, path: Path) fails io.Error {
   io.save_or_print(path, write => {
-    summary = joiner.join(settings, inputs.take(), Holding {}, holding => {
-      write(holding.held)
-      holding.held.clear()
-    }).0 catch failure {
+    stage = Stage.joined(
+      joiner.join(settings, stage.begin(), Holding {}, holding => {
+        write(holding.held)
+        holding.held.clear()
+      }).0
+    ) catch failure {
       // Failing in here would drop what's buffered, and this line with it.
       write(failure_line) catch _ {}
       match failure {
-        BadModel(bad) => refusal = bad
-        Unreadable(cause) => lost_input = cause
+        BadModel(bad) => Stage.refused(bad)
+        Unreadable(cause) => Stage.lost_input(cause)
         io.Error(error) => fail error
       }
-
-      return
     }
   })
-
-  if refusal is some(bad) { fail bad }
-  if lost_input is some(cause) { fail cause }
-  summary else panic("a join that didn't fail has a summary")
 }
 
 // Only a regular file has a Writer. This says whether that's why the path was refused one.
@@ -121,14 +148,11 @@ pub fn write_model(
   bytes_per_sync: Size,
 ) -> Summary {
   path = out else return print_model(settings, inputs)
-  var summary: Summary? = none
-  file_changes.save_by_writer(path, writer => {
-    var saving = Saving { writer: writer.take(), bytes_per_sync }
-    (summary, saving) = joiner.join(settings, inputs.take(), saving, _ => {})
-    writer = saving.writer.take()
-  }) catch io.Error(error) {
-    if inputs.is_empty() or not is_stream(path, error) { fail error }  // A join takes the inputs.
+  var stage = Stage.waiting(inputs)
+  save_model(settings, edit stage, path, bytes_per_sync) catch io.Error(error) {
+    if stage is not :waiting(_) or not is_stream(path, error) { fail error }
+    stream_model(settings, edit stage, path)
   }
 
-  summary else stream_model(settings, inputs, path)
+  stage.outcome()
 }
