@@ -9,58 +9,26 @@ import ./edge/outputs
 import ./edge/readers
 import ./joiner { Settings, Summary, Unreadable }
 import ./leftovers
-import ./lengths { Unit }
 import ./model { BadModel }
-import ./moves { Move }
-import ./rounding { Decimals }
-import ./schema { Schema }
+import ./moves
+import ./options { Options }
+import ./reports { Failure, Fault, unreadable }
+import ./schema
 import ./threads
 
-// Joins building models into one, and merges the shared definitions that agree.
-data Options {
-  models: Models,
-  schema: cli.File,               // the types, and which fields are lengths and coordinates
-  out: cli.File?,                 // write the joined model here, and not to standard output
-  unit: Unit = :mm,               // the joined model's unit
-  move: List<Text>,               // move the Nth model along x, y and z, as in 2=120m,-45.5m,0
-  decimals: Decimals?,            // round every length to at most this many decimals
-  shared_bytes: Size = 16777216,  // the most that all shared definitions may come to
-}
-
-type Models = List<cli.File> where it.size > 0
-
-Options is cli.Cli {
-  models as "MODEL",
-  schema as "-s --schema FILE",
-  out as "-o --out FILE",
-  unit as "-u --unit",
-  move as "--move N=X,Y,Z",
-  decimals as "--decimals N",
-  shared_bytes as "--shared-bytes N"
-}
-
-table Fault    | exit_code: u8 {
-  bad_input    | 1
-  cannot_start | 2
-  cannot_read  | 2
-  cannot_write | 3
-  reader_left  | 141
-}
-
-data Failure { fault: Fault, message: Text }
-
-fn unreadable(error: io.Error) -> Failure { Failure { fault: :cannot_read, message: "{error}" } }
-
-fn read_schema(file: cli.File) -> Schema fails Failure {
-  text = io.read_text(file.path()) catch error { fail unreadable(error) }
-  schema.parse(text) catch bad {
-    fail Failure { fault: :bad_input, message: "{file.text()}:{bad.line}: {bad.mistake.message}" }
+fn read_settings(options: Options) -> Settings fails Failure {
+  text = io.read_text(options.schema.path()) catch error { fail unreadable(error) }
+  types = schema.parse(text) catch bad { fail reports.bad_schema(bad, options.schema) }
+  each_move = moves.parse(options.move, options.models.size, options.unit, types) catch bad {
+    fail reports.bad_move(bad)
   }
-}
 
-fn read_moves(options: Options, types: Schema) -> List<Move?> fails Failure {
-  moves.parse(options.move, options.models.size, options.unit, types) catch bad {
-    fail Failure { fault: :cannot_start, message: "--move {bad.option}: {bad.mistake.message()}" }
+  Settings {
+    schema: types,
+    unit: options.unit,
+    moves: each_move,
+    decimals: options.decimals,
+    max_shared_bytes: options.shared_bytes,
   }
 }
 
@@ -75,8 +43,6 @@ fn output_file(options: Options) -> Path? {
   if options.out is some(out) { return out.path() }
   if is_redirected("/dev/stdout") { "/dev/stdout" } else { none }
 }
-
-fn Options.inputs(self) -> List<cli.File> { @models + [@schema] }
 
 // An input that can't be looked up is reported when it's opened.
 fn messages_go_to_input(options: Options) -> Bool {
@@ -138,15 +104,7 @@ fn cores_for(input_count: Size) -> Int {
 fn run(options: Options, bytes_per_sync: Size) -> Summary fails Failure {
   refuse_to_harm_input(options) catch io.Error(error) { fail unreadable(error) }
   cores.at_most(cores_for(options.models.size))
-  types = read_schema(options.schema)
-  settings = Settings {
-    schema: types,
-    unit: options.unit,
-    moves: read_moves(options, types),
-    decimals: options.decimals,
-    max_shared_bytes: options.shared_bytes,
-  }
-
+  settings = read_settings(options)
   inputs = options.models.map(file => readers.open(file.path())) catch error {
     fail unreadable(error)
   }
@@ -155,15 +113,8 @@ fn run(options: Options, bytes_per_sync: Size) -> Summary fails Failure {
   outputs.write_model(settings, inputs, options.out?.path(), bytes_per_sync) catch error {
     fail match error {
       Unreadable(cause) => unreadable(cause.error)
-      BadModel(bad) => Failure {
-        fault: :bad_input,
-        message: "{options.models[bad.index].text()}:{bad.line}: {bad.problem.message()}",
-      }
-      io.Error(cause) if cause.reason is :closed and options.out is none => Failure {
-        fault: :reader_left,
-        message: "",
-      }
-      io.Error(cause) => Failure { fault: :cannot_write, message: "can't write the model: {cause}" }
+      BadModel(bad) => reports.bad_model(bad, options.models)
+      io.Error(cause) => reports.unwritable(cause, is_printed: options.out is none)
     }
   }
 }
@@ -174,19 +125,7 @@ fn run_and_report(bytes_per_sync: Size) -> u8 {
   options = cli.read<Options>("joiner") catch error { return cli.report(error) }
   if messages_go_to_input(options) { return Fault.cannot_start.exit_code }  // It can't say why.
 
-  summary = run(options, bytes_per_sync) catch failure {
-    if failure.fault is :reader_left { return failure.fault.exit_code }  // as after `| head`
-    return io.report(failure.fault.exit_code, "joiner: {system.unquoted_line(failure.message)}")
-  }
-
-  summary.floors.for_each_warning(
-    options.models.map(model => model.text()),
-    options.unit,
-    warning => io.print_error("joiner: {system.unquoted_line(warning)}"),
-  )
-
-  entities = summary.entities.with_noun("entity", "entities")
-  merged = summary.merged.with_noun("shared definition", "shared definitions")
-  io.print_error("joiner: wrote {entities}, and merged {merged}")
+  summary = run(options, bytes_per_sync) catch failure { return reports.report_failure(failure) }
+  reports.report_success(summary, options)
   0
 }
