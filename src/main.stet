@@ -1,14 +1,12 @@
 // The command: it opens the files, runs the joiner, and reports how that went.
 import cli
 import cores
-import file_details
 import io
-import system
 import unix { Process }
+import ./edge/guards
 import ./edge/outputs
 import ./edge/readers
 import ./joiner { Settings, Summary, Unreadable }
-import ./leftovers
 import ./model { BadModel }
 import ./moves
 import ./options { Options }
@@ -32,59 +30,6 @@ fn read_settings(options: Options) -> Settings fails Failure {
   }
 }
 
-// Whether a stream goes to a file. A terminal or a socket can be an input too, and come to no harm.
-fn is_redirected(stream: Path) -> Bool {
-  // Printing still has to work on a system that won't say where it goes.
-  (io.stat(stream) catch _ { none }) is some(stat) and stat.kind is :file
-}
-
-// The file that the model goes to.
-fn output_file(options: Options) -> Path? {
-  if options.out is some(out) { return out.path() }
-  if is_redirected("/dev/stdout") { "/dev/stdout" } else { none }
-}
-
-// An input that can't be looked up is reported when it's opened.
-fn messages_go_to_input(options: Options) -> Bool {
-  is_redirected("/dev/stderr")
-    and options.inputs()
-      .any(input => io.is_same_file(input.path(), "/dev/stderr") catch _ { false })
-}
-
-// Whether a save to `out` may take this input for a killed save's leftover, and remove it.
-fn is_leftover(input: Path, out: Path) -> Bool fails io.Error {
-  file = file_details.metadata(input, follow: true) else return false
-  if file.kind is not :file { return false }
-
-  // Where this fails, a save does too, before it removes anything.
-  target = file_details.resolve_link(out) catch io.Error { reason: :denied | :not_folder, .. } {
-    return false
-  }
-
-  // A file that's given as /dev/stdin may have no name.
-  real_path = io.real_path(input) catch io.Error { reason: :missing, .. } { return false }
-
-  // The limit that lets the output be saved covers its hidden files too.
-  path = system.any_path(leftovers.path_like(real_path, target.display()))
-  file_details.metadata(path, follow: false) is some(leftover) and leftover.is_same_file(file)
-}
-
-fn refuse_to_harm_input(options: Options) fails Failure | io.Error {
-  out = output_file(options) else return
-  for input in options.inputs() {
-    if io.is_same_file(input.path(), out) {
-      fail Failure { fault: :cannot_start, message: "the output would replace {input.text()}" }
-    }
-
-    if options.out is not none and is_leftover(input.path(), out) {
-      fail Failure {
-        fault: :cannot_start,
-        message: "saving the output would remove {input.text()}",
-      }
-    }
-  }
-}
-
 // The cores write one at a time, so more than this would only wait, and take memory.
 const max_cores = 8
 
@@ -102,7 +47,7 @@ fn cores_for(input_count: Size) -> Int {
 }
 
 fn run(options: Options, bytes_per_sync: Size) -> Summary fails Failure {
-  refuse_to_harm_input(options) catch io.Error(error) { fail unreadable(error) }
+  guards.refuse_to_harm_input(options) catch io.Error(error) { fail unreadable(error) }
   cores.at_most(cores_for(options.models.size))
   settings = read_settings(options)
   inputs = options.models.map(file => readers.open(file.path())) catch error {
@@ -123,7 +68,9 @@ fn main() -> u8 { run_and_report(bytes_per_sync: 16 << 20) }
 
 fn run_and_report(bytes_per_sync: Size) -> u8 {
   options = cli.read<Options>("joiner") catch error { return cli.report(error) }
-  if messages_go_to_input(options) { return Fault.cannot_start.exit_code }  // It can't say why.
+
+  // It can't say why.
+  if guards.messages_go_to_input(options) { return Fault.cannot_start.exit_code }
 
   summary = run(options, bytes_per_sync) catch failure { return reports.report_failure(failure) }
   reports.report_success(summary, options)
