@@ -1,8 +1,6 @@
 // The command: it opens the files, runs the joiner, and reports how that went.
 import cli
-import cores
 import io
-import unix { Process }
 import ./edge/guards
 import ./edge/outputs
 import ./edge/readers
@@ -12,7 +10,7 @@ import ./moves
 import ./options { Options }
 import ./reports { Failure, Fault, unreadable }
 import ./schema
-import ./threads
+import ./edge/threads
 
 fn read_settings(options: Options) -> Settings fails Failure {
   text = io.read_text(options.schema.path()) catch error { fail unreadable(error) }
@@ -30,31 +28,15 @@ fn read_settings(options: Options) -> Settings fails Failure {
   }
 }
 
-// The cores write one at a time, so more than this would only wait, and take memory.
-const max_cores = 8
-
-// Each core takes a few of the open files that the system allows, and the inputs come first.
-fn cores_for(input_count: Size) -> Int {
-  // A shell passes on one for each <(command). Not every system lists them, and to list them takes
-  // a few more.
-  already_open = io.list_names("/dev/fd").size catch error {
-    if error.reason is :missing { 0 } else { return 1 }
-  }
-
-  wanted = already_open + input_count + 8 * max_cores
-  is_tight = Process.resource_limit(:files) is :ok(limit, _) and wanted > limit
-  if is_tight { 1 } else { max_cores }
-}
-
 fn run(options: Options, bytes_per_sync: Size) -> Summary fails Failure {
   guards.refuse_to_harm_input(options) catch io.Error(error) { fail unreadable(error) }
-  cores.at_most(cores_for(options.models.size))
+  threads.leave_room_for(options.models.size)
   settings = read_settings(options)
   inputs = options.models.map(file => readers.open(file.path())) catch error {
     fail unreadable(error)
   }
 
-  if not inputs.all(input => input.is_small()) { threads.start() }
+  threads.start_for(inputs)
   outputs.write_model(settings, inputs, options.out?.path(), bytes_per_sync) catch error {
     fail match error {
       Unreadable(cause) => unreadable(cause.error)
