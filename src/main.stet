@@ -4,17 +4,21 @@ import io
 import ./edge/guards
 import ./edge/outputs
 import ./edge/readers
+import ./edge/threads
 import ./joiner { Settings, Summary, Unreadable }
 import ./model { BadModel }
 import ./moves
 import ./options { Options }
 import ./reports { Failure, Fault, unreadable }
-import ./schema
-import ./edge/threads
+import ./schema { Schema }
+
+fn read_schema(file: cli.File) -> Schema fails Failure {
+  text = io.read_text(file.path()) catch error { fail unreadable(error) }
+  schema.parse(text) catch bad { fail reports.bad_schema(bad, file) }
+}
 
 fn read_settings(options: Options) -> Settings fails Failure {
-  text = io.read_text(options.schema.path()) catch error { fail unreadable(error) }
-  types = schema.parse(text) catch bad { fail reports.bad_schema(bad, options.schema) }
+  types = read_schema(options.schema)
   each_move = moves.parse(options.move, options.models.size, options.unit, types) catch bad {
     fail reports.bad_move(bad)
   }
@@ -51,7 +55,7 @@ fn main() -> u8 { run_and_report(bytes_per_sync: 16 << 20) }
 fn run_and_report(bytes_per_sync: Size) -> u8 {
   options = cli.read<Options>("joiner") catch error { return cli.report(error) }
 
-  // It can't say why.
+  // This refusal has no message, since that would go into the input.
   if guards.messages_go_to_input(options) { return Fault.cannot_start.exit_code }
 
   summary = run(options, bytes_per_sync) catch failure { return reports.report_failure(failure) }
