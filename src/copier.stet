@@ -40,7 +40,7 @@ pub fn Copier.for_stretch(section: DataSection) -> Copier {
 
   Copier {
     scanner: Lexer.new(),
-    input: Model.new(0, Parser.in_data(section.move is not none)),
+    input: Model.new(0, Parser.in_data(section.transform.has_move())),
     section: section.for_stretch(),
   }
 }

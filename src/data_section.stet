@@ -1,23 +1,19 @@
 // Copies the tokens of a model that come after DATA. This is the plain way, which stretches.stet
 // falls back on, and which its fast way is tested against.
 
-import ./lengths { Scale }
 import ./model { Model }
-import ./moves { Move }
 import ./numbering { Highest, Number, Renumbering }
 import ./problems { Problem }
-import ./rounding { Decimals }
 import ./schema { Schema }
 import ./spelling
+import ./transforms { Transform }
 
 // What a section has to know of some consecutive entities that were copied without it. The numbers
 // are the model's own. `highest` is the highest that the entities define or refer to.
 pub data Tally { count: Size, first: Number, last: Number, highest: Number }
 
 pub type DataSection {
-  pub readonly scale: Scale,
-  pub readonly move: Move?,
-  pub readonly decimals: Decimals?,
+  pub readonly transform: Transform,
   pub readonly renumbering: Renumbering,
   first_defined: Number? = none,
   pub readonly entities: Size = 0,
@@ -28,30 +24,16 @@ pub type DataSection {
 
 // Whether the two make the same changes to any entity.
 pub spec fn DataSection.is_like(self, other: DataSection) -> Bool {
-  @scale == other.scale
-    and @move == other.move
-    and @decimals == other.decimals
-    and @renumbering.is_like(other.renumbering)
+  @transform == other.transform and @renumbering.is_like(other.renumbering)
 }
 
-pub fn DataSection.new(
-  scale: Scale,
-  take renumbering: Renumbering,
-  take move: Move? = none,
-  decimals: Decimals? = none,
-) -> DataSection {
-  DataSection { scale, move, decimals, renumbering }
+pub fn DataSection.new(take transform: Transform, take renumbering: Renumbering) -> DataSection {
+  DataSection { transform, renumbering }
 }
 
 // Returns a section that copies some of the same model's entities, from anywhere after its first.
 pub fn DataSection.for_stretch(self) -> DataSection {
-  DataSection {
-    scale: @scale,
-    move: @move,
-    decimals: @decimals,
-    renumbering: @renumbering,
-    drops_blanks: false,
-  }
+  DataSection { transform: @transform, renumbering: @renumbering, drops_blanks: false }
 }
 
 // Returns the last number that it gave out. Call this once END has been read.
@@ -99,7 +81,8 @@ pub fn DataSection.copy_from(edit self, edit model: Model, schema: Schema, edit 
 
 // The bytes between two changes are copied in one piece.
 fn DataSection.copy_one_walk(edit self, edit model: Model, schema: Schema, edit out: List<u8>) {
-  respells = rounding.respells_lengths(@scale, @decimals)
+  // Asking this for each length would cost a model that's in the output's unit 4% more time.
+  keeps_lengths = @transform.keeps_spelling(axis: none)
   var copied = model.position()
   model.walk(schema, (meaning, bytes, start, end) => {
     match meaning {
@@ -119,14 +102,10 @@ fn DataSection.copy_one_walk(edit self, edit model: Model, schema: Schema, edit 
         spelling.add_reference(@renumbering.refer(number), edit out)
         copied = end
       }
-      :coordinate(axis) if @move?.along(axis) is some(offset) => {
+      :length if keeps_lengths => {}
+      :length | :coordinate(_) => if not @transform.keeps_spelling(meaning.axis()) {
         out.extend(bytes[copied..start])
-        spelling.add_coordinate(bytes[start..end], @scale, offset, @decimals, edit out)
-        copied = end
-      }
-      :length | :coordinate(_) => if respells {
-        out.extend(bytes[copied..start])
-        spelling.add_length(bytes[start..end], @scale, @decimals, edit out)
+        spelling.add_length(bytes[start..end], meaning.axis(), @transform, edit out)
         copied = end
       }
       :frame | :section_end => {

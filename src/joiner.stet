@@ -6,7 +6,7 @@ import system
 import ./copier { Copier }
 import ./data_section { DataSection }
 import ./floors { Floors }
-import ./lengths { Unit }
+import ./lengths { Unit, unscaled }
 import ./lexer { Batch, Lexer, batch_size }
 import ./model { BadModel, Model }
 import ./moves { Move }
@@ -18,6 +18,7 @@ import ./shared_section { SharedSection }
 import ./shared_table { SharedTable }
 import ./spares { Spare, Spares }
 import ./stretches { Chunk, Plan, Workspace }
+import ./transforms { Transform }
 import ./type_table { TypeTable }
 
 // There's a move, or none, for each input.
@@ -25,8 +26,13 @@ pub data Settings {
   schema: Schema,
   unit: Unit,
   moves: List<Move?>,
-  decimals: Decimals? = none,
+  decimals: Decimals?,
   max_shared_bytes: Size,
+}
+
+// It has no scale yet, since only the model says what its unit is.
+fn Settings.transform_for(self, index: Size) -> Transform {
+  Transform { scale: unscaled, move: @moves[index], decimals: @decimals }
 }
 
 pub data Summary { entities: Int, merged: Int, floors: Floors, numbers: ProofOnly<Numbers> }
@@ -84,10 +90,10 @@ pub fn join<I: Input + Owned, O: Output + Owned>(
     invariant waiting.size == index
     invariant every paused in waiting { paused.head.aliases.are_at_most(known.last_given) }
 
-    move = settings.moves[index]
+    transform = settings.transform_for(index)
     var reader = unread, scanner = Lexer.new()
-    var input = Model.new(index, Parser.new(move is not none))
-    var head = SharedSection.new(settings.unit, move, settings.decimals)
+    var input = Model.new(index, Parser.new(transform.has_move()))
+    var head = SharedSection.new(settings.unit, transform)
     while not head.has_ended {
       invariant every paused in waiting { paused.head.aliases.are_at_most(known.last_given) }
 
@@ -142,8 +148,7 @@ fn copy_data_section<I: Input + Owned, O: Output + Owned>(
   }
 
   Paused { reader, scanner, input, head } = take paused
-  section =
-    DataSection.new(head.scale, Renumbering.new(head.aliases, base), head.move, head.decimals)
+  section = DataSection.new(head.transform, Renumbering.new(head.aliases, base))
   copier = Copier.after_shared_section(scanner, input, section, schema, bytes => output.add(bytes))
   var source = Source { input: reader }
   var sink = Sink { copier, output, section: proof_only(section) }
@@ -176,7 +181,7 @@ fn copy_chunks<I: Input + Owned, O: Output + Owned>(
   take sink: Sink<O>,
   plan: Plan,
 ) -> (Sink<O>, Source<I>) fails BadModel | Unreadable | io.Error {
-  // The cores copy ahead with the same numbers, scale, move and decimals as the model's own copier.
+  // The cores copy ahead with the same numbers and transform as the model's own copier.
   proved require sink.section.is_like(plan.section)
   claim if succeeds { result.0.section.is_like(plan.section) }
 

@@ -15,7 +15,7 @@ pub type Model {
   next_token: Size = 0,
 }
 
-pub fn Model.new(index: Size, grammar: Parser = Parser.new()) -> Model { Model { index, grammar } }
+pub fn Model.new(index: Size, grammar: Parser) -> Model { Model { index, grammar } }
 
 pub fn Model.awaits_entity(self) -> Bool { @grammar.awaits_entity() }
 

@@ -3,7 +3,7 @@ import ./lexer { Lexer }
 // Returns the text of each section, and of what follows the last.
 fn sections(text: Str, chunk_size: Int) -> List<Text> {
   types = schema.parse("NOTE(text)")
-  var model = Model.new(7), at = 0, found: List<Text> = [""]
+  var model = Model.new(7, Parser.new(is_moved: false)), at = 0, found: List<Text> = [""]
   var scanner = Lexer.new(), batch = Batch.new()
   while model.has_tokens() or not model.has_last_batch() {
     if not model.has_tokens() {

@@ -6,15 +6,16 @@ import ./amounts { Amount, amount_of, number_at, starts_number }
 import ./coordinates { Coordinates, axis_of }
 import ./digits
 import ./edits { Column, Count, Edits, Sizes, batch_size, lanes }
-import ./lengths { Scale, unscaled }
+import ./lengths { unscaled }
 import ./moves { Axis, Move }
 import ./offsets { Offset }
-import ./rounding { Decimals }
+import ./rounding
 import ./short_lengths { Spelled, Steps }
 import ./short_moves { Wide, WideText }
 import ./short_rounding
 import ./spelling { new_length }
 import ./tile { Tile, max_size }
+import ./transforms { Transform }
 
 // The most bytes that a short coordinate has once it's moved.
 pub const max_text_size = 33
@@ -33,12 +34,18 @@ pub type ShortMove {
     stands_for(@y, @exact.along(:y)),
     stands_for(@z, @exact.along(:z))
 
-pub fn ShortMove.new(scale: Scale, move: Move, decimals: Decimals?) -> ShortMove {
-  claim result.steps.scale == scale, result.steps.decimals() == decimals, result.exact == move
+pub spec fn ShortMove.is_for(self, transform: Transform) -> Bool {
+  transform == Transform { scale: @steps.scale, move: @exact, decimals: @steps.decimals() }
+}
 
+// Returns none if the model isn't moved.
+pub fn ShortMove.of(transform: Transform) -> ShortMove? {
+  claim if result is some(short) { short.is_for(transform) } else { transform.move is none }
+
+  move = try transform.move
   ShortMove {
-    is_scaled: scale != unscaled,
-    steps: short_lengths.steps_of(scale, decimals),
+    is_scaled: transform.scale != unscaled,
+    steps: short_lengths.steps_of(transform.scale, transform.decimals),
     x: wide_offset(move, :x),
     y: wide_offset(move, :y),
     z: wide_offset(move, :z),

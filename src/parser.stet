@@ -31,6 +31,11 @@ pub type Meaning =
   | entity_end
   | section_end  // the semicolon after DATA or END
 
+// The axis that a length is on, if it's a coordinate.
+pub inline fn Meaning.axis(self) -> Axis? {
+  if self is :coordinate(axis) { axis } else { none }
+}
+
 table Expected | description: Str {
   header       | "MODEL"
   unit         | "a unit (mm, cm, m, inch or ft)"
@@ -60,10 +65,10 @@ pub type Parser {
   depth: Int = 0,  // 1 among an entity's fields, and more in a list
 }
 
-pub fn Parser.new(is_moved: Bool = false) -> Parser { Parser { is_moved } }
+pub fn Parser.new(is_moved: Bool) -> Parser { Parser { is_moved } }
 
 // Starts after DATA, and between two entities.
-pub fn Parser.in_data(is_moved: Bool = false) -> Parser {
+pub fn Parser.in_data(is_moved: Bool) -> Parser {
   Parser { expected: :entity, is_moved, is_in_data: true }
 }
 

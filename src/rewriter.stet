@@ -8,77 +8,64 @@ import ./bits { is_marked }
 import ./coordinates { Coordinates }
 import ./digits
 import ./edits { Count, Edits, batch_size }
-import ./lengths { Scale, unscaled }
+import ./lengths { unscaled }
 import ./moved_edits { MovedEdits, ShortMove }
-import ./moves { Move }
 import ./numbering { Highest, Renumbering }
 import ./offsets
 import ./page { Page }
 import ./parser
 import ./problems { Problem }
-import ./rounding { Decimals, respells_lengths }
 import ./short_lengths { Spelled, Steps }
 import ./short_moves { WideText }
 import ./short_references { SharedNumbers, Shift }
 import ./spelling { named_at, new_token, token_end, token_start }
 import ./tile { Masks, Offset, Tile, max_blocks, max_size }
+import ./transforms { Transform }
 
 // What's to be done to one model's numbers.
 pub type Rules {
-  pub readonly scale: Scale,
-  pub readonly decimals: Decimals?,
+  pub readonly transform: Transform,
   steps: Steps?,  // none if the lengths keep their spelling
-  pub readonly move: Move?,
   short_move: ShortMove?,
   pub readonly renumbering: Renumbering,
   shift: Shift,
   shared: SharedNumbers,
 }
   claim if @steps is some(steps) {
-    steps.scale == @scale and steps.decimals() == @decimals and @edits_every_length()
+    steps.scale == @transform.scale
+      and steps.decimals() == @transform.decimals
+      and @edits_every_length()
   } else {
     not @edits_every_length()
   }
-  claim if @short_move is some(short) {
-    short.steps.scale == @scale
-      and short.steps.decimals() == @decimals
-      and @move == some(short.exact)
-  } else {
-    @move is none
-  }
+  claim if @short_move is some(short) { short.is_for(@transform) } else { @transform.move is none }
   claim identical(@shift.renumbering, @renumbering), identical(@shared.renumbering, @renumbering)
 
-pub fn Rules.new(
-  scale: Scale,
-  move: Move?,
-  decimals: Decimals?,
-  renumbering: Renumbering,
-) -> Rules {
-  claim result.scale == scale, result.move == move, result.decimals == decimals
-  claim identical(result.renumbering, renumbering)
+pub fn Rules.new(transform: Transform, renumbering: Renumbering) -> Rules {
+  claim result.transform == transform, identical(result.renumbering, renumbering)
 
   Rules {
-    scale,
-    decimals,
-    steps: if respells_lengths(scale, decimals) {
-      short_lengths.steps_of(scale, decimals)
+    transform,
+    steps: if transform.respells() {
+      short_lengths.steps_of(transform.scale, transform.decimals)
     } else {
       none
     },
-    move,
-    short_move: move.map(offsets => ShortMove.new(scale, offsets, decimals)),
+    short_move: ShortMove.of(transform),
     renumbering,
     shift: short_references.shift_of(renumbering),
     shared: SharedNumbers.new(renumbering),
   }
 }
 
-pub spec fn Rules.edits_every_length(self) -> Bool { @scale != unscaled or @decimals is not none }
+pub spec fn Rules.edits_every_length(self) -> Bool {
+  @transform.scale != unscaled or @transform.decimals is not none
+}
 
 // The offset of the number with this first digit, if it moves.
 spec fn Rules.offset_at(self, coordinates: Coordinates, first_digit: Int) -> offsets.Offset? {
   if not (0 <= first_digit < max_size) { return none }
-  @move?.along(try coordinates.axis_at(first_digit))
+  @transform.move?.along(try coordinates.axis_at(first_digit))
 }
 
 // Every edit takes two bytes.
@@ -144,9 +131,9 @@ pub spec fn rewritten(
     + new_token(
       text,
       last,
-      rules.scale,
+      rules.transform.scale,
       rules.offset_at(coordinates, last),
-      rules.decimals,
+      rules.transform.decimals,
       rules.renumbering,
     )
     + between(text, token_end(text, last), end)
@@ -424,9 +411,9 @@ fn write_long_edit(
         (old out).bytes()[..max(old out.size - sign_size, 0)] + new_token(
           tile.text,
           first_digit,
-          rules.scale,
+          rules.transform.scale,
           rules.offset_at(coordinates, first_digit),
-          rules.decimals,
+          rules.transform.decimals,
           rules.renumbering,
         )
       )
@@ -440,11 +427,8 @@ fn write_long_edit(
     old_number = parser.parse_number(token)
     spelling.add_reference(rules.renumbering.look_up(old_number), edit text)
     highest = max(highest, old_number)
-  } else if coordinates.axis_at(first_digit) is some(axis)
-      and rules.move?.along(axis) is some(offset) {
-    spelling.add_coordinate(token, rules.scale, offset, rules.decimals, edit text)
   } else {
-    spelling.add_length(token, rules.scale, rules.decimals, edit text)
+    spelling.add_length(token, coordinates.axis_at(first_digit), rules.transform, edit text)
   }
 
   out.truncate(out.size - Int(has_sign))

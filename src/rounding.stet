@@ -4,14 +4,8 @@ part proofs/rounding
 
 import ./amounts { Amount, all_digits, amount_of, is_number, shortest }
 import ./exact
-import ./lengths { Scale, unscaled }
 
 pub type Decimals = Int where 0 <= it <= 18
-
-// If not, a length that isn't moved keeps its spelling.
-pub fn respells_lengths(scale: Scale, decimals: Decimals?) -> Bool {
-  scale != unscaled or decimals is not none
-}
 
 pub spec fn rounded(amount: Amount, decimals: Decimals?) -> Amount {
   places = decimals else return amount

@@ -3,16 +3,16 @@
 import ./amounts { amount_of, is_number }
 import ./floors { Floors }
 import ./keys { Value }
-import ./lengths { Scale, Unit, unscaled }
+import ./lengths { Unit, unscaled }
 import ./model { Model }
-import ./moves { Move }
 import ./numbering { Aliases, Number }
 import ./parser { Meaning }
 import ./problems { Problem }
-import ./rounding { Decimals }
+import ./rounding
 import ./schema { Schema }
 import ./shared_table { Key, SharedTable }
 import ./spelling
+import ./transforms { Transform }
 
 // A definition is held back until its end, when it's known whether it's a repeat.
 type Pending {
@@ -24,21 +24,16 @@ type Pending {
 
 pub type SharedSection {
   output_unit: Unit,
-  pub readonly move: Move?,
-  pub readonly decimals: Decimals?,
-  pub readonly scale: Scale = unscaled,
+  pub readonly transform: Transform,
   pub readonly aliases: Aliases = Aliases.new(),
   pub readonly has_ended: Bool = false,
   pending: Pending? = none,
   drops_blanks: Bool = true,  // Whatever is left out takes the blanks after it along.
 }
 
-pub fn SharedSection.new(
-  output_unit: Unit,
-  take move: Move? = none,
-  decimals: Decimals? = none,
-) -> SharedSection {
-  SharedSection { output_unit, move, decimals }
+// The transform's scale is replaced once the model's own unit has been read.
+pub fn SharedSection.new(output_unit: Unit, take transform: Transform) -> SharedSection {
+  SharedSection { output_unit, transform }
 }
 
 // Copies as much of the section as the model has been fed.
@@ -68,7 +63,7 @@ pub fn SharedSection.copy_from(
       @pending = Pending { number }
     } else if edit @pending is some(pending) {
       known.make_room(text.size)
-      pending.add(meaning, text, @scale, @move, @decimals, @aliases)
+      pending.add(meaning, text, @transform, @aliases)
       if meaning is :entity_end {
         (key, joined) = @end_definition(edit known, edit out)
         floors.note(key, schema, index, joined)
@@ -86,7 +81,7 @@ fn SharedSection.copy_between_definitions(
   edit out: List<u8>,
 ) {
   if meaning is :unit(unit) {
-    @scale =
+    @transform.scale =
       lengths.scale_between(unit, @output_unit) else fail Problem.inexact_unit(unit, @output_unit)
   }
 
@@ -132,19 +127,13 @@ fn SharedSection.end_definition(
 }
 
 // What a token adds to a key. A string may come in pieces, which add up to the same.
-spec fn value_of(
-  meaning: Meaning,
-  text: [u8],
-  scale: Scale,
-  move: Move?,
-  aliases: Aliases,
-) -> Value? {
+spec fn value_of(meaning: Meaning, text: [u8], transform: Transform, aliases: Aliases) -> Value? {
   match meaning {
     :blank | :comment => none
     :reference(number) => :reference(aliases.joined.get(number) else 0)
-    :coordinate(axis) if move?.along(axis) is some(offset) =>
-      :number(scale.apply(amount_of(text)).plus(offset.amount()))
-    :length | :coordinate(_) => :number(scale.apply(amount_of(text)))
+    :coordinate(axis) if transform.move?.along(axis) is some(offset) =>
+      :number(transform.scale.apply(amount_of(text)).plus(offset.amount()))
+    :length | :coordinate(_) => :number(transform.scale.apply(amount_of(text)))
     :number => :number(amount_of(text))
     else => if text is [byte] and Value.mark(byte).is_valid() { :mark(byte) } else { :text(text) }
   }
@@ -152,17 +141,9 @@ spec fn value_of(
 
 // The key has no blanks or comments, and has every number in its shortest form. Only the text is
 // rounded, so definitions that differ stay apart even if they're written alike.
-fn Pending.add(
-  edit self,
-  meaning: Meaning,
-  text: [u8],
-  scale: Scale,
-  move: Move?,
-  decimals: Decimals?,
-  aliases: Aliases,
-) {
+fn Pending.add(edit self, meaning: Meaning, text: [u8], transform: Transform, aliases: Aliases) {
   claim if succeeds and (meaning is not :length | :coordinate(_) | :number or is_number(text)) {
-    @key == old @key + (value_of(meaning, text, scale, move, aliases)?.spelled() else [])
+    @key == old @key + (value_of(meaning, text, transform, aliases)?.spelled() else [])
   }
 
   claim if succeeds {
@@ -176,9 +157,9 @@ fn Pending.add(
   claim if succeeds
       and meaning is :length | :coordinate(_)
       and is_number(text)
-      and decimals is not none {
-    value_of(meaning, text, scale, move, aliases) is some(:number(exact))
-      and @text == old @text + rounding.written(exact, decimals)
+      and transform.decimals is not none {
+    value_of(meaning, text, transform, aliases) is some(:number(exact))
+      and @text == old @text + rounding.written(exact, transform.decimals)
   }
 
   match meaning {
@@ -188,24 +169,19 @@ fn Pending.add(
       spelling.add_reference(joined, edit @text)
       spelling.add_reference(joined, edit @key)
     }
-    :coordinate(axis) if move?.along(axis) is some(offset) => {
-      start = @text.size
-      spelling.add_coordinate(text, scale, offset, none, edit @text)
-      @key.extend(@text[start..])
-      proof rounding.text_rounds_as_amount(
-        scale.apply(amount_of(text)).plus(offset.amount()),
-        decimals,
-      )
-      rounding.round(start, decimals, edit @text)
-    }
     :length | :coordinate(_) => {
-      if rounding.respells_lengths(scale, decimals) {
-        spelling.add_length(text, scale, decimals, edit @text)
-      } else {
+      (in_key, in_text) = (@key.size, @text.size)
+      spelling.add_unrounded(text, meaning.axis(), transform, edit @key)
+      if transform.keeps_spelling(meaning.axis()) {
         @text.extend(text)
-      }
+      } else {
+        @text.extend(@key[in_key..])
+        proof if value_of(meaning, text, transform, aliases) is some(:number(exact)) {
+          rounding.text_rounds_as_amount(exact, transform.decimals)
+        }
 
-      scale.add_scaled(text, edit @key)
+        rounding.round(in_text, transform.decimals, edit @text)
+      }
     }
     :number => {
       @text.extend(text)

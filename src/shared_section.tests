@@ -1,5 +1,6 @@
 import ./lexer { Batch, Lexer }
 import ./model { BadModel }
+import ./parser { Parser }
 
 const sample_schema = """
   shared SITE(name)
@@ -12,7 +13,8 @@ fn kept(sections: [Str], max_bytes: Size = 1000) -> Text {
   types = schema.parse(sample_schema)
   var known = SharedTable.new(max_bytes), floors = Floors.new(), out = List<u8>()
   for index, text in sections {
-    var input = Model.new(index), section = SharedSection.new(:mm)
+    var input = Model.new(index, Parser.new(is_moved: false))
+    var section = SharedSection.new(:mm, Transform { scale: unscaled, move: none, decimals: none })
     var scanner = Lexer.new(), batch = Batch.new()
     scanner.scan(copy "MODEL {text}DATA;".bytes, edit batch)
     input.feed(edit batch)

@@ -220,7 +220,7 @@ pub spec fn Steps.decimals(self) -> Decimals? {
   if @rounding is some(wanted) { wanted.decimals } else { none }
 }
 
-pub fn steps_of(scale: Scale, decimals: Decimals? = none) -> Steps {
+pub fn steps_of(scale: Scale, decimals: Decimals?) -> Steps {
   claim result.scale == scale, result.decimals() == decimals
 
   var multiplier = Int(scale.multiplier), places_right = -scale.places

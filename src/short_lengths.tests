@@ -7,7 +7,7 @@ fn converted(number: Str, scale: Scale) -> List<u8>? {
   (parsed, size) = parse(text.load_le64(0), text.load_le64(8), text.load_le64(16))
   expect parsed.lost != 0 or size == u64(number.size)
 
-  steps = steps_of(scale)
+  steps = steps_of(scale, decimals: none)
   var length = parsed
   if steps.places_right > 0 { length = length.move_point_right(steps.places_right) }
   if steps.places_right < 0 { length = length.move_point_left(-steps.places_right) }

@@ -1,12 +1,14 @@
 // Writes the kinds of token that a join changes.
 
-import ./amounts { amount_of, is_number, number_at }
+import ./amounts { Amount, amount_of, is_number, number_at, shortest }
 import ./lengths { Scale }
 import ./lexer { max_word_size }
+import ./moves { Axis }
 import ./numbering { Number, Renumbering }
 import ./offsets { Offset }
 import ./problems { Problem }
 import ./rounding { Decimals, written }
+import ./transforms { Transform }
 
 // Where the reference or the number with this first digit starts, counting its # or minus sign.
 pub spec fn token_start(text: [u8], first_digit: Int) -> Int {
@@ -40,8 +42,16 @@ pub spec fn new_token(
 
 // It's converted, then moved, and then rounded.
 pub spec fn new_length(number: [u8], scale: Scale, offset: Offset?, decimals: Decimals?) -> [u8] {
+  written(new_amount(number, scale, offset), decimals)
+}
+
+spec fn new_amount(number: [u8], scale: Scale, offset: Offset?) -> Amount {
   converted = scale.apply(amount_of(number))
-  written(if offset is some(by) { converted.plus(by.amount()) } else { converted }, decimals)
+  if offset is some(by) { converted.plus(by.amount()) } else { converted }
+}
+
+spec fn offset_of(transform: Transform, axis: Axis?) -> Offset? {
+  if transform.move is some(move) and axis is some(known) { move.along(known) } else { none }
 }
 
 pub inline fn add_reference(number: Number, edit out: List<u8>) {
@@ -51,52 +61,45 @@ pub inline fn add_reference(number: Number, edit out: List<u8>) {
   out.extend_number(number, 10)
 }
 
-// The limit is checked again, so that the joined model can be joined in its turn. That's done
-// before any rounding, so that the same joins are refused with it and without.
-pub inline fn add_length(length: [u8], scale: Scale, decimals: Decimals?, edit out: List<u8>)
+// Adds a length as the joined model has it. It has an axis only if it's a coordinate.
+pub inline fn add_length(length: [u8], axis: Axis?, transform: Transform, edit out: List<u8>)
     fails Problem {
+  spec offset = offset_of(transform, axis)
+  spec unrounded = shortest(new_amount(length, transform.scale, offset))
   claim if is_number(length) {
     if succeeds {
-      out == old out + new_length(length, scale, none, decimals)
+      out == old out + new_length(length, transform.scale, offset, transform.decimals)
     } else {
-      out == old out + scale.spelling(length)
+      out == old out + unrounded
     }
   }
 
-  claim if is_number(length) { fails == (scale.spelling(length).size > max_word_size) }
+  claim if is_number(length) { fails == (unrounded.size > max_word_size) }
 
   start = out.size
-  scale.add_scaled(length, edit out)
-  if out.size - start > max_word_size { fail :converted_too_long }
-  proof rounding.text_rounds_as_amount(scale.apply(amount_of(length)), decimals)
-  rounding.round(start, decimals, edit out)
+  add_unrounded(length, axis, transform, edit out)
+  proof rounding.text_rounds_as_amount(
+    new_amount(length, transform.scale, offset),
+    transform.decimals,
+  )
+  rounding.round(start, transform.decimals, edit out)
 }
 
-pub fn add_coordinate(
-  number: [u8],
-  scale: Scale,
-  offset: Offset,
-  decimals: Decimals?,
-  edit out: List<u8>,
-) fails Problem {
-  claim if is_number(number) {
-    if succeeds {
-      out == old out + new_length(number, scale, offset, decimals)
-    } else {
-      out == old out + offset.spelling(number, scale)
-    }
-  }
-
-  claim if is_number(number) {
-    fails == (offset.spelling(number, scale).size > max_word_size)
+// The limit is checked again, so that the joined model can be joined in its turn. That's done
+// before any rounding, so that the same joins are refused with it and without.
+pub inline fn add_unrounded(length: [u8], axis: Axis?, transform: Transform, edit out: List<u8>)
+    fails Problem {
+  spec text = shortest(new_amount(length, transform.scale, offset_of(transform, axis)))
+  claim if is_number(length) {
+    out == old out + text and fails == (text.size > max_word_size)
   }
 
   start = out.size
-  offset.add_moved(number, scale, edit out)
-  if out.size - start > max_word_size { fail :moved_too_long }
-  proof rounding.text_rounds_as_amount(
-    scale.apply(amount_of(number)).plus(offset.amount()),
-    decimals,
-  )
-  rounding.round(start, decimals, edit out)
+  if transform.offset_along(axis) is some(offset) {
+    offset.add_moved(length, transform.scale, edit out)
+    if out.size - start > max_word_size { fail :moved_too_long }
+  } else {
+    transform.scale.add_scaled(length, edit out)
+    if out.size - start > max_word_size { fail :converted_too_long }
+  }
 }

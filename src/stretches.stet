@@ -25,18 +25,15 @@ pub type Plan {
   pub readonly schema: read Schema,
   types: read TypeTable,
 }
-  // The fast way and the plain way work from the same scale, move, decimals and numbers.
-  claim @rules.scale == @section.scale,
-    @rules.move == @section.move,
-    @rules.decimals == @section.decimals
-  claim @rules.renumbering.is_like(@section.renumbering)
+  // The fast way and the plain way work from the same transform and numbers.
+  claim @rules.transform == @section.transform, @rules.renumbering.is_like(@section.renumbering)
 
 pub fn Plan.new(section: DataSection, schema: Schema, types: TypeTable) -> Plan {
   claim result.section.is_like(section)
 
   Plan {
     section: section.for_stretch(),
-    rules: Rules.new(section.scale, section.move, section.decimals, section.renumbering),
+    rules: Rules.new(section.transform, section.renumbering),
     schema,
     types,
   }
@@ -228,7 +225,7 @@ fn Workspace.copy_tile(
   }
 
   if not (@tile.load(bytes) and @entities.check(@tile, plan.schema, plan.types)) { return false }
-  if not @coordinates.find(@tile, edit @entities, plan.rules.move) { return false }
+  if not @coordinates.find(@tile, edit @entities, plan.rules.transform.move) { return false }
   if @entities.first <= section.renumbering.last_defined { return false }
 
   proof only_numbers_move(@tile, @coordinates, bytes)

@@ -5,11 +5,15 @@ import ./moves { Move }
 import ./numbering { Aliases, Renumbering }
 import ./offsets { Offset }
 import ./rounding { Decimals }
+import ./transforms { Transform }
 
 // Returns the stretch of a chunk in meters, whose numbers are to go up by 100.
 fn ahead(chunk: Str) -> Text {
   scale = lengths.scale_between(:m, :mm) else panic("they're metric")
-  section = DataSection.new(scale, Renumbering.new(Aliases.new(), 100))
+  section = DataSection.new(
+    Transform { scale, move: none, decimals: none },
+    Renumbering.new(Aliases.new(), 100),
+  )
   types = schema.parse(sample_schema)
   var workspace = Workspace.new(), out = Page.new()
   stretch = workspace.copy_stretch(chunk, Plan.new(section, types, TypeTable.new(types)), edit out)
@@ -162,7 +166,10 @@ fn any_sample(
   }
 
   renumbering = Renumbering.new(aliases, sim.one_of(edges))
-  Sample { section: DataSection.new(scale, renumbering, move, decimals), text: text.into_bytes() }
+  Sample {
+    section: DataSection.new(Transform { scale, move, decimals }, renumbering),
+    text: text.into_bytes(),
+  }
 }
 
 // Returns how many bytes the fast way took.
@@ -224,7 +231,10 @@ test "the two agree on any byte at any place in an entity" {
   set_time_limit(120s)
   schema = schema.parse(varied_schema)
   scale = lengths.scale_between(:ft, :mm) else panic("it's metric")
-  section = DataSection.new(scale, Renumbering.new(Aliases.new(), 7))
+  section = DataSection.new(
+    Transform { scale, move: none, decimals: none },
+    Renumbering.new(Aliases.new(), 7),
+  )
   whole = "#4=WALL_2(B,-1.5,(#5,'a'),$);".bytes
   at = each(0..whole.size)
   for byte in 0..256 {
@@ -237,7 +247,10 @@ test "the two take the same fields for points, among all the small ones" {
   set_time_limit(120s)
   schema = schema.parse(varied_schema)
   move = moves.parse(["1=1m,2m,3m"], 1, :mm, schema)[0]
-  section = DataSection.new(lengths.unscaled, Renumbering.new(Aliases.new(), 0), move)
+  section = DataSection.new(
+    Transform { scale: lengths.unscaled, move, decimals: none },
+    Renumbering.new(Aliases.new(), 0),
+  )
   for field in all_values(each(1..=6)) {
     text = "{" ".repeat(48)}#1=PIPE({field},1,{field});".into_bytes()
     var copier = Copier.for_stretch(section), is_taken = true
@@ -265,7 +278,10 @@ fn all_items(size: Int) -> List<Text> {
 test "a tile may be full of numbers that grow" {
   schema = schema.parse(varied_schema)
   scale = lengths.scale_between(:ft, :mm) else panic("it's metric")
-  section = DataSection.new(scale, Renumbering.new(Aliases.new(), each(99_999_998, 1 << 59)))
+  section = DataSection.new(
+    Transform { scale, move: none, decimals: none },
+    Renumbering.new(Aliases.new(), each(99_999_998, 1 << 59)),
+  )
   value = each("9,", "#1,", "{"9".repeat(60)},")
   values = value.repeat((tile.max_size - 30) / value.size)
   text = if value == "#1," { "#1=WALL_2(({values}1),1,1,1);" } else { "#1=A(({values}1),1);" }
@@ -276,7 +292,10 @@ test "a tile may be full of coordinates that grow" {
   schema = schema.parse(varied_schema)
   by = each("-9999999999999999.999999999999999", "9".repeat(200))
   move = moves.parse(["1={by}mm,0,0"], 1, :mm, schema)[0]
-  section = DataSection.new(lengths.unscaled, Renumbering.new(Aliases.new(), 0), move)
+  section = DataSection.new(
+    Transform { scale: lengths.unscaled, move, decimals: none },
+    Renumbering.new(Aliases.new(), 0),
+  )
   text = "#1=A(({"9,".repeat((tile.max_size - 30) / 2)}1),1);"
   expect compare_ways(Sample { section, text: copy text.bytes }, schema) == text.size
 }
@@ -285,7 +304,8 @@ test "the two agree on a coordinate of any size, as far from the origin as a sur
   schema = schema.parse(varied_schema)
   scale = lengths.scale_between(each(:mm, :m), :mm) else panic("it's metric")
   move = moves.parse(["1=-5000000.5m,0.001mm,0"], 1, :mm, schema)[0]
-  section = DataSection.new(scale, Renumbering.new(Aliases.new(), 0), move)
+  section =
+    DataSection.new(Transform { scale, move, decimals: none }, Renumbering.new(Aliases.new(), 0))
   whole = each("123456789012345678", "000000000999999999")
   for whole_size in 1..=18 {
     for places in 0..=17 {
@@ -301,7 +321,10 @@ test "the two agree where rounding adds a digit, or leaves a zero" {
   schema = schema.parse(varied_schema)
   move = each(none, moves.parse(["1=0.5mm,0,0"], 1, :mm, schema)[0])
   decimals = each(0, 7, 8, 15, 16)
-  section = DataSection.new(lengths.unscaled, Renumbering.new(Aliases.new(), 0), move, decimals)
+  section = DataSection.new(
+    Transform { scale: lengths.unscaled, move, decimals },
+    Renumbering.new(Aliases.new(), 0),
+  )
   for whole in ["0", "9", "9".repeat(8), "9".repeat(15), "9".repeat(16)] {
     for digit in ["0", "9"] {
       numbers = List.filled_by(18, places => "{whole}.{digit.repeat(places)}5").join(",-")
@@ -316,7 +339,8 @@ test "the fast way too declines a length that's too long before it's rounded" {
   schema = schema.parse(varied_schema)
   scale = lengths.scale_between(:mm, :m) else panic("it's metric")
   move = each(none, moves.parse(["1=1m,0,0"], 1, :m, schema)[0])
-  section = DataSection.new(scale, Renumbering.new(Aliases.new(), 0), move, 1)
+  section =
+    DataSection.new(Transform { scale, move, decimals: 1 }, Renumbering.new(Aliases.new(), 0))
   text = "#1=A(0.{"1".repeat(253)},1);"
   expect compare_ways(Sample { section, text: copy text.bytes }, schema) == 0
 }

@@ -10,6 +10,7 @@ test "a file that can't be saved at first isn't taken for a stream"
     schema: schema.parse(sample_schema),
     unit: :mm,
     moves: [none],
+    decimals: none,
     max_shared_bytes: 99,
   }
 

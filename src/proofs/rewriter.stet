@@ -59,9 +59,9 @@ spec fn Job.token_at(self, start: Int) -> [u8] {
   new_token(
     @text,
     start,
-    @rules.scale,
+    @rules.transform.scale,
     @rules.offset_at(@coordinates, start),
-    @rules.decimals,
+    @rules.transform.decimals,
     @rules.renumbering,
   )
 }
