@@ -15,7 +15,7 @@ pub spec fn marked_between(masks: [u64], from: Int, to: Int) -> [Int] {
   range_list(from, to).filter(at => is_marked(masks, at))
 }
 
-// The offsets of all the marked bytes, in order.
+// The positions of all the marked bytes, in order.
 pub spec fn all_marked(masks: [u64]) -> [Int] {
   claim every at in result { is_marked(masks, at) }
   claim every at in 0..masks.size * block_size {
@@ -25,10 +25,10 @@ pub spec fn all_marked(masks: [u64]) -> [Int] {
   marked_between(masks, 0, masks.size * block_size)
 }
 
-// Whether the first `count` offsets are these.
-pub spec fn lists(offsets: [u16], wanted: [Int], count: Int) -> Bool {
-  0 <= count <= min(offsets.size, wanted.size)
-    and every index in 0..count { offsets[index] == wanted[index] }
+// Whether the first `count` positions are these.
+pub spec fn lists(positions: [u16], wanted: [Int], count: Int) -> Bool {
+  0 <= count <= min(positions.size, wanted.size)
+    and every index in 0..count { positions[index] == wanted[index] }
 }
 
 pub inline fn below(bit: Bit) -> u64 {
@@ -90,24 +90,24 @@ pub inline fn deposit(edit flags: u64, edit marks: u64, count: Size) -> u64 {
   placed
 }
 
-// Stores the offsets of the marked bytes, and returns how many there are. It stores `at_once` for
+// Stores the positions of the marked bytes, and returns how many there are. It stores `at_once` for
 // a block whether it has them or not, so that a block with fewer costs no mispredicted branch.
-pub inline fn list_offsets(marked: [u64], at_once: Size, edit offsets: [u16]) -> Size {
-  claim result == all_marked(marked).size, lists(offsets, all_marked(marked), result)
+pub inline fn list_positions(marked: [u64], at_once: Size, edit positions: [u16]) -> Size {
+  claim result == all_marked(marked).size, lists(positions, all_marked(marked), result)
 
   var count: Size = 0
   for block, all_marks in marked {
     invariant count == marked_between(marked, 0, block * block_size).size
-    invariant lists(offsets, marked_between(marked, 0, block * block_size), count)
+    invariant lists(positions, marked_between(marked, 0, block * block_size), count)
 
     start = u16(block * block_size)
     spec wanted = marked_between(marked, 0, (block + 1) * block_size)
     proof one_more_block(marked, block)
     var marks = all_marks, filled = count
     loop {
-      invariant is_listed(offsets, wanted, filled, marks, start)
+      invariant is_listed(positions, wanted, filled, marks, start)
 
-      list_some(start, edit marks, edit offsets[filled..filled + at_once])
+      list_some(start, edit marks, edit positions[filled..filled + at_once])
 
       if marks == 0 { break }
       filled += at_once
@@ -123,15 +123,15 @@ pub inline fn list_offsets(marked: [u64], at_once: Size, edit offsets: [u16]) ->
 inline fn list_some(start: u16, edit marks: u64, edit slots: [u16]) {
   proved require start <= u16.max_value() - (block_size - 1)
 
-  spec wanted = offsets_in(old marks, start)
+  spec wanted = positions_in(old marks, start)
   claim is_listed(slots, wanted, slots.size, marks, start)
 
   for k in 0..slots.size {
     invariant is_listed(slots, wanted, k, marks, start)
 
     prove if marks != 0 {
-      offsets_in(marks, start)[0] == start + marks.trailing_zeros()
-        and offsets_in(marks, start)[1..] == offsets_in(marks & (marks -% 1), start)
+      positions_in(marks, start)[0] == start + marks.trailing_zeros()
+        and positions_in(marks, start)[1..] == positions_in(marks & (marks -% 1), start)
     }
 
     slots[k] = start +% u16(marks.trailing_zeros())

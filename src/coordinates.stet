@@ -48,23 +48,23 @@ pub spec fn Coordinates.are_numbers_of(self, tile: Tile) -> Bool {
 }
 
 // Takes entities that have been checked. Returns false if the parser would refuse any point.
-pub fn Coordinates.find(edit self, tile: Tile, edit entities: Entities, move: Move?) -> Bool {
+pub fn Coordinates.find(edit self, tile: Tile, edit entities: Entities, any_move: Move?) -> Bool {
   claim @are_numbers_of(tile)
 
   @ones.fill(0)
   @twos.fill(0)
-  offsets = move else return true
+  move = any_move else return true
   for axis in Axis.all {
     invariant @are_numbers_of(tile)
 
-    if offsets.along(axis) is none { continue }
+    if move.along(axis) is none { continue }
 
     entities.find_fields(tile, axis.mark, edit @in_fields)
     for block in 0..tile.blocks { @add(axis, block, tile.numbers[block] & @in_fields[block]) }
   }
 
   entities.find_fields(tile, :points, edit @in_fields)
-  @find_in_points(tile, offsets)
+  @find_in_points(tile, move)
 }
 
 inline fn Coordinates.add(edit self, axis: Axis, block: Int, numbers: u64) {

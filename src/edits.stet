@@ -102,21 +102,21 @@ pub spec fn Edit.is_right(
     }
 }
 
-// Takes the offsets of the first digits. Returns the highest short reference, or 0.
-pub fn Edits.compute(edit self, tile: Tile, offsets: [u16], steps: Steps?, shift: Shift) -> Int {
-  require offsets.size <= batch_size
-  proved require every offset in offsets { starts_number(tile.text, offset) }
+// Takes the positions of the first digits. Returns the highest short reference, or 0.
+pub fn Edits.compute(edit self, tile: Tile, positions: [u16], steps: Steps?, shift: Shift) -> Int {
+  require positions.size <= batch_size
+  proved require every position in positions { starts_number(tile.text, position) }
 
   // Any new text is the one that the plain way gives.
-  claim every index, offset in offsets {
-    @at(index).is_right(tile.text, offset, steps, shift.renumbering)
+  claim every index, position in positions {
+    @at(index).is_right(tile.text, position, steps, shift.renumbering)
   }
 
-  claim every index in 0..offsets.size { number_in(@old_number[index]) <= result }
+  claim every index in 0..positions.size { number_in(@old_number[index]) <= result }
 
-  padded = offsets.size.round_up(lanes)
-  @gather(tile, offsets)
-  @byte_before[offsets.size..padded].fill(0)
+  padded = positions.size.round_up(lanes)
+  @gather(tile, positions)
+  @byte_before[positions.size..padded].fill(0)
   spec gathered = self
   highest = if steps is some(needed) {
     @convert(padded, needed)
@@ -126,20 +126,20 @@ pub fn Edits.compute(edit self, tile: Tile, offsets: [u16], steps: Steps?, shift
     @spell_references(padded, shift)
   }
 
-  prove every index, offset in offsets {
-    @at(index).is_right(tile.text, offset, steps, shift.renumbering)
+  prove every index, position in positions {
+    @at(index).is_right(tile.text, position, steps, shift.renumbering)
   } by {
-    prove gathered.old_text(index) == text_at(tile.text, offset)
+    prove gathered.old_text(index) == text_at(tile.text, position)
     if steps is some(needed) {
-      either_kind_is_right(@at(index), tile.text, offset, needed, shift)
+      either_kind_is_right(@at(index), tile.text, position, needed, shift)
     } else {
-      reference_is_right(@at(index), tile.text, offset, shift)
+      reference_is_right(@at(index), tile.text, position, shift)
     }
   }
 
   prove every index in 0..padded { are_digits(@old_number[index]) } by {
-    prove if index < offsets.size {
-      @at(index).is_right(tile.text, offsets[index], steps, shift.renumbering)
+    prove if index < positions.size {
+      @at(index).is_right(tile.text, positions[index], steps, shift.renumbering)
     }
   }
 
@@ -154,32 +154,32 @@ pub spec fn is_read(length: Short, old_size: Int, number: [u8], steps: Steps) ->
 }
 
 // Only reads and converts the numbers, for a caller that will add to them.
-pub fn Edits.read_lengths(edit self, tile: Tile, offsets: [u16], steps: Steps) {
-  require offsets.size <= batch_size
-  proved require every offset in offsets { starts_number(tile.text, offset) }
+pub fn Edits.read_lengths(edit self, tile: Tile, positions: [u16], steps: Steps) {
+  require positions.size <= batch_size
+  proved require every position in positions { starts_number(tile.text, position) }
 
-  claim every index, offset in offsets {
-    is_read(@short_at(index), @old_size[index], number_at(tile.text, offset), steps)
+  claim every index, position in positions {
+    is_read(@short_at(index), @old_size[index], number_at(tile.text, position), steps)
   }
 
-  @gather(tile, offsets)
-  @convert(offsets.size.round_up(lanes), steps)
-  prove every index, offset in offsets {
-    is_read(@short_at(index), @old_size[index], number_at(tile.text, offset), steps)
+  @gather(tile, positions)
+  @convert(positions.size.round_up(lanes), steps)
+  prove every index, position in positions {
+    is_read(@short_at(index), @old_size[index], number_at(tile.text, position), steps)
   } by {
-    length_is_read(@short_at(index), @old_size[index], tile.text, offset, steps)
+    length_is_read(@short_at(index), @old_size[index], tile.text, position, steps)
   }
 }
 
-fn Edits.gather(edit self, tile: Tile, offsets: [u16]) {
-  require offsets.size <= batch_size
+fn Edits.gather(edit self, tile: Tile, positions: [u16]) {
+  require positions.size <= batch_size
 
-  claim every index, offset in offsets {
-    0 < offset <= max_size and @old_text(index) == text_at(tile.text, offset)
+  claim every index, position in positions {
+    0 < position <= max_size and @old_text(index) == text_at(tile.text, position)
   }
 
-  for index, offset in offsets {
-    start = Int(offset)
+  for index, position in positions {
+    start = Int(position)
     if not (0 < start <= max_size) { panic("a digit is inside the tile") }
     @byte_before[index] = tile.text[start - 1]
     @whole[index] = tile.text.load_le64(start)

@@ -8,7 +8,7 @@ import ./numbering { Number }
 import ./schema { Mark, Schema }
 import ./short_lengths
 import ./spelling { named_at }
-import ./tile { Masks, Offset, Tile, max_blocks, max_size }
+import ./tile { Masks, Position, Tile, max_blocks, max_size }
 import ./type_table { TypeTable, max_fields, max_heading }
 
 // A tile takes even (); for an entity, and every field takes two bytes.
@@ -21,7 +21,7 @@ pub type Entities {
   pub readonly first: Number = 1,
   pub readonly last: Number = 1,
   pub readonly lengths: Masks = [0; max_blocks],  // at the first digit
-  offsets: [u16; most_entities + entities_at_once] = [0; most_entities + entities_at_once],
+  positions: [u16; most_entities + entities_at_once] = [0; most_entities + entities_at_once],
   fields_before: [u16; max_blocks + 1] = [0; max_blocks + 1],  // for each block
 
   // Each field's mark, as its flag. The tile's fields are counted from 1 here.
@@ -64,22 +64,22 @@ pub fn Entities.check(edit self, tile: Tile, schema: Schema, types: TypeTable) -
   @check_numbers(tile) and @check_types(tile, schema, types) and @find_lengths(tile)
 }
 
-// It also moves each offset on, from the entity's start to the name of its type.
+// It also moves each position on, from the entity's start to the name of its type.
 simd fn Entities.check_numbers(edit self, tile: Tile) -> Bool {
   claim if result { rise(tile, @first, @last) }
 
-  @count = bits.list_offsets(tile.entities[..tile.blocks], entities_at_once, edit @offsets)
+  @count = bits.list_positions(tile.entities[..tile.blocks], entities_at_once, edit @positions)
   spec starts = bits.all_marked(tile.entities[..tile.blocks])
   var previous = 0
-  for index, edit offset in @offsets[..@count] {
-    invariant every later in index..@count { @offsets[later] == starts[later] }
+  for index, edit position in @positions[..@count] {
+    invariant every later in index..@count { @positions[later] == starts[later] }
     invariant index == 0 or @first <= previous
     invariant every done in 0..index { is_within(tile.text, starts[done], @first, previous) }
     invariant every done in 0..index {
       every earlier in 0..done { are_in_order(tile.text, starts[earlier], starts[done]) }
     }
 
-    start: Offset = offset
+    start: Position = position
 
     // Nearly always, the number is short and the name follows its equals sign at once.
     word = digits.toggle_text(tile.text.load_le64(start + 1))
@@ -100,7 +100,7 @@ simd fn Entities.check_numbers(edit self, tile: Tile) -> Bool {
     if number <= previous { return false }
     if index == 0 { @first = number }
     previous = number
-    offset = u16(name)
+    position = u16(name)
   }
 
   proof bits.marks_are_in_order(tile.entities[..tile.blocks], tile.blocks * block_size)
@@ -117,7 +117,7 @@ simd fn Entities.check_types(edit self, tile: Tile, schema: Schema, types: TypeT
 
   var expected_fields = 0
   for index in 0..@count {
-    name = Int(@offsets[index])
+    name = Int(@positions[index])
     block = name / block_size
     fields =
       @fields_before[block] + (tile.fields[block] & bits.below(name % block_size)).count_ones()
@@ -135,7 +135,7 @@ simd fn Entities.check_types(edit self, tile: Tile, schema: Schema, types: TypeT
 }
 
 // Returns the number of the definition that starts here, and where its type's name is.
-fn read_heading(tile: Tile, start: Offset) -> (Number, Offset)? {
+fn read_heading(tile: Tile, start: Position) -> (Number, Position)? {
   claim if result is some((number, _)) { is_within(tile.text, start, number, number) }
 
   if tile.text[start] != '#' { return none }
@@ -152,7 +152,7 @@ const of_names = ascii_set_where(byte => byte is 'A'..='Z' | 'a'..='z' | '0'..='
 fn Entities.note_fields(
   edit self,
   tile: Tile,
-  name: Offset,
+  name: Position,
   schema: Schema,
   fields_before: Size,
 ) -> Size? {

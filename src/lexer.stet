@@ -162,9 +162,9 @@ pub fn Batch.new() -> Batch { Batch {} }
 
 pub fn Batch.tokens(self) -> [Token] { @slots[..@count] }
 
-// Returns the line of the input that this offset of the batch is on.
-pub fn Batch.line_at(self, offset: Size) -> Int {
-  @lines_before + count_lines(@bytes[..offset]) + 1
+// Returns the line of the input that this position in the batch is on.
+pub fn Batch.line_at(self, position: Size) -> Int {
+  @lines_before + count_lines(@bytes[..position]) + 1
 }
 
 pub type Lexer {

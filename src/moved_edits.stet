@@ -130,59 +130,59 @@ pub spec fn MovedEdit.is_right(self, text: [u8], start: Int, move: ShortMove) ->
       ))
 }
 
-// Takes the offsets of the first digits. It moves the other edits too, which is quicker than
+// Takes the positions of the first digits. It moves the other edits too, which is quicker than
 // leaving them out.
 pub fn MovedEdits.compute(
   edit self,
   tile: Tile,
-  offsets: [u16],
+  positions: [u16],
   coordinates: Coordinates,
   move: ShortMove,
 ) {
-  require offsets.size <= batch_size
-  proved require every offset in offsets { starts_number(tile.text, offset) }
+  require positions.size <= batch_size
+  proved require every position in positions { starts_number(tile.text, position) }
 
   // Any new text is the one that the plain way gives.
-  claim every index, offset in offsets {
-    0 < offset < max_size
-      and @codes[index] == coordinates.code_at(offset)
-      and @at(index).is_right(tile.text, offset, move)
+  claim every index, position in positions {
+    0 < position < max_size
+      and @codes[index] == coordinates.code_at(position)
+      and @at(index).is_right(tile.text, position, move)
   }
 
-  @gather(tile, offsets, coordinates, move.is_scaled)
-  prove every index in 0..offsets.size { starts_number(tile.text, @rest_starts[index]) } by {
-    top_is_split_off(tile.text, offsets[index], move.is_scaled)
+  @gather(tile, positions, coordinates, move.is_scaled)
+  prove every index in 0..positions.size { starts_number(tile.text, @rest_starts[index]) } by {
+    top_is_split_off(tile.text, positions[index], move.is_scaled)
   }
 
-  @rests.read_lengths(tile, @rest_starts[..offsets.size], move.steps)
-  @move_and_spell(offsets.size.round_up(lanes), move)
-  prove every index, offset in offsets { @at(index).is_right(tile.text, offset, move) } by {
-    moved_is_right(@at(index), @length_at(index), @rests.old_size[index], tile.text, offset, move)
+  @rests.read_lengths(tile, @rest_starts[..positions.size], move.steps)
+  @move_and_spell(positions.size.round_up(lanes), move)
+  prove every index, position in positions { @at(index).is_right(tile.text, position, move) } by {
+    moved_is_right(@at(index), @length_at(index), @rests.old_size[index], tile.text, position, move)
   }
 }
 
 simd fn MovedEdits.gather(
   edit self,
   tile: Tile,
-  offsets: [u16],
+  positions: [u16],
   coordinates: Coordinates,
   is_scaled: Bool,
 ) {
-  require offsets.size <= batch_size
+  require positions.size <= batch_size
 
-  claim every index, offset in offsets {
-    @has_gathered(index, tile.text, offset, coordinates, is_scaled)
+  claim every index, position in positions {
+    @has_gathered(index, tile.text, position, coordinates, is_scaled)
   }
 
-  for index, offset in offsets {
-    start = Int(offset)
+  for index, position in positions {
+    start = Int(position)
     if not (0 < start < max_size) { panic("a digit is inside the tile") }
     (top, top_size) = top_at(tile.text, start, is_scaled)
     @codes[index] = coordinates.code_at(start)
     @old_sign_size[index] = u64(tile.text[start - 1] == '-')
     @old_top[index] = top
     @old_top_size[index] = top_size
-    @rest_starts[index] = offset + u16(top_size)
+    @rest_starts[index] = position + u16(top_size)
   }
 }
 

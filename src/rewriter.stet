@@ -11,7 +11,7 @@ import ./edits { Count, Edits, batch_size }
 import ./lengths { unscaled }
 import ./moved_edits { MovedEdits, ShortMove }
 import ./numbering { Highest, Renumbering }
-import ./offsets
+import ./offsets { Offset }
 import ./page { Page }
 import ./parser
 import ./problems { Problem }
@@ -19,7 +19,7 @@ import ./short_lengths { Spelled, Steps }
 import ./short_moves { WideText }
 import ./short_references { SharedNumbers, Shift }
 import ./spelling { named_at, new_token, token_end, token_start }
-import ./tile { Masks, Offset, Tile, max_blocks, max_size }
+import ./tile { Masks, Position, Tile, max_blocks, max_size }
 import ./transforms { Transform }
 
 // What's to be done to one model's numbers.
@@ -63,7 +63,7 @@ pub spec fn Rules.edits_every_length(self) -> Bool {
 }
 
 // The offset of the number with this first digit, if it moves.
-spec fn Rules.offset_at(self, coordinates: Coordinates, first_digit: Int) -> offsets.Offset? {
+spec fn Rules.offset_at(self, coordinates: Coordinates, first_digit: Int) -> Offset? {
   if not (0 <= first_digit < max_size) { return none }
   @transform.move?.along(try coordinates.axis_at(first_digit))
 }
@@ -82,7 +82,7 @@ const edit_room = copy_size + 2 * max_text_size
 
 pub type Rewriter {
   edited: Masks = [0; max_blocks],
-  offsets: [u16; most_edits + edits_at_once] = [0; most_edits + edits_at_once],
+  positions: [u16; most_edits + edits_at_once] = [0; most_edits + edits_at_once],
   batch: Edits = Edits.new(),
   moved: MovedEdits = MovedEdits.new(),
   long_text: List<u8> = [],
@@ -184,35 +184,35 @@ pub fn Rewriter.rewrite(
   count = @list_edits(tile, lengths, coordinates, rules.steps is not none)
   spec job = Job { before: out.bytes(), text: tile.text, starts, coordinates, rules }
   proof edits_start_numbers(tile, lengths, coordinates, rules.steps is not none)
-  var copied: Offset = 0, highest: Highest = 0
+  var copied: Position = 0, highest: Highest = 0
   spec var done = 0
   for first in 0..count by batch_size {
     invariant job.is_at(out.bytes(), done, copied), job.has_counted(done, highest)
 
-    offsets = @offsets[first..min(first + batch_size, count)]
-    prove every index, offset in offsets { offset == starts[first + index] }
-    highest = max(highest, @batch.compute(tile, offsets, rules.steps, rules.shift))
-    if rules.short_move is some(move) { @moved.compute(tile, offsets, coordinates, move) }
-    prove every index, offset in offsets {
-      job.has_moved(offset, @moved.at(index), rules.short_move is not none)
+    positions = @positions[first..min(first + batch_size, count)]
+    prove every index, position in positions { position == starts[first + index] }
+    highest = max(highest, @batch.compute(tile, positions, rules.steps, rules.shift))
+    if rules.short_move is some(move) { @moved.compute(tile, positions, coordinates, move) }
+    prove every index, position in positions {
+      job.has_moved(position, @moved.at(index), rules.short_move is not none)
     } by {
-      edit_is_marked(tile, lengths, coordinates, rules.steps is not none, offset)
+      edit_is_marked(tile, lengths, coordinates, rules.steps is not none, position)
     }
 
     spec highest_short = highest
     var next: Count = 0
     loop {
       invariant done == first + next,
-        next < offsets.size,
+        next < positions.size,
         out.size <= out.room.size,
         highest >= highest_short
       invariant job.is_at(out.bytes(), done, copied), job.has_counted(done, highest)
 
-      unchanged = offsets[offsets.size - 1] - copied
-      out.make_room(unchanged + (offsets.size - next) * max_text_size + edit_room)
+      unchanged = positions[positions.size - 1] - copied
+      out.make_room(unchanged + (positions.size - next) * max_text_size + edit_room)
       (next, copied, out.size) = write_short_edits(
         tile,
-        offsets,
+        positions,
         @batch,
         @moved,
         rules.short_move is not none,
@@ -224,12 +224,12 @@ pub fn Rewriter.rewrite(
         proof_only(Progress { job, first, highest_short }),
       )
       spec done = first + next
-      if next == offsets.size { break }
+      if next == positions.size { break }
 
       spec written = out.bytes()
       copied = write_long_edit(
         tile,
-        offsets[next],
+        positions[next],
         coordinates,
         rules,
         edit highest,
@@ -239,7 +239,7 @@ pub fn Rewriter.rewrite(
       proof replace_token(job, written, done)
       next += 1
       spec done += 1
-      if next == offsets.size { break }
+      if next == positions.size { break }
     }
   }
 
@@ -256,7 +256,7 @@ simd fn Rewriter.list_edits(
   respells: Bool,
 ) -> Size {
   spec starts = edited_digits(tile, lengths, coordinates, respells)
-  claim result == starts.size, bits.lists(@offsets, starts, result)
+  claim result == starts.size, bits.lists(@positions, starts, result)
 
   for block in 0..tile.blocks {
     invariant every done in 0..block {
@@ -267,45 +267,48 @@ simd fn Rewriter.list_edits(
     @edited[block] = tile.references[block] | (lengths[block] & changing)
   }
 
-  bits.list_offsets(@edited[..tile.blocks], edits_at_once, edit @offsets)
+  bits.list_positions(@edited[..tile.blocks], edits_at_once, edit @positions)
 }
 
 // Writes edits, each after the text before it, until it comes to one whose new text it lacks.
 // Returns which that is, and how far it has copied the tile and filled `out`.
 simd fn write_short_edits(
   tile: Tile,
-  offsets: [u16],
+  positions: [u16],
   batch: Edits,
   moved: MovedEdits,
   is_moved: Bool,
   shared: SharedNumbers,
   first: Count,
-  copied_before: Offset,
+  copied_before: Position,
   filled_before: Size,
   edit out: [u8],
   progress: ProofOnly<Progress>,
-) -> (Count, Offset, Size) {
+) -> (Count, Position, Size) {
   spec job = progress.job
-  require offsets.size <= batch_size
-  proved require first <= offsets.size, filled_before <= out.size, job.text == tile.text
+  require positions.size <= batch_size
+  proved require first <= positions.size, filled_before <= out.size, job.text == tile.text
   proved require identical(shared, job.rules.shared)
-  proved require job.has_batch(progress.first, offsets, batch, progress.highest_short)
-  proved require every index, offset in offsets { job.has_moved(offset, moved.at(index), is_moved) }
+  proved require job.has_batch(progress.first, positions, batch, progress.highest_short)
+  proved require every index, position in positions {
+    job.has_moved(position, moved.at(index), is_moved)
+  }
+
   proved require job.is_at(out[..filled_before], progress.first + first, copied_before)
 
-  claim first <= result.0 <= offsets.size, result.2 <= out.size
-  claim result.0 == offsets.size or result.1 == offsets[result.0]
+  claim first <= result.0 <= positions.size, result.2 <= out.size
+  claim result.0 == positions.size or result.1 == positions[result.0]
   claim job.is_at(out[..result.2], progress.first + result.0, result.1)
   claim every done in progress.first + first..progress.first + result.0 {
     is_counted(job.text, job.starts[done], progress.highest_short, job.rules)
   }
 
   var copied = Int(copied_before), filled = Int(filled_before)
-  for index in first..offsets.size {
+  for index in first..positions.size {
     invariant 0 <= filled <= out.size, job.is_at(out[..filled], progress.first + index, copied)
 
     spec done = progress.first + index
-    start = Int(offsets[index])
+    start = Int(positions[index])
     if not (0 <= copied <= start <= max_size) { panic("edits are in order, and inside the tile") }
     while start - copied > copy_size {
       spec written = out[..filled]
@@ -318,7 +321,7 @@ simd fn write_short_edits(
     spec earlier = out[..filled]
     spec written = earlier + job.text[copied..start]
     proof copy_more(job, earlier, done, copied, start)
-    proof short_edit_is_right(job, progress.first, offsets, batch, progress.highest_short, index)
+    proof short_edit_is_right(job, progress.first, positions, batch, progress.highest_short, index)
     edit room = out[filled..filled + edit_room]
     copy_block(tile.text[copied..], edit room)
     prove room[..gap] == job.text[copied..start]
@@ -350,7 +353,7 @@ simd fn write_short_edits(
     copied = start + Int(batch.old_size[index])
   }
 
-  (offsets.size, copied, filled)
+  (positions.size, copied, filled)
 }
 
 inline fn copy_block(from: [u8], edit to: [u8]) { to[..copy_size].copy_from(from[..copy_size]) }
@@ -392,13 +395,13 @@ inline fn store_moved(text: WideText, edit room: [u8]) -> Int {
 // minus sign has been copied already.
 fn write_long_edit(
   tile: Tile,
-  first_digit: Offset,
+  first_digit: Position,
   coordinates: Coordinates,
   rules: Rules,
   edit highest: Highest,
   edit text: List<u8>,
   edit out: Page,
-) -> Offset fails Problem {
+) -> Position fails Problem {
   spec sign_size = first_digit - token_start(tile.text, first_digit)
   proved require starts_number(tile.text, first_digit), out.size <= out.room.size
 

@@ -20,7 +20,9 @@ const lanes = 8
 // Blanks follow the text, so that a wide load from anywhere in it is in bounds.
 pub const padding = 128
 
-pub type Offset = Int where 0 <= it <= max_size
+// Where a byte is in a tile's text.
+pub type Position = Int where 0 <= it <= max_size
+
 pub type BlockCount = Int where 0 <= it <= max_blocks
 pub type Masks = [u64; max_blocks]
 
@@ -58,7 +60,7 @@ type Kinds {
 // Its public masks mark the first byte of a token, unless they say otherwise.
 pub type Tile {
   pub readonly text: [u8; max_size + padding] = [0; max_size + padding],
-  pub readonly size: Offset = 0,
+  pub readonly size: Position = 0,
   pub readonly lines: Size = 0,
   pub readonly blocks: BlockCount = 0,
   tokens: Masks = [0; max_blocks],
@@ -177,7 +179,7 @@ spec fn Tile.has_kind(self, at: Int, kind: State) -> Bool {
 }
 
 // Every token has one after it, but for the last semicolon.
-pub fn Tile.token_after(self, token: Offset) -> Offset {
+pub fn Tile.token_after(self, token: Position) -> Position {
   var block = token / block_size
   var later = @tokens[block] & ~bits_before(token % block_size + 1)
   while later == 0 {

@@ -43,8 +43,8 @@ pub spec fn on_their_way(marks: u64, skipped: u64, is_carried: Bool) -> u64 {
   (((marks <<% 1) | u64(is_carried)) +% skipped) ^ skipped
 }
 
-// The offsets of a block's marks, found as the code finds them.
-spec fn offsets_in(marks: u64, start: Int) -> [Int] {
+// The positions of a block's marks, found as the code finds them.
+spec fn positions_in(marks: u64, start: Int) -> [Int] {
   decreases marks
   claim result.size == marks.count_ones(), (result.size == 0) == (marks == 0)
 
@@ -52,13 +52,13 @@ spec fn offsets_in(marks: u64, start: Int) -> [Int] {
 
   rest = marks & (marks -% 1)
   prove rest < marks and rest.count_ones() == marks.count_ones() - 1
-  [start + marks.trailing_zeros()] + offsets_in(rest, start)
+  [start + marks.trailing_zeros()] + positions_in(rest, start)
 }
 
-// The first `filled` of the wanted offsets have been stored, and the rest are still marked.
-spec fn is_listed(offsets: [u16], wanted: [Int], filled: Int, marks: u64, start: Int) -> Bool {
+// The first `filled` of the wanted positions have been stored, and the rest are still marked.
+spec fn is_listed(positions: [u16], wanted: [Int], filled: Int, marks: u64, start: Int) -> Bool {
   done = min(filled, wanted.size)
-  lists(offsets, wanted, done) and wanted[done..] == offsets_in(marks, start)
+  lists(positions, wanted, done) and wanted[done..] == positions_in(marks, start)
 }
 
 proof fn rest_of_block(masks: [u64], block: Int, from: Int, marks: u64) {
@@ -67,7 +67,7 @@ proof fn rest_of_block(masks: [u64], block: Int, from: Int, marks: u64) {
   decreases block_size - from
 
   spec start = block * block_size
-  claim marked_between(masks, start + from, start + block_size) == offsets_in(marks, start)
+  claim marked_between(masks, start + from, start + block_size) == positions_in(marks, start)
 
   if from == block_size { return }
   rest = if from + 1 == block_size { u64(0) } else { masks[block] & ~below(from + 1) }
@@ -93,7 +93,7 @@ proof fn one_more_block(masks: [u64], block: Int) {
 
   spec start = block * block_size
   claim marked_between(masks, 0, start + block_size)
-    == marked_between(masks, 0, start) + offsets_in(masks[block], start)
+    == marked_between(masks, 0, start) + positions_in(masks[block], start)
 
   rest_of_block(masks, block, 0, masks[block])
   prove range_list(0, start + block_size)

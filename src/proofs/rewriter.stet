@@ -83,13 +83,13 @@ spec fn Job.has_counted(self, count: Int, highest: Int) -> Bool {
     and every done in 0..count { is_counted(@text, @starts[done], highest, @rules) }
 }
 
-spec fn Job.has_batch(self, first: Int, offsets: [u16], batch: Edits, highest: Int) -> Bool {
-  0 <= first <= @starts.size - offsets.size
-    and offsets.size <= batch_size
-    and every index, offset in offsets {
-      offset == @starts[first + index]
-        and starts_number(@text, offset)
-        and batch.at(index).is_right(@text, offset, @rules.steps, @rules.renumbering)
+spec fn Job.has_batch(self, first: Int, positions: [u16], batch: Edits, highest: Int) -> Bool {
+  0 <= first <= @starts.size - positions.size
+    and positions.size <= batch_size
+    and every index, position in positions {
+      position == @starts[first + index]
+        and starts_number(@text, position)
+        and batch.at(index).is_right(@text, position, @rules.steps, @rules.renumbering)
         and digits.number_in(batch.old_number[index]) <= highest
     }
 }
@@ -149,14 +149,14 @@ proof fn replace_digits(job: Job, out: [u8], done: Int, new_digits: [u8]) {
 proof fn short_edit_is_right(
   job: Job,
   first: Int,
-  offsets: [u16],
+  positions: [u16],
   batch: Edits,
   highest: Int,
   index: Int,
 ) {
-  require job.has_batch(first, offsets, batch, highest), 0 <= index < offsets.size
+  require job.has_batch(first, positions, batch, highest), 0 <= index < positions.size
 
-  spec start = Int(offsets[index])
+  spec start = Int(positions[index])
   spec spelled = batch.spelled_at(index)
   spec shared = job.rules.shared.find(batch.old_number[index])
   spec joined = signed_decimal(job.rules.renumbering.target(named_at(job.text, start)) else 0)
