@@ -2,7 +2,7 @@
 // and words every problem there.
 
 import ./data_section { DataSection, Tally }
-import ./lexer { Batch, Lexer, batch_size }
+import ./lexer { Batch, Lexer, portion_size }
 import ./model { BadModel, Model }
 import ./parser { Parser }
 import ./schema { Schema }
@@ -53,10 +53,10 @@ pub fn Copier.add<E>(edit self, bytes: [u8], schema: Schema, write: fn([u8]) fai
   while not rest.is_empty() {
     invariant @seen() + rest == (old self).seen() + bytes
 
-    part = rest.first_items(batch_size)
-    @scan(part)
+    portion = rest.first_items(portion_size)
+    @scan(portion)
     @copy_tokens(schema, write)
-    rest = rest[part.size..]
+    rest = rest[portion.size..]
   }
 }
 

@@ -15,33 +15,34 @@ import ./spelling { named_at, new_length }
 import ./tile { Tile, max_size }
 
 // With more, the compiler makes no AVX-512 version of the loops (see `stet build -v`).
-pub const batch_size = 256
+pub const edits_per_batch = 256
 
 // The most bytes that a short number has, before or after.
 pub const max_text_size = 24
 
-pub type Count = Int where 0 <= it <= batch_size
+pub type Count = Int where 0 <= it <= edits_per_batch
 
 // The loops run over whole vectors of this many, since any left over would be done one at a time.
 pub const lanes = 8
 
-pub type Column = [u64; batch_size]
+pub type Column = [u64; edits_per_batch]
 
 // A size is at most `max_text_size`, so `& 31` loses nothing. A guard would stop the vector code.
 pub type Small = u64 where it < 32
-pub type Sizes = [Small; batch_size]
+pub type Sizes = [Small; edits_per_batch]
 
 pub type Edits {
   // These three hold each number's old text, then its digits, and at last its new text.
-  pub readonly whole: Column = [0; batch_size],
-  pub readonly high: Column = [0; batch_size],
-  pub readonly low: Column = [0; batch_size],
-  pub readonly whole_size: Sizes = [0; batch_size],
-  pub readonly new_size: Sizes = [0; batch_size],  // 0 if the new text has to come from elsewhere
-  pub readonly old_size: Sizes = [0; batch_size],
-  pub readonly old_number: Column = [0; batch_size],  // a short reference's digits, or else 0
-  lost: Column = [0; batch_size],
-  byte_before: Column = [0; batch_size],
+  pub readonly whole: Column = [0; edits_per_batch],
+  pub readonly high: Column = [0; edits_per_batch],
+  pub readonly low: Column = [0; edits_per_batch],
+  pub readonly whole_size: Sizes = [0; edits_per_batch],
+  // 0 if the new text has to come from elsewhere
+  pub readonly new_size: Sizes = [0; edits_per_batch],
+  pub readonly old_size: Sizes = [0; edits_per_batch],
+  pub readonly old_number: Column = [0; edits_per_batch],  // a short reference's digits, or else 0
+  lost: Column = [0; edits_per_batch],
+  byte_before: Column = [0; edits_per_batch],
 }
 
 pub fn Edits.new() -> Edits { Edits {} }
@@ -50,13 +51,13 @@ pub fn Edits.new() -> Edits { Edits {} }
 pub data Edit { spelled: Spelled, old_size: u64, old_number: u64 }
 
 pub spec fn Edits.at(self, index: Int) -> Edit {
-  require 0 <= index < batch_size
+  require 0 <= index < edits_per_batch
 
   Edit { spelled: @spelled_at(index), old_size: @old_size[index], old_number: @old_number[index] }
 }
 
 pub inline fn Edits.spelled_at(self, index: Int) -> Spelled {
-  require 0 <= index < batch_size
+  require 0 <= index < edits_per_batch
 
   Spelled {
     whole: @whole[index],
@@ -104,7 +105,7 @@ pub spec fn Edit.is_right(
 
 // Takes the positions of the first digits. Returns the highest short reference, or 0.
 pub fn Edits.compute(edit self, tile: Tile, positions: [u16], steps: Steps?, shift: Shift) -> Int {
-  require positions.size <= batch_size
+  require positions.size <= edits_per_batch
   proved require every position in positions { starts_number(tile.text, position) }
 
   // Any new text is the one that the plain way gives.
@@ -155,7 +156,7 @@ pub spec fn is_read(length: Short, old_size: Int, number: [u8], steps: Steps) ->
 
 // Only reads and converts the numbers, for a caller that will add to them.
 pub fn Edits.read_lengths(edit self, tile: Tile, positions: [u16], steps: Steps) {
-  require positions.size <= batch_size
+  require positions.size <= edits_per_batch
   proved require every position in positions { starts_number(tile.text, position) }
 
   claim every index, position in positions {
@@ -172,7 +173,7 @@ pub fn Edits.read_lengths(edit self, tile: Tile, positions: [u16], steps: Steps)
 }
 
 fn Edits.gather(edit self, tile: Tile, positions: [u16]) {
-  require positions.size <= batch_size
+  require positions.size <= edits_per_batch
 
   claim every index, position in positions {
     0 < position <= max_size and @old_text(index) == text_at(tile.text, position)

@@ -7,7 +7,7 @@ import ./copier { Copier }
 import ./data_section { DataSection }
 import ./floors { Floors }
 import ./lengths { Unit, unscaled }
-import ./lexer { Batch, Lexer, batch_size }
+import ./lexer { Batch, Lexer, portion_size }
 import ./model { BadModel, Model }
 import ./moves { Move }
 import ./numbering { Highest, Numbers, Renumbering }
@@ -83,7 +83,7 @@ pub fn join<I: Input + Owned, O: Output + Owned>(
   }
 
   var known = SharedTable.new(settings.max_shared_bytes), floors = Floors.new(), out = List<u8>()
-  var waiting = List<Paused<I>>(), buffer = [u8(0); batch_size], batch = Batch.new()
+  var waiting = List<Paused<I>>(), buffer = [u8(0); portion_size], batch = Batch.new()
   output.add("MODEL {settings.unit.name};\n")
   flush(edit output)
   for index, unread in take inputs {
@@ -154,7 +154,7 @@ fn copy_data_section<I: Input + Owned, O: Output + Owned>(
   var sink = Sink { copier, output, section: proof_only(section) }
 
   if source.input.is_small() {
-    var buffer = [u8(0); batch_size]
+    var buffer = [u8(0); portion_size]
     loop {
       size = source.input.read_into(edit buffer)
       if size == 0 { break }

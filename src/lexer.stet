@@ -1,4 +1,4 @@
-// Splits a model into tokens, a chunk at a time, with one table lookup for each byte.
+// Splits a model into tokens, a portion at a time, with one table lookup for each byte.
 //
 // Every byte belongs to a token, even a blank, so the tokens can be put together into the input.
 
@@ -7,10 +7,8 @@ part proofs/lexer
 // The format's limit on a name or a number. Strings and comments may be of any length.
 pub const max_word_size = 255
 
-pub const max_chunk_size = 1 << 20
-
-// How much to scan at once. Each byte takes a slot of 8, so a small batch stays in the cache.
-pub const batch_size = 4096
+// How many bytes to scan at once. Each takes a slot of 8, so a small portion stays in the cache.
+pub const portion_size = 4096
 
 // What the bytes of the current token amount to so far. A token's kind is its last state.
 pub table State | description: Str             | is_word: Bool = false {
@@ -146,14 +144,14 @@ fn agrees_with_rules(rows: [[Step; row_size]; 256]) -> Bool {
 // A token starts where the one before it ends.
 pub data Token { kind: State, end: u32 }
 
-// The tokens of one chunk. A word is never split between batches. A string or a comment may be,
+// The tokens of one portion. A word is never split between batches. A string or a comment may be,
 // and then every piece but the last has the kind in_string or in_comment.
 pub type Batch {
   pub readonly bytes: List<u8> = [],
   pub readonly is_last: Bool = false,
   pub readonly unclosed: State? = none,  // the string or comment that it stops inside
   pub readonly opened_on: Int = 1,  // the line where that opens, which may be in an earlier batch
-  slots: List<Token> = [],  // It never shrinks, so that it needn't be filled for each chunk.
+  slots: List<Token> = [],  // It never shrinks, so that it needn't be filled for each portion.
   count: Size = 0,
   lines_before: Size = 0,
 }
@@ -169,7 +167,7 @@ pub fn Batch.line_at(self, position: Size) -> Int {
 
 pub type Lexer {
   state: State = :blank,
-  held: List<u8> = [],  // the start of a word that the next chunk may continue
+  held: List<u8> = [],  // the start of a word that the next portion may continue
   lines: Size = 0,
   token_line: Int = 1,  // where the latest token begins
   has_ended: Bool = false,
@@ -177,7 +175,7 @@ pub type Lexer {
 }
   claim not @state.is_word, @held.is_empty() or @state is :blank
 
-  // Wherever the chunks end, it knows whether the input so far is inside a string or a comment.
+  // Wherever the portions end, it knows whether the input so far is inside a string or a comment.
   claim @has_ended
     or context_of(state_after(@state, @held)) == context_of(state_after(:blank, @seen))
 
@@ -203,32 +201,30 @@ pub fn Lexer.skip(edit self, skipped: ProofOnly<List<u8>>, lines: Size) {
   @lines += lines
 }
 
-// Replaces the batch with the tokens of the next chunk. An empty chunk ends the input.
-pub fn Lexer.scan(edit self, chunk: [u8], edit batch: Batch) {
-  require chunk.size <= max_chunk_size
-
-  claim @seen == old @seen + chunk
+// Replaces the batch with the tokens of the next portion. An empty portion ends the input.
+pub fn Lexer.scan(edit self, portion: [u8], edit batch: Batch) {
+  claim @seen == old @seen + portion
 
   // The last batch has a token, if only an empty one, so whoever walks tokens gets to see the end.
-  claim batch.is_last == chunk.is_empty()
+  claim batch.is_last == portion.is_empty()
   claim if batch.is_last { batch.count > 0 }
 
   batch.bytes.clear()
   batch.bytes.extend(@held)
-  batch.bytes.extend(chunk)
+  batch.bytes.extend(portion)
   batch.slots.grow_to(batch.bytes.size + 1, Token { kind: :blank, end: 0 })
   batch.lines_before = @lines
 
   (count, last) = find_tokens(@state, batch.bytes, edit batch.slots)
-  proof read_on(@state, @held, chunk)
+  proof read_on(@state, @held, portion)
   proof if not @has_ended {
-    same_context(state_after(@state, @held), state_after(:blank, @seen), chunk)
+    same_context(state_after(@state, @held), state_after(:blank, @seen), portion)
   }
 
-  @seen = proof_only(@seen + chunk)
+  @seen = proof_only(@seen + portion)
   last_start = if count == 0 { 0 } else { Int(batch.slots[count - 1].end) }
   batch.count = count
-  batch.is_last = chunk.is_empty()
+  batch.is_last = portion.is_empty()
   batch.unclosed = if last is :in_string | :in_comment | :comment_star { last } else { none }
   if batch.is_last { @has_ended = true }
   @held.clear()
@@ -258,7 +254,7 @@ pub fn Lexer.scan(edit self, chunk: [u8], edit batch: Batch) {
 // Stores every token but the last, and returns how many there are and the state of the last.
 // It writes a slot for each byte and only keeps some, which takes no branch.
 fn find_tokens(start: State, bytes: [u8], edit slots: [Token]) -> (Size, State) {
-  require bytes.size <= slots.size, bytes.size <= 2 * max_chunk_size
+  require bytes.size <= slots.size, bytes.size <= u32.max_value()
 
   claim result.1 == state_after(start, bytes), result.0 <= bytes.size
   claim if not start.is_word { holds_word(result.1, bytes, slots[..result.0]) }

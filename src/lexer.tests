@@ -1,10 +1,10 @@
 // Returns the tokens of the text, with the pieces of each string, comment or blank put together.
-fn tokens_of(text: [u8], chunk_size: Int = 4096) -> List<(State, List<u8>)> {
+fn tokens_of(text: [u8], portion_size: Int = 4096) -> List<(State, List<u8>)> {
   var lexer = Lexer.new(), batch = Batch.new(), found = List<(State, List<u8>)>()
-  var chunks = text.chunks(chunk_size).map(chunk => copy chunk)
-  chunks.push([])
-  for chunk in chunks {
-    lexer.scan(chunk, edit batch)
+  var portions = text.chunks(portion_size).map(portion => copy portion)
+  portions.push([])
+  for portion in portions {
+    lexer.scan(portion, edit batch)
     var start = 0
     for token in batch.tokens() {
       var piece = copy batch.bytes[start..token.end]
@@ -46,18 +46,18 @@ test "the lookup table has every step" {
   }
 }
 
-test "chunks don't change the tokens, and no byte is lost" (picks: List<u8>, extra: u8) {
+test "portions don't change the tokens, and no byte is lost" (picks: List<u8>, extra: u8) {
   alphabet = "''/**/#12.-A \n;".bytes
   text = picks.map(pick => alphabet[Int(pick) % alphabet.size])
   whole = tokens_of(text)
-  chunked = tokens_of(text, 1 + Int(extra) % 5)
+  portioned = tokens_of(text, 1 + Int(extra) % 5)
   expect whole.flat_map(((_, bytes)) => bytes) == text
-  expect chunked.flat_map(((_, bytes)) => bytes) == text
+  expect portioned.flat_map(((_, bytes)) => bytes) == text
 
   // A word that's too long may be cut, but it's still too long, and the model is refused there.
   too_long = find_long_word(whole)
-  expect find_long_word(chunked) == too_long
-  expect if too_long is some(at) { chunked[..at] == whole[..at] } else { chunked == whole }
+  expect find_long_word(portioned) == too_long
+  expect if too_long is some(at) { portioned[..at] == whole[..at] } else { portioned == whole }
 }
 
 fn find_long_word(tokens: [(State, List<u8>)]) -> Int? {
@@ -72,7 +72,7 @@ test "an endless word isn't held" {
   }
 }
 
-test "lines are counted across chunks" {
+test "lines are counted across portions" {
   var lexer = Lexer.new(), batch = Batch.new()
   lexer.scan(copy "a\n'b\nc".bytes, edit batch)
   expect batch.unclosed == :in_string

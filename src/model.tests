@@ -1,15 +1,15 @@
 import ./lexer { Lexer }
 
 // Returns the text of each section, and of what follows the last.
-fn sections(text: Str, chunk_size: Int) -> List<Text> {
+fn sections(text: Str, portion_size: Int) -> List<Text> {
   types = schema.parse("NOTE(text)")
   var model = Model.new(7, Parser.new(is_moved: false)), at = 0, found: List<Text> = [""]
   var scanner = Lexer.new(), batch = Batch.new()
   while model.has_tokens() or not model.has_last_batch() {
     if not model.has_tokens() {
-      chunk = text.bytes[at..].first_items(chunk_size)
-      at += chunk.size
-      scanner.scan(copy chunk, edit batch)
+      portion = text.bytes[at..].first_items(portion_size)
+      at += portion.size
+      scanner.scan(copy portion, edit batch)
       model.feed(edit batch)
     }
 

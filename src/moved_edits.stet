@@ -5,7 +5,7 @@ part proofs/moved_edits
 import ./amounts { Amount, amount_of, number_at, starts_number }
 import ./coordinates { Coordinates, axis_of }
 import ./digits
-import ./edits { Column, Count, Edits, Sizes, batch_size, lanes }
+import ./edits { Column, Count, Edits, Sizes, edits_per_batch, lanes }
 import ./lengths { unscaled }
 import ./moves { Axis, Move }
 import ./offsets { Offset }
@@ -62,28 +62,28 @@ inline fn ShortMove.offset_for(self, code: u64) -> Wide {
 }
 
 pub type MovedEdits {
-  pub readonly codes: Column = [0; batch_size],  // as `Coordinates.code_at` gives them
-  pub readonly old_sign_size: Sizes = [0; batch_size],
-  pub readonly old_size: Sizes = [0; batch_size],
-  old_top: Column = [0; batch_size],
-  old_top_size: Sizes = [0; batch_size],
-  rest_starts: [u16; batch_size] = [0; batch_size],
+  pub readonly codes: Column = [0; edits_per_batch],  // as `Coordinates.code_at` gives them
+  pub readonly old_sign_size: Sizes = [0; edits_per_batch],
+  pub readonly old_size: Sizes = [0; edits_per_batch],
+  old_top: Column = [0; edits_per_batch],
+  old_top_size: Sizes = [0; edits_per_batch],
+  rest_starts: [u16; edits_per_batch] = [0; edits_per_batch],
   rests: Edits = Edits.new(),  // what follows each top, converted but not yet moved
 
-  sign_size: Sizes = [0; batch_size],
-  top: Column = [0; batch_size],
-  top_size: Sizes = [0; batch_size],
-  whole: Column = [0; batch_size],
-  whole_size: Sizes = [0; batch_size],
-  high: Column = [0; batch_size],
-  low: Column = [0; batch_size],
-  rest_size: Sizes = [0; batch_size],  // 0 if the new text has to come from elsewhere
+  sign_size: Sizes = [0; edits_per_batch],
+  top: Column = [0; edits_per_batch],
+  top_size: Sizes = [0; edits_per_batch],
+  whole: Column = [0; edits_per_batch],
+  whole_size: Sizes = [0; edits_per_batch],
+  high: Column = [0; edits_per_batch],
+  low: Column = [0; edits_per_batch],
+  rest_size: Sizes = [0; edits_per_batch],  // 0 if the new text has to come from elsewhere
 }
 
 pub fn MovedEdits.new() -> MovedEdits { MovedEdits {} }
 
 pub inline fn MovedEdits.text_at(self, index: Int) -> WideText {
-  require 0 <= index < batch_size
+  require 0 <= index < edits_per_batch
 
   WideText {
     sign_size: @sign_size[index],
@@ -104,7 +104,7 @@ pub inline fn MovedEdits.text_at(self, index: Int) -> WideText {
 pub data MovedEdit { code: u64, new: WideText, old_sign_size: u64, old_size: u64 }
 
 pub spec fn MovedEdits.at(self, index: Int) -> MovedEdit {
-  require 0 <= index < batch_size
+  require 0 <= index < edits_per_batch
 
   MovedEdit {
     code: @codes[index],
@@ -139,7 +139,7 @@ pub fn MovedEdits.compute(
   coordinates: Coordinates,
   move: ShortMove,
 ) {
-  require positions.size <= batch_size
+  require positions.size <= edits_per_batch
   proved require every position in positions { starts_number(tile.text, position) }
 
   // Any new text is the one that the plain way gives.
@@ -168,7 +168,7 @@ simd fn MovedEdits.gather(
   coordinates: Coordinates,
   is_scaled: Bool,
 ) {
-  require positions.size <= batch_size
+  require positions.size <= edits_per_batch
 
   claim every index, position in positions {
     @has_gathered(index, tile.text, position, coordinates, is_scaled)

@@ -15,8 +15,8 @@ fn meanings(model: Str, is_moved: Bool = false) -> Text {
   var batch = Batch.new()
   var parser = Parser.new(is_moved)
   var found = List<Text>()
-  for chunk in [copy model.bytes, List<u8>()] {
-    scanner.scan(chunk, edit batch)
+  for portion in [copy model.bytes, List<u8>()] {
+    scanner.scan(portion, edit batch)
     var start = 0
     for token in batch.tokens() {
       text = batch.bytes[start..token.end]

@@ -7,7 +7,7 @@ import ./amounts { of_numbers, starts_number }
 import ./bits { is_marked }
 import ./coordinates { Coordinates }
 import ./digits
-import ./edits { Count, Edits, batch_size }
+import ./edits { Count, Edits, edits_per_batch }
 import ./lengths { unscaled }
 import ./moved_edits { MovedEdits, ShortMove }
 import ./numbering { Highest, Renumbering }
@@ -186,10 +186,10 @@ pub fn Rewriter.rewrite(
   proof edits_start_numbers(tile, lengths, coordinates, rules.steps is not none)
   var copied: Position = 0, highest: Highest = 0
   spec var done = 0
-  for first in 0..count by batch_size {
+  for first in 0..count by edits_per_batch {
     invariant job.is_at(out.bytes(), done, copied), job.has_counted(done, highest)
 
-    positions = @positions[first..min(first + batch_size, count)]
+    positions = @positions[first..min(first + edits_per_batch, count)]
     prove every index, position in positions { position == starts[first + index] }
     highest = max(highest, @batch.compute(tile, positions, rules.steps, rules.shift))
     if rules.short_move is some(move) { @moved.compute(tile, positions, coordinates, move) }
@@ -286,7 +286,7 @@ simd fn write_short_edits(
   progress: ProofOnly<Progress>,
 ) -> (Count, Position, Size) {
   spec job = progress.job
-  require positions.size <= batch_size
+  require positions.size <= edits_per_batch
   proved require first <= positions.size, filled_before <= out.size, job.text == tile.text
   proved require identical(shared, job.rules.shared)
   proved require job.has_batch(progress.first, positions, batch, progress.highest_short)

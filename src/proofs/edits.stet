@@ -18,7 +18,7 @@ spec fn text_at(text: [u8], start: Int) -> OldText {
 }
 
 spec fn Edits.old_text(self, index: Int) -> OldText {
-  require 0 <= index < batch_size
+  require 0 <= index < edits_per_batch
 
   OldText {
     byte_before: @byte_before[index],
@@ -33,7 +33,7 @@ spec fn OldText.parsed(self) -> (Short, u64) { short_lengths.parse(@first, @seco
 spec fn OldText.parsed_whole(self) -> (Short, u64) { short_lengths.parse_whole(@first, @second) }
 
 spec fn Edits.has_old(self, index: Int, text: OldText, parsed: (Short, u64)) -> Bool {
-  require 0 <= index < batch_size
+  require 0 <= index < edits_per_batch
 
   @old_size[index] == parsed.1 & 31
     and @old_number[index] == reference_in(parsed.0, text.byte_before)

@@ -1,4 +1,4 @@
-// Shows that reading in chunks doesn't change what's inside a string or a comment.
+// Shows that reading in portions doesn't change what's inside a string or a comment.
 
 part of lexer
 

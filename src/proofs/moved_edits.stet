@@ -18,7 +18,7 @@ spec fn MovedEdits.has_gathered(
   coordinates: Coordinates,
   is_scaled: Bool,
 ) -> Bool {
-  require 0 <= index < batch_size
+  require 0 <= index < edits_per_batch
 
   0 < start < max_size
     and @codes[index] == coordinates.code_at(start)
@@ -38,7 +38,7 @@ spec fn ShortMove.rounded(self, sum: Wide) -> Wide {
 }
 
 spec fn MovedEdits.has_moved(self, index: Int, move: ShortMove) -> Bool {
-  require 0 <= index < batch_size
+  require 0 <= index < edits_per_batch
 
   is_stored(@text_at(index), move.rounded(@sum_at(index, move)).spell())
     and @old_size[index] == (@old_top_size[index] + @rests.old_size[index]) % 32

@@ -85,7 +85,7 @@ spec fn Job.has_counted(self, count: Int, highest: Int) -> Bool {
 
 spec fn Job.has_batch(self, first: Int, positions: [u16], batch: Edits, highest: Int) -> Bool {
   0 <= first <= @starts.size - positions.size
-    and positions.size <= batch_size
+    and positions.size <= edits_per_batch
     and every index, position in positions {
       position == @starts[first + index]
         and starts_number(@text, position)
