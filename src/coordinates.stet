@@ -6,7 +6,22 @@ import ./entities { Entities }
 import ./moves { Axis, Move }
 import ./tile { Masks, Tile, max_blocks, max_size }
 
-// At a number's first digit, these hold the two bits of 1, 2 or 3 if it moves along x, y or z.
+// Which axis a number moves along, if any. It's an `Axis?` in a whole word, for the vector code.
+pub type AxisCode { bits: u64 }
+
+pub const unmoved = AxisCode { bits: 0 }
+
+inline fn AxisCode.of(axis: Axis) -> AxisCode { AxisCode { bits: u64(Int(axis)) + 1 } }
+
+pub inline fn AxisCode.moves(self) -> Bool { self != unmoved }
+
+pub inline fn AxisCode.is_along(self, axis: Axis) -> Bool { self == AxisCode.of(axis) }
+
+pub fn AxisCode.axis(self) -> Axis? {
+  if @is_along(:x) { :x } else if @is_along(:y) { :y } else if @moves() { :z } else { none }
+}
+
+// At a number's first digit, `ones` and `twos` hold the two bits of its AxisCode.
 pub type Coordinates {
   ones: Masks = [0; max_blocks],
   twos: Masks = [0; max_blocks],
@@ -22,25 +37,17 @@ pub inline fn Coordinates.moved_in(self, block: Int) -> u64 {
   @ones[block] | @twos[block]
 }
 
-// Returns 0 if the number doesn't move, and otherwise one more than its axis's position.
-pub inline fn Coordinates.code_at(self, first_digit: Int) -> u64 {
+pub inline fn Coordinates.code_at(self, first_digit: Int) -> AxisCode {
   require 0 <= first_digit < max_size
 
   (block, bit) = (first_digit / block_size, first_digit % block_size)
-  ((@ones[block] >> bit) & 1) + 2 * ((@twos[block] >> bit) & 1)
+  AxisCode { bits: ((@ones[block] >> bit) & 1) + 2 * ((@twos[block] >> bit) & 1) }
 }
 
 pub fn Coordinates.axis_at(self, first_digit: Int) -> Axis? {
   require 0 <= first_digit < max_size
 
-  axis_of(@code_at(first_digit))
-}
-
-pub table axis_of(code: u64) -> Axis? {
-  0    => none
-  1    => :x
-  2    => :y
-  else => :z
+  @code_at(first_digit).axis()
 }
 
 pub spec fn Coordinates.are_numbers_of(self, tile: Tile) -> Bool {
@@ -72,8 +79,9 @@ inline fn Coordinates.add(edit self, axis: Axis, block: Int, numbers: u64) {
     @moved_in(other) == (old self).moved_in(other) | if other == block { numbers } else { 0 }
   }
 
-  if axis is :x | :z { @ones[block] |= numbers }
-  if axis is :y | :z { @twos[block] |= numbers }
+  code = AxisCode.of(axis)
+  if code.bits & 1 != 0 { @ones[block] |= numbers }
+  if code.bits & 2 != 0 { @twos[block] |= numbers }
 }
 
 // It steps from each ( through three places. A list is a point from its first number on.

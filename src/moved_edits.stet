@@ -3,7 +3,7 @@
 part proofs/moved_edits
 
 import ./amounts { Amount, amount_of, number_at, starts_number }
-import ./coordinates { Coordinates, axis_of }
+import ./coordinates { AxisCode, Coordinates, unmoved }
 import ./digits
 import ./edits { Column, Count, Edits, Sizes, edits_per_batch, lanes }
 import ./lengths { unscaled }
@@ -57,12 +57,12 @@ fn wide_offset(move: Move, axis: Axis) -> Wide {
   if move.along(axis) is some(offset) { Wide.of(offset) } else { short_moves.lost }
 }
 
-inline fn ShortMove.offset_for(self, code: u64) -> Wide {
-  if code == 1 { @x } else if code == 2 { @y } else { @z }
+inline fn ShortMove.offset_for(self, code: AxisCode) -> Wide {
+  if code.is_along(:x) { @x } else if code.is_along(:y) { @y } else { @z }
 }
 
 pub type MovedEdits {
-  pub readonly codes: Column = [0; edits_per_batch],  // as `Coordinates.code_at` gives them
+  pub readonly codes: [AxisCode; edits_per_batch] = [unmoved; edits_per_batch],
   pub readonly old_sign_size: Sizes = [0; edits_per_batch],
   pub readonly old_size: Sizes = [0; edits_per_batch],
   old_top: Column = [0; edits_per_batch],
@@ -101,7 +101,7 @@ pub inline fn MovedEdits.text_at(self, index: Int) -> WideText {
 }
 
 // What's been worked out for one coordinate.
-pub data MovedEdit { code: u64, new: WideText, old_sign_size: u64, old_size: u64 }
+pub data MovedEdit { code: AxisCode, new: WideText, old_sign_size: u64, old_size: u64 }
 
 pub spec fn MovedEdits.at(self, index: Int) -> MovedEdit {
   require 0 <= index < edits_per_batch
@@ -116,7 +116,7 @@ pub spec fn MovedEdits.at(self, index: Int) -> MovedEdit {
 
 // Whether all that it says is true of the number whose first digit is at `start`.
 pub spec fn MovedEdit.is_right(self, text: [u8], start: Int, move: ShortMove) -> Bool {
-  axis = axis_of(@code) else return true
+  axis = @code.axis() else return true
   @new.rest.size == 0
     or (@new.fits()
       and @old_sign_size == Int(text.get(start - 1) == '-')

@@ -152,7 +152,7 @@ pub spec fn is_counted(text: [u8], first_digit: Int, highest: Int, rules: Rules)
 
 pub spec fn moves_no_reference(tile: Tile, coordinates: Coordinates) -> Bool {
   every at in 1..tile.blocks * bits.block_size {
-    if coordinates.code_at(at) != 0 { tile.text[at - 1] != '#' }
+    if coordinates.code_at(at).moves() { tile.text[at - 1] != '#' }
   }
 }
 
@@ -326,7 +326,7 @@ simd fn write_short_edits(
     copy_block(tile.text[copied..], edit room)
     prove room[..gap] == job.text[copied..start]
     filled += gap
-    if is_moved and moved.codes[index] != 0 {
+    if is_moved and moved.codes[index].moves() {
       text = moved.text_at(index)
       if text.rest.size == 0 { return (index, start, filled) }
 

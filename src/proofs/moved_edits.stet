@@ -114,7 +114,7 @@ proof fn moved_is_right(
 
   claim found.is_right(text, start, move)
 
-  axis = axis_of(found.code) else return
+  axis = found.code.axis() else return
   if found.new.rest.size == 0 { return }
 
   sum = length.plus(offset)

@@ -96,7 +96,7 @@ spec fn Job.has_batch(self, first: Int, positions: [u16], batch: Edits, highest:
 
 // Whether a coordinate is known for one, and any new text for it is right.
 spec fn Job.has_moved(self, start: Int, found: moved_edits.MovedEdit, is_moved: Bool) -> Bool {
-  if not is_moved or found.code == 0 { return @rules.offset_at(@coordinates, start) is none }
+  if not is_moved or not found.code.moves() { return @rules.offset_at(@coordinates, start) is none }
 
   @text.get(start - 1) != '#'
     and (found.new.rest.size == 0
