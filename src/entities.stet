@@ -186,6 +186,11 @@ pub simd fn Entities.find_fields(edit self, tile: Tile, mark: Mark, edit found: 
   for block in 0..tile.blocks { found[block] = bits.running_parity(@switches[block]) }
 }
 
+// How many of each block's fields one pass of `find_switches` takes. Any count gives the same
+// answer, but one block with more costs the whole tile another pass. The models of slow/load.py
+// have up to about 8 fields in a block, so this leaves room to spare.
+const fields_at_once = 12
+
 inline fn Entities.find_switches(edit self, tile: Tile, wanted: u8) {
   // Bit 0 is for the field that the block begins in, and the others for the fields that follow.
   for block in 0..tile.blocks {
@@ -205,7 +210,7 @@ inline fn Entities.find_switches(edit self, tile: Tile, wanted: u8) {
     var unvisited: u64 = 0
     for block in 0..tile.blocks {
       var flags = @flags[block], fields = @unvisited[block]
-      @switches[block] ^= bits.deposit(edit flags, edit fields, 12)
+      @switches[block] ^= bits.deposit(edit flags, edit fields, fields_at_once)
       @flags[block] = flags
       @unvisited[block] = fields
       unvisited |= fields

@@ -108,13 +108,17 @@ fn all_powers_of_ten() -> [i128; 2 * half_size + 1] {
   powers
 }
 
+// An i128 holds any 38 digits, and a scale's multiplier has up to 8. So a number of this many bytes
+// can be read and converted without overflow.
+const max_small_size = 38 - 8
+
 // Returns the sum's units and places, if the work fits an i128, which needs no allocation.
 inline fn Offset.small_sum(self, number: [u8], scale: Scale) -> (i128, Size)? {
   claim if is_number(number) and result is some((units, places)) {
     Amount { units, places }.equals(scale.apply(amount_of(number)).plus(@amount()))
   }
 
-  if number.size > 30 { return none }
+  if number.size > max_small_size { return none }
 
   (units, own_places) = read_small(number)
   places = own_places + scale.places

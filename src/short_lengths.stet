@@ -345,6 +345,13 @@ pub spec fn Spelled.spells(self, number: Short) -> Bool {
       and if number.is_valid() { @fits() and @text() == amounts.unsigned(number.units(), 16) })
 }
 
+// A Spelled has three words for its text.
+const text_bits: u64 = 3 * 64
+
+// The zero bits at the end take in part of the last digit, so the size is rounded up to whole
+// bytes.
+const partial_byte: u64 = 7
+
 // Spells it in its shortest form. The fraction includes its point.
 pub inline fn Short.spell(self) -> Spelled {
   claim if result.lost == 0 { @lost == 0 }
@@ -363,7 +370,7 @@ pub inline fn Short.spell(self) -> Spelled {
     whole_size: (64 -% u64(unused_bits)) >> 3,
     high: digits.toggle_text(high | point),
     low: digits.toggle_text(low),
-    size: (199 -% u64(unused_bits) -% zero_bits) >> 3,
+    size: (text_bits + partial_byte -% u64(unused_bits) -% zero_bits) >> 3,
     lost: @lost | (@low >> 56),
   }
 
