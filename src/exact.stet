@@ -3,6 +3,7 @@
 import big
 import ./amounts { Amount, amount_of, is_number, shortest }
 import ./lengths { Scale }
+import ./numerals
 
 // It's units / 10^places.
 pub data Exact { units: big.Integer, places: Size }
@@ -56,53 +57,7 @@ pub fn Exact.spell(self, edit out: List<u8>) {
   if @units.negative { out.push('-') }
   start = out.size
   out.extend(@units.magnitude.decimal())
-  place_point(start, @places, edit out)
-}
-
-// Turns the digits from `start` on into the shortest form of their value over 10^places.
-pub inline fn place_point(start: Size, places: Size, edit out: List<u8>) {
-  proved require start <= out.size
-
-  spec are_digits = (old out)[start..] == decimal(value_of_digits((old out)[start..], 10))
-  spec before = (old out)[..start]
-  spec wanted = amounts.unsigned(value_of_digits((old out)[start..], 10), places)
-  claim if are_digits { out == before + wanted }
-
-  if out[start] == '0' {
-    proof zero_has_no_places(places)
-    return
-  }
-
-  var left = places
-  spec var units = value_of_digits(out[start..], 10)
-  while left > 0 and out[out.size - 1] == '0' {
-    invariant if are_digits {
-      units > 0 and out == before + decimal(units) and amounts.unsigned(units, left) == wanted
-    }
-
-    out.truncate(out.size - 1)
-    left -= 1
-    spec units /= 10
-  }
-
-  while out.size - start <= left {
-    invariant if are_digits {
-      out == before + repeated_byte('0', out.size - start - decimal(units).size) + decimal(units)
-    }
-
-    out.insert(start, '0')
-  }
-
-  prove if are_digits { out == before + zero_padded(units, left + 1) }
-  if left > 0 { out.insert(out.size - left, '.') }
-}
-
-proof fn zero_has_no_places(places: Size) {
-  decreases places
-
-  claim amounts.unsigned(0, places) == ['0']
-
-  if places > 0 { zero_has_no_places(places - 1) }
+  numerals.shorten(start, @places, edit out)
 }
 
 proof fn pow10_is_a_power(exponent: Size) {

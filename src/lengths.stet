@@ -2,6 +2,7 @@
 
 import ./amounts { Amount, all_digits, amount_of, digits_in, is_number, shortest }
 import ./lexer { max_word_size }
+import ./numerals { max_int_digits }
 
 pub table Unit | micrometers: Int {
   mm           | 1_000
@@ -123,57 +124,28 @@ fn Scale.add_by_int(self, number: [u8], edit out: List<u8>) -> Bool {
   claim if not result { out == old out }
   claim if result and is_number(number) { out == old out + @spelling(number) }
 
-  if number.size > 18 { return false }
+  if number.size > max_int_digits { return false }
 
   is_negative = number[0] == '-'
-  var value = 0, places = Int(@places)
-  spec point = number.find_or_end('.')
-  for at in Int(is_negative)..number.size {
-    invariant if is_number(number) {
-      value == value_of_digits(digits_in(number[..at]), 10)
-        and places == @places + if point < at { number.size - 1 - point } else { 0 }
-    }
+  (value, own_places) = numerals.read_digits(number, Int(is_negative), number.size)
+  product = value.checked_mul(@multiplier) else return false
 
-    if number[at] == '.' {
-      places += number.size - 1 - at
-    } else {
-      value = value * 10 + (number[at] - '0')
-    }
+  // Dropping zeros from the Int is faster than having `numerals.shorten` drop them from the text.
+  var units = product, places = own_places + @places
+  spec wanted = amounts.unsigned(units, places)
+  while places > 0 and units % 10 == 0 {
+    invariant amounts.unsigned(units, places) == wanted
+    invariant if is_number(number) { units >= 0 }
+
+    (units, places) = (units / 10, places - 1)
   }
 
-  value = value.checked_mul(@multiplier) else return false
-  spec product = value
-  spec wanted = amounts.unsigned(value, places)
-
-  while places > 0 and value % 10 == 0 {
-    invariant amounts.unsigned(value, places) == wanted
-    invariant (value == 0) == (product == 0)
-
-    (value, places) = (value / 10, places - 1)
-  }
-
-  if is_negative and value != 0 { out.push('-') }
-  add_with_point(value, places, edit out)
-  true
-}
-
-inline fn add_with_point(units: Int, places: Int, edit out: List<u8>) {
-  claim if units >= 0 and places >= 0 {
-    out == old out + amounts.with_point(zero_padded(units, places + 1), places)
-  }
-
+  if is_negative and product != 0 { out.push('-') }
   start = out.size
   out.extend_number(units, 10)
-  while out.size - start <= places {
-    invariant if units >= 0 {
-      out == old out + repeated_byte('0', out.size - start - decimal(units).size) + decimal(units)
-        and out.size - start <= max(places + 1, decimal(units).size)
-    }
-
-    out.insert(start, '0')
-  }
-
-  if places > 0 { out.insert(out.size - places, '.') }
+  prove if is_number(number) { out[start..] == decimal(units) }
+  numerals.place_point(start, places, edit out)
+  true
 }
 
 // This is long multiplication, from the last digit. The product is product[first..].

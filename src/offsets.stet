@@ -4,6 +4,7 @@ import ./amounts { Amount, amount_of, digits_in, is_number, shortest }
 import ./exact { Exact }
 import ./lengths { Scale, Unit, in_micrometers }
 import ./lexer { max_word_size }
+import ./numerals { max_int_digits }
 
 // How far a model moves along one axis, in the output's unit.
 pub type Offset { pub readonly size: Exact, small_units: i128? }
@@ -94,8 +95,8 @@ pub fn Offset.add_moved(self, number: [u8], scale: Scale, edit out: List<u8>) {
   }
 }
 
-// Half of the digits that a small sum may have, and as many as fit an Int.
-const half_size = 18
+// Half of the digits that a small sum may have.
+const half_size = max_int_digits
 const half = powers_of_ten[half_size]
 const powers_of_ten: [i128; 2 * half_size + 1] = all_powers_of_ten()
 
@@ -139,28 +140,41 @@ inline fn Offset.small_sum(self, number: [u8], scale: Scale) -> (i128, Size)? {
   (try coordinate.checked_add(offset), common)
 }
 
+// Returns its units and places. Reading two parts into Ints is faster than one into an i128.
 inline fn read_small(number: [u8]) -> (i128, Size) {
+  proved require number.size <= max_small_size
+
   claim if is_number(number) {
     Amount { units: result.0, places: result.1 } == amount_of(number)
   }
 
   is_negative = number[0] == '-'
-  var value: i128 = 0, places = 0
-  spec point = number.find_or_end('.')
-  for at in Int(is_negative)..number.size {
-    invariant if is_number(number) {
-      value == value_of_digits(digits_in(number[..at]), 10)
-        and places == if point < at { number.size - 1 - point } else { 0 }
-    }
-
-    if number[at] == '.' {
-      places = number.size - 1 - at
-    } else {
-      value = value * 10 + (number[at] - '0')
-    }
+  middle = min(number.size, max_int_digits)
+  (high, high_places) = numerals.read_digits(number, Int(is_negative), middle)
+  (low, low_places) = numerals.read_digits(number, middle, number.size)
+  low_digits = number.size - middle - Int(low_places > 0)
+  proof if is_number(number) {
+    (first, second) = (digits_in(number[Int(is_negative)..middle]), digits_in(number[middle..]))
+    prove digits_in(number) == first + second
+    count_of_digits(number, middle)
+    prove second.size == low_digits
+    prove powers_of_ten[low_digits] == pow10(second.size)
+    amounts.value_of_joined(first, second)
+    prove value_of_digits(digits_in(number), 10) == high * pow10(second.size) + low
   }
 
-  (if is_negative { -value } else { value }, places)
+  size = high * powers_of_ten[low_digits] + low
+  (if is_negative { -size } else { size }, high_places + low_places)
+}
+
+proof fn count_of_digits(number: [u8], start: Size) {
+  require is_number(number), amounts.sign_size(number) <= start <= number.size
+  decreases number.size - start
+
+  spec has_point = start <= number.find_or_end('.') < number.size
+  claim digits_in(number[start..]).size == number.size - start - Int(has_point)
+
+  if start < number.size { count_of_digits(number, start + 1) }
 }
 
 inline fn with_zeros(units: i128, count: Size) -> i128? {
@@ -189,7 +203,7 @@ inline fn spell_small(units: i128, places: Size, edit out: List<u8>) {
   }
 
   prove out[start..] == decimal(size)
-  exact.place_point(start, places, edit out)
+  numerals.shorten(start, places, edit out)
 }
 
 proof fn digits_in_two_parts(number: Int, low_size: Size) {

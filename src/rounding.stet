@@ -3,7 +3,7 @@
 part proofs/rounding
 
 import ./amounts { Amount, all_digits, amount_of, is_number, shortest }
-import ./exact
+import ./numerals
 
 pub type Decimals = Int where 0 <= it <= 18
 
@@ -123,7 +123,7 @@ fn round_to(start: Size, decimals: Decimals, edit out: List<u8>) {
   }
 
   is_zero = out[first] == '0'
-  exact.place_point(first, decimals, edit out)
+  numerals.shorten(first, decimals, edit out)
   if is_zero { out.remove_range(start, first) }  // It loses any minus sign.
 }
 
