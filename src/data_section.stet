@@ -84,9 +84,9 @@ fn DataSection.copy_one_walk(edit self, edit model: Model, schema: Schema, edit 
   // Asking this for each length would cost a model that's in the output's unit 4% more time.
   keeps_lengths = @transform.keeps_spelling(axis: none)
   var copied = model.position()
-  model.walk(schema, (meaning, bytes, start, end) => {
+  model.walk(schema, (meaning, bytes, start, end, _) => {
     match meaning {
-      :verbatim | :number | :unset | :entity_end => {}
+      :string | :verbatim | :number | :unset | :entity_end => {}
       :comment => @drops_blanks = false
       :blank => if @drops_blanks { copied = end }  // All before it is copied or dropped.
       :definition(number) => {

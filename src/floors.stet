@@ -6,66 +6,76 @@ import system
 import ./exact { Exact }
 import ./lengths { Unit }
 import ./numbering { Number }
-import ./schema { Schema }
+import ./parser { Meaning, Parser }
+import ./schema { EntityType, Schema }
 import ./shared_table { Key }
 
-// The parts of a floor's key. The title is all of it up to the end of the name: =FLOOR('First'
-data Parts { title: [u8], height: [u8] }
+data Span { start: Size, end: Size }
 
-// A floor is a definition whose first field is a string, and whose first z field is one number.
-fn parts_of(key: [u8], schema: Schema) -> Parts? {
-  open = key.find_or_end('(')
-  if key[open + 1] != '\'' { return none }
+// Where a shared definition's key has a name and a height, if it has them. It's a floor if it has
+// both: a string as its first field, and one number as its first z field.
+pub type Candidate { name: Span? = none, height: Span? = none }
 
-  declared = schema.type_at(schema.find(key[1..open]) else panic("the parser found its type"))
-  height_field = try declared.fields.find_where(field => field.mark is :z)
-  var start = open + 1
-  for _ in 0..height_field { start = field_end(key, start) + 1 }
-  if key[start] is '(' | '$' { return none }
+pub fn Candidate.new() -> Candidate { Candidate {} }
 
-  Parts { title: key[..field_end(key, open + 1)], height: key[start..field_end(key, start)] }
-}
-
-// Returns where the comma or the ) is that ends the field.
-fn field_end(key: [u8], start: Size) -> Size {
-  var depth = 0, is_quoted = false
-  for at in start..key.size {
-    match key[at] {
-      '\'' => is_quoted = not is_quoted
-      '(' if not is_quoted => depth += 1
-      ',' | ')' if not is_quoted and depth == 0 => return at
-      ')' if not is_quoted => depth -= 1
-      else => {}
-    }
+// Call this for each token of the definition, which its key has from `start` to `end`.
+pub inline fn Candidate.note(
+  edit self,
+  meaning: Meaning,
+  parser: Parser,
+  schema: Schema,
+  start: Size,
+  end: Size,
+) {
+  field = parser.whole_field() else return
+  match meaning {
+    :string if field == 0 => @name = Span { start: @name?.start else start, end }
+    :length | :coordinate(_)
+      if parser.entity_type(schema).first_z_field == field => @height = Span { start, end }
+    else => {}
   }
-
-  panic("a definition's fields are closed")
 }
 
 // The model is an input's position. The number and the height are those in the joined model.
 data Floor { model: Size, number: Number, height: List<u8> }
 
+// A floor that stays apart, with the positions of its type and its name among the firsts.
+data Apart { floor: Floor, type_position: Size, name_position: Size }
+
 pub type Floors {
-  firsts: Map<List<u8>, Floor> = Map(),  // by title
-  apart: List<(Floor, Int)> = [],        // each with the position of its first
+  firsts: Map<Text, Map<List<u8>, Floor>> = Map(),  // by type, and then by name with its quotes
+  apart: List<Apart> = [],
 }
 
 pub fn Floors.new() -> Floors { Floors {} }
 
 // Call this for each shared definition, with its number in the joined model.
-pub fn Floors.note(edit self, key: Key, schema: Schema, model: Size, number: Number) {
-  parts = parts_of(key, schema) else return
-  floor = Floor { model, number, height: parts.height }
-  first = @firsts.position(parts.title) else return @firsts.put(copy parts.title, floor)
-  if @firsts.value_at(first).number != number { @apart.push((floor, first)) }
+pub fn Floors.note(
+  edit self,
+  declared: EntityType,
+  candidate: Candidate,
+  key: Key,
+  model: Size,
+  number: Number,
+) {
+  Candidate { name: some(name), height: some(height) } = candidate else return
+  floor = Floor { model, number, height: key[height.start..height.end] }
+  type_position = @firsts.position_or_insert(declared.name, Map())
+  edit of_type = @firsts.value_at(type_position)
+  quoted = key[name.start..name.end]
+  name_position = of_type.position(quoted) else return of_type.put(copy quoted, floor)
+  if of_type.value_at(name_position).number != number {
+    @apart.push(Apart { floor, type_position, name_position })
+  }
 }
 
 const max_name_shown = 100
 
 // Words a warning for each floor that stays apart, in the order of the inputs.
 pub fn Floors.for_each_warning(self, model_names: [Str], unit: Unit, warn: fn(Str)) {
-  for (floor, position) in @apart {
-    first = @firsts.value_at(position)
+  for Apart { floor, type_position, name_position } in @apart {
+    of_type = @firsts.value_at(type_position)
+    first = of_type.value_at(name_position)
     rise = Exact.read(floor.height).minus(Exact.read(first.height))
     var distance = List<u8>()
     Exact { ..rise, units: rise.units.abs() }.spell(edit distance)
@@ -77,15 +87,15 @@ pub fn Floors.for_each_warning(self, model_names: [Str], unit: Unit, warn: fn(St
       else => "level with {other}, but isn't merged"
     }
 
-    warn("{model_names[floor.model]}: {shown(@firsts.key_at(position))} is {verdict}")
+    title = "{@firsts.key_at(type_position)} {shown(of_type.key_at(name_position))}"
+    warn("{model_names[floor.model]}: {title} is {verdict}")
   }
 }
 
-fn shown(title: [u8]) -> Text {
-  open = title.find_or_end('(')
-  name = title[open + 2..title.size - 1]
+fn shown(quoted: [u8]) -> Text {
+  name = quoted.strip_prefix("'")?.strip_suffix("'") else panic("a string has its quotes")
   ellipsis = if name.size > max_name_shown { "..." } else { "" }
-  "{title[1..open].utf8_lossy()} '{system.decode_file_name(cut_short(name))}{ellipsis}'"
+  "'{system.decode_file_name(cut_short(name))}{ellipsis}'"
 }
 
 // No character is cut in two. A byte that isn't part of one stands by itself.

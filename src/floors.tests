@@ -30,6 +30,13 @@ test "each floor that isn't merged with the first of its name is warned of, in o
   ]
 }
 
+test "floors of several types are each compared with their own first" {
+  expect warnings([
+    "mm;#1=SLAB('A',0,0,1,0);#2=FLOOR('B',2);#3=FLOOR('A',3);",
+    "mm;#1=FLOOR('A',13);#2=SLAB('A',0,0,21,0);#3=SLAB('B',0,0,32,0);",
+  ]) == ["b: FLOOR 'A' is 10 mm above the one in a", "b: SLAB 'A' is 20 mm above the one in a"]
+}
+
 test "being merged with a later floor doesn't excuse one" {
   expect warnings(["m;#1=FLOOR('G',0);", "cm;#1=FLOOR('G',2);", "mm;#1=FLOOR('G',20);"], :m)
     == ["b: FLOOR 'G' is 0.02 m above the one in a", "c: FLOOR 'G' is 0.02 m above the one in a"]

@@ -33,11 +33,11 @@ pub fn Model.feed(edit self, edit batch: Batch) {
 }
 
 // Visits the tokens that have been fed, and stops early after the end of a section. Each one is
-// bytes[start..end].
+// bytes[start..end], and comes with the parser that has just accepted it.
 pub inline fn Model.walk(
   edit self,
   schema: Schema,
-  visit: fn(Meaning, [u8], Size, Size) fails Problem,
+  visit: fn(Meaning, [u8], Size, Size, Parser) fails Problem,
 ) fails BadModel {
   bytes = @batch.bytes[..]
   tokens = @batch.tokens()
@@ -46,7 +46,7 @@ pub inline fn Model.walk(
     while next < tokens.size {
       token = tokens[next]
       meaning = grammar.accept(token.kind, bytes[start..token.end], schema)
-      visit(meaning, bytes, start, token.end)
+      visit(meaning, bytes, start, token.end, grammar)
       next += 1
       start = token.end
       if meaning is :section_end { break }

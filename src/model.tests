@@ -15,7 +15,7 @@ fn sections(text: Str, portion_size: Int) -> List<Text> {
 
     var has_ended = false
     start = model.position()
-    model.walk(types, (meaning, _, _, _) => { has_ended = meaning is :section_end })
+    model.walk(types, (meaning, _, _, _, _) => { has_ended = meaning is :section_end })
     found[found.size - 1].add(model.bytes_since(start).utf8_lossy())
     if has_ended { found.push("") }
   }

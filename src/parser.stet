@@ -14,7 +14,7 @@ import ./moves { Axis }
 import ./numbering { Number }
 import ./points { Points }
 import ./problems { Problem }
-import ./schema { Mark, Schema }
+import ./schema { EntityType, Mark, Schema }
 
 pub type Meaning =
   | blank
@@ -27,7 +27,8 @@ pub type Meaning =
   | coordinate(Axis)  // only in a model that a move names
   | number            // one that isn't a length
   | unset
-  | verbatim  // a string, a name or punctuation
+  | string    // or a piece of one
+  | verbatim  // a name or punctuation
   | entity_end
   | section_end  // the semicolon after DATA or END
 
@@ -74,6 +75,16 @@ pub fn Parser.in_data(is_moved: Bool) -> Parser {
 
 pub fn Parser.awaits_entity(self) -> Bool { @expected is :entity }
 
+// Ask this once an entity's type has been accepted.
+pub inline fn Parser.entity_type(self, schema: Schema) -> read EntityType {
+  schema.type_at(@type_position)
+}
+
+// Returns the field that the value just accepted is the whole of, or none if it's in a list.
+pub inline fn Parser.whole_field(self) -> Size? {
+  if @depth == 1 { @field } else { none }
+}
+
 pub inline fn Parser.accept(edit self, kind: State, text: [u8], schema: Schema) -> Meaning {
   // Only a reference is renumbered, and only a number in a length's field is converted.
   claim if succeeds and result is :definition(_) | :reference(_) { kind is :reference }
@@ -82,7 +93,7 @@ pub inline fn Parser.accept(edit self, kind: State, text: [u8], schema: Schema) 
     kind is :integer | :decimal and (@mark == axis.mark or @mark is :points)
   }
 
-  claim if succeeds and kind is :in_string | :string { result is :verbatim }
+  claim if succeeds and kind is :in_string | :string { result is :string }
 
   // No reference is overlooked.
   claim if succeeds and kind is :reference { result is :definition(_) | :reference(_) }
@@ -145,7 +156,7 @@ fn Parser.accept_frame(edit self, kind: State, text: [u8]) -> Meaning {
 
 fn Parser.accept_type(edit self, name: [u8], schema: Schema) -> Meaning {
   @type_position = schema.find(name) else fail Problem.unknown_type(name.utf8_lossy())
-  entity_type = schema.type_at(@type_position)
+  entity_type = @entity_type(schema)
   if entity_type.is_shared and @is_in_data { fail Problem.shared_in_data(entity_type.name) }
   if not entity_type.is_shared and not @is_in_data { fail Problem.not_shared(entity_type.name) }
 
@@ -177,12 +188,13 @@ inline fn Parser.accept_value(edit self, kind: State, text: [u8], schema: Schema
     }
     :close if @expected is :first_value => @close_list(schema)
     :reference | :string | :in_string | :word if @mark.is_length() => {
-      entity_type = schema.type_at(@type_position)
+      entity_type = @entity_type(schema)
       fail Problem.not_a_length(entity_type.name, entity_type.fields[@field].name)
     }
     :reference => @advance(:separator, :reference(parse_number(text)))
-    :string | :word => @advance(:separator, :verbatim)
-    :in_string => :verbatim
+    :word => @advance(:separator, :verbatim)
+    :string => @advance(:separator, :string)
+    :in_string => :string
     else => fail @unexpected(kind, text)
   }
 }
@@ -207,7 +219,7 @@ fn Parser.open_list(edit self) -> Meaning {
 inline fn Parser.next_value(edit self, schema: Schema) -> Meaning {
   if @depth == 1 {
     @field += 1
-    field = schema.type_at(@type_position).fields.get(@field) else fail @wrong_field_count(schema)
+    field = @entity_type(schema).fields.get(@field) else fail @wrong_field_count(schema)
     @begin_field(field.mark)
   }
 
@@ -223,7 +235,7 @@ inline fn Parser.close_list(edit self, schema: Schema) -> Meaning {
   if @depth > 0 { return @advance(:separator, :verbatim) }
 
   count = if @expected is :first_value { 0 } else { @field + 1 }
-  if count != schema.type_at(@type_position).fields.size { fail @wrong_field_count(schema) }
+  if count != @entity_type(schema).fields.size { fail @wrong_field_count(schema) }
   @advance(:entity_end, :verbatim)
 }
 
@@ -242,12 +254,12 @@ fn Parser.unexpected(self, kind: State, text: [u8]) -> Problem {
 }
 
 fn Parser.wrong_field_count(self, schema: Schema) -> Problem {
-  entity_type = schema.type_at(@type_position)
+  entity_type = @entity_type(schema)
   :wrong_field_count(entity_type.name, entity_type.fields.size)
 }
 
 fn Parser.not_a_point(self, schema: Schema) -> Problem {
-  entity_type = schema.type_at(@type_position)
+  entity_type = @entity_type(schema)
   :not_a_point(entity_type.name, entity_type.fields[@field].name)
 }
 

@@ -16,7 +16,7 @@ pub table Mark | flag: u8 {
 pub fn Mark.is_length(self) -> Bool { self is not :plain }
 
 pub data Field { name: Text, mark: Mark }
-pub data EntityType { name: Text, is_shared: Bool, fields: List<Field> }
+pub data EntityType { name: Text, is_shared: Bool, fields: List<Field>, first_z_field: Size? }
 
 pub type Schema { types: Map<List<u8>, EntityType> }
 
@@ -67,7 +67,12 @@ fn parse_type(declaration: Str) -> EntityType fails Mistake {
 
   if not is_name(name) { fail :bad_type }
   fields = if listed.is_blank() { [] } else { listed.split(',').map(field => parse_field(field)) }
-  EntityType { name, is_shared, fields }
+  EntityType {
+    name,
+    is_shared,
+    fields,
+    first_z_field: fields.find_where(field => field.mark is :z),
+  }
 }
 
 fn parse_field(text: Str) -> Field fails Mistake {

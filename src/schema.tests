@@ -4,16 +4,21 @@ test "types, marks and comments" {
     name: "FLOOR",
     is_shared: true,
     fields: [Field { name: "name", mark: :plain }, Field { name: "height", mark: :length }],
+    first_z_field: none,
   }
 
   expect schema.type_at(schema.find("MARK_2") else panic("it's declared"))
-    == EntityType { name: "MARK_2", is_shared: false, fields: [] }
+    == EntityType { name: "MARK_2", is_shared: false, fields: [], first_z_field: none }
   expect schema.find("floor") is none
 }
 
 test "a field may be marked as a coordinate, or as points" {
   marks = parse("A(a: x, b:y, c : z , d: points)").type_at(0).fields.map(field => field.mark)
   expect marks == [:x, :y, :z, :points]
+}
+
+test "a type knows its first z field" {
+  expect parse("A(a: x, b: z, c: z)").type_at(0).first_z_field == 1
 }
 
 test "a misspelled mark is refused, since its lengths would go unconverted" {

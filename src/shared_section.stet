@@ -1,7 +1,7 @@
 // Copies a model up to DATA, and leaves out each definition that the output already has.
 
 import ./amounts { amount_of, is_number }
-import ./floors { Floors }
+import ./floors { Candidate, Floors }
 import ./keys { Value }
 import ./lengths { Unit, unscaled }
 import ./model { Model }
@@ -20,6 +20,7 @@ type Pending {
   text: List<u8> = [],  // as it would be written, from just after its number
   key: Key = [],
   has_unset_value: Bool = false,
+  floor: Candidate = Candidate.new(),
 }
 
 pub type SharedSection {
@@ -51,7 +52,7 @@ pub fn SharedSection.copy_from(
   }
 
   index = model.index
-  model.walk(schema, (meaning, bytes, start, end) => {
+  model.walk(schema, (meaning, bytes, start, end, parser) => {
     invariant known.last_given >= old known.last_given
     invariant if (old @aliases).are_at_most(old known.last_given) {
       @aliases.are_at_most(known.last_given)
@@ -63,10 +64,13 @@ pub fn SharedSection.copy_from(
       @pending = Pending { number }
     } else if edit @pending is some(pending) {
       known.make_room(text.size)
+      in_key = pending.key.size
       pending.add(meaning, text, @transform, @aliases)
+      pending.floor.note(meaning, parser, schema, in_key, pending.key.size)
       if meaning is :entity_end {
+        candidate = pending.floor
         (key, joined) = @end_definition(edit known, edit out)
-        floors.note(key, schema, index, joined)
+        floors.note(parser.entity_type(schema), candidate, key, index, joined)
       }
     } else {
       @copy_between_definitions(meaning, text, edit out)
@@ -151,7 +155,9 @@ fn Pending.add(edit self, meaning: Meaning, text: [u8], transform: Transform, al
   }
 
   // A string, a comment or a plain number is written as it was read.
-  claim if succeeds and meaning is :verbatim | :comment | :number { @text == old @text + text }
+  claim if succeeds and meaning is :string | :verbatim | :comment | :number {
+    @text == old @text + text
+  }
 
   // With decimals, a length is written as its exact value in the key is rounded.
   claim if succeeds
@@ -187,7 +193,7 @@ fn Pending.add(edit self, meaning: Meaning, text: [u8], transform: Transform, al
       @text.extend(text)
       unscaled.add_scaled(text, edit @key)
     }
-    :unset | :verbatim | :entity_end => {
+    :unset | :string | :verbatim | :entity_end => {
       if meaning is :unset { @has_unset_value = true }
       @text.extend(text)
       @key.extend(text)
