@@ -134,7 +134,9 @@ pub fn Renumbering.finish(self) -> Highest fails Problem {
   @last_given
 }
 
-// A reference can't land on another ordinary entity of its own model either.
+// A reference can't land on another ordinary entity of its own model either. Unlike
+// `no_number_is_given_twice`, which is about finished models, this holds partway through one, and
+// for numbers that are referred to before they're defined.
 pub proof fn ordinary_entities_stay_apart(renumbering: Renumbering, first: Number, second: Number) {
   require renumbering.aliases.last < first < second
 

@@ -1,4 +1,5 @@
-// The bounded table of shared definitions, which is all that a join remembers of its models.
+// The bounded table of shared definitions. A join also remembers their aliases (numbering.stet)
+// and the floors among them (floors.stet). Those grow only with what's counted here.
 
 import ./numbering { Highest, Number }
 import ./problems { Problem }

@@ -224,6 +224,13 @@ fn Workspace.copy_tile(
     }
   }
 
+  // The lexer takes that number for a reference, so it's edited as the references to it are.
+  claim if result {
+    every start in 0..@tile.size {
+      if starts_entity(bytes, start) { state_after(:blank, bytes[..start + 1]) is :hash }
+    }
+  }
+
   if not (@tile.load(bytes) and @entities.check(@tile, plan.schema, plan.types)) { return false }
   if not @coordinates.find(@tile, edit @entities, plan.rules.transform.move) { return false }
   if @entities.first <= section.renumbering.last_defined { return false }

@@ -34,12 +34,6 @@ pub proof fn both_end_outside(first: [u8], second: [u8]) {
   same_context(state_after(:blank, first), :blank, second)
 }
 
-pub proof fn hash_starts_reference(text: [u8], at: Int) {
-  require starts_entity(text, at), text[at] == '#'
-
-  claim state_after(:blank, text[..at + 1]) is :hash
-}
-
 proof fn table_has_step(state: State, byte: u8) {
   claim steps[byte][Int(state)] == step(state, byte)
 
