@@ -50,9 +50,10 @@ fn run(options: Options, bytes_per_sync: Size) -> Summary fails Failure {
   }
 }
 
-fn main() -> u8 { run_and_report(bytes_per_sync: 16 << 20) }
+pub fn main() -> u8 { run_and_report(bytes_per_sync: 16 << 20) }
 
-fn run_and_report(bytes_per_sync: Size) -> u8 {
+// The tests pass a small size, so that a small model has syncs along the way too.
+pub fn run_and_report(bytes_per_sync: Size) -> u8 {
   options = cli.read<Options>("joiner") catch error { return cli.report(error) }
 
   // This refusal has no message, since that would go into the input.
