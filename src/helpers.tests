@@ -1,3 +1,4 @@
+import big
 import sim
 import ./joiner { Input, Output, Settings, Summary }
 import ./lengths { Unit }
@@ -64,19 +65,39 @@ pub fn join_all(
   (summary, output.bytes.utf8_lossy())
 }
 
-fn any_digits(most: Int) -> Text {
+pub fn any_digits(count: Int) -> Text {
   var text = ""
-  for _ in 0..=Sim.below(most) { text.add(sim.one_of(["0", "9", "{Sim.below(10)}"])) }
+  for _ in 0..count { text.add(sim.one_of(["0", "9", "{Sim.below(10)}"])) }
   text
 }
 
 // Its whole part has up to this many digits.
 pub fn any_number(most: Int = 10) -> Text {
   sign = sim.one_of(["", "", "-"])
-  whole = any_digits(sim.one_of([1, 4, most]))
+  whole = any_digits(1 + Sim.below(sim.one_of([1, 4, most])))
   if Sim.below(3) == 0 {
     "{sign}{whole}"
   } else {
-    "{sign}{whole}.{any_digits(sim.one_of([2, most + 8]))}"
+    "{sign}{whole}.{any_digits(1 + Sim.below(sim.one_of([2, most + 8])))}"
   }
+}
+
+// Returns it times 10 to the power of 300, so that it's whole.
+pub fn exact_value(number: Str) -> big.Integer {
+  (whole, after_point) = number.cut('.')
+  fraction = after_point else ""
+  big.Integer.parse_decimal(whole + fraction + "0".repeat(300 - fraction.size))
+    else panic("not a number")
+}
+
+// Returns the exact value of so many of this unit, in micrometers.
+pub fn exact_length(number: Str, unit: Unit) -> big.Integer {
+  exact_value(number).mul_int(unit.micrometers)
+}
+
+pub fn expect_shortest(number: Str) {
+  digits = number.trim_prefix("-")
+  expect number != "-0" and digits.bytes[0].is_digit() and not digits.ends_with(".")
+  expect not (digits.has('.') and digits.ends_with("0"))
+  expect digits == "0" or digits.starts_with("0.") or not digits.starts_with("0")
 }

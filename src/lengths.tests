@@ -1,4 +1,4 @@
-import big
+import ./helpers { exact_length, expect_shortest }
 
 fn converted(number: Str, from: Unit, to: Unit) -> Text {
   scale = scale_between(from, to) else return "inexact"
@@ -27,24 +27,11 @@ test "each unit has its standard size" {
   expect Unit.all.map(unit => converted("1", unit, :mm)) == ["1", "10", "1000", "25.4", "304.8"]
 }
 
-// Returns the length in micrometers, times 10 to the power of 300 so that it's whole.
-fn exact_value(number: Str, unit: Unit) -> big.Integer {
-  (whole, after_point) = number.cut('.')
-  fraction = after_point else ""
-  digits = whole + fraction + "0".repeat(300 - fraction.size)
-  (big.Integer.parse_decimal(digits) else panic("not a number")).mul_int(unit.micrometers)
-}
-
 fn check_conversion(number: Str, from: Unit, to: Unit) {
   if scale_between(from, to) is none { return }
   result = converted(number, from, to)
-  expect exact_value(result, to) == exact_value(number, from)
-
-  // The form is the shortest.
-  digits = result.trim_prefix("-")
-  expect result != "-0" and digits.bytes[0].is_digit() and not digits.ends_with(".")
-  expect not (digits.has('.') and digits.ends_with("0"))
-  expect digits == "0" or digits.starts_with("0.") or not digits.starts_with("0")
+  expect exact_length(result, to) == exact_length(number, from)
+  expect_shortest(result)
 }
 
 type Digit = Int where 0 <= it <= 9

@@ -1,5 +1,4 @@
-import big
-import ./helpers { any_number }
+import ./helpers { any_number, exact_length, expect_shortest }
 import ./lengths { Unit }
 
 fn moved(number: Str, from: Unit, by: Str, by_unit: Unit, to: Unit) -> Text? {
@@ -18,23 +17,10 @@ test moved {
   "-1", :ft, "13", :inch, :inch  => "1"
 }
 
-// Returns the length in micrometers, times 10 to the power of 300 so that it's whole.
-fn exact_value(number: Str, unit: Unit) -> big.Integer {
-  (whole, after_point) = number.cut('.')
-  fraction = after_point else ""
-  digits = whole + fraction + "0".repeat(300 - fraction.size)
-  (big.Integer.parse_decimal(digits) else panic("not a number")).mul_int(unit.micrometers)
-}
-
 fn check_move(number: Str, from: Unit, by: Str, by_unit: Unit, to: Unit) {
   result = moved(number, from, by, by_unit, to) else return
-  expect exact_value(result, to) == exact_value(number, from).add(exact_value(by, by_unit))
-
-  // The form is the shortest.
-  digits = result.trim_prefix("-")
-  expect result != "-0" and digits.bytes[0].is_digit() and not digits.ends_with(".")
-  expect not (digits.has('.') and digits.ends_with("0"))
-  expect digits == "0" or digits.starts_with("0.") or not digits.starts_with("0")
+  expect exact_length(result, to) == exact_length(number, from).add(exact_length(by, by_unit))
+  expect_shortest(result)
 }
 
 test "a coordinate changes by exactly its offset" (from: Unit, by_unit: Unit, to: Unit) {

@@ -1,6 +1,6 @@
 import ./lexer { Batch, Lexer }
 
-const sample_schema = """
+const schema_with_every_mark = """
   shared FLOOR(name, height: length)
   WALL(size: length, other)
   MARK()
@@ -10,7 +10,7 @@ const sample_schema = """
 
 // Returns the tokens that a joiner has to act on, or the message for the first problem.
 fn meanings(model: Str, is_moved: Bool = false) -> Text {
-  types = schema.parse(sample_schema)
+  types = schema.parse(schema_with_every_mark)
   var scanner = Lexer.new()
   var batch = Batch.new()
   var parser = Parser.new(is_moved)

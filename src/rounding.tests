@@ -1,5 +1,4 @@
-import big
-import ./helpers { any_number }
+import ./helpers { any_number, exact_value }
 import ./lengths { unscaled }
 
 // What comes before the number has to be left alone.
@@ -29,22 +28,15 @@ test rounded_text {
   "-0.0000000000000000004", 18 => "0"
 }
 
-// Returns it times 10 to the power of 300, so that it's whole.
-fn value_of(number: Str) -> big.Integer {
-  (whole, after_point) = number.cut('.')
-  fraction = after_point else ""
-  big.Integer.parse_decimal(whole + fraction + "0".repeat(300 - fraction.size))
-    else panic("not a number")
-}
-
 fn check_rounding(number: Str, decimals: Decimals) {
   result = rounded_text(number, decimals)
   expect (result.cut('.').1 else "").size <= decimals
 
   // It's less than half a step away, or just that and further from zero.
-  half_step = value_of("0.{"0".repeat(decimals)}5")
-  order = value_of(result).sub(value_of(number)).abs().compare(half_step)
-  expect order < 0 or (order == 0 and value_of(result).abs().compare(value_of(number).abs()) > 0)
+  half_step = exact_value("0.{"0".repeat(decimals)}5")
+  (before, after) = (exact_value(number), exact_value(result))
+  order = after.sub(before).abs().compare(half_step)
+  expect order < 0 or (order == 0 and after.abs().compare(before.abs()) > 0)
 
   // The form is the shortest. It never grows, so the joined model can be joined in its turn.
   var shortest = List<u8>()

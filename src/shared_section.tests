@@ -2,7 +2,7 @@ import ./lexer { Batch, Lexer }
 import ./model { BadModel }
 import ./parser { Parser }
 
-const sample_schema = """
+const schema_of_shared_types = """
   shared SITE(name)
   shared FLOOR(name, height: length)
   shared ZONE(site, ratio)
@@ -10,7 +10,7 @@ const sample_schema = """
 
 // Returns what's kept of these shared sections, in millimeters. Each begins with its unit.
 fn kept(sections: [Str], max_bytes: Size = 1000) -> Text {
-  types = schema.parse(sample_schema)
+  types = schema.parse(schema_of_shared_types)
   var known = SharedTable.new(max_bytes), floors = Floors.new(), out = List<u8>()
   for index, text in sections {
     var input = Model.new(index, Parser.new(is_moved: false))

@@ -1,4 +1,4 @@
-import sim
+import ./helpers { any_digits }
 import ./lengths { Unit }
 
 // Returns none if the length is lost.
@@ -34,12 +34,6 @@ test from_feet {
   "328084"                => "lost"
   "0.000000000000001"     => "lost"
   "000000001"             => "lost"
-}
-
-fn any_digits(count: Int) -> Text {
-  var text = ""
-  for _ in 0..count { text.add(sim.one_of(["0", "9", "{Sim.below(10)}"])) }
-  text
 }
 
 test "a length is converted as it is digit by digit, unless it's long" (from: Unit, to: Unit) {
