@@ -140,7 +140,7 @@ The proofs are about runs that don't panic. Most indexes are still checked as th
 - That `--decimals` changes no refusal of a damaged model, and gives what rounding the exact join would.
 - That a failed join prints no whole model, wherever an input is cut short and if it ends inside a string or a comment.
 - That a model that's written over at any point of a join is never mixed with its old version, and that a write that keeps its size and its time is noticed too, even among changes to its links and permissions.
-- That no input is harmed, and that a failed join's last line gets through, however the output is named (test/run.sh). That no input is removed, whatever a killed join leaves (test/leftovers.py).
+- That no input is harmed, and that a failed join's last line gets through, however the output is named (test/inputs.sh and test/streams.sh). That no input is removed, whatever a killed join leaves (test/leftovers.py).
 - That a failure, a kill or a power cut leaves the old output file or the whole new one.
 - The built program's output and memory on large models, moved, rounded and neither, numbers of every size, a 180 MB entity and a full table (test/large.py), and its work near the limit on open files (test/open_files.py) and when it's refused threads (test/threads.py, which needs strace).
 
