@@ -21,7 +21,6 @@ None.
 - The shared definitions that are kept are numbered from 1, in the order of the inputs. Each model's other entities follow, with their gaps kept.
 - Of two definitions that agree, even in one model, the first is kept as it was spelled, but for its lengths that change. The other goes with the comments inside it, and no other comment is dropped.
 - A length keeps its spelling if it's already in the output's unit, doesn't move, and there's no `--decimals`. Any other is written in its shortest form, and never as `-0`. A coordinate doesn't move if its axis's offset is zero, however that's spelled.
-- A join that succeeds says on standard error how many entities it wrote and how many definitions it merged.
 
 **Reading and refusing models**
 - Any lexing by lookup counts as the spec's "lexer table".
@@ -33,7 +32,7 @@ None.
 
 **Options**
 - The N of `--decimals` is read as `--shared-bytes` is, so it may have a sign or leading zeros, but no point.
-- An offset's number has at most 255 bytes, and a unit that `--unit` wouldn't take is a wrong option even on a zero.
+- An offset's number has at most 255 bytes. A unit that `--unit` wouldn't take is a wrong option even on a zero.
 - A definition that gets merged counts toward `--shared-bytes` too, since its old number has to be remembered. Each counts as its model spells it, before any conversion or move.
 
 **Warnings**
@@ -43,6 +42,5 @@ None.
 **Files and streams**
 - A failed join ends a pipe or another stream that `--out` names with `JOIN FAILED`, as it does standard output. One that's killed or can't write adds no such line, so only its exit code tells.
 - A join that can't begin, for a wrong option, a bad schema or a model that won't open, writes nothing. It doesn't open a pipe that `--out` names, so that pipe's reader keeps waiting.
-- `--out` can't name an input or the schema, and standard output can't be sent to one. Nor can standard error, and then the join exits with 2 and no message.
 - Signals aren't caught, so a join that's interrupted leaves a hidden file as a killed one does. Joins that overlap number theirs, and a save only removes the first that isn't in use. Any of them, or a hard link to the unnumbered one, is refused as an input or the schema with that `--out`.
 - All the inputs are open at once, so the system's limit on open files applies, and a `<(command)` counts twice. Within 64 of that limit, a join uses one core.
