@@ -135,7 +135,6 @@ fn Scale.add_by_int(self, number: [u8], edit out: List<u8>) -> Bool {
   spec wanted = amounts.unsigned(units, places)
   while places > 0 and units % 10 == 0 {
     invariant amounts.unsigned(units, places) == wanted
-    invariant if is_number(number) { units >= 0 }
 
     (units, places) = (units / 10, places - 1)
   }

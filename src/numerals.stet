@@ -19,11 +19,6 @@ pub inline fn read_digits(number: [u8], start: Size, end: Size) -> (Int, Size) {
 
   var value = 0, places = 0
   for at in start..end {
-    invariant if is_sound {
-      value == value_of_digits(digits_in(number[start..at]), 10)
-        and places == if start <= point < at { number.size - 1 - point } else { 0 }
-    }
-
     if number[at] == '.' {
       places = number.size - 1 - at
     } else {

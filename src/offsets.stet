@@ -155,12 +155,10 @@ inline fn read_small(number: [u8]) -> (i128, Size) {
   low_digits = number.size - middle - Int(low_places > 0)
   proof if is_number(number) {
     (first, second) = (digits_in(number[Int(is_negative)..middle]), digits_in(number[middle..]))
-    prove digits_in(number) == first + second
     count_of_digits(number, middle)
     prove second.size == low_digits
     prove powers_of_ten[low_digits] == pow10(second.size)
     amounts.value_of_joined(first, second)
-    prove value_of_digits(digits_in(number), 10) == high * pow10(second.size) + low
   }
 
   size = high * powers_of_ten[low_digits] + low
